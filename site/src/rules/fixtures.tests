@@ -1,0 +1,75 @@
+// A small firm for the tests to build on. Its one model has two routes: an assessment, or the
+// basics course and two supervised jobs. Approval lapses after 100 days without practice.
+import ./days { Day }
+import ./records {
+  Certificate, CertificateId, Course, CourseId, Installer, InstallerId, Job, JobId, Model, ModelId,
+  Register, Route,
+}
+
+pub const ann = InstallerId(1)
+pub const ben = InstallerId(2)
+pub const cal = InstallerId(3)
+pub const basics = CourseId(1)
+pub const assessment = CourseId(2)
+pub const volt = ModelId(1)
+
+pub fn day(text: Str) -> Day { Day.read(text) else panic("a test's date is valid") }
+
+pub fn small_firm() -> Register {
+  routes: List<Route> = [
+    Route { id: 1, name: "Assessed", courses: [assessment], supervised_jobs: 0 },
+    Route { id: 2, name: "On the job", courses: [basics], supervised_jobs: 2 },
+  ]
+  Register {
+    courses: [
+      Course { id: basics, name: "Basics" },
+      Course { id: assessment, name: "Assessment", is_hands_on: true },
+    ],
+    models: [Model { id: volt, name: "Volt", practice_days: 100, routes }],
+    installers: [
+      Installer { id: ann, name: "Ann" },
+      Installer { id: ben, name: "Ben" },
+      Installer { id: cal, name: "Cal" },
+    ],
+    jobs: [],
+  }
+}
+
+pub fn certify(
+  edit firm: Register,
+  person: InstallerId,
+  course: CourseId,
+  issued: Str,
+  expires: Str? = none,
+) {
+  for edit installer in firm.installers {
+    if installer.id != person { continue }
+    id = CertificateId(installer.certificates.size + 1)
+    installer.certificates.push(Certificate {
+      id,
+      course,
+      issued: day(issued),
+      expires: expires.map(day),
+    })
+  }
+}
+
+// Adds a job on the Volt. Jobs are numbered J1, J2 and so on.
+pub fn add_job(
+  edit firm: Register,
+  date: Str,
+  fitters: [InstallerId],
+  supervisor: InstallerId? = none,
+  is_done: Bool = true,
+) {
+  number = firm.jobs.size + 1
+  firm.jobs.push(Job {
+    id: JobId(number),
+    number: "J{number}",
+    day: day(date),
+    model: volt,
+    fitters,
+    supervisor,
+    is_done,
+  })
+}

@@ -1,0 +1,101 @@
+// What the office writes down. No approval is stored here: ledger.stet works them all out.
+import json { Json }
+import ./days { Day }
+
+pub type InstallerId = distinct Int
+pub type CertificateId = distinct Int
+pub type CourseId = distinct Int
+pub type ModelId = distinct Int
+pub type RouteId = distinct Int
+pub type JobId = distinct Int
+
+pub type Name = Text where not it.is_blank(), "Fill this in."
+pub type JobCount = Int where 0 <= it <= 99, "Enter a number from 0 to 99."
+pub type PracticeDays = Int where 1 <= it <= 3650, "Enter a number of days from 1 to 3650."
+
+pub data Course {
+  key id: CourseId,
+  name: Name,
+  // Passing a hands-on course counts as practice, on the routes that ask for it.
+  is_hands_on: Bool = false,
+}
+
+// A certificate is valid on the day that it's issued, and still valid on the day that it expires.
+pub data Certificate {
+  key id: CertificateId,
+  course: CourseId,
+  issued: Day,
+  expires: Day? = none,
+  reference: Text = "",
+}
+
+pub data Installer {
+  key id: InstallerId,
+  name: Name,
+  team: Text = "",
+  last_day: Day? = none,
+  certificates: List<Certificate> = [],
+}
+
+// One of the firm's ways to be approved for a model.
+pub data Route { key id: RouteId, name: Name, courses: List<CourseId>, supervised_jobs: JobCount }
+
+pub data Model {
+  key id: ModelId,
+  name: Name,
+  description: Text = "",
+  // Approval lapses after this many days without practice. With none, it never does.
+  practice_days: PracticeDays? = none,
+  routes: List<Route> = [],
+}
+
+// An installation of one model, which is booked until it's done.
+pub data Job {
+  key id: JobId,
+  number: Name,
+  day: Day,
+  model: ModelId,
+  site: Text = "",
+  fitters: List<InstallerId>,
+  supervisor: InstallerId? = none,
+  is_done: Bool,
+}
+
+pub data Register {
+  courses: List<Course>,
+  models: List<Model>,
+  installers: List<Installer>,
+  jobs: List<Job>,
+}
+
+pub Register is Json
+
+pub fn Register.new() -> Register {
+  Register { courses: [], models: [], installers: [], jobs: [] }
+}
+
+pub fn Register.course(self, id: CourseId) -> read Course? {
+  @courses.first_where(it => it.id == id)
+}
+
+pub fn Register.model(self, id: ModelId) -> read Model? { @models.first_where(it => it.id == id) }
+
+pub fn Register.installer(self, id: InstallerId) -> read Installer? {
+  @installers.first_where(it => it.id == id)
+}
+
+pub fn Register.job(self, id: JobId) -> read Job? { @jobs.first_where(it => it.id == id) }
+
+pub fn Certificate.is_valid_on(self, day: Day) -> Bool {
+  @issued <= day and not (@expires is some(last) and last < day)
+}
+
+pub fn Installer.has_left_by(self, day: Day) -> Bool { @last_day is some(last) and last < day }
+
+pub fn Installer.holds(self, course: CourseId, day: Day) -> Bool {
+  @certificates.any(it => it.course == course and it.is_valid_on(day))
+}
+
+pub fn Job.involves(self, person: InstallerId) -> Bool {
+  @fitters.has(person) or @supervisor == person
+}
