@@ -2,8 +2,8 @@
 import time
 
 // A day counted from 1 January 1970, so that the rules can use plain arithmetic. It's saved and
-// typed as 2027-03-01.
-pub type Day = distinct Int
+// typed as 2027-03-01. Its range is that of a time.Date.
+pub type Day = distinct Int where -719_528 <= it <= 2_932_896
 
 pub Day is Shown, FromText {
   misfit = "must be a date from 1980 to 2099"

@@ -1,0 +1,70 @@
+// When one installer may fit one model alone. ledger.stet decides which of their jobs count.
+import ./days { Day }
+import ./records { Certificate, Course, CourseId, Installer, JobId, Model, Route }
+
+pub type Role = trainee | alone | supervisor
+
+// A job that counts for someone. Every credit is practice, and a trainee's is a supervised job too.
+pub data Credit { job: JobId, day: Day, role: Role }
+
+// Everything that an approval rests on.
+pub data Evidence {
+  installer: read Installer,
+  model: read Model,
+  courses: [Course],
+  credits: [Credit],
+}
+
+pub fn Evidence.is_approved(self, day: Day) -> Bool {
+  not @installer.has_left_by(day) and @model.routes.any(route => @meets(route, day))
+}
+
+pub fn Evidence.meets(self, route: Route, day: Day) -> Bool {
+  route.courses.all(course => @installer.holds(course, day))
+    and @supervised_jobs(day) >= route.supervised_jobs
+    and @is_in_practice(route, day)
+}
+
+// A job only counts from the next day, so no approval can rest on a job that rests on it.
+pub fn Evidence.supervised_jobs(self, day: Day) -> Int {
+  @credits.count(credit => credit.role == :trainee and credit.day < day)
+}
+
+pub fn Evidence.is_in_practice(self, route: Route, day: Day) -> Bool {
+  limit = @model.practice_days else return true
+  @credits.any(credit => credit.day < day and day.days_since(credit.day) <= limit)
+    or @installer.certificates.any(
+      it => @is_practice(it, route) and it.issued <= day and day.days_since(it.issued) <= limit
+    )
+}
+
+// Renewing a classroom certificate mustn't bring back an approval that lapsed for lack of practice.
+pub fn Evidence.is_practice(self, certificate: Certificate, route: Route) -> Bool {
+  route.courses.has(certificate.course) and @is_hands_on(certificate.course)
+}
+
+pub fn Evidence.is_hands_on(self, course: CourseId) -> Bool {
+  @courses.any(it => it.id == course and it.is_hands_on)
+}
+
+// Nobody works alone without a certificate that every route asks for, however many jobs they've
+// done.
+pub proof fn no_approval_without_the_certificate(evidence: Evidence, course: CourseId, day: Day) {
+  require every route in evidence.model.routes { route.courses.has(course) }
+  require every it in evidence.installer.certificates {
+    it.course != course or day < it.issued or (it.expires is some(last) and last < day)
+  }
+
+  claim not evidence.is_approved(day)
+}
+
+// Nobody works alone if all of their jobs and courses were too long ago, or are still to come.
+pub proof fn no_approval_without_recent_practice(evidence: Evidence, limit: Int, day: Day) {
+  require evidence.model.practice_days == limit
+  require every it in evidence.credits { not (Int(day) - limit <= Int(it.day) < Int(day)) }
+  require every it in evidence.installer.certificates {
+    not (Int(day) - limit <= Int(it.issued) <= Int(day))
+  }
+
+  claim not evidence.is_approved(day)
+}
