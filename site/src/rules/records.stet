@@ -99,3 +99,17 @@ pub fn Installer.holds(self, course: CourseId, day: Day) -> Bool {
 pub fn Job.involves(self, person: InstallerId) -> Bool {
   @fitters.has(person) or @supervisor == person
 }
+
+// Everyone on the job, once each, even if they're listed twice.
+pub fn Job.crew(self) -> List<InstallerId> {
+  claim every person: InstallerId { result.has(person) == @involves(person) }
+  claim every at in 0..result.size { not result[..at].has(result[at]) }
+
+  var crew = List<InstallerId>()
+  if @supervisor is some(supervisor) { crew.push(supervisor) }
+  for fitter in @fitters {
+    if not crew.has(fitter) { crew.push(fitter) }
+  }
+
+  crew
+}

@@ -1,0 +1,166 @@
+// Works out which jobs count for whom. Each job's verdict depends on who was approved that day, and
+// that depends on earlier jobs, so one pass in date order settles everything.
+import ./approval { Credit, Evidence, Role }
+import ./days { Day }
+import ./records { Course, Installer, InstallerId, Job, Model, Register }
+
+// Everyone's history with one model. It's made afresh whenever a record changes, so nothing in it
+// can outlive a correction.
+pub type Ledger {
+  pub readonly model: Model,
+  pub readonly installers: List<Installer>,
+  courses: List<Course>,
+  credits: Map<InstallerId, List<Credit>>,
+}
+
+// `jobs` are those that have been done, or are supposed to be. They may be in any order.
+pub fn Ledger.new(register: Register, model: Model, jobs: [Job]) -> Ledger {
+  claim result.model == model and result.installers == register.installers
+  claim result.accounts_for(in_date_order(model, jobs))
+
+  var ledger = Ledger {
+    model,
+    installers: register.installers,
+    courses: register.courses,
+    credits: Map(),
+  }
+
+  ordered = in_date_order(model, jobs)
+  for at, job in ordered {
+    invariant ledger.model == model and ledger.installers == register.installers
+    invariant ledger.accounts_for(ordered[..at])
+
+    spec before = ledger
+    ledger.enter(job)
+    proof still_accounts(before, ledger, ordered[..at], job)
+    prove ordered[..at + 1] == ordered[..at] + [job]
+  }
+
+  ledger
+}
+
+fn in_date_order(model: Model, jobs: [Job]) -> List<Job> {
+  claim is_permutation(result, jobs.filter(job => job.model == model.id))
+  claim every later in 0..result.size {
+    every at in 0..later { result[at].day <= result[later].day }
+  }
+
+  jobs.filter(job => job.model == model.id).sorted_by(job => job.day)
+}
+
+fn Ledger.enter(edit self, job: Job) {
+  claim @follows(old self, job, job.crew())
+
+  crew = job.crew()
+  for at, person in crew {
+    invariant @follows(old self, job, crew[..at])
+
+    prove @role_in(job, person) == (old self).role_in(job, person)
+    role = @role_in(job, person) else continue
+    @add(person, Credit { job: job.id, day: job.day, role })
+  }
+}
+
+fn Ledger.add(edit self, person: InstallerId, credit: Credit) {
+  claim @agrees_with(old self, credit.day)
+  claim @credits_of(person) == (old self).credits_of(person) + [credit]
+  claim every other: InstallerId {
+    other == person or @credits_of(other) == (old self).credits_of(other)
+  }
+
+  @credits.get_or_insert(person, []).push(credit)
+}
+
+// How a job counts for someone, if it does at all.
+pub fn Ledger.role_in(self, job: Job, person: InstallerId) -> Role? {
+  if job.supervisor == person {
+    return if @is_approved(person, job.day) { Role.supervisor } else { none }
+  }
+
+  if not job.fitters.has(person) { return none }
+  if job.supervisor is some(supervisor) and @is_approved(supervisor, job.day) {
+    return Role.trainee
+  }
+
+  if @is_approved(person, job.day) { Role.alone } else { none }
+}
+
+pub fn Ledger.is_approved(self, person: InstallerId, day: Day) -> Bool {
+  installer = @installers.first_where(it => it.id == person) else return false
+  @evidence(installer).is_approved(day)
+}
+
+pub fn Ledger.evidence(self, installer: Installer) -> Evidence {
+  Evidence { installer, model: @model, courses: @courses, credits: @credits_of(installer.id) }
+}
+
+// The jobs that count for someone, oldest first.
+pub fn Ledger.credits_of(self, person: InstallerId) -> [Credit] { @credits.get(person) else [] }
+
+// Everyone has one credit for each of these jobs that counts for them, and no other. It's the
+// finished ledger that judges each job here, so no verdict is left over from partway through.
+pub spec fn Ledger.accounts_for(self, jobs: [Job]) -> Bool {
+  every person: InstallerId {
+    @credits_of(person) == jobs.flat_map(job => @earned(job, person))
+  }
+}
+
+spec fn Ledger.earned(self, job: Job, person: InstallerId) -> List<Credit> {
+  if @role_in(job, person) is some(role) {
+    [Credit { job: job.id, day: job.day, role }]
+  } else {
+    []
+  }
+}
+
+// The two differ only in their credits, and approve the same people up to and on the `last` day.
+spec fn Ledger.agrees_with(self, other: Ledger, last: Day) -> Bool {
+  @model == other.model
+    and @installers == other.installers
+    and @courses == other.courses
+    and every person: InstallerId {
+      every day: Day {
+        day > last or @is_approved(person, day) == other.is_approved(person, day)
+      }
+    }
+}
+
+// This ledger is the one `before`, with a job entered for some people.
+spec fn Ledger.follows(self, before: Ledger, job: Job, people: [InstallerId]) -> Bool {
+  @agrees_with(before, job.day) and every person: InstallerId {
+    @credits_of(person)
+      == before.credits_of(person)
+        + if people.has(person) { before.earned(job, person) } else { [] }
+  }
+}
+
+proof fn still_accounts(before: Ledger, after: Ledger, earlier: [Job], job: Job) {
+  require before.accounts_for(earlier) and after.follows(before, job, job.crew())
+  require every other in earlier { other.day <= job.day }
+  claim after.accounts_for(earlier + [job])
+
+  prove every person: InstallerId {
+    after.credits_of(person) == (earlier + [job]).flat_map(it => after.earned(it, person))
+  } by {
+    verdicts_stand(before, after, earlier + [job], job.day, person)
+    flat_map_join(earlier, [job], it => before.earned(it, person))
+    prove after.credits_of(person) == before.credits_of(person) + before.earned(job, person)
+  }
+}
+
+// Entering a job changes no verdict on a job of that day or an earlier one.
+proof fn verdicts_stand(
+  before: Ledger,
+  after: Ledger,
+  jobs: [Job],
+  last: Day,
+  person: InstallerId,
+) {
+  require after.agrees_with(before, last) and every job in jobs { job.day <= last }
+  claim jobs.flat_map(job => after.earned(job, person))
+    == jobs.flat_map(job => before.earned(job, person))
+
+  prove every job in jobs { after.role_in(job, person) == before.role_in(job, person) }
+
+  flat_map_same(jobs, job => after.earned(job, person), jobs, job => before.earned(job, person))
+}
