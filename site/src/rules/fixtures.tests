@@ -73,3 +73,42 @@ pub fn add_job(
     is_done,
   })
 }
+
+// Generated firms have three people and a dozen days, so that their records often interact.
+pub type Person = Int where 1 <= it <= 3
+pub type DayOfMonth = Int where 1 <= it <= 12
+
+pub type Event =
+  | pass(person: Person, is_assessment: Bool, issued: DayOfMonth, expires: DayOfMonth?)
+  | job(date: DayOfMonth, fitter: Person, mate: Person?, supervisor: Person?)
+  | leave(person: Person, date: DayOfMonth)
+
+pub fn january(date: Int) -> Text { "2027-01-{date.zero_pad(2)}" }
+
+// Ann starts out approved, and approval lapses after only four days.
+pub fn firm_after(events: [Event]) -> Register {
+  var firm = small_firm()
+  firm.models[0].practice_days = 4
+  certify(edit firm, ann, assessment, january(1))
+  for event in events {
+    match event {
+      :pass(person, is_assessment, issued, expires) => {
+        course = if is_assessment { assessment } else { basics }
+        certify(
+          edit firm,
+          InstallerId(person),
+          course,
+          january(issued),
+          january(max(issued, expires else 31)),
+        )
+      }
+      :job(date, fitter, mate, supervisor) => {
+        fitters = [InstallerId(fitter), InstallerId(mate else fitter)]
+        add_job(edit firm, january(date), fitters, supervisor.map(it => InstallerId(it)))
+      }
+      :leave(person, date) => firm.installers[person - 1].last_day = day(january(date + 6))
+    }
+  }
+
+  firm
+}

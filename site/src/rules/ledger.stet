@@ -4,6 +4,8 @@ import ./approval { Credit, Evidence, Role }
 import ./days { Day }
 import ./records { Course, Installer, InstallerId, Job, Model, Register }
 
+part guarantees
+
 // Everyone's history with one model. It's made afresh whenever a record changes, so nothing in it
 // can outlive a correction.
 pub type Ledger {

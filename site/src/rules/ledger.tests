@@ -1,4 +1,6 @@
-import ./fixtures { add_job, ann, assessment, basics, ben, cal, certify, day, small_firm }
+import ./fixtures {
+  Event, add_job, ann, assessment, basics, ben, cal, certify, day, firm_after, january, small_firm,
+}
 
 fn ledger_of(firm: Register) -> Ledger { Ledger(firm, firm.models[0], firm.jobs) }
 
@@ -56,4 +58,40 @@ test "a job done alone without approval isn't practice" {
   certify(edit firm, ann, assessment, "2026-01-01")
   add_job(edit firm, "2027-01-05", [ann])
   expect not ledger_of(firm).is_approved(ann, day("2027-01-06"))
+}
+
+// A plain model of the generated firm, which shares no code with the ledger. It lives through each
+// day in turn, and keeps a tally and a countdown for each person.
+test "the ledger agrees with a day-by-day model" (events: List<Event>) {
+  firm = firm_after(events)
+  ledger = ledger_of(firm)
+  var supervised = [0; 4], days_of_practice_left = [0; 4]
+  for date in 1..=20 {
+    today = day(january(date))
+    var approved = [false; 4]
+    for installer in firm.installers {
+      who = Int(installer.id)
+      passed = installer.certificates.filter(it => it.issued <= today)
+      valid = passed.filter(it => today <= (it.expires else today)).map(it => it.course)
+      has_practised = days_of_practice_left[who] > 0
+      was_just_assessed =
+        passed.any(it => it.course == assessment and Int(today) - Int(it.issued) <= 4)
+      by_assessment = valid.has(assessment) and (has_practised or was_just_assessed)
+      by_jobs = valid.has(basics) and supervised[who] >= 2 and has_practised
+      approved[who] = (by_assessment or by_jobs) and today <= (installer.last_day else today)
+      expect ledger.is_approved(installer.id, today) == approved[who]
+      days_of_practice_left[who] -= 1
+    }
+
+    for job in firm.jobs.filter(it => it.day == today) {
+      for who in 1..=3 {
+        is_fitter = job.fitters.has(InstallerId(who))
+        is_watched =
+          is_fitter and job.supervisor is some(it) and Int(it) != who and approved[Int(it)]
+        is_there = is_fitter or job.supervisor == InstallerId(who)
+        if is_watched { supervised[who] += 1 }
+        if is_watched or (is_there and approved[who]) { days_of_practice_left[who] = 4 }
+      }
+    }
+  }
 }

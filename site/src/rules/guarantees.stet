@@ -1,0 +1,104 @@
+// The brief's rules, proved of any ledger that accounts for its jobs, as `Ledger.new`'s does.
+part of ledger
+
+// Behind each supervised credit is a job that the trainee was on, whose supervisor was someone else
+// and was approved on that day.
+pub proof fn supervisor_was_approved(
+  ledger: Ledger,
+  jobs: [Job],
+  trainee: InstallerId,
+  credit: Credit,
+) {
+  require ledger.accounts_for(jobs)
+    and ledger.credits_of(trainee).has(credit)
+    and credit.role == :trainee
+  claim any job in jobs {
+    job.id == credit.job
+      and job.day == credit.day
+      and job.fitters.has(trainee)
+      and job.supervisor is some(supervisor)
+      and supervisor != trainee
+      and ledger.is_approved(supervisor, job.day)
+  }
+}
+
+// And every such job does count.
+pub proof fn supervised_job_counts(ledger: Ledger, jobs: [Job], job: Job, trainee: InstallerId) {
+  require ledger.accounts_for(jobs) and jobs.has(job) and job.fitters.has(trainee)
+  require job.supervisor is some(supervisor)
+    and supervisor != trainee
+    and ledger.is_approved(supervisor, job.day)
+  claim ledger.credits_of(trainee).has(Credit { job: job.id, day: job.day, role: :trainee })
+}
+
+pub proof fn job_counts_once(ledger: Ledger, jobs: [Job], job: Job, person: InstallerId) {
+  require ledger.accounts_for(jobs) and jobs.count(it => it.id == job.id) <= 1
+  claim ledger.credits_of(person).count(credit => credit.job == job.id) <= 1
+
+  no_more_credits_than_jobs(ledger, jobs, job, person)
+}
+
+proof fn no_more_credits_than_jobs(ledger: Ledger, jobs: [Job], job: Job, person: InstallerId) {
+  claim jobs.flat_map(it => ledger.earned(it, person)).count(credit => credit.job == job.id)
+    <= jobs.count(it => it.id == job.id)
+}
+
+// Take any trainees, none of whom is approved on the `first` day. For as long as they pass no new
+// course and are only supervised by each other, none of them is ever approved.
+pub proof fn trainees_never_qualify_each_other(
+  ledger: Ledger,
+  jobs: [Job],
+  trainees: [InstallerId],
+  first: Day,
+  last: Day,
+) {
+  require ledger.accounts_for(jobs) and first <= last
+  require every trainee in trainees { not ledger.is_approved(trainee, first) }
+  require every installer in ledger.installers {
+    if trainees.has(installer.id) {
+      every it in installer.certificates { not (first < it.issued <= last) }
+    }
+  }
+
+  require every job in jobs {
+    every trainee in trainees {
+      if first <= job.day < last
+          and job.fitters.has(trainee)
+          and job.supervisor is some(supervisor) {
+        trainees.has(supervisor)
+      }
+    }
+  }
+
+  claim every trainee in trainees {
+    every day: Day {
+      if first <= day <= last { not ledger.is_approved(trainee, day) }
+    }
+  }
+
+  decreases Int(last) - Int(first)
+
+  // None was approved up to the day before, so none of their jobs since `first` has counted.
+  if first < last {
+    trainees_never_qualify_each_other(ledger, jobs, trainees, first, last.plus(-1))
+    prove every trainee in trainees { not ledger.is_approved(trainee, last) } by {
+      prove every job in jobs {
+        if first <= job.day < last { ledger.role_in(job, trainee) is none }
+      }
+
+      nothing_new_approves_nobody(ledger, trainee, first, last)
+    }
+  }
+}
+
+proof fn nothing_new_approves_nobody(ledger: Ledger, person: InstallerId, first: Day, last: Day) {
+  require first <= last and not ledger.is_approved(person, first)
+  require every credit in ledger.credits_of(person) { not (first <= credit.day < last) }
+  require every installer in ledger.installers {
+    if installer.id == person {
+      every it in installer.certificates { not (first < it.issued <= last) }
+    }
+  }
+
+  claim not ledger.is_approved(person, last)
+}
