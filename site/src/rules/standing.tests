@@ -1,0 +1,81 @@
+import ./fixtures {
+  Event, Person, add_job, ann, assessment, basics, ben, certify, day, firm_after, january,
+  small_firm,
+}
+import ./ledger { Ledger }
+import ./records { Installer, InstallerId, Register }
+
+fn standing_of(firm: Register, person: InstallerId, date: Str) -> Standing {
+  ledger = Ledger(firm, firm.models[0], firm.jobs)
+  Standing(ledger.evidence(firm.installers[Int(person) - 1]), day(date))
+}
+
+fn firm_where_ben_trained() -> Register {
+  var firm = small_firm()
+  certify(edit firm, ann, assessment, "2027-01-01")
+  certify(edit firm, ben, basics, "2027-01-01", expires: "2027-06-30")
+  add_job(edit firm, "2027-01-05", [ben], supervisor: ann)
+  add_job(edit firm, "2027-01-10", [ben], supervisor: ann)
+  firm.installers[1].last_day = day("2027-12-31")
+  firm
+}
+
+test "a career runs from training through approval, lapse and expiry to leaving" {
+  firm = firm_where_ben_trained()
+  ledger = Ledger(firm, firm.models[0], firm.jobs)
+  expect timeline(ledger.evidence(firm.installers[1])).map(it => "{it.day} {it.status}") == [
+    "2027-01-06 training",
+    "2027-01-11 approved",
+    "2027-04-21 lapsed",
+    "2027-07-01 expired",
+    "2028-01-01 left",
+  ]
+}
+
+test "the warning begins 30 days before an approval's last day" {
+  firm = firm_where_ben_trained()
+  expect standing_of(firm, ben, "2027-03-20").approved_until() == day("2027-04-20")
+  dates = ["2027-03-20", "2027-03-21", "2027-04-20", "2027-04-21"]
+  expect dates.map(date => standing_of(firm, ben, date).ends_soon()) == [false, true, true, false]
+}
+
+test "of two routes that are as near, the one with fewer courses left comes first" {
+  firm = firm_where_ben_trained()
+  expect standing_of(firm, ben, "2027-01-05").routes.map(it => "{it.route.name} {it.steps()}")
+    == ["Assessed 1", "On the job 2"]
+  expect standing_of(firm, ben, "2027-01-06").routes.map(it => "{it.route.name} {it.steps()}")
+    == ["On the job 1", "Assessed 1"]
+}
+
+test "a timeline misses no change of status" (events: List<Event>) {
+  firm = firm_after(events)
+  ledger = Ledger(firm, firm.models[0], firm.jobs)
+  for installer in firm.installers {
+    evidence = ledger.evidence(installer)
+    turns = timeline(evidence)
+    for offset in 0..34 {
+      today = day("2026-12-31").plus(offset)
+      expect (turns.last_where(it => it.day <= today)?.status else :unapproved)
+        == status_on(evidence, today)
+    }
+  }
+}
+
+test "taking a route's steps meets it, and one job fewer doesn't" (
+  events: List<Event>,
+  who: Person,
+  is_nearest: Bool,
+) {
+  var firm = firm_after(events)
+  (person, trainer) = (InstallerId(who), InstallerId(4))
+  firm.installers.push(Installer { id: trainer, name: "Dee" })
+  certify(edit firm, trainer, assessment, january(13))
+  plan = standing_of(firm, person, january(14)).routes[if is_nearest { 0 } else { 1 }]
+  for course in plan.missing_courses { certify(edit firm, person, course, january(14)) }
+  for jobs_taken in 0..=plan.jobs_needed {
+    ledger = Ledger(firm, firm.models[0], firm.jobs)
+    expect ledger.evidence(firm.installers[who - 1]).meets(plan.route, day(january(14)))
+      == (jobs_taken == plan.jobs_needed)
+    add_job(edit firm, january(13), [person], supervisor: trainer)
+  }
+}
