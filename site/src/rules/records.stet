@@ -113,3 +113,8 @@ pub fn Job.crew(self) -> List<InstallerId> {
 
   crew
 }
+
+// The same job with another supervisor, who stops being a fitter if they were one.
+pub fn Job.supervised_by(self, person: InstallerId) -> Job {
+  Job { ..self, supervisor: person, fitters: @fitters.filter(fitter => fitter != person) }
+}

@@ -1,0 +1,50 @@
+import ./fixtures { add_job, ann, assessment, basics, ben, cal, certify, day, small_firm }
+
+fn verdicts(firm: Register) -> List<Verdict> {
+  findings = Findings(firm, day("2027-03-01"))
+  firm.jobs.map(job => findings.verdict(job))
+}
+
+// Ann is approved until 11 April, and Ben needs two supervised jobs.
+fn firm_with_trainee() -> Register {
+  var firm = small_firm()
+  certify(edit firm, ann, assessment, "2027-01-01")
+  certify(edit firm, ben, basics, "2027-01-01")
+  firm
+}
+
+test "a booking is judged by who'll be approved on its own day" {
+  var firm = firm_with_trainee()
+  add_job(edit firm, "2027-04-12", [ann], is_done: false)
+  expect verdicts(firm) == [:uncovered]
+  add_job(edit firm, "2027-04-11", [ann], is_done: false)
+  expect verdicts(firm) == [:dependent, :covered]
+}
+
+test "today's booking is relied on, but one whose date has passed isn't" {
+  var firm = firm_with_trainee()
+  add_job(edit firm, "2027-02-28", [ben], supervisor: ann, is_done: false)
+  add_job(edit firm, "2027-03-02", [ben], supervisor: ann, is_done: false)
+  add_job(edit firm, "2027-03-03", [ben], is_done: false)
+  expect verdicts(firm) == [:overdue, :covered, :uncovered]
+  firm.jobs[0].day = day("2027-03-01")
+  expect verdicts(firm) == [:covered, :covered, :dependent]
+}
+
+test "an approved workmate isn't a supervisor, and a leaver can't be booked" {
+  var firm = firm_with_trainee()
+  add_job(edit firm, "2027-02-01", [ann])
+  add_job(edit firm, "2027-02-02", [ann, ben])
+  add_job(edit firm, "2027-03-02", [cal], supervisor: ann, is_done: false)
+  firm.installers[2].last_day = day("2027-03-01")
+  expect verdicts(firm) == [:done, :irregular, :uncovered]
+}
+
+test "only people who are approved and free are offered as supervisors" {
+  var firm = firm_with_trainee()
+  certify(edit firm, cal, assessment, "2027-01-01")
+  add_job(edit firm, "2027-03-02", [ben], is_done: false)
+  add_job(edit firm, "2027-03-02", [cal], is_done: false)
+  ledger = Ledger(firm, firm.models[0], [])
+  expect free_supervisors(ledger, firm.jobs, firm.jobs[0]) == [ann]
+}
