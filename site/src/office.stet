@@ -1,0 +1,21 @@
+// The register as this browser has saved it, and all that follows from it.
+import json { Json }
+import storage
+import ./calendar
+import ./rules/findings { Findings }
+import ./rules/records { Register }
+import ./sample
+
+data Saved { register: Register, is_sample: Bool }
+
+Saved is Json
+
+var first_visit = Saved { register: sample.firm(calendar.today), is_sample: true }
+
+live saved = storage.slot("register", @first_visit, area: :unsent)
+
+pub live register = @saved.value.register
+pub live findings = Findings(@register, calendar.today)
+
+// The ledgers that the chosen date is read from.
+pub live ledgers = if calendar.is_forecast { @findings.forecast } else { @findings.recorded }

@@ -1,0 +1,38 @@
+// Chooses the day whose standings are shown.
+import ../calendar
+
+pub view DateBar() {
+  live offset = calendar.day.days_since(calendar.today)
+  live distance = @offset.abs().with_noun("day", "days")
+
+  <div class="date-bar" class.is-away={@offset != 0} role="group" aria-label="Date shown">
+    <label>
+      "Standing on"
+      <input type="date" value={calendar.day} on.change={calendar.show(value)}/>
+    </label>
+    <input
+      type="range"
+      aria-label="Days from today"
+      min="-540"
+      max="270"
+      value={@offset}
+      on.input={calendar.show(calendar.today.plus(value))}
+    />
+    <output>
+      if @offset < 0 { "{@distance} ago" } else if @offset > 0 { "In {@distance}" } else { "Today" }
+    </output>
+    <label data-tip="For a future date, suppose that the jobs booked before it go ahead">
+      <input
+        type="checkbox"
+        role="switch"
+        disabled={@offset <= 0}
+        checked={calendar.is_forecast}
+        on.change={calendar.count_bookings(checked)}
+      />
+      "Count bookings"
+    </label>
+    <button class="small" disabled={@offset == 0} on.click={calendar.show(calendar.today)}>
+      "Back to today"
+    </button>
+  </div>
+}

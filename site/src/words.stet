@@ -1,0 +1,35 @@
+// How the page words dates, names and standings.
+import locale
+import ./rules/days { Day }
+import ./rules/progress { Progress }
+import ./rules/standing { Standing }
+
+pub fn date(day: Day) -> Text { locale.date(day.date()) }
+
+// A few words to go under a status.
+pub fn standing_detail(standing: Standing) -> Text {
+  match standing.status {
+    :approved => approval_end(standing)
+    :left => ""
+    else => if standing.routes.first() is some(nearest) {
+      "needs {steps(nearest)}"
+    } else {
+      "no route yet"
+    }
+  }
+}
+
+fn approval_end(standing: Standing) -> Text {
+  last = standing.approved_until() else return "no end date"
+  if not standing.ends_soon() { return "until {date(last)}" }
+  days_left = last.days_since(standing.day)
+  if days_left == 0 { "last day" } else { "ends in {days_left.with_noun("day", "days")}" }
+}
+
+pub fn steps(progress: Progress) -> Text {
+  var parts = List<Text>()
+  courses = progress.missing_courses.size
+  if courses > 0 { parts.push(courses.with_noun("course", "courses")) }
+  if progress.jobs_needed > 0 { parts.push(progress.jobs_needed.with_noun("job", "jobs")) }
+  parts.join(", ")
+}
