@@ -6,11 +6,19 @@
 
 :root:has(:modal) { overflow: hidden; }
 
+.shell > header { --sidebar: #12163a; --accent: #272d63; --secondary: #1d2250; }
+
+/* A split's list only has names, so most of the room goes to the pane beside it. */
+@media (min-width: 60rem) {
+  .split > section { flex: 0 0 15rem; }
+  .split > article > * { max-width: 64rem; }
+}
+
 .brand svg {
   box-sizing: content-box;
   padding: 5px;
   border-radius: 8px;
-  background: #232d8f;
+  background: #3544c9;
   color: #ffd84d;
   fill: currentColor;
 }

@@ -3,6 +3,7 @@ import calls { CallError }
 import site
 import ./views/board
 import ./views/frame { Frame }
+import ./views/installers
 
 const config = site.Config { language: "en-GB" }
 

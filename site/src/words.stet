@@ -2,6 +2,7 @@
 import locale
 import ./rules/days { Day }
 import ./rules/progress { Progress }
+import ./rules/records { CourseId, InstallerId, ModelId, Register }
 import ./rules/standing { Standing }
 
 pub fn date(day: Day) -> Text { locale.date(day.date()) }
@@ -32,4 +33,18 @@ pub fn steps(progress: Progress) -> Text {
   if courses > 0 { parts.push(courses.with_noun("course", "courses")) }
   if progress.jobs_needed > 0 { parts.push(progress.jobs_needed.with_noun("job", "jobs")) }
   parts.join(", ")
+}
+
+pub fn person(register: Register, id: InstallerId) -> Text {
+  register.installer(id)?.name else "Someone"
+}
+
+pub fn people(register: Register, ids: [InstallerId]) -> Text {
+  locale.list(ids.map(id => person(register, id)))
+}
+
+pub fn model(register: Register, id: ModelId) -> Text { register.model(id)?.name else "A model" }
+
+pub fn course(register: Register, id: CourseId) -> Text {
+  register.course(id)?.name else "A course"
 }

@@ -92,6 +92,10 @@ pub fn Ledger.is_approved(self, person: InstallerId, day: Day) -> Bool {
   @evidence(installer).is_approved(day)
 }
 
+pub fn Ledger.approved_on(self, day: Day) -> List<InstallerId> {
+  @installers.map(it => it.id).filter(person => @is_approved(person, day))
+}
+
 pub fn Ledger.evidence(self, installer: Installer) -> Evidence {
   Evidence { installer, model: @model, courses: @courses, credits: @credits_of(installer.id) }
 }

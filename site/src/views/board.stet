@@ -85,9 +85,9 @@ view Matrix(picked: ModelId?) {
     >
       view cell(row, field) {
         match field {
-          "name" => <span class="person">
+          "name" => <a class="row-link person" href="/installers/{Int(row.id)}">
             <Avatar name={row.name} aria-hidden="true"/><span class="who">{row.name}</span>
-          </span>
+          </a>
           "team" => <span class="muted">{row.team}</span>
           else => <ModelCell person={row.id} field={field}/>
         }

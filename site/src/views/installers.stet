@@ -1,0 +1,108 @@
+// The list of installers, and each one's pane beside it.
+import avatar { Avatar }
+import icons { Icon }
+import router
+import ../calendar
+import ../office
+import ../rules/findings
+import ../rules/records { Installer, InstallerId }
+import ../rules/standing
+import ../words
+import ./date_bar { DateBar }
+import ./frame { Frame }
+import ./next_approval { NextApproval }
+import ./route_steps { RouteSteps }
+import ./status_chip { StatusChip }
+
+view Installers(children: view()) in Frame {
+  <main class="split">
+    <section>
+      <header><h2>"Installers"</h2></header>
+      <ul class="list">
+        for installer in office.installers_by_name {
+          approvals = office.ledgers.count(it => it.is_approved(installer.id, calendar.day))
+          is_open = router.segments().get(1) == "{installer.id}"
+          <li>
+            <a href="/installers/{Int(installer.id)}" aria-current={if is_open { "page" }}>
+              <Avatar name={installer.name} aria-hidden="true"/>
+              <div>
+                {installer.name}
+                <small>
+                  if installer.has_left_by(calendar.day) {
+                    "Left the firm"
+                  } else {
+                    {approvals.with_noun("approval", "approvals")}
+                  }
+                </small>
+              </div>
+            </a>
+          </li>
+        }
+      </ul>
+    </section>
+    children()
+  </main>
+}
+
+view NobodyOpen() at "/installers" in Installers {
+  <title>"Installers · Installer Register"</title>
+  <div class="empty wide-only">
+    <Icon name={icons.users}/>
+    <p>"Open an installer to see what they may fit, and what they still need."</p>
+  </div>
+}
+
+view InstallerScreen(id: Int) at "/installers/{id}" in Installers {
+  if office.register.installer(InstallerId(id)) is some(installer) {
+    <title>"{installer.name} · Installer Register"</title>
+    <Pane installer={installer}/>
+  } else {
+    <article><p class="empty">"That installer isn't in the register."</p></article>
+  }
+}
+
+view Pane(installer: Installer) {
+  live standings = findings.standings(office.ledgers, installer, calendar.day)
+
+  <article>
+    <header class="row">
+      <Avatar name={installer.name} class="portrait" aria-hidden="true"/>
+      <hgroup>
+        <h1>{installer.name}</h1>
+        <p class="row">
+          {installer.team}
+          if installer.last_day is some(last) {
+            <span class="badge">"Last day {words.date(last)}"</span>
+          }
+        </p>
+      </hgroup>
+    </header>
+    <DateBar/>
+    if standing.next_approval(@standings) is some(next) {
+      <NextApproval installer={installer} next={next}/>
+    } else if not @standings.is_empty() and @standings.all(it => it.status == :approved) {
+      <p class="alert success">"{installer.name} is approved for every model."</p>
+    }
+    <section class="stack">
+      <h2>"Every model, and every route"</h2>
+      <div>
+        for it in @standings {
+          <details>
+            <summary>
+              <span class="model">{words.model(office.register, it.model)}</span>
+              <StatusChip standing={it}/>
+            </summary>
+            <div class="columns">
+              for progress in it.routes key progress.route.id {
+                <div>
+                  <h3>{progress.route.name}</h3>
+                  <RouteSteps installer={installer} progress={progress}/>
+                </div>
+              }
+            </div>
+          </details>
+        }
+      </div>
+    </section>
+  </article>
+}

@@ -1,0 +1,38 @@
+// The nearest route to an installer's next approval, and who can help them along it.
+import ../office
+import ../rules/days { Day }
+import ../rules/findings { Findings, ledger_for }
+import ../rules/records { Installer }
+import ../rules/standing { Standing }
+import ../words
+import ./route_steps { RouteSteps }
+
+pub view NextApproval(installer: Installer, next: Standing) {
+  nearest = next.routes.first() else return
+  supervisors = ledger_for(office.ledgers, next.model).approved_on(next.day)
+
+  <section class="next columns" aria-label="Next approval">
+    <div class="summary">
+      <p class="eyebrow">"Next approval"</p>
+      <h2>{words.model(office.register, next.model)}</h2>
+      <p>"The nearest route is “{nearest.route.name}”: {words.steps(nearest)} to go."</p>
+      if nearest.jobs_needed > 0 {
+        if supervisors.is_empty() {
+          <p class="danger">"Nobody is approved to supervise it."</p>
+        } else {
+          <p class="muted">"{words.people(office.register, supervisors)} can supervise."</p>
+        }
+      }
+      if expected_approval(office.findings, installer, next) is some(day) {
+        <p class="success">"Approved from {words.date(day)} if the bookings go ahead."</p>
+      }
+    </div>
+    <RouteSteps installer={installer} progress={nearest}/>
+  </section>
+}
+
+fn expected_approval(found: Findings, installer: Installer, next: Standing) -> Day? {
+  if next.day < found.today { return none }
+  turns = standing.timeline(ledger_for(found.forecast, next.model).evidence(installer))
+  turns.first_where(it => it.day > next.day and it.status == :approved)?.day
+}
