@@ -1,5 +1,6 @@
 // How the page words dates, names and standings.
 import locale
+import ./rules/approval { Role }
 import ./rules/days { Day }
 import ./rules/progress { Progress }
 import ./rules/records { CourseId, InstallerId, ModelId, Register }
@@ -47,4 +48,10 @@ pub fn model(register: Register, id: ModelId) -> Text { register.model(id)?.name
 
 pub fn course(register: Register, id: CourseId) -> Text {
   register.course(id)?.name else "A course"
+}
+
+pub table role(role: Role) -> Str {
+  :trainee    => "fitted under supervision"
+  :alone      => "fitted alone"
+  :supervisor => "supervised others"
 }

@@ -1,5 +1,6 @@
 // Chooses the day whose standings are shown.
 import ../calendar
+import ../lanes
 
 pub view DateBar() {
   live offset = calendar.day.days_since(calendar.today)
@@ -13,8 +14,8 @@ pub view DateBar() {
     <input
       type="range"
       aria-label="Days from today"
-      min="-540"
-      max="270"
+      min={-lanes.days_before}
+      max={lanes.days_after}
       value={@offset}
       on.input={calendar.show(calendar.today.plus(value))}
     />

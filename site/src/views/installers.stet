@@ -3,11 +3,13 @@ import avatar { Avatar }
 import icons { Icon }
 import router
 import ../calendar
+import ../lanes { Lane, Scale }
 import ../office
 import ../rules/findings
 import ../rules/records { Installer, InstallerId }
-import ../rules/standing
+import ../rules/standing { Standing }
 import ../words
+import ./chart { Chart }
 import ./date_bar { DateBar }
 import ./frame { Frame }
 import ./next_approval { NextApproval }
@@ -83,26 +85,37 @@ view Pane(installer: Installer) {
     } else if not @standings.is_empty() and @standings.all(it => it.status == :approved) {
       <p class="alert success">"{installer.name} is approved for every model."</p>
     }
-    <section class="stack">
-      <h2>"Every model, and every route"</h2>
-      <div>
-        for it in @standings {
-          <details>
-            <summary>
-              <span class="model">{words.model(office.register, it.model)}</span>
-              <StatusChip standing={it}/>
-            </summary>
-            <div class="columns">
-              for progress in it.routes key progress.route.id {
-                <div>
-                  <h3>{progress.route.name}</h3>
-                  <RouteSteps installer={installer} progress={progress}/>
-                </div>
-              }
-            </div>
-          </details>
-        }
-      </div>
-    </section>
+    <Timeline installer={installer}/>
+    <Routes installer={installer} standings={@standings}/>
   </article>
+}
+
+view Timeline(installer: Installer) {
+  live scale = Scale(calendar.today, calendar.day)
+  live each_model = office.ledgers.map(it => Lane(it.model.name, it.evidence(installer), @scale))
+
+  <Chart lanes={@each_model} scale={@scale} label="Standing over time"/>
+}
+
+view Routes(installer: Installer, standings: [Standing]) {
+  <div>
+    for it in standings {
+      <details>
+        <summary>
+          <span class="model">
+            {words.model(office.register, it.model)}" "
+            <small class="muted">{it.routes.size.with_noun("route", "routes")}</small>
+          </span>
+          <StatusChip standing={it}/>
+        </summary>
+        <div class="columns">
+          for progress in it.routes key progress.route.id {
+            <div>
+              <h3>{progress.route.name}</h3><RouteSteps installer={installer} progress={progress}/>
+            </div>
+          }
+        </div>
+      </details>
+    }
+  </div>
 }
