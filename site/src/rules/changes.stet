@@ -1,0 +1,93 @@
+// The ways in which the office can change its register.
+import ./checks { Refusal }
+import ./days { Day }
+import ./records {
+  Certificate, Course, Installer, InstallerId, Job, Model, ModelId, Register, Route,
+}
+
+pub type Record =
+  | course(Course)
+  | model(Model)
+  | route(model: ModelId, route: Route)
+  | installer(Installer)
+  | certificate(holder: InstallerId, certificate: Certificate)
+  | job(Job)
+
+// Saving replaces the record that has the same id, or adds one if there's none.
+pub type Change = save(Record) | remove(Record)
+
+pub fn apply(take register: Register, change: Change, today: Day) -> Register fails Refusal {
+  match change {
+    :save(record) => save(edit register, record, today)
+    :remove(record) => remove(edit register, record)
+  }
+
+  checks.check(register)
+  register
+}
+
+// A model's routes and an installer's certificates are saved one by one, so saving their owner
+// leaves them as they are.
+fn save(edit register: Register, record: Record, today: Day) {
+  match record {
+    :course(course) => put(edit register.courses, course, it => it.id == course.id)
+    :model(model) => {
+      routes = copy (register.model(model.id)?.routes else [])
+      put(edit register.models, Model { ..model, routes }, it => it.id == model.id)
+    }
+    :route(owner, route) => {
+      at = register.models.find_where(it => it.id == owner) else fail Refusal.missing_record
+      put(edit register.models[at].routes, route, it => it.id == route.id)
+    }
+    :installer(installer) => {
+      certificates = copy (register.installer(installer.id)?.certificates else [])
+      put(
+        edit register.installers,
+        Installer { ..installer, certificates },
+        it => it.id == installer.id,
+      )
+    }
+    :certificate(holder, certificate) => {
+      if certificate.issued > today { fail Refusal.issued_in_future }
+      at = register.installers.find_where(it => it.id == holder) else fail Refusal.missing_record
+      put(edit register.installers[at].certificates, certificate, it => it.id == certificate.id)
+    }
+    :job(job) => {
+      if job.is_done and job.day > today { fail Refusal.done_in_future }
+      put(edit register.jobs, job, it => it.id == job.id)
+    }
+  }
+}
+
+fn put<T>(edit records: List<T>, take record: T, is_same: fn(T) -> Bool) {
+  if records.find_where(is_same) is some(at) { records[at] = record } else { records.push(record) }
+}
+
+fn remove(edit register: Register, record: Record) {
+  match record {
+    :course(course) => {
+      if is_in_use(register, course) { fail Refusal.course_in_use }
+      register.courses.retain(it => it.id != course.id)
+    }
+    :model(model) => {
+      if register.jobs.any(job => job.model == model.id) { fail Refusal.has_jobs }
+      register.models.retain(it => it.id != model.id)
+    }
+    :route(owner, route) => for edit model in register.models {
+      if model.id == owner { model.routes.retain(it => it.id != route.id) }
+    }
+    :installer(installer) => {
+      if register.jobs.any(job => job.involves(installer.id)) { fail Refusal.has_jobs }
+      register.installers.retain(it => it.id != installer.id)
+    }
+    :certificate(holder, certificate) => for edit installer in register.installers {
+      if installer.id == holder { installer.certificates.retain(it => it.id != certificate.id) }
+    }
+    :job(job) => register.jobs.retain(it => it.id != job.id)
+  }
+}
+
+fn is_in_use(register: Register, course: Course) -> Bool {
+  register.models.any(model => model.routes.any(route => route.courses.has(course.id)))
+    or register.installers.any(person => person.certificates.any(it => it.course == course.id))
+}

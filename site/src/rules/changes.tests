@@ -1,0 +1,70 @@
+import ./fixtures { add_job, ann, assessment, ben, cal, certify, day, small_firm }
+
+fn firm() -> Register {
+  var register = small_firm()
+  certify(edit register, ann, assessment, "2027-01-01")
+  add_job(edit register, "2027-01-05", [ben], supervisor: ann)
+  register.jobs[0].site = "1 Mill Lane"
+  register
+}
+
+fn after(change: Change) -> Register { apply(firm(), change, day("2027-03-01")) }
+
+test "a job can't be entered twice, under its own number or another" {
+  again = Job { ..firm().jobs[0], id: 2 }
+  expect after(:save(:job(Job { ..again, number: " j1", site: "" }))) fails Refusal.repeated_number
+  expect after(:save(:job(Job {
+    ..again,
+    number: "J2",
+    site: "1 mill lane ",
+  }))) fails Refusal.repeated_visit
+
+  expect after(:save(:job(Job { ..again, number: "J2", site: "1 Mill Lane, garage" }))).jobs.size
+    == 2
+  expect after(:save(:job(firm().jobs[0]))) == firm()
+}
+
+test "a job needs a fitter who isn't its supervisor, and can't be done tomorrow" {
+  job = firm().jobs[0]
+  expect after(:save(:job(Job { ..job, fitters: [] }))) fails Refusal.no_fitter
+  expect after(:save(:job(Job {
+    ..job,
+    fitters: [ben, each(ann, ben)],
+  }))) fails Refusal.listed_twice
+
+  expect after(:save(:job(Job { ..job, fitters: [9] }))) fails Refusal.missing_record
+  expect after(:save(:job(Job { ..job, day: day("2027-03-02") }))) fails Refusal.done_in_future
+  expect after(:save(:job(Job { ..job, day: day("2027-03-01") }))).jobs.map(it => "{it.day}")
+    == ["2027-03-01"]
+}
+
+test "a certificate's dates must make sense" {
+  held = firm().installers[0].certificates[0]
+  expect after(:save(:certificate(ann, Certificate {
+    ..held,
+    expires: day("2026-12-31"),
+  }))) fails Refusal.expires_before_issue
+
+  expect after(:save(:certificate(ann, Certificate {
+    ..held,
+    issued: day("2027-03-02"),
+  }))) fails Refusal.issued_in_future
+}
+
+test "a route can't ask for nothing" {
+  route = Route { id: 3, name: "Walk in", courses: [], supervised_jobs: 0 }
+  expect after(:save(:route(1, route))) fails Refusal.empty_route
+}
+
+test "renaming someone keeps their certificates" {
+  renamed = after(:save(:installer(Installer { id: ann, name: "Anne" }))).installers[0]
+  expect renamed.name == "Anne" and renamed.certificates.size == 1
+  expect after(:save(:installer(Installer { id: ann, name: "BEN" }))) fails Refusal.repeated_name
+}
+
+test "a record can only be removed once nothing names it" {
+  expect after(:remove(:installer(firm().installers[each(0, 1)]))) fails Refusal.has_jobs
+  expect after(:remove(:model(firm().models[0]))) fails Refusal.has_jobs
+  expect after(:remove(:course(firm().courses[0]))) fails Refusal.course_in_use
+  expect after(:remove(:installer(firm().installers[2]))).installer(cal) is none
+}

@@ -1,0 +1,99 @@
+// What must be true of any register that the page keeps, whether it was edited, saved or restored.
+import unicode
+import ./records { Installer, Job, Model, Register }
+
+pub table Refusal      | message: Str {
+  repeated_id          | "Two records have the same id."
+  repeated_name        | "That name is already in the register."
+  repeated_number      | "That job number is already in the register, and a job only counts once."
+  repeated_visit       | "That fitter already has this model at this site on this day. If it's a second charger, say so in the site."
+  missing_record       | "This refers to a record that's no longer in the register."
+  has_jobs             | "There are jobs that name this record, so it has to stay."
+  course_in_use        | "A route or a certificate names this course, so it has to stay."
+  expires_before_issue | "A certificate can't expire before it's issued."
+  issued_in_future     | "A certificate can't be issued in the future."
+  done_in_future       | "A job can't be completed in the future. Book it instead."
+  empty_route          | "A route needs a course or a supervised job, or it would approve everyone."
+  no_fitter            | "Choose at least one fitter."
+  listed_twice         | "Nobody can be on a job twice, so the supervisor can't be a fitter too."
+}
+
+pub fn check(register: Register) fails Refusal {
+  claim if succeeds {
+    every job in register.jobs { register.jobs.count(it => it.id == job.id) <= 1 }
+  }
+
+  check_list(register.courses, it => it.id, it => it.name)
+  check_list(register.models, it => it.id, it => it.name)
+  check_list(register.installers, it => it.id, it => it.name)
+  for model in register.models { check_routes(register, model) }
+  for installer in register.installers { check_certificates(register, installer) }
+  for job in register.jobs { check_job(register, job) }
+
+  if not are_distinct(register.jobs.map(job => job.id)) { fail Refusal.repeated_id }
+  if not are_distinct(register.jobs.map(job => unicode.name_key(job.number))) {
+    fail Refusal.repeated_number
+  }
+
+  check_visits(register.jobs)
+}
+
+fn check_list<T, Id: Key + Copy + Owned>(records: [T], id_of: fn(T) -> Id, name_of: fn(T) -> Text) {
+  if not are_distinct(records.map(id_of)) { fail Refusal.repeated_id }
+  if not are_distinct(records.map(it => unicode.name_key(name_of(it)))) {
+    fail Refusal.repeated_name
+  }
+}
+
+fn check_routes(register: Register, model: Model) {
+  check_list(model.routes, it => it.id, it => it.name)
+  for route in model.routes {
+    if route.courses.is_empty() and route.supervised_jobs == 0 { fail Refusal.empty_route }
+    if not are_distinct(route.courses) { fail Refusal.repeated_id }
+    if route.courses.any(id => register.course(id) is none) { fail Refusal.missing_record }
+  }
+}
+
+fn check_certificates(register: Register, installer: Installer) {
+  if not are_distinct(installer.certificates.map(it => it.id)) { fail Refusal.repeated_id }
+  for it in installer.certificates {
+    if register.course(it.course) is none { fail Refusal.missing_record }
+    if it.expires is some(last) and last < it.issued { fail Refusal.expires_before_issue }
+  }
+}
+
+fn check_job(register: Register, job: Job) {
+  crew = job.crew()
+  if job.fitters.is_empty() { fail Refusal.no_fitter }
+  if crew.size < job.fitters.size + (if job.supervisor is none { 0 } else { 1 }) {
+    fail Refusal.listed_twice
+  }
+
+  if register.model(job.model) is none or crew.any(id => register.installer(id) is none) {
+    fail Refusal.missing_record
+  }
+}
+
+// One installation that's entered under two numbers would otherwise count twice.
+fn check_visits(jobs: [Job]) {
+  visits = jobs
+    .filter(job => not job.site.is_blank())
+    .flat_map(
+      job => job.fitters.map(fitter => (fitter, job.day, job.model, unicode.name_key(job.site)))
+    )
+  if not are_distinct(visits) { fail Refusal.repeated_visit }
+}
+
+fn are_distinct<K: Key + Copy + Owned>(keys: [K]) -> Bool {
+  claim if result {
+    every it in keys { keys.count(other => other == it) <= 1 }
+  }
+
+  var seen = Set<K>()
+  for it in keys {
+    if seen.has(it) { return false }
+    seen.add(it)
+  }
+
+  true
+}
