@@ -1,0 +1,45 @@
+import messages
+import ./rules/fixtures { add_job, ann, assessment, basics, ben, cal, certify, day, small_firm }
+
+with Intl = messages.English {}
+
+// Ann trained Ben, who trained Cal, who has a job booked.
+fn chain() -> Register {
+  var firm = small_firm()
+  certify(edit firm, ann, assessment, "2027-01-01")
+  certify(edit firm, ben, basics, "2027-01-01")
+  certify(edit firm, cal, basics, "2027-01-01")
+  for date in ["2027-01-05", "2027-01-10"] { add_job(edit firm, date, [ben], supervisor: ann) }
+  for date in ["2027-01-15", "2027-01-20"] { add_job(edit firm, date, [cal], supervisor: ben) }
+  add_job(edit firm, "2027-02-05", [cal], is_done: false)
+  firm
+}
+
+fn lines(before: Register, after: Register) -> List<Text> {
+  between(before, Findings(before, day("2027-01-31")), after)
+    .map(it => "{it.tone}: {it.subject}: {it.detail}")
+}
+
+test "correcting a certificate reaches everyone down the chain, and so does putting it back" {
+  var corrected = chain()
+  corrected.installers[0].certificates[0].issued = day("2027-01-06")
+  expect lines(chain(), corrected) == [
+    "loss: Ann, Volt: 5 days of approval lost",
+    "loss: Ben, Volt: Approved → In training · 21 days of approval lost · 1 supervised job lost",
+    "loss: Cal, Volt: Approved → Not approved · 11 days of approval lost · 2 supervised jobs lost",
+    "loss: J5: Not covered",
+    "loss: J1, J3, and J4: Done without cover",
+  ]
+  expect lines(corrected, chain())[2..] == [
+    "gain: Cal, Volt: Not approved → Approved · 11 days of approval gained · 2 supervised jobs gained",
+    "gain: J5: Covered",
+    "gain: J1, J3, and J4: Done",
+  ]
+}
+
+test "an expiry that comes after the training leaves the trainees alone" {
+  var corrected = chain()
+  corrected.installers[0].certificates[0].expires = day("2027-02-10")
+  expect lines(chain(), corrected) == ["loss: Ann, Volt: Now approved until Feb 10, 2027"]
+  expect lines(chain(), chain()).is_empty()
+}

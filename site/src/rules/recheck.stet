@@ -1,0 +1,88 @@
+// What a change does to everyone's approvals and jobs. Nothing here follows a trail of who depended
+// on whom. Both sets of findings are made from scratch and compared, so no link can be missed.
+import ./approval { Evidence }
+import ./days { Day }
+import ./findings { Findings, Verdict }
+import ./records { InstallerId, Job, ModelId, Register }
+import ./standing { Standing, Turn }
+
+// How one installer's record with one model has moved.
+pub data Shift {
+  person: InstallerId,
+  model: ModelId,
+  before: Standing,
+  after: Standing,
+  // Days up to today on which they were approved and now weren't, and the reverse.
+  days_lost: Int,
+  days_gained: Int,
+  // The change in the number of their supervised jobs that count.
+  jobs_gained: Int,
+}
+
+pub fn shifts(before: Findings, after: Findings) -> List<Shift> {
+  var found = List<Shift>()
+  for new in after.recorded {
+    previous = before.recorded.first_where(it => it.model.id == new.model.id) else continue
+    for installer in new.installers {
+      was = previous.installers.first_where(it => it.id == installer.id) else continue
+      shift = compare(previous.evidence(was), new.evidence(installer), after.today)
+      if shift.matters() { found.push(shift) }
+    }
+  }
+
+  found
+}
+
+fn compare(before: Evidence, after: Evidence, today: Day) -> Shift {
+  (old_turns, new_turns) = (standing.timeline(before), standing.timeline(after))
+  tomorrow = today.plus(1)
+  Shift {
+    person: after.installer.id,
+    model: after.model.id,
+    before: Standing(before, today),
+    after: Standing(after, today),
+    days_lost: days_approved_only_in(old_turns, new_turns, tomorrow),
+    days_gained: days_approved_only_in(new_turns, old_turns, tomorrow),
+    jobs_gained: after.supervised_jobs(tomorrow) - before.supervised_jobs(tomorrow),
+  }
+}
+
+fn Shift.matters(self) -> Bool {
+  @before.status != @after.status
+    or @before.approved_until() != @after.approved_until()
+    or @days_lost > 0
+    or @days_gained > 0
+    or @jobs_gained != 0
+}
+
+// Counts the days before `end` that one timeline approves and the other doesn't.
+fn days_approved_only_in(one: [Turn], other: [Turn], end: Day) -> Int {
+  edges = (one.map(it => it.day) + other.map(it => it.day)).filter(day => day < end).sorted()
+  var total = 0
+  for at, day in edges {
+    if approves(one, day) and not approves(other, day) {
+      total += (edges.get(at + 1) else end).days_since(day)
+    }
+  }
+
+  total
+}
+
+fn approves(turns: [Turn], day: Day) -> Bool {
+  turns.last_where(it => it.day <= day)?.status is some(:approved)
+}
+
+// The jobs that have gained a problem, lost one or swapped it for another, with their new verdicts.
+pub fn rejudged(
+  old_register: Register,
+  before: Findings,
+  register: Register,
+  after: Findings,
+) -> List<(Job, Verdict)> {
+  old_verdicts = Map.of(old_register.jobs, job => (job.id, before.verdict(job)))
+  register.jobs.filter_map(job => {
+    (was, now) = (old_verdicts.get(job.id) else :covered, after.verdict(job))
+    if was == now or (was is :covered | :done and now is :covered | :done) { return none }
+    some((copy job, now))
+  })
+}
