@@ -1,6 +1,7 @@
 // How the page words dates, names and standings.
 import locale
 import ./rules/approval { Role }
+import ./rules/changes { Change, Record }
 import ./rules/days { Day }
 import ./rules/progress { Progress }
 import ./rules/records { CourseId, InstallerId, ModelId, Register }
@@ -54,4 +55,23 @@ pub table role(role: Role) -> Str {
   :trainee    => "fitted under supervision"
   :alone      => "fitted alone"
   :supervisor => "supervised others"
+}
+
+pub fn change(register: Register, change: Change) -> Text {
+  match change {
+    :save(it) => "Saved {record(register, it)}"
+    :remove(it) => "Deleted {record(register, it)}"
+  }
+}
+
+pub fn record(register: Register, record: Record) -> Text {
+  match record {
+    :course(it) => "the course {it.name}"
+    :model(it) => "the model {it.name}"
+    :route(owner, it) => "the route “{it.name}” to {model(register, owner)}"
+    :installer(it) => it.name
+    :certificate(holder, it) =>
+      "{person(register, holder)}'s {course(register, it.course)} certificate"
+    :job(it) => "job {it.number}"
+  }
 }

@@ -1,7 +1,10 @@
 // What surrounds every screen.
 import icons { Icon }
 import router
+import widgets/toasts
 import widgets/tooltips
+import ../forms/editor { Editor }
+import ../office
 
 pub view Frame(children: view()) {
   <div class="shell side">
@@ -13,9 +16,30 @@ pub view Frame(children: view()) {
           <Icon name={icons.users}/>"Installers"
         </NavLink>
       </nav>
-      <small class="muted wide-only">"Saved in this browser"</small>
+      <div class="row">
+        <button
+          class="ghost icon"
+          aria-label="Undo"
+          data-tip="Undo"
+          disabled={not office.can_undo}
+          on.click={office.undo_change()}
+        >
+          <Icon name={icons.undo_2}/>
+        </button>
+        <button
+          class="ghost icon"
+          aria-label="Redo"
+          data-tip="Redo"
+          disabled={not office.can_redo}
+          on.click={office.redo_change()}
+        >
+          <Icon name={icons.redo_2}/>
+        </button>
+      </div>
     </header>
     children()
+    <Editor/>
+    <toasts.ToastList/>
     <tooltips.Tooltips/>
   </div>
 }

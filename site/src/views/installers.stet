@@ -2,6 +2,7 @@
 import avatar { Avatar }
 import icons { Icon }
 import router
+import widgets/tabs
 import ../calendar
 import ../lanes { Lane, Scale }
 import ../office
@@ -9,6 +10,7 @@ import ../rules/findings
 import ../rules/records { Installer, InstallerId }
 import ../rules/standing { Standing }
 import ../words
+import ./certificates { Certificates }
 import ./chart { Chart }
 import ./date_bar { DateBar }
 import ./frame { Frame }
@@ -63,7 +65,13 @@ view InstallerScreen(id: Int) at "/installers/{id}" in Installers {
   }
 }
 
+table Tab      | label: Str {
+  standing     | "Standing"
+  certificates | "Certificates"
+}
+
 view Pane(installer: Installer) {
+  var tab = Tab.standing
   live standings = findings.standings(office.ledgers, installer, calendar.day)
 
   <article>
@@ -85,8 +93,24 @@ view Pane(installer: Installer) {
     } else if not @standings.is_empty() and @standings.all(it => it.status == :approved) {
       <p class="alert success">"{installer.name} is approved for every model."</p>
     }
-    <Timeline installer={installer}/>
-    <Routes installer={installer} standings={@standings}/>
+    <tabs.Tabs
+      id="pane"
+      aria-label="Records"
+      items={Tab.all}
+      selected={@tab}
+      on.select={@tab = value}
+    >
+      view label(it) { {it.label} }
+    </tabs.Tabs>
+    <tabs.Panel id="pane" class="stack">
+      match @tab {
+        :standing => {
+          <Timeline installer={installer}/>
+          <Routes installer={installer} standings={@standings}/>
+        }
+        :certificates => <Certificates installer={installer}/>
+      }
+    </tabs.Panel>
   </article>
 }
 

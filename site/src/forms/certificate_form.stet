@@ -1,0 +1,49 @@
+import ../calendar
+import ../office
+import ../rules/changes { Record }
+import ../rules/days { Day }
+import ../rules/records { Certificate, CertificateId, CourseId, InstallerId }
+import ../words
+import ./record_dialog { RecordDialog }
+
+pub view CertificateForm(holder: InstallerId, existing: Certificate?) {
+  var id = existing?.id else CertificateId(office.new_id())
+  var course: CourseId? = existing?.course
+  var issued: Day? = existing?.issued else calendar.today
+  var expires: Day? = existing?.expires
+  var reference: Text = existing?.reference else ""
+
+  fn draft() -> Record? {
+    Record.certificate(holder, Certificate {
+      id: @id,
+      course: try @course,
+      issued: try @issued,
+      expires: @expires,
+      reference: @reference.trim(),
+    })
+  }
+
+  <RecordDialog
+    title="Certificate for {words.person(office.register, holder)}"
+    draft={draft()}
+    existing={existing.map(it => Record.certificate(holder, it))}
+  >
+    <div class="pair">
+      <label>
+        "Course"
+        <select required value={edit @course}>
+          <option value="">"Choose a course"</option>
+          for it in office.register.courses { <option value="{it.id}">{it.name}</option> }
+        </select>
+      </label>
+      <label>"Certificate number" <input value={edit @reference} placeholder="Optional"/></label>
+      <label>"Issued" <input type="date" required value={edit @issued}/></label>
+      <label>
+        "Valid until"
+        <input type="date" aria-label="Valid until" value={edit @expires}/> <small>
+          "Blank if it never expires."
+        </small>
+      </label>
+    </div>
+  </RecordDialog>
+}

@@ -1,0 +1,88 @@
+// What every form shares: a preview of who the change affects, its refusal, and its buttons.
+import widgets/dialog
+import ../calendar
+import ../effects { Effect }
+import ../office
+import ../rules/changes { Change, Record }
+import ../rules/checks { Refusal }
+import ../rules/findings { Findings }
+import ../rules/records { Register }
+import ../views/effect_list { EffectList }
+import ../words
+import ./editor
+
+type Outcome = incomplete | refused(Refusal) | accepted(List<Effect>)
+
+// `draft` is what the fields hold, once they make a whole record. `existing` is none for a new one.
+pub view RecordDialog(title: Str, draft: Record?, existing: Record?, children: view()) {
+  var is_deleting = false
+  var has_tried = false
+  live change = if @is_deleting {
+    existing.map(it => Change.remove(it))
+  } else {
+    draft.map(it => Change.save(it))
+  }
+
+  live outcome = try_out(office.register, office.findings, @change)
+
+  fn submit() {
+    @has_tried = true
+
+    // The outcome already has the reason for a refusal, and now shows it.
+    office.commit(@change else return) catch Refusal(_) { return }
+    editor.close()
+  }
+
+  <dialog.AlertDialog class="record" aria-label={title} on.close={editor.close()}>
+    <form on.submit={submit()}>
+      <h2>{title}</h2>
+      if @is_deleting and existing is some(record) {
+        <p>"Delete {words.record(office.register, record)}?"</p>
+      } else {
+        children()
+      }
+      match @outcome {
+        :refused(refusal) if @has_tried or @is_deleting => <p class="alert danger" role="alert">
+          {refusal.message}
+        </p>
+        :accepted(found) if @is_deleting or draft != existing => <Preview effects={found}/>
+        else => {}
+      }
+      if @is_deleting {
+        <footer>
+          <button type="button" autofocus on.click={@is_deleting = false}>"Keep it"</button>
+          <button class="danger" disabled={@outcome is :refused(_)}>"Delete it"</button>
+        </footer>
+      } else {
+        <footer>
+          if existing is not none {
+            <button type="button" class="ghost delete" on.click={@is_deleting = true}>
+              "Delete"
+            </button>
+          }
+          <button type="button" on.click={editor.close()}>"Cancel"</button>
+          <button class="primary">"Save"</button>
+        </footer>
+      }
+    </form>
+  </dialog.AlertDialog>
+}
+
+fn try_out(register: Register, findings: Findings, change: Change?) -> Outcome {
+  next = changes.apply(register, change else return :incomplete, findings.today) catch refusal {
+    return :refused(refusal)
+  }
+
+  :accepted(effects.between(register, findings, next))
+}
+
+view Preview(effects: [Effect]) {
+  <div class="preview" role="status">
+    if effects.is_empty() {
+      <p class="muted">"Everyone was rechecked, and this changes no approval."</p>
+    } else {
+      <p><b>"Everyone was rechecked. This will change:"</b></p>
+      <EffectList effects={effects}/>
+    }
+  </div>
+}

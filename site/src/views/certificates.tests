@@ -1,0 +1,88 @@
+import test_tabs { BrowserTab, css, open_tab, role, wait }
+
+with test_tabs
+
+fn open_certificates(address: Str) -> BrowserTab {
+  tab = open_tab(address)
+  tab.click(role(:tab, "Certificates"))
+  tab
+}
+
+// Maya first supervised Priya on the Wren on 6 November 2025.
+fn move_mayas_assessment() -> BrowserTab {
+  tab = open_certificates("/installers/1")
+  tab.click("Correct Wren Factory Assessment")
+  tab.type("Issued", "2025-11-07")
+  tab
+}
+
+fn approved_for_wren(tab: BrowserTab) -> Text {
+  tab.click("Board")
+  tab.texts(css(".count b"))[0]
+}
+
+test "a correction names everyone who depended on it, before it's saved" {
+  tab = move_mayas_assessment()
+  expect tab.texts(css(".effects b"))[..6]
+    == [
+      "Maya Okafor", "Priya Nair", "Callum Reid", "Hannah Lowe", "Zara Ahmed", "Owen Fletcher",
+    ].map(name => "{name}, Wren 7:")
+  expect tab.texts(css(".effects li"))[3]
+    == "Hannah Lowe, Wren 7: Approved → Not approved · 221 days of approval lost · 3 supervised jobs lost"
+  tab.click("Cancel")
+  expect approved_for_wren(tab) == "8"
+}
+
+test "a saved correction can be undone and redone, and outlasts a reload" {
+  tab = move_mayas_assessment()
+  tab.click("Save")
+  expect approved_for_wren(tab) == "5"
+  tab.click("Undo this")
+  expect approved_for_wren(tab) == "8" and tab.is_disabled("Undo")
+  tab.click("Redo")
+  tab.reload()
+  expect approved_for_wren(tab) == "5"
+}
+
+test "Undo can't erase what another tab has saved since" {
+  tab = move_mayas_assessment()
+  tab.click("Save")
+  expect tab.is_enabled("Undo") and tab.is_visible("Undo this")
+  other = open_certificates("/installers/11")
+  other.click("Add certificate")
+  other.type(role(:field, "Course"), "Wiring Regulations")
+  other.click("Save")
+  wait(1s)
+  expect tab.is_disabled("Undo") and not tab.is_visible("Undo this")
+  expect approved_for_wren(tab) == "6"
+}
+
+test "a certificate that expires before it's issued is refused, and the form keeps what was typed" {
+  tab = move_mayas_assessment()
+  tab.type("Valid until", "2025-11-06")
+  tab.click("Save")
+  expect tab.is_visible("A certificate can't expire before it's issued.")
+  expect tab.value("Issued") == "2025-11-07"
+}
+
+test "a mistyped expiry isn't saved as one that never expires" {
+  tab = open_certificates("/installers/11")
+  tab.click("Correct Wiring Regulations")
+  tab.type("Valid until", "0027-02-04")
+  tab.click("Save")
+  tab.click("Cancel")
+  expect tab.texts(css("tbody tr")) == [
+    "EV Charging Level 3 C-5481 17 Sept 2025 Never expires",
+    "Wiring Regulations C-5470 5 Feb 2024 4 Feb 2027 Expired",
+  ]
+}
+
+test "deleting a certificate shows what goes with it, and asks first" {
+  tab = open_certificates("/installers/8")
+  tab.click("Correct EV Charging Level 3")
+  tab.click("Delete")
+  expect tab.texts(css(".effects li"))[0]
+    == "Gareth Pugh, Wren 7: Approved → In training · 440 days of approval lost"
+  tab.click("Delete it")
+  expect approved_for_wren(tab) == "7"
+}
