@@ -4,6 +4,7 @@ import site
 import ./views/board
 import ./views/frame { Frame }
 import ./views/installers
+import ./views/jobs
 
 const config = site.Config { language: "en-GB" }
 

@@ -15,6 +15,7 @@ pub view Frame(children: view()) {
         <NavLink section="installers" href="/installers">
           <Icon name={icons.users}/>"Installers"
         </NavLink>
+        <NavLink section="jobs" href="/jobs"><Icon name={icons.wrench}/>"Jobs"</NavLink>
       </nav>
       <div class="row">
         <button

@@ -14,6 +14,7 @@ import ./certificates { Certificates }
 import ./chart { Chart }
 import ./date_bar { DateBar }
 import ./frame { Frame }
+import ./installer_jobs { InstallerJobs }
 import ./next_approval { NextApproval }
 import ./route_steps { RouteSteps }
 import ./status_chip { StatusChip }
@@ -68,6 +69,7 @@ view InstallerScreen(id: Int) at "/installers/{id}" in Installers {
 table Tab      | label: Str {
   standing     | "Standing"
   certificates | "Certificates"
+  jobs         | "Jobs"
 }
 
 view Pane(installer: Installer) {
@@ -109,6 +111,7 @@ view Pane(installer: Installer) {
           <Routes installer={installer} standings={@standings}/>
         }
         :certificates => <Certificates installer={installer}/>
+        :jobs => <InstallerJobs person={installer.id}/>
       }
     </tabs.Panel>
   </article>

@@ -1,0 +1,70 @@
+// Says why a job has the verdict that it has.
+import locale
+import ./rules/findings { Findings, ledger_for }
+import ./rules/ledger { Ledger }
+import ./rules/records { Installer, Job, Register }
+import ./rules/standing { Standing }
+import ./words
+
+// There are no sentences for a job that's in order.
+pub fn for_job(register: Register, found: Findings, job: Job) -> List<Text> {
+  (recorded, forecast) =
+    (ledger_for(found.recorded, job.model), ledger_for(found.forecast, job.model))
+  match found.verdict(job) {
+    :done | :covered => []
+    :overdue => ["Its date has passed, and it counts for nobody until it's marked as done."]
+    :irregular => shortfalls(register, recorded, job, :past)
+    :uncovered => shortfalls(register, forecast, job, :future)
+    :dependent => reliance(register, recorded, forecast, job)
+  }
+}
+
+table Tense | be: Str   | not_be: Str | have: Str {
+  past      | "was"     | "wasn't"    | "had"
+  future    | "will be" | "won't be"  | "will have"
+}
+
+fn shortfalls(register: Register, ledger: Ledger, job: Job, tense: Tense) -> List<Text> {
+  is_supervised = job.supervisor is some(supervisor) and ledger.is_approved(supervisor, job.day)
+  job.crew().filter_map(person => {
+    installer = try register.installer(person)
+    standing = Standing(ledger.evidence(installer), job.day)
+    name = if job.supervisor == person { "Supervisor {installer.name}" } else { "{installer.name}" }
+    if is_supervised and standing.status != :left { return none }
+    some(match standing.status {
+      :approved => return none
+      :left => "{name} {tense.have} left the firm."
+      :training => "{name} {tense.be} in training."
+      :lapsed => "{name}'s approval {tense.have} lapsed for lack of practice."
+      :expired => "{name}'s {expired_courses(register, installer, standing)} {tense.have} expired."
+      :unapproved => "{name} {tense.not_be} approved for this model."
+    })
+  })
+}
+
+// Names the certificates that have run out, on the nearest route that needs no new course.
+fn expired_courses(register: Register, installer: Installer, standing: Standing) -> Text {
+  passed = installer.certificates.filter(it => it.issued <= standing.day).map(it => it.course)
+  route = standing.routes.first_where(
+    it => it.jobs_done >= it.route.supervised_jobs
+      and not it.missing_courses.is_empty()
+      and it.missing_courses.all(course => passed.has(course))
+  ) else panic("an expired standing has a route that was once finished")
+  names = route.missing_courses.map(course => words.course(register, course))
+  "{locale.list(names)} {if names.size == 1 { "certificate" } else { "certificates" }}"
+}
+
+fn reliance(register: Register, recorded: Ledger, forecast: Ledger, job: Job) -> List<Text> {
+  job.crew()
+    .filter(
+      person => forecast.is_approved(person, job.day) and not recorded.is_approved(person, job.day)
+    )
+    .map(person => {
+      bookings = forecast.credits_of(person).filter_map(credit => {
+        earlier = try register.job(credit.job)
+        if earlier.is_done or earlier.day >= job.day { none } else { some("{earlier.number}") }
+      })
+
+      "{words.person(register, person)} will only be approved if earlier work goes ahead: {locale.list(bookings)}."
+    })
+}
