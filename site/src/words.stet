@@ -14,6 +14,7 @@ pub fn standing_detail(standing: Standing) -> Text {
   match standing.status {
     :approved => approval_end(standing)
     :left => ""
+    _ if standing.is_approved_next_day() => "approved the next day"
     else => if standing.routes.first() is some(nearest) {
       "needs {steps(nearest)}"
     } else {

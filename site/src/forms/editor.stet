@@ -1,9 +1,11 @@
 // The one form that's open, which any screen can ask for.
 import ../rules/records { Certificate, InstallerId }
 import ./certificate_form { CertificateForm }
+import ./job_fields { JobFields }
+import ./job_form { JobForm }
 
 // A form that's given no record adds one.
-pub type Form = certificate(holder: InstallerId, existing: Certificate?)
+pub type Form = job(JobFields) | certificate(holder: InstallerId, existing: Certificate?)
 
 var current: Form? = none
 
@@ -21,6 +23,7 @@ pub view Editor() {
   wanted = @current else return
 
   match wanted {
+    :job(start) => <JobForm key={@times_opened} start={start}/>
     :certificate(holder, existing) => <CertificateForm
       key={@times_opened}
       holder={holder}

@@ -50,6 +50,11 @@ pub fn Standing.ends_soon(self) -> Bool {
   @approved_until() is some(last) and last.days_since(@day) <= warning_days
 }
 
+// True on the day of someone's last supervised job, which only counts from the next.
+pub fn Standing.is_approved_next_day(self) -> Bool {
+  @next == Turn { day: @day.plus(1), status: :approved }
+}
+
 // Of the approvals that someone lacks, the one that's the fewest steps away.
 pub fn next_approval(standings: [Standing]) -> Standing? {
   open = standings.filter(it => it.status is not :approved | :left and not it.routes.is_empty())

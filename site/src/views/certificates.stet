@@ -8,6 +8,7 @@ import ../office
 import ../rules/days { Day }
 import ../rules/records { Certificate, Installer }
 import ../words
+import ./edit_button { EditButton }
 
 data Row { course: Text, issued: Day, expires: Day?, certificate: Certificate }
 
@@ -41,14 +42,10 @@ pub view Certificates(installer: Installer) {
       match field {
         "issued" => "{words.date(row.issued)}"
         "expires" => <Expiry certificate={row.certificate}/>
-        "actions" => <button
-          class="ghost icon small"
+        "actions" => <EditButton
           aria-label="Correct {row.course}"
-          data-tip="Correct"
           on.click={editor.open(:certificate(installer.id, row.certificate))}
-        >
-          <Icon name={icons.pencil}/>
-        </button>
+        />
         else => "{@table.cell_text(row, field)}"
       }
     }

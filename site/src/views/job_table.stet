@@ -1,12 +1,15 @@
 // A table of jobs, each with its verdict and the reasons for it.
 import fields
 import extra/data_table { Column, FilterOption }
+import ../forms/editor
+import ../forms/job_fields { JobFields }
 import ../office
 import ../reasons
 import ../rules/days { Day }
 import ../rules/findings { Findings, Verdict }
 import ../rules/records { Job, JobId, Register }
 import ../words
+import ./edit_button { EditButton }
 
 pub data JobRow {
   id: JobId,
@@ -42,6 +45,7 @@ pub fn columns() -> List<Column> {
     data_table.column("model", "Model", filter: true),
     data_table.column("fitters", "Crew", cell_class: "wrap", also_shows: ["supervisor"]),
     data_table.column("verdict", "Status", options: verdicts, cell_class: "wrap"),
+    data_table.actions_column("Actions"),
   ]
 }
 
@@ -50,6 +54,7 @@ pub view JobCell(row: JobRow, field: Text) {
     "number" => <div><b class="job">{row.number}</b><small>{row.site}</small></div>
     "day" => "{words.date(row.day)}"
     "model" => "{row.model}"
+    "actions" => <EditButton aria-label="Edit {row.number}" on.click={edit_job(row.id)}/>
     "fitters" => <div>
       {row.fitters} if not row.supervisor.is_empty() {
         <small>"supervised by {row.supervisor}"</small>
@@ -64,6 +69,10 @@ pub view JobCell(row: JobRow, field: Text) {
       }
     </div>
   }
+}
+
+fn edit_job(id: JobId) {
+  if office.register.job(id) is some(job) { editor.open(:job(JobFields.from_job(job))) }
 }
 
 table tone(verdict: Verdict) -> Literal {

@@ -1,5 +1,8 @@
 // Every job, booked or completed. The table's search and filters are kept in the address.
+import icons { Icon }
 import extra/data_table { Query }
+import ../forms/editor
+import ../forms/job_form
 import ../office
 import ./frame { Frame }
 import ./job_table { JobCell, JobRow }
@@ -36,6 +39,9 @@ view Jobs(
         <h1>"Jobs"</h1>
         <p>"A job is covered if its supervisor, or else every fitter, is approved on its day."</p>
       </hgroup>
+      <button class="primary" on.click={editor.open(:job(job_form.blank()))}>
+        <Icon name={icons.plus}/>"Add job"
+      </button>
     </header>
     <data_table.DataTable table={@table} label="All jobs" empty="No jobs yet." cell={JobCell}/>
   </main>

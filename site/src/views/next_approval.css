@@ -9,6 +9,7 @@
 
 .summary { display: grid; justify-items: start; gap: 0.25rem; }
 .summary > * { margin: 0; }
+.summary > .row { margin-top: 0.5rem; }
 h2 { font-size: 1.375rem; }
 
 .eyebrow { color: var(--primary-text); font-size: 0.8125rem; font-weight: 600; }

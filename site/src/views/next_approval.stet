@@ -1,4 +1,7 @@
 // The nearest route to an installer's next approval, and who can help them along it.
+import ../forms/editor
+import ../forms/job_fields { JobFields }
+import ../forms/job_form
 import ../office
 import ../rules/days { Day }
 import ../rules/findings { Findings, ledger_for }
@@ -23,8 +26,31 @@ pub view NextApproval(installer: Installer, next: Standing) {
           <p class="muted">"{words.people(office.register, supervisors)} can supervise."</p>
         }
       }
-      if expected_approval(office.findings, installer, next) is some(day) {
-        <p class="success">"Approved from {words.date(day)} if the bookings go ahead."</p>
+      if next.is_approved_next_day() {
+        <p class="success">"Approved from {words.date(next.day.plus(1))}."</p>
+      } else {
+        if expected_approval(office.findings, installer, next) is some(day) {
+          <p class="success">"Approved from {words.date(day)} if the bookings go ahead."</p>
+        }
+        <div class="row">
+          if nearest.jobs_needed > 0 {
+            <button
+              class="primary"
+              on.click={editor.open(:job(JobFields {
+                ..job_form.blank(),
+                model: next.model,
+                fitters: [installer.id],
+              }))}
+            >
+              "Add a supervised job"
+            </button>
+          }
+          if not nearest.missing_courses.is_empty() {
+            <button on.click={editor.open(:certificate(installer.id, none))}>
+              "Record a course"
+            </button>
+          }
+        </div>
       }
     </div>
     <RouteSteps installer={installer} progress={nearest}/>

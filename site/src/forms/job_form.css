@@ -1,0 +1,1 @@
+.fitters { display: grid; gap: 0.375rem; }
