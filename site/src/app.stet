@@ -1,6 +1,7 @@
 // Each screen has a file in views/, and is drawn inside views/frame.stet.
 import calls { CallError }
 import site
+import ./views/at_risk
 import ./views/board
 import ./views/frame { Frame }
 import ./views/installers

@@ -26,6 +26,9 @@ pub live register = @saved.value.register
 pub live installers_by_name = by_name(@register.installers)
 pub live findings = Findings(@register, calendar.today)
 
+pub live at_risk =
+  @register.jobs.filter(job => @findings.verdict(job).is_at_risk).sorted_by(job => job.day)
+
 // The ledgers that the chosen date is read from.
 pub live ledgers = if calendar.is_forecast { @findings.forecast } else { @findings.recorded }
 

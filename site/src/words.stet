@@ -9,6 +9,11 @@ import ./rules/standing { Standing }
 
 pub fn date(day: Day) -> Text { locale.date(day.date()) }
 
+pub fn distance(day: Day, today: Day) -> Text {
+  days = day.days_since(today).abs().with_noun("day", "days")
+  if day < today { "{days} ago" } else if day > today { "In {days}" } else { "Today" }
+}
+
 // A few words to go under a status.
 pub fn standing_detail(standing: Standing) -> Text {
   match standing.status {

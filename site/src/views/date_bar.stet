@@ -1,10 +1,10 @@
 // Chooses the day whose standings are shown.
 import ../calendar
 import ../lanes
+import ../words
 
 pub view DateBar() {
   live offset = calendar.day.days_since(calendar.today)
-  live distance = @offset.abs().with_noun("day", "days")
 
   <div class="date-bar" class.is-away={@offset != 0} role="group" aria-label="Date shown">
     <label>
@@ -19,9 +19,7 @@ pub view DateBar() {
       value={@offset}
       on.input={calendar.show(calendar.today.plus(value))}
     />
-    <output>
-      if @offset < 0 { "{@distance} ago" } else if @offset > 0 { "In {@distance}" } else { "Today" }
-    </output>
+    <output>{words.distance(calendar.day, calendar.today)}</output>
     <label data-tip="For a future date, suppose that the jobs booked before it go ahead">
       <input
         type="checkbox"

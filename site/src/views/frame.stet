@@ -16,6 +16,12 @@ pub view Frame(children: view()) {
           <Icon name={icons.users}/>"Installers"
         </NavLink>
         <NavLink section="jobs" href="/jobs"><Icon name={icons.wrench}/>"Jobs"</NavLink>
+        <NavLink section="at-risk" href="/at-risk">
+          <Icon name={icons.triangle_alert}/>"At risk"
+          if not office.at_risk.is_empty() {
+            <span class="badge warning tally">"{office.at_risk.size}"</span>
+          }
+        </NavLink>
       </nav>
       <div class="row">
         <button

@@ -1,0 +1,37 @@
+import test_tabs { css, open_tab, wait }
+
+with test_tabs
+
+test "each booking at risk is listed in date order, with its reason" {
+  tab = open_tab("/at-risk")
+  expect tab.texts(css("nav .badge")) == ["4"]
+  expect tab.is_visible("4 of 12 bookings, each judged by who'll be approved on its own day.")
+  expect tab.texts(css("time b")) == ["7 Mar", "12 Mar", "21 Mar", "26 Mar"]
+  expect tab.texts(css(".why")) == [
+    "Gareth Pugh's approval will have lapsed for lack of practice.",
+    "Callum Reid will only be approved if earlier work goes ahead: J-1099.",
+    "Sofia Marchetti's approval will have lapsed for lack of practice.",
+    "Dev Patel's Wiring Regulations certificate will have expired.",
+  ]
+}
+
+test "sending a suggested supervisor takes the job off the list" {
+  tab = open_tab("/at-risk")
+
+  // Dev is approved for the Heron today, but won't be by the day of Sofia's job.
+  expect tab.texts(css(".risks li:nth-child(3) .fixes button")) == ["Tom Brennan"]
+  tab.click("Tom Brennan to supervise J-1106")
+  expect tab.texts(css(".effects li")) == ["J-1106: Covered"]
+  tab.click("Save")
+  expect tab.texts(css(".job")) == ["J-1100", "J-1103", "J-1107"]
+}
+
+test "a booking whose day has passed is overdue until it's marked as done" {
+  tab = open_tab("/at-risk")
+  wait(48h)
+  expect tab.texts(css(".risks .badge"))[0] == "Overdue"
+  tab.click("Mark as done: J-1096")
+  tab.click("Save")
+  expect tab.texts(css(".risks .badge"))
+    == ["Not covered", "Relies on a booking", "Not covered", "Not covered"]
+}

@@ -1,0 +1,3 @@
+nav a { position: relative; }
+
+.tally { position: absolute; inset-inline-end: 0.5rem; top: 0.375rem; }
