@@ -12,6 +12,7 @@ import ../words
 import ./edit_button { EditButton }
 import ./frame { Frame }
 import ./job_table { VerdictBadge }
+import ./saved_views { SavedViews }
 
 const max_suggestions = 3
 
@@ -28,6 +29,7 @@ view AtRisk() at "/at-risk" in Frame {
         </p>
       </hgroup>
     </header>
+    <SavedViews query={none}/>
     if office.at_risk.is_empty() {
       <div class="empty"><Icon name={icons.shield_check}/><p>"No booked job is at risk."</p></div>
     }

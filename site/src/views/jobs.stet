@@ -6,6 +6,7 @@ import ../forms/job_form
 import ../office
 import ./frame { Frame }
 import ./job_table { JobCell, JobRow }
+import ./saved_views { SavedViews }
 
 view Jobs(
   edit search: Text = "",
@@ -43,6 +44,7 @@ view Jobs(
         <Icon name={icons.plus}/>"Add job"
       </button>
     </header>
+    <SavedViews query={@query}/>
     <data_table.DataTable table={@table} label="All jobs" empty="No jobs yet." cell={JobCell}/>
   </main>
 }

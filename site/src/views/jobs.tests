@@ -1,4 +1,4 @@
-import test_tabs { css, open_tab, role }
+import test_tabs { css, open_tab, role, wait }
 
 with test_tabs
 
@@ -21,4 +21,27 @@ test "an installer's pane says how each of their jobs counts" {
     "Counts: fitted under supervision",
     "Counts: fitted under supervision",
   ]
+}
+
+test "the view of booked jobs has all of them, soonest first" {
+  tab = open_tab("/at-risk")
+  tab.click("Booked")
+  expect tab.texts(css(".job")) == List.filled_by(12, at => "J-{1096 + at}")
+  expect tab.texts(css(".views [aria-current]")) == ["Booked"]
+}
+
+test "a view that's saved brings back its search and filter after a reload" {
+  tab = open_tab("/jobs?filter=verdict:uncovered")
+  tab.type("Search", "Dev Patel")
+  wait(1s)
+  tab.click("Save this view")
+  tab.type("View name", "Dev's problems")
+  tab.click("Save view")
+  tab.click(role(:link, "All jobs"))
+  tab.reload()
+  expect tab.count(css(".job")) == 25
+  tab.click("Dev's problems")
+  expect tab.texts(css(".job")) == ["J-1107"]
+  tab.click("Forget Dev's problems")
+  expect not tab.is_visible("Dev's problems")
 }
