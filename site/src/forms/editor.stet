@@ -1,11 +1,17 @@
 // The one form that's open, which any screen can ask for.
-import ../rules/records { Certificate, InstallerId }
+import router
+import ../rules/changes { Change }
+import ../rules/records { Certificate, Installer, InstallerId }
 import ./certificate_form { CertificateForm }
+import ./installer_form { InstallerForm }
 import ./job_fields { JobFields }
 import ./job_form { JobForm }
 
 // A form that's given no record adds one.
-pub type Form = job(JobFields) | certificate(holder: InstallerId, existing: Certificate?)
+pub type Form =
+  | job(JobFields)
+  | installer(Installer?)
+  | certificate(holder: InstallerId, existing: Certificate?)
 
 var current: Form? = none
 
@@ -19,10 +25,22 @@ pub fn open(form: Form) {
 
 pub fn close() { @current = none }
 
+// Closes the form, and goes to the record's own screen if it has one, or away from one that's gone.
+pub fn finish(change: Change) {
+  match change {
+    :save(:installer(it)) => router.push("/installers/{Int(it.id)}")
+    :remove(:installer(_)) => router.replace("/installers")
+    else => {}
+  }
+
+  close()
+}
+
 pub view Editor() {
   wanted = @current else return
 
   match wanted {
+    :installer(existing) => <InstallerForm key={@times_opened} existing={existing}/>
     :job(start) => <JobForm key={@times_opened} start={start}/>
     :certificate(holder, existing) => <CertificateForm
       key={@times_opened}

@@ -7,6 +7,7 @@ import ../rules/records { Installer, InstallerId, JobId }
 import ../rules/standing
 import ../words
 import ./job_fields { JobFields }
+import ./name_field { NameField }
 import ./record_dialog { RecordDialog }
 
 pub fn blank() -> JobFields {
@@ -24,7 +25,7 @@ pub view JobForm(start: JobFields) {
     existing={@existing}
   >
     <div class="pair">
-      <label>"Job number" <input required pattern=`.*\S.*` value={edit @fields.number}/></label>
+      <NameField label="Job number" value={edit @fields.number}/>
       <label>"Date" <input type="date" required value={edit @fields.day}/></label>
       <label>
         "Charger model"

@@ -26,11 +26,14 @@ pub view RecordDialog(title: Str, draft: Record?, existing: Record?, children: v
   live outcome = try_out(office.register, office.findings, @change)
 
   fn submit() {
-    @has_tried = true
+    wanted = copy (@change else return)
+    office.commit(wanted) catch Refusal(_) {
+      // The outcome already has the reason, and now shows it.
+      @has_tried = true
+      return
+    }
 
-    // The outcome already has the reason for a refusal, and now shows it.
-    office.commit(@change else return) catch Refusal(_) { return }
-    editor.close()
+    editor.finish(wanted)
   }
 
   <dialog.AlertDialog class="record" aria-label={title} on.close={editor.close()}>

@@ -47,12 +47,12 @@ fn compare(before: Evidence, after: Evidence, today: Day) -> Shift {
   }
 }
 
+// Someone's leaving is no news for a model that they never began on.
 fn Shift.matters(self) -> Bool {
-  @before.status != @after.status
+  was_never_begun = [@before.status, @after.status].all(it => it is :unapproved | :left)
+  (@before.status != @after.status and not was_never_begun)
     or @before.approved_until() != @after.approved_until()
-    or @days_lost > 0
-    or @days_gained > 0
-    or @jobs_gained != 0
+    or (@days_lost, @days_gained, @jobs_gained) != (0, 0, 0)
 }
 
 // Counts the days before `end` that one timeline approves and the other doesn't.

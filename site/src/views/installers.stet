@@ -4,6 +4,7 @@ import icons { Icon }
 import router
 import widgets/tabs
 import ../calendar
+import ../forms/editor
 import ../lanes { Lane, Scale }
 import ../office
 import ../rules/findings
@@ -22,7 +23,12 @@ import ./status_chip { StatusChip }
 view Installers(children: view()) in Frame {
   <main class="split">
     <section>
-      <header><h2>"Installers"</h2></header>
+      <header>
+        <h2>"Installers"</h2>
+        <button class="small" aria-label="Add installer" on.click={editor.open(:installer(none))}>
+          <Icon name={icons.plus}/>"Add"
+        </button>
+      </header>
       <ul class="list">
         for installer in office.installers_by_name {
           approvals = office.ledgers.count(it => it.is_approved(installer.id, calendar.day))
@@ -88,6 +94,7 @@ view Pane(installer: Installer) {
           }
         </p>
       </hgroup>
+      <button class="end" on.click={editor.open(:installer(installer))}>"Edit details"</button>
     </header>
     <DateBar/>
     if standing.next_approval(@standings) is some(next) {

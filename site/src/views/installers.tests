@@ -43,3 +43,34 @@ test "the pane follows the chosen date" {
 test "an old link to an installer says that they've gone" {
   expect open_tab("/installers/99").is_visible("That installer isn't in the register.")
 }
+
+test "a new installer's pane opens, and they can be deleted while they have no jobs" {
+  tab = open_tab("/installers")
+  tab.click("Add installer")
+  tab.type("Name", "   ")
+  tab.click("Save")
+  tab.type("Name", " Ada Quinn ")
+  tab.click("Save")
+  expect tab.texts(css("h1")) == ["Ada Quinn"] and tab.count(css(".list li")) == 12
+  tab.click("Edit details")
+  tab.click("Delete")
+  tab.click("Delete it")
+  expect tab.address() == "/installers" and tab.count(css(".list li")) == 11
+}
+
+test "a supervisor can't be deleted, and their leaving doesn't undo the training that they gave" {
+  tab = open_tab("/installers/2")
+  tab.click("Edit details")
+  tab.click("Delete")
+  expect tab.is_disabled("Delete it")
+  tab.click("Keep it")
+  tab.type("Last day", "2027-02-28")
+  expect tab.texts(css(".effects li")) == [
+    "Tom Brennan, Wren 7: Approved → Left the firm · 1 day of approval lost",
+    "Tom Brennan, Heron Solar: Approved → Left the firm · 1 day of approval lost",
+    "J-1102: Not covered",
+  ]
+  tab.click("Save")
+  tab.visit("/at-risk")
+  expect tab.is_visible("Tom Brennan will have left the firm.")
+}

@@ -1,0 +1,39 @@
+import ../office
+import ../rules/changes { Record }
+import ../rules/days { Day }
+import ../rules/records { Installer, InstallerId, Name }
+import ./name_field { NameField }
+import ./record_dialog { RecordDialog }
+
+pub view InstallerForm(existing: Installer?) {
+  var id = existing?.id else InstallerId(office.new_id())
+  var name: Text = existing?.name else ""
+  var team: Text = existing?.team else ""
+  var last_day: Day? = existing?.last_day
+
+  fn draft() -> Record? {
+    Record.installer(Installer {
+      id: @id,
+      name: try Name.of(@name.trim()),
+      team: @team.trim(),
+      last_day: @last_day,
+      certificates: existing?.certificates else [],
+    })
+  }
+
+  <RecordDialog
+    title={if existing is none { "New installer" } else { "Edit installer" }}
+    draft={draft()}
+    existing={existing.map(it => Record.installer(it))}
+  >
+    <NameField label="Name" value={edit @name}/>
+    <div class="pair">
+      <label>"Team or depot" <input placeholder="Optional" value={edit @team}/></label>
+      <label>
+        "Last day"
+        <input type="date" aria-label="Last day" value={edit @last_day}/>
+        <small>"For a leaver. The jobs that they supervised until then still count."</small>
+      </label>
+    </div>
+  </RecordDialog>
+}
