@@ -6,6 +6,7 @@ import ./views/board
 import ./views/frame { Frame }
 import ./views/installers
 import ./views/jobs
+import ./views/models
 
 const config = site.Config { language: "en-GB" }
 

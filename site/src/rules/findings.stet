@@ -23,7 +23,7 @@ pub table Verdict | label: Str            | is_at_risk: Bool {
 
 pub fn Findings.new(register: Register, today: Day) -> Findings {
   done = register.jobs.filter(job => job.is_done)
-  expected = register.jobs.filter(job => job.is_done or job.day >= today)
+  expected = register.jobs.filter(job => job.is_done or job.is_expected(today))
   Findings {
     today,
     recorded: register.models.map(model => Ledger(register, model, done)),

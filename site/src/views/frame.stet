@@ -22,6 +22,7 @@ pub view Frame(children: view()) {
             <span class="badge warning tally">"{office.at_risk.size}"</span>
           }
         </NavLink>
+        <NavLink section="models" href="/models"><Icon name={icons.plug_zap}/>"Models"</NavLink>
       </nav>
       <div class="row">
         <button
