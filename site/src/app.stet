@@ -3,6 +3,7 @@ import calls { CallError }
 import site
 import ./views/at_risk
 import ./views/board
+import ./views/courses
 import ./views/frame { Frame }
 import ./views/installers
 import ./views/jobs

@@ -1,17 +1,23 @@
 // The one form that's open, which any screen can ask for.
 import router
 import ../rules/changes { Change }
-import ../rules/records { Certificate, Installer, InstallerId }
+import ../rules/records { Certificate, Course, Installer, InstallerId, Model, ModelId, Route }
 import ./certificate_form { CertificateForm }
+import ./course_form { CourseForm }
 import ./installer_form { InstallerForm }
 import ./job_fields { JobFields }
 import ./job_form { JobForm }
+import ./model_form { ModelForm }
+import ./route_form { RouteForm }
 
 // A form that's given no record adds one.
 pub type Form =
   | job(JobFields)
   | installer(Installer?)
   | certificate(holder: InstallerId, existing: Certificate?)
+  | course(Course?)
+  | model(Model?)
+  | route(model: ModelId, existing: Route?)
 
 var current: Form? = none
 
@@ -30,6 +36,8 @@ pub fn finish(change: Change) {
   match change {
     :save(:installer(it)) => router.push("/installers/{Int(it.id)}")
     :remove(:installer(_)) => router.replace("/installers")
+    :save(:model(it)) => router.push("/models/{Int(it.id)}")
+    :remove(:model(_)) => router.replace("/models")
     else => {}
   }
 
@@ -40,6 +48,9 @@ pub view Editor() {
   wanted = @current else return
 
   match wanted {
+    :course(existing) => <CourseForm key={@times_opened} existing={existing}/>
+    :model(existing) => <ModelForm key={@times_opened} existing={existing}/>
+    :route(model, existing) => <RouteForm key={@times_opened} model={model} existing={existing}/>
     :installer(existing) => <InstallerForm key={@times_opened} existing={existing}/>
     :job(start) => <JobForm key={@times_opened} start={start}/>
     :certificate(holder, existing) => <CertificateForm

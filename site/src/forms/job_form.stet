@@ -58,7 +58,7 @@ view Fitters(edit fields: JobFields) {
   live chosen =
     @fields.fitters.map(id => Option { value: "{id}", label: words.person(office.register, id) })
 
-  <div class="fitters">
+  <div class="picker">
     <label for="fitters">"Fitters"</label>
     <combobox.MultiSelect
       id="fitters"

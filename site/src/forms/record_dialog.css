@@ -3,6 +3,8 @@
 
 .record :global(.pair) { display: grid; grid-template-columns: repeat(2, minmax(0, 1fr)); align-items: start; gap: 1rem; }
 
+.record :global(.picker) { display: grid; gap: 0.375rem; }
+
 .preview {
   max-height: 19rem;
   padding: 0.75rem 0.875rem;

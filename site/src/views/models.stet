@@ -1,18 +1,25 @@
 // The list of models, and each one's routes and lineage beside it.
 import icons { Icon }
 import router
+import ../forms/editor
 import ../office
 import ../rules/findings { ledger_for }
-import ../rules/records { Model, ModelId, Route }
+import ../rules/records { Model, ModelId, Register, Route }
 import ../words
 import ./date_bar { DateBar }
+import ./edit_button { EditButton }
 import ./frame { Frame }
 import ./lineage_chart { LineageChart }
 
-pub view Models(children: view()) in Frame {
+view Models(children: view()) in Frame {
   <main class="split">
     <section>
-      <header><h2>"Models"</h2></header>
+      <header>
+        <h2>"Models"</h2>
+        <button class="small" aria-label="Add model" on.click={editor.open(:model(none))}>
+          <Icon name={icons.plus}/>"Add"
+        </button>
+      </header>
       <ul class="list">
         for model in office.register.models {
           is_open = router.segments().get(1) == "{model.id}"
@@ -58,14 +65,9 @@ view Pane(model: Model) {
           }
         </p>
       </hgroup>
+      <button class="end" on.click={editor.open(:model(model))}>"Edit details"</button>
     </header>
-    <div class="row"><h2>"Routes to approval"</h2></div>
-    if model.routes.is_empty() {
-      <p class="alert warning">"Nobody can be approved for this model until it has a route."</p>
-    }
-    <div class="routes">
-      for route in model.routes { <RouteCard route={route}/> }
-    </div>
+    <Routes model={model}/>
     <hgroup class="lineage">
       <h2>"Who trained whom"</h2>
       <p>
@@ -77,9 +79,38 @@ view Pane(model: Model) {
   </article>
 }
 
-view RouteCard(route: Route) {
+view Routes(model: Model) {
+  <div class="row">
+    <h2>"Routes to approval"</h2>
+    <button class="small end" on.click={editor.open(:route(model.id, none))}>
+      <Icon name={icons.plus}/>"Add route"
+    </button>
+  </div>
+  if not has_first_route(office.register, model) {
+    <p class="alert warning">
+      "Nobody can be the first to be approved, so nobody can supervise. Add a route with a hands-on course and no supervised jobs."
+    </p>
+  }
+  <div class="routes">
+    for route in model.routes {
+      <RouteCard route={route} on.open={editor.open(:route(model.id, route))}/>
+    }
+  </div>
+}
+
+// Whether there's a route that can be finished without a supervisor.
+fn has_first_route(register: Register, model: Model) -> Bool {
+  model.routes.any(route => {
+    gives_practice = register.courses.any(it => it.is_hands_on and route.courses.has(it.id))
+    route.supervised_jobs == 0 and (gives_practice or model.practice_days is none)
+  })
+}
+
+view RouteCard(route: Route, on.open) {
   <div class="card">
-    <div class="row"><h3>{route.name}</h3></div>
+    <div class="row">
+      <h3>{route.name}</h3><EditButton aria-label="Edit {route.name}" on.click={on.open()}/>
+    </div>
     <ul>
       for course in route.courses {
         <li><Icon name={icons.award}/>{words.course(office.register, course)}</li>

@@ -24,3 +24,25 @@ test "a link runs from the supervisor's lane to the trainee's, on the job's day"
   expect (link.y + link.height - (to.y + to.height / 2.0)).abs() < 0.25
   expect (link.x + link.width / 2.0 - (to.x + to.width * 495.0 / 810.0)).abs() < 0.25
 }
+
+test "asking for fewer supervised jobs approves the trainee who now has enough" {
+  tab = open_tab("/models/2")
+  tab.click("Edit On the job")
+  tab.type("Supervised jobs", "2")
+  tab.click("Save")
+  tab.visit("/installers/4")
+  expect tab.texts(css("summary .standing"))[1] == "Approved until 2 Jun 2027"
+}
+
+test "lifting the practice limit brings back someone who had lapsed" {
+  tab = open_tab("/models/2")
+  tab.click("Edit details")
+  tab.type("Days without practice before approval lapses", "")
+  expect tab.texts(css(".effects li"))[2..] == [
+    "Gareth Pugh, Kestrel 22: Lapsed → Approved · 46 days of approval gained",
+    "J-1100: Covered",
+  ]
+  tab.click("Save")
+  expect tab.is_visible("Approval doesn't lapse for lack of practice.")
+    and tab.count(css(".card")) == 2
+}

@@ -1,1 +1,0 @@
-.fitters { display: grid; gap: 0.375rem; }

@@ -1,0 +1,43 @@
+import ../office
+import ../rules/changes { Record }
+import ../rules/records { Model, ModelId, Name, PracticeDays }
+import ./name_field { NameField }
+import ./record_dialog { RecordDialog }
+
+const usual_practice_days = 180
+
+pub view ModelForm(existing: Model?) {
+  var id = existing?.id else ModelId(office.new_id())
+  var name: Text = existing?.name else ""
+  var description: Text = existing?.description else ""
+  var practice_days: PracticeDays? = if existing is some(it) {
+    it.practice_days
+  } else {
+    usual_practice_days
+  }
+
+  fn draft() -> Record? {
+    Record.model(Model {
+      id: @id,
+      name: try Name.of(@name.trim()),
+      description: @description.trim(),
+      practice_days: @practice_days,
+      routes: existing?.routes else [],
+    })
+  }
+
+  <RecordDialog
+    title={if existing is none { "New model" } else { "Edit model" }}
+    draft={draft()}
+    existing={existing.map(it => Record.model(it))}
+  >
+    <div class="pair">
+      <NameField label="Name" value={edit @name}/>
+      <label>"Description" <input placeholder="Optional" value={edit @description}/></label>
+    </div>
+    <label>
+      "Days without practice before approval lapses"
+      <input inputmode="numeric" placeholder="Never lapses" value={edit @practice_days}/>
+    </label>
+  </RecordDialog>
+}
