@@ -5,6 +5,7 @@ import ./views/at_risk
 import ./views/board
 import ./views/courses
 import ./views/frame { Frame }
+import ./views/history
 import ./views/installers
 import ./views/jobs
 import ./views/models

@@ -1,28 +1,26 @@
 // The register as this browser has saved it, and all that follows from it.
-import json { Json }
 import locale
 import storage
 import extra/undo { History }
 import widgets/toasts
 import ./calendar
+import ./effects
 import ./rules/changes { Change }
 import ./rules/findings { Findings }
 import ./rules/records { Installer, Register }
 import ./sample
+import ./saved { Entry, Saved }
 import ./words
-
-data Saved { register: Register, is_sample: Bool }
-
-Saved is Json
 
 var first_visit = Saved { register: sample.firm(calendar.today), is_sample: true }
 
-var history = History<Saved>.new(max_steps: 50)
+var steps = History<Saved>.new(max_steps: 50)
 
 // Undo restores a whole earlier register, so it's forgotten as soon as another tab saves.
-live saved = storage.slot("register", @first_visit, area: :unsent, on.outside_change: forget_undo())
+live slot = storage.slot("register", @first_visit, area: :unsent, on.outside_change: forget_undo())
 
-pub live register = @saved.value.register
+pub live register = @slot.value.register
+pub live history = @slot.value.history
 pub live installers_by_name = by_name(@register.installers)
 pub live findings = Findings(@register, calendar.today)
 
@@ -32,23 +30,25 @@ pub live at_risk =
 // The ledgers that the chosen date is read from.
 pub live ledgers = if calendar.is_forecast { @findings.forecast } else { @findings.recorded }
 
-pub live can_undo = @history.can_undo()
-pub live can_redo = @history.can_redo()
+pub live can_undo = @steps.can_undo()
+pub live can_redo = @steps.can_redo()
 
 // A form picks its id when it opens, so sending it twice adds one record, and two tabs don't clash.
 pub fn new_id() -> Int { Random.below(1 << 48) }
 
 // Fails with a Refusal, and changes nothing, if the change makes no sense.
 pub fn commit(change: Change) {
-  @saved.read_again()
+  @slot.read_again()
   next = changes.apply(@register, change, calendar.today)
-  store(Saved { ..@saved.value, register: next }, words.change(@register, change))
+  if next == @register { return }
+  summary = words.change(@register, change)
+  entry = Entry { at: Clock.now(), summary, effects: effects.between(@register, @findings, next) }
+  store(@slot.value.after(next, entry), summary)
 }
 
 fn store(next: Saved, message: Text) {
-  if next == @saved.value { return }
-  @history.record(@saved.value)
-  @saved.set(next)
+  @steps.record(@slot.value)
+  @slot.set(next)
   offer_undo(message)
 }
 
@@ -60,18 +60,18 @@ action offer_undo(message: Text) {
 }
 
 pub fn undo_change() {
-  var value = copy @saved.value
-  if @history.undo(edit value) { @saved.set(value) }
+  var value = copy @slot.value
+  if @steps.undo(edit value) { @slot.set(value) }
   offer_undo.stop()
 }
 
 pub fn redo_change() {
-  var value = copy @saved.value
-  if @history.redo(edit value) { @saved.set(value) }
+  var value = copy @slot.value
+  if @steps.redo(edit value) { @slot.set(value) }
 }
 
 fn forget_undo() {
-  @history.clear()
+  @steps.clear()
   offer_undo.stop()
 }
 

@@ -86,3 +86,20 @@ test "deleting a certificate shows what goes with it, and asks first" {
   tab.click("Delete it")
   expect approved_for_wren(tab) == "7"
 }
+
+test "the history keeps what the preview showed, newest first, until a change is undone" {
+  tab = move_mayas_assessment()
+  previewed = tab.texts(css(".effects li"))
+  tab.click("Save")
+  tab.click("Correct Battery Safety")
+  tab.type("Certificate number", "B-1")
+  tab.click("Save")
+  tab.click("History")
+  expect tab.texts(css(".entries h2")) == [
+    "Saved Maya Okafor's Battery Safety certificate",
+    "Saved Maya Okafor's Wren Factory Assessment certificate",
+  ]
+  expect previewed.size == 8 and tab.texts(css(".effects li")) == previewed
+  for _ in 0..2 { tab.click("Undo") }
+  expect tab.is_visible("Nothing has been changed yet.")
+}

@@ -24,6 +24,7 @@ pub view Frame(children: view()) {
         </NavLink>
         <NavLink section="models" href="/models"><Icon name={icons.plug_zap}/>"Models"</NavLink>
         <NavLink section="courses" href="/courses"><Icon name={icons.award}/>"Courses"</NavLink>
+        <NavLink section="history" href="/history"><Icon name={icons.history}/>"History"</NavLink>
       </nav>
       <div class="row">
         <button
