@@ -1,4 +1,5 @@
 // The register as this browser has saved it, and all that follows from it.
+import json
 import locale
 import storage
 import extra/undo { History }
@@ -12,14 +13,25 @@ import ./sample
 import ./saved { Entry, Saved }
 import ./words
 
+const storage_key = "register"
+
 var first_visit = Saved { register: sample.firm(calendar.today), is_sample: true }
 
 var steps = History<Saved>.new(max_steps: 50)
 
 // Undo restores a whole earlier register, so it's forgotten as soon as another tab saves.
-live slot = storage.slot("register", @first_visit, area: :unsent, on.outside_change: forget_undo())
+live slot = storage.slot(
+  storage_key,
+  @first_visit,
+  from_text: saved.from_text,
+  area: :unsent,
+  on.outside_change: forget_undo(),
+)
 
 pub live register = @slot.value.register
+pub live is_sample = @slot.value.is_sample
+pub live is_unreadable = @slot.is_unreadable
+pub live is_unsaved = @slot.has_failed
 pub live history = @slot.value.history
 pub live installers_by_name = by_name(@register.installers)
 pub live findings = Findings(@register, calendar.today)
@@ -46,10 +58,19 @@ pub fn commit(change: Change) {
   store(@slot.value.after(next, entry), summary)
 }
 
-fn store(next: Saved, message: Text) {
+// If what's saved can't be read, this is that text as it stands, so that someone can mend it.
+pub fn backup() -> Text {
+  if @is_unreadable and Storage.get(:unsent, storage_key) is some(text) {
+    text
+  } else {
+    json.encode(@slot.value)
+  }
+}
+
+pub fn store(next: Saved, message: Text) {
   @steps.record(@slot.value)
   @slot.set(next)
-  offer_undo(message)
+  if @is_unsaved { offer_undo.stop() } else { offer_undo(message) }
 }
 
 // Each toast takes the last one's place, so its button can only undo the change that it names.

@@ -7,7 +7,9 @@ import ../office
 import ../rules/ledger { Ledger }
 import ../rules/records { InstallerId, ModelId }
 import ../rules/standing { Standing }
+import ./backup { StorageNotice }
 import ./date_bar { DateBar }
+import ./first_steps { FirstSteps }
 import ./frame { Frame }
 import ./status_chip { StatusChip }
 
@@ -16,32 +18,42 @@ data Row { id: InstallerId, name: Text, team: Text }
 Row is fields.Fields
 
 view Board() at "/" in Frame {
-  // While a model is picked, the table only lists the people who are approved for it.
-  var picked: ModelId? = none
-
   <title>"Board · Installer Register"</title>
   <main class="flow">
+    <StorageNotice/>
     <header>
       <hgroup>
         <h1>"Who can fit what"</h1>
-        <p>
-          "Worked out from certificates and completed jobs. Pick a model to see who can fit it alone."
-        </p>
+        <p>"Every approval is worked out from certificates and completed jobs."</p>
       </hgroup>
     </header>
-    <DateBar/>
-    <div class="models">
-      for ledger in office.ledgers key ledger.model.id {
-        is_picked = @picked == ledger.model.id
-        <ModelTile
-          ledger={ledger}
-          aria-pressed={is_picked}
-          on.click={@picked = if is_picked { none } else { ledger.model.id }}
-        />
-      }
-    </div>
-    <Matrix picked={@picked}/>
+    if office.register.installers.is_empty() or office.register.models.is_empty() {
+      <FirstSteps/>
+    } else {
+      <Standings/>
+    }
   </main>
+}
+
+view Standings() {
+  // While a model is picked, the table only lists the people who are approved for it.
+  var picked: ModelId? = none
+
+  <DateBar/>
+  <div class="models">
+    for ledger in office.ledgers key ledger.model.id {
+      is_picked = @picked == ledger.model.id
+      <ModelTile
+        ledger={ledger}
+        aria-pressed={is_picked}
+        data-tip={
+          if is_picked { "List everyone again" } else { "List only who can fit this alone" }
+        }
+        on.click={@picked = if is_picked { none } else { ledger.model.id }}
+      />
+    }
+  </div>
+  <Matrix picked={@picked}/>
 }
 
 view ModelTile(ledger: Ledger, ...button) {

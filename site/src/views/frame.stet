@@ -1,6 +1,7 @@
 // What surrounds every screen.
 import icons { Icon }
 import router
+import widgets/dialog
 import widgets/toasts
 import widgets/tooltips
 import ../forms/editor { Editor }
@@ -45,10 +46,12 @@ pub view Frame(children: view()) {
         >
           <Icon name={icons.redo_2}/>
         </button>
+        if office.is_unsaved { <a class="badge danger" href="/history">"Not saved"</a> }
       </div>
     </header>
     children()
     <Editor/>
+    <dialog.ConfirmDialog/>
     <toasts.ToastList/>
     <tooltips.Tooltips/>
   </div>

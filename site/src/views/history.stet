@@ -3,6 +3,7 @@ import icons { Icon }
 import locale
 import ../office
 import ../saved { max_entries }
+import ./backup { BackupButtons }
 import ./effect_list { EffectList }
 import ./frame { Frame }
 
@@ -16,6 +17,7 @@ view History() at "/history" in Frame {
           "Every change rechecks everyone. The last {max_entries} are kept here, with what each one moved."
         </p>
       </hgroup>
+      <BackupButtons/>
     </header>
     if office.history.is_empty() {
       <div class="empty"><Icon name={icons.history}/><p>"Nothing has been changed yet."</p></div>

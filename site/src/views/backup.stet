@@ -1,0 +1,91 @@
+// Saving the whole register to a file, and replacing it.
+import browser
+import icons { Icon }
+import uploads
+import widgets/dialog
+import widgets/menus
+import widgets/toasts
+import ../calendar
+import ../office
+import ../rules/records { Register }
+import ../sample
+import ../saved { Saved }
+
+pub view BackupButtons() {
+  <div class="row">
+    <button on.click={download()}><Icon name={icons.download}/>"Download backup"</button>
+    <uploads.FileButton
+      accept=".json"
+      multiple={false}
+      on.files={for file in value { restore(file) }}
+    >
+      <Icon name={icons.upload}/>"Restore"
+    </uploads.FileButton>
+    <menus.Menu class="icon" aria-label="More">
+      view label() { <Icon name={icons.ellipsis}/> }
+      <menus.MenuItem on.click={start_empty()}>"Start an empty register"</menus.MenuItem>
+      <menus.MenuItem on.click={load_sample()}>"Load the sample firm"</menus.MenuItem>
+    </menus.Menu>
+  </div>
+}
+
+// Says so whenever what's on the screen isn't the office's own saved register.
+pub view StorageNotice() {
+  if office.is_unreadable {
+    <div class="alert danger row" role="alert">
+      "The register in this browser can't be read, so this is the sample firm."
+      <button class="small end" on.click={download()}>"Download what was saved"</button>
+    </div>
+  } else if office.is_sample {
+    <div class="alert row">
+      "This is a sample firm. Try correcting one of Maya Okafor's certificates, and see who depended on it."
+      <button class="small end" on.click={start_empty()}>"Start your own register"</button>
+    </div>
+  }
+}
+
+fn download() {
+  Files.download(File([office.backup()], "installer-register-{calendar.today}.json"))
+}
+
+action restore(file: File) {
+  skip if running
+
+  if saved.from_text(await Files.read_text(file) else "") is some(found) {
+    await replace_register(found, "this backup")
+  } else {
+    toasts.show("That file isn't a valid backup, so nothing was changed.", kind: :error)
+  }
+}
+
+action start_empty() {
+  skip if running
+
+  await replace_register(Saved { register: Register() }, "an empty one")
+}
+
+action load_sample() {
+  skip if running
+
+  await replace_register(
+    Saved { register: sample.firm(calendar.today), is_sample: true },
+    "the sample firm",
+  )
+}
+
+fn replace_register(next: Saved, name: Str) {
+  detail = "It has {contents(office.register)} now, and will have {contents(next.register)}."
+  if await dialog.confirm(
+    "Replace the register with {name}?",
+    detail,
+    accept: "Replace",
+    is_destructive: true,
+  ) {
+    office.store(next, "Replaced the register with {name}")
+  }
+}
+
+fn contents(register: Register) -> Text {
+  installers = register.installers.size.with_noun("installer", "installers")
+  "{installers} and {register.jobs.size.with_noun("job", "jobs")}"
+}

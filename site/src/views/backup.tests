@@ -1,0 +1,104 @@
+import test_tabs { BrowserTab, css, open_tab, role, wait }
+
+with test_tabs
+
+fn sample_backup() -> Text {
+  tab = open_tab("/history", browser: "another office")
+  tab.click("Download backup")
+  tab.downloads()[0].text()
+}
+
+fn choose_backup(tab: BrowserTab, text: Str) {
+  tab.click("History")
+  tab.add_file("backup.json", "application/json", text.bytes)
+  tab.type("Restore", "backup.json")
+  wait(1s)
+}
+
+fn open_empty_register() -> BrowserTab {
+  tab = open_tab("/")
+  tab.click("Start your own register")
+  tab.click("Replace")
+  tab
+}
+
+test "a backup restores the register in another browser" {
+  tab = open_empty_register()
+  choose_backup(tab, sample_backup())
+  expect tab.is_visible(
+    "It has 0 installers and 0 jobs now, and will have 11 installers and 107 jobs."
+  )
+  tab.click("Replace")
+  tab.click("Board")
+  expect tab.texts(css(".count b")) == ["8", "2", "3", "1"]
+}
+
+test "a file that isn't a backup, or that has a job twice, is turned away" {
+  tab = open_empty_register()
+  choose_backup(
+    tab,
+    if each(true, false) { "hello" } else { sample_backup().replace("J-1002", "J-1001") },
+  )
+  expect tab.is_visible("That file isn't a valid backup, so nothing was changed.")
+  expect not tab.is_visible("Replace")
+}
+
+test "a saved register that can't be read is reported, and can be rescued" {
+  tab = open_tab("/")
+  tab.store(:unsent, "register", "damaged")
+  tab.reload()
+  tab.click("Download what was saved")
+  expect tab.downloads()[0].text() == "damaged"
+}
+
+test "a change isn't called saved when the browser has no room for it" {
+  tab = open_tab("/courses")
+  is_full = each(false, true)
+  tab.set_storage_full(is_full)
+  tab.click("Add course")
+  tab.type("Name", "First Aid")
+  tab.click("Save")
+  expect tab.is_visible("Saved the course First Aid") == not is_full
+  expect tab.is_visible("Not saved") == is_full
+}
+
+test "each list has something to say when the register is empty" {
+  tab = open_empty_register()
+  for (link, sentence) in [
+    ("Jobs", "No jobs yet."),
+    ("At risk", "No booked job is at risk."),
+    ("Courses", "No courses yet."),
+  ] {
+    tab.click(link)
+    expect tab.is_visible(sentence)
+  }
+}
+
+test "a new firm gets from an empty register to its first approval" {
+  tab = open_empty_register()
+  tab.click("Add course")
+  tab.type("Name", "Factory day")
+  tab.click("Hands-on, so passing it counts as practice")
+  tab.click("Save")
+
+  tab.click("Add model")
+  tab.type("Name", "Volt")
+  tab.click("Save")
+  tab.click("Add route")
+  tab.type("Name", "Direct")
+  tab.type("Supervised jobs", "0")
+  tab.type("Courses needed", "fac")
+  tab.click(role(:option, "Factory day"))
+  tab.click("Save")
+
+  tab.click("Board")
+  tab.click("Add installer")
+  tab.type("Name", "Ada")
+  tab.click("Save")
+  tab.click("Record a course")
+  tab.type("Course", "Factory day")
+  tab.click("Save")
+  expect tab.is_visible("Ada is approved for every model.")
+  tab.click("Board")
+  expect tab.texts(css(".standing")) == ["Approved until 28 Aug 2027"]
+}
