@@ -1,0 +1,61 @@
+// Tests of the page as a whole. Each screen's own are beside it, in views/.
+import json
+import test_tabs { css, open_tab }
+import ./rules/fixtures { add_job, ann, assessment, basics, certify, day, small_firm }
+import ./rules/records { Installer, InstallerId, Model, ModelId, Register }
+import ./saved { Saved }
+
+with test_tabs
+
+// Forty installers fit five models for a thousand days. Ann supervises for the first eighty.
+fn large_firm() -> Register {
+  var firm = small_firm()
+  firm.installers =
+    List.filled_by(41, at => Installer { id: InstallerId(at + 1), name: "Fitter {at + 1}" })
+  volt = copy firm.models[0]
+  firm.models =
+    List.filled_by(5, at => Model { ..volt, id: ModelId(at + 1), name: "Volt {at + 1}" })
+  certify(edit firm, ann, assessment, "2024-06-01")
+  for id in 2..=41 { certify(edit firm, InstallerId(id), basics, "2024-06-01") }
+  for at in 0..5000 {
+    date = day("2024-06-01").plus(at / 5)
+    add_job(edit firm, "{date}", [InstallerId(2 + at / 5 % 40)], if at < 400 { ann } else { none })
+    firm.jobs[at].model = ModelId(1 + at % 5)
+    firm.jobs[at].site = "{at} Mill Lane"
+  }
+
+  firm
+}
+
+test "a register of 5,000 jobs opens, and one correction rechecks all of it" {
+  set_time_limit(120s)
+  tab = open_tab("/")
+  tab.store(:unsent, "register", json.encode(Saved { register: large_firm() }))
+  tab.reload()
+  expect tab.texts(css(".count b")) == ["40", "40", "40", "40", "40"]
+  tab.visit("/installers/1")
+  tab.click("Certificates")
+  tab.click("Correct Assessment")
+  tab.type("Issued", "2024-06-11")
+  tab.click("Save")
+  tab.click("Board")
+  expect tab.texts(css(".count b")) == ["30", "30", "30", "30", "30"]
+}
+
+test "no screen is too wide for a phone" {
+  set_time_limit(120s)
+  tab = open_tab("/")
+  tab.resize(390, 800)
+  for address in [
+    "/", "/installers", "/installers/4", "/jobs", "/at-risk", "/models/1", "/courses", "/history",
+  ] {
+    tab.visit(address)
+    expect not tab.overflows_horizontally(css("html"))
+  }
+}
+
+test "nothing that a person does at random makes the page panic" {
+  set_time_limit(120s)
+  open_tab(each("/", "/installers/1", "/jobs", "/at-risk", "/models/1", "/courses", "/history"))
+    .run_random_steps(40)
+}
