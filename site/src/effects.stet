@@ -1,5 +1,4 @@
 // Puts a recheck into words, for a form's preview and for the history.
-import locale
 import ./rules/findings { Findings, Verdict }
 import ./rules/recheck { Shift }
 import ./rules/records { Register }
@@ -8,9 +7,6 @@ import ./words
 pub type Tone = loss | gain
 
 pub data Effect { subject: Text, detail: Text, tone: Tone }
-
-// A line names this many jobs, and counts the rest.
-const max_jobs_named = 5
 
 // Losses come first, since they're what the office has to act on.
 pub fn between(old_register: Register, before: Findings, register: Register) -> List<Effect> {
@@ -72,10 +68,8 @@ fn is_loss(shift: Shift) -> Bool {
 }
 
 fn of_jobs(numbers: [Text], verdict: Verdict) -> Effect {
-  var named: List<Text> = copy numbers[..min(numbers.size, max_jobs_named)]
-  if numbers.size > named.size { named.push("{numbers.size - named.size} more") }
   Effect {
-    subject: locale.list(named),
+    subject: words.short_list(numbers),
     detail: verdict.label,
     tone: if verdict is :covered | :done { :gain } else { :loss },
   }

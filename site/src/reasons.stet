@@ -65,6 +65,6 @@ fn reliance(register: Register, recorded: Ledger, forecast: Ledger, job: Job) ->
         if earlier.is_done or earlier.day >= job.day { none } else { some("{earlier.number}") }
       })
 
-      "{words.person(register, person)} will only be approved if earlier work goes ahead: {locale.list(bookings)}."
+      "{words.person(register, person)} will only be approved if earlier work goes ahead: {words.short_list(bookings)}."
     })
 }

@@ -48,7 +48,16 @@ pub fn person(register: Register, id: InstallerId) -> Text {
 }
 
 pub fn people(register: Register, ids: [InstallerId]) -> Text {
-  locale.list(ids.map(id => person(register, id)))
+  short_list(ids.map(id => person(register, id)))
+}
+
+const max_listed = 5
+
+// Names the first few of a long list, and counts the rest.
+pub fn short_list(items: [Text]) -> Text {
+  var named: List<Text> = copy items[..min(items.size, max_listed)]
+  if items.size > named.size { named.push("{items.size - named.size} more") }
+  locale.list(named)
 }
 
 pub fn model(register: Register, id: ModelId) -> Text { register.model(id)?.name else "A model" }

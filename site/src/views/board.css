@@ -21,3 +21,6 @@
 
 .person { display: flex; align-items: center; gap: 0.625rem; font-weight: 500; }
 .matrix :global(td) { padding-block: 0.25rem; }
+
+/* This keeps the columns still while the date moves. */
+.matrix :global(.standing) { min-width: 10.25rem; }

@@ -92,7 +92,7 @@ view Matrix(picked: ModelId?) {
     <data_table.DataTable
       table={@table}
       label="Installers"
-      class="matrix"
+      class="matrix pin-first"
       empty="Nobody is approved for this model on this date."
     >
       view cell(row, field) {

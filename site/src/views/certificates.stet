@@ -32,12 +32,7 @@ pub view Certificates(installer: Installer) {
   live table =
     data_table.table(@rows, row => "{row.certificate.id}", @columns, default_sort: "-issued")
 
-  <data_table.Table
-    table={@table}
-    label="Certificates held"
-    class="in-pane"
-    empty="No certificates yet."
-  >
+  <data_table.Table table={@table} label="Certificates held" empty="No certificates yet.">
     view cell(row, field) {
       match field {
         "issued" => "{words.date(row.issued)}"

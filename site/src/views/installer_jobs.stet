@@ -12,7 +12,7 @@ pub view InstallerJobs(person: InstallerId) {
     .map(job => JobRow(office.register, office.findings, job))
   live table = data_table.table(@rows, row => "{row.id}", job_table.columns(), default_sort: "-day")
 
-  <data_table.Table table={@table} label="Their jobs" class="in-pane" empty="No jobs yet.">
+  <data_table.Table table={@table} label="Their jobs" empty="No jobs yet.">
     view cell(row, field) {
       <JobCell row={row} field={field}/>
       if field == "verdict" { <HowItCounts id={row.id} person={person}/> }

@@ -1,6 +1,7 @@
 .portrait { width: 3.25rem; height: 3.25rem; font-size: 1.125rem; }
 
 summary { display: flex; align-items: center; gap: 0.75rem; padding-block: 0.375rem; }
+summary > :global(.standing) { min-width: 10.75rem; }
 .model { flex: 1; font-weight: 500; }
 details { margin: 0; border-bottom: 1px solid var(--border); }
 details .columns { --gap: 1rem 3rem; padding-block: 0.5rem 1rem; }

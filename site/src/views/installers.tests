@@ -31,6 +31,9 @@ test "a job that another trainee supervised isn't among those counted" {
   tab = open_tab("/installers/10")
   expect tab.texts(css(".next li:not(.is-done)"))
     == ["EV Charging Level 3 to take", "Supervised jobs 1 of 3"]
+  expect tab.texts(css(".next .muted")) == [
+    "Maya Okafor, Tom Brennan, Priya Nair, Callum Reid, Sofia Marchetti and 3 more can supervise.",
+  ]
   expect tab.count(css(".next .pip")) == 3 and tab.count(css(".next .pip.is-done")) == 1
 }
 

@@ -2,7 +2,6 @@
   display: flex;
   align-items: center;
   gap: 0.5rem;
-  min-width: 10.75rem;
   min-height: 2.5rem;
   padding: 0.25rem 0.5rem;
   border-radius: 8px;
