@@ -2,6 +2,7 @@
 import ./rules/findings { Findings, Verdict }
 import ./rules/recheck { Shift }
 import ./rules/records { Register }
+import ./rules/standing { Standing }
 import ./words
 
 pub type Tone = loss | gain
@@ -12,6 +13,7 @@ pub data Effect { subject: Text, detail: Text, tone: Tone }
 pub fn between(old_register: Register, before: Findings, register: Register) -> List<Effect> {
   after = Findings(register, before.today)
   var effects = recheck.shifts(before, after).map(shift => of_shift(register, shift))
+  effects.append(deleted_approvals(old_register, before, register))
   rejudged = recheck.rejudged(old_register, before, register, after)
   for verdict in Verdict.all {
     numbers = rejudged.filter(it => it.1 == verdict).map(it => it.0.number)
@@ -21,50 +23,77 @@ pub fn between(old_register: Register, before: Findings, register: Register) -> 
   effects.sorted_by(it => Int(it.tone))
 }
 
+// Deleting an installer or a model leaves no new standing to compare with.
+fn deleted_approvals(old_register: Register, before: Findings, register: Register) -> List<Effect> {
+  before.recorded.flat_map(
+    ledger => ledger.approved_on(before.today)
+      .filter(
+        person => register.installer(person) is none or register.model(ledger.model.id) is none
+      )
+      .map(person => Effect {
+        subject: "{words.person(old_register, person)}, {ledger.model.name}",
+        detail: "Approval removed",
+        tone: :loss,
+      })
+  )
+}
+
 fn of_shift(register: Register, shift: Shift) -> Effect {
-  (before, after) = (shift.before, shift.after)
+  Effect {
+    subject: "{words.person(register, shift.person)}, {words.model(register, shift.model)}",
+    detail: (standing_changes(shift.before, shift.after) + record_changes(shift)).join(" · "),
+    tone: if is_loss(shift) { :loss } else { :gain },
+  }
+}
+
+fn standing_changes(before: Standing, after: Standing) -> List<Text> {
   var parts = List<Text>()
   if before.status != after.status {
     parts.push("{before.status.label} → {after.status.label}")
   } else if before.approved_until() != after.approved_until() {
-    parts.push(
-      if after.approved_until() is some(last) {
-        "Now approved until {words.date(last)}"
-      } else {
-        "Now approved with no end date"
-      }
-    )
+    end = after.approved_until().map(last => "until {words.date(last)}") else "with no end date"
+    parts.push("Now approved {end}")
   }
 
-  if after.next != before.next and after.next is some(turn) and turn.status == :approved {
-    parts.push("Approved from {words.date(turn.day)}")
+  tomorrow = words.date(after.day.plus(1))
+  if after.is_approved_next_day() and not before.is_approved_next_day() {
+    parts.push("Approved from {tomorrow}")
   }
 
-  if shift.days_lost > 0 {
-    parts.push("{shift.days_lost.with_noun("day", "days")} of approval lost")
-  }
+  if is_called_off(before, after) { parts.push("Won't be approved on {tomorrow}") }
+  parts
+}
 
-  if shift.days_gained > 0 {
-    parts.push("{shift.days_gained.with_noun("day", "days")} of approval gained")
+// Whether an approval that was to begin tomorrow now won't.
+fn is_called_off(before: Standing, after: Standing) -> Bool {
+  before.is_approved_next_day() and not after.is_approved_next_day() and after.status != :approved
+}
+
+fn record_changes(shift: Shift) -> List<Text> {
+  var parts = List<Text>()
+  for (days, verb) in [(shift.days_lost, "lost"), (shift.days_gained, "gained")] {
+    if days > 0 {
+      parts.push("{days.with_noun("day", "days")} of approval {verb}")
+    }
   }
 
   jobs = shift.jobs_gained.abs().with_noun("supervised job", "supervised jobs")
   if shift.jobs_gained < 0 { parts.push("{jobs} lost") }
   if shift.jobs_gained > 0 { parts.push("{jobs} gained") }
-  Effect {
-    subject: "{words.person(register, shift.person)}, {words.model(register, shift.model)}",
-    detail: parts.join(" · "),
-    tone: if is_loss(shift) { :loss } else { :gain },
-  }
+  parts
 }
 
 fn is_loss(shift: Shift) -> Bool {
-  ends_sooner = shift.before.status == :approved
-    and shift.after.approved_until() is some(last)
-    and not (shift.before.approved_until() is some(old_last) and old_last <= last)
-  has_run_out =
-    shift.before.status != shift.after.status and shift.after.status is not :approved | :training
-  shift.days_lost > 0 or shift.jobs_gained < 0 or ends_sooner or has_run_out
+  (before, after) = (shift.before, shift.after)
+  ends_sooner = before.status == :approved
+    and after.approved_until() is some(last)
+    and not (before.approved_until() is some(old_last) and old_last <= last)
+  has_run_out = before.status != after.status and after.status is not :approved | :training
+  shift.days_lost > 0
+    or shift.jobs_gained < 0
+    or ends_sooner
+    or has_run_out
+    or is_called_off(before, after)
 }
 
 fn of_jobs(numbers: [Text], verdict: Verdict) -> Effect {

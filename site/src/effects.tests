@@ -43,3 +43,24 @@ test "an expiry that comes after the training leaves the trainees alone" {
   expect lines(chain(), corrected) == ["loss: Ann, Volt: Now approved until Feb 10, 2027"]
   expect lines(chain(), chain()).is_empty()
 }
+
+test "a change to an approval that only begins tomorrow is reported" {
+  var without_course = small_firm()
+  certify(edit without_course, ann, assessment, "2027-01-01")
+  for date in ["2027-01-05", "2027-01-31"] {
+    add_job(edit without_course, date, [ben], supervisor: ann)
+  }
+
+  var with_course = copy without_course
+  certify(edit with_course, ben, basics, "2027-01-01")
+  expect lines(without_course, with_course) == ["gain: Ben, Volt: Approved from Feb 1, 2027"]
+  expect lines(with_course, without_course) == ["loss: Ben, Volt: Won't be approved on Feb 1, 2027"]
+}
+
+test "deleting an approved installer, or their model, is reported" {
+  var firm = small_firm()
+  certify(edit firm, ann, assessment, "2027-01-01")
+  for smaller in [Register { ..firm, models: [] }, Register { ..firm, installers: [] }] {
+    expect lines(firm, smaller) == ["loss: Ann, Volt: Approval removed"]
+  }
+}

@@ -52,6 +52,7 @@ fn Shift.matters(self) -> Bool {
   was_never_begun = [@before.status, @after.status].all(it => it is :unapproved | :left)
   (@before.status != @after.status and not was_never_begun)
     or @before.approved_until() != @after.approved_until()
+    or @before.is_approved_next_day() != @after.is_approved_next_day()
     or (@days_lost, @days_gained, @jobs_gained) != (0, 0, 0)
 }
 
