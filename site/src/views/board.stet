@@ -76,6 +76,7 @@ view ModelTile(ledger: Ledger, ...button) {
 
 view Matrix(picked: ModelId?) {
   live rows = office.register.installers
+    .filter(it => not it.has_left_by(calendar.day))
     .filter(
       it => office.ledgers.all(
         ledger => picked != ledger.model.id or ledger.is_approved(it.id, calendar.day)
@@ -93,7 +94,7 @@ view Matrix(picked: ModelId?) {
       table={@table}
       label="Installers"
       class="matrix pin-first"
-      empty="Nobody is approved for this model on this date."
+      empty="Nobody is approved on this date."
     >
       view cell(row, field) {
         match field {

@@ -76,4 +76,8 @@ test "a supervisor can't be deleted, and their leaving doesn't undo the training
   tab.click("Save")
   tab.visit("/at-risk")
   expect tab.is_visible("Tom Brennan will have left the firm.")
+  tab.click("Board")
+  expect not tab.texts(css(".who")).has("Tom Brennan")
+  tab.type("Days from today", "-1")
+  expect tab.texts(css(".who")).has("Tom Brennan")
 }
