@@ -30,6 +30,10 @@ pub fn along(evidence: Evidence, route: Route, day: Day) -> Progress {
 // fewer courses left wins a tie.
 pub fn by_distance(evidence: Evidence, day: Day) -> List<Progress> {
   claim result.size == evidence.model.routes.size
+  claim every route in evidence.model.routes {
+    any it in result { it.route == route }
+  }
+
   claim every other in result { result[0].steps() <= other.steps() }
 
   evidence.model.routes

@@ -57,8 +57,19 @@ pub fn Standing.is_approved_next_day(self) -> Bool {
 
 // Of the approvals that someone lacks, the one that's the fewest steps away.
 pub fn next_approval(standings: [Standing]) -> Standing? {
-  open = standings.filter(it => it.status is not :approved | :left and not it.routes.is_empty())
+  claim (result is none) == standings.all(it => not it.can_be_gained())
+  claim if result is some(next) {
+    next.status != :approved and every it in standings {
+      if it.can_be_gained() { next.routes[0].steps() <= it.routes[0].steps() }
+    }
+  }
+
+  open = standings.filter(it => it.can_be_gained())
   open.min_by(it => (it.routes[0].steps(), it.routes[0].missing_courses.size))
+}
+
+fn Standing.can_be_gained(self) -> Bool {
+  @status is not :approved | :left and not @routes.is_empty()
 }
 
 pub fn status_on(evidence: Evidence, day: Day) -> Status {
