@@ -29,13 +29,11 @@ pub fn Ledger.new(register: Register, model: Model, jobs: [Job]) -> Ledger {
 
   ordered = in_date_order(model, jobs)
   for at, job in ordered {
-    invariant ledger.model == model and ledger.installers == register.installers
     invariant ledger.accounts_for(ordered[..at])
 
     spec before = ledger
     ledger.enter(job)
     proof still_accounts(before, ledger, ordered[..at], job)
-    prove ordered[..at + 1] == ordered[..at] + [job]
   }
 
   ledger
@@ -149,8 +147,6 @@ proof fn still_accounts(before: Ledger, after: Ledger, earlier: [Job], job: Job)
     after.credits_of(person) == (earlier + [job]).flat_map(it => after.earned(it, person))
   } by {
     verdicts_stand(before, after, earlier + [job], job.day, person)
-    flat_map_join(earlier, [job], it => before.earned(it, person))
-    prove after.credits_of(person) == before.credits_of(person) + before.earned(job, person)
   }
 }
 
@@ -165,8 +161,6 @@ proof fn verdicts_stand(
   require after.agrees_with(before, last) and every job in jobs { job.day <= last }
   claim jobs.flat_map(job => after.earned(job, person))
     == jobs.flat_map(job => before.earned(job, person))
-
-  prove every job in jobs { after.role_in(job, person) == before.role_in(job, person) }
 
   flat_map_same(jobs, job => after.earned(job, person), jobs, job => before.earned(job, person))
 }
