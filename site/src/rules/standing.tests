@@ -79,3 +79,11 @@ test "taking a route's steps meets it, and one job fewer doesn't" (
     add_job(edit firm, january(13), [person], supervisor: trainer)
   }
 }
+
+test "a lapse of a single day is on the timeline" {
+  var firm = firm_where_ben_trained()
+  add_job(edit firm, "2027-03-01", [ann])
+  add_job(edit firm, "2027-04-21", [ben], supervisor: ann)
+  expect standing_of(firm, ben, "2027-04-01").approved_until() == day("2027-04-20")
+  expect standing_of(firm, ben, "2027-04-21").is_approved_next_day()
+}

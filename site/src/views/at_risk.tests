@@ -35,3 +35,16 @@ test "a booking whose day has passed is overdue until it's marked as done" {
   expect tab.texts(css(".risks .badge"))
     == ["Not covered", "Relies on a booking", "Not covered", "Not covered"]
 }
+
+test "a job that's moved takes its new place, and only blames who'll really be unapproved" {
+  tab = open_tab("/at-risk")
+  tab.click("Edit J-1100")
+  tab.type("Date", "2027-03-30")
+  tab.type("Fitters", "Callum")
+  tab.click(css("[role=listbox] [role=option]"))
+  tab.click("Save")
+  expect tab.texts(css(".job")) == ["J-1103", "J-1106", "J-1107", "J-1100"]
+  expect tab.texts(css(".risks h2"))[3] == "Kestrel 22: Gareth Pugh and Callum Reid"
+  expect tab.texts(css(".why"))[3]
+    == "Gareth Pugh's approval will have lapsed for lack of practice."
+}

@@ -81,3 +81,20 @@ test "a supervisor can't be deleted, and their leaving doesn't undo the training
   tab.type("Days from today", "-1")
   expect tab.texts(css(".who")).has("Tom Brennan")
 }
+
+test "the list counts each installer's approvals on the chosen date" {
+  tab = open_tab("/installers/4")
+  expect tab.texts(css(".list small"))[..3] == ["1 approval", "2 approvals", "1 approval"]
+  tab.type("Days from today", "19")
+  expect tab.texts(css(".list small"))[..3] == ["1 approval", "0 approvals", "1 approval"]
+}
+
+test "a renewal brings back an approval, and the checklist gives the later expiry" {
+  tab = open_tab("/installers/11")
+  tab.click("Record a course")
+  tab.type("Course", "Wiring Regulations")
+  tab.type("Valid until", "2030-03-01")
+  tab.click("Save")
+  expect tab.texts(css("summary .standing"))[0] == "Approved until 11 Jul 2027"
+  expect tab.texts(css(".next li"))[0] == "Wiring Regulations held until 1 Mar 2030"
+}

@@ -46,3 +46,20 @@ test "lifting the practice limit brings back someone who had lapsed" {
   expect tab.is_visible("Approval doesn't lapse for lack of practice.")
     and tab.count(css(".card")) == 2
 }
+
+test "a booked supervision is only drawn while bookings are counted" {
+  tab = open_tab("/models/2")
+  tab.type("Days from today", "30")
+  expect tab.count(css(".supervision")) == 8
+  tab.click("Count bookings")
+  expect tab.count(css(".supervision")) == 9
+}
+
+test "deleting a route leaves the other models' routes alone" {
+  tab = open_tab("/models/2")
+  tab.click("Edit On the job")
+  tab.click("Delete")
+  tab.click("Delete it")
+  tab.click("Board")
+  expect tab.texts(css(".count b")) == ["8", "1", "3", "1"]
+}
