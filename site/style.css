@@ -6,7 +6,12 @@
 
 :root:has(:modal) { overflow: hidden; }
 
-.shell > header { --sidebar: #12163a; --background: #12163a; --accent: #272d63; --secondary: #1d2250; }
+.shell > header {
+  --sidebar: #12163a;
+  --background: #12163a;
+  --accent: #272d63;
+  --secondary: #1d2250;
+}
 
 /* A split's list only has names, so most of the room goes to the pane beside it. */
 @media (min-width: 60rem) {
@@ -32,4 +37,9 @@
   --ink: var(--destructive);
   --soft: var(--destructive-soft);
 }
-.is-unapproved, .is-left { --mark: var(--input); --ink: var(--muted-foreground); --soft: transparent; }
+
+.is-unapproved, .is-left {
+  --mark: var(--input);
+  --ink: var(--muted-foreground);
+  --soft: transparent;
+}

@@ -1,7 +1,12 @@
 /* It hangs from the top, so that its fields stay still while the preview grows. */
 .record { width: min(41rem, 100vw - 1rem); max-width: none; max-height: 92dvh; margin-top: 4dvh; }
 
-.record :global(.pair) { display: grid; grid-template-columns: repeat(2, minmax(0, 1fr)); align-items: start; gap: 1rem; }
+.record :global(.pair) {
+  display: grid;
+  grid-template-columns: repeat(2, minmax(0, 1fr));
+  align-items: start;
+  gap: 1rem;
+}
 
 .record :global(.picker) { display: grid; gap: 0.375rem; }
 

@@ -29,20 +29,41 @@
 .tick { border-left: 1px solid var(--border); color: var(--muted-foreground); font-size: 0.75rem; }
 .tick span { position: absolute; top: -1.5rem; translate: -50%; }
 .tick.year { color: var(--foreground); font-weight: 600; }
-.future { z-index: 3; right: 0; background: color-mix(in oklab, var(--background) 55%, transparent); }
+
+.future {
+  z-index: 3;
+  right: 0;
+  background: color-mix(in oklab, var(--background) 55%, transparent);
+}
+
 .cursor { z-index: 4; top: -0.25rem; border-left: 2px solid var(--foreground); translate: -1px; }
 
 .bar { position: absolute; inset-block: 0.4375rem; min-width: 2px; }
-.bar, .swatch { border-radius: 4px; background: color-mix(in oklab, var(--mark) 48%, var(--background)); }
+
+.bar, .swatch {
+  border-radius: 4px;
+  background: color-mix(in oklab, var(--mark) 48%, var(--background));
+}
 
 /* Stripes tell a lapse from an approval for people who can't tell red from green. */
 .is-lapsed {
-  background: repeating-linear-gradient(135deg, color-mix(in oklab, var(--mark) 40%, var(--background)) 0 2px, var(--soft) 2px 6px);
+  background: repeating-linear-gradient(
+    135deg,
+    color-mix(in oklab, var(--mark) 40%, var(--background)) 0 2px,
+    var(--soft) 2px 6px
+  );
 }
 .is-expired { background: color-mix(in oklab, var(--mark) 80%, var(--background)); }
 
 .dot { width: 0.4375rem; height: 0.4375rem; border-radius: 50%; background: var(--success); }
-.dot.supervised { width: 0.625rem; height: 0.625rem; border: 2px solid var(--primary-text); background: var(--card); }
+
+.dot.supervised {
+  width: 0.625rem;
+  height: 0.625rem;
+  border: 2px solid var(--primary-text);
+  background: var(--card);
+}
+
 .lane .dot { position: absolute; z-index: 2; top: 50%; translate: -50% -50%; }
 
 figcaption {

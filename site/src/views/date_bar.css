@@ -16,7 +16,12 @@ input[type="date"] { width: auto; }
 input[type="range"] { flex: 1 1 7rem; min-width: 0; }
 
 /* A fixed width keeps the slider still while it's dragged. */
-output { min-width: 5.75rem; font-weight: 600; font-variant-numeric: tabular-nums; white-space: nowrap; }
+output {
+  min-width: 5.75rem;
+  font-weight: 600;
+  font-variant-numeric: tabular-nums;
+  white-space: nowrap;
+}
 
 @media print {
   input[type="range"], button { display: none; }

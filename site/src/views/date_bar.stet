@@ -1,4 +1,5 @@
 // Chooses the day whose standings are shown.
+import icons { Icon }
 import ../calendar
 import ../lanes
 import ../words
@@ -30,8 +31,8 @@ pub view DateBar() {
       />
       "Count bookings"
     </label>
-    <button class="small" disabled={@offset == 0} on.click={calendar.show(calendar.today)}>
-      "Back to today"
+    <button class="ghost icon small" aria-label="Back to today" data-tip="Back to today" disabled={@offset == 0} on.click={calendar.show(calendar.today)}>
+      <Icon name={icons.rotate_ccw}/>
     </button>
   </div>
 }

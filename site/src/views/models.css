@@ -1,4 +1,8 @@
-.routes { display: grid; grid-template-columns: repeat(auto-fit, minmax(15rem, 1fr)); gap: 0.75rem; }
+.routes {
+  display: grid;
+  grid-template-columns: repeat(auto-fit, minmax(15rem, 1fr));
+  gap: 0.75rem;
+}
 
 .card { padding: 0.75rem 1rem 1rem; }
 .card .row { justify-content: space-between; }

@@ -1,4 +1,11 @@
-.steps { display: grid; gap: 0.5rem; align-content: start; margin: 0; padding: 0; list-style: none; }
+.steps {
+  display: grid;
+  gap: 0.5rem;
+  align-content: start;
+  margin: 0;
+  padding: 0;
+  list-style: none;
+}
 
 li { display: flex; align-items: center; gap: 0.5rem; margin: 0; }
 li > :global(svg) { flex: none; color: var(--primary-text); }
