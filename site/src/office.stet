@@ -80,13 +80,16 @@ action offer_undo(message: Text) {
   if await toasts.show_with_button(message, "Undo this") { undo_change() }
 }
 
+// Reading again finds a save that another tab has only just made, which leaves nothing to undo.
 pub fn undo_change() {
+  @slot.read_again()
   var value = copy @slot.value
   if @steps.undo(edit value) { @slot.set(value) }
   offer_undo.stop()
 }
 
 pub fn redo_change() {
+  @slot.read_again()
   var value = copy @slot.value
   if @steps.redo(edit value) { @slot.set(value) }
 }

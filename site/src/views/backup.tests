@@ -55,9 +55,7 @@ test "a change isn't called saved when the browser has no room for it" {
   tab = open_tab("/courses")
   is_full = each(false, true)
   tab.set_storage_full(is_full)
-  tab.click("Add course")
-  tab.type("Name", "First Aid")
-  tab.click("Save")
+  add_course(tab, "First Aid")
   expect tab.is_visible("Saved the course First Aid") == not is_full
   expect tab.is_visible("Not saved") == is_full
 }
@@ -101,4 +99,34 @@ test "a new firm gets from an empty register to its first approval" {
   expect tab.is_visible("Ada is approved for every model.")
   tab.click("Board")
   expect tab.texts(css(".standing")) == ["Approved until 28 Aug 2027"]
+}
+
+fn add_course(tab: BrowserTab, name: Str) {
+  tab.click("Add course")
+  tab.type("Name", name)
+  tab.click("Save")
+}
+
+test "changes that the browser had no room for are all in the next backup" {
+  tab = open_tab("/courses")
+  add_course(tab, "Asbestos")
+  tab.set_storage_full(true)
+  for name in ["First Aid", "Ladders"] { add_course(tab, name) }
+  tab.click("Not saved")
+  tab.click("Download backup")
+  expect ["Asbestos", "First Aid", "Ladders"].all(name => tab.downloads()[0].text().contains(name))
+}
+
+test "neither Save nor Undo erases a change from a tab that this one hasn't yet heard from" {
+  tab = open_tab("/courses")
+  add_course(tab, "First Aid")
+  tab.store(
+    :unsent,
+    "register",
+    sample_backup().replace("Battery Safety", "Batteries"),
+    is_heard: false,
+  )
+  if each(true, false) { tab.click("Undo") } else { add_course(tab, "Ladders") }
+  tab.reload()
+  expect tab.is_visible("Batteries")
 }
