@@ -31,7 +31,13 @@ pub view DateBar() {
       />
       "Count bookings"
     </label>
-    <button class="ghost icon small" aria-label="Back to today" data-tip="Back to today" disabled={@offset == 0} on.click={calendar.show(calendar.today)}>
+    <button
+      class="ghost icon small"
+      aria-label="Back to today"
+      data-tip="Back to today"
+      disabled={@offset == 0}
+      on.click={calendar.show(calendar.today)}
+    >
       <Icon name={icons.rotate_ccw}/>
     </button>
   </div>
