@@ -76,6 +76,7 @@ These hold for any records, on every call that returns. The claims are in site/s
   all their certificates and counted jobs are dated outside the practice limit.
 - A route has no steps left exactly when it's met. No other route has fewer steps than the one
   that's called nearest, and no other approval that they lack has fewer than the one called next.
+  Gathering the routes and standings to choose among is only tested.
 - A job with a fitter is only called covered if someone on it is approved on its day. That this is
   judged by completed jobs alone is only tested.
 
