@@ -90,3 +90,7 @@ pub fn record(register: Register, record: Record) -> Text {
     :job(it) => "job {it.number}"
   }
 }
+
+pub fn record_list(register: Register, listed: [Record]) -> Text {
+  short_list(listed.map(it => record(register, it)))
+}

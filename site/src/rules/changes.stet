@@ -17,6 +17,8 @@ pub type Record =
 pub type Change = save(Record) | remove(Record)
 
 pub fn apply(take register: Register, change: Change, today: Day) -> Register fails Refusal {
+  claim if succeeds and has_nothing_after(old register, today) { has_nothing_after(result, today) }
+
   match change {
     :save(record) => save(edit register, record, today)
     :remove(record) => remove(edit register, record)
@@ -24,6 +26,27 @@ pub fn apply(take register: Register, change: Change, today: Day) -> Register fa
 
   checks.check(register)
   register
+}
+
+// The jobs that are completed and the certificates that are issued after today. No change can add
+// one, but a backup may have some.
+pub fn future_records(register: Register, today: Day) -> List<Record> {
+  claim result.is_empty() == has_nothing_after(register, today)
+
+  jobs = register.jobs.filter(job => job.is_done and job.day > today).map(job => Record.job(job))
+  certificates = register.installers.flat_map(
+    holder => holder.certificates
+      .filter(it => it.issued > today)
+      .map(it => Record.certificate(holder.id, it))
+  )
+  jobs + certificates
+}
+
+pub spec fn has_nothing_after(register: Register, today: Day) -> Bool {
+  (every job in register.jobs { if job.is_done { job.day <= today } })
+    and every installer in register.installers {
+      every it in installer.certificates { it.issued <= today }
+    }
 }
 
 // A model's routes and an installer's certificates are saved one by one, so saving their owner

@@ -7,9 +7,11 @@ import widgets/menus
 import widgets/toasts
 import ../calendar
 import ../office
+import ../rules/changes
 import ../rules/records { Register }
 import ../sample
 import ../saved { Saved }
+import ../words
 
 pub view BackupButtons() {
   <div class="row">
@@ -51,10 +53,20 @@ fn download() {
 action restore(file: File) {
   skip if running
 
-  if saved.from_text(await Files.read_text(file) else "") is some(found) {
+  found = saved.from_text(await Files.read_text(file) else "") else {
+    toasts.show("That file isn't a valid backup, so nothing was changed.", kind: :error)
+    return
+  }
+
+  future = changes.future_records(found.register, calendar.today)
+  if future.is_empty() {
     await replace_register(found, "this backup")
   } else {
-    toasts.show("That file isn't a valid backup, so nothing was changed.", kind: :error)
+    named = words.record_list(found.register, future)
+    toasts.show(
+      "Nothing was changed, since that backup has records completed or issued after today: {named}.",
+      kind: :error,
+    )
   }
 }
 

@@ -1,4 +1,6 @@
+import json
 import test_tabs { BrowserTab, css, open_tab, role, wait }
+import ../rules/fixtures { add_job, ann, assessment, basics, ben, certify, small_firm }
 
 with test_tabs
 
@@ -41,6 +43,39 @@ test "a file that isn't a backup, or that has a job twice, is turned away" {
   )
   expect tab.is_visible("That file isn't a valid backup, so nothing was changed.")
   expect not tab.is_visible("Replace")
+}
+
+// Today is 1 March. Ben's booking rests on his course and his two supervised jobs.
+fn bens_training(course: Str, jobs: [Str]) -> Text {
+  var firm = small_firm()
+  certify(edit firm, ann, assessment, "2027-01-01")
+  certify(edit firm, ben, basics, course)
+  for date in jobs { add_job(edit firm, date, [ben], supervisor: ann) }
+  add_job(edit firm, "2027-03-10", [ben], is_done: false)
+  json.encode(Saved { register: firm })
+}
+
+test "a backup with work completed or a certificate issued in the future is turned away" {
+  (backup, named) = each(
+    (bens_training("2027-01-01", ["2027-03-05", "2027-03-06"]), "job J1 and job J2"),
+    (bens_training("2027-01-01", ["2027-03-01", "2027-03-02"]), "job J2"),
+    (bens_training("2027-03-02", ["2027-02-01", "2027-02-02"]), "Ben's Basics certificate"),
+  )
+  tab = open_empty_register()
+  before = tab.stored(:unsent, "register")
+  choose_backup(tab, backup)
+  expect tab.is_visible(
+    "Nothing was changed, since that backup has records completed or issued after today: {named}."
+  )
+  expect not tab.is_visible("Replace") and tab.stored(:unsent, "register") == before
+}
+
+test "a backup with today's work, today's certificate and a later booking is restored" {
+  tab = open_empty_register()
+  choose_backup(tab, bens_training("2027-03-01", ["2027-03-01", "2027-03-01"]))
+  tab.click("Replace")
+  tab.click("Jobs")
+  expect tab.texts(css("tbody .badge")) == ["Covered", "Done", "Done"]
 }
 
 test "a saved register that can't be read is reported, and can be rescued" {
