@@ -39,6 +39,9 @@ pub live findings = Findings(@register, calendar.today)
 pub live at_risk =
   @register.jobs.filter(job => @findings.verdict(job).is_at_risk).sorted_by(job => job.day)
 
+// A saved register with some of these still opens, since it may be the clock that's wrong.
+pub live future_records = changes.future_records(@register, calendar.today)
+
 // The ledgers that the chosen date is read from.
 pub live ledgers = if calendar.is_forecast { @findings.forecast } else { @findings.recorded }
 

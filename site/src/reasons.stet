@@ -5,6 +5,7 @@ import ./rules/ledger { Ledger }
 import ./rules/records { Installer, Job, Register }
 import ./rules/standing { Standing }
 import ./words
+import ./rules/days { Day }
 
 // There are no sentences for a job that's in order.
 pub fn for_job(register: Register, found: Findings, job: Job) -> List<Text> {
@@ -15,7 +16,7 @@ pub fn for_job(register: Register, found: Findings, job: Job) -> List<Text> {
     :overdue => ["Its date has passed, and it counts for nobody until it's marked as done."]
     :irregular => shortfalls(register, recorded, job, :past)
     :uncovered => shortfalls(register, forecast, job, :future)
-    :dependent => reliance(register, recorded, forecast, job)
+    :dependent => reliance(register, recorded, forecast, job, found.today)
   }
 }
 
@@ -54,7 +55,13 @@ fn expired_courses(register: Register, installer: Installer, standing: Standing)
   "{locale.list(names)} {if names.size == 1 { "certificate" } else { "certificates" }}"
 }
 
-fn reliance(register: Register, recorded: Ledger, forecast: Ledger, job: Job) -> List<Text> {
+fn reliance(
+  register: Register,
+  recorded: Ledger,
+  forecast: Ledger,
+  job: Job,
+  today: Day,
+) -> List<Text> {
   job.crew()
     .filter(
       person => forecast.is_approved(person, job.day) and not recorded.is_approved(person, job.day)
@@ -62,7 +69,11 @@ fn reliance(register: Register, recorded: Ledger, forecast: Ledger, job: Job) ->
     .map(person => {
       bookings = forecast.credits_of(person).filter_map(credit => {
         earlier = try register.job(credit.job)
-        if earlier.is_done or earlier.day >= job.day { none } else { some("{earlier.number}") }
+        if earlier.is_expected(today) and earlier.day < job.day {
+          some("{earlier.number}")
+        } else {
+          none
+        }
       })
 
       "{words.person(register, person)} will only be approved if earlier work goes ahead: {words.short_list(bookings)}."

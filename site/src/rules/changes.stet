@@ -29,7 +29,7 @@ pub fn apply(take register: Register, change: Change, today: Day) -> Register fa
 }
 
 // The jobs that are completed and the certificates that are issued after today. No change can add
-// one, but a backup may have some.
+// one, but a backup may have some, and so may a register that was saved under a wrong clock.
 pub fn future_records(register: Register, today: Day) -> List<Record> {
   claim result.is_empty() == has_nothing_after(register, today)
 
@@ -43,7 +43,9 @@ pub fn future_records(register: Register, today: Day) -> List<Record> {
 }
 
 pub spec fn has_nothing_after(register: Register, today: Day) -> Bool {
-  (every job in register.jobs { if job.is_done { job.day <= today } })
+  (every job in register.jobs {
+    if job.is_done { job.day <= today }
+  })
     and every installer in register.installers {
       every it in installer.certificates { it.issued <= today }
     }

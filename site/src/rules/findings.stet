@@ -22,8 +22,8 @@ pub table Verdict | label: Str            | is_at_risk: Bool {
 }
 
 pub fn Findings.new(register: Register, today: Day) -> Findings {
-  done = register.jobs.filter(job => job.is_done)
-  expected = register.jobs.filter(job => job.is_done or job.is_expected(today))
+  done = register.jobs.filter(job => job.is_completed(today))
+  expected = register.jobs.filter(job => job.is_completed(today) or job.is_expected(today))
   Findings {
     today,
     recorded: register.models.map(model => Ledger(register, model, done)),
@@ -43,10 +43,10 @@ pub fn standings(ledgers: [Ledger], installer: Installer, day: Day) -> List<Stan
 pub fn Findings.verdict(self, job: Job) -> Verdict {
   // A booking is only called safe on the strength of work that has really been done.
   claim (result == :covered)
-    == (not job.is_done and job.day >= @today and is_covered(ledger_for(@recorded, job.model), job))
+    == (job.is_expected(@today) and is_covered(ledger_for(@recorded, job.model), job))
 
   has_cover = is_covered(ledger_for(@recorded, job.model), job)
-  if job.is_done {
+  if job.is_completed(@today) {
     return if has_cover { :done } else { :irregular }
   }
 

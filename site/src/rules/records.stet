@@ -96,8 +96,11 @@ pub fn Installer.holds(self, course: CourseId, day: Day) -> Bool {
   @certificates.any(it => it.course == course and it.is_valid_on(day))
 }
 
+// A job can be marked as done ahead of its day if the clock was wrong. It's still only a booking.
+pub fn Job.is_completed(self, today: Day) -> Bool { @is_done and @day <= today }
+
 // A booking whose day has passed can't be relied on, since nobody has said that it went ahead.
-pub fn Job.is_expected(self, today: Day) -> Bool { not @is_done and @day >= today }
+pub fn Job.is_expected(self, today: Day) -> Bool { not @is_completed(today) and @day >= today }
 
 pub fn Job.involves(self, person: InstallerId) -> Bool {
   @fitters.has(person) or @supervisor == person

@@ -9,6 +9,7 @@ import ../reasons
 import ../rules/findings { free_supervisors, ledger_for }
 import ../rules/records { Job }
 import ../words
+import ./backup { FutureNotice }
 import ./edit_button { EditButton }
 import ./frame { Frame }
 import ./job_table { VerdictBadge }
@@ -17,10 +18,11 @@ import ./saved_views { SavedViews }
 const max_suggestions = 3
 
 view AtRisk() at "/at-risk" in Frame {
-  live booked = office.register.jobs.count(job => not job.is_done)
+  live booked = office.register.jobs.count(job => not job.is_completed(calendar.today))
 
   <title>"At risk · Installer Register"</title>
   <main class="flow">
+    <FutureNotice/>
     <header>
       <hgroup>
         <h1>"Booked jobs at risk"</h1>

@@ -31,7 +31,7 @@ pub view BackupButtons() {
   </div>
 }
 
-// Says so whenever what's on the screen isn't the office's own saved register.
+// Says so whenever what's on the screen isn't the office's own saved register, or can't be right.
 pub view StorageNotice() {
   if office.is_unreadable {
     <div class="alert danger row" role="alert">
@@ -44,6 +44,17 @@ pub view StorageNotice() {
       <button class="small end" on.click={start_empty()}>"Start your own register"</button>
     </div>
   }
+  <FutureNotice/>
+}
+
+pub view FutureNotice() {
+  if office.future_records.is_empty() { return }
+
+  named = words.record_list(office.register, office.future_records)
+
+  <p class="alert warning" role="alert">
+    "Some records are completed or issued after today: {named}. Correct them, or this computer's date."
+  </p>
 }
 
 fn download() {

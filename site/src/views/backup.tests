@@ -78,6 +78,33 @@ test "a backup with today's work, today's certificate and a later booking is res
   expect tab.texts(css("tbody .badge")) == ["Covered", "Done", "Done"]
 }
 
+test "a saved register with work done in the future opens, and that work is only a booking" {
+  tab = open_tab("/")
+  tab.store(:unsent, "register", bens_training("2027-01-01", ["2027-03-05", "2027-03-06"]))
+  tab.reload()
+  expect tab.texts(css(".alert")) == [
+    "Some records are completed or issued after today: job J1 and job J2. Correct them, or this computer's date.",
+  ]
+  tab.visit("/at-risk")
+  expect tab.is_visible("1 of 3 bookings, each judged by who'll be approved on its own day.")
+  expect tab.texts(css(".why"))
+    == ["Ben will only be approved if earlier work goes ahead: J1 and J2."]
+  expect tab.count(css(".alert")) == 1
+
+  // One can be put right while the other is still wrong.
+  tab.visit("/installers/2")
+  tab.click(role(:tab, "Jobs"))
+  expect tab.count(css(".counts")) == 0
+  for number in ["J1", "J2"] {
+    tab.click("Edit {number}")
+    tab.click("This job has been completed")
+    tab.click("Save")
+  }
+
+  tab.click("Board")
+  expect tab.count(css(".alert")) == 0
+}
+
 test "a saved register that can't be read is reported, and can be rescued" {
   tab = open_tab("/")
   tab.store(:unsent, "register", "damaged")

@@ -24,7 +24,7 @@ pub view InstallerJobs(person: InstallerId) {
 view HowItCounts(id: JobId, person: InstallerId) {
   job = office.register.job(id) else return
 
-  if not job.is_done { return }
+  if not job.is_completed(office.findings.today) { return }
   if ledger_for(office.findings.recorded, job.model).role_in(job, person) is some(role) {
     <small class="counts muted">"Counts: {words.role(role)}"</small>
   } else {

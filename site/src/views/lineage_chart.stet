@@ -9,7 +9,8 @@ import ./chart { Chart }
 pub view LineageChart(ledger: Ledger) {
   live scale = Scale(calendar.today, calendar.day)
   live jobs = office.register.jobs.filter(
-    job => job.is_done or (calendar.is_forecast and job.is_expected(calendar.today))
+    job => job.is_completed(calendar.today)
+      or (calendar.is_forecast and job.is_expected(calendar.today))
   )
   live lineage = Lineage(ledger, @jobs, @scale)
 
