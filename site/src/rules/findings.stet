@@ -41,23 +41,34 @@ pub fn standings(ledgers: [Ledger], installer: Installer, day: Day) -> List<Stan
 }
 
 pub fn Findings.verdict(self, job: Job) -> Verdict {
-  // A booking is only called safe on the strength of work that has really been done.
-  claim (result == :covered)
-    == (job.is_expected(@today) and is_covered(ledger_for(@recorded, job.model), job))
+  spec is_booking = not job.is_done or job.day > @today
+  spec is_safe = has_cover(ledger_for(@recorded, job.model), job)
+  claim (result == :done) == (not is_booking and is_safe)
+  claim (result == :irregular) == (not is_booking and not is_safe)
+  claim (result == :overdue) == (is_booking and job.day < @today)
+  claim if result is :dependent | :uncovered {
+    (result == :dependent) == has_cover(ledger_for(@forecast, job.model), job)
+  }
 
-  has_cover = is_covered(ledger_for(@recorded, job.model), job)
+  // A booking is only called safe on the strength of work that has really been done.
+  claim (result == :covered) == (is_booking and job.day >= @today and is_safe)
+  claim result.is_at_risk == (is_booking and (job.day < @today or not is_safe))
+
+  is_covered_already = is_covered(ledger_for(@recorded, job.model), job)
   if job.is_completed(@today) {
-    return if has_cover { :done } else { :irregular }
+    return if is_covered_already { :done } else { :irregular }
   }
 
   if job.day < @today { return :overdue }
-  if has_cover { return :covered }
+  if is_covered_already { return :covered }
   if is_covered(ledger_for(@forecast, job.model), job) { :dependent } else { :uncovered }
 }
 
 // A job is covered if its crew all still work here, and each fitter is approved or has an approved
 // supervisor.
 pub fn is_covered(ledger: Ledger, job: Job) -> Bool {
+  claim result == has_cover(ledger, job)
+
   // Nobody is ever sent out without an approved person on site.
   claim if result and not job.fitters.is_empty() {
     any person: InstallerId { job.involves(person) and ledger.is_approved(person, job.day) }
@@ -68,13 +79,43 @@ pub fn is_covered(ledger: Ledger, job: Job) -> Bool {
     or job.fitters.all(fitter => ledger.is_approved(fitter, job.day))
 }
 
-// The people who would cover a job by supervising it, and have no other job on that day.
+// An approved workmate isn't enough: each fitter needs their own approval, or the supervisor's.
+pub spec fn has_cover(ledger: Ledger, job: Job) -> Bool {
+  is_supervised = job.supervisor is some(supervisor) and ledger.is_approved(supervisor, job.day)
+  has_leaver = any it in ledger.installers {
+    (job.fitters.has(it.id) or job.supervisor == it.id)
+      and it.last_day is some(last)
+      and last < job.day
+  }
+
+  not has_leaver
+    and every fitter in job.fitters { is_supervised or ledger.is_approved(fitter, job.day) }
+}
+
+// The approved people who would cover a job by supervising it, and have no other job on that day.
 pub fn free_supervisors(ledger: Ledger, jobs: [Job], job: Job) -> List<InstallerId> {
+  claim every person: InstallerId {
+    result.has(person)
+      == (ledger.is_approved(person, job.day)
+        and is_free_for(jobs, job, person)
+        and (any fitter in job.fitters { fitter != person })
+        and has_cover(ledger, job.supervised_by(person)))
+  }
+
   others = jobs.filter(it => it.day == job.day and it.id != job.id)
   ledger.installers.map(it => it.id).filter(person => {
     changed = job.supervised_by(person)
-    not changed.fitters.is_empty()
+    ledger.is_approved(person, job.day)
+      and not changed.fitters.is_empty()
       and is_covered(ledger, changed)
       and not others.any(it => it.involves(person))
   })
+}
+
+spec fn is_free_for(jobs: [Job], job: Job, person: InstallerId) -> Bool {
+  every other in jobs {
+    if other.fitters.has(person) or other.supervisor == person {
+      other.id == job.id or other.day != job.day
+    }
+  }
 }

@@ -48,3 +48,39 @@ test "only people who are approved and free are offered as supervisors" {
   ledger = Ledger(firm, firm.models[0], [])
   expect free_supervisors(ledger, firm.jobs, firm.jobs[0]) == [ann]
 }
+
+test "a supervisor who has left uncovers a job, even if its fitters are approved" {
+  var firm = firm_with_trainee()
+  firm.installers[2].last_day = day("2027-03-02")
+  for date in ["2027-03-02", "2027-03-03"] {
+    add_job(edit firm, date, [ann], supervisor: cal, is_done: false)
+  }
+
+  expect verdicts(firm) == [:covered, :uncovered]
+}
+
+fn offered_for_first_job(firm: Register) -> List<InstallerId> {
+  free_supervisors(Ledger(firm, firm.models[0], []), firm.jobs, firm.jobs[0])
+}
+
+test "someone who supervises another job isn't free on that day, but is on the next" {
+  var firm = firm_with_trainee()
+  add_job(edit firm, "2027-03-02", [ben], is_done: false)
+  add_job(edit firm, "2027-03-02", [cal], supervisor: ann, is_done: false)
+  expect offered_for_first_job(firm).is_empty()
+  firm.jobs[0].day = day("2027-03-03")
+  expect offered_for_first_job(firm) == [ann]
+}
+
+test "a trainee isn't offered as the supervisor of an approved workmate" {
+  var firm = firm_with_trainee()
+  add_job(edit firm, "2027-03-02", [ann, ben], is_done: false)
+  expect offered_for_first_job(firm) == [ann]
+}
+
+test "a trainee isn't offered in place of a supervisor who has left" {
+  var firm = firm_with_trainee()
+  firm.installers[2].last_day = day("2027-03-01")
+  add_job(edit firm, "2027-03-02", [ann], supervisor: cal, is_done: false)
+  expect offered_for_first_job(firm).is_empty()
+}

@@ -122,5 +122,10 @@ pub fn Job.crew(self) -> List<InstallerId> {
 
 // The same job with another supervisor, who stops being a fitter if they were one.
 pub fn Job.supervised_by(self, person: InstallerId) -> Job {
+  claim result == Job { ..self, supervisor: person, fitters: result.fitters }
+  claim every it: InstallerId {
+    result.fitters.has(it) == (@fitters.has(it) and it != person)
+  }
+
   Job { ..self, supervisor: person, fitters: @fitters.filter(fitter => fitter != person) }
 }
