@@ -102,3 +102,33 @@ proof fn nothing_new_approves_nobody(ledger: Ledger, person: InstallerId, first:
 
   claim not ledger.is_approved(person, last)
 }
+
+pub proof fn no_approval_after_leaving(ledger: Ledger, person: InstallerId, day: Day) {
+  require every it in ledger.installers {
+    if it.id == person { it.last_day is some(last) and last < day }
+  }
+
+  claim not ledger.is_approved(person, day)
+}
+
+// Nobody works alone who has been out with a supervisor fewer times than any route asks, whatever
+// else they've done.
+pub proof fn no_approval_with_too_few_jobs(
+  ledger: Ledger,
+  register: Register,
+  jobs: [Job],
+  person: InstallerId,
+  day: Day,
+) {
+  require ledger.obeys_rules(register, jobs)
+  require every route in ledger.model.routes {
+    route.supervised_jobs > jobs.count(
+      job => job.model == ledger.model.id
+        and job.day < day
+        and job.fitters.has(person)
+        and job.supervisor is not none
+    )
+  }
+
+  claim not ledger.is_approved(person, day)
+}

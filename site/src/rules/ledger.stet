@@ -2,9 +2,10 @@
 // that depends on earlier jobs, so one pass in date order settles everything.
 import ./approval { Credit, Evidence, Role }
 import ./days { Day }
-import ./records { Course, Installer, InstallerId, Job, Model, Register }
+import ./records { Course, Installer, InstallerId, Job, Model, Register, Route }
 
 part guarantees
+part rulebook
 
 // Everyone's history with one model. It's made afresh whenever a record changes, so nothing in it
 // can outlive a correction.
@@ -19,6 +20,7 @@ pub type Ledger {
 pub fn Ledger.new(register: Register, model: Model, jobs: [Job]) -> Ledger {
   claim result.model == model and result.installers == register.installers
   claim result.accounts_for(in_date_order(model, jobs))
+  claim result.obeys_rules(register, jobs)
 
   var ledger = Ledger {
     model,
@@ -36,6 +38,7 @@ pub fn Ledger.new(register: Register, model: Model, jobs: [Job]) -> Ledger {
     proof still_accounts(before, ledger, ordered[..at], job)
   }
 
+  proof accounts_obey_rules(ledger, register, jobs, ordered)
   ledger
 }
 

@@ -1,0 +1,127 @@
+// The README's rule for approval, in terms of the records alone. It calls nothing in approval.stet
+// and reads no credit, so that a slip in those can't be shared.
+part of ledger
+
+// The ledger approves exactly those whom the rule approves, if these are the jobs that were done.
+pub spec fn Ledger.obeys_rules(self, register: Register, jobs: [Job]) -> Bool {
+  every person: InstallerId {
+    every day: Day {
+      @is_approved(person, day)
+        == (register.installer(person) is some(it) and @should_approve(register, jobs, it, day))
+    }
+  }
+}
+
+spec fn Ledger.should_approve(
+  self,
+  register: Register,
+  jobs: [Job],
+  installer: Installer,
+  day: Day,
+) -> Bool {
+  day <= (installer.last_day else day) and any route in @model.routes {
+    has_certificates(installer, route, day)
+      and @times_supervised(jobs, installer.id, day) >= route.supervised_jobs
+      and if @model.practice_days is some(limit) {
+        @has_recent_job(jobs, installer.id, day, limit)
+          or has_recent_course(register, installer, route, day, limit)
+      } else {
+        true
+      }
+  }
+}
+
+spec fn has_certificates(installer: Installer, route: Route, day: Day) -> Bool {
+  every course in route.courses {
+    any it in installer.certificates {
+      it.course == course and it.issued <= day <= (it.expires else day)
+    }
+  }
+}
+
+spec fn Ledger.times_supervised(self, jobs: [Job], person: InstallerId, day: Day) -> Int {
+  jobs.count(job => job.model == @model.id and job.day < day and @was_supervised(job, person))
+}
+
+spec fn Ledger.was_supervised(self, job: Job, person: InstallerId) -> Bool {
+  job.fitters.has(person)
+    and job.supervisor is some(supervisor)
+    and supervisor != person
+    and @is_approved(supervisor, job.day)
+}
+
+spec fn Ledger.has_recent_job(
+  self,
+  jobs: [Job],
+  person: InstallerId,
+  day: Day,
+  limit: Int,
+) -> Bool {
+  any job in jobs {
+    job.model == @model.id
+      and Int(day) - limit <= Int(job.day) < Int(day)
+      and @was_practice(job, person)
+  }
+}
+
+spec fn Ledger.was_practice(self, job: Job, person: InstallerId) -> Bool {
+  was_there = job.fitters.has(person) or job.supervisor == person
+  @was_supervised(job, person) or (was_there and @is_approved(person, job.day))
+}
+
+spec fn has_recent_course(
+  register: Register,
+  installer: Installer,
+  route: Route,
+  day: Day,
+  limit: Int,
+) -> Bool {
+  any it in installer.certificates {
+    route.courses.has(it.course)
+      and Int(day) - limit <= Int(it.issued) <= Int(day)
+      and any course in register.courses { course.id == it.course and course.is_hands_on }
+  }
+}
+
+proof fn accounts_obey_rules(ledger: Ledger, register: Register, jobs: [Job], ordered: [Job]) {
+  require ledger.installers == register.installers and ledger.courses == register.courses
+  require ledger.accounts_for(ordered)
+  require is_permutation(ordered, jobs.filter(job => job.model == ledger.model.id))
+  claim ledger.obeys_rules(register, jobs)
+
+  prove every person: InstallerId {
+    every day: Day {
+      ledger.is_approved(person, day)
+        == (register.installer(person) is some(it)
+          and ledger.should_approve(register, jobs, it, day))
+    }
+  } by {
+    credits_match_jobs(ledger, jobs, ordered, person, day)
+  }
+}
+
+proof fn credits_match_jobs(
+  ledger: Ledger,
+  jobs: [Job],
+  ordered: [Job],
+  person: InstallerId,
+  day: Day,
+) {
+  require ledger.accounts_for(ordered)
+  require is_permutation(ordered, jobs.filter(job => job.model == ledger.model.id))
+  claim ledger.credits_of(person).count(it => it.role == :trainee and it.day < day)
+    == ledger.times_supervised(jobs, person, day)
+  claim if ledger.model.practice_days is some(limit) {
+    ledger.credits_of(person).any(it => it.day < day and day.days_since(it.day) <= limit)
+      == ledger.has_recent_job(jobs, person, day, limit)
+  }
+
+  trainee_credits(ledger, ordered, person, day)
+}
+
+proof fn trainee_credits(ledger: Ledger, jobs: [Job], person: InstallerId, day: Day) {
+  claim jobs
+      .flat_map(job => ledger.earned(job, person))
+      .count(it => it.role == :trainee and it.day < day)
+    == jobs.count(job => job.day < day and ledger.was_supervised(job, person))
+}
