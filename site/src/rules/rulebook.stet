@@ -83,6 +83,55 @@ spec fn has_recent_course(
   }
 }
 
+// The lowest value of a Day, where the induction below begins.
+const earliest_day = -719_528
+
+// The rule refers to other people's approvals, but only on earlier days, so it has just one answer.
+// No ring of approvals can hold itself up, and the order in which jobs were entered can't matter.
+pub proof fn rules_have_one_answer(
+  one: Ledger,
+  other: Ledger,
+  register: Register,
+  jobs: [Job],
+  reordered: [Job],
+  last: Day,
+) {
+  require one.model == other.model and is_permutation(jobs, reordered)
+  require one.obeys_rules(register, jobs) and other.obeys_rules(register, reordered)
+  claim every person: InstallerId {
+    every day: Day {
+      if day <= last {
+        one.is_approved(person, day) == other.is_approved(person, day)
+      }
+    }
+  }
+
+  decreases Int(last) - earliest_day
+
+  if Int(last) > earliest_day {
+    rules_have_one_answer(one, other, register, jobs, reordered, last.plus(-1))
+  }
+
+  prove every person: InstallerId {
+    one.is_approved(person, last) == other.is_approved(person, last)
+  } by {
+    prove every job in jobs {
+      if job.day < last {
+        one.was_supervised(job, person) == other.was_supervised(job, person)
+          and one.was_practice(job, person) == other.was_practice(job, person)
+      }
+    }
+
+    prove one.times_supervised(jobs, person, last) == other.times_supervised(jobs, person, last)
+    prove one.times_supervised(jobs, person, last)
+      == other.times_supervised(reordered, person, last)
+    prove if one.model.practice_days is some(limit) {
+      one.has_recent_job(jobs, person, last, limit)
+        == other.has_recent_job(reordered, person, last, limit)
+    }
+  }
+}
+
 proof fn accounts_obey_rules(ledger: Ledger, register: Register, jobs: [Job], ordered: [Job]) {
   require ledger.installers == register.installers and ledger.courses == register.courses
   require ledger.accounts_for(ordered)
