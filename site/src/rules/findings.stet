@@ -1,8 +1,11 @@
 // All that follows from the register: a ledger for each model, and a verdict on each job.
+import ./approval { Credit }
 import ./days { Day }
 import ./ledger { Ledger }
 import ./records { Installer, InstallerId, Job, ModelId, Register }
 import ./standing { Standing }
+
+part counted_work
 
 pub type Findings {
   pub readonly today: Day,
@@ -22,6 +25,8 @@ pub table Verdict | label: Str            | is_at_risk: Bool {
 }
 
 pub fn Findings.new(register: Register, today: Day) -> Findings {
+  claim result.today == today and result.follow_from(register)
+
   done = register.jobs.filter(job => job.is_completed(today))
   expected = register.jobs.filter(job => job.is_completed(today) or job.is_expected(today))
   Findings {
@@ -31,7 +36,24 @@ pub fn Findings.new(register: Register, today: Day) -> Findings {
   }
 }
 
+// Each model has its two ledgers, and each of those has been given just the jobs that it should.
+pub spec fn Findings.follow_from(self, register: Register) -> Bool {
+  not_overdue = register.jobs.filter(job => job.is_done or job.day >= @today)
+  @recorded.size == register.models.size
+    and @forecast.size == register.models.size
+    and every at, model in register.models {
+      @recorded[at].is_made_from(register, model, completed_jobs(register, @today))
+        and @forecast[at].is_made_from(register, model, not_overdue)
+    }
+}
+
+spec fn completed_jobs(register: Register, today: Day) -> [Job] {
+  register.jobs.filter(job => job.is_done and job.day <= today)
+}
+
 pub fn ledger_for(ledgers: [Ledger], model: ModelId) -> read Ledger {
+  claim result.model.id == model and ledgers.has(result)
+
   ledgers.first_where(it => it.model.id == model) else panic("a job's model is in the register")
 }
 

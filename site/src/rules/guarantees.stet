@@ -1,6 +1,13 @@
 // The brief's rules, proved of any ledger that accounts for its jobs, as `Ledger.new`'s does.
 part of ledger
 
+pub proof fn credit_has_its_job(ledger: Ledger, jobs: [Job], person: InstallerId, credit: Credit) {
+  require ledger.accounts_for(jobs) and ledger.credits_of(person).has(credit)
+  claim any job in jobs {
+    job.id == credit.job and job.day == credit.day and job.involves(person)
+  }
+}
+
 // Behind each supervised credit is a job that the trainee was on, whose supervisor was someone else
 // and was approved on that day.
 pub proof fn supervisor_was_approved(

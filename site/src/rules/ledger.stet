@@ -18,9 +18,7 @@ pub type Ledger {
 
 // `jobs` are those that have been done, or are supposed to be. They may be in any order.
 pub fn Ledger.new(register: Register, model: Model, jobs: [Job]) -> Ledger {
-  claim result.model == model and result.installers == register.installers
-  claim result.accounts_for(in_date_order(model, jobs))
-  claim result.obeys_rules(register, jobs)
+  claim result.is_made_from(register, model, jobs)
 
   var ledger = Ledger {
     model,
@@ -42,7 +40,7 @@ pub fn Ledger.new(register: Register, model: Model, jobs: [Job]) -> Ledger {
   ledger
 }
 
-fn in_date_order(model: Model, jobs: [Job]) -> List<Job> {
+pub fn in_date_order(model: Model, jobs: [Job]) -> List<Job> {
   claim is_permutation(result, jobs.filter(job => job.model == model.id))
   claim every later in 0..result.size {
     every at in 0..later { result[at].day <= result[later].day }
@@ -94,6 +92,8 @@ pub fn Ledger.is_approved(self, person: InstallerId, day: Day) -> Bool {
 }
 
 pub fn Ledger.approved_on(self, day: Day) -> List<InstallerId> {
+  claim every person: InstallerId { result.has(person) == @is_approved(person, day) }
+
   @installers.map(it => it.id).filter(person => @is_approved(person, day))
 }
 
@@ -103,6 +103,14 @@ pub fn Ledger.evidence(self, installer: Installer) -> Evidence {
 
 // The jobs that count for someone, oldest first.
 pub fn Ledger.credits_of(self, person: InstallerId) -> [Credit] { @credits.get(person) else [] }
+
+// All that the proofs in guarantees.stet and rulebook.stet ask of a ledger.
+pub spec fn Ledger.is_made_from(self, register: Register, model: Model, jobs: [Job]) -> Bool {
+  @model == model
+    and @installers == register.installers
+    and @accounts_for(in_date_order(model, jobs))
+    and @obeys_rules(register, jobs)
+}
 
 // Everyone has one credit for each of these jobs that counts for them, and no other. It's the
 // finished ledger that judges each job here, so no verdict is left over from partway through.

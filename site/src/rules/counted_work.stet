@@ -1,0 +1,49 @@
+// The recorded ledgers count the work that the register has as completed, and nothing else.
+part of findings
+
+// Nobody gains from a booking, from a job on another model, or from a job that they weren't on.
+pub proof fn only_completed_work_counts(
+  found: Findings,
+  register: Register,
+  at: Int,
+  person: InstallerId,
+  credit: Credit,
+) {
+  require found.follow_from(register) and 0 <= at < register.models.size
+  require found.recorded[at].credits_of(person).has(credit)
+  claim any job in register.jobs {
+    job.id == credit.job
+      and job.day == credit.day
+      and job.model == register.models[at].id
+      and job.involves(person)
+      and job.is_done
+      and job.day <= found.today
+  }
+
+  given = ledger.in_date_order(register.models[at], completed_jobs(register, found.today))
+  ledger.credit_has_its_job(found.recorded[at], given, person, credit)
+}
+
+// Nobody loses a supervised job that they've done, or gets it twice.
+pub proof fn completed_work_counts_once(
+  found: Findings,
+  register: Register,
+  at: Int,
+  job: Job,
+  trainee: InstallerId,
+) {
+  require found.follow_from(register) and 0 <= at < register.models.size
+  require register.jobs.has(job) and register.jobs.count(it => it.id == job.id) <= 1
+  require job.is_done and job.day <= found.today and job.model == register.models[at].id
+  require job.fitters.has(trainee)
+    and job.supervisor is some(supervisor)
+    and supervisor != trainee
+    and found.recorded[at].is_approved(supervisor, job.day)
+  claim found.recorded[at].credits_of(trainee)
+    .has(Credit { job: job.id, day: job.day, role: :trainee })
+  claim found.recorded[at].credits_of(trainee).count(it => it.job == job.id) == 1
+
+  given = ledger.in_date_order(register.models[at], completed_jobs(register, found.today))
+  ledger.supervised_job_counts(found.recorded[at], given, job, trainee)
+  ledger.job_counts_once(found.recorded[at], given, job, trainee)
+}
