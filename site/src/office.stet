@@ -36,8 +36,7 @@ pub live history = @slot.value.history
 pub live installers_by_name = by_name(@register.installers)
 pub live findings = Findings(@register, calendar.today)
 
-pub live at_risk =
-  @register.jobs.filter(job => @findings.verdict(job).is_at_risk).sorted_by(job => job.day)
+pub live at_risk = @findings.at_risk(@register.jobs)
 
 // A saved register with some of these still opens, since it may be the clock that's wrong.
 pub live future_records = changes.future_records(@register, calendar.today)

@@ -86,6 +86,14 @@ pub fn Findings.verdict(self, job: Job) -> Verdict {
   if is_covered(ledger_for(@forecast, job.model), job) { :dependent } else { :uncovered }
 }
 
+// The bookings that are overdue, or that completed work doesn't cover, soonest first.
+pub fn Findings.at_risk(self, jobs: [Job]) -> List<Job> {
+  claim is_permutation(result, jobs.filter(job => @verdict(job).is_at_risk))
+  claim every at in 1..result.size { result[at - 1].day <= result[at].day }
+
+  jobs.filter(job => @verdict(job).is_at_risk).sorted_by(job => job.day)
+}
+
 // A job is covered if its crew all still work here, and each fitter is approved or has an approved
 // supervisor.
 pub fn is_covered(ledger: Ledger, job: Job) -> Bool {
