@@ -59,6 +59,9 @@ pub fn ledger_for(ledgers: [Ledger], model: ModelId) -> read Ledger {
 
 // Someone's standing with each model.
 pub fn standings(ledgers: [Ledger], installer: Installer, day: Day) -> List<Standing> {
+  claim result.size == ledgers.size
+  claim every at, ledger in ledgers { result[at] == Standing(ledger.evidence(installer), day) }
+
   ledgers.map(ledger => Standing(ledger.evidence(installer), day))
 }
 

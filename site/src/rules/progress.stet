@@ -14,9 +14,28 @@ pub data Progress {
 // Each course and each supervised job is one step.
 pub fn Progress.steps(self) -> Int { @missing_courses.size + @jobs_needed }
 
+// A course costs more than a job, so the route with fewer courses left wins a tie.
+pub spec fn Progress.is_as_near_as(self, other: Progress) -> Bool {
+  (courses, other_courses) = (@missing_courses.size, other.missing_courses.size)
+  (steps, other_steps) = (courses + @jobs_needed, other_courses + other.jobs_needed)
+  steps < other_steps or (steps == other_steps and courses <= other_courses)
+}
+
 pub fn along(evidence: Evidence, route: Route, day: Day) -> Progress {
   claim result.route == route
   claim result.steps() >= 0 and (result.steps() == 0) == evidence.meets(route, day)
+  claim result.missing_courses == route.courses.filter(it => not evidence.installer.holds(it, day))
+  claim result.jobs_done == evidence.supervised_jobs(day)
+
+  // Nobody is asked for more jobs than they lack, or for more than one to end a lapse.
+  claim if result.jobs_done < route.supervised_jobs {
+    result.jobs_done + result.jobs_needed == route.supervised_jobs
+  } else if evidence.is_in_practice(route, day)
+      or (any it in result.missing_courses { evidence.is_hands_on(it) }) {
+    result.jobs_needed == 0
+  } else {
+    result.jobs_needed == 1
+  }
 
   missing_courses = route.courses.filter(course => not evidence.installer.holds(course, day))
   jobs_done = evidence.supervised_jobs(day)
@@ -26,8 +45,7 @@ pub fn along(evidence: Evidence, route: Route, day: Day) -> Progress {
   Progress { route, missing_courses, jobs_done, jobs_needed }
 }
 
-// Each of the model's routes, nearest first. A course costs more than a job, so the route with
-// fewer courses left wins a tie.
+// Each of the model's routes, nearest first.
 pub fn by_distance(evidence: Evidence, day: Day) -> List<Progress> {
   claim result.size == evidence.model.routes.size
   claim every route in evidence.model.routes {
@@ -35,6 +53,8 @@ pub fn by_distance(evidence: Evidence, day: Day) -> List<Progress> {
   }
 
   claim every other in result { result[0].steps() <= other.steps() }
+  claim every other in result { result[0].is_as_near_as(other) }
+  claim is_permutation(result, evidence.model.routes.map(route => along(evidence, route, day)))
 
   evidence.model.routes
     .map(route => along(evidence, route, day))

@@ -31,6 +31,9 @@ pub data Standing {
 
 pub fn Standing.new(evidence: Evidence, day: Day) -> Standing {
   claim (result.status == :approved) == evidence.is_approved(day)
+  claim (result.status == :left) == (evidence.installer.last_day is some(last) and last < day)
+  claim result.model == evidence.model.id and result.day == day
+  claim result.routes == progress.by_distance(evidence, day)
 
   Standing {
     model: evidence.model.id,
@@ -59,8 +62,8 @@ pub fn Standing.is_approved_next_day(self) -> Bool {
 pub fn next_approval(standings: [Standing]) -> Standing? {
   claim (result is none) == standings.all(it => not it.can_be_gained())
   claim if result is some(next) {
-    next.status != :approved and every it in standings {
-      if it.can_be_gained() { next.routes[0].steps() <= it.routes[0].steps() }
+    standings.has(next) and next.can_be_gained() and every it in standings {
+      if it.can_be_gained() { next.routes[0].is_as_near_as(it.routes[0]) }
     }
   }
 
@@ -69,6 +72,8 @@ pub fn next_approval(standings: [Standing]) -> Standing? {
 }
 
 fn Standing.can_be_gained(self) -> Bool {
+  claim result == (@routes.size > 0 and @status is :training | :lapsed | :expired | :unapproved)
+
   @status is not :approved | :left and not @routes.is_empty()
 }
 

@@ -3,7 +3,7 @@ import ./fixtures {
   small_firm,
 }
 import ./ledger { Ledger }
-import ./records { Installer, InstallerId, Register }
+import ./records { Installer, InstallerId, Model, Register }
 
 fn standing_of(firm: Register, person: InstallerId, date: Str) -> Standing {
   ledger = Ledger(firm, firm.models[0], firm.jobs)
@@ -45,6 +45,20 @@ test "of two routes that are as near, the one with fewer courses left comes firs
     == ["Assessed 1", "On the job 2"]
   expect standing_of(firm, ben, "2027-01-06").routes.map(it => "{it.route.name} {it.steps()}")
     == ["On the job 1", "Assessed 1"]
+}
+
+test "of two approvals that are as near, the one with fewer courses left is next" {
+  var firm = small_firm()
+  certify(edit firm, ben, basics, "2027-01-01")
+  by_course = Route { id: 1, name: "By course", courses: [assessment], supervised_jobs: 1 }
+  by_jobs = Route { id: 1, name: "By jobs", courses: [basics], supervised_jobs: each(2, 3) }
+  standings = each([by_course, by_jobs], [by_jobs, by_course]).map(route => {
+    model = Model { ..firm.models[0], routes: [route] }
+    standing_of(Register { ..firm, models: [model] }, ben, "2027-01-02")
+  })
+
+  nearest = if by_jobs.supervised_jobs == 2 { "By jobs" } else { "By course" }
+  expect next_approval(standings)?.routes[0].route.name == nearest
 }
 
 test "a timeline misses no change of status" (events: List<Event>) {
