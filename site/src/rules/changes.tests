@@ -24,6 +24,20 @@ test "a job can't be entered twice, under its own number or another" {
   expect after(:save(:job(firm().jobs[0]))) == firm()
 }
 
+test "a job is a different one if its fitter, model or day differs, or if neither names a site" {
+  var register = firm()
+  register.models.push(Model { id: 2, name: "Amp" })
+  again = Job { ..register.jobs[0], id: 2, number: "J2" }
+  second = each(
+    Job { ..again, fitters: [cal] },
+    Job { ..again, model: 2 },
+    Job { ..again, day: day("2027-01-06") },
+    Job { ..again, site: "" },
+  )
+  register.jobs[0].site = second.site
+  expect apply(register, :save(:job(second)), day("2027-03-01")).jobs == [register.jobs[0], second]
+}
+
 test "a job needs a fitter who isn't its supervisor, and can't be done tomorrow" {
   job = firm().jobs[0]
   expect after(:save(:job(Job { ..job, fitters: [] }))) fails Refusal.no_fitter

@@ -1,6 +1,9 @@
 // What must be true of any register that the page keeps, whether it was edited, saved or restored.
 import unicode
-import ./records { Installer, Job, Model, Register }
+import ./days { Day }
+import ./records { Installer, InstallerId, Job, Model, ModelId, Register }
+
+part validity
 
 pub table Refusal      | message: Str {
   repeated_id          | "Two records have the same id."
@@ -19,6 +22,7 @@ pub table Refusal      | message: Str {
 }
 
 pub fn check(register: Register) fails Refusal {
+  claim succeeds == is_valid(register)
   claim if succeeds {
     every job in register.jobs { register.jobs.count(it => it.id == job.id) <= 1 }
   }
@@ -26,9 +30,23 @@ pub fn check(register: Register) fails Refusal {
   check_list(register.courses, it => it.id, it => it.name)
   check_list(register.models, it => it.id, it => it.name)
   check_list(register.installers, it => it.id, it => it.name)
-  for model in register.models { check_routes(register, model) }
-  for installer in register.installers { check_certificates(register, installer) }
-  for job in register.jobs { check_job(register, job) }
+  for at, model in register.models {
+    invariant register.models[..at].all(it => has_valid_routes(register, it))
+
+    check_routes(register, model)
+  }
+
+  for at, installer in register.installers {
+    invariant register.installers[..at].all(it => has_valid_certificates(register, it))
+
+    check_certificates(register, installer)
+  }
+
+  for at, job in register.jobs {
+    invariant register.jobs[..at].all(it => is_valid_job(register, it))
+
+    check_job(register, job)
+  }
 
   if not are_distinct(register.jobs.map(job => job.id)) { fail Refusal.repeated_id }
   if not are_distinct(register.jobs.map(job => unicode.name_key(job.number))) {
@@ -46,6 +64,8 @@ fn check_list<T, Id: Key + Copy + Owned>(records: [T], id_of: fn(T) -> Id, name_
 }
 
 fn check_routes(register: Register, model: Model) {
+  claim succeeds == has_valid_routes(register, model)
+
   check_list(model.routes, it => it.id, it => it.name)
   for route in model.routes {
     if route.courses.is_empty() and route.supervised_jobs == 0 { fail Refusal.empty_route }
@@ -55,6 +75,8 @@ fn check_routes(register: Register, model: Model) {
 }
 
 fn check_certificates(register: Register, installer: Installer) {
+  claim succeeds == has_valid_certificates(register, installer)
+
   if not are_distinct(installer.certificates.map(it => it.id)) { fail Refusal.repeated_id }
   for it in installer.certificates {
     if register.course(it.course) is none { fail Refusal.missing_record }
@@ -63,6 +85,8 @@ fn check_certificates(register: Register, installer: Installer) {
 }
 
 fn check_job(register: Register, job: Job) {
+  claim succeeds == is_valid_job(register, job)
+
   crew = job.crew()
   if job.fitters.is_empty() { fail Refusal.no_fitter }
   if crew.size < job.fitters.size + (if job.supervisor is none { 0 } else { 1 }) {
@@ -76,21 +100,30 @@ fn check_job(register: Register, job: Job) {
 
 // One installation that's entered under two numbers would otherwise count twice.
 fn check_visits(jobs: [Job]) {
+  proved require every job in jobs { has_no_repeats(job.fitters) }
+  claim succeeds == has_no_repeated_visit(jobs)
+
   visits = jobs
     .filter(job => not job.site.is_blank())
     .flat_map(
       job => job.fitters.map(fitter => (fitter, job.day, job.model, unicode.name_key(job.site)))
     )
+  prove visits == all_visits(jobs)
+  proof visits_repeat_when_jobs_do(jobs)
   if not are_distinct(visits) { fail Refusal.repeated_visit }
 }
 
 fn are_distinct<K: Key + Copy + Owned>(keys: [K]) -> Bool {
+  claim result == has_no_repeats(keys)
   claim if result {
     every it in keys { keys.count(other => other == it) <= 1 }
   }
 
   var seen = Set<K>()
-  for it in keys {
+  for at, it in keys {
+    invariant has_no_repeats(keys[..at])
+    invariant every other: K { seen.has(other) == keys[..at].has(other) }
+
     if seen.has(it) { return false }
     seen.add(it)
   }

@@ -110,10 +110,20 @@ pub fn Job.involves(self, person: InstallerId) -> Bool {
 pub fn Job.crew(self) -> List<InstallerId> {
   claim every person: InstallerId { result.has(person) == @involves(person) }
   claim every at in 0..result.size { not result[..at].has(result[at]) }
+  claim (result.size >= @fitters.size + Int(@supervisor is not none))
+    == (@fitters.all_distinct(it => it) and not @fitters.any(it => it == @supervisor))
 
   var crew = List<InstallerId>()
   if @supervisor is some(supervisor) { crew.push(supervisor) }
-  for fitter in @fitters {
+  for at, fitter in @fitters {
+    invariant crew.size <= at + Int(@supervisor is not none)
+    invariant every it: InstallerId {
+      crew.has(it) == (@fitters[..at].has(it) or it == @supervisor)
+    }
+
+    invariant (crew.size == at + Int(@supervisor is not none))
+      == (@fitters[..at].all_distinct(it => it) and not @fitters[..at].any(it => it == @supervisor))
+
     if not crew.has(fitter) { crew.push(fitter) }
   }
 

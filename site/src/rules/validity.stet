@@ -1,0 +1,114 @@
+// Which registers make sense. `check` is proved to accept all of these, and no other.
+part of checks
+
+pub spec fn is_valid(register: Register) -> Bool {
+  has_no_repeats(register.courses.map(it => it.id))
+    and has_no_repeats(register.models.map(it => it.id))
+    and has_no_repeats(register.installers.map(it => it.id))
+    and has_no_repeats(register.jobs.map(it => it.id))
+    and has_no_repeats(register.courses.map(it => unicode.name_key(it.name)))
+    and has_no_repeats(register.models.map(it => unicode.name_key(it.name)))
+    and has_no_repeats(register.installers.map(it => unicode.name_key(it.name)))
+    and has_no_repeats(register.jobs.map(it => unicode.name_key(it.number)))
+    and register.models.all(it => has_valid_routes(register, it))
+    and register.installers.all(it => has_valid_certificates(register, it))
+    and register.jobs.all(it => is_valid_job(register, it))
+    and has_no_repeated_visit(register.jobs)
+}
+
+spec fn has_valid_routes(register: Register, model: Model) -> Bool {
+  has_no_repeats(model.routes.map(it => it.id))
+    and has_no_repeats(model.routes.map(it => unicode.name_key(it.name)))
+    and every route in model.routes {
+      route.courses.size + route.supervised_jobs > 0
+        and has_no_repeats(route.courses)
+        and every id in route.courses {
+          any it in register.courses { it.id == id }
+        }
+    }
+}
+
+spec fn has_valid_certificates(register: Register, installer: Installer) -> Bool {
+  has_no_repeats(installer.certificates.map(it => it.id)) and every it in installer.certificates {
+    it.issued <= (it.expires else it.issued)
+      and any course in register.courses { course.id == it.course }
+  }
+}
+
+spec fn is_valid_job(register: Register, job: Job) -> Bool {
+  job.fitters.size > 0
+    and has_no_repeats(job.fitters)
+    and register.models.any(it => it.id == job.model)
+    and job.fitters.all(fitter => register.installers.any(it => it.id == fitter))
+    and if job.supervisor is some(supervisor) {
+      not job.fitters.has(supervisor) and register.installers.any(it => it.id == supervisor)
+    } else {
+      true
+    }
+}
+
+spec fn has_no_repeated_visit(jobs: [Job]) -> Bool {
+  every later in 0..jobs.size {
+    every at in 0..later { not is_same_visit(jobs[at], jobs[later]) }
+  }
+}
+
+spec fn is_same_visit(one: Job, other: Job) -> Bool {
+  one.day == other.day
+    and one.model == other.model
+    and not one.site.is_blank()
+    and not other.site.is_blank()
+    and unicode.name_key(one.site) == unicode.name_key(other.site)
+    and any fitter in one.fitters { other.fitters.has(fitter) }
+}
+
+spec fn has_no_repeats<K: Key + Copy + Owned>(keys: [K]) -> Bool {
+  every later in 0..keys.size {
+    every at in 0..later { keys[at] != keys[later] }
+  }
+}
+
+spec fn all_visits(jobs: [Job]) -> List<(InstallerId, Day, ModelId, Text)> {
+  jobs.filter(job => not job.site.is_blank()).flat_map(job => visits_of(job))
+}
+
+spec fn visits_of(job: Job) -> List<(InstallerId, Day, ModelId, Text)> {
+  job.fitters.map(fitter => (fitter, job.day, job.model, unicode.name_key(job.site)))
+}
+
+proof fn visits_repeat_when_jobs_do(jobs: [Job]) {
+  require every job in jobs { has_no_repeats(job.fitters) }
+  claim has_no_repeats(all_visits(jobs)) == has_no_repeated_visit(jobs)
+
+  if jobs.last() is some(last) {
+    earlier = jobs[..jobs.size - 1]
+    visits_repeat_when_jobs_do(earlier)
+    prove jobs == earlier + [last]
+    prove has_no_repeated_visit(jobs)
+      == (has_no_repeated_visit(earlier) and not earlier.any(it => is_same_visit(it, last)))
+    if last.site.is_blank() {
+      prove all_visits(jobs) == all_visits(earlier)
+    } else {
+      prove all_visits(jobs) == all_visits(earlier) + visits_of(last)
+      prove has_no_repeats(visits_of(last))
+      repeats_in_joined(all_visits(earlier), visits_of(last))
+      shared_visit(earlier, last)
+    }
+  }
+}
+
+proof fn shared_visit(earlier: [Job], last: Job) {
+  require not last.site.is_blank()
+  claim visits_of(last).any(it => all_visits(earlier).has(it))
+    == earlier.any(it => is_same_visit(it, last))
+
+  prove every job in earlier {
+    is_same_visit(job, last)
+      == (not job.site.is_blank() and visits_of(last).any(it => visits_of(job).has(it)))
+  }
+}
+
+proof fn repeats_in_joined<K: Key + Copy + Owned>(first: [K], second: [K]) {
+  claim has_no_repeats(first + second)
+    == (has_no_repeats(first) and has_no_repeats(second) and not second.any(it => first.has(it)))
+}
