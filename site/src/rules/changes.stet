@@ -5,6 +5,8 @@ import ./records {
   Certificate, Course, Installer, InstallerId, Job, Model, ModelId, Register, Route,
 }
 
+part outcome
+
 pub type Record =
   | course(Course)
   | model(Model)
@@ -17,6 +19,10 @@ pub type Record =
 pub type Change = save(Record) | remove(Record)
 
 pub fn apply(take register: Register, change: Change, today: Day) -> Register fails Refusal {
+  claim if succeeds {
+    checks.is_valid(result) and is_outcome(old register, change, result)
+  }
+
   claim if succeeds and has_nothing_after(old register, today) { has_nothing_after(result, today) }
 
   match change {
@@ -54,6 +60,9 @@ pub spec fn has_nothing_after(register: Register, today: Day) -> Bool {
 // A model's routes and an installer's certificates are saved one by one, so saving their owner
 // leaves them as they are.
 fn save(edit register: Register, record: Record, today: Day) {
+  claim succeeds == can_be_saved(old register, record, today)
+  claim if succeeds { is_outcome(old register, :save(record), register) }
+
   match record {
     :course(course) => put(edit register.courses, course, it => it.id == course.id)
     :model(model) => {
@@ -89,6 +98,9 @@ fn put<T>(edit records: List<T>, take record: T, is_same: fn(T) -> Bool) {
 }
 
 fn remove(edit register: Register, record: Record) {
+  claim fails == is_named(old register, record)
+  claim if succeeds { is_outcome(old register, :remove(record), register) }
+
   match record {
     :course(course) => {
       if is_in_use(register, course) { fail Refusal.course_in_use }

@@ -1,0 +1,74 @@
+// What a change has to do to the register, and all that it has to leave alone.
+part of changes
+
+pub spec fn is_outcome(before: Register, change: Change, after: Register) -> Bool {
+  match change {
+    :save(record) => has_record(after, record) and every other: Record {
+      is_same_record(other, record) or has_record(after, other) == has_record(before, other)
+    }
+    :remove(record) => every other: Record {
+      has_record(after, other)
+        == (has_record(before, other)
+          and not is_same_record(other, record)
+          and not belongs_to(other, record))
+    }
+  }
+}
+
+// A model's routes and an installer's certificates are records of their own.
+spec fn has_record(register: Register, record: Record) -> Bool {
+  match record {
+    :course(course) => register.courses.has(course)
+    :model(model) => register.models.any(it => it == Model { ..model, routes: it.routes })
+    :route(owner, route) => register.models.any(it => it.id == owner and it.routes.has(route))
+    :installer(installer) =>
+      register.installers.any(it => it == Installer { ..installer, certificates: it.certificates })
+    :certificate(holder, certificate) =>
+      register.installers.any(it => it.id == holder and it.certificates.has(certificate))
+    :job(job) => register.jobs.has(job)
+  }
+}
+
+spec fn is_same_record(one: Record, other: Record) -> Bool {
+  match (one, other) {
+    (:course(a), :course(b)) => a.id == b.id
+    (:model(a), :model(b)) => a.id == b.id
+    (:route(a_owner, a), :route(b_owner, b)) => a_owner == b_owner and a.id == b.id
+    (:installer(a), :installer(b)) => a.id == b.id
+    (:certificate(a_holder, a), :certificate(b_holder, b)) => a_holder == b_holder and a.id == b.id
+    (:job(a), :job(b)) => a.id == b.id
+    else => false
+  }
+}
+
+spec fn belongs_to(record: Record, owner: Record) -> Bool {
+  match (record, owner) {
+    (:route(id, _), :model(model)) => id == model.id
+    (:certificate(id, _), :installer(installer)) => id == installer.id
+    else => false
+  }
+}
+
+spec fn can_be_saved(register: Register, record: Record, today: Day) -> Bool {
+  match record {
+    :route(owner, _) => register.models.any(it => it.id == owner)
+    :certificate(holder, certificate) =>
+      certificate.issued <= today and register.installers.any(it => it.id == holder)
+    :job(job) => not job.is_done or job.day <= today
+    :course(_) | :model(_) | :installer(_) => true
+  }
+}
+
+spec fn is_named(register: Register, record: Record) -> Bool {
+  match record {
+    :course(course) => (any model in register.models {
+      any it in model.routes { it.courses.has(course.id) }
+    })
+      or any holder in register.installers {
+        any it in holder.certificates { it.course == course.id }
+      }
+    :model(model) => register.jobs.any(job => job.model == model.id)
+    :installer(it) => register.jobs.any(job => job.fitters.has(it.id) or job.supervisor == it.id)
+    :route(_, _) | :certificate(_, _) | :job(_) => false
+  }
+}
