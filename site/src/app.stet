@@ -1,6 +1,12 @@
 // Each screen has a file in views/, and is drawn inside views/frame.stet.
 import calls { CallError }
 import site
+import widgets/dialog
+import ./office
+import ./rules/changes
+import ./rules/records { Register }
+import ./sample
+import ./saved
 import ./views/at_risk
 import ./views/board
 import ./views/courses
@@ -9,8 +15,28 @@ import ./views/history
 import ./views/installers
 import ./views/jobs
 import ./views/models
+import ./views/saved_views
 
 const config = site.Config { language: "en-GB" }
+
+// A new register is only stored if it came from a checked change, or if someone agreed to replace
+// the old one with the sample, an empty one, or a valid backup that has nothing done in the future.
+claim before office.store(next, _) {
+  changes.apply returned (next.register)
+    or (dialog.confirm returned true
+      and (sample.firm returned (next.register)
+        or next.register == Register()
+        or (saved.from_text returned some(next)
+          and changes.future_records(next.register, _) returned [])))
+}
+
+// Nothing goes round `store` but Undo and Redo. The saved views have a slot of their own.
+claim never uses Storage.set except [
+  office.store,
+  office.undo_change,
+  office.redo_change,
+  saved_views.SavedViews,
+]
 
 view NotFound(error: CallError) at else in Frame {
   <title>"Not found"</title>

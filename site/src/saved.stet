@@ -16,13 +16,20 @@ pub data Saved { register: Register, is_sample: Bool = false, history: List<Entr
 pub Saved is Json
 
 pub fn Saved.after(self, register: Register, entry: Entry) -> Saved {
+  claim result.register == register and result.is_sample == @is_sample
+  claim result.history.size == min(@history.size + 1, 200) and result.history[0] == entry
+  claim every at in 1..result.history.size { result.history[at] == @history[at - 1] }
+
   var history: List<Entry> = [entry] + @history
   history.truncate(max_entries)
   Saved { register, is_sample: @is_sample, history }
 }
 
-// Text may have been edited by hand, so it gets the same checks as any change.
+// Text may have been edited by hand, so it's checked as after any change. Its dates aren't held
+// against today's here, or a wrong clock would hide the saved register. Restore does that itself.
 pub fn from_text(text: Str) -> Saved? {
+  claim if result is some(it) { checks.is_valid(it.register) }
+
   found = try json.try_decode<Saved>(text)
   checks.check(found.register) catch _ { return none }
   found
