@@ -1,4 +1,7 @@
+import ./checks
 import ./fixtures { add_job, ann, assessment, basics, ben, cal, certify, day, small_firm }
+import ./plain { Diary, Morning }
+import ./random_firms { all_days, random_firm }
 
 fn verdicts(firm: Register) -> List<Verdict> {
   findings = Findings(firm, day("2027-03-01"))
@@ -83,4 +86,46 @@ test "a trainee isn't offered in place of a supervisor who has left" {
   firm.installers[2].last_day = day("2027-03-01")
   add_job(edit firm, "2027-03-02", [ann], supervisor: cal, is_done: false)
   expect offered_for_first_job(firm).is_empty()
+}
+
+test "a random firm's standings agree with the plain model, with and without bookings" (seed: u32) {
+  firm = random_firm(seed)
+  found = Findings(firm, random_firms.today)
+  for counts_bookings in [false, true] {
+    diary = Diary(firm, counts_bookings)
+    for model in firm.models {
+      ledger = ledger_for(if counts_bookings { found.forecast } else { found.recorded }, model.id)
+      for installer in firm.installers {
+        evidence = ledger.evidence(installer)
+        turns = standing.timeline(evidence)
+        for date in all_days {
+          Morning { status, supervised } = diary.on(model.id, installer.id, date)
+          expect standing.status_on(evidence, date) == status
+          expect (turns.last_where(it => it.day <= date)?.status else :unapproved) == status
+          expect evidence.supervised_jobs(date) == supervised
+        }
+      }
+    }
+  }
+}
+
+test "a random firm's verdicts agree with the plain model" (seed: u32) {
+  firm = random_firm(seed)
+  expect checks.check(firm) succeeds
+  expect verdicts(firm) == plain.verdicts(firm)
+}
+
+// Otherwise the comparisons above could pass on firms in which nothing happens.
+test "each status and each verdict comes up in at least a tenth of the random firms" {
+  var statuses = List<standing.Status>(), judged = List<Verdict>()
+  for seed in 0..200 {
+    firm = random_firm(u32(seed))
+    ledgers = Findings(firm, random_firms.today).recorded
+    now = firm.installers.flat_map(it => standings(ledgers, it, random_firms.today))
+    for it in Set.of(now.map(it => it.status)) { statuses.push(it) }
+    for it in Set.of(verdicts(firm)) { judged.push(it) }
+  }
+
+  expect standing.Status.all.filter(status => statuses.count(it => it == status) < 20) == []
+  expect Verdict.all.filter(verdict => judged.count(it => it == verdict) < 20) == []
 }

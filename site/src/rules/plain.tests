@@ -1,0 +1,111 @@
+// A slow, plain model of the README's rules, which calls none of the code that it's compared with.
+// It lives through each day in turn, and keeps a tally for each person.
+import ./days { Day }
+import ./findings { Verdict }
+import ./random_firms { all_days, today }
+import ./records { Installer, InstallerId, Job, Model, ModelId, Register }
+import ./standing { Status }
+
+data Tally { supervised: Int = 0, last_practice: Day? = none }
+
+// Where someone stands as a day begins.
+pub data Morning { status: Status, supervised: Int }
+
+pub type Diary { mornings: Map<(ModelId, InstallerId, Day), Morning> }
+
+pub fn Diary.new(firm: Register, counts_bookings: Bool = false) -> Diary {
+  var diary = Diary { mornings: Map() }
+  worked = firm.jobs.filter(
+    job => (job.is_done and job.day <= today) or (counts_bookings and job.day >= today)
+  )
+  for model in firm.models {
+    var tallies = Map.of(firm.installers, it => (it.id, Tally {}))
+    for day in all_days {
+      for it in firm.installers {
+        tally = tallies.get(it.id) else panic("everyone has a tally")
+        diary.mornings[(model.id, it.id, day)] = Morning {
+          status: status(firm, model, it, tally, day),
+          supervised: tally.supervised,
+        }
+      }
+
+      for job in worked {
+        if job.model == model.id and job.day == day { diary.count_job(job, edit tallies) }
+      }
+    }
+  }
+
+  diary
+}
+
+fn Diary.count_job(self, job: Job, edit tallies: Map<InstallerId, Tally>) {
+  is_watched = job.supervisor is some(supervisor) and @approves(job, supervisor)
+  for person, edit tally in tallies {
+    is_fitter = job.fitters.has(person)
+    if is_fitter and is_watched { tally.supervised += 1 }
+    if (is_fitter or job.supervisor == person) and (is_watched or @approves(job, person)) {
+      tally.last_practice = job.day
+    }
+  }
+}
+
+fn status(firm: Register, model: Model, installer: Installer, tally: Tally, day: Day) -> Status {
+  if day > (installer.last_day else day) { return :left }
+  passed = installer.certificates.filter(it => it.issued <= day)
+  valid = passed.filter(it => day <= (it.expires else day)).map(it => it.course)
+  hands_on = firm.courses.filter(it => it.is_hands_on).map(it => it.id)
+  var by_route = List<Status>()
+  for route in model.routes {
+    var practice = passed
+      .filter(it => route.courses.has(it.course) and hands_on.has(it.course))
+      .map(it => it.issued)
+    if tally.last_practice is some(last) { practice.push(last) }
+    if tally.supervised < route.supervised_jobs { continue }
+    if route.courses.any(course => passed.all(it => it.course != course)) { continue }
+    if model.practice_days is not none and practice.is_empty() { continue }
+
+    if route.courses.any(course => not valid.has(course)) {
+      by_route.push(:expired)
+    } else if model.practice_days is some(limit)
+        and practice.all(it => Int(day) - Int(it) > limit) {
+      by_route.push(:lapsed)
+    } else {
+      by_route.push(:approved)
+    }
+  }
+
+  for best in [Status.approved, :lapsed, :expired] {
+    if by_route.has(best) { return best }
+  }
+
+  if tally.supervised > 0 { :training } else { :unapproved }
+}
+
+pub fn Diary.on(self, model: ModelId, person: InstallerId, day: Day) -> Morning {
+  @mornings.get((model, person, day)) else panic("the diary has each of a random firm's days")
+}
+
+fn Diary.approves(self, job: Job, person: InstallerId) -> Bool {
+  @on(job.model, person, job.day).status == :approved
+}
+
+fn Diary.covers(self, job: Job) -> Bool {
+  fitters = job.fitters.map(it => @on(job.model, it, job.day).status)
+  supervisor = job.supervisor.map(it => @on(job.model, it, job.day).status)
+  if fitters.has(:left) or supervisor is some(:left) { return false }
+  supervisor is some(:approved) or fitters.all(it => it == :approved)
+}
+
+// Each job's verdict, in the register's order.
+pub fn verdicts(firm: Register) -> List<Verdict> {
+  (recorded, forecast) = (Diary(firm), Diary(firm, counts_bookings: true))
+  firm.jobs.map(job => {
+    if job.is_done and job.day <= today {
+      return if recorded.covers(job) { Verdict.done } else { Verdict.irregular }
+    }
+
+    if job.day < today { return Verdict.overdue }
+    if not forecast.covers(job) { return Verdict.uncovered }
+    if recorded.covers(job) { Verdict.covered } else { Verdict.dependent }
+  })
+}

@@ -1,0 +1,90 @@
+// Firms made from a seed, in which everything varies: courses, models, limits, routes, leavers and
+// bookings. They have few people and days, so that their records often interact.
+import random { Rng }
+import ./days { Day }
+import ./fixtures { day }
+import ./records {
+  Certificate, CertificateId, Course, CourseId, Installer, InstallerId, Job, JobId, Model, ModelId,
+  Register, Route, RouteId,
+}
+
+const course_count = 3
+const installer_count = 5
+const first_day = day("2027-02-14")
+const busy_days = 24
+
+// This is a page test's today too.
+pub const today = day("2027-03-01")
+
+// From before the first record until every certificate and approval that can end has done so.
+pub const all_days: List<Day> = List.filled_by(2 * busy_days + 2, at => first_day.plus(at - 1))
+
+pub fn random_firm(seed: u32) -> Register {
+  var rng = random.new(seed), firm = Register()
+  for id in 0..course_count {
+    firm.courses.push(Course {
+      id: CourseId(id),
+      name: "Course {id}",
+      is_hands_on: rng.chance(0.6),
+    })
+  }
+
+  for id in 0..=rng.below(3) { firm.models.push(random_model(edit rng, id)) }
+  for id in 0..installer_count { firm.installers.push(random_installer(edit rng, id)) }
+  for id in 0..rng.below(60) { firm.jobs.push(random_job(edit rng, id, firm.models.size)) }
+  firm
+}
+
+fn random_day(edit rng: Rng) -> Day { first_day.plus(rng.below(busy_days)) }
+
+fn random_model(edit rng: Rng, id: Int) -> Model {
+  var model = Model { id: ModelId(id), name: "Model {id}" }
+  if rng.chance(0.75) { model.practice_days = 1 + rng.below(8) }
+  route_count = if rng.chance(0.05) { 0 } else { 1 + rng.below(3) }
+  for at in 0..route_count { model.routes.push(random_route(edit rng, at)) }
+  model
+}
+
+// A model's first route usually needs no supervisor, or nobody would ever be approved.
+fn random_route(edit rng: Rng, id: Int) -> Route {
+  supervised_jobs = if id == 0 and rng.chance(0.9) { 0 } else { rng.below(4) }
+  var courses = List<CourseId>()
+  for course in 0..course_count {
+    if rng.chance(0.4) { courses.push(CourseId(course)) }
+  }
+
+  if courses.is_empty() and supervised_jobs == 0 { courses.push(CourseId(rng.below(course_count))) }
+  Route { id: RouteId(id), name: "Route {id}", courses, supervised_jobs }
+}
+
+fn random_installer(edit rng: Rng, id: Int) -> Installer {
+  var installer = Installer { id: InstallerId(id), name: "Fitter {id}" }
+  if rng.chance(0.2) { installer.last_day = random_day(edit rng) }
+  for at in 0..rng.below(6) {
+    installer.certificates.push(random_certificate(edit rng, at))
+  }
+
+  installer
+}
+
+fn random_certificate(edit rng: Rng, id: Int) -> Certificate {
+  issued = first_day.plus(rng.below(today.days_since(first_day) + 1))
+  expires = if rng.chance(0.5) { some(issued.plus(rng.below(busy_days))) } else { none }
+  Certificate { id: CertificateId(id), course: CourseId(rng.below(course_count)), issued, expires }
+}
+
+// Most past jobs are done, and a few later ones are marked so, as if under a wrong clock.
+fn random_job(edit rng: Rng, id: Int, model_count: Int) -> Job {
+  var people = List.filled_by(installer_count, at => InstallerId(at))
+  rng.shuffle(edit people)
+  date = random_day(edit rng)
+  Job {
+    id: JobId(id),
+    number: "J{id}",
+    day: date,
+    model: ModelId(rng.below(model_count)),
+    fitters: people[1..2 + rng.below(2)],
+    supervisor: if rng.chance(0.65) { some(people[0]) } else { none },
+    is_done: rng.chance(if date <= today { 0.85 } else { 0.05 }),
+  }
+}
