@@ -35,6 +35,29 @@ pub fn random_firm(seed: u32) -> Register {
   firm
 }
 
+// The same firm with one certificate, model or job redrawn, or with one last day set.
+pub fn corrected(take firm: Register, seed: u32) -> Register {
+  var rng = random.stream(seed, 1)
+  edit installer = firm.installers[rng.below(installer_count)]
+  match rng.below(5) {
+    0 | 1 if not installer.certificates.is_empty() => {
+      at = rng.below(installer.certificates.size)
+      installer.certificates[at] = random_certificate(edit rng, at)
+    }
+    2 if not firm.jobs.is_empty() => {
+      at = rng.below(firm.jobs.size)
+      firm.jobs[at] = random_job(edit rng, at, firm.models.size)
+    }
+    3 => installer.last_day = random_day(edit rng)
+    else => {
+      at = rng.below(firm.models.size)
+      firm.models[at] = random_model(edit rng, at)
+    }
+  }
+
+  firm
+}
+
 fn random_day(edit rng: Rng) -> Day { first_day.plus(rng.below(busy_days)) }
 
 fn random_model(edit rng: Rng, id: Int) -> Model {

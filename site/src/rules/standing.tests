@@ -1,9 +1,11 @@
+import ./approval { Credit }
 import ./fixtures {
   Event, Person, add_job, ann, assessment, basics, ben, certify, day, firm_after, january,
   small_firm,
 }
 import ./ledger { Ledger }
-import ./records { Installer, InstallerId, Model, Register }
+import ./random_firms { random_firm }
+import ./records { Certificate, CourseId, Installer, InstallerId, Model, Register }
 
 fn standing_of(firm: Register, person: InstallerId, date: Str) -> Standing {
   ledger = Ledger(firm, firm.models[0], firm.jobs)
@@ -91,6 +93,44 @@ test "taking a route's steps meets it, and one job fewer doesn't" (
     expect ledger.evidence(firm.installers[who - 1]).meets(plan.route, day(january(14)))
       == (jobs_taken == plan.jobs_needed)
     add_job(edit firm, january(13), [person], supervisor: trainer)
+  }
+}
+
+// Whether a route would be met on a day, after passing courses that day and doing supervised jobs
+// the day before.
+fn would_meet(evidence: Evidence, route: Route, date: Day, courses: [CourseId], jobs: Int) -> Bool {
+  passed = courses.map(course => Certificate { id: 0, course, issued: date })
+  installer = Installer {
+    ..evidence.installer,
+    certificates: evidence.installer.certificates + passed,
+  }
+
+  credits =
+    evidence.credits + List.filled(jobs, Credit { job: 0, day: date.plus(-1), role: :trainee })
+  Evidence { ..evidence, installer, credits }.meets(route, date)
+}
+
+test "in a random firm, each route's steps are enough, and none can be left out" (seed: u32) {
+  (firm, date) = (random_firm(seed), random_firms.today)
+  for model in firm.models {
+    ledger = Ledger(firm, model, firm.jobs)
+    for installer in firm.installers {
+      evidence = ledger.evidence(installer)
+      for plan in Standing(evidence, date).routes {
+        (courses, jobs) = (plan.missing_courses, plan.jobs_needed)
+        expect would_meet(evidence, plan.route, date, courses, jobs)
+        expect jobs == 0 or not would_meet(evidence, plan.route, date, courses, jobs - 1)
+        for skipped in courses {
+          expect not would_meet(
+            evidence,
+            plan.route,
+            date,
+            courses.filter(it => it != skipped),
+            jobs,
+          )
+        }
+      }
+    }
   }
 }
 
