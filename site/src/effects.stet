@@ -48,12 +48,7 @@ fn of_shift(register: Register, shift: Shift) -> Effect {
 
 fn standing_changes(before: Standing, after: Standing) -> List<Text> {
   var parts = List<Text>()
-  if before.status != after.status {
-    parts.push("{before.status.label} → {after.status.label}")
-  } else if before.approved_until() != after.approved_until() {
-    end = after.approved_until().map(last => "until {words.date(last)}") else "with no end date"
-    parts.push("Now approved {end}")
-  }
+  if before.status != after.status { parts.push("{before.status.label} → {after.status.label}") }
 
   tomorrow = words.date(after.day.plus(1))
   if after.is_approved_next_day() and not before.is_approved_next_day() {
@@ -71,6 +66,12 @@ fn is_called_off(before: Standing, after: Standing) -> Bool {
 
 fn record_changes(shift: Shift) -> List<Text> {
   var parts = List<Text>()
+  match shift.ending {
+    :unmoved => {}
+    :sooner(last) | :later(last) => parts.push("Now approved until {words.date(last)}")
+    :lifted => parts.push("Now approved with no end date")
+  }
+
   for (days, verb) in [(shift.days_lost, "lost"), (shift.days_gained, "gained")] {
     if days > 0 {
       parts.push("{days.with_noun("day", "days")} of approval {verb}")
@@ -85,13 +86,10 @@ fn record_changes(shift: Shift) -> List<Text> {
 
 fn is_loss(shift: Shift) -> Bool {
   (before, after) = (shift.before, shift.after)
-  ends_sooner = before.status == :approved
-    and after.approved_until() is some(last)
-    and not (before.approved_until() is some(old_last) and old_last <= last)
   has_run_out = before.status != after.status and after.status is not :approved | :training
   shift.days_lost > 0
     or shift.jobs_gained < 0
-    or ends_sooner
+    or shift.ending is :sooner(_)
     or has_run_out
     or is_called_off(before, after)
 }

@@ -1,5 +1,7 @@
 import messages
 import ./rules/fixtures { add_job, ann, assessment, basics, ben, cal, certify, day, small_firm }
+import ./rules/plain { Diary }
+import ./rules/random_firms { all_days, random_firm, today }
 
 with Intl = messages.English {}
 
@@ -57,10 +59,51 @@ test "a change to an approval that only begins tomorrow is reported" {
   expect lines(with_course, without_course) == ["loss: Ben, Volt: Won't be approved on Feb 1, 2027"]
 }
 
+test "cutting short an approval that only begins tomorrow is a loss" {
+  var firm = small_firm()
+  certify(edit firm, ann, assessment, "2027-01-01")
+  certify(edit firm, ben, basics, "2027-01-01")
+  for date in ["2027-01-05", "2027-01-31"] { add_job(edit firm, date, [ben], supervisor: ann) }
+  var corrected = copy firm
+  corrected.installers[1].certificates[0].expires = day("2027-02-03")
+  expect lines(firm, corrected) == ["loss: Ben, Volt: Now approved until Feb 3, 2027"]
+  expect lines(corrected, firm) == ["gain: Ben, Volt: Now approved until May 11, 2027"]
+}
+
+test "lifting a practice limit is a gain, and setting one is a loss" {
+  var limited = small_firm()
+  certify(edit limited, ann, assessment, "2027-01-01")
+  var unlimited = copy limited
+  unlimited.models[0].practice_days = none
+  expect lines(limited, unlimited) == ["gain: Ann, Volt: Now approved with no end date"]
+  expect lines(unlimited, limited) == ["loss: Ann, Volt: Now approved until Apr 11, 2027"]
+}
+
 test "deleting an approved installer, or their model, is reported" {
   var firm = small_firm()
   certify(edit firm, ann, assessment, "2027-01-01")
   for smaller in [Register { ..firm, models: [] }, Register { ..firm, installers: [] }] {
     expect lines(firm, smaller) == ["loss: Ann, Volt: Approval removed"]
+  }
+}
+
+test "losing any day of approval, past or to come, is shown as a loss, and no line is blank" (
+  seed: u32,
+) {
+  firm = random_firm(seed)
+  changed = random_firms.corrected(firm, seed)
+  shown = between(firm, Findings(firm, today), changed)
+  expect shown.all(it => not it.detail.is_blank())
+  (before, after) = (Diary(firm), Diary(changed))
+  for model in firm.models {
+    for person in firm.installers {
+      has_lost = all_days.any(
+        date => before.on(model.id, person.id, date).status == :approved
+          and after.on(model.id, person.id, date).status != :approved
+      )
+      if has_lost {
+        expect shown.any(it => it.subject == "{person.name}, {model.name}" and it.tone == :loss)
+      }
+    }
   }
 }

@@ -6,12 +6,16 @@ import ./findings { Findings, Verdict }
 import ./records { InstallerId, Job, ModelId, Register }
 import ./standing { Standing, Turn }
 
+// The new last day of an approval that holds today or begins tomorrow, both before and after.
+pub type Ending = unmoved | sooner(Day) | later(Day) | lifted
+
 // How one installer's record with one model has moved.
 pub data Shift {
   person: InstallerId,
   model: ModelId,
   before: Standing,
   after: Standing,
+  ending: Ending,
   // Days up to today on which they were approved and now weren't, and the reverse.
   days_lost: Int,
   days_gained: Int,
@@ -41,17 +45,35 @@ fn compare(before: Evidence, after: Evidence, today: Day) -> Shift {
     model: after.model.id,
     before: Standing(before, today),
     after: Standing(after, today),
+    ending: compare_endings(old_turns, new_turns, today),
     days_lost: days_approved_only_in(old_turns, new_turns, tomorrow),
     days_gained: days_approved_only_in(new_turns, old_turns, tomorrow),
     jobs_gained: after.supervised_jobs(tomorrow) - before.supervised_jobs(tomorrow),
   }
 }
 
+fn compare_endings(before: [Turn], after: [Turn], today: Day) -> Ending {
+  if not (is_current(before, today) and is_current(after, today)) { return :unmoved }
+  (old_last, new_last) = (last_approved_day(before, today), last_approved_day(after, today))
+  if old_last == new_last { return :unmoved }
+  last = new_last else return :lifted
+  if old_last is some(it) and it < last { :later(last) } else { :sooner(last) }
+}
+
+fn is_current(turns: [Turn], today: Day) -> Bool {
+  approves(turns, today) or approves(turns, today.plus(1))
+}
+
+// This is none if the current approval never ends.
+fn last_approved_day(turns: [Turn], today: Day) -> Day? {
+  turns.first_where(it => it.day > today and it.status != :approved)?.day.plus(-1)
+}
+
 // Someone's leaving is no news for a model that they never began on.
 fn Shift.matters(self) -> Bool {
   was_never_begun = [@before.status, @after.status].all(it => it is :unapproved | :left)
   (@before.status != @after.status and not was_never_begun)
-    or @before.approved_until() != @after.approved_until()
+    or @ending is not :unmoved
     or @before.is_approved_next_day() != @after.is_approved_next_day()
     or (@days_lost, @days_gained, @jobs_gained) != (0, 0, 0)
 }
