@@ -2,6 +2,8 @@
 import json
 import test_tabs { css, open_tab }
 import ./rules/fixtures { add_job, ann, assessment, basics, certify, day, small_firm }
+import ./rules/plain { Diary }
+import ./rules/random_firms { random_firm, today }
 import ./rules/records { Installer, InstallerId, Model, ModelId, Register }
 import ./saved { Saved }
 
@@ -40,6 +42,48 @@ test "a register of 5,000 jobs opens, and one correction rechecks all of it" {
   tab.click("Save")
   tab.click("Board")
   expect tab.texts(css(".count b")) == ["30", "30", "30", "30", "30"]
+}
+
+test "a random firm's board and bookings at risk are those of the plain model" {
+  firm = random_firm(u32(each(0..8)))
+  tab = open_tab("/at-risk")
+  tab.store(:unsent, "register", json.encode(Saved { register: firm }))
+  tab.reload()
+  verdicts = plain.verdicts(firm)
+  risks = List
+    .filled_by(firm.jobs.size, at => (copy firm.jobs[at], verdicts[at]))
+    .filter(it => it.1 is :uncovered | :overdue | :dependent)
+    .sorted_by(it => it.0.day)
+  expect tab.texts(css(".job")) == risks.map(it => "{it.0.number}")
+  expect tab.texts(css(".risks .badge")) == risks.map(it => "{it.1.label}")
+
+  tab.click("Board")
+  for (offset, counts_bookings) in [(-6, false), (0, false), (4, false), (4, true)] {
+    tab.type("Days from today", "{offset}")
+    if counts_bookings { tab.click("Count bookings") }
+    diary = Diary(firm, counts_bookings)
+    statuses = firm.installers.flat_map(
+      person => firm.models.map(model => diary.on(model.id, person.id, today.plus(offset)).status)
+    )
+    expect tab.texts(css(".standing b"))
+      == statuses.filter(it => it != :left).map(it => "{it.label}")
+  }
+}
+
+test "when two tabs have the same record open, the later save wins and other saves are kept" {
+  (first, second) = (open_tab("/installers/1"), open_tab("/installers/1"))
+  for tab in [first, second] { tab.click("Edit details") }
+  second.type("Name", "Maya Second")
+  first.type("Name", "Maya First")
+  first.click("Save")
+  first.visit("/installers/2")
+  first.click("Edit details")
+  first.type("Name", "Tom First")
+  first.click("Save")
+  second.click("Save")
+  first.visit("/")
+  expect first.texts(css(".who")).filter(it => it.starts_with("Maya") or it.starts_with("Tom"))
+    == ["Maya Second", "Tom First"]
 }
 
 test "no screen is too wide for a phone" {

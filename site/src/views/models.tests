@@ -63,3 +63,22 @@ test "deleting a route leaves the other models' routes alone" {
   tab.click("Board")
   expect tab.texts(css(".count b")) == ["8", "1", "3", "1"]
 }
+
+test "a model warns when nobody could be the first to be approved for it" {
+  tab = open_tab("/models/2")
+  expect tab.count(css(".alert.warning")) == 0
+  if each(true, false) {
+    tab.click("Edit Factory assessed")
+    tab.type("Supervised jobs", "1")
+  } else {
+    tab.click("Courses")
+    tab.click("Edit Kestrel Factory Assessment")
+    tab.click("Hands-on, so passing it counts as practice")
+  }
+
+  tab.click("Save")
+  tab.visit("/models/2")
+  expect tab.has_text(css(".alert.warning"), "Nobody can be the first to be approved")
+  tab.click("Board")
+  expect tab.texts(css(".count b")) == ["8", "0", "3", "1"]
+}

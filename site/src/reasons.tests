@@ -1,0 +1,31 @@
+import messages
+import ./rules/plain { Diary }
+import ./rules/random_firms { random_firm }
+
+with Intl = messages.English {}
+
+test "the reasons for a job's problem name just the people who cause it" (seed: u32) {
+  firm = random_firm(seed)
+  found = Findings(firm, random_firms.today)
+  (recorded, forecast) = (Diary(firm), Diary(firm, counts_bookings: true))
+  for at, verdict in plain.verdicts(firm) {
+    job = firm.jobs[at]
+    said = for_job(firm, found, job).join(" ")
+    expect said.is_empty() == (verdict is :done | :covered)
+
+    diary = if verdict == :irregular { recorded } else { forecast }
+    is_supervised =
+      job.supervisor is some(it) and diary.on(job.model, it, job.day).status == :approved
+    for person in firm.installers {
+      status = diary.on(job.model, person.id, job.day).status
+      is_cause = match verdict {
+        :irregular | :uncovered => status == :left or (status != :approved and not is_supervised)
+        :dependent =>
+          status == :approved and recorded.on(job.model, person.id, job.day).status != :approved
+        :done | :covered | :overdue => false
+      }
+
+      expect said.contains(person.name) == (job.involves(person.id) and is_cause)
+    }
+  }
+}
