@@ -1,4 +1,5 @@
 import messages
+import ./rules/fixtures { add_job, ann, assessment, basics, ben, certify, day, small_firm }
 import ./rules/plain { Diary }
 import ./rules/random_firms { random_firm }
 
@@ -28,4 +29,14 @@ test "the reasons for a job's problem name just the people who cause it" (seed: 
       expect said.contains(person.name) == (job.involves(person.id) and is_cause)
     }
   }
+}
+
+test "an expiry names the certificate that ran out, and not a course that was never taken" {
+  var firm = small_firm()
+  certify(edit firm, ann, assessment, "2027-01-01")
+  certify(edit firm, ben, basics, "2027-01-01", expires: "2027-03-01")
+  for date in ["2027-01-05", "2027-01-10"] { add_job(edit firm, date, [ben], supervisor: ann) }
+  add_job(edit firm, "2027-03-02", [ben], is_done: false)
+  expect for_job(firm, Findings(firm, day("2027-03-01")), firm.jobs[2])
+    == ["Ben's Basics certificate will have expired."]
 }

@@ -48,3 +48,12 @@ test "a job that's moved takes its new place, and only blames who'll really be u
   expect tab.texts(css(".why"))[3]
     == "Gareth Pugh's approval will have lapsed for lack of practice."
 }
+
+// Callum's last supervised job on the Kestrel is booked for 5 March, and this job is on the 7th.
+test "nobody is suggested or called approved on the strength of a booking" {
+  tab = open_tab("/at-risk")
+  expect tab.texts(css(".risks li:nth-child(1) .fixes button")) == ["Maya Okafor", "Priya Nair"]
+  tab.click("Edit J-1100")
+  tab.type("Supervisor", "Callum Reid (in training)")
+  expect tab.texts(css(".effects li")) == ["J-1100: Relies on a booking"]
+}

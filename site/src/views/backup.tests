@@ -192,3 +192,18 @@ test "neither Save nor Undo erases a change from a tab that this one hasn't yet 
   tab.reload()
   expect tab.is_visible("Batteries")
 }
+
+test "Redo doesn't erase a change from a tab that this one hasn't yet heard from" {
+  tab = open_tab("/courses")
+  add_course(tab, "First Aid")
+  tab.click("Undo")
+  tab.store(
+    :unsent,
+    "register",
+    sample_backup().replace("Battery Safety", "Batteries"),
+    is_heard: false,
+  )
+  tab.click("Redo")
+  tab.reload()
+  expect tab.is_visible("Batteries")
+}

@@ -54,3 +54,12 @@ test "a page that's left open overnight moves on to the new day" {
   wait(24h)
   expect tab.value("Standing on") == "2027-03-02" and tab.is_visible("ends in 11 days")
 }
+
+test "a picked model's list leaves bookings out too, unless they're switched on" {
+  tab = open_tab("/")
+  tab.click(css(".tile:nth-child(2)"))
+  tab.type("Days from today", "19")
+  expect tab.texts(css(".who")) == ["Maya Okafor", "Priya Nair"]
+  tab.click("Count bookings")
+  expect tab.texts(css(".who")) == ["Callum Reid", "Maya Okafor", "Priya Nair"]
+}

@@ -98,3 +98,34 @@ test "a renewal brings back an approval, and the checklist gives the later expir
   expect tab.texts(css("summary .standing"))[0] == "Approved until 11 Jul 2027"
   expect tab.texts(css(".next li"))[0] == "Wiring Regulations held until 1 Mar 2030"
 }
+
+test "who can supervise follows the chosen date, and leaves bookings out unless they're counted" {
+  tab = open_tab("/installers/8")
+  tab.type("Days from today", "10")
+
+  // Gareth was once approved for the Kestrel, but no booking will bring that back.
+  expect tab.texts(css(".next .muted, .next .success"))
+    == ["Maya Okafor and Priya Nair can supervise."]
+  tab.click("Count bookings")
+  expect tab.texts(css(".next .muted"))
+    == ["Maya Okafor, Priya Nair and Callum Reid can supervise."]
+}
+
+test "the checklist has a certificate as held on its last day" {
+  tab = open_tab("/installers/6")
+  tab.type("Days from today", "18")
+  expect tab.texts(css(".next li"))[0] == "Wiring Regulations held until 19 Mar 2027"
+  tab.type("Days from today", "19")
+  expect tab.texts(css(".next li"))[0] == "Wiring Regulations to renew, expired 19 Mar 2027"
+}
+
+test "a leaver has no next approval, and isn't called approved for every model" {
+  tab = open_tab("/installers/1")
+  tab.click("Edit details")
+  tab.type("Last day", "2027-03-01")
+  tab.click("Save")
+  expect tab.texts(css(".next h2")) == ["Heron Solar"]
+  tab.type("Days from today", "1")
+  expect not tab.is_visible("Maya Okafor is approved for every model.")
+  expect tab.count(css(".next")) == 0
+}

@@ -82,3 +82,26 @@ test "a model warns when nobody could be the first to be approved for it" {
   tab.click("Board")
   expect tab.texts(css(".count b")) == ["8", "0", "3", "1"]
 }
+
+test "with no practice limit, the first person needs no hands-on course" {
+  tab = open_tab("/courses")
+  tab.click("Edit Kestrel Factory Assessment")
+  tab.click("Hands-on, so passing it counts as practice")
+  tab.click("Save")
+  tab.visit("/models/2")
+  tab.click("Edit details")
+  tab.type("Days without practice before approval lapses", "")
+  tab.click("Save")
+  expect tab.count(css(".alert.warning")) == 0
+}
+
+test "a booked supervision whose day has passed isn't drawn" {
+  tab = open_tab("/at-risk")
+  tab.click("Edit J-1100")
+  tab.type("Date", "2027-02-28")
+  tab.type("Supervisor", "Maya Okafor (approved)")
+  tab.click("Save")
+  expect tab.texts(css(".risks .badge"))[0] == "Overdue"
+  tab.visit("/models/2")
+  expect tab.count(css(".supervision")) == 8
+}
