@@ -121,7 +121,6 @@ fn are_distinct<K: Key + Copy + Owned>(keys: [K]) -> Bool {
 
   var seen = Set<K>()
   for at, it in keys {
-    invariant has_no_repeats(keys[..at])
     invariant every other: K { seen.has(other) == keys[..at].has(other) }
 
     if seen.has(it) { return false }

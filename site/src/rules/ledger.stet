@@ -172,6 +172,4 @@ proof fn verdicts_stand(
   require after.agrees_with(before, last) and every job in jobs { job.day <= last }
   claim jobs.flat_map(job => after.earned(job, person))
     == jobs.flat_map(job => before.earned(job, person))
-
-  flat_map_same(jobs, job => after.earned(job, person), jobs, job => before.earned(job, person))
 }

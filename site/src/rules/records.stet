@@ -115,15 +115,7 @@ pub fn Job.crew(self) -> List<InstallerId> {
 
   var crew = List<InstallerId>()
   if @supervisor is some(supervisor) { crew.push(supervisor) }
-  for at, fitter in @fitters {
-    invariant crew.size <= at + Int(@supervisor is not none)
-    invariant every it: InstallerId {
-      crew.has(it) == (@fitters[..at].has(it) or it == @supervisor)
-    }
-
-    invariant (crew.size == at + Int(@supervisor is not none))
-      == (@fitters[..at].all_distinct(it => it) and not @fitters[..at].any(it => it == @supervisor))
-
+  for fitter in @fitters {
     if not crew.has(fitter) { crew.push(fitter) }
   }
 

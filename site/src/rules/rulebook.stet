@@ -115,6 +115,7 @@ pub proof fn rules_have_one_answer(
   prove every person: InstallerId {
     one.is_approved(person, last) == other.is_approved(person, last)
   } by {
+    // They agree on every earlier day, so the same earlier jobs count in both.
     prove every job in jobs {
       if job.day < last {
         one.was_supervised(job, person) == other.was_supervised(job, person)
@@ -122,9 +123,6 @@ pub proof fn rules_have_one_answer(
       }
     }
 
-    prove one.times_supervised(jobs, person, last) == other.times_supervised(jobs, person, last)
-    prove one.times_supervised(jobs, person, last)
-      == other.times_supervised(reordered, person, last)
     prove if one.model.practice_days is some(limit) {
       one.has_recent_job(jobs, person, last, limit)
         == other.has_recent_job(reordered, person, last, limit)

@@ -68,6 +68,7 @@ spec fn has_no_repeats<K: Key + Copy + Owned>(keys: [K]) -> Bool {
   }
 }
 
+// The rest of this file shows that `check_visits`, which compares keys, finds just the repeats.
 spec fn all_visits(jobs: [Job]) -> List<(InstallerId, Day, ModelId, Text)> {
   jobs.filter(job => not job.site.is_blank()).flat_map(job => visits_of(job))
 }
@@ -83,15 +84,10 @@ proof fn visits_repeat_when_jobs_do(jobs: [Job]) {
   if jobs.last() is some(last) {
     earlier = jobs[..jobs.size - 1]
     visits_repeat_when_jobs_do(earlier)
-    prove jobs == earlier + [last]
     prove has_no_repeated_visit(jobs)
       == (has_no_repeated_visit(earlier) and not earlier.any(it => is_same_visit(it, last)))
-    if last.site.is_blank() {
-      prove all_visits(jobs) == all_visits(earlier)
-    } else {
+    if not last.site.is_blank() {
       prove all_visits(jobs) == all_visits(earlier) + visits_of(last)
-      prove has_no_repeats(visits_of(last))
-      repeats_in_joined(all_visits(earlier), visits_of(last))
       shared_visit(earlier, last)
     }
   }
@@ -106,9 +102,4 @@ proof fn shared_visit(earlier: [Job], last: Job) {
     is_same_visit(job, last)
       == (not job.site.is_blank() and visits_of(last).any(it => visits_of(job).has(it)))
   }
-}
-
-proof fn repeats_in_joined<K: Key + Copy + Owned>(first: [K], second: [K]) {
-  claim has_no_repeats(first + second)
-    == (has_no_repeats(first) and has_no_repeats(second) and not second.any(it => first.has(it)))
 }
