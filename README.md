@@ -56,44 +56,88 @@ The brief left these open, and the page decides them this way:
 - **A booking is at risk** if it isn't covered, if it's only covered provided that earlier bookings
   go ahead, or if its day has passed. Future standings leave bookings out unless you switch them on.
 - **A job can't be entered twice,** under the same number, or with the same fitter, model, day and
-  named site. No job can be completed, and no certificate issued, in the future.
+  named site.
+- **No job can be completed, and no certificate issued, in the future.** The forms and Restore refuse
+  them. If the saved register already has some, it still opens, since the clock may be what's wrong,
+  and the Board and At risk name them. Until its day, such a job is only a booking. Such a certificate
+  counts from its date of issue.
 - If two tabs edit the same record, the later save wins. Undo lasts until a reload or another tab's
   save.
 
 ## What's proved
 
-These hold for any records, on every call that returns. The claims are in site/src/rules/.
+These hold for any records, on every call that returns. The files are in site/src/rules/.
 
-- Of the jobs that a model's ledger is given, one counts as supervised for a fitter exactly when its
-  supervisor is someone else, and is approved on that day.
-- It counts at most once for each person, as long as no two jobs have the same id. A register that
-  passes the page's check has no such pair.
+**Approval** (rulebook.stet, guarantees.stet)
+
+- Someone is approved on a day exactly when the rule above says so. The rule is written out a second
+  time for this, from the records alone. It has only one answer, whatever order the jobs are in.
+- Nobody is approved after their last day, with fewer supervised jobs than every route asks for,
+  without a valid certificate that every route asks for, or with no practice inside the limit.
 - Take any people who aren't approved on some day. For as long as they pass no new course and are
   only supervised by each other, none of them becomes approved.
-- In a new ledger, every job's verdict agrees with that ledger's own finished approvals, so one pass
-  is a whole recheck. That the page makes a new ledger after each change is only tested.
-- Nobody is approved without a valid certificate for a course that every route asks for, or when
-  all their certificates and counted jobs are dated outside the practice limit.
-- A route has no steps left exactly when it's met. No other route has fewer steps than the one
-  that's called nearest, and no other approval that they lack has fewer than the one called next.
-  Gathering the routes and standings to choose among is only tested.
-- A job with a fitter is only called covered if someone on it is approved on its day. That this is
-  judged by completed jobs alone is only tested.
+
+**Which jobs count** (ledger.stet, findings.stet, counted_work.stet)
+
+- A model's recorded ledger is made from all of its jobs that are completed by today, and no booking.
+  Its forecast adds just the bookings from today on.
+- A completed job counts as supervised for a fitter exactly when its supervisor is someone else, and
+  is approved on that day. It counts once, as long as no two jobs have the same id, and a register
+  that passes the page's check has no such pair.
+- Every job is judged by the ledger's own finished approvals, so one pass is a whole recheck. That
+  the page makes new ledgers after each change is only tested.
+
+**Bookings** (findings.stet)
+
+- A job is covered exactly when nobody on it has left, and its supervisor or else every fitter is
+  approved.
+- The list at risk has exactly the bookings that are overdue, or that completed work doesn't cover,
+  soonest first. Each job gets the right one of the six verdicts.
+- The supervisors found for a job are exactly those who are approved, are on no other job that day,
+  and would leave it covered and with a fitter. That they're judged by completed work is only tested.
+
+**What someone still needs** (progress.stet, standing.stet)
+
+- A route lists just the courses that they don't hold and the jobs that they lack, or the one job
+  that ends a lapse. It has no steps left exactly when it's met. That taking the steps finishes it is
+  only tested.
+- None of a model's routes is nearer than the one called nearest, and no approval that they lack is
+  nearer than the one called next, including the tie-break on courses.
+
+**Changes** (validity.stet, outcome.stet, ../app.stet)
+
+- The check accepts exactly the registers that have no repeated id, name, job or crew member, no
+  missing record, no empty route, no job without a fitter, and no expiry before its issue.
+- A change that's accepted saves or removes its own record, and leaves all others alone, apart from a
+  deleted model's routes or installer's certificates. The result passes the check, and if the register
+  had nothing completed or issued in the future, it still hasn't. That a sensible change is accepted,
+  and which message a refusal gives, are only tested.
+- No handler stores a register unless it came from such a change, or someone confirmed replacing it
+  with the sample, an empty one, or a backup that passed the check and the search for future records.
+  This rests on Stet's experimental model of a page. It leaves out Undo, Redo and the saved views, and
+  doesn't say that the date passed to those checks is today's. Those are only tested.
+
+## What's checked as it runs
+
+The register is checked at each change, at each Restore, and whenever it's read from the browser.
+Dates are held against this computer's clock, which the page has to trust.
 
 ## What's only tested
 
-- **That people are approved when they should be,** and on exactly which days. The proofs above only
-  rule out some wrong approvals. Generated firms are compared with a separate day-by-day model.
-- Timelines, and that taking a route's steps really finishes it, also on generated firms.
-- The refusals, including a job that's entered twice, and the list of what a change affects.
-- All that's drawn, and the forms, saving, Undo, two tabs and backups. Page tests read back the
-  figures, lists and charts, and try a register of 5,000 jobs, a phone's width and random use.
+- The statuses other than Approved and Left, timelines and end dates, the reasons for a verdict, and
+  the list of what a change affects. These are compared with a separate day-by-day model, on random
+  firms with up to three models, varied limits and routes, leavers and bookings.
+- The warning that nobody can be the first on a model, and that the sample passes the checks.
+- All that's drawn, including which ledger and date each screen reads, and the forms, saving, Undo,
+  two tabs and backups. Page tests read back the figures, lists and charts, and try random firms, a
+  register of 5,000 jobs, a phone's width and random use.
 
 ## The code
 
 In site/src/, rules/ has the rules as plain functions: begin with approval.stet, ledger.stet and
 guarantees.stet. office.stet and calendar.stet have the state, views/ the screens, and forms/ the
-dialogs.
+dialogs. rules/rulebook.stet and rules/plain.tests repeat the rules on purpose, so don't merge either
+with the code that it checks.
 
 Of Stet's parts it uses the look, data_table, undo, uploads, icons, avatar, dialog, toasts, tabs,
 menus, tooltips and MultiSelect. It leaves three that might have fitted:
