@@ -57,10 +57,10 @@ The brief left these open, and the page decides them this way:
   go ahead, or if its day has passed. Future standings leave bookings out unless you switch them on.
 - **A job can't be entered twice,** under the same number, or with the same fitter, model, day and
   named site.
-- **No job can be completed, and no certificate issued, in the future.** The forms and Restore refuse
-  them. If the saved register already has some, it still opens, since the clock may be what's wrong,
-  and the Board and At risk name them. Until its day, such a job is only a booking. Such a certificate
-  counts from its date of issue.
+- **No job can be completed, and no certificate issued, in the future.** The forms and Restore
+  refuse them. If the saved register already has some, it still opens, since the clock may be what's
+  wrong, and the Board and At risk name them. Until its day, such a job is only a booking. Such a
+  certificate counts from its date of issue.
 - If two tabs edit the same record, the later save wins. Undo lasts until a reload or another tab's
   save.
 
@@ -108,14 +108,14 @@ These hold for any records, on every call that returns. The files are in site/sr
 
 - The check accepts exactly the registers that have no repeated id, name, job or crew member, no
   missing record, no empty route, no job without a fitter, and no expiry before its issue.
-- A change that's accepted saves or removes its own record, and leaves all others alone, apart from a
-  deleted model's routes or installer's certificates. The result passes the check, and if the register
-  had nothing completed or issued in the future, it still hasn't. That a sensible change is accepted,
-  and which message a refusal gives, are only tested.
+- A change that's accepted saves or removes its own record, and leaves all others alone, apart from
+  a deleted model's routes or installer's certificates. The result passes the check, and if the
+  register had nothing completed or issued in the future, it still hasn't. That a sensible change is
+  accepted, and which message a refusal gives, are only tested.
 - No handler stores a register unless it came from such a change, or someone confirmed replacing it
-  with the sample, an empty one, or a backup that passed the check and the search for future records.
-  This rests on Stet's experimental model of a page. It leaves out Undo, Redo and the saved views, and
-  doesn't say that the date passed to those checks is today's. Those are only tested.
+  with the sample, an empty one, or a backup that passed the check and the search for future
+  records. This rests on Stet's experimental model of a page. It leaves out Undo, Redo and the saved
+  views, and doesn't say that the date passed to those checks is today's. Those are only tested.
 
 ## What's checked as it runs
 

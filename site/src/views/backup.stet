@@ -52,9 +52,9 @@ pub view FutureNotice() {
 
   named = words.record_list(office.register, office.future_records)
 
-  <p class="alert warning" role="alert">
+  <div class="alert warning" role="alert">
     "Some records are completed or issued after today: {named}. Correct them, or this computer's date."
-  </p>
+  </div>
 }
 
 fn download() {
