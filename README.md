@@ -61,8 +61,8 @@ The brief left these open, and the page decides them this way:
   refuse them. If the saved register already has some, it still opens, since the clock may be what's
   wrong, and the Board and At risk name them. Until its day, such a job is only a booking. Such a
   certificate counts from its date of issue.
-- If two tabs edit the same record, the later save wins. Undo lasts until a reload or another tab's
-  save.
+- A form is refused if its record has been changed or deleted since it opened, as by another tab.
+  Undo lasts until a reload or another tab's save.
 
 ## What's proved
 

@@ -70,7 +70,7 @@ test "a random firm's board and bookings at risk are those of the plain model" {
   }
 }
 
-test "when two tabs have the same record open, the later save wins and other saves are kept" {
+test "when two tabs have the same record open, the later save is refused and the others are kept" {
   (first, second) = (open_tab("/installers/1"), open_tab("/installers/1"))
   for tab in [first, second] { tab.click("Edit details") }
   second.type("Name", "Maya Second")
@@ -83,7 +83,7 @@ test "when two tabs have the same record open, the later save wins and other sav
   second.click("Save")
   first.visit("/")
   expect first.texts(css(".who")).filter(it => it.starts_with("Maya") or it.starts_with("Tom"))
-    == ["Maya Second", "Tom First"]
+    == ["Maya First", "Tom First"]
 }
 
 test "no screen is too wide for a phone" {

@@ -6,7 +6,7 @@ import extra/undo { History }
 import widgets/toasts
 import ./calendar
 import ./effects
-import ./rules/changes { Change }
+import ./rules/changes { Change, Record }
 import ./rules/findings { Findings }
 import ./rules/records { Installer, Register }
 import ./sample
@@ -51,9 +51,9 @@ pub live can_redo = @steps.can_redo()
 pub fn new_id() -> Int { Random.below(1 << 48) }
 
 // Fails with a Refusal, and changes nothing, if the change makes no sense.
-pub fn commit(change: Change) {
+pub fn commit(change: Change, seen: Record?) {
   @slot.read_again()
-  next = changes.apply(@register, change, calendar.today)
+  next = changes.apply(@register, change, seen, calendar.today)
   if next == @register { return }
   summary = words.change(@register, change)
   entry = Entry { at: Clock.now(), summary, effects: effects.between(@register, @findings, next) }

@@ -17,7 +17,7 @@ pub fn blank() -> JobFields {
 
 pub view JobForm(start: JobFields) {
   var fields = copy start
-  live existing = office.register.job(start.id).map(it => Record.job(it))
+  var existing = office.register.job(start.id).map(it => Record.job(it))
 
   <RecordDialog
     title={if @existing is none { "New job" } else { "Edit job" }}

@@ -13,7 +13,8 @@ import ./editor
 
 type Outcome = incomplete | refused(Refusal) | accepted(List<Effect>)
 
-// `draft` is what the fields hold, once they make a whole record. `existing` is none for a new one.
+// `draft` is what the fields hold, once they make a whole record. `existing` is the record as it
+// was when the form opened, or none for a new one.
 pub view RecordDialog(title: Str, draft: Record?, existing: Record?, children: view()) {
   var is_deleting = false
   var has_tried = false
@@ -23,11 +24,11 @@ pub view RecordDialog(title: Str, draft: Record?, existing: Record?, children: v
     draft.map(it => Change.save(it))
   }
 
-  live outcome = try_out(office.register, office.findings, @change)
+  live outcome = try_out(office.register, office.findings, @change, existing)
 
   fn submit() {
     wanted = copy (@change else return)
-    office.commit(wanted) catch Refusal(_) {
+    office.commit(wanted, existing) catch Refusal(_) {
       // The outcome already has the reason, and now shows it.
       @has_tried = true
       return
@@ -45,7 +46,10 @@ pub view RecordDialog(title: Str, draft: Record?, existing: Record?, children: v
         children()
       }
       match @outcome {
-        :refused(refusal) if @has_tried or @is_deleting => <p class="alert danger" role="alert">
+        :refused(refusal) if @has_tried or @is_deleting or refusal == :out_of_date => <p
+          class="alert danger"
+          role="alert"
+        >
           {refusal.message}
         </p>
         :accepted(found) if @is_deleting or draft != existing => <Preview effects={found}/>
@@ -71,8 +75,9 @@ pub view RecordDialog(title: Str, draft: Record?, existing: Record?, children: v
   </dialog.AlertDialog>
 }
 
-fn try_out(register: Register, findings: Findings, change: Change?) -> Outcome {
-  next = changes.apply(register, change else return :incomplete, findings.today) catch refusal {
+fn try_out(register: Register, findings: Findings, change: Change?, seen: Record?) -> Outcome {
+  wanted = change else return :incomplete
+  next = changes.apply(register, wanted, seen, findings.today) catch refusal {
     return :refused(refusal)
   }
 

@@ -18,13 +18,19 @@ pub type Record =
 // Saving replaces the record that has the same id, or adds one if there's none.
 pub type Change = save(Record) | remove(Record)
 
-pub fn apply(take register: Register, change: Change, today: Day) -> Register fails Refusal {
+// `seen` is the record as it was shown to whoever made the change, or none if they're adding one.
+pub fn apply(take register: Register, change: Change, seen: Record?, today: Day) -> Register
+    fails Refusal {
   claim if succeeds {
     checks.is_valid(result) and is_outcome(old register, change, result)
   }
 
   claim if succeeds and has_nothing_after(old register, today) { has_nothing_after(result, today) }
 
+  // Nobody overwrites a correction that they haven't seen, or brings back a deleted record.
+  claim if succeeds and seen is some(it) { has_record(old register, it) }
+
+  if seen is some(it) and not is_up_to_date(register, it) { fail Refusal.out_of_date }
   match change {
     :save(record) => save(edit register, record, today)
     :remove(record) => remove(edit register, record)
@@ -55,6 +61,20 @@ pub spec fn has_nothing_after(register: Register, today: Day) -> Bool {
     and every installer in register.installers {
       every it in installer.certificates { it.issued <= today }
     }
+}
+
+// A change to a route or a certificate doesn't put its owner out of date.
+fn is_up_to_date(register: Register, record: Record) -> Bool {
+  match record {
+    :course(it) => register.course(it.id) == it
+    :model(it) => register.model(it.id) is some(now) and now == Model { ..it, routes: now.routes }
+    :route(owner, it) => register.model(owner) is some(model) and model.routes.has(it)
+    :installer(it) => register.installer(it.id) is some(now)
+      and now == Installer { ..it, certificates: now.certificates }
+    :certificate(holder, it) =>
+      register.installer(holder) is some(installer) and installer.certificates.has(it)
+    :job(it) => register.job(it.id) == it
+  }
 }
 
 // A model's routes and an installer's certificates are saved one by one, so saving their owner

@@ -8,7 +8,7 @@ fn firm() -> Register {
   register
 }
 
-fn after(change: Change) -> Register { apply(firm(), change, day("2027-03-01")) }
+fn after(change: Change) -> Register { apply(firm(), change, none, day("2027-03-01")) }
 
 test "a job can't be entered twice, under its own number or another" {
   again = Job { ..firm().jobs[0], id: 2 }
@@ -35,7 +35,8 @@ test "a job is a different one if its fitter, model or day differs, or if neithe
     Job { ..again, site: "" },
   )
   register.jobs[0].site = second.site
-  expect apply(register, :save(:job(second)), day("2027-03-01")).jobs == [register.jobs[0], second]
+  expect apply(register, :save(:job(second)), none, day("2027-03-01")).jobs
+    == [register.jobs[0], second]
 }
 
 test "a job needs a fitter who isn't its supervisor, and can't be done tomorrow" {

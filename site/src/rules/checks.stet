@@ -11,6 +11,7 @@ pub table Refusal      | message: Str {
   repeated_number      | "That job number is already in the register, and a job only counts once."
   repeated_visit       | "That fitter already has this model at this site on this day. If it's a second charger, say so in the site."
   missing_record       | "This refers to a record that's no longer in the register."
+  out_of_date          | "This record has been changed or deleted since the form was opened. Cancel, and open it again."
   has_jobs             | "There are jobs that name this record, so it has to stay."
   course_in_use        | "A route or a certificate names this course, so it has to stay."
   expires_before_issue | "A certificate can't expire before it's issued."
