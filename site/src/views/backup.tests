@@ -207,3 +207,33 @@ test "Redo doesn't erase a change from a tab that this one hasn't yet heard from
   tab.reload()
   expect tab.is_visible("Batteries")
 }
+
+test "a change to the sample doesn't overwrite a saved register that can't be read" {
+  tab = open_tab("/courses")
+  tab.store(:unsent, "register", "damaged")
+  tab.reload()
+  add_course(tab, "First Aid")
+  tab.visit("/")
+  tab.click("Download what was saved")
+  expect tab.downloads()[0].text() == "damaged"
+}
+
+test "a tab that once had no room doesn't erase what another has saved since" {
+  (tab, other) = (open_tab("/courses"), open_tab("/courses"))
+  tab.set_storage_full(true)
+  add_course(tab, "Asbestos")
+  tab.set_storage_full(false)
+  add_course(other, "First Aid")
+  add_course(tab, "Ladders")
+  other.reload()
+  expect other.texts(css("td:first-child")).has("First Aid")
+}
+
+test "undoing a replacement brings back a register that this tab hadn't yet heard of" {
+  tab = open_tab("/")
+  tab.store(:unsent, "register", json.encode(Saved { register: small_firm() }), is_heard: false)
+  tab.click("Start your own register")
+  tab.click("Replace")
+  tab.click("Undo")
+  expect tab.texts(css(".who")) == ["Ann", "Ben", "Cal"]
+}
