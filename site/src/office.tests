@@ -1,0 +1,90 @@
+// Every way of writing to the browser, against everything there that a tab might not be showing.
+import json
+import test_tabs { BrowserTab, css, open_tab, wait }
+import ./rules/fixtures { small_firm }
+
+with test_tabs
+
+type Write = form | undo | redo | replace
+
+fn add_course(tab: BrowserTab, name: Str) {
+  tab.click("Add course")
+  tab.type("Name", name)
+  tab.click("Save")
+}
+
+// This tab has one step to undo and one to redo.
+fn busy_tab(is_full: Bool = false) -> BrowserTab {
+  tab = open_tab("/courses")
+  tab.set_storage_full(is_full)
+  for name in ["Asbestos", "Ladders"] { add_course(tab, name) }
+  tab.click("Undo")
+  tab.set_storage_full(false)
+  tab
+}
+
+fn ask_to_replace(tab: BrowserTab) {
+  tab.click("History")
+  tab.click("More")
+  tab.click("Start an empty register")
+}
+
+fn try_to_write(tab: BrowserTab, how: Write) {
+  match how {
+    :form => add_course(tab, "First Aid")
+    :undo => tab.click("Undo")
+    :redo => tab.click("Redo")
+    :replace => {
+      ask_to_replace(tab)
+      tab.click("Replace")
+    }
+  }
+}
+
+fn other_firm() -> Text { json.encode(Saved { register: small_firm() }) }
+
+test "a tab with unsaved changes can save again, but never over another tab's work" {
+  (how, has_other_saved) = (each(Write.all), each(true, false))
+  tab = busy_tab(is_full: true)
+  expect tab.is_visible("Not saved")
+  if has_other_saved { tab.store(:unsent, "register", other_firm()) }
+  before = tab.stored(:unsent, "register")
+  try_to_write(tab, how)
+  expect (tab.stored(:unsent, "register") == before) == has_other_saved
+  expect tab.has_text(css("body"), "Another tab has saved") == has_other_saved
+}
+
+test "a register that can't be read is only ever replaced after a question that says so" {
+  how = each(Write.all)
+  tab = busy_tab()
+  tab.store(:unsent, "register", "damaged", is_heard: false)
+  if how == :replace {
+    ask_to_replace(tab)
+    expect tab.has_text(css("dialog"), "What's saved now can't be read, and will be lost")
+    tab.click("Replace")
+    expect tab.stored(:unsent, "register") == json.encode(Saved { register: Register() })
+    expect tab.is_disabled("Undo") and tab.count(css(".alert")) == 0
+  } else {
+    try_to_write(tab, how)
+    expect tab.stored(:unsent, "register") == "damaged"
+    expect tab.has_text(css("body"), "Nothing can be saved")
+  }
+}
+
+test "Undo brings back just what a replacement overwrote, whenever another tab saved it" {
+  (is_before_question, is_heard) = (each(true, false), each(true, false))
+  tab = open_tab("/")
+  if is_before_question {
+    tab.store(:unsent, "register", other_firm(), is_heard: is_heard)
+  }
+
+  ask_to_replace(tab)
+  expect tab.has_text(css("dialog"), "It has 3 installers and 0 jobs now") == is_before_question
+  if not is_before_question {
+    tab.store(:unsent, "register", other_firm(), is_heard: is_heard)
+  }
+
+  tab.click("Replace")
+  tab.click("Undo")
+  expect tab.stored(:unsent, "register") == other_firm()
+}
