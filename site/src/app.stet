@@ -30,6 +30,13 @@ claim before office.store(next, _) {
           and changes.future_records(next.register, _) returned [])))
 }
 
+// Nor is one stored without a look at what's in the browser. Text that can't be read is only
+// overwritten if someone has agreed to that.
+claim before office.store(_, _) {
+  office.catch_up() returned none
+    or (office.catch_up() returned some(:unreadable) and dialog.confirm returned true)
+}
+
 // Nothing goes round `store` but Undo and Redo. The saved views have a slot of their own.
 claim never uses Storage.set except [
   office.store,

@@ -15,6 +15,12 @@ import ./words
 
 const storage_key = "register"
 
+// Why a save would erase something in the browser that this tab isn't showing.
+pub table Obstacle | message: Str {
+  unreadable       | "Nothing can be saved, since the register in this browser can't be read. Download it from the Board, and then restore a backup or start again."
+  overtaken        | "Another tab has saved since this one failed to, so nothing more can be saved here. Download a backup from History, and then reload."
+}
+
 var first_visit = Saved { register: sample.firm(calendar.today), is_sample: true }
 
 var steps = History<Saved>.new(max_steps: 50)
@@ -28,9 +34,27 @@ live slot = storage.slot(
   on.outside_change: forget_undo(),
 )
 
+// A slot whose save has failed stops following the browser. So this is what the browser held when
+// the two last agreed, and anything else there is another tab's work.
+var agreed_text = ""
+var is_overtaken = false
+
+pub live obstacle: Obstacle? = if @is_overtaken {
+  :overtaken
+} else if @is_unreadable {
+  :unreadable
+} else {
+  none
+}
+
 pub live register = @slot.value.register
 pub live is_sample = @slot.value.is_sample
 pub live is_unreadable = @slot.is_unreadable
+
+// If what's saved can't be read, a tab keeps the last register that could be, or else has the
+// sample.
+pub live is_stand_in = @is_unreadable and @slot.found is none
+
 pub live is_unsaved = @slot.has_failed
 pub live history = @slot.value.history
 pub live installers_by_name = by_name(@register.installers)
@@ -50,9 +74,18 @@ pub live can_redo = @steps.can_redo()
 // A form picks its id when it opens, so sending it twice adds one record, and two tabs don't clash.
 pub fn new_id() -> Int { Random.below(1 << 48) }
 
-// Fails with a Refusal, and changes nothing, if the change makes no sense.
-pub fn commit(change: Change, seen: Record?) {
+// Every write begins here, to find a save by another tab that this one hasn't yet heard of.
+pub fn catch_up() -> Obstacle? {
   @slot.read_again()
+  text = saved_text()
+  if not @is_unsaved { @agreed_text = text }
+  @is_overtaken = text != @agreed_text
+  @obstacle
+}
+
+// Changes nothing if it fails, with an Obstacle or with a Refusal of a change that makes no sense.
+pub fn commit(change: Change, seen: Record?) {
+  if catch_up() is some(found) { fail found }
   next = changes.apply(@register, change, seen, calendar.today)
   if next == @register { return }
   summary = words.change(@register, change)
@@ -60,19 +93,17 @@ pub fn commit(change: Change, seen: Record?) {
   store(@slot.value.after(next, entry), summary)
 }
 
-// If what's saved can't be read, this is that text as it stands, so that someone can mend it.
+// The stand-in is no use as a backup, but someone may be able to mend the text.
 pub fn backup() -> Text {
-  if @is_unreadable and Storage.get(:unsent, storage_key) is some(text) {
-    text
-  } else {
-    json.encode(@slot.value)
-  }
+  if @is_stand_in { saved_text() } else { json.encode(@slot.value) }
 }
 
+pub fn saved_text() -> Text { Storage.get(:unsent, storage_key) else "" }
+
 pub fn store(next: Saved, message: Text) {
-  @steps.record(@slot.value)
+  if not @is_stand_in { @steps.record(@slot.value) }
   @slot.set(next)
-  if @is_unsaved { offer_undo.stop() } else { offer_undo(message) }
+  if @is_unsaved or not @can_undo { offer_undo.stop() } else { offer_undo(message) }
 }
 
 // Each toast takes the last one's place, so its button can only undo the change that it names.
@@ -82,16 +113,17 @@ action offer_undo(message: Text) {
   if await toasts.show_with_button(message, "Undo this") { undo_change() }
 }
 
-// Reading again finds a save that another tab has only just made, which leaves nothing to undo.
+pub fn report(found: Obstacle) { toasts.show(found.message, kind: :error) }
+
 pub fn undo_change() {
-  @slot.read_again()
+  if catch_up() is some(found) { return report(found) }
   var value = copy @slot.value
   if @steps.undo(edit value) { @slot.set(value) }
   offer_undo.stop()
 }
 
 pub fn redo_change() {
-  @slot.read_again()
+  if catch_up() is some(found) { return report(found) }
   var value = copy @slot.value
   if @steps.redo(edit value) { @slot.set(value) }
 }

@@ -63,12 +63,29 @@ test "a register that can't be read is only ever replaced after a question that 
     expect tab.has_text(css("dialog"), "What's saved now can't be read, and will be lost")
     tab.click("Replace")
     expect tab.stored(:unsent, "register") == json.encode(Saved { register: Register() })
-    expect tab.is_disabled("Undo") and tab.count(css(".alert")) == 0
+    expect not tab.is_visible("Can't be read")
   } else {
     try_to_write(tab, how)
     expect tab.stored(:unsent, "register") == "damaged"
     expect tab.has_text(css("body"), "Nothing can be saved")
   }
+}
+
+test "a tab keeps its last good register, but never passes the sample off as one" {
+  tab = open_tab("/history")
+  tab.store(:unsent, "register", other_firm())
+  tab.store(:unsent, "register", "damaged")
+  is_reloaded = each(true, false)
+  if is_reloaded { tab.reload() }
+  tab.click("Download backup")
+  tab.click("Can't be read")
+  tab.click("Download what was saved")
+  expect tab.downloads().map(it => it.text())
+    == [if is_reloaded { "damaged" } else { other_firm() }, "damaged"]
+  expect tab.has_text(css(".alert"), "this is the sample firm") == is_reloaded
+  ask_to_replace(tab)
+  tab.click("Replace")
+  expect tab.is_disabled("Undo") == is_reloaded and tab.is_visible("Undo this") != is_reloaded
 }
 
 test "Undo brings back just what a replacement overwrote, whenever another tab saved it" {

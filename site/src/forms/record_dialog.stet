@@ -28,8 +28,8 @@ pub view RecordDialog(title: Str, draft: Record?, existing: Record?, children: v
 
   fn submit() {
     wanted = copy (@change else return)
-    office.commit(wanted, existing) catch Refusal(_) {
-      // The outcome already has the reason, and now shows it.
+    office.commit(wanted, existing) catch _ {
+      // The outcome or the office already has the reason, and the form now shows it.
       @has_tried = true
       return
     }
@@ -44,6 +44,9 @@ pub view RecordDialog(title: Str, draft: Record?, existing: Record?, children: v
         <p>"Delete {words.record(office.register, record)}?"</p>
       } else {
         children()
+      }
+      if office.obstacle is some(obstacle) {
+        <p class="alert danger" role="alert">{obstacle.message}</p>
       }
       match @outcome {
         :refused(refusal) if @has_tried or @is_deleting or refusal == :out_of_date => <p

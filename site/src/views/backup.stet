@@ -15,7 +15,9 @@ import ../words
 
 pub view BackupButtons() {
   <div class="row">
-    <button on.click={download()}><Icon name={icons.download}/>"Download backup"</button>
+    <button on.click={download(office.backup())}>
+      <Icon name={icons.download}/>"Download backup"
+    </button>
     <uploads.FileButton
       accept=".json"
       multiple={false}
@@ -35,8 +37,14 @@ pub view BackupButtons() {
 pub view StorageNotice() {
   if office.is_unreadable {
     <div class="alert danger row" role="alert">
-      "The register in this browser can't be read, so this is the sample firm."
-      <button class="small end" on.click={download()}>"Download what was saved"</button>
+      if office.is_stand_in {
+        "The register in this browser can't be read, so this is the sample firm."
+      } else {
+        "The register in this browser can't be read, so this is the last one that could be. Download a backup of it from History."
+      }
+      <button class="small end" on.click={download(office.saved_text())}>
+        "Download what was saved"
+      </button>
     </div>
   } else if office.is_sample {
     <div class="alert row">
@@ -57,8 +65,8 @@ pub view FutureNotice() {
   </div>
 }
 
-fn download() {
-  Files.download(File([office.backup()], "installer-register-{calendar.today}.json"))
+fn download(text: Str) {
+  Files.download(File([text], "installer-register-{calendar.today}.json"))
 }
 
 action restore(file: File) {
@@ -97,15 +105,22 @@ action load_sample() {
 }
 
 fn replace_register(next: Saved, name: Str) {
-  detail = "It has {contents(office.register)} now, and will have {contents(next.register)}."
-  if await dialog.confirm(
-    "Replace the register with {name}?",
-    detail,
-    accept: "Replace",
-    is_destructive: true,
-  ) {
-    office.store(next, "Replaced the register with {name}")
+  is_unreadable = office.catch_up() is some(:unreadable)
+  detail = if is_unreadable {
+    "What's saved now can't be read, and will be lost unless you've downloaded it. The register will have {contents(next.register)}."
+  } else {
+    "It has {contents(office.register)} now, and will have {contents(next.register)}."
   }
+
+  title = "Replace the register with {name}?"
+  if not await dialog.confirm(title, detail, accept: "Replace", is_destructive: true) { return }
+
+  // Another tab may have saved while the question was open.
+  if office.catch_up() is some(found) and not (found == :unreadable and is_unreadable) {
+    return office.report(found)
+  }
+
+  office.store(next, "Replaced the register with {name}")
 }
 
 fn contents(register: Register) -> Text {

@@ -47,6 +47,7 @@ pub view Frame(children: view()) {
           <Icon name={icons.redo_2}/>
         </button>
         if office.is_unsaved { <a class="badge danger" href="/history">"Not saved"</a> }
+        if office.is_unreadable { <a class="badge danger" href="/">"Can't be read"</a> }
       </div>
     </header>
     children()
