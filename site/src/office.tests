@@ -105,3 +105,17 @@ test "Undo brings back just what a replacement overwrote, whenever another tab s
   tab.click("Undo")
   expect tab.stored(:unsent, "register") == other_firm()
 }
+
+// The slot keeps a copy of text that it can't read, and a site has about 5 MB in all.
+test "a register that can't be read can be replaced, however little room it leaves" {
+  tab = open_tab("/")
+
+  // Asking for layout moves the test to Chromium, which has the real limit.
+  _ = tab.bounding_box(css("main"))
+  tab.store(:unsent, "register", "x".repeat(each(1_000, 3_000_000, 5_200_000)))
+  tab.reload()
+  ask_to_replace(tab)
+  tab.click("Replace")
+  expect not tab.is_visible("Not saved")
+  expect tab.stored(:unsent, "register") == json.encode(Saved { register: Register() })
+}
