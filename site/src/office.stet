@@ -103,6 +103,15 @@ pub fn saved_text() -> Text { Storage.get(:unsent, storage_key) else "" }
 pub fn store(next: Saved, message: Text) {
   if not @is_stand_in { @steps.record(@slot.value) }
   @slot.set(next)
+
+  // The slot won't overwrite unreadable text that it has no room to copy, but someone has agreed
+  // to.
+  if @is_unsaved and @is_unreadable {
+    _ = Storage.set(:unsent, storage_key, none)
+    @agreed_text = saved_text()
+    @slot.set(next)
+  }
+
   if @is_unsaved or not @can_undo { offer_undo.stop() } else { offer_undo(message) }
 }
 
