@@ -119,3 +119,20 @@ test "a register that can't be read can be replaced, however little room it leav
   expect not tab.is_visible("Not saved")
   expect tab.stored(:unsent, "register") == json.encode(Saved { register: Register() })
 }
+
+test "the browser asks before a tab is left, just while it has changes that aren't saved" {
+  tab = open_tab("/courses")
+
+  // Whether the browser is full at each of two changes. A save that works has the earlier one too.
+  (was_full, is_full) = (each(true, false), each(true, false))
+  tab.set_storage_full(was_full)
+  add_course(tab, "Asbestos")
+  tab.set_storage_full(is_full)
+  add_course(tab, "Ladders")
+
+  // Moving between screens loses nothing, so it isn't asked about.
+  tab.click("History")
+  tab.reload()
+  expect tab.browser_messages().join(", ") == if is_full { "Leave site?" } else { "" }
+  expect tab.count(css(".entries h2")) == if is_full { Int(not was_full) } else { 2 }
+}
