@@ -1,4 +1,5 @@
 // The register as this browser has saved it, and all that follows from it.
+import browser
 import json
 import locale
 import storage
@@ -70,6 +71,14 @@ pub live ledgers = if calendar.is_forecast { @findings.forecast } else { @findin
 
 pub live can_undo = @steps.can_undo()
 pub live can_redo = @steps.can_redo()
+
+// router.ask_before_leaving would ask at each link too, even the one that leads to a backup.
+task guard_unsaved_changes {
+  run while @is_unsaved
+
+  window.on_beforeunload(event => event.prevent_default())
+  await until not @is_unsaved
+}
 
 // A form picks its id when it opens, so sending it twice adds one record, and two tabs don't clash.
 pub fn new_id() -> Int { Random.below(1 << 48) }
