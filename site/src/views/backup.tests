@@ -1,3 +1,4 @@
+import clock { FakeClock }
 import json
 import test_tabs { BrowserTab, css, open_tab, role, wait }
 import ../rules/fixtures { add_job, ann, assessment, basics, ben, certify, small_firm }
@@ -235,5 +236,17 @@ test "undoing a replacement brings back a register that this tab hadn't yet hear
   tab.click("Start your own register")
   tab.click("Replace")
   tab.click("Undo")
+  expect tab.texts(css(".who")) == ["Ann", "Ben", "Cal"]
+}
+
+// A computer whose battery has gone starts in 1970.
+test "a date from a wrong clock doesn't make the whole register unreadable"
+    with Clock = FakeClock { ms: 0 } {
+  tab = open_tab("/installers/2")
+  tab.store(:unsent, "register", json.encode(Saved { register: small_firm() }))
+  tab.click("Record a course")
+  tab.type("Course", "Basics")
+  tab.click("Save")
+  tab.visit("/")
   expect tab.texts(css(".who")) == ["Ann", "Ben", "Cal"]
 }
