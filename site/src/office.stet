@@ -8,6 +8,7 @@ import widgets/toasts
 import ./calendar
 import ./effects
 import ./rules/changes { Change, Record }
+import ./rules/checks
 import ./rules/findings { Findings }
 import ./rules/records { Installer, Register }
 import ./sample
@@ -110,6 +111,9 @@ pub fn backup() -> Text {
 pub fn saved_text() -> Text { Storage.get(:unsent, storage_key) else "" }
 
 pub fn store(next: Saved, message: Text) {
+  // Any other register would be turned away at the next visit.
+  proved require checks.is_valid(next.register)
+
   if not @is_stand_in { @steps.record(@slot.value) }
   @slot.set(next)
 

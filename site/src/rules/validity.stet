@@ -14,6 +14,21 @@ pub spec fn is_valid(register: Register) -> Bool {
     and register.installers.all(it => has_valid_certificates(register, it))
     and register.jobs.all(it => is_valid_job(register, it))
     and has_no_repeated_visit(register.jobs)
+    and has_readable_days(register)
+}
+
+// No other day can be read back once it's saved.
+spec fn is_from_1980_to_2099(day: Day?) -> Bool {
+  if day is some(it) { 3652 <= Int(it) <= 47_481 } else { true }
+}
+
+spec fn has_readable_days(register: Register) -> Bool {
+  (every job in register.jobs { is_from_1980_to_2099(job.day) })
+    and every installer in register.installers {
+      is_from_1980_to_2099(installer.last_day) and every it in installer.certificates {
+        is_from_1980_to_2099(it.issued) and is_from_1980_to_2099(it.expires)
+      }
+    }
 }
 
 spec fn has_valid_routes(register: Register, model: Model) -> Bool {

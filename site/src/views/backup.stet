@@ -8,6 +8,7 @@ import widgets/toasts
 import ../calendar
 import ../office
 import ../rules/changes
+import ../rules/checks
 import ../rules/records { Register }
 import ../sample
 import ../saved { Saved }
@@ -105,6 +106,8 @@ action load_sample() {
 }
 
 fn replace_register(next: Saved, name: Str) {
+  proved require checks.is_valid(next.register)
+
   is_unreadable = office.catch_up() is some(:unreadable)
   detail = if is_unreadable {
     "What's saved now can't be read, and will be lost unless you've downloaded it. The register will have {contents(next.register)}."

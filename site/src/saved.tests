@@ -1,0 +1,33 @@
+import ./rules/days { Day }
+import ./rules/fixtures { add_job, ann, basics, certify, day, small_firm }
+
+// The same firm with each of its four dates in turn set to this one.
+fn firms_with(date: Day) -> List<Register> {
+  var firm = small_firm()
+  certify(edit firm, ann, basics, "1980-01-01")
+  add_job(edit firm, "2027-01-05", [ann])
+  var firms = List.filled(4, firm)
+  firms[0].jobs[0].day = date
+  firms[1].installers[0].last_day = date
+  firms[2].installers[0].certificates[0].issued = date
+  firms[3].installers[0].certificates[0].expires = date
+  firms
+}
+
+fn expect_check_to_match_reading(date: Day) {
+  for register in firms_with(date) {
+    if Day.read("{date}") is none {
+      expect checks.check(register) fails _
+    } else {
+      expect from_text(json.encode(Saved { register })) == Saved { register }
+    }
+  }
+}
+
+test "a register with any date is either refused or read back as it was" (date: Day) {
+  expect_check_to_match_reading(date)
+}
+
+test "the check and the reader agree at each end of the range of dates" {
+  expect_check_to_match_reading(day(each("1980-01-01", "2099-12-31")).plus(each(-1, 0, 1)))
+}
