@@ -17,6 +17,7 @@ pub table Refusal      | message: Str {
   expires_before_issue | "A certificate can't expire before it's issued."
   issued_in_future     | "A certificate can't be issued in the future."
   done_in_future       | "A job can't be completed in the future. Book it instead."
+  date_out_of_range | "Every date has to be from 1980 to 2099. Check this computer's date."
   empty_route          | "A route needs a course or a supervised job, or it would approve everyone."
   no_fitter            | "Choose at least one fitter."
   listed_twice         | "Nobody can be on a job twice, so the supervisor can't be a fitter too."
@@ -55,7 +56,21 @@ pub fn check(register: Register) fails Refusal {
   }
 
   check_visits(register.jobs)
+  check_days(register)
 }
+
+fn check_days(register: Register) {
+  claim succeeds == has_readable_days(register)
+
+  if register.jobs.any(job => is_unreadable(job.day)) { fail Refusal.date_out_of_range }
+  for installer in register.installers {
+    if is_unreadable(installer.last_day) or installer.certificates.any(it => is_unreadable(it.issued) or is_unreadable(it.expires)) {
+      fail Refusal.date_out_of_range
+    }
+  }
+}
+
+fn is_unreadable(day: Day?) -> Bool { day is some(it) and not it.is_readable() }
 
 fn check_list<T, Id: Key + Copy + Owned>(records: [T], id_of: fn(T) -> Id, name_of: fn(T) -> Text) {
   if not are_distinct(records.map(id_of)) { fail Refusal.repeated_id }

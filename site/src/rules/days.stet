@@ -21,6 +21,12 @@ pub fn Day.from_date(date: time.Date) -> Day { Day(date.day_number()) }
 
 pub fn Day.date(self) -> time.Date { time.Date.from_day_number(Int(self)) }
 
+const first_readable = Day.from_date(time.Date.parse("1980-01-01") else panic("it's a date"))
+const last_readable = Day.from_date(time.Date.parse("2099-12-31") else panic("it's a date"))
+
+// A day that comes from the clock hasn't been through `read`, and might not get through it.
+pub fn Day.is_readable(self) -> Bool { first_readable <= self <= last_readable }
+
 pub fn Day.plus(self, days: Int) -> Day { Day(Int(self) + days) }
 
 // This is negative if `earlier` is in fact the later day.

@@ -99,10 +99,14 @@ action start_empty() {
 action load_sample() {
   skip if running
 
-  await replace_register(
-    Saved { register: sample.firm(calendar.today), is_sample: true },
-    "the sample firm",
-  )
+  // Its days are counted from the clock's.
+  register = sample.firm(calendar.today)
+  checks.check(register) catch refusal {
+    toasts.show(refusal.message, kind: :error)
+    return
+  }
+
+  await replace_register(Saved { register, is_sample: true }, "the sample firm")
 }
 
 fn replace_register(next: Saved, name: Str) {

@@ -247,6 +247,12 @@ test "a date from a wrong clock doesn't make the whole register unreadable"
   tab.click("Record a course")
   tab.type("Course", "Basics")
   tab.click("Save")
+  refusal = "Every date has to be from 1980 to 2099. Check this computer's date."
+  expect tab.is_visible(refusal)
+  tab.visit("/history")
+  tab.click("More")
+  tab.click("Load the sample firm")
+  expect tab.is_visible(refusal)
   tab.visit("/")
   expect tab.texts(css(".who")) == ["Ann", "Ben", "Cal"]
 }
