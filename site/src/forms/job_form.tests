@@ -70,3 +70,14 @@ test "a job is booked from the list, and a form that was abandoned starts afresh
   tab.click("Delete it")
   expect tab.texts(css(".job"))[0] == "J-1107"
 }
+
+// Callum's last supervised job on the Kestrel is booked for 5 March, as J-1099.
+test "recording a booked job afresh, and not from its booking, is warned of" {
+  tab = open_tab("/installers/4")
+  tab.click("Add a supervised job")
+  tab.type("Date", "2027-03-05")
+  tab.type("Supervisor", "Priya Nair (approved)")
+  expect tab.texts(css("dialog .alert")) == [
+    "A fitter here has another supervised job on this model that day: J-1099. If it's the same installation, keep only one, or it will count twice.",
+  ]
+}
