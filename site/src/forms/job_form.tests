@@ -1,4 +1,8 @@
+import json
 import test_tabs { BrowserTab, css, open_tab, role }
+import ../rules/fixtures { add_job, ann, ben, cal, day, small_firm }
+import ../rules/records { Job, Model }
+import ../saved { Saved }
 
 with test_tabs
 
@@ -80,4 +84,34 @@ test "recording a booked job afresh, and not from its booking, is warned of" {
   expect tab.texts(css("dialog .alert")) == [
     "A fitter here has another supervised job on this model that day: J-1099. If it's the same installation, keep only one, or it will count twice.",
   ]
+}
+
+// J1 is Ben's job under Ann. However J2's site is written, it may be that same installation.
+test "a job is warned of just when it and another could count as one trainee's same installation" {
+  var firm = small_firm()
+  firm.models.push(Model { id: 2, name: "Amp" })
+  add_job(edit firm, "2027-02-01", [ben], supervisor: ann)
+  firm.jobs[0].site = "1 Mill Lane"
+  again = Job { ..firm.jobs[0], id: 2, number: "J2", site: "" }
+  (second, is_warned) = each(
+    (again, true),
+    (Job { ..again, site: "1, Mill Ln" }, true),
+    (Job { ..again, is_done: false }, true),
+    (Job { ..again, fitters: [cal, ben] }, true),
+    (Job { ..again, supervisor: cal }, true),
+    (Job { ..again, supervisor: none }, false),
+    (Job { ..again, fitters: [cal] }, false),
+    (Job { ..again, fitters: [cal], supervisor: ben }, false),
+    (Job { ..again, model: 2 }, false),
+    (Job { ..again, day: day("2027-02-02") }, false),
+  )
+  firm.jobs.push(second)
+  tab = open_tab("/jobs")
+  tab.store(:unsent, "register", json.encode(Saved { register: firm }))
+  for (number, other) in [("J1", "J2"), ("J2", "J1")] {
+    tab.click("Edit {number}")
+    warnings = tab.texts(css("dialog .alert"))
+    expect warnings.size == Int(is_warned) and warnings.all(it => it.contains("that day: {other}."))
+    tab.click("Cancel")
+  }
 }
