@@ -3,7 +3,8 @@ import widgets/combobox { Option }
 import ../calendar
 import ../office
 import ../rules/changes { Record }
-import ../rules/records { Installer, InstallerId, JobId }
+import ../rules/checks
+import ../rules/records { Installer, InstallerId, Job, JobId }
 import ../rules/standing
 import ../words
 import ./job_fields { JobFields }
@@ -49,7 +50,18 @@ pub view JobForm(start: JobFields) {
     <label>
       <input type="checkbox" checked={edit @fields.is_done}/>"This job has been completed"
     </label>
+    if @fields.job() is some(job) { <RepeatWarning job={job}/> }
   </RecordDialog>
+}
+
+view RepeatWarning(job: Job) {
+  numbers = checks.possible_repeats(office.register.jobs, job).map(it => "{it.number}")
+
+  if not numbers.is_empty() {
+    <p class="alert warning" role="alert">
+      "A fitter here has another supervised job on this model that day: {words.short_list(numbers)}. If it's the same installation, keep only one, or it will count twice."
+    </p>
+  }
 }
 
 view Fitters(edit fields: JobFields) {

@@ -129,6 +129,18 @@ fn check_visits(jobs: [Job]) {
   if not are_distinct(visits) { fail Refusal.repeated_visit }
 }
 
+// The other supervised jobs that may be this same installation. A site can be left blank or spelled
+// two ways, and a trainee may really fit two in a day, so only the office can tell.
+pub fn possible_repeats(jobs: [Job], job: Job) -> List<Job> {
+  if job.supervisor is none { return [] }
+  jobs.filter(
+    other => other.id != job.id
+      and (other.day, other.model) == (job.day, job.model)
+      and other.supervisor is not none
+      and other.fitters.any(fitter => job.fitters.has(fitter))
+  )
+}
+
 fn are_distinct<K: Key + Copy + Owned>(keys: [K]) -> Bool {
   claim result == has_no_repeats(keys)
   claim if result {
