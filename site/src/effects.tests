@@ -107,3 +107,9 @@ test "losing any day of approval, past or to come, is shown as a loss, and no li
     }
   }
 }
+
+test "deleting someone whose approval has lapsed isn't said to change no approval" {
+  var firm = small_firm()
+  certify(edit firm, ann, assessment, "2026-01-01")
+  expect lines(firm, Register { ..firm, installers: [] }) == ["loss: Ann, Volt: Approval removed"]
+}
