@@ -113,3 +113,29 @@ test "deleting someone whose approval has lapsed isn't said to change no approva
   certify(edit firm, ann, assessment, "2026-01-01")
   expect lines(firm, Register { ..firm, installers: [] }) == ["loss: Ann, Volt: Approval removed"]
 }
+
+test "a deletion lists just the approvals that it erases, whenever they held" (seed: u32) {
+  // Only an installer or a model that no job names can be deleted.
+  drawn = random_firm(seed)
+  (leaver, retired) = (drawn.installers[0].id, drawn.models[0].id)
+  jobs = drawn.jobs.filter(job => not job.involves(leaver) and job.model != retired)
+  firm = Register { ..drawn, jobs }
+  diary = Diary(firm)
+  for smaller in [
+    Register { ..firm, installers: firm.installers[1..] },
+    Register { ..firm, models: firm.models[1..] },
+  ] {
+    var erased = List<Text>()
+    for model in firm.models {
+      for person in firm.installers {
+        is_gone = not smaller.models.has(model) or not smaller.installers.has(person)
+        if is_gone and all_days.any(it => diary.on(model.id, person.id, it).status == :approved) {
+          erased.push("loss: {person.name}, {model.name}")
+        }
+      }
+    }
+
+    shown = between(firm, Findings(firm, today), smaller)
+    expect shown.map(it => "{it.tone}: {it.subject}") == erased
+  }
+}
