@@ -13,7 +13,7 @@ pub data Effect { subject: Text, detail: Text, tone: Tone }
 pub fn between(old_register: Register, before: Findings, register: Register) -> List<Effect> {
   after = Findings(register, before.today)
   var effects = recheck.shifts(before, after).map(shift => of_shift(register, shift))
-  effects.append(deleted_approvals(old_register, before, register))
+  effects.append(deleted_approvals(before, register))
   rejudged = recheck.rejudged(old_register, before, register, after)
   for verdict in Verdict.all {
     numbers = rejudged.filter(it => it.1 == verdict).map(it => it.0.number)
@@ -23,15 +23,14 @@ pub fn between(old_register: Register, before: Findings, register: Register) -> 
   effects.sorted_by(it => Int(it.tone))
 }
 
-// Deleting an installer or a model leaves no new standing to compare with.
-fn deleted_approvals(old_register: Register, before: Findings, register: Register) -> List<Effect> {
+// Deleting an installer or a model erases past approvals too, and leaves nothing to compare with.
+fn deleted_approvals(before: Findings, register: Register) -> List<Effect> {
   before.recorded.flat_map(
-    ledger => ledger.approved_on(before.today)
-      .filter(
-        person => register.installer(person) is none or register.model(ledger.model.id) is none
-      )
-      .map(person => Effect {
-        subject: "{words.person(old_register, person)}, {ledger.model.name}",
+    ledger => ledger.installers
+      .filter(it => register.installer(it.id) is none or register.model(ledger.model.id) is none)
+      .filter(it => standing.timeline(ledger.evidence(it)).any(turn => turn.status == :approved))
+      .map(it => Effect {
+        subject: "{it.name}, {ledger.model.name}",
         detail: "Approval removed",
         tone: :loss,
       })
