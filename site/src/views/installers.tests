@@ -129,3 +129,13 @@ test "a leaver has no next approval, and isn't called approved for every model" 
   expect not tab.is_visible("Maya Okafor is approved for every model.")
   expect tab.count(css(".next")) == 0
 }
+
+// Maya is the only one approved for the Osprey, and lapses before 30 April.
+test "someone who has lapsed with nobody to supervise them is told of the course that they can retake" {
+  tab = open_tab("/installers/1")
+  tab.type("Days from today", "60")
+  expect tab.texts(css(".next .danger")) == ["Nobody is approved to supervise it."]
+  expect tab.texts(css(".next li:not(.is-done)"))
+    == ["Recent practice needs 1 supervised job, or to retake Osprey Factory Assessment"]
+  tab.click("Record a course")
+}
