@@ -1,4 +1,9 @@
+import json
 import test_tabs { css, open_tab }
+import ../rules/fixtures { ann, assessment, basics, certify, day, small_firm }
+import ../rules/ledger { Ledger }
+import ../rules/records { Course, CourseId }
+import ../saved { Saved }
 
 with test_tabs
 
@@ -138,4 +143,23 @@ test "someone who has lapsed with nobody to supervise them is told of the course
   expect tab.texts(css(".next li:not(.is-done)"))
     == ["Recent practice needs 1 supervised job, or to retake Osprey Factory Assessment"]
   tab.click("Record a course")
+}
+
+test "a lapse names just the courses that would end it if they were passed again" {
+  var firm = small_firm()
+  workshop = CourseId(3)
+  firm.courses.push(Course { id: workshop, name: "Workshop", is_hands_on: true })
+  asked = each(1, 2, 3)
+  firm.models[0].routes.truncate(1)
+  firm.models[0].routes[0].courses = [basics, assessment, workshop][..asked]
+  for course in firm.courses.map(it => it.id) { certify(edit firm, ann, course, "2026-01-01") }
+  tab = open_tab("/installers/1")
+  tab.store(:unsent, "register", json.encode(Saved { register: firm }))
+  [step] = tab.texts(css(".next li:not(.is-done)")) else panic("practice is all that's lacking")
+  for course in firm.courses {
+    var retaken = copy firm
+    certify(edit retaken, ann, course.id, "2027-03-01")
+    would_end_it = Ledger(retaken, retaken.models[0], []).is_approved(ann, day("2027-03-01"))
+    expect step.contains(course.name) == would_end_it
+  }
 }
