@@ -9,6 +9,8 @@ pub data Progress {
   jobs_done: Int,
   // This includes the one job that brings back someone who only lacks practice.
   jobs_needed: Int,
+  // Passing any of these again would do in place of that one job.
+  refreshers: List<CourseId>,
 }
 
 // Each course and each supervised job is one step.
@@ -42,7 +44,9 @@ pub fn along(evidence: Evidence, route: Route, day: Day) -> Progress {
   needs_practice = not evidence.is_in_practice(route, day)
     and not missing_courses.any(course => evidence.is_hands_on(course))
   jobs_needed = max(route.supervised_jobs - jobs_done, if needs_practice { 1 } else { 0 })
-  Progress { route, missing_courses, jobs_done, jobs_needed }
+  is_job_for_practice = needs_practice and jobs_done >= route.supervised_jobs
+  refreshers = route.courses.filter(course => is_job_for_practice and evidence.is_hands_on(course))
+  Progress { route, missing_courses, jobs_done, jobs_needed, refreshers }
 }
 
 // Each of the model's routes, nearest first.

@@ -45,7 +45,7 @@ pub view NextApproval(installer: Installer, next: Standing) {
               "Add a supervised job"
             </button>
           }
-          if not nearest.missing_courses.is_empty() {
+          if not (nearest.missing_courses.is_empty() and nearest.refreshers.is_empty()) {
             <button on.click={editor.open(:certificate(installer.id, none))}>
               "Record a course"
             </button>

@@ -28,7 +28,11 @@ pub view RouteSteps(installer: Installer, progress: Progress) {
       </Step>
     }
     if progress.jobs_done >= asked and progress.jobs_needed > 0 {
-      <Step is_done={false} title="Recent practice">"needs 1 supervised job"</Step>
+      refreshers = progress.refreshers.map(it => words.course(office.register, it))
+      <Step is_done={false} title="Recent practice">
+        "needs 1 supervised job"
+        if not refreshers.is_empty() { ", or to retake {refreshers.join(" or ")}" }
+      </Step>
     }
   </ul>
 }
