@@ -1,4 +1,4 @@
-import test_tabs { css, open_tab }
+import test_tabs { css, open_tab, role, wait }
 
 with test_tabs
 
@@ -32,4 +32,21 @@ test "the chart moves to a date that's years away" {
   tab.type("Standing on", "2020-03-01")
   tab.press("enter")
   expect tab.texts(css(".tick.year")) == ["2019", "2020"] and tab.count(css(".bar")) == 0
+}
+
+test "the keyboard can bring up the dates of a spell" {
+  tab = open_tab("/installers/8")
+  tab.focus(role(:img, "Approved from 9 Feb 2026 to 14 Jan 2027"))
+  tab.press("tab")
+  wait(1s)
+  expect tab.texts(role(:tooltip)) == ["Lapsed from 15 Jan 2027 to 21 Apr 2028"]
+}
+
+test "the keyboard can bring up what counting bookings means" {
+  tab = open_tab("/installers/8")
+  tab.type("Days from today", "5")
+  tab.press("tab")
+  wait(1s)
+  expect tab.texts(role(:tooltip))
+    == ["For a future date, suppose that the jobs booked before it go ahead"]
 }
