@@ -98,6 +98,16 @@ test "no screen is too wide for a phone" {
   }
 }
 
+// A chart's job marks and links are left out, since an installer's Jobs tab says all that they do.
+test "every tip is on something that the keyboard can reach" {
+  tab = open_tab(
+    each("/", "/installers/4", "/jobs", "/at-risk", "/models/1", "/courses", "/history")
+  )
+  reached = `button, a, input, [tabindex="0"], label:has(> input[data-tip])`
+  expect tab.count(css("[data-tip]")) > 0
+  expect tab.count(css("[data-tip]:not({reached}, .dot, .supervision)")) == 0
+}
+
 test "nothing that a person does at random makes the page panic" {
   set_time_limit(120s)
   open_tab(each("/", "/installers/1", "/jobs", "/at-risk", "/models/1", "/courses", "/history"))
