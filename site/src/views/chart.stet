@@ -59,6 +59,7 @@ view StatusBar(bar: Bar, scale: Scale) {
   <span
     class="bar is-{bar.status.name}"
     role="img"
+    tabindex="0"
     aria-label={text}
     data-tip={text}
     style.left="{scale.percent(bar.first)}%"

@@ -4,6 +4,9 @@ import ../calendar
 import ../lanes
 import ../words
 
+// The pointer finds this on the label, and the keyboard on the switch.
+const bookings_tip = "For a future date, suppose that the jobs booked before it go ahead"
+
 pub view DateBar() {
   live offset = calendar.day.days_since(calendar.today)
 
@@ -21,10 +24,11 @@ pub view DateBar() {
       on.input={calendar.show(calendar.today.plus(value))}
     />
     <output>{words.distance(calendar.day, calendar.today)}</output>
-    <label data-tip="For a future date, suppose that the jobs booked before it go ahead">
+    <label data-tip={bookings_tip}>
       <input
         type="checkbox"
         role="switch"
+        data-tip={bookings_tip}
         disabled={@offset <= 0}
         checked={calendar.is_forecast}
         on.change={calendar.count_bookings(checked)}
