@@ -256,3 +256,11 @@ test "a date from a wrong clock doesn't make the whole register unreadable"
   tab.visit("/")
   expect tab.texts(css(".who")) == ["Ann", "Ben", "Cal"]
 }
+
+test "the office is told before it downloads a backup that Restore would refuse" {
+  tab = open_tab("/history")
+  tab.store(:unsent, "register", bens_training("2037-01-01", []))
+  expect tab.texts(css(".alert")) == [
+    "A backup made now can't be restored until these are corrected or their days arrive, since they're completed or issued after today: Ben's Basics certificate.",
+  ]
+}
