@@ -264,3 +264,15 @@ test "the office is told before it downloads a backup that Restore would refuse"
     "A backup made now can't be restored until these are corrected or their days arrive, since they're completed or issued after today: Ben's Basics certificate.",
   ]
 }
+
+test "a backup is either restored as it was, or was warned of when it was downloaded" {
+  dates = ["2027-03-01", "2027-03-02"]
+  tab = open_tab("/history")
+  tab.store(:unsent, "register", bens_training(each(dates), [each(dates)]))
+  tab.click("Download backup")
+  elsewhere = open_tab("/", browser: "another office")
+  choose_backup(elsewhere, tab.downloads()[0].text())
+  if elsewhere.is_visible(role(:button, "Replace")) { elsewhere.click("Replace") }
+  is_restored = elsewhere.stored(:unsent, "register") == tab.stored(:unsent, "register")
+  expect tab.count(css(".alert")) == Int(not is_restored)
+}
