@@ -66,6 +66,16 @@ pub view FutureNotice() {
   </div>
 }
 
+pub view BackupWarning() {
+  if office.future_records.is_empty() { return }
+
+  named = words.record_list(office.register, office.future_records)
+
+  <div class="alert warning" role="alert">
+    "A backup made now can't be restored until these are corrected or their days arrive, since they're completed or issued after today: {named}."
+  </div>
+}
+
 fn download(text: Str) {
   Files.download(File([text], "installer-register-{calendar.today}.json"))
 }

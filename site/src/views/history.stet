@@ -3,7 +3,7 @@ import icons { Icon }
 import locale
 import ../office
 import ../saved { max_entries }
-import ./backup { BackupButtons }
+import ./backup { BackupButtons, BackupWarning }
 import ./effect_list { EffectList }
 import ./frame { Frame }
 
@@ -19,6 +19,7 @@ view History() at "/history" in Frame {
       </hgroup>
       <BackupButtons/>
     </header>
+    <BackupWarning/>
     if office.history.is_empty() {
       <div class="empty"><Icon name={icons.history}/><p>"Nothing has been changed yet."</p></div>
     }
