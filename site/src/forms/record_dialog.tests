@@ -1,4 +1,7 @@
+import json
 import test_tabs { BrowserTab, css, open_tab, role, wait }
+import ../rules/fixtures { add_job, ann, assessment, ben, cal, certify, day, small_firm }
+import ../saved { Saved }
 
 with test_tabs
 
@@ -76,4 +79,32 @@ test "a certificate or a route doesn't put its owner's form out of date, or the 
   save_as(second, other, "Second")
   kept = first.stored(:unsent, "register") else ""
   expect kept.contains(`"First"`) and kept.contains(`"Second"`)
+}
+
+// A form rebuilds its record from its fields, and no claim says that they start out as the record.
+test "a form that's saved untouched changes nothing, though no field has a new record's value" {
+  var firm = small_firm()
+  certify(edit firm, ann, assessment, "2027-01-01", expires: "2027-12-31")
+  add_job(edit firm, "2027-01-05", [cal, ben], supervisor: ann)
+  firm.jobs[0].site = "1 Mill Lane"
+  firm.models[0].description = "7 kW"
+  firm.installers[0].team = "North"
+  firm.installers[0].last_day = day("2027-02-01")
+  firm.installers[0].certificates[0].reference = "C-1"
+  (address, button) = each(
+    ("/courses", "Edit Assessment"),
+    ("/models/1", "Edit details"),
+    ("/models/1", "Edit On the job"),
+    ("/installers/1", "Edit details"),
+    ("/installers/1", "Correct Assessment"),
+    ("/jobs", "Edit J1"),
+  )
+  if address == "/models/1" and each(true, false) { firm.models[0].practice_days = none }
+  text = json.encode(Saved { register: firm })
+  tab = open_tab(address)
+  tab.store(:unsent, "register", text)
+  if button == "Correct Assessment" { tab.click(role(:tab, "Certificates")) }
+  tab.click(button)
+  tab.click("Save")
+  expect tab.count(css("dialog")) == 0 and tab.stored(:unsent, "register") == text
 }
