@@ -53,8 +53,7 @@ pub live register = @slot.value.register
 pub live is_sample = @slot.value.is_sample
 pub live is_unreadable = @slot.is_unreadable
 
-// If what's saved can't be read, a tab keeps the last register that could be, or else has the
-// sample.
+// Whether the sample stands in for unreadable text. An open tab keeps its last good register.
 pub live is_stand_in = @is_unreadable and @slot.found is none
 
 pub live is_unsaved = @slot.has_failed
@@ -84,7 +83,8 @@ task guard_unsaved_changes {
 // A form picks its id when it opens, so sending it twice adds one record, and two tabs don't clash.
 pub fn new_id() -> Int { Random.below(1 << 48) }
 
-// Every write begins here, to find a save by another tab that this one hasn't yet heard of.
+// Every write begins here. It takes in what other tabs have saved, or says why nothing may be
+// written.
 pub fn catch_up() -> Obstacle? {
   @slot.read_again()
   text = saved_text()
@@ -117,8 +117,8 @@ pub fn store(next: Saved, message: Text) {
   if not @is_stand_in { @steps.record(@slot.value) }
   @slot.set(next)
 
-  // The slot won't overwrite unreadable text that it has no room to copy, but someone has agreed
-  // to.
+  // The slot only overwrites unreadable text if it has room for a copy. Someone has already agreed
+  // to lose that text.
   if @is_unsaved and @is_unreadable {
     _ = Storage.set(:unsent, storage_key, none)
     @agreed_text = saved_text()

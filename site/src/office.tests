@@ -136,3 +136,20 @@ test "the browser asks before a tab is left, just while it has changes that aren
   expect tab.browser_messages().join(", ") == if is_full { "Leave site?" } else { "" }
   expect tab.count(css(".entries h2")) == if is_full { Int(not was_full) } else { 2 }
 }
+
+test "a replacement for unreadable text is like any other unsaved change, if it can't be saved" {
+  tab = open_tab("/")
+  tab.store(:unsent, "register", "damaged")
+  tab.reload()
+  tab.set_storage_full(true)
+  ask_to_replace(tab)
+  tab.click("Replace")
+  expect tab.is_visible("Not saved") and not tab.is_visible("Can't be read")
+  tab.click("Download backup")
+  expect tab.downloads()[0].text() == json.encode(Saved { register: Register() })
+  tab.set_storage_full(false)
+  tab.click("Courses")
+  add_course(tab, "First Aid")
+  tab.reload()
+  expect tab.texts(css("td:first-child")) == ["First Aid"]
+}

@@ -49,12 +49,9 @@ pub view RecordDialog(title: Str, draft: Record?, existing: Record?, children: v
         <p class="alert danger" role="alert">{obstacle.message}</p>
       }
       match @outcome {
-        :refused(refusal) if @has_tried or @is_deleting or refusal == :out_of_date => <p
-          class="alert danger"
-          role="alert"
-        >
-          {refusal.message}
-        </p>
+        :refused(refusal) => if @has_tried or @is_deleting or refusal == :out_of_date {
+          <p class="alert danger" role="alert">{refusal.message}</p>
+        }
         :accepted(found) if @is_deleting or draft != existing => <Preview effects={found}/>
         else => {}
       }

@@ -17,7 +17,7 @@ pub table Refusal      | message: Str {
   expires_before_issue | "A certificate can't expire before it's issued."
   issued_in_future     | "A certificate can't be issued in the future."
   done_in_future       | "A job can't be completed in the future. Book it instead."
-  date_out_of_range | "Every date has to be from 1980 to 2099. Check this computer's date."
+  date_out_of_range    | "Every date has to be from 1980 to 2099. Check this computer's date."
   empty_route          | "A route needs a course or a supervised job, or it would approve everyone."
   no_fitter            | "Choose at least one fitter."
   listed_twice         | "Nobody can be on a job twice, so the supervisor can't be a fitter too."
@@ -64,7 +64,8 @@ fn check_days(register: Register) {
 
   if register.jobs.any(job => is_unreadable(job.day)) { fail Refusal.date_out_of_range }
   for installer in register.installers {
-    if is_unreadable(installer.last_day) or installer.certificates.any(it => is_unreadable(it.issued) or is_unreadable(it.expires)) {
+    if is_unreadable(installer.last_day)
+        or installer.certificates.any(it => is_unreadable(it.issued) or is_unreadable(it.expires)) {
       fail Refusal.date_out_of_range
     }
   }

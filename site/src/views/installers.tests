@@ -136,7 +136,7 @@ test "a leaver has no next approval, and isn't called approved for every model" 
 }
 
 // Maya is the only one approved for the Osprey, and lapses before 30 April.
-test "someone who has lapsed with nobody to supervise them is told of the course that they can retake" {
+test "someone who has lapsed and has no supervisor is told of the course that they can retake" {
   tab = open_tab("/installers/1")
   tab.type("Days from today", "60")
   expect tab.texts(css(".next .danger")) == ["Nobody is approved to supervise it."]
