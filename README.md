@@ -12,6 +12,31 @@ no server, so the register stays in one browser. Download a backup now and then.
     stet test           # runs the tests, some of them in Chromium
     stet release        # writes site/dist, for a static host that answers every path with index.html
 
+## Questions for the owner
+
+The brief doesn't settle these. The first three can make the register say that work was in order when
+it wasn't, so please answer them before it's relied on.
+
+1. **Should a change to a route or a limit rewrite the past?** It does today. In the sample, cut the
+   Wren's "On the job" to one job, and the two jobs that Zara and Owen signed for each other become
+   Done, and one counts for Owen. The form shows this first. The alternative is a start date for
+   each version of a route.
+2. **Can a trainee have two supervised jobs on one model in a day?** Today both count, with a warning
+   in the form, so one installation under two numbers counts twice if that's ignored. The
+   alternatives are to count one a day, or to require a site.
+3. **Should a certificate that was saved with a future date cover a booking?** Only a wrong clock can
+   save one. Today it does, with a warning on the Board and At risk, and backups can't be restored
+   until it's corrected or its day comes. The alternative is to ignore it until that day, which
+   would take real approvals away whenever the clock is behind.
+4. **Can someone requalify under their own trainee?** Today they can, once that trainee is approved.
+   So an expired assessment can be replaced by jobs under the person whom they trained.
+5. **Do supervised jobs go stale, or have to follow the course?** Today neither. A job from seven
+   years before the course counts, as long as there's recent practice.
+6. **Is a booking at risk if its crew has others that day?** Today it isn't, however many they have.
+7. **Should "nearest" skip a route that nobody can supervise?** Today it doesn't, and the pane says
+   that nobody can.
+8. **Should saved views be in a backup?** Today they stay in the browser where they were made.
+
 ## Using it
 
 It opens on a sample firm. To see the idea, open Maya Okafor and move the date of her Wren Factory
@@ -45,24 +70,29 @@ The brief left these open, and the page decides them this way:
 - **Practice** is a supervised job that counts, fitting or supervising while approved, or passing a
   hands-on course of that route. A classroom renewal isn't, and nor is work done alone without
   approval.
-- **One supervised job ends a lapse.** The supervisor can be anyone who's approved, even a former
-  trainee of the person who lapsed.
+- **One supervised job ends a lapse,** and so does retaking a hands-on course of the route. The
+  supervisor can be anyone who's approved, even a former trainee of the person who lapsed.
 - **The first person** on a model needs a route with no supervised jobs. If the model has a practice
   limit, that route needs a hands-on course too.
 - **The nearest route** has the fewest courses and jobs left, and on a tie the fewest courses.
 - **Routes and limits apply to the past too.** They have no start dates, so tightening one can take
-  approvals away. The form shows whose.
+  approvals away, and loosening one can grant them. The form shows whose.
 - **A job is covered** if nobody on it has left, and its supervisor or else every fitter is approved.
 - **A booking is at risk** if it isn't covered, if it's only covered provided that earlier bookings
   go ahead, or if its day has passed. Future standings leave bookings out unless you switch them on.
-- **A job can't be entered twice,** under the same number, or with the same fitter, model, day and
-  named site.
+- **A second job is refused** if it has the same number, or the same fitter, model, day and named
+  site. If two supervised jobs share a fitter, model and day, each one's form warns of the other.
 - **No job can be completed, and no certificate issued, in the future.** The forms and Restore
   refuse them. If the saved register already has some, it still opens, since the clock may be what's
   wrong, and the Board and At risk name them. Until its day, such a job is only a booking. Such a
-  certificate counts from its date of issue.
-- A form is refused if its record has been changed or deleted since it opened, as by another tab.
-  Undo lasts until a reload or another tab's save.
+  certificate counts from its date of issue. History warns that a backup wouldn't be restored.
+- **Dates are from 1980 to 2099,** even those that come from the clock.
+- **A form is refused if its record has changed or gone** since it opened, as in another tab. Undo
+  lasts until a reload or another tab's save. What's typed in a form is lost if it's closed unsaved.
+- **If the saved register can't be read,** nothing can be changed until someone agrees to replace it.
+  The Board offers its text to download.
+- **If the browser has no room,** changes stay in the tab and in its backups, and the browser asks
+  before the tab is left. Once another tab has saved, this one can't until it's reloaded.
 
 ## What's proved
 
@@ -82,8 +112,9 @@ These hold for any records, on every call that returns. The files are in site/sr
 - A model's recorded ledger is made from all of its jobs that are completed by today, and no booking.
   Its forecast adds just the bookings from today on.
 - A completed job counts as supervised for a fitter exactly when its supervisor is someone else, and
-  is approved on that day. It counts once, as long as no two jobs have the same id, and a register
-  that passes the page's check has no such pair.
+  is approved on that day. Each record counts once, as long as no two have the same id, and a
+  register that passes the page's check has no such pair. Nothing proves that two records aren't
+  the same installation.
 - Every job is judged by the ledger's own finished approvals, so one pass is a whole recheck. That
   the page makes new ledgers after each change is only tested.
 
@@ -99,23 +130,31 @@ These hold for any records, on every call that returns. The files are in site/sr
 **What someone still needs** (progress.stet, standing.stet)
 
 - A route lists just the courses that they don't hold and the jobs that they lack, or the one job
-  that ends a lapse. It has no steps left exactly when it's met. That taking the steps finishes it is
-  only tested.
+  that ends a lapse. It has no steps left exactly when it's met. That taking the steps finishes it,
+  and which courses can be retaken instead of that job, are only tested.
 - None of a model's routes is nearer than the one called nearest, and no approval that they lack is
   nearer than the one called next, including the tie-break on courses.
 
 **Changes** (validity.stet, outcome.stet, ../app.stet)
 
-- The check accepts exactly the registers that have no repeated id, name, job or crew member, no
-  missing record, no empty route, no job without a fitter, and no expiry before its issue.
+- The check accepts exactly the registers that have no repeated id, name, job number or crew member,
+  no fitter twice at a named site on one model and day, no missing record, no empty route, no job
+  without a fitter, no expiry before its issue, and no date outside 1980 to 2099. That such a
+  register reads back as it was saved is only tested.
 - A change that's accepted saves or removes its own record, and leaves all others alone, apart from
   a deleted model's routes or installer's certificates. The result passes the check, and if the
   register had nothing completed or issued in the future, it still hasn't. That a sensible change is
   accepted, and which message a refusal gives, are only tested.
+- A change is refused unless the register still has the record that its author saw. That each form
+  passes on that record, and starts out with its values, is only tested.
 - No handler stores a register unless it came from such a change, or someone confirmed replacing it
   with the sample, an empty one, or a backup that passed the check and the search for future
   records. This rests on Stet's experimental model of a page. It leaves out Undo, Redo and the saved
-  views, and doesn't say that the date passed to those checks is today's. Those are only tested.
+  views, and doesn't say that the date passed to those checks is today's, or that the change was
+  made to the latest register. Those are only tested.
+- With the same exceptions, whatever is stored is valid, and its handler has first looked for
+  another tab's save or unreadable text. That the look finds them, and is repeated after a question,
+  is only tested.
 
 ## What's checked as it runs
 
@@ -127,10 +166,15 @@ Dates are held against this computer's clock, which the page has to trust.
 - The statuses other than Approved and Left, timelines and end dates, the reasons for a verdict, and
   the list of what a change affects. These are compared with a separate day-by-day model, on random
   firms with up to three models, varied limits and routes, leavers and bookings.
-- The warning that nobody can be the first on a model, and that the sample passes the checks.
+- The warnings that nobody can be the first on a model and that a job may be a repeat, and that the
+  sample passes the checks.
 - All that's drawn, including which ledger and date each screen reads, and the forms, saving, Undo,
   two tabs and backups. Page tests read back the figures, lists and charts, and try random firms, a
   register of 5,000 jobs, a phone's width and random use.
+
+A recheck takes time with the square of one person's jobs on one model, and a form does one at each
+key. In Chromium that was 0.1 s with 1,000 jobs each for five people, and 0.5 s with 3,300 each for
+three.
 
 ## The code
 
