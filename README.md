@@ -12,31 +12,6 @@ no server, so the register stays in one browser. Download a backup now and then.
     stet test           # runs the tests, some of them in Chromium
     stet release        # writes site/dist, for a static host that answers every path with index.html
 
-## Questions for the owner
-
-The brief doesn't settle these. The first three can make the register say that work was in order when
-it wasn't, so please answer them before it's relied on.
-
-1. **Should a change to a route or a limit rewrite the past?** It does today. In the sample, cut the
-   Wren's "On the job" to one job, and the two jobs that Zara and Owen signed for each other become
-   Done, and one counts for Owen. The form shows this first. The alternative is a start date for
-   each version of a route.
-2. **Can a trainee have two supervised jobs on one model in a day?** Today both count, with a warning
-   in the form, so one installation under two numbers counts twice if that's ignored. The
-   alternatives are to count one a day, or to require a site.
-3. **Should a certificate that was saved with a future date cover a booking?** Only a wrong clock can
-   save one. Today it does, with a warning on the Board and At risk, and backups can't be restored
-   until it's corrected or its day comes. The alternative is to ignore it until that day, which
-   would take real approvals away whenever the clock is behind.
-4. **Can someone requalify under their own trainee?** Today they can, once that trainee is approved.
-   So an expired assessment can be replaced by jobs under the person whom they trained.
-5. **Do supervised jobs go stale, or have to follow the course?** Today neither. A job from seven
-   years before the course counts, as long as there's recent practice.
-6. **Is a booking at risk if its crew has others that day?** Today it isn't, however many they have.
-7. **Should "nearest" skip a route that nobody can supervise?** Today it doesn't, and the pane says
-   that nobody can.
-8. **Should saved views be in a backup?** Today they stay in the browser where they were made.
-
 ## Using it
 
 It opens on a sample firm. To see the idea, open Maya Okafor and move the date of her Wren Factory
@@ -63,23 +38,26 @@ count, and practice within the model's limit.
 - Two trainees can never qualify each other.
 - Correcting a certificate, like any other change, rechecks everyone.
 
-The brief left these open, and the page decides them this way:
+The brief left these open, and the owner has settled them this way:
 
 - **A job counts from the next day.** Nobody qualifies in the morning and supervises that afternoon.
-  A certificate is valid on both its first day and its last. Courses and jobs can come in any order.
+  A certificate is valid on both its first day and its last.
+- **Supervised jobs don't go stale,** and may come before the course.
 - **Practice** is a supervised job that counts, fitting or supervising while approved, or passing a
   hands-on course of that route. A classroom renewal isn't, and nor is work done alone without
   approval.
-- **One supervised job ends a lapse,** and so does retaking a hands-on course of the route. The
-  supervisor can be anyone who's approved, even a former trainee of the person who lapsed.
+- **One supervised job ends a lapse,** and so does retaking a hands-on course of the route.
+- **Someone may requalify under their own trainee,** once that trainee is approved.
 - **The first person** on a model needs a route with no supervised jobs. If the model has a practice
   limit, that route needs a hands-on course too.
-- **The nearest route** has the fewest courses and jobs left, and on a tie the fewest courses.
+- **The nearest route** has the fewest courses and jobs left, and on a tie the fewest courses. It may
+  be one that nobody can supervise, and then the pane says so.
 - **Routes and limits apply to the past too.** They have no start dates, so tightening one can take
   approvals away, and loosening one can grant them. The form shows whose.
 - **A job is covered** if nobody on it has left, and its supervisor or else every fitter is approved.
 - **A booking is at risk** if it isn't covered, if it's only covered provided that earlier bookings
   go ahead, or if its day has passed. Future standings leave bookings out unless you switch them on.
+  A crew's other jobs that day don't put a booking at risk.
 - **A second job is refused** if it has the same number, or the same fitter, model, day and named
   site. If two supervised jobs share a fitter, model and day, each one's form warns of the other.
 - **No job can be completed, and no certificate issued, in the future.** The forms and Restore
@@ -89,6 +67,7 @@ The brief left these open, and the page decides them this way:
 - **Dates are from 1980 to 2099,** even those that come from the clock.
 - **A form is refused if its record has changed or gone** since it opened, as in another tab. Undo
   lasts until a reload or another tab's save. What's typed in a form is lost if it's closed unsaved.
+- **Saved views stay out of backups,** in the browser where they were made.
 - **If the saved register can't be read,** nothing can be changed until someone agrees to replace it.
   The Board offers its text to download.
 - **If the browser has no room,** changes stay in the tab and in its backups, and the browser asks
