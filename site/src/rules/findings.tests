@@ -1,7 +1,9 @@
+import random
 import ./checks
 import ./fixtures { add_job, ann, assessment, basics, ben, cal, certify, day, small_firm }
 import ./plain { Diary, Morning }
 import ./random_firms { all_days, random_firm }
+import ./records { JobId }
 
 fn verdicts(firm: Register) -> List<Verdict> {
   findings = Findings(firm, day("2027-03-01"))
@@ -113,6 +115,33 @@ test "a random firm's verdicts agree with the plain model" (seed: u32) {
   firm = random_firm(seed)
   expect checks.check(firm) succeeds
   expect verdicts(firm) == plain.verdicts(firm)
+}
+
+// Everyone's standing today and a week on, with and without bookings.
+fn all_standings(firm: Register) -> List<Standing> {
+  found = Findings(firm, random_firms.today)
+  firm.installers.flat_map(
+    it => [found.today, found.today.plus(7)].flat_map(
+      date => standings(found.recorded + found.forecast, it, date)
+    )
+  )
+}
+
+test "entering every completed job again, with its site or none, moves no standing" (seed: u32) {
+  firm = random_firm(seed)
+  var rng = random.new(seed), doubled = copy firm
+  for job in firm.jobs.filter(it => it.is_completed(random_firms.today)) {
+    doubled.jobs.push(Job {
+      ..job,
+      id: JobId(doubled.jobs.size),
+      number: "{if rng.chance(0.5) { "A" } else { "Z" }}{job.id}",
+      site: if rng.chance(0.5) { "" } else { job.site.upper_ascii().replace("L", " L") },
+      fitters: job.fitters.reversed(),
+    })
+  }
+
+  rng.shuffle(edit doubled.jobs)
+  expect all_standings(doubled) == all_standings(firm)
 }
 
 // Otherwise the comparisons above could pass on firms in which nothing happens.

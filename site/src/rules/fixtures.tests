@@ -61,6 +61,7 @@ pub fn add_job(
   fitters: [InstallerId],
   supervisor: InstallerId? = none,
   is_done: Bool = true,
+  site: Str = "",
 ) {
   number = firm.jobs.size + 1
   firm.jobs.push(Job {
@@ -68,6 +69,7 @@ pub fn add_job(
     number: "J{number}",
     day: day(date),
     model: volt,
+    site,
     fitters,
     supervisor,
     is_done,
@@ -80,7 +82,7 @@ pub type DayOfMonth = Int where 1 <= it <= 12
 
 pub type Event =
   | pass(person: Person, is_assessment: Bool, issued: DayOfMonth, expires: DayOfMonth?)
-  | job(date: DayOfMonth, fitter: Person, mate: Person?, supervisor: Person?)
+  | job(date: DayOfMonth, fitter: Person, mate: Person?, supervisor: Person?, site: Bool?)
   | leave(person: Person, date: DayOfMonth)
 
 pub fn january(date: Int) -> Text { "2027-01-{date.zero_pad(2)}" }
@@ -102,9 +104,9 @@ pub fn firm_after(events: [Event]) -> Register {
           january(max(issued, expires else 31)),
         )
       }
-      :job(date, fitter, mate, supervisor) => {
+      :job(date, fitter, mate, supervisor, site) => {
         fitters = [InstallerId(fitter), InstallerId(mate else fitter)]
-        add_job(edit firm, january(date), fitters, supervisor.map(it => InstallerId(it)))
+        add_job(edit firm, january(date), fitters, supervisor.map(it => InstallerId(it)), site: site.map(it => "Site {it}") else "")
       }
       :leave(person, date) => firm.installers[person - 1].last_day = day(january(date + 6))
     }

@@ -50,6 +50,31 @@ proof fn no_more_credits_than_jobs(ledger: Ledger, jobs: [Job], job: Job, person
     <= jobs.count(it => it.id == job.id)
 }
 
+// A job that's entered again, with the same day, model and crew, and the same site or none, changes
+// nobody's approval and nobody's number of supervised jobs.
+pub proof fn job_entered_again_adds_nothing(
+  once: Ledger,
+  twice: Ledger,
+  register: Register,
+  model: Model,
+  jobs: [Job],
+  again: Job,
+  installer: Installer,
+  day: Day,
+) {
+  require any job in jobs {
+    (job.day, job.model, job.supervisor) == (again.day, again.model, again.supervisor)
+      and (every it: InstallerId { job.fitters.has(it) == again.fitters.has(it) })
+      and (again.site.is_blank() or again.site_key() == job.site_key())
+  }
+
+  require once.is_made_from(register, model, jobs)
+  require twice.is_made_from(register, model, jobs + [again])
+  claim twice.is_approved(installer.id, day) == once.is_approved(installer.id, day)
+  claim twice.evidence(installer).supervised_jobs(day)
+    == once.evidence(installer).supervised_jobs(day)
+}
+
 // Take any trainees, none of whom is approved on the `first` day. For as long as they pass no new
 // course and are only supervised by each other, none of them is ever approved.
 pub proof fn trainees_never_qualify_each_other(

@@ -46,8 +46,8 @@ test "two trainees who each need one more job can't finish by supervising each o
 
 test "someone who qualifies can supervise from the next day, and not the same afternoon" {
   var firm = firm_with_trainees()
-  add_job(edit firm, "2027-01-05", [ben], supervisor: ann)
-  add_job(edit firm, "2027-01-05", [ben], supervisor: ann)
+  add_job(edit firm, "2027-01-05", [ben], supervisor: ann, site: "1 Mill Lane")
+  add_job(edit firm, "2027-01-05", [ben], supervisor: ann, site: "2 Mill Lane")
   add_job(edit firm, "2027-01-05", [cal], supervisor: ben)
   add_job(edit firm, "2027-01-06", [cal], supervisor: ben)
   expect ledger_of(firm).credits_of(cal).map(credit => Int(credit.job)) == [4]
@@ -83,15 +83,18 @@ test "the ledger agrees with a day-by-day model" (events: List<Event>) {
       days_of_practice_left[who] -= 1
     }
 
-    for job in firm.jobs.filter(it => it.day == today) {
-      for who in 1..=3 {
+    for who in 1..=3 {
+      var sites = Set<Text>()
+      for job in firm.jobs.filter(it => it.day == today) {
         is_fitter = job.fitters.has(InstallerId(who))
         is_watched =
           is_fitter and job.supervisor is some(it) and Int(it) != who and approved[Int(it)]
         is_there = is_fitter or job.supervisor == InstallerId(who)
-        if is_watched { supervised[who] += 1 }
+        if is_watched { sites.add(job.site) }
         if is_watched or (is_there and approved[who]) { days_of_practice_left[who] = 4 }
       }
+
+      supervised[who] += sites.size - Int(sites.size > 1 and sites.has(""))
     }
   }
 }

@@ -29,24 +29,28 @@ pub fn Diary.new(firm: Register, counts_bookings: Bool = false) -> Diary {
         }
       }
 
-      for job in worked {
-        if job.model == model.id and job.day == day { diary.count_job(job, edit tallies) }
-      }
+      jobs = worked.filter(job => job.model == model.id and job.day == day)
+      for person, edit tally in tallies { diary.count_day(jobs, person, edit tally) }
     }
   }
 
   diary
 }
 
-fn Diary.count_job(self, job: Job, edit tallies: Map<InstallerId, Tally>) {
-  is_watched = job.supervisor is some(supervisor) and @approves(job, supervisor)
-  for person, edit tally in tallies {
+fn Diary.count_day(self, jobs: [Job], person: InstallerId, edit tally: Tally) {
+  var sites = Set<Text>()
+  for job in jobs {
+    is_watched = job.supervisor is some(supervisor) and @approves(job, supervisor)
     is_fitter = job.fitters.has(person)
-    if is_fitter and is_watched { tally.supervised += 1 }
+    if is_fitter and is_watched { sites.add(job.site.lower_ascii().replace(" ", "")) }
     if (is_fitter or job.supervisor == person) and (is_watched or @approves(job, person)) {
       tally.last_practice = job.day
     }
   }
+
+  // Once for each different site that they name, or once if none names a site.
+  named = sites.size - Int(sites.has(""))
+  tally.supervised += if named > 0 { named } else { sites.size }
 }
 
 fn status(firm: Register, model: Model, installer: Installer, tally: Tally, day: Day) -> Status {

@@ -1,5 +1,5 @@
-// Firms made from a seed, in which everything varies: courses, models, limits, routes, leavers and
-// bookings. They have few people and days, so that their records often interact.
+// Firms made from a seed, in which everything varies: courses, models, limits, routes, leavers, sites
+// and bookings. They have few people and days, so that their records often interact.
 import random { Rng }
 import ./days { Day }
 import ./fixtures { day }
@@ -31,7 +31,7 @@ pub fn random_firm(seed: u32) -> Register {
 
   for id in 0..=rng.below(3) { firm.models.push(random_model(edit rng, id)) }
   for id in 0..installer_count { firm.installers.push(random_installer(edit rng, id)) }
-  for id in 0..rng.below(60) { firm.jobs.push(random_job(edit rng, id, firm.models.size)) }
+  for id in 0..rng.below(60) { firm.jobs.push(random_job(edit rng, id, firm)) }
   firm
 }
 
@@ -46,7 +46,7 @@ pub fn corrected(take firm: Register, seed: u32) -> Register {
     }
     2 if not firm.jobs.is_empty() => {
       at = rng.below(firm.jobs.size)
-      firm.jobs[at] = random_job(edit rng, at, firm.models.size)
+      firm.jobs[at] = random_job(edit rng, at, firm)
     }
     3 => installer.last_day = random_day(edit rng)
     else => {
@@ -97,17 +97,29 @@ fn random_certificate(edit rng: Rng, id: Int) -> Certificate {
 }
 
 // Most past jobs are done, and a few later ones are marked so, as if under a wrong clock.
-fn random_job(edit rng: Rng, id: Int, model_count: Int) -> Job {
+fn random_job(edit rng: Rng, id: Int, firm: Register) -> Job {
   var people = List.filled_by(installer_count, at => InstallerId(at))
   rng.shuffle(edit people)
-  date = random_day(edit rng)
+  (date, model) = if id > 0 and rng.chance(0.35) {
+    (firm.jobs[id - 1].day, firm.jobs[id - 1].model)
+  } else {
+    (random_day(edit rng), ModelId(rng.below(firm.models.size)))
+  }
+
   Job {
     id: JobId(id),
     number: "J{id}",
     day: date,
-    model: ModelId(rng.below(model_count)),
+    model,
+    site: random_site(edit rng, id),
     fitters: people[1..2 + rng.below(2)],
     supervisor: if rng.chance(0.65) { some(people[0]) } else { none },
     is_done: rng.chance(if date <= today { 0.85 } else { 0.05 }),
   }
+}
+
+// There are only two sites. Each job spaces its own differently, so that none would be refused.
+fn random_site(edit rng: Rng, id: Int) -> Text {
+  if rng.chance(0.3) { return " ".repeat(rng.below(2)) }
+  "{1 + rng.below(2)}{" ".repeat(id)}{if rng.chance(0.5) { "Mill Lane" } else { "MILL lane" }}"
 }

@@ -1,5 +1,6 @@
 // What the office writes down. No approval is stored here: ledger.stet works them all out.
 import json { Json }
+import unicode
 import ./days { Day }
 
 pub type InstallerId = distinct Int
@@ -101,6 +102,15 @@ pub fn Job.is_completed(self, today: Day) -> Bool { @is_done and @day <= today }
 
 // A booking whose day has passed can't be relied on, since nobody has said that it went ahead.
 pub fn Job.is_expected(self, today: Day) -> Bool { not @is_completed(today) and @day >= today }
+
+// Sites that differ only in capitals or spaces, even invisible ones, have the same key.
+pub fn Job.site_key(self) -> Text? {
+  claim (result is none) == @site.is_blank()
+
+  if @site.is_blank() { return none }
+  name = unicode.name_key(@site)
+  unicode.split_where(name, it => it.is_space() or unicode.is_default_ignorable(it)).join("")
+}
 
 pub fn Job.involves(self, person: InstallerId) -> Bool {
   @fitters.has(person) or @supervisor == person

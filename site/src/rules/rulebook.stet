@@ -40,7 +40,29 @@ spec fn has_certificates(installer: Installer, route: Route, day: Day) -> Bool {
 }
 
 spec fn Ledger.times_supervised(self, jobs: [Job], person: InstallerId, day: Day) -> Int {
-  jobs.count(job => job.model == @model.id and job.day < day and @was_supervised(job, person))
+  supervised =
+    jobs.filter(job => job.model == @model.id and job.day < day and @was_supervised(job, person))
+  each_once(installations(supervised)).size
+}
+
+// A day's jobs count once for each different site that they name, or once if none names a site.
+spec fn installations(jobs: [Job]) -> [(Day, Text?)] {
+  jobs
+    .filter(job => job.site_key() is not none or names_no_site(jobs, job.day))
+    .map(job => (job.day, job.site_key()))
+}
+
+spec fn names_no_site(jobs: [Job], day: Day) -> Bool {
+  every job in jobs { job.day != day or job.site_key() is none }
+}
+
+spec fn each_once(items: [(Day, Text?)]) -> [(Day, Text?)] {
+  claim result.all_distinct(it => it) and result.size <= items.size
+  claim every it: (Day, Text?) { result.has(it) == items.has(it) }
+
+  last = items.last() else return []
+  earlier = each_once(items[..items.size - 1])
+  if earlier.has(last) { earlier } else { earlier + [last] }
 }
 
 spec fn Ledger.was_supervised(self, job: Job, person: InstallerId) -> Bool {

@@ -92,7 +92,7 @@ test "taking a route's steps meets it, and one job fewer doesn't" (
     ledger = Ledger(firm, firm.models[0], firm.jobs)
     expect ledger.evidence(firm.installers[who - 1]).meets(plan.route, day(january(14)))
       == (jobs_taken == plan.jobs_needed)
-    add_job(edit firm, january(13), [person], supervisor: trainer)
+    add_job(edit firm, january(13), [person], supervisor: trainer, site: "Plot {jobs_taken}")
   }
 }
 
