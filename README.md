@@ -58,6 +58,13 @@ The brief left these open, and the owner has settled them this way:
 - **A booking is at risk** if it isn't covered, if it's only covered provided that earlier bookings
   go ahead, or if its day has passed. Future standings leave bookings out unless you switch them on.
   A crew's other jobs that day don't put a booking at risk.
+- **One installation counts once.** Take the supervised jobs that would count for one trainee, on one
+  model and one day. Toward a route they count once for each different site that they name, or once
+  if none names a site. Sites that differ only in capitals or spaces are the same. This holds for
+  bookings too, when they're counted. **One installation that's entered on two days, or under two
+  spellings of its site, still counts twice.**
+- **A job that adds nothing** is still saved, covered and practice, and may count for another fitter
+  on it. The job that counts is one that names a site, then a completed one, then the lowest number.
 - **A second job is refused** if it has the same number, or the same fitter, model, day and named
   site. If two supervised jobs share a fitter, model and day, each one's form warns of the other.
 - **No job can be completed, and no certificate issued, in the future.** The forms and Restore

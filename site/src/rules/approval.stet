@@ -1,11 +1,35 @@
 // When one installer may fit one model alone. ledger.stet decides which of their jobs count.
 import ./days { Day }
-import ./records { Certificate, Course, CourseId, Installer, JobId, Model, Route }
+import ./records { Certificate, Course, CourseId, Installer, Job, JobId, Model, Route }
 
 pub type Role = trainee | alone | supervisor
 
-// A job that counts for someone. Every credit is practice, and a trainee's is a supervised job too.
-pub data Credit { job: JobId, day: Day, role: Role }
+// A job that counts for someone. Every credit is practice, and a trainee's is a supervised job too,
+// unless it repeats one.
+pub data Credit {
+  job: JobId,
+  day: Day,
+  role: Role,
+  // Only a trainee's credit has these: its site's key, and the job that counts in its place.
+  site: Text? = none,
+  repeats: JobId? = none,
+}
+
+pub fn Credit.new(job: Job, role: Role) -> Credit {
+  Credit {
+    job: job.id,
+    day: job.day,
+    role,
+    site: if role == :trainee { job.site_key() } else { none },
+  }
+}
+
+pub fn Credit.counts_toward_routes(self) -> Bool { @role == :trainee and @repeats is none }
+
+// Whether a trainee's job may be the same installation as one that already counts.
+pub fn Credit.is_repeat_of(self, other: Credit) -> Bool {
+  other.day == @day and other.counts_toward_routes() and (@site is none or @site == other.site)
+}
 
 // Everything that an approval rests on.
 pub data Evidence {
@@ -27,7 +51,7 @@ pub fn Evidence.meets(self, route: Route, day: Day) -> Bool {
 
 // A job only counts from the next day, so no approval can rest on a job that rests on it.
 pub fn Evidence.supervised_jobs(self, day: Day) -> Int {
-  @credits.count(credit => credit.role == :trainee and credit.day < day)
+  @credits.count(credit => credit.counts_toward_routes() and credit.day < day)
 }
 
 pub fn Evidence.is_in_practice(self, route: Route, day: Day) -> Bool {

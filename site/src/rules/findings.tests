@@ -144,6 +144,15 @@ test "entering every completed job again, with its site or none, moves no standi
   expect all_standings(doubled) == all_standings(firm)
 }
 
+test "the same jobs count, and repeat the same ones, in whatever order they were entered" (
+  seed: u32,
+) {
+  firm = random_firm(seed)
+  var rng = random.new(seed), shuffled = copy firm
+  rng.shuffle(edit shuffled.jobs)
+  expect Findings(shuffled, random_firms.today) == Findings(firm, random_firms.today)
+}
+
 // Otherwise the comparisons above could pass on firms in which nothing happens.
 test "each status and each verdict comes up in at least a tenth of the random firms" {
   var statuses = List<standing.Status>(), judged = List<Verdict>()
@@ -157,4 +166,19 @@ test "each status and each verdict comes up in at least a tenth of the random fi
 
   expect standing.Status.all.filter(status => statuses.count(it => it == status) < 20) == []
   expect Verdict.all.filter(verdict => judged.count(it => it == verdict) < 20) == []
+}
+
+test "a repeat, and a second site in a day, each come up in at least a tenth of the random firms" {
+  var with_repeat = 0, with_second_site = 0
+  for seed in 0..200 {
+    ledgers = Findings(random_firm(u32(seed)), random_firms.today).forecast
+    histories =
+      ledgers.flat_map(ledger => ledger.installers.map(it => ledger.credits_of(it.id).list()))
+    days =
+      histories.map(credits => credits.filter(it => it.counts_toward_routes()).map(it => it.day))
+    with_repeat += Int(histories.flatten().any(it => it.repeats is not none))
+    with_second_site += Int(days.any(it => Set.of(it).size < it.size))
+  }
+
+  expect with_repeat >= 20 and with_second_site >= 20
 }

@@ -106,7 +106,13 @@ pub fn firm_after(events: [Event]) -> Register {
       }
       :job(date, fitter, mate, supervisor, site) => {
         fitters = [InstallerId(fitter), InstallerId(mate else fitter)]
-        add_job(edit firm, january(date), fitters, supervisor.map(it => InstallerId(it)), site: site.map(it => "Site {it}") else "")
+        add_job(
+          edit firm,
+          january(date),
+          fitters,
+          supervisor.map(it => InstallerId(it)),
+          site: site.map(it => "Site {it}") else "",
+        )
       }
       :leave(person, date) => firm.installers[person - 1].last_day = day(january(date + 6))
     }

@@ -2,7 +2,7 @@
 // that depends on earlier jobs, so one pass in date order settles everything.
 import ./approval { Credit, Evidence, Role }
 import ./days { Day }
-import ./records { Course, Installer, InstallerId, Job, Model, Register, Route }
+import ./records { Course, Installer, InstallerId, Job, JobId, Model, Register, Route }
 
 part guarantees
 part rulebook
@@ -40,13 +40,24 @@ pub fn Ledger.new(register: Register, model: Model, jobs: [Job]) -> Ledger {
   ledger
 }
 
+// Of the jobs that are one installation, the first in this order counts and the rest repeat it. So
+// a day's jobs that name a site come first, and nothing is left to the order they were entered in.
 pub fn in_date_order(model: Model, jobs: [Job]) -> List<Job> {
   claim is_permutation(result, jobs.filter(job => job.model == model.id))
   claim every later in 0..result.size {
-    every at in 0..later { result[at].day <= result[later].day }
+    every at in 0..later { may_precede(result[at], result[later]) }
   }
 
-  jobs.filter(job => job.model == model.id).sorted_by(job => job.day)
+  jobs
+    .filter(job => job.model == model.id)
+    .sorted_by(
+      job => (job.day, job.site.is_blank(), not job.is_done, job.number.size, job.number[..])
+    )
+}
+
+spec fn may_precede(one: Job, other: Job) -> Bool {
+  one.day < other.day
+    or (one.day == other.day and (not one.site.is_blank() or other.site.is_blank()))
 }
 
 fn Ledger.enter(edit self, job: Job) {
@@ -58,7 +69,7 @@ fn Ledger.enter(edit self, job: Job) {
 
     prove @role_in(job, person) == (old self).role_in(job, person)
     role = @role_in(job, person) else continue
-    @add(person, Credit { job: job.id, day: job.day, role })
+    @add(person, Credit(job, role))
   }
 }
 
@@ -69,7 +80,13 @@ fn Ledger.add(edit self, person: InstallerId, credit: Credit) {
     other == person or @credits_of(other) == (old self).credits_of(other)
   }
 
-  @credits.get_or_insert(person, []).push(credit)
+  repeats = repeated_job(@credits_of(person), credit)
+  @credits.get_or_insert(person, []).push(Credit { ..credit, repeats })
+}
+
+fn repeated_job(earlier: [Credit], credit: Credit) -> JobId? {
+  if credit.role != :trainee { return none }
+  earlier.first_where(it => credit.is_repeat_of(it))?.job
 }
 
 // How a job counts for someone, if it does at all.

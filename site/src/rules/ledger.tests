@@ -98,3 +98,34 @@ test "the ledger agrees with a day-by-day model" (events: List<Event>) {
     }
   }
 }
+
+// What each of Ben's jobs on one day repeats, in order of their numbers. 0 is for one that counts.
+fn repeated_by(sites: [Str]) -> List<Int> {
+  var firm = firm_with_trainees()
+  for site in sites {
+    add_job(edit firm, "2027-01-05", [ben], supervisor: ann, site: site)
+  }
+
+  if each(false, true) { firm.jobs.reverse() }
+  ledger_of(firm).credits_of(ben).sorted_by(it => Int(it.job)).map(it => Int(it.repeats else 0))
+}
+
+test "a day's jobs count once for each site that they name, or once if none names a site" {
+  (sites, repeated) = each<(List<Str>, List<Int>)>(
+    (["", " ", "\u{200b}"], [0, 1, 1]),
+    (["", "1 Mill Lane"], [2, 0]),
+    (["", "1 Mill Lane", "2 Mill Lane", "2MILL  lane"], [2, 0, 0, 3]),
+    (["1 Église Road", "1\u{a0}éGLISE\u{200b}\troad", "1, Église Road"], [0, 1, 0]),
+    (List.filled(10, ""), [0, 1, 1, 1, 1, 1, 1, 1, 1, 1]),
+  )
+  expect repeated_by(sites) == repeated
+}
+
+test "a booking repeats a completed job, and not the reverse" {
+  var firm = firm_with_trainees()
+  for is_done in [false, true] {
+    add_job(edit firm, "2027-01-05", [ben], supervisor: ann, is_done: is_done)
+  }
+
+  expect ledger_of(firm).credits_of(ben).map(it => Int(it.repeats else 0)) == [0, 2]
+}

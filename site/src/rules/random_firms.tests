@@ -1,5 +1,5 @@
-// Firms made from a seed, in which everything varies: courses, models, limits, routes, leavers, sites
-// and bookings. They have few people and days, so that their records often interact.
+// Firms made from a seed, in which everything varies: courses, models, limits, routes, leavers,
+// sites and bookings. They have few people and days, so that their records often interact.
 import random { Rng }
 import ./days { Day }
 import ./fixtures { day }
@@ -96,26 +96,30 @@ fn random_certificate(edit rng: Rng, id: Int) -> Certificate {
   Certificate { id: CertificateId(id), course: CourseId(rng.below(course_count)), issued, expires }
 }
 
-// Most past jobs are done, and a few later ones are marked so, as if under a wrong clock.
+// Most past jobs are done, and a few later ones are marked so, as if under a wrong clock. Many share
+// the day and model of the job before, and often its crew too.
 fn random_job(edit rng: Rng, id: Int, firm: Register) -> Job {
   var people = List.filled_by(installer_count, at => InstallerId(at))
   rng.shuffle(edit people)
-  (date, model) = if id > 0 and rng.chance(0.35) {
-    (firm.jobs[id - 1].day, firm.jobs[id - 1].model)
-  } else {
-    (random_day(edit rng), ModelId(rng.below(firm.models.size)))
-  }
-
-  Job {
+  var job = Job {
     id: JobId(id),
     number: "J{id}",
-    day: date,
-    model,
+    day: random_day(edit rng),
+    model: ModelId(rng.below(firm.models.size)),
     site: random_site(edit rng, id),
     fitters: people[1..2 + rng.below(2)],
     supervisor: if rng.chance(0.65) { some(people[0]) } else { none },
-    is_done: rng.chance(if date <= today { 0.85 } else { 0.05 }),
+    is_done: false,
   }
+
+  if id > 0 and rng.chance(0.35) {
+    previous = firm.jobs[id - 1]
+    (job.day, job.model) = (previous.day, previous.model)
+    if rng.chance(0.5) { (job.fitters, job.supervisor) = (previous.fitters, previous.supervisor) }
+  }
+
+  job.is_done = rng.chance(if job.day <= today { 0.85 } else { 0.05 })
+  job
 }
 
 // There are only two sites. Each job spaces its own differently, so that none would be refused.
