@@ -65,6 +65,7 @@ The brief left these open, and the owner has settled them this way:
   spellings of its site, still counts twice.**
 - **A job that adds nothing** is still saved, covered and practice, and may count for another fitter
   on it. The job that counts is one that names a site, then a completed one, then the lowest number.
+  The installer's list of jobs and the chart of who trained whom mark the others, and name that one.
 - **A second job is refused** if it has the same number, or the same fitter, model, day and named
   site. If two supervised jobs share a fitter, model and day, each one's form warns of the other.
 - **No job can be completed, and no certificate issued, in the future.** The forms and Restore

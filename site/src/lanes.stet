@@ -42,5 +42,7 @@ pub fn Lane.new(label: Str, evidence: Evidence, scale: Scale) -> Lane {
     }
   }
 
-  Lane { label, bars, marks: evidence.credits.filter(credit => scale.has(credit.day)) }
+  // A repeat's mark would only hide that of the job that counts.
+  marks = evidence.credits.filter(credit => scale.has(credit.day) and credit.repeats is none)
+  Lane { label, bars, marks }
 }

@@ -2,11 +2,11 @@
 import ./lanes { Lane, Scale }
 import ./rules/days { Day }
 import ./rules/ledger { Ledger }
-import ./rules/records { Job }
+import ./rules/records { Job, JobId }
 import ./rules/standing
 
 // `supervisor` and `trainee` are positions among the lanes.
-pub data Link { day: Day, supervisor: Int, trainee: Int, counts: Bool }
+pub data Link { day: Day, supervisor: Int, trainee: Int, counts: Bool, repeats: JobId? }
 
 pub data Lineage { lanes: List<Lane>, links: List<Link> }
 
@@ -33,11 +33,13 @@ pub fn Lineage.new(ledger: Ledger, jobs: [Job], scale: Scale) -> Lineage {
     supervisor = ids.find_where(id => id == job.supervisor) else panic("the whole crew has lanes")
     for fitter in job.fitters {
       trainee = ids.find(fitter) else panic("the whole crew has lanes")
+      credit = ledger.credit_for(job, fitter)
       links.push(Link {
         day: job.day,
         supervisor,
         trainee,
-        counts: ledger.role_in(job, fitter) is some(:trainee),
+        counts: credit is some(it) and it.counts_toward_routes(),
+        repeats: credit?.repeats,
       })
     }
   }

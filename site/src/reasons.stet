@@ -69,7 +69,7 @@ fn reliance(
     .map(person => {
       bookings = forecast.credits_of(person).filter_map(credit => {
         earlier = try register.job(credit.job)
-        if earlier.is_expected(today) and earlier.day < job.day {
+        if earlier.is_expected(today) and earlier.day < job.day and credit.repeats is none {
           some("{earlier.number}")
         } else {
           none

@@ -1,6 +1,11 @@
 // One installation that's entered twice. In the sample, Zara has two Wren jobs that count and needs
 // a third. One is J-1082, under Priya on 15 January, at 10 Canal Side.
-import test_tabs { BrowserTab, css, open_tab, role }
+import json
+import test_tabs { BrowserTab, css, open_tab, role, wait }
+import ./rules/fixtures { day }
+import ./rules/records { Job }
+import ./sample
+import ./saved { Saved }
 
 with test_tabs
 
@@ -80,4 +85,64 @@ test "a booking that repeats another can't be relied on, until it has its own si
   tab.type("Site", "5 Mill Lane")
   tab.click("Save")
   expect verdicts(tab, ["J-1109"]) == ["Relies on a booking"]
+}
+
+// Each of the installer's jobs that adds nothing, and what their list says of it.
+fn listed_repeats(tab: BrowserTab, address: Str) -> List<Text> {
+  tab.visit(address)
+  tab.click(role(:tab, "Jobs"))
+  tab.texts(css("tr:has(.counts.warning) :is(.job, .counts)"))
+}
+
+test "the list and the charts show one of the two as a repeat of the other" {
+  tab = record_for_zara("2027-01-15", "Priya Nair", each("", "10  canal side"))
+  tab.click("Save")
+  expect tab.count(css(".lane .dot")) == 2 and tab.count(css(".lane .dot.supervised")) == 2
+  expect listed_repeats(tab, "/installers/9")
+    == ["J-1108", "Adds nothing toward a route: repeats J-1082"]
+  expect listed_repeats(tab, "/installers/3") == []
+  tab.visit("/models/1")
+  expect tab.count(css(".is-void")) == 3
+  for outcome in ["It counts.", "It adds nothing, since J-1082 counts."] {
+    expect tab.count(role(:img, "Priya Nair supervised Zara Ahmed on 15 Jan 2027. {outcome}")) == 1
+  }
+}
+
+test "a booking that will add nothing is marked, and isn't named as work that a job relies on" {
+  tab = open_tab("/jobs")
+  book_osprey_for_priya(tab, "2027-03-14", "Maya Okafor (approved)")
+  book_osprey_for_priya(tab, "2027-03-15", "Maya Okafor (approved)")
+  book_osprey_for_priya(tab, "2027-03-20", "Nobody")
+  expect listed_repeats(tab, "/installers/3")
+    == ["J-1108", "Will add nothing toward a route: repeats J-1104"]
+  tab.visit("/jobs?search=J-1110")
+  expect tab.texts(css(".why"))
+    == ["Priya Nair will only be approved if earlier work goes ahead: J-1104 and J-1109."]
+}
+
+test "a saved register or a backup that has a repeat opens, and counts it once" {
+  var register = sample.firm(day("2027-03-01"))
+  original = copy register.jobs[81]
+  register.jobs.insert(0, Job {
+    ..original,
+    id: 108,
+    number: "J-1108",
+    site: each("", "10  canal side"),
+  })
+
+  text = json.encode(Saved { register })
+  tab = open_tab("/")
+  if each(true, false) {
+    tab.store(:unsent, "register", text)
+  } else {
+    tab.click("History")
+    tab.add_file("backup.json", "application/json", text.bytes)
+    tab.type("Restore", "backup.json")
+    wait(1s)
+    tab.click("Replace")
+  }
+
+  expect listed_repeats(tab, "/installers/9")
+    == ["J-1108", "Adds nothing toward a route: repeats J-1082"]
+  expect tab.is_visible("The nearest route is “On the job”: 1 job to go.")
 }

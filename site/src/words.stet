@@ -4,7 +4,7 @@ import ./rules/approval { Role }
 import ./rules/changes { Change, Record }
 import ./rules/days { Day }
 import ./rules/progress { Progress }
-import ./rules/records { CourseId, InstallerId, ModelId, Register }
+import ./rules/records { CourseId, InstallerId, JobId, ModelId, Register }
 import ./rules/standing { Standing }
 
 pub fn date(day: Day) -> Text { locale.date(day.date()) }
@@ -65,6 +65,8 @@ pub fn model(register: Register, id: ModelId) -> Text { register.model(id)?.name
 pub fn course(register: Register, id: CourseId) -> Text {
   register.course(id)?.name else "A course"
 }
+
+pub fn job(register: Register, id: JobId) -> Text { register.job(id)?.number else "A job" }
 
 pub table role(role: Role) -> Str {
   :trainee    => "fitted under supervision"

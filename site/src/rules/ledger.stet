@@ -89,8 +89,8 @@ fn repeated_job(earlier: [Credit], credit: Credit) -> JobId? {
   earlier.first_where(it => credit.is_repeat_of(it))?.job
 }
 
-// How a job counts for someone, if it does at all.
-pub fn Ledger.role_in(self, job: Job, person: InstallerId) -> Role? {
+// How a job counts for someone, if it does at all. Only its credit says whether it's a repeat.
+fn Ledger.role_in(self, job: Job, person: InstallerId) -> Role? {
   if job.supervisor == person {
     return if @is_approved(person, job.day) { Role.supervisor } else { none }
   }
@@ -120,6 +120,10 @@ pub fn Ledger.evidence(self, installer: Installer) -> Evidence {
 
 // The jobs that count for someone, oldest first.
 pub fn Ledger.credits_of(self, person: InstallerId) -> [Credit] { @credits.get(person) else [] }
+
+pub fn Ledger.credit_for(self, job: Job, person: InstallerId) -> read Credit? {
+  @credits_of(person).first_where(it => it.job == job.id)
+}
 
 // All that the proofs in guarantees.stet and rulebook.stet ask of a ledger.
 pub spec fn Ledger.is_made_from(self, register: Register, model: Model, jobs: [Job]) -> Bool {

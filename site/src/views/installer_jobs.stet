@@ -23,10 +23,18 @@ pub view InstallerJobs(person: InstallerId) {
 
 view HowItCounts(id: JobId, person: InstallerId) {
   job = office.register.job(id) else return
+  is_completed = job.is_completed(office.findings.today)
+  ledgers = if is_completed { office.findings.recorded } else { office.findings.forecast }
+  credit = ledger_for(ledgers, job.model).credit_for(job, person)
 
-  if not job.is_completed(office.findings.today) { return }
-  if ledger_for(office.findings.recorded, job.model).role_in(job, person) is some(role) {
-    <small class="counts muted">"Counts: {words.role(role)}"</small>
+  if credit?.repeats is some(original) {
+    <small class="counts warning">
+      "{if is_completed { "Adds" } else { "Will add" }} nothing toward a route: repeats {words.job(office.register, original)}"
+    </small>
+  } else if not is_completed {
+    return
+  } else if credit is some(it) {
+    <small class="counts muted">"Counts: {words.role(it.role)}"</small>
   } else {
     <small class="counts danger">"Doesn't count"</small>
   }

@@ -1,6 +1,6 @@
 import ../calendar
 import ../lanes { Scale }
-import ../lineage { Lineage }
+import ../lineage { Lineage, Link }
 import ../office
 import ../rules/ledger { Ledger }
 import ../words
@@ -22,8 +22,7 @@ pub view LineageChart(ledger: Ledger) {
     for at, link in @lineage.links key at {
       (supervisor, trainee) =
         (@lineage.lanes[link.supervisor].label, @lineage.lanes[link.trainee].label)
-      outcome = if link.counts { "It counts." } else { "It doesn't count." }
-      text = "{supervisor} supervised {trainee} on {words.date(link.day)}. {outcome}"
+      text = "{supervisor} supervised {trainee} on {words.date(link.day)}. {outcome(link)}"
       <span
         class="supervision"
         class.is-void={not link.counts}
@@ -36,4 +35,12 @@ pub view LineageChart(ledger: Ledger) {
       ></span>
     }
   </Chart>
+}
+
+fn outcome(link: Link) -> Text {
+  if link.repeats is some(original) {
+    return "It adds nothing, since {words.job(office.register, original)} counts."
+  }
+
+  if link.counts { "It counts." } else { "It doesn't count." }
 }
