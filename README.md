@@ -67,7 +67,8 @@ The brief left these open, and the owner has settled them this way:
   on it. The job that counts is one that names a site, then a completed one, then the lowest number.
   The installer's list of jobs and the chart of who trained whom mark the others, and name that one.
 - **A second job is refused** if it has the same number, or the same fitter, model, day and named
-  site. If two supervised jobs share a fitter, model and day, each one's form warns of the other.
+  site. If two supervised jobs share a fitter, model and day, each one's form warns of the other,
+  and says for each fitter whether it will count again.
 - **No job can be completed, and no certificate issued, in the future.** The forms and Restore
   refuse them. If the saved register already has some, it still opens, since the clock may be what's
   wrong, and the Board and At risk name them. Until its day, such a job is only a booking. Such a

@@ -1,13 +1,13 @@
 // One installation that's entered twice. In the sample, Zara has two Wren jobs that count and needs
 // a third. One is J-1082, under Priya on 15 January, at 10 Canal Side.
 import json
+import messages
 import test_tabs { BrowserTab, css, open_tab, role, wait }
 import ./rules/fixtures { day }
-import ./rules/records { Job }
+import ./rules/plain { Diary }
+import ./rules/random_firms { random_firm }
 import ./sample
 import ./saved { Saved }
-
-with test_tabs
 
 // Fills in J-1108 as a completed Wren job of Zara's.
 fn record_for_zara(date: Str, supervisor: Str, site: Str) -> BrowserTab {
@@ -29,7 +29,8 @@ fn verdicts(tab: BrowserTab, numbers: [Str]) -> List<Text> {
   })
 }
 
-test "a job that's entered again, with its site or none, is saved and approves nobody" {
+test "a job that's entered again, with its site or none, is saved and approves nobody"
+    with test_tabs {
   tab = record_for_zara("2027-01-15", "Priya Nair", each("", "10  canal side", "10CANALSIDE"))
   tab.click("Save")
   expect wren_standing(tab) == "In training needs 1 job"
@@ -37,7 +38,7 @@ test "a job that's entered again, with its site or none, is saved and approves n
     == ["Done", "Done without cover", "Done without cover"]
 }
 
-test "the same job at another site counts" {
+test "the same job at another site counts" with test_tabs {
   tab = record_for_zara("2027-01-15", "Priya Nair", "12 Canal Side")
   tab.click("Save")
   expect tab.is_visible(role(:img, "Approved from 16 Jan 2027 to 9 Aug 2027"))
@@ -49,7 +50,7 @@ fn add_fitter(tab: BrowserTab, name: Str) {
   tab.click(css("[role=listbox] [role=option]"))
 }
 
-test "a job that adds nothing for one fitter still counts for another" {
+test "a job that adds nothing for one fitter still counts for another" with test_tabs {
   tab = record_for_zara("2027-01-15", "Priya Nair", "")
   add_fitter(tab, "Owen")
   expect tab.texts(css(".effects li")) == ["Owen Fletcher, Wren 7: 1 supervised job gained"]
@@ -59,7 +60,7 @@ test "a job that adds nothing for one fitter still counts for another" {
   expect wren_standing(tab) == "In training needs 1 course, 1 job"
 }
 
-test "a job isn't a repeat of one that doesn't count" {
+test "a job isn't a repeat of one that doesn't count" with test_tabs {
   tab = record_for_zara("2027-01-27", "Tom Brennan", "")
   tab.click("Save")
   expect tab.is_visible(role(:img, "Approved from 28 Jan 2027 to 9 Aug 2027"))
@@ -76,7 +77,7 @@ fn book_osprey_for_priya(tab: BrowserTab, date: Str, supervisor: Str) {
 }
 
 // Priya has one Osprey job of three, and J-1104 is booked for 14 March at 77 Canal Side.
-test "a booking that repeats another can't be relied on, until it has its own site" {
+test "a booking that repeats another can't be relied on, until it has its own site" with test_tabs {
   tab = open_tab("/jobs")
   book_osprey_for_priya(tab, "2027-03-14", "Maya Okafor (approved)")
   book_osprey_for_priya(tab, "2027-03-20", "Nobody")
@@ -94,7 +95,7 @@ fn listed_repeats(tab: BrowserTab, address: Str) -> List<Text> {
   tab.texts(css("tr:has(.counts.warning) :is(.job, .counts)"))
 }
 
-test "the list and the charts show one of the two as a repeat of the other" {
+test "the list and the charts show one of the two as a repeat of the other" with test_tabs {
   tab = record_for_zara("2027-01-15", "Priya Nair", each("", "10  canal side"))
   tab.click("Save")
   expect tab.count(css(".lane .dot")) == 2 and tab.count(css(".lane .dot.supervised")) == 2
@@ -108,7 +109,8 @@ test "the list and the charts show one of the two as a repeat of the other" {
   }
 }
 
-test "a booking that will add nothing is marked, and isn't named as work that a job relies on" {
+test "a booking that will add nothing is marked, and isn't named as work that a job relies on"
+    with test_tabs {
   tab = open_tab("/jobs")
   book_osprey_for_priya(tab, "2027-03-14", "Maya Okafor (approved)")
   book_osprey_for_priya(tab, "2027-03-15", "Maya Okafor (approved)")
@@ -120,7 +122,7 @@ test "a booking that will add nothing is marked, and isn't named as work that a 
     == ["Priya Nair will only be approved if earlier work goes ahead: J-1104 and J-1109."]
 }
 
-test "a saved register or a backup that has a repeat opens, and counts it once" {
+test "a saved register or a backup that has a repeat opens, and counts it once" with test_tabs {
   var register = sample.firm(day("2027-03-01"))
   original = copy register.jobs[81]
   register.jobs.insert(0, Job {
@@ -145,4 +147,53 @@ test "a saved register or a backup that has a repeat opens, and counts it once" 
   expect listed_repeats(tab, "/installers/9")
     == ["J-1108", "Adds nothing toward a route: repeats J-1082"]
   expect tab.is_visible("The nearest route is “On the job”: 1 job to go.")
+}
+
+fn expect_warning(tab: BrowserTab, other: Str, said: Str) {
+  expect tab.texts(css("dialog .alert")) == [
+    "A fitter here has another supervised job on this model that day: {other}. {said} If it's the same installation, keep only one.",
+  ]
+}
+
+test "the form says whether the job will count again, as its fields change" with test_tabs {
+  tab = record_for_zara("2027-01-15", "Priya Nair", "10  canal side")
+  expect_warning(tab, "J-1082", "This one won't count again for Zara Ahmed.")
+  tab.type("Site", "12 Canal Side")
+  expect_warning(tab, "J-1082", "This one will count again for Zara Ahmed.")
+  tab.type("Date", "2027-01-27")
+  expect_warning(tab, "J-1086", "This one will be the only one that counts for Zara Ahmed.")
+  tab.type("Supervisor", "Owen Fletcher (in training)")
+  expect_warning(
+    tab,
+    "J-1086",
+    "This one won't count as supervised, since its supervisor isn't approved that day.",
+  )
+  tab.click("This job has been completed")
+  expect_warning(tab, "J-1086", "This one counts for nobody until it's marked as done.")
+}
+
+// How many of someone's supervised jobs on this job's model and day count.
+fn counted_that_day(diary: Diary, job: Job, person: InstallerId) -> Int {
+  diary.on(job.model, person, job.day.plus(1)).supervised
+    - diary.on(job.model, person, job.day).supervised
+}
+
+test "a warning says that a job counts again just for those who'd have one fewer without it" (
+  seed: u32,
+) with Intl = messages.English {} {
+  firm = random_firm(seed)
+  diary = Diary(firm, counts_bookings: true)
+  for job in firm.jobs
+      .filter(it => warning(firm, it, random_firms.today) is not none)
+      .last_items(3) {
+    said = warning(firm, job, random_firms.today) else panic("it has one")
+    rest = Register { ..firm, jobs: firm.jobs.filter(it => it.id != job.id) }
+    without = Diary(rest, counts_bookings: true)
+    for fitter in job.fitters {
+      (had, has) = (counted_that_day(without, job, fitter), counted_that_day(diary, job, fitter))
+      about_them = said.split('.').list().filter(it => it.contains(words.person(firm, fitter)))
+      expect about_them.any(it => it.contains("will count again")) == (has > had > 0)
+      expect about_them.any(it => it.contains("the only one")) == (has > had and had == 0)
+    }
+  }
 }

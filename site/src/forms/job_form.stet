@@ -2,8 +2,8 @@ import text_search
 import widgets/combobox { Option }
 import ../calendar
 import ../office
+import ../repeats
 import ../rules/changes { Record }
-import ../rules/checks
 import ../rules/records { Installer, InstallerId, Job, JobId }
 import ../rules/standing
 import ../words
@@ -55,13 +55,9 @@ pub view JobForm(start: JobFields) {
 }
 
 view RepeatWarning(job: Job) {
-  numbers = checks.possible_repeats(office.register.jobs, job).map(it => "{it.number}")
+  live warning = repeats.warning(office.register, job, calendar.today)
 
-  if not numbers.is_empty() {
-    <p class="alert warning" role="alert">
-      "A fitter here has another supervised job on this model that day: {words.short_list(numbers)}. If it's the same installation, keep only one, or it will count twice."
-    </p>
-  }
+  if @warning is some(text) { <p class="alert warning" role="alert">{text}</p> }
 }
 
 view Fitters(edit fields: JobFields) {

@@ -82,7 +82,7 @@ test "recording a booked job afresh, and not from its booking, is warned of" {
   tab.type("Date", "2027-03-05")
   tab.type("Supervisor", "Priya Nair (approved)")
   expect tab.texts(css("dialog .alert")) == [
-    "A fitter here has another supervised job on this model that day: J-1099. If it's the same installation, keep only one, or it will count twice.",
+    "A fitter here has another supervised job on this model that day: J-1099. This one won't count again for Callum Reid. That's if the bookings go ahead. If it's the same installation, keep only one.",
   ]
 }
 
