@@ -1,4 +1,8 @@
+import json
 import test_tabs { BrowserTab, css, open_tab, role, wait }
+import ../rules/fixtures { certify, day }
+import ../sample
+import ../saved { Saved }
 
 with test_tabs
 
@@ -102,4 +106,27 @@ test "the history keeps what the preview showed, newest first, until a change is
   expect previewed.size == 8 and tab.texts(css(".effects li")) == previewed
   for _ in 0..2 { tab.click("Undo") }
   expect tab.is_visible("Nothing has been changed yet.")
+}
+
+// Today is 1 March. Dev's Wiring Regulations expire on 19 March, and J-1107 is his on the 26th.
+fn open_with_early_renewal(address: Str) -> BrowserTab {
+  var register = sample.firm(day("2027-03-01"))
+  certify(edit register, 6, 0, "2027-03-04")
+  register.installers[5].certificates[3].id = 99
+  tab = open_tab(address)
+  tab.store(:unsent, "register", json.encode(Saved { register }))
+  tab
+}
+
+test "a certificate covers no booking until today reaches its date of issue" {
+  tab = open_with_early_renewal("/at-risk")
+  for delay in [48h, 24h] {
+    expect tab.texts(css(".risks li:last-child :is(.badge, .job, .why)"))
+      == ["Not covered", "J-1107", "Dev Patel's Wiring Regulations certificate will have expired."]
+    wait(delay)
+  }
+
+  expect not tab.texts(css(".job")).has("J-1107")
+  tab.visit("/jobs?search=J-1107")
+  expect tab.texts(css("tbody .badge")) == ["Covered"]
 }
