@@ -4,7 +4,9 @@ import test_tabs { css, open_tab }
 import ./rules/fixtures { add_job, ann, assessment, basics, certify, day, small_firm }
 import ./rules/plain { Diary }
 import ./rules/random_firms { random_firm, today }
-import ./rules/records { Installer, InstallerId, Model, ModelId, Register }
+import ./rules/records {
+  Certificate, CertificateId, Installer, InstallerId, Model, ModelId, Register,
+}
 import ./saved { Saved }
 
 with test_tabs
@@ -68,6 +70,37 @@ test "a random firm's board and bookings at risk are those of the plain model" {
     expect tab.texts(css(".standing b"))
       == statuses.filter(it => it != :left).map(it => "{it.label}")
   }
+}
+
+// What the screens say of approvals and bookings, on a day two months on.
+fn findings_shown(firm: Register, counts_bookings: Bool) -> List<Text> {
+  tab = open_tab("/")
+  tab.store(:unsent, "register", json.encode(Saved { register: firm }))
+  tab.type("Days from today", "60")
+  if counts_bookings { tab.click("Count bookings") }
+  var shown = List<Text>()
+  for link in ["Len Whitaker", "Models", "Wren 7", "Courses", "Jobs", "At risk", "Board"] {
+    tab.click(css("a", showing: link))
+    shown.append(tab.texts(css("main :is(article, .tile, tbody tr, .risks li)")))
+    shown.push("{tab.count(css(".bar"))} bars")
+  }
+
+  shown
+}
+
+test "no screen shows anyone better off for certificates that are issued after today" {
+  set_time_limit(120s)
+  firm = sample.firm(today)
+  var early = copy firm
+  for edit installer in early.installers {
+    for course in firm.courses {
+      id = CertificateId(100 + Int(course.id))
+      installer.certificates.push(Certificate { id, course: course.id, issued: today.plus(1) })
+    }
+  }
+
+  counts_bookings = each(false, true)
+  expect findings_shown(early, counts_bookings) == findings_shown(firm, counts_bookings)
 }
 
 test "when two tabs have the same record open, the later save is refused and the others are kept" {

@@ -31,6 +31,19 @@ test "the reasons for a job's problem name just the people who cause it" (seed: 
   }
 }
 
+test "no reason changes when the certificates that are issued after today are deleted" (seed: u32) {
+  firm = random_firm(seed)
+  var pruned = copy firm
+  for edit installer in pruned.installers {
+    installer.certificates.retain(it => it.issued <= random_firms.today)
+  }
+
+  (found, expected) = (Findings(firm, random_firms.today), Findings(pruned, random_firms.today))
+  for job in firm.jobs {
+    expect for_job(firm, found, job) == for_job(pruned, expected, job)
+  }
+}
+
 test "an expiry names the certificate that ran out, and not a course that was never taken" {
   var firm = small_firm()
   certify(edit firm, ann, assessment, "2027-01-01")

@@ -55,7 +55,7 @@ fn Diary.count_day(self, jobs: [Job], person: InstallerId, edit tally: Tally) {
 
 fn status(firm: Register, model: Model, installer: Installer, tally: Tally, day: Day) -> Status {
   if day > (installer.last_day else day) { return :left }
-  passed = installer.certificates.filter(it => it.issued <= day)
+  passed = installer.certificates.filter(it => it.issued <= day and it.issued <= today)
   valid = passed.filter(it => day <= (it.expires else day)).map(it => it.course)
   hands_on = firm.courses.filter(it => it.is_hands_on).map(it => it.id)
   var by_route = List<Status>()

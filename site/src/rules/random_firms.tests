@@ -31,7 +31,7 @@ pub fn random_firm(seed: u32) -> Register {
 
   for id in 0..=rng.below(3) { firm.models.push(random_model(edit rng, id)) }
   for id in 0..installer_count { firm.installers.push(random_installer(edit rng, id)) }
-  for id in 0..rng.below(60) { firm.jobs.push(random_job(edit rng, id, firm)) }
+  for id in 0..rng.below(90) { firm.jobs.push(random_job(edit rng, id, firm)) }
   firm
 }
 
@@ -85,6 +85,15 @@ fn random_installer(edit rng: Rng, id: Int) -> Installer {
   if rng.chance(0.2) { installer.last_day = random_day(edit rng) }
   for at in 0..rng.below(6) {
     installer.certificates.push(random_certificate(edit rng, at))
+  }
+
+  // Some have one that's issued after today, as if under a wrong clock.
+  if rng.chance(0.4) {
+    installer.certificates.push(Certificate {
+      id: CertificateId(installer.certificates.size),
+      course: CourseId(rng.below(course_count)),
+      issued: today.plus(1 + rng.below(4)),
+    })
   }
 
   installer
