@@ -71,8 +71,11 @@ The brief left these open, and the owner has settled them this way:
   and says for each fitter whether it will count again.
 - **No job can be completed, and no certificate issued, in the future.** The forms and Restore
   refuse them. If the saved register already has some, it still opens, since the clock may be what's
-  wrong, and the Board and At risk name them. Until its day, such a job is only a booking. Such a
-  certificate counts from its date of issue. History warns that a backup wouldn't be restored.
+  wrong, and the Board and At risk name them. Until its day, such a job is only a booking. History
+  warns that a backup wouldn't be restored.
+- **A certificate counts for nothing until today reaches its date of issue,** on any chosen date, with
+  bookings counted or not. It stays in the register, where it can be corrected, and the warning says
+  that it isn't counted. So a slow clock hides real approvals.
 - **Dates are from 1980 to 2099,** even those that come from the clock.
 - **A form is refused if its record has changed or gone** since it opened, as in another tab. Undo
   lasts until a reload or another tab's save. What's typed in a form is lost if it's closed unsaved.

@@ -146,3 +146,17 @@ test "nothing that a person does at random makes the page panic" {
   open_tab(each("/", "/installers/1", "/jobs", "/at-risk", "/models/1", "/courses", "/history"))
     .run_random_steps(40)
 }
+
+test "a screen follows when another tab removes the people that it shows" {
+  (address, sentence) = each(
+    ("/installers/6", "That installer isn't in the register."),
+    ("/jobs", "No jobs yet."),
+    ("/at-risk", "No booked job is at risk."),
+    ("/models/1", "Nobody has begun on this model."),
+  )
+  tab = open_tab(address)
+  expect tab.has_text(css("main"), "Dev Patel")
+  register = Register { ..sample.firm(today), installers: [], jobs: [] }
+  tab.store(:unsent, "register", json.encode(Saved { register }))
+  expect tab.is_visible(sentence)
+}

@@ -28,7 +28,7 @@ fn deleted_approvals(before: Findings, register: Register) -> List<Effect> {
   before.recorded.flat_map(
     ledger => ledger.installers
       .filter(it => register.installer(it.id) is none or register.model(ledger.model.id) is none)
-      .filter(it => standing.timeline(ledger.evidence(it)).any(turn => turn.status == :approved))
+      .filter(it => standing.timeline(ledger.evidence(it.id)).any(turn => turn.status == :approved))
       .map(it => Effect {
         subject: "{it.name}, {ledger.model.name}",
         detail: "Approval removed",

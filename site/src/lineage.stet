@@ -20,8 +20,8 @@ pub fn Lineage.new(ledger: Ledger, jobs: [Job], scale: Scale) -> Lineage {
     .map(
       it => (
         it.id,
-        Lane(it.name, ledger.evidence(it), scale),
-        standing.timeline(ledger.evidence(it)).first()?.day else scale.last,
+        Lane(it.name, ledger.evidence(it.id), scale),
+        standing.timeline(ledger.evidence(it.id)).first()?.day else scale.last,
       )
     )
     .filter(((id, lane, _)) => not lane.bars.is_empty() or shown.any(job => job.involves(id)))

@@ -28,8 +28,9 @@ table Tense | be: Str   | not_be: Str | have: Str {
 fn shortfalls(register: Register, ledger: Ledger, job: Job, tense: Tense) -> List<Text> {
   is_supervised = job.supervisor is some(supervisor) and ledger.is_approved(supervisor, job.day)
   job.crew().filter_map(person => {
-    installer = try register.installer(person)
-    standing = Standing(ledger.evidence(installer), job.day)
+    evidence = ledger.evidence(person)
+    installer = evidence.installer
+    standing = Standing(evidence, job.day)
     name = if job.supervisor == person { "Supervisor {installer.name}" } else { "{installer.name}" }
     if is_supervised and standing.status != :left { return none }
     some(match standing.status {

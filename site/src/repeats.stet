@@ -40,12 +40,12 @@ fn outlook(register: Register, job: Job, today: Day) -> List<Text> {
   rest = register.jobs.filter(
     it => it.id != job.id and (it.is_completed(today) or it.is_expected(today))
   )
-  without = Ledger(register, model, rest)
+  without = Ledger(register, model, rest, today)
   if not (job.supervisor is some(it) and without.is_approved(it, job.day)) {
     return ["This one won't count as supervised, since its supervisor isn't approved that day."]
   }
 
-  saved = Ledger(register, model, rest + [job])
+  saved = Ledger(register, model, rest + [job], today)
   Addition.all.filter_map(kind => {
     fitters = job.fitters.filter(it => addition(without, saved, it, job.day) == kind)
     if fitters.is_empty() { return none }

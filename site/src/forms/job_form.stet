@@ -84,5 +84,5 @@ fn with_status(installer: Installer, fields: JobFields) -> Text {
   ledger = office.findings.recorded.first_where(it => it.model.id == fields.model)
     else return installer.name
   day = fields.day else return installer.name
-  "{installer.name} ({standing.status_on(ledger.evidence(installer), day).label.lower_ascii()})"
+  "{installer.name} ({standing.status_on(ledger.evidence(installer.id), day).label.lower_ascii()})"
 }

@@ -1,5 +1,5 @@
-// The recorded ledgers count the work that the register has as completed, and nothing else. No ledger
-// counts a certificate that's still to be issued.
+// The recorded ledgers count the work that the register has as completed, and nothing else. No
+// ledger counts a certificate that's still to be issued.
 part of findings
 
 // Nobody gains from a booking, from a job on another model, or from a job that they weren't on.
@@ -49,8 +49,8 @@ pub proof fn completed_work_counts_once(
   ledger.job_counts_once(found.recorded[at], given, job, trainee)
 }
 
-// Whoever is approved, on any day and with bookings counted or not, has a certificate that's already
-// been issued for every course of some route.
+// Whoever is approved, on any day and with bookings counted or not, has a certificate that's
+// already been issued for every course of some route.
 pub proof fn no_approval_from_a_future_certificate(
   found: Findings,
   register: Register,
@@ -63,7 +63,9 @@ pub proof fn no_approval_from_a_future_certificate(
   claim register.installer(person) is some(installer) and any route in register.models[at].routes {
     every course in route.courses {
       any it in installer.certificates {
-        it.course == course and it.issued <= found.today and it.issued <= day <= (it.expires else day)
+        it.course == course
+          and it.issued <= found.today
+          and it.issued <= day <= (it.expires else day)
       }
     }
   }

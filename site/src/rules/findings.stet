@@ -2,7 +2,7 @@
 import ./approval { Credit }
 import ./days { Day }
 import ./ledger { Ledger }
-import ./records { Installer, InstallerId, Job, ModelId, Register }
+import ./records { InstallerId, Job, ModelId, Register }
 import ./standing { Standing }
 
 part counted_work
@@ -31,8 +31,8 @@ pub fn Findings.new(register: Register, today: Day) -> Findings {
   expected = register.jobs.filter(job => job.is_completed(today) or job.is_expected(today))
   Findings {
     today,
-    recorded: register.models.map(model => Ledger(register, model, done)),
-    forecast: register.models.map(model => Ledger(register, model, expected)),
+    recorded: register.models.map(model => Ledger(register, model, done, today)),
+    forecast: register.models.map(model => Ledger(register, model, expected, today)),
   }
 }
 
@@ -42,8 +42,8 @@ pub spec fn Findings.follow_from(self, register: Register) -> Bool {
   @recorded.size == register.models.size
     and @forecast.size == register.models.size
     and every at, model in register.models {
-      @recorded[at].is_made_from(register, model, completed_jobs(register, @today))
-        and @forecast[at].is_made_from(register, model, not_overdue)
+      @recorded[at].is_made_from(register, model, completed_jobs(register, @today), @today)
+        and @forecast[at].is_made_from(register, model, not_overdue, @today)
     }
 }
 
@@ -58,11 +58,11 @@ pub fn ledger_for(ledgers: [Ledger], model: ModelId) -> read Ledger {
 }
 
 // Someone's standing with each model.
-pub fn standings(ledgers: [Ledger], installer: Installer, day: Day) -> List<Standing> {
+pub fn standings(ledgers: [Ledger], person: InstallerId, day: Day) -> List<Standing> {
   claim result.size == ledgers.size
-  claim every at, ledger in ledgers { result[at] == Standing(ledger.evidence(installer), day) }
+  claim every at, ledger in ledgers { result[at] == Standing(ledger.evidence(person), day) }
 
-  ledgers.map(ledger => Standing(ledger.evidence(installer), day))
+  ledgers.map(ledger => Standing(ledger.evidence(person), day))
 }
 
 pub fn Findings.verdict(self, job: Job) -> Verdict {

@@ -50,7 +50,7 @@ test "only people who are approved and free are offered as supervisors" {
   certify(edit firm, cal, assessment, "2027-01-01")
   add_job(edit firm, "2027-03-02", [ben], is_done: false)
   add_job(edit firm, "2027-03-02", [cal], is_done: false)
-  ledger = Ledger(firm, firm.models[0], [])
+  ledger = Ledger(firm, firm.models[0], [], random_firms.today)
   expect free_supervisors(ledger, firm.jobs, firm.jobs[0]) == [ann]
 }
 
@@ -65,7 +65,7 @@ test "a supervisor who has left uncovers a job, even if its fitters are approved
 }
 
 fn offered_for_first_job(firm: Register) -> List<InstallerId> {
-  free_supervisors(Ledger(firm, firm.models[0], []), firm.jobs, firm.jobs[0])
+  free_supervisors(Ledger(firm, firm.models[0], [], random_firms.today), firm.jobs, firm.jobs[0])
 }
 
 test "someone who supervises another job isn't free on that day, but is on the next" {
@@ -98,7 +98,7 @@ test "a random firm's standings agree with the plain model, with and without boo
     for model in firm.models {
       ledger = ledger_for(if counts_bookings { found.forecast } else { found.recorded }, model.id)
       for installer in firm.installers {
-        evidence = ledger.evidence(installer)
+        evidence = ledger.evidence(installer.id)
         turns = standing.timeline(evidence)
         for date in all_days {
           Morning { status, supervised } = diary.on(model.id, installer.id, date)
@@ -122,7 +122,7 @@ fn all_standings(firm: Register) -> List<Standing> {
   found = Findings(firm, random_firms.today)
   firm.installers.flat_map(
     it => [found.today, found.today.plus(7)].flat_map(
-      date => standings(found.recorded + found.forecast, it, date)
+      date => standings(found.recorded + found.forecast, it.id, date)
     )
   )
 }
@@ -159,7 +159,7 @@ test "each status and each verdict comes up in at least a tenth of the random fi
   for seed in 0..200 {
     firm = random_firm(u32(seed))
     ledgers = Findings(firm, random_firms.today).recorded
-    now = firm.installers.flat_map(it => standings(ledgers, it, random_firms.today))
+    now = firm.installers.flat_map(it => standings(ledgers, it.id, random_firms.today))
     for it in Set.of(now.map(it => it.status)) { statuses.push(it) }
     for it in Set.of(verdicts(firm)) { judged.push(it) }
   }

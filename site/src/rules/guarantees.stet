@@ -58,6 +58,7 @@ pub proof fn job_entered_again_adds_nothing(
   register: Register,
   model: Model,
   jobs: [Job],
+  today: Day,
   again: Job,
   installer: Installer,
   day: Day,
@@ -68,11 +69,11 @@ pub proof fn job_entered_again_adds_nothing(
       and (again.site.is_blank() or again.site_key() == job.site_key())
   }
 
-  require once.is_made_from(register, model, jobs)
-  require twice.is_made_from(register, model, jobs + [again])
+  require once.is_made_from(register, model, jobs, today)
+  require twice.is_made_from(register, model, jobs + [again], today)
   claim twice.is_approved(installer.id, day) == once.is_approved(installer.id, day)
-  claim twice.evidence(installer).supervised_jobs(day)
-    == once.evidence(installer).supervised_jobs(day)
+  claim twice.evidence_of(installer).supervised_jobs(day)
+    == once.evidence_of(installer).supervised_jobs(day)
 }
 
 // Take any trainees, none of whom is approved on the `first` day. For as long as they pass no new

@@ -11,18 +11,21 @@ part rulebook
 // can outlive a correction.
 pub type Ledger {
   pub readonly model: Model,
+  today: Day,
+  // These only have the certificates that have been issued by today.
   pub readonly installers: List<Installer>,
   courses: List<Course>,
   credits: Map<InstallerId, List<Credit>>,
 }
 
 // `jobs` are those that have been done, or are supposed to be. They may be in any order.
-pub fn Ledger.new(register: Register, model: Model, jobs: [Job]) -> Ledger {
-  claim result.is_made_from(register, model, jobs)
+pub fn Ledger.new(register: Register, model: Model, jobs: [Job], today: Day) -> Ledger {
+  claim result.is_made_from(register, model, jobs, today)
 
   var ledger = Ledger {
     model,
-    installers: register.installers,
+    today,
+    installers: register.installers.map(it => it.as_of(today)),
     courses: register.courses,
     credits: Map(),
   }
@@ -105,7 +108,7 @@ fn Ledger.role_in(self, job: Job, person: InstallerId) -> Role? {
 
 pub fn Ledger.is_approved(self, person: InstallerId, day: Day) -> Bool {
   installer = @installers.first_where(it => it.id == person) else return false
-  @evidence(installer).is_approved(day)
+  @evidence_of(installer).is_approved(day)
 }
 
 pub fn Ledger.approved_on(self, day: Day) -> List<InstallerId> {
@@ -114,7 +117,12 @@ pub fn Ledger.approved_on(self, day: Day) -> List<InstallerId> {
   @installers.map(it => it.id).filter(person => @is_approved(person, day))
 }
 
-pub fn Ledger.evidence(self, installer: Installer) -> Evidence {
+// This takes an id, so that no caller can bring in a certificate that the ledger has left out.
+pub fn Ledger.evidence(self, person: InstallerId) -> Evidence {
+  @evidence_of(@installers.first_where(it => it.id == person) else panic("they're in the register"))
+}
+
+fn Ledger.evidence_of(self, installer: Installer) -> Evidence {
   Evidence { installer, model: @model, courses: @courses, credits: @credits_of(installer.id) }
 }
 
@@ -126,11 +134,23 @@ pub fn Ledger.credit_for(self, job: Job, person: InstallerId) -> read Credit? {
 }
 
 // All that the proofs in guarantees.stet and rulebook.stet ask of a ledger.
-pub spec fn Ledger.is_made_from(self, register: Register, model: Model, jobs: [Job]) -> Bool {
+pub spec fn Ledger.is_made_from(
+  self,
+  register: Register,
+  model: Model,
+  jobs: [Job],
+  today: Day,
+) -> Bool {
   @model == model
-    and @installers == register.installers
+    and @today == today
+    and @has_installers_of(register)
     and @accounts_for(in_date_order(model, jobs))
     and @obeys_rules(register, jobs)
+}
+
+spec fn Ledger.has_installers_of(self, register: Register) -> Bool {
+  @installers.size == register.installers.size
+    and every at, it in register.installers { @installers[at] == it.as_of(@today) }
 }
 
 // Everyone has one credit for each of these jobs that counts for them, and no other. It's the
@@ -152,6 +172,7 @@ spec fn Ledger.earned(self, job: Job, person: InstallerId) -> List<Credit> {
 // The two differ only in their credits, and approve the same people up to and on the `last` day.
 spec fn Ledger.agrees_with(self, other: Ledger, last: Day) -> Bool {
   @model == other.model
+    and @today == other.today
     and @installers == other.installers
     and @courses == other.courses
     and every person: InstallerId {

@@ -2,7 +2,9 @@ import ./fixtures {
   Event, add_job, ann, assessment, basics, ben, cal, certify, day, firm_after, january, small_firm,
 }
 
-fn ledger_of(firm: Register) -> Ledger { Ledger(firm, firm.models[0], firm.jobs) }
+fn ledger_of(firm: Register) -> Ledger {
+  Ledger(firm, firm.models[0], firm.jobs, day("2027-03-01"))
+}
 
 // Ann is approved from 1 January. Ben and Cal have the course, and need two supervised jobs each.
 fn firm_with_trainees() -> Register {

@@ -105,8 +105,8 @@ fn random_certificate(edit rng: Rng, id: Int) -> Certificate {
   Certificate { id: CertificateId(id), course: CourseId(rng.below(course_count)), issued, expires }
 }
 
-// Most past jobs are done, and a few later ones are marked so, as if under a wrong clock. Many share
-// the day and model of the job before, and often its crew too.
+// Most past jobs are done, and a few later ones are marked so, as if under a wrong clock. Many
+// share the day and model of the job before, and often its crew too.
 fn random_job(edit rng: Rng, id: Int, firm: Register) -> Job {
   var people = List.filled_by(installer_count, at => InstallerId(at))
   rng.shuffle(edit people)
@@ -124,7 +124,9 @@ fn random_job(edit rng: Rng, id: Int, firm: Register) -> Job {
   if id > 0 and rng.chance(0.35) {
     previous = firm.jobs[id - 1]
     (job.day, job.model) = (previous.day, previous.model)
-    if rng.chance(0.5) { (job.fitters, job.supervisor) = (previous.fitters, previous.supervisor) }
+    if rng.chance(0.5) {
+      (job.fitters, job.supervisor) = (previous.fitters, previous.supervisor)
+    }
   }
 
   job.is_done = rng.chance(if job.day <= today { 0.85 } else { 0.05 })

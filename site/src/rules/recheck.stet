@@ -29,7 +29,7 @@ pub fn shifts(before: Findings, after: Findings) -> List<Shift> {
     previous = before.recorded.first_where(it => it.model.id == new.model.id) else continue
     for installer in new.installers {
       was = previous.installers.first_where(it => it.id == installer.id) else continue
-      shift = compare(previous.evidence(was), new.evidence(installer), after.today)
+      shift = compare(previous.evidence(was.id), new.evidence(installer.id), after.today)
       if shift.matters() { found.push(shift) }
     }
   }

@@ -97,6 +97,12 @@ pub fn Installer.holds(self, course: CourseId, day: Day) -> Bool {
   @certificates.any(it => it.course == course and it.is_valid_on(day))
 }
 
+// A certificate can be saved ahead of its day if the clock was wrong. Until then it counts for
+// nothing.
+pub fn Installer.as_of(self, today: Day) -> Installer {
+  Installer { ..self, certificates: @certificates.filter(it => it.issued <= today) }
+}
+
 // A job can be marked as done ahead of its day if the clock was wrong. It's still only a booking.
 pub fn Job.is_completed(self, today: Day) -> Bool { @is_done and @day <= today }
 

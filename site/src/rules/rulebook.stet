@@ -20,21 +20,21 @@ spec fn Ledger.should_approve(
   day: Day,
 ) -> Bool {
   day <= (installer.last_day else day) and any route in @model.routes {
-    has_certificates(installer, route, day)
+    @has_certificates(installer, route, day)
       and @times_supervised(jobs, installer.id, day) >= route.supervised_jobs
       and if @model.practice_days is some(limit) {
         @has_recent_job(jobs, installer.id, day, limit)
-          or has_recent_course(register, installer, route, day, limit)
+          or @has_recent_course(register, installer, route, day, limit)
       } else {
         true
       }
   }
 }
 
-spec fn has_certificates(installer: Installer, route: Route, day: Day) -> Bool {
+spec fn Ledger.has_certificates(self, installer: Installer, route: Route, day: Day) -> Bool {
   every course in route.courses {
     any it in installer.certificates {
-      it.course == course and it.issued <= day <= (it.expires else day)
+      it.course == course and it.issued <= @today and it.issued <= day <= (it.expires else day)
     }
   }
 }
@@ -91,7 +91,8 @@ spec fn Ledger.was_practice(self, job: Job, person: InstallerId) -> Bool {
   @was_supervised(job, person) or (was_there and @is_approved(person, job.day))
 }
 
-spec fn has_recent_course(
+spec fn Ledger.has_recent_course(
+  self,
   register: Register,
   installer: Installer,
   route: Route,
@@ -100,6 +101,7 @@ spec fn has_recent_course(
 ) -> Bool {
   any it in installer.certificates {
     route.courses.has(it.course)
+      and it.issued <= @today
       and Int(day) - limit <= Int(it.issued) <= Int(day)
       and any course in register.courses { course.id == it.course and course.is_hands_on }
   }
@@ -118,7 +120,7 @@ pub proof fn rules_have_one_answer(
   reordered: [Job],
   last: Day,
 ) {
-  require one.model == other.model and is_permutation(jobs, reordered)
+  require one.model == other.model and one.today == other.today and is_permutation(jobs, reordered)
   require one.obeys_rules(register, jobs) and other.obeys_rules(register, reordered)
   claim every person: InstallerId {
     every day: Day {
@@ -153,7 +155,7 @@ pub proof fn rules_have_one_answer(
 }
 
 proof fn accounts_obey_rules(ledger: Ledger, register: Register, jobs: [Job], ordered: [Job]) {
-  require ledger.installers == register.installers and ledger.courses == register.courses
+  require ledger.has_installers_of(register) and ledger.courses == register.courses
   require ledger.accounts_for(ordered)
   require is_permutation(ordered, jobs.filter(job => job.model == ledger.model.id))
   claim ledger.obeys_rules(register, jobs)

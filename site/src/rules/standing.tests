@@ -8,8 +8,8 @@ import ./random_firms { random_firm }
 import ./records { Certificate, CourseId, Installer, InstallerId, Model, Register }
 
 fn standing_of(firm: Register, person: InstallerId, date: Str) -> Standing {
-  ledger = Ledger(firm, firm.models[0], firm.jobs)
-  Standing(ledger.evidence(firm.installers[Int(person) - 1]), day(date))
+  ledger = Ledger(firm, firm.models[0], firm.jobs, random_firms.today)
+  Standing(ledger.evidence(person), day(date))
 }
 
 fn firm_where_ben_trained() -> Register {
@@ -24,8 +24,8 @@ fn firm_where_ben_trained() -> Register {
 
 test "a career runs from training through approval, lapse and expiry to leaving" {
   firm = firm_where_ben_trained()
-  ledger = Ledger(firm, firm.models[0], firm.jobs)
-  expect timeline(ledger.evidence(firm.installers[1])).map(it => "{it.day} {it.status}") == [
+  ledger = Ledger(firm, firm.models[0], firm.jobs, random_firms.today)
+  expect timeline(ledger.evidence(firm.installers[1].id)).map(it => "{it.day} {it.status}") == [
     "2027-01-06 training",
     "2027-01-11 approved",
     "2027-04-21 lapsed",
@@ -65,9 +65,9 @@ test "of two approvals that are as near, the one with fewer courses left is next
 
 test "a timeline misses no change of status" (events: List<Event>) {
   firm = firm_after(events)
-  ledger = Ledger(firm, firm.models[0], firm.jobs)
+  ledger = Ledger(firm, firm.models[0], firm.jobs, random_firms.today)
   for installer in firm.installers {
-    evidence = ledger.evidence(installer)
+    evidence = ledger.evidence(installer.id)
     turns = timeline(evidence)
     for offset in 0..34 {
       today = day("2026-12-31").plus(offset)
@@ -89,8 +89,8 @@ test "taking a route's steps meets it, and one job fewer doesn't" (
   plan = standing_of(firm, person, january(14)).routes[if is_nearest { 0 } else { 1 }]
   for course in plan.missing_courses { certify(edit firm, person, course, january(14)) }
   for jobs_taken in 0..=plan.jobs_needed {
-    ledger = Ledger(firm, firm.models[0], firm.jobs)
-    expect ledger.evidence(firm.installers[who - 1]).meets(plan.route, day(january(14)))
+    ledger = Ledger(firm, firm.models[0], firm.jobs, random_firms.today)
+    expect ledger.evidence(person).meets(plan.route, day(january(14)))
       == (jobs_taken == plan.jobs_needed)
     add_job(edit firm, january(13), [person], supervisor: trainer, site: "Plot {jobs_taken}")
   }
@@ -113,9 +113,9 @@ fn would_meet(evidence: Evidence, route: Route, date: Day, courses: [CourseId], 
 test "in a random firm, each route's steps are enough, and none can be left out" (seed: u32) {
   (firm, date) = (random_firm(seed), random_firms.today)
   for model in firm.models {
-    ledger = Ledger(firm, model, firm.jobs)
+    ledger = Ledger(firm, model, firm.jobs, random_firms.today)
     for installer in firm.installers {
-      evidence = ledger.evidence(installer)
+      evidence = ledger.evidence(installer.id)
       for plan in Standing(evidence, date).routes {
         (courses, jobs) = (plan.missing_courses, plan.jobs_needed)
         expect would_meet(evidence, plan.route, date, courses, jobs)

@@ -62,7 +62,11 @@ pub view FutureNotice() {
   named = words.record_list(office.register, office.future_records)
 
   <div class="alert warning" role="alert">
-    "Some records are completed or issued after today: {named}. Correct them, or this computer's date."
+    "Some records are completed or issued after today: {named}. "
+    if office.future_records.any(it => it is :certificate(_, _)) {
+      "A certificate isn't counted until its date of issue. "
+    }
+    "Correct them, or this computer's date."
   </div>
 }
 

@@ -51,7 +51,10 @@ fn bens_training(course: Str, jobs: [Str]) -> Text {
   var firm = small_firm()
   certify(edit firm, ann, assessment, "2027-01-01")
   certify(edit firm, ben, basics, course)
-  for at, date in jobs { add_job(edit firm, date, [ben], supervisor: ann, site: "Plot {at}") }
+  for at, date in jobs {
+    add_job(edit firm, date, [ben], supervisor: ann, site: "Plot {at}")
+  }
+
   add_job(edit firm, "2027-03-10", [ben], is_done: false)
   json.encode(Saved { register: firm })
 }

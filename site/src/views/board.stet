@@ -57,7 +57,7 @@ view Standings() {
 }
 
 view ModelTile(ledger: Ledger, ...button) {
-  live standings = ledger.installers.map(it => Standing(ledger.evidence(it), calendar.day))
+  live standings = ledger.installers.map(it => Standing(ledger.evidence(it.id), calendar.day))
   live approved = @standings.count(it => it.status == :approved)
   live ending = @standings.count(it => it.ends_soon())
   live training = @standings.count(it => it.status == :training)
@@ -111,7 +111,8 @@ view Matrix(picked: ModelId?) {
 
 view ModelCell(person: InstallerId, field: Str) {
   ledger = office.ledgers.first_where(it => "model-{it.model.id}" == field) else return
-  installer = office.register.installer(person) else return
 
-  <StatusChip standing={Standing(ledger.evidence(installer), calendar.day)}/>
+  if office.register.installer(person) is none { return }
+
+  <StatusChip standing={Standing(ledger.evidence(person), calendar.day)}/>
 }

@@ -130,3 +130,27 @@ test "a certificate covers no booking until today reaches its date of issue" {
   tab.visit("/jobs?search=J-1107")
   expect tab.texts(css("tbody .badge")) == ["Covered"]
 }
+
+test "a certificate that's still to be issued counts on no date, is warned of and can be corrected" {
+  tab = open_with_early_renewal("/at-risk")
+  for link in ["Board", "At risk"] {
+    tab.click(css("nav a", showing: link))
+    expect tab.texts(css(".alert")) == [
+      "Some records are completed or issued after today: Dev Patel's Wiring Regulations certificate. A certificate isn't counted until its date of issue. Correct them, or this computer's date.",
+    ]
+  }
+
+  tab.visit("/installers/6")
+  expect tab.texts(css("summary .standing"))[0] == "Approved ends in 18 days"
+  tab.type("Days from today", "25")
+  if each(false, true) { tab.click("Count bookings") }
+  expect tab.texts(css("summary .standing"))[0] == "Certificate expired needs 1 course"
+
+  tab.click(role(:tab, "Certificates"))
+  tab.click(css("tbody tr:first-child button"))
+  tab.type("Issued", "2027-03-01")
+  expect tab.texts(css(".effects li")).last() == "J-1107: Covered"
+  tab.click("Save")
+  tab.click("Board")
+  expect tab.count(css(".alert")) == 0
+}

@@ -80,7 +80,7 @@ table Tab      | label: Str {
 
 view Pane(installer: Installer) {
   var tab = Tab.standing
-  live standings = findings.standings(office.ledgers, installer, calendar.day)
+  live standings = findings.standings(office.ledgers, installer.id, calendar.day)
 
   <article>
     <header class="row">
@@ -126,7 +126,7 @@ view Pane(installer: Installer) {
 
 view Timeline(installer: Installer) {
   live scale = Scale(calendar.today, calendar.day)
-  live each_model = office.ledgers.map(it => Lane(it.model.name, it.evidence(installer), @scale))
+  live each_model = office.ledgers.map(it => Lane(it.model.name, it.evidence(installer.id), @scale))
 
   <Chart lanes={@each_model} scale={@scale} label="Standing over time"/>
 }

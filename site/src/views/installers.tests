@@ -159,7 +159,8 @@ test "a lapse names just the courses that would end it if they were passed again
   for course in firm.courses {
     var retaken = copy firm
     certify(edit retaken, ann, course.id, "2027-03-01")
-    would_end_it = Ledger(retaken, retaken.models[0], []).is_approved(ann, day("2027-03-01"))
+    would_end_it =
+      Ledger(retaken, retaken.models[0], [], day("2027-03-01")).is_approved(ann, day("2027-03-01"))
     expect step.contains(course.name) == would_end_it
   }
 }

@@ -59,6 +59,6 @@ pub view NextApproval(installer: Installer, next: Standing) {
 
 fn expected_approval(found: Findings, installer: Installer, next: Standing) -> Day? {
   if next.day < found.today { return none }
-  turns = standing.timeline(ledger_for(found.forecast, next.model).evidence(installer))
+  turns = standing.timeline(ledger_for(found.forecast, next.model).evidence(installer.id))
   turns.first_where(it => it.day > next.day and it.status == :approved)?.day
 }

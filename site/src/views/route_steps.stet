@@ -16,7 +16,7 @@ pub view RouteSteps(installer: Installer, progress: Progress) {
         is_done={not progress.missing_courses.has(course)}
         title={words.course(office.register, course)}
       >
-        {course_state(installer, course, calendar.day)}
+        {course_state(installer.as_of(calendar.today), course, calendar.day)}
       </Step>
     }
     if asked > 0 {
