@@ -45,3 +45,13 @@ test "a view that's saved brings back its search and filter after a reload" {
   tab.click("Forget Dev's problems")
   expect not tab.is_visible("Dev's problems")
 }
+
+test "a job is found by its date, as it's shown or as it's saved" {
+  (date, number) =
+    each(("26 Mar 2027", "J-1107"), ("2027-03-26", "J-1107"), ("15 Jan 2027", "J-1082"))
+  tab = open_tab("/jobs")
+  tab.type("Search", date)
+  wait(1s)
+  expect tab.texts(css(".job")).has(number)
+  expect not tab.texts(css(".job")).has("J-1106")
+}
