@@ -55,3 +55,16 @@ test "a job is found by its date, as it's shown or as it's saved" {
   expect tab.texts(css(".job")).has(number)
   expect not tab.texts(css(".job")).has("J-1106")
 }
+
+// Each column's own text, without the sentences that explain it.
+const fields_shown = ".job, .job + small, td:nth-child(2), td:nth-child(3), .badge"
+
+test "a job is found by each field that its row shows, and the list is still in date order" {
+  tab = open_tab("/jobs?filter=verdict:{each("uncovered", "irregular", "done")}&sort=day")
+  first = tab.texts(css("tbody tr"))[0]
+  for shown in tab.texts(css("tbody tr:first-child :is({fields_shown})")) {
+    tab.type("Search", shown)
+    wait(1s)
+    expect tab.texts(css("tbody tr")).first() == first
+  }
+}
