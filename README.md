@@ -76,6 +76,8 @@ The brief left these open, and the owner has settled them this way:
 - **A certificate counts for nothing until today reaches its date of issue,** on any chosen date, with
   bookings counted or not. It stays in the register, where it can be corrected, and the warning says
   that it isn't counted. So a slow clock hides real approvals.
+- **Jobs can be searched by date,** as "26 Mar 2027" or "2027-03-26". A search finds each of its
+  words anywhere in a job, so only the second form is sure to list just that day.
 - **Dates are from 1980 to 2099,** even those that come from the clock.
 - **A form is refused if its record has changed or gone** since it opened, as in another tab. Undo
   lasts until a reload or another tab's save. What's typed in a form is lost if it's closed unsaved.

@@ -14,6 +14,8 @@ import ./edit_button { EditButton }
 pub data JobRow {
   id: JobId,
   day: Day,
+  // The list sorts by `day` and shows this, and a search finds either.
+  date: Text,
   number: Text,
   site: Text,
   model: Text,
@@ -28,6 +30,7 @@ pub fn JobRow.new(register: Register, findings: Findings, job: Job) -> JobRow {
   JobRow {
     id: job.id,
     day: job.day,
+    date: words.date(job.day),
     number: job.number,
     site: job.site,
     model: words.model(register, job.model),
@@ -41,7 +44,7 @@ pub fn columns() -> List<Column> {
   verdicts = Verdict.all.map(it => FilterOption { value: it.name, label: it.label })
   [
     data_table.column("number", "Job", also_shows: ["site"]),
-    data_table.column("day", "Day"),
+    data_table.column("day", "Day", also_shows: ["date"]),
     data_table.column("model", "Model", filter: true),
     data_table.column("fitters", "Crew", cell_class: "wrap", also_shows: ["supervisor"]),
     data_table.column("verdict", "Status", options: verdicts, cell_class: "wrap"),
@@ -52,7 +55,7 @@ pub fn columns() -> List<Column> {
 pub view JobCell(row: JobRow, field: Text) {
   match field {
     "number" => <div><b class="job">{row.number}</b><small>{row.site}</small></div>
-    "day" => "{words.date(row.day)}"
+    "day" => "{row.date}"
     "model" => "{row.model}"
     "actions" => <EditButton aria-label="Edit {row.number}" on.click={edit_job(row.id)}/>
     "fitters" => <div>
