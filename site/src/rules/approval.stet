@@ -1,6 +1,6 @@
 // When one installer may fit one model alone. ledger.stet decides which of their jobs count.
 import ./days { Day }
-import ./records { Certificate, Course, CourseId, Installer, Job, JobId, Model, Route }
+import ./records { Certificate, Course, CourseId, Installer, JobId, Model, Route }
 
 pub type Role = trainee | alone | supervisor
 
@@ -10,18 +10,10 @@ pub data Credit {
   job: JobId,
   day: Day,
   role: Role,
-  // Only a trainee's credit has these: its site's key, and the job that counts in its place.
+  // The job's `site_key`.
   site: Text? = none,
+  // The job that counts in its place.
   repeats: JobId? = none,
-}
-
-pub fn Credit.new(job: Job, role: Role) -> Credit {
-  Credit {
-    job: job.id,
-    day: job.day,
-    role,
-    site: if role == :trainee { job.site_key() } else { none },
-  }
 }
 
 pub fn Credit.counts_toward_routes(self) -> Bool { @role == :trainee and @repeats is none }

@@ -25,7 +25,8 @@ pub proof fn only_completed_work_counts(
   ledger.credit_has_its_job(found.recorded[at], given, person, credit)
 }
 
-// Nobody loses a supervised job that they've done, or gets it twice.
+// Nobody loses a supervised job that they've done, unless it repeats one that counts, or gets it
+// twice.
 pub proof fn completed_work_counts_once(
   found: Findings,
   register: Register,
@@ -40,8 +41,7 @@ pub proof fn completed_work_counts_once(
     and job.supervisor is some(supervisor)
     and supervisor != trainee
     and found.recorded[at].is_approved(supervisor, job.day)
-  claim found.recorded[at].credits_of(trainee)
-    .has(Credit { job: job.id, day: job.day, role: :trainee })
+  claim ledger.is_credited(found.recorded[at].credits_of(trainee), job)
   claim found.recorded[at].credits_of(trainee).count(it => it.job == job.id) == 1
 
   given = ledger.in_date_order(register.models[at], completed_jobs(register, found.today))
@@ -69,4 +69,19 @@ pub proof fn no_approval_from_a_future_certificate(
       }
     }
   }
+
+  ledger.approval_has_its_certificates(
+    found.recorded[at],
+    register,
+    completed_jobs(register, found.today),
+    person,
+    day,
+  )
+  ledger.approval_has_its_certificates(
+    found.forecast[at],
+    register,
+    register.jobs.filter(job => job.is_done or job.day >= found.today),
+    person,
+    day,
+  )
 }

@@ -6,6 +6,8 @@ pub proof fn credit_has_its_job(ledger: Ledger, jobs: [Job], person: InstallerId
   claim any job in jobs {
     job.id == credit.job and job.day == credit.day and job.involves(person)
   }
+
+  credits_come_from_jobs(ledger, jobs, person)
 }
 
 // Behind each supervised credit is a job that the trainee was on, whose supervisor was someone else
@@ -27,15 +29,34 @@ pub proof fn supervisor_was_approved(
       and supervisor != trainee
       and ledger.is_approved(supervisor, job.day)
   }
+
+  credits_come_from_jobs(ledger, jobs, trainee)
 }
 
-// And every such job does count.
+// And every such job does count, or else repeats one that does: that day, and at its site if it has
+// one.
 pub proof fn supervised_job_counts(ledger: Ledger, jobs: [Job], job: Job, trainee: InstallerId) {
   require ledger.accounts_for(jobs) and jobs.has(job) and job.fitters.has(trainee)
   require job.supervisor is some(supervisor)
     and supervisor != trainee
     and ledger.is_approved(supervisor, job.day)
-  claim ledger.credits_of(trainee).has(Credit { job: job.id, day: job.day, role: :trainee })
+  claim is_credited(ledger.credits_of(trainee), job)
+
+  credits_come_from_jobs(ledger, jobs, trainee)
+}
+
+pub spec fn is_credited(credits: [Credit], job: Job) -> Bool {
+  any credit in credits {
+    credit.job == job.id
+      and credit.day == job.day
+      and credit.role == :trainee
+      and any it in credits {
+        it.job == (credit.repeats else job.id)
+          and it.counts_toward_routes()
+          and it.day == job.day
+          and (job.site_key() is none or it.site == job.site_key())
+      }
+  }
 }
 
 pub proof fn job_counts_once(ledger: Ledger, jobs: [Job], job: Job, person: InstallerId) {
@@ -43,6 +64,8 @@ pub proof fn job_counts_once(ledger: Ledger, jobs: [Job], job: Job, person: Inst
   claim ledger.credits_of(person).count(credit => credit.job == job.id) <= 1
 
   no_more_credits_than_jobs(ledger, jobs, job, person)
+  prove ledger.credits_of(person).map(unmarked).count(it => it.job == job.id)
+    == ledger.credits_of(person).count(it => it.job == job.id)
 }
 
 proof fn no_more_credits_than_jobs(ledger: Ledger, jobs: [Job], job: Job, person: InstallerId) {
@@ -60,6 +83,7 @@ pub proof fn job_entered_again_adds_nothing(
   jobs: [Job],
   today: Day,
   again: Job,
+  with_again: [Job],
   installer: Installer,
   day: Day,
 ) {
@@ -70,10 +94,13 @@ pub proof fn job_entered_again_adds_nothing(
   }
 
   require once.is_made_from(register, model, jobs, today)
-  require twice.is_made_from(register, model, jobs + [again], today)
+  require is_permutation(with_again, jobs + [again])
+  require twice.is_made_from(register, model, with_again, today)
   claim twice.is_approved(installer.id, day) == once.is_approved(installer.id, day)
   claim twice.evidence_of(installer).supervised_jobs(day)
     == once.evidence_of(installer).supervised_jobs(day)
+
+  rules_have_one_answer(once, twice, register, jobs, with_again, day)
 }
 
 // Take any trainees, none of whom is approved on the `first` day. For as long as they pass no new
@@ -119,6 +146,7 @@ pub proof fn trainees_never_qualify_each_other(
         if first <= job.day < last { ledger.role_in(job, trainee) is none }
       }
 
+      credits_come_from_jobs(ledger, jobs, trainee)
       nothing_new_approves_nobody(ledger, trainee, first, last)
     }
   }
@@ -164,4 +192,18 @@ pub proof fn no_approval_with_too_few_jobs(
   }
 
   claim not ledger.is_approved(person, day)
+}
+
+pub proof fn approval_has_its_certificates(
+  ledger: Ledger,
+  register: Register,
+  jobs: [Job],
+  person: InstallerId,
+  day: Day,
+) {
+  require ledger.obeys_rules(register, jobs)
+  claim if ledger.is_approved(person, day) {
+    register.installer(person) is some(installer)
+      and any route in ledger.model.routes { ledger.has_certificates(installer, route, day) }
+  }
 }

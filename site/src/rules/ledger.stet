@@ -5,6 +5,7 @@ import ./days { Day }
 import ./records { Course, Installer, InstallerId, Job, JobId, Model, Register, Route }
 
 part guarantees
+part repeat_marks
 part rulebook
 
 // Everyone's history with one model. It's made afresh whenever a record changes, so nothing in it
@@ -33,6 +34,7 @@ pub fn Ledger.new(register: Register, model: Model, jobs: [Job], today: Day) -> 
   ordered = in_date_order(model, jobs)
   for at, job in ordered {
     invariant ledger.accounts_for(ordered[..at])
+    invariant every it in ordered[..at] { it.site_key() returns _ }
 
     spec before = ledger
     ledger.enter(job)
@@ -64,21 +66,22 @@ spec fn may_precede(one: Job, other: Job) -> Bool {
 }
 
 fn Ledger.enter(edit self, job: Job) {
-  claim @follows(old self, job, job.crew())
+  claim @follows(old self, job, job.crew()) and job.site_key() returns _
 
-  crew = job.crew()
+  (crew, site) = (job.crew(), job.site_key())
   for at, person in crew {
     invariant @follows(old self, job, crew[..at])
 
     prove @role_in(job, person) == (old self).role_in(job, person)
     role = @role_in(job, person) else continue
-    @add(person, Credit(job, role))
+    @add(person, Credit { job: job.id, day: job.day, role, site })
   }
 }
 
 fn Ledger.add(edit self, person: InstallerId, credit: Credit) {
   claim @agrees_with(old self, credit.day)
-  claim @credits_of(person) == (old self).credits_of(person) + [credit]
+  claim @credits_of(person)
+    == (old self).credits_of(person) + [marked((old self).credits_of(person), credit)]
   claim every other: InstallerId {
     other == person or @credits_of(other) == (old self).credits_of(other)
   }
@@ -119,6 +122,8 @@ pub fn Ledger.approved_on(self, day: Day) -> List<InstallerId> {
 
 // This takes an id, so that no caller can bring in a certificate that the ledger has left out.
 pub fn Ledger.evidence(self, person: InstallerId) -> Evidence {
+  claim every day: Day { result.is_approved(day) == @is_approved(person, day) }
+
   @evidence_of(@installers.first_where(it => it.id == person) else panic("they're in the register"))
 }
 
@@ -157,16 +162,17 @@ spec fn Ledger.has_installers_of(self, register: Register) -> Bool {
 // finished ledger that judges each job here, so no verdict is left over from partway through.
 pub spec fn Ledger.accounts_for(self, jobs: [Job]) -> Bool {
   every person: InstallerId {
-    @credits_of(person) == jobs.flat_map(job => @earned(job, person))
+    @credits_of(person).map(unmarked) == jobs.flat_map(job => @earned(job, person))
+      and has_repeats_marked(@credits_of(person))
   }
 }
 
 spec fn Ledger.earned(self, job: Job, person: InstallerId) -> List<Credit> {
-  if @role_in(job, person) is some(role) {
-    [Credit { job: job.id, day: job.day, role }]
-  } else {
-    []
-  }
+  if @role_in(job, person) is some(role) { [credit_from(job, role)] } else { [] }
+}
+
+spec fn credit_from(job: Job, role: Role) -> Credit {
+  Credit { job: job.id, day: job.day, role, site: job.site_key() }
 }
 
 // The two differ only in their credits, and approve the same people up to and on the `last` day.
@@ -187,19 +193,32 @@ spec fn Ledger.follows(self, before: Ledger, job: Job, people: [InstallerId]) ->
   @agrees_with(before, job.day) and every person: InstallerId {
     @credits_of(person)
       == before.credits_of(person)
-        + if people.has(person) { before.earned(job, person) } else { [] }
+        + if people.has(person) {
+          before.earned(job, person).map(it => marked(before.credits_of(person), it))
+        } else {
+          []
+        }
   }
 }
 
 proof fn still_accounts(before: Ledger, after: Ledger, earlier: [Job], job: Job) {
   require before.accounts_for(earlier) and after.follows(before, job, job.crew())
-  require every other in earlier { other.day <= job.day }
+  require every other in earlier { may_precede(other, job) }
+  require every it in earlier + [job] { it.site_key() returns _ }
   claim after.accounts_for(earlier + [job])
 
   prove every person: InstallerId {
-    after.credits_of(person) == (earlier + [job]).flat_map(it => after.earned(it, person))
+    after.credits_of(person).map(unmarked)
+      == (earlier + [job]).flat_map(it => after.earned(it, person))
   } by {
     verdicts_stand(before, after, earlier + [job], job.day, person)
+  }
+
+  prove every person: InstallerId { has_repeats_marked(after.credits_of(person)) } by {
+    if before.role_in(job, person) is some(role) {
+      credits_come_from_jobs(before, earlier, person)
+      marks_stay_right(before.credits_of(person), credit_from(job, role))
+    }
   }
 }
 
@@ -214,4 +233,20 @@ proof fn verdicts_stand(
   require after.agrees_with(before, last) and every job in jobs { job.day <= last }
   claim jobs.flat_map(job => after.earned(job, person))
     == jobs.flat_map(job => before.earned(job, person))
+}
+
+// Each of someone's credits is from one of the jobs, and each job that counts for them has one.
+proof fn credits_come_from_jobs(ledger: Ledger, jobs: [Job], person: InstallerId) {
+  require ledger.accounts_for(jobs)
+  claim every it in ledger.credits_of(person) {
+    any job in jobs {
+      ledger.role_in(job, person) == it.role and unmarked(it) == credit_from(job, it.role)
+    }
+  }
+
+  claim every job in jobs {
+    if ledger.role_in(job, person) is some(role) {
+      any it in ledger.credits_of(person) { unmarked(it) == credit_from(job, role) }
+    }
+  }
 }

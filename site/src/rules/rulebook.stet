@@ -2,12 +2,15 @@
 // and reads no credit, so that a slip in those can't be shared.
 part of ledger
 
-// The ledger approves exactly those whom the rule approves, if these are the jobs that were done.
+// The ledger approves exactly those whom the rule approves, and counts as many supervised jobs, if
+// these are the jobs that were done.
 pub spec fn Ledger.obeys_rules(self, register: Register, jobs: [Job]) -> Bool {
   every person: InstallerId {
     every day: Day {
       @is_approved(person, day)
-        == (register.installer(person) is some(it) and @should_approve(register, jobs, it, day))
+          == (register.installer(person) is some(it) and @should_approve(register, jobs, it, day))
+        and @credits_of(person).count(it => it.counts_toward_routes() and it.day < day)
+          == @times_supervised(jobs, person, day)
     }
   }
 }
@@ -40,13 +43,21 @@ spec fn Ledger.has_certificates(self, installer: Installer, route: Route, day: D
 }
 
 spec fn Ledger.times_supervised(self, jobs: [Job], person: InstallerId, day: Day) -> Int {
-  supervised =
-    jobs.filter(job => job.model == @model.id and job.day < day and @was_supervised(job, person))
-  each_once(installations(supervised)).size
+  each_once(installations(@supervised_before(jobs, person, day))).size
+}
+
+spec fn Ledger.supervised_before(self, jobs: [Job], person: InstallerId, day: Day) -> [Job] {
+  jobs.filter(job => job.model == @model.id and job.day < day and @was_supervised(job, person))
 }
 
 // A day's jobs count once for each different site that they name, or once if none names a site.
 spec fn installations(jobs: [Job]) -> [(Day, Text?)] {
+  claim every it: (Day, Text?) {
+    result.has(it)
+      == ((it.1 is not none or names_no_site(jobs, it.0))
+        and any job in jobs { job.day == it.0 and job.site_key() == it.1 })
+  }
+
   jobs
     .filter(job => job.site_key() is not none or names_no_site(jobs, job.day))
     .map(job => (job.day, job.site_key()))
@@ -107,21 +118,39 @@ spec fn Ledger.has_recent_course(
   }
 }
 
+// Each of the `jobs` is among the `others`, or is one of those entered again with its site or none.
+spec fn adds_nothing_to(jobs: [Job], others: [Job]) -> Bool {
+  every job in jobs {
+    any other in others { is_entry_of(job, other) }
+  }
+}
+
+spec fn is_entry_of(job: Job, other: Job) -> Bool {
+  job.day == other.day
+    and job.model == other.model
+    and job.supervisor == other.supervisor
+    and (every it: InstallerId { job.fitters.has(it) == other.fitters.has(it) })
+    and (job.site_key() is none or job.site_key() == other.site_key())
+}
+
 // The lowest value of a Day, where the induction below begins.
 const earliest_day = -719_528
 
 // The rule refers to other people's approvals, but only on earlier days, so it has just one answer.
-// No ring of approvals can hold itself up, and the order in which jobs were entered can't matter.
+// No ring of approvals can hold itself up, and neither the order in which jobs were entered nor how
+// often can matter.
 pub proof fn rules_have_one_answer(
   one: Ledger,
   other: Ledger,
   register: Register,
   jobs: [Job],
-  reordered: [Job],
+  reentered: [Job],
   last: Day,
 ) {
-  require one.model == other.model and one.today == other.today and is_permutation(jobs, reordered)
-  require one.obeys_rules(register, jobs) and other.obeys_rules(register, reordered)
+  require one.model == other.model and one.today == other.today
+  require is_permutation(jobs, reentered)
+    or (adds_nothing_to(jobs, reentered) and adds_nothing_to(reentered, jobs))
+  require one.obeys_rules(register, jobs) and other.obeys_rules(register, reentered)
   claim every person: InstallerId {
     every day: Day {
       if day <= last {
@@ -130,45 +159,116 @@ pub proof fn rules_have_one_answer(
     }
   }
 
+  claim every person: InstallerId {
+    one.times_supervised(jobs, person, last) == other.times_supervised(reentered, person, last)
+  }
+
   decreases Int(last) - earliest_day
 
+  prove adds_nothing_to(jobs, reentered) and adds_nothing_to(reentered, jobs)
+
   if Int(last) > earliest_day {
-    rules_have_one_answer(one, other, register, jobs, reordered, last.plus(-1))
+    rules_have_one_answer(one, other, register, jobs, reentered, last.plus(-1))
+  }
+
+  // They agree on every earlier day, so the same earlier jobs count in both.
+  prove every person: InstallerId {
+    one.times_supervised(jobs, person, last) == other.times_supervised(reentered, person, last)
+  } by {
+    same_jobs_count(one, other, jobs, reentered, person, last)
+    same_jobs_count(other, one, reentered, jobs, person, last)
+    same_installations(
+      one.supervised_before(jobs, person, last),
+      other.supervised_before(reentered, person, last),
+    )
   }
 
   prove every person: InstallerId {
     one.is_approved(person, last) == other.is_approved(person, last)
   } by {
-    // They agree on every earlier day, so the same earlier jobs count in both.
-    prove every job in jobs {
-      if job.day < last {
-        one.was_supervised(job, person) == other.was_supervised(job, person)
-          and one.was_practice(job, person) == other.was_practice(job, person)
-      }
-    }
+    same_jobs_count(one, other, jobs, reentered, person, last)
+    same_jobs_count(other, one, reentered, jobs, person, last)
+  }
+}
 
-    prove if one.model.practice_days is some(limit) {
-      one.has_recent_job(jobs, person, last, limit)
-        == other.has_recent_job(reordered, person, last, limit)
+proof fn same_jobs_count(
+  one: Ledger,
+  other: Ledger,
+  jobs: [Job],
+  others: [Job],
+  person: InstallerId,
+  last: Day,
+) {
+  require one.model == other.model and adds_nothing_to(jobs, others)
+  require every it: InstallerId {
+    every day: Day {
+      if day < last { one.is_approved(it, day) == other.is_approved(it, day) }
     }
   }
+
+  claim adds_nothing_to(
+    one.supervised_before(jobs, person, last),
+    other.supervised_before(others, person, last),
+  )
+  claim if one.model.practice_days is some(limit)
+      and one.has_recent_job(jobs, person, last, limit) {
+    other.has_recent_job(others, person, last, limit)
+  }
+}
+
+proof fn same_installations(jobs: [Job], others: [Job]) {
+  require adds_nothing_to(jobs, others) and adds_nothing_to(others, jobs)
+  claim each_once(installations(jobs)).size == each_once(installations(others)).size
+
+  same_items_same_size(each_once(installations(jobs)), each_once(installations(others)))
 }
 
 proof fn accounts_obey_rules(ledger: Ledger, register: Register, jobs: [Job], ordered: [Job]) {
   require ledger.has_installers_of(register) and ledger.courses == register.courses
-  require ledger.accounts_for(ordered)
+  require ledger.accounts_for(ordered) and every job in ordered { job.site_key() returns _ }
   require is_permutation(ordered, jobs.filter(job => job.model == ledger.model.id))
   claim ledger.obeys_rules(register, jobs)
 
   prove every person: InstallerId {
     every day: Day {
       ledger.is_approved(person, day)
-        == (register.installer(person) is some(it)
-          and ledger.should_approve(register, jobs, it, day))
+          == (register.installer(person) is some(it)
+            and ledger.should_approve(register, jobs, it, day))
+        and ledger.credits_of(person).count(it => it.counts_toward_routes() and it.day < day)
+          == ledger.times_supervised(jobs, person, day)
     }
   } by {
     credits_match_jobs(ledger, jobs, ordered, person, day)
+    same_installer(ledger, register, person)
+    if register.installer(person) is some(it) {
+      evidence_obeys_rules(ledger, register, jobs, it, day)
+    }
   }
+}
+
+proof fn same_installer(ledger: Ledger, register: Register, person: InstallerId) {
+  require ledger.has_installers_of(register)
+  claim ledger.installers.find_where(it => it.id == person)
+    == register.installers.find_where(it => it.id == person)
+}
+
+proof fn evidence_obeys_rules(
+  ledger: Ledger,
+  register: Register,
+  jobs: [Job],
+  installer: Installer,
+  day: Day,
+) {
+  require ledger.courses == register.courses
+  require ledger.credits_of(installer.id).count(it => it.counts_toward_routes() and it.day < day)
+    == ledger.times_supervised(jobs, installer.id, day)
+  require if ledger.model.practice_days is some(limit) {
+    ledger.credits_of(installer.id).any(it => it.day < day and day.days_since(it.day) <= limit)
+      == ledger.has_recent_job(jobs, installer.id, day, limit)
+  }
+
+  claim ledger.evidence_of(installer.as_of(ledger.today)).is_approved(day)
+    == ledger.should_approve(register, jobs, installer, day)
 }
 
 proof fn credits_match_jobs(
@@ -178,21 +278,19 @@ proof fn credits_match_jobs(
   person: InstallerId,
   day: Day,
 ) {
-  require ledger.accounts_for(ordered)
+  require ledger.accounts_for(ordered) and every job in ordered { job.site_key() returns _ }
   require is_permutation(ordered, jobs.filter(job => job.model == ledger.model.id))
-  claim ledger.credits_of(person).count(it => it.role == :trainee and it.day < day)
+  claim ledger.credits_of(person).count(it => it.counts_toward_routes() and it.day < day)
     == ledger.times_supervised(jobs, person, day)
   claim if ledger.model.practice_days is some(limit) {
     ledger.credits_of(person).any(it => it.day < day and day.days_since(it.day) <= limit)
       == ledger.has_recent_job(jobs, person, day, limit)
   }
 
-  trainee_credits(ledger, ordered, person, day)
-}
-
-proof fn trainee_credits(ledger: Ledger, jobs: [Job], person: InstallerId, day: Day) {
-  claim jobs
-      .flat_map(job => ledger.earned(job, person))
-      .count(it => it.role == :trainee and it.day < day)
-    == jobs.count(job => job.day < day and ledger.was_supervised(job, person))
+  credits_come_from_jobs(ledger, ordered, person)
+  marks_count_installations(
+    ledger.credits_of(person),
+    ledger.supervised_before(jobs, person, day),
+    day,
+  )
 }

@@ -1,0 +1,97 @@
+// Shows that the credits that aren't marked as repeats are one for each installation.
+part of ledger
+
+spec fn unmarked(credit: Credit) -> Credit { Credit { ..credit, repeats: none } }
+
+spec fn marked(earlier: [Credit], credit: Credit) -> Credit {
+  Credit { ..credit, repeats: repeated_job(earlier, credit) }
+}
+
+// No two that count have the same day and site, and each repeat names one that counts in its place.
+// One with no site only counts on a day when none has a site.
+spec fn has_repeats_marked(credits: [Credit]) -> Bool {
+  credits.filter(it => it.counts_toward_routes()).all_distinct(it => (it.day, it.site))
+    and (every credit in credits {
+      if credit.repeats is some(id) {
+        credit.role == :trainee and any it in credits { it.job == id and credit.is_repeat_of(it) }
+      }
+    })
+    and every credit in credits {
+      if credit.counts_toward_routes() and credit.site is none {
+        every it in credits {
+          it.role != :trainee or it.day != credit.day or it.site is none
+        }
+      }
+    }
+}
+
+proof fn marks_stay_right(credits: [Credit], credit: Credit) {
+  require has_repeats_marked(credits)
+  require if credit.role == :trainee and credit.site is not none {
+    every it in credits {
+      it.role != :trainee or it.day != credit.day or it.site is not none
+    }
+  }
+
+  claim has_repeats_marked(credits + [marked(credits, credit)])
+}
+
+proof fn marks_count_installations(credits: [Credit], supervised: [Job], day: Day) {
+  require has_repeats_marked(credits) and every job in supervised { job.site_key() returns _ }
+  require every it in credits {
+    if it.role == :trainee and it.day < day {
+      any job in supervised { job.day == it.day and job.site_key() == it.site }
+    }
+  }
+
+  require every job in supervised {
+    job.day < day and any it in credits {
+      it.role == :trainee and job.day == it.day and job.site_key() == it.site
+    }
+  }
+
+  claim credits.count(it => it.counts_toward_routes() and it.day < day)
+    == each_once(installations(supervised)).size
+
+  counted = credits.filter(it => it.counts_toward_routes()).filter(it => it.day < day)
+  prove every job in supervised {
+    if job.site_key() is not none or names_no_site(supervised, job.day) {
+      any it in credits {
+        it.counts_toward_routes() and it.day == job.day and it.site == job.site_key()
+      }
+    }
+  }
+
+  prove every job in supervised {
+    if job.site_key() is not none or names_no_site(supervised, job.day) {
+      counted.map(it => (it.day, it.site)).has((job.day, job.site_key()))
+    }
+  }
+
+  keys = counted.map(it => (it.day, it.site))
+  has_each_installation(keys, supervised)
+  prove every it in keys { installations(supervised).has(it) }
+  same_items_same_size(keys, each_once(installations(supervised)))
+}
+
+proof fn has_each_installation(keys: [(Day, Text?)], jobs: [Job]) {
+  require every job in jobs {
+    if job.site_key() is not none or names_no_site(jobs, job.day) {
+      keys.has((job.day, job.site_key()))
+    }
+  }
+
+  claim every it in each_once(installations(jobs)) { keys.has(it) }
+
+  prove every it in installations(jobs) { keys.has(it) }
+}
+
+proof fn same_items_same_size(one: [(Day, Text?)], other: [(Day, Text?)]) {
+  require one.all_distinct(it => it) and other.all_distinct(it => it)
+  require every it in one { other.has(it) }
+  require every it in other { one.has(it) }
+  claim one.size == other.size
+
+  pigeonhole(one, it => it, other)
+  pigeonhole(other, it => it, one)
+}
