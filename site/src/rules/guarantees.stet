@@ -6,8 +6,6 @@ pub proof fn credit_has_its_job(ledger: Ledger, jobs: [Job], person: InstallerId
   claim any job in jobs {
     job.id == credit.job and job.day == credit.day and job.involves(person)
   }
-
-  credits_come_from_jobs(ledger, jobs, person)
 }
 
 // Behind each supervised credit is a job that the trainee was on, whose supervisor was someone else
@@ -29,8 +27,6 @@ pub proof fn supervisor_was_approved(
       and supervisor != trainee
       and ledger.is_approved(supervisor, job.day)
   }
-
-  credits_come_from_jobs(ledger, jobs, trainee)
 }
 
 // And every such job does count, or else repeats one that does: that day, and at its site if it has

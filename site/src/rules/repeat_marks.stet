@@ -82,8 +82,6 @@ proof fn has_each_installation(keys: [(Day, Text?)], jobs: [Job]) {
   }
 
   claim every it in each_once(installations(jobs)) { keys.has(it) }
-
-  prove every it in installations(jobs) { keys.has(it) }
 }
 
 proof fn same_items_same_size(one: [(Day, Text?)], other: [(Day, Text?)]) {

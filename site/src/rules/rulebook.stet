@@ -182,13 +182,6 @@ pub proof fn rules_have_one_answer(
       other.supervised_before(reentered, person, last),
     )
   }
-
-  prove every person: InstallerId {
-    one.is_approved(person, last) == other.is_approved(person, last)
-  } by {
-    same_jobs_count(one, other, jobs, reentered, person, last)
-    same_jobs_count(other, one, reentered, jobs, person, last)
-  }
 }
 
 proof fn same_jobs_count(
@@ -239,17 +232,10 @@ proof fn accounts_obey_rules(ledger: Ledger, register: Register, jobs: [Job], or
     }
   } by {
     credits_match_jobs(ledger, jobs, ordered, person, day)
-    same_installer(ledger, register, person)
     if register.installer(person) is some(it) {
       evidence_obeys_rules(ledger, register, jobs, it, day)
     }
   }
-}
-
-proof fn same_installer(ledger: Ledger, register: Register, person: InstallerId) {
-  require ledger.has_installers_of(register)
-  claim ledger.installers.find_where(it => it.id == person)
-    == register.installers.find_where(it => it.id == person)
 }
 
 proof fn evidence_obeys_rules(
