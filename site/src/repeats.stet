@@ -25,7 +25,7 @@ pub fn warning(register: Register, job: Job, today: Day) -> Text? {
 
 table Addition | wording: Str {
   again        | "will count again"
-  first        | "will be the only one that counts"
+  first        | "will be the only one that day to count"
   nothing      | "won't count again"
 }
 

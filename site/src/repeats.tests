@@ -161,7 +161,7 @@ test "the form says whether the job will count again, as its fields change" with
   tab.type("Site", "12 Canal Side")
   expect_warning(tab, "J-1082", "This one will count again for Zara Ahmed.")
   tab.type("Date", "2027-01-27")
-  expect_warning(tab, "J-1086", "This one will be the only one that counts for Zara Ahmed.")
+  expect_warning(tab, "J-1086", "This one will be the only one that day to count for Zara Ahmed.")
   tab.type("Supervisor", "Owen Fletcher (in training)")
   expect_warning(
     tab,

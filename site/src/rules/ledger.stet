@@ -34,6 +34,8 @@ pub fn Ledger.new(register: Register, model: Model, jobs: [Job], today: Day) -> 
   ordered = in_date_order(model, jobs)
   for at, job in ordered {
     invariant ledger.accounts_for(ordered[..at])
+
+    // The prover allows that making a key might run out of memory, so it's told that none has.
     invariant every it in ordered[..at] { it.site_key() returns _ }
 
     spec before = ledger

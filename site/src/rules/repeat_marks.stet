@@ -54,6 +54,7 @@ proof fn marks_count_installations(credits: [Credit], supervised: [Job], day: Da
     == each_once(installations(supervised)).size
 
   counted = credits.filter(it => it.counts_toward_routes()).filter(it => it.day < day)
+  keys = counted.map(it => (it.day, it.site))
   prove every job in supervised {
     if job.site_key() is not none or names_no_site(supervised, job.day) {
       any it in credits {
@@ -64,11 +65,10 @@ proof fn marks_count_installations(credits: [Credit], supervised: [Job], day: Da
 
   prove every job in supervised {
     if job.site_key() is not none or names_no_site(supervised, job.day) {
-      counted.map(it => (it.day, it.site)).has((job.day, job.site_key()))
+      keys.has((job.day, job.site_key()))
     }
   }
 
-  keys = counted.map(it => (it.day, it.site))
   has_each_installation(keys, supervised)
   prove every it in keys { installations(supervised).has(it) }
   same_items_same_size(keys, each_once(installations(supervised)))

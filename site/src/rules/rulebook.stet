@@ -1,5 +1,5 @@
 // The README's rule for approval, in terms of the records alone. It calls nothing in approval.stet
-// and reads no credit, so that a slip in those can't be shared.
+// and reads no credit, so that a slip in those can't be shared. It does share `Job.site_key`.
 part of ledger
 
 // The ledger approves exactly those whom the rule approves, and counts as many supervised jobs, if

@@ -111,8 +111,7 @@ test "the history keeps what the preview showed, newest first, until a change is
 // Today is 1 March. Dev's Wiring Regulations expire on 19 March, and J-1107 is his on the 26th.
 fn open_with_early_renewal(address: Str) -> BrowserTab {
   var register = sample.firm(day("2027-03-01"))
-  certify(edit register, 6, 0, "2027-03-04")
-  register.installers[5].certificates[3].id = 99
+  certify(edit register, person: 6, course: 0, issued: "2027-03-04")
   tab = open_tab(address)
   tab.store(:unsent, "register", json.encode(Saved { register }))
   tab
