@@ -37,15 +37,20 @@ count, and practice within the model's limit.
 - A supervised job counts only if the supervisor was approved on that day, and only once per trainee.
 - Two trainees can never qualify each other.
 - Correcting a certificate, like any other change, rechecks everyone.
+- Entering a completed job again, with the same day, model and crew, and the same site or none, never
+  brings anyone nearer to approval.
+- Nobody is approved, and no job is covered, because of a certificate issued after today.
+- No answer depends on the order in which jobs were entered. That order only breaks ties in a list,
+  and picks the series of the next job number.
 
-The brief left these open, and the owner has settled them this way:
+The brief left these open, and they're settled this way:
 
 - **A job counts from the next day.** Nobody qualifies in the morning and supervises that afternoon.
   A certificate is valid on both its first day and its last.
 - **Supervised jobs don't go stale,** and may come before the course.
-- **Practice** is a supervised job that counts, fitting or supervising while approved, or passing a
-  hands-on course of that route. A classroom renewal isn't, and nor is work done alone without
-  approval.
+- **Practice** is a job under an approved supervisor, fitting or supervising while approved, or
+  passing a hands-on course of that route. A classroom renewal isn't, and nor is work done alone
+  without approval.
 - **One supervised job ends a lapse,** and so does retaking a hands-on course of the route.
 - **Someone may requalify under their own trainee,** once that trainee is approved.
 - **The first person** on a model needs a route with no supervised jobs. If the model has a practice
@@ -95,19 +100,28 @@ These hold for any records, on every call that returns. The files are in site/sr
 
 - Someone is approved on a day exactly when the rule above says so. The rule is written out a second
   time for this, from the records alone. It has only one answer, whatever order the jobs are in.
+- That rule leaves out certificates issued after today, both as courses and as practice. Whoever is
+  approved, on any day and with bookings counted or not, has a valid one that's already been issued
+  for every course of some route.
 - Nobody is approved after their last day, with fewer supervised jobs than every route asks for,
   without a valid certificate that every route asks for, or with no practice inside the limit.
 - Take any people who aren't approved on some day. For as long as they pass no new course and are
   only supervised by each other, none of them becomes approved.
 
-**Which jobs count** (ledger.stet, findings.stet, counted_work.stet)
+**Which jobs count** (ledger.stet, repeat_marks.stet, findings.stet, counted_work.stet)
 
 - A model's recorded ledger is made from all of its jobs that are completed by today, and no booking.
   Its forecast adds just the bookings from today on.
-- A completed job counts as supervised for a fitter exactly when its supervisor is someone else, and
-  is approved on that day. Each record counts once, as long as no two have the same id, and a
-  register that passes the page's check has no such pair. Nothing proves that two records aren't
-  the same installation.
+- A completed job is a supervised one for a fitter exactly when its supervisor is someone else, and
+  is approved on that day. It then counts, or names one that counts that day, at the same site if it
+  has one. No record counts twice, as long as no two have the same id, and a register that passes
+  the page's check has no such pair.
+- Someone's number of supervised jobs on a model is, for each day, the number of different sites
+  that those jobs name, or one if none names a site. Which spellings are the same site is only
+  tested.
+- Entering a job again, with the same day, model and crew, and the same site or none, changes
+  nobody's approval and nobody's number of supervised jobs. That it leaves the rest of their
+  standing alone, and that the same job is marked as the repeat in any order, are only tested.
 - Every job is judged by the ledger's own finished approvals, so one pass is a whole recheck. That
   the page makes new ledgers after each change is only tested.
 
@@ -158,16 +172,17 @@ Dates are held against this computer's clock, which the page has to trust.
 
 - The statuses other than Approved and Left, timelines and end dates, the reasons for a verdict, and
   the list of what a change affects. These are compared with a separate day-by-day model, on random
-  firms with up to three models, varied limits and routes, leavers and bookings.
-- The warnings that nobody can be the first on a model and that a job may be a repeat, and that the
-  sample passes the checks.
-- All that's drawn, including which ledger and date each screen reads, and the forms, saving, Undo,
-  two tabs and backups. Page tests read back the figures, lists and charts, and try random firms, a
-  register of 5,000 jobs, a phone's width and random use.
+  firms with up to three models, varied limits and routes, leavers, bookings, repeated jobs and
+  certificates that are issued after today.
+- The warnings that nobody can be the first on a model and that a job may be a repeat, what the
+  second says of how it will count, and that the sample passes the checks.
+- All that's drawn, including which ledger and date each screen reads, and the search, the forms,
+  saving, Undo, two tabs and backups. Page tests read back the figures, lists and charts, and try
+  random firms, a register of 5,000 jobs, a phone's width and random use.
 
 A recheck takes time with the square of one person's jobs on one model, and a form does one at each
-key. In Chromium that was 0.1 s with 1,000 jobs each for five people, and 0.5 s with 3,300 each for
-three.
+key. In Chromium that was 0.1 s with 1,000 jobs each for five people, and 0.6 s with 3,300 each for
+three. A job's form takes up to twice as long while it warns of a repeat.
 
 ## The code
 
