@@ -31,11 +31,15 @@ would lose an approval. **Start your own register** clears the sample.
 ## The rules
 
 No approval is ever stored. Someone is **approved** for a model on a day if they haven't left, and
-on one of its routes they have a valid certificate for every course, enough supervised jobs that
-count, and practice within the model's limit.
+on a route that's open that day, or that they keep, they have a valid certificate for every course,
+enough supervised jobs that count, and practice within that day's limit.
 
-- A supervised job counts only if the supervisor was approved on that day, and only once per trainee.
-- Two trainees can never qualify each other.
+- A supervised job counts only if that day's rules approved the supervisor, and only once per trainee.
+- Two trainees can never qualify each other. A new route or a longer limit may approve one of them
+  on the strength of earlier work.
+- Changing a route or a limit from a date changes no status, count of supervised jobs or job's
+  verdict on any earlier day.
+- A closed route never approves someone who didn't meet it on its last day.
 - Correcting a certificate, like any other change, rechecks everyone.
 - Entering a completed job again, with the same day, model and crew, and the same site or none, never
   brings anyone nearer to approval.
@@ -57,8 +61,6 @@ The brief left these open, and they're settled this way:
   limit, that route needs a hands-on course too.
 - **The nearest route** has the fewest courses and jobs left, and on a tie the fewest courses. It may
   be one that nobody can supervise, and then the pane says so.
-- **Routes and limits apply to the past too.** They have no start dates, so tightening one can take
-  approvals away, and loosening one can grant them. The form shows whose.
 - **A job is covered** if nobody on it has left, and its supervisor or else every fitter is approved.
 - **A booking is at risk** if it isn't covered, if it's only covered provided that earlier bookings
   go ahead, or if its day has passed. Future standings leave bookings out unless you switch them on.
@@ -91,6 +93,27 @@ The brief left these open, and they're settled this way:
   The Board offers its text to download.
 - **If the browser has no room,** changes stay in the tab and in its backups, and the browser asks
   before the tab is left. Once another tab has saved, this one can't until it's reloaded.
+
+### Rules that change from a date
+
+- **A route is open from its first day to its last,** inclusive, and needn't have either. Earlier
+  certificates and jobs count toward it, but it approves nobody before it opens. A model's routes may
+  share a name if they're never open on the same day.
+- **Whoever meets a route on its last day keeps it:** for good, through a date or not at all, as the
+  office chooses. A job on that day is too late. A kept route works like an open one. Who keeps it is
+  worked out from the records, with bookings when they're counted.
+- **Changing a route from a date** closes it the day before, and opens a copy with the new
+  requirements, as one change. It's offered for a route with no last day.
+- **Each day uses the practice limit then in force,** measured from the last practice, even if that
+  came before the change. A limit can change any number of times, also to or from never lapsing.
+- **Editing a route or a limit corrects it for all its days,** so that can take past approvals away,
+  or grant them. The form shows whose. Any change of limit can be deleted.
+- **Status, nearest route and next approval** use only the routes that are open on the chosen date,
+  or that the person keeps then. End dates, timelines, verdicts and previews allow for coming changes.
+- **If a closing, the end of keeping or a shorter limit ends an approval,** the person's pane says
+  when and what they'd then need, and a booking that's at risk gives that reason.
+- **The forms and Restore refuse** a last day before the first, keeping that ends before the last
+  day, overlapping routes of one name, and two limits from one date.
 
 ## What's proved
 
