@@ -22,6 +22,8 @@ pub fn standing_detail(standing: Standing) -> Text {
     _ if standing.is_approved_next_day() => "approved the next day"
     else => if standing.routes.first() is some(nearest) {
       "needs {steps(nearest)}"
+    } else if standing.has_routes {
+      "no open route"
     } else {
       "no route yet"
     }

@@ -32,7 +32,17 @@ pub data Evidence {
 }
 
 pub fn Evidence.is_approved(self, day: Day) -> Bool {
-  not @installer.has_left_by(day) and @model.routes.any(route => @meets(route, day))
+  not @installer.has_left_by(day)
+    and @model.routes.any(route => @can_use(route, day) and @meets(route, day))
+}
+
+pub fn Evidence.can_use(self, route: Route, day: Day) -> Bool {
+  route.is_open_on(day) or @keeps(route, day)
+}
+
+pub fn Evidence.keeps(self, route: Route, day: Day) -> Bool {
+  last = route.last_day else return false
+  last < day <= (route.kept_until() else day) and route.has_opened_by(last) and @meets(route, last)
 }
 
 pub fn Evidence.meets(self, route: Route, day: Day) -> Bool {

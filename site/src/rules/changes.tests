@@ -1,4 +1,4 @@
-import ./fixtures { add_job, ann, assessment, ben, cal, certify, day, small_firm }
+import ./fixtures { add_job, ann, assessment, ben, cal, certify, day, january, small_firm }
 
 fn firm() -> Register {
   var register = small_firm()
@@ -82,4 +82,41 @@ test "a record can only be removed once nothing names it" {
   expect after(:remove(:model(firm().models[0]))) fails Refusal.has_jobs
   expect after(:remove(:course(firm().courses[0]))) fails Refusal.course_in_use
   expect after(:remove(:installer(firm().installers[2]))).installer(cal) is none
+}
+
+test "a route can be open for one day, but can't close before it opens or be kept for less" {
+  (eve, date) = (day("2027-03-31"), day("2027-04-01"))
+  route = Route {
+    ..firm().models[0].routes[1],
+    first_day: date,
+    last_day: date,
+    keeping: :through(date),
+  }
+
+  expect after(:save(:route(1, route))).models[0].routes[1] == route
+  expect after(:save(:route(1, Route { ..route, last_day: eve }))) fails Refusal.closes_before_open
+  expect after(:save(:route(1, Route {
+    ..route,
+    keeping: :through(eve),
+  }))) fails Refusal.keeping_too_short
+}
+
+test "two routes can share a name just when they're never open on the same day" {
+  spans: List<(Int?, Int?)> = [
+    (none, none), (none, 2), (2, none), (3, none), (1, 1), (1, 4), (2, 3),
+  ]
+  (one, other) = (each(spans), each(spans))
+  var register = firm()
+  for at, (first, last) in [one, other] {
+    edit route = register.models[0].routes[at]
+    route.name = if at == 0 { "Direct" } else { " DIRECT" }
+    (route.first_day, route.last_day) =
+      (first.map(it => day(january(it))), last.map(it => day(january(it))))
+  }
+
+  if max(one.0 else 0, other.0 else 0) <= min(one.1 else 9, other.1 else 9) {
+    expect checks.check(register) fails Refusal.overlapping_routes
+  } else {
+    expect checks.check(register) succeeds
+  }
 }

@@ -1,7 +1,7 @@
 // What must be true of any register that the page keeps, whether it was edited, saved or restored.
 import unicode
 import ./days { Day }
-import ./records { Installer, InstallerId, Job, Model, ModelId, Register }
+import ./records { Installer, InstallerId, Job, Model, ModelId, Register, Route }
 
 part validity
 
@@ -19,6 +19,10 @@ pub table Refusal      | message: Str {
   done_in_future       | "A job can't be completed in the future. Book it instead."
   date_out_of_range    | "Every date has to be from 1980 to 2099. Check this computer's date."
   empty_route          | "A route needs a course or a supervised job, or it would approve everyone."
+  rule_out_of_range    | "A route's or a limit's dates have to be from 1980 to 2099."
+  closes_before_open   | "A route's last day can't be before its first."
+  keeping_too_short    | "Keeping can't end before the route's last day."
+  overlapping_routes   | "Two routes with the same name can't be open on the same day."
   no_fitter            | "Choose at least one fitter."
   listed_twice         | "Nobody can be on a job twice, so the supervisor can't be a fitter too."
 }
@@ -83,12 +87,37 @@ fn check_list<T, Id: Key + Copy + Owned>(records: [T], id_of: fn(T) -> Id, name_
 fn check_routes(register: Register, model: Model) {
   claim succeeds == has_valid_routes(register, model)
 
-  check_list(model.routes, it => it.id, it => it.name)
+  if not are_distinct(model.routes.map(it => it.id)) { fail Refusal.repeated_id }
   for route in model.routes {
+    check_dates(route)
     if route.courses.is_empty() and route.supervised_jobs == 0 { fail Refusal.empty_route }
     if not are_distinct(route.courses) { fail Refusal.repeated_id }
     if route.courses.any(id => register.course(id) is none) { fail Refusal.missing_record }
   }
+
+  for at, route in model.routes {
+    if model.routes[..at].any(it => clash(it, route)) { fail Refusal.overlapping_routes }
+  }
+}
+
+fn check_dates(route: Route) {
+  claim succeeds == has_valid_dates(route)
+
+  if is_unreadable(route.first_day)
+      or is_unreadable(route.last_day)
+      or (route.keeping is :through(it) and is_unreadable(it)) {
+    fail Refusal.rule_out_of_range
+  }
+
+  last = route.last_day else return
+  if not route.has_opened_by(last) { fail Refusal.closes_before_open }
+  if route.keeping is :through(end) and end < last { fail Refusal.keeping_too_short }
+}
+
+fn clash(one: Route, other: Route) -> Bool {
+  not (one.first_day is some(first) and other.has_closed_by(first))
+    and not (other.first_day is some(start) and one.has_closed_by(start))
+    and unicode.name_key(one.name) == unicode.name_key(other.name)
 }
 
 fn check_certificates(register: Register, installer: Installer) {

@@ -2,6 +2,7 @@ import random
 import ./checks
 import ./fixtures { add_job, ann, assessment, basics, ben, cal, certify, day, small_firm }
 import ./plain { Diary, Morning }
+import ./progress
 import ./random_firms { all_days, random_firm }
 import ./records { JobId }
 
@@ -101,10 +102,12 @@ test "a random firm's standings agree with the plain model, with and without boo
         evidence = ledger.evidence(installer.id)
         turns = standing.timeline(evidence)
         for date in all_days {
-          Morning { status, supervised } = diary.on(model.id, installer.id, date)
+          Morning { status, supervised, routes } = diary.on(model.id, installer.id, date)
           expect standing.status_on(evidence, date) == status
           expect (turns.last_where(it => it.day <= date)?.status else :unapproved) == status
           expect evidence.supervised_jobs(date) == supervised
+          expect Set.of(progress.by_distance(evidence, date).map(it => it.route.id))
+            == Set.of(routes)
         }
       }
     }

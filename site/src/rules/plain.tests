@@ -3,13 +3,13 @@
 import ./days { Day }
 import ./findings { Verdict }
 import ./random_firms { all_days, today }
-import ./records { Installer, InstallerId, Job, Model, ModelId, Register }
+import ./records { Installer, InstallerId, Job, Model, ModelId, Register, Route, RouteId }
 import ./standing { Status }
 
-data Tally { supervised: Int = 0, last_practice: Day? = none }
+data Tally { supervised: Int = 0, last_practice: Day? = none, kept: List<RouteId> = [] }
 
 // Where someone stands as a day begins.
-pub data Morning { status: Status, supervised: Int }
+pub data Morning { status: Status, supervised: Int, routes: List<RouteId> }
 
 pub type Diary { mornings: Map<(ModelId, InstallerId, Day), Morning> }
 
@@ -22,11 +22,18 @@ pub fn Diary.new(firm: Register, counts_bookings: Bool = false) -> Diary {
     var tallies = Map.of(firm.installers, it => (it.id, Tally {}))
     for day in all_days {
       for it in firm.installers {
-        tally = tallies.get(it.id) else panic("everyone has a tally")
+        edit tally = tallies.get(it.id) else panic("everyone has a tally")
+        routes = model.routes.filter(
+          route => (route.first_day else day) <= day <= (route.last_day else day)
+            or tally.kept.has(route.id)
+        )
         diary.mornings[(model.id, it.id, day)] = Morning {
-          status: status(firm, model, it, tally, day),
+          status: status(firm, Model { ..model, routes }, it, tally, day),
           supervised: tally.supervised,
+          routes: routes.map(route => route.id),
         }
+
+        for route in routes { settle_keeping(firm, model, route, it, edit tally, day) }
       }
 
       jobs = worked.filter(job => job.model == model.id and job.day == day)
@@ -35,6 +42,25 @@ pub fn Diary.new(firm: Register, counts_bookings: Bool = false) -> Diary {
   }
 
   diary
+}
+
+// A route is handed out on its last day, before that day's jobs, and taken back when keeping ends.
+fn settle_keeping(
+  firm: Register,
+  model: Model,
+  route: Route,
+  installer: Installer,
+  edit tally: Tally,
+  day: Day,
+) {
+  if route.last_day == day and route.keeping != :not_at_all {
+    staying = Installer { ..installer, last_day: none }
+    if status(firm, Model { ..model, routes: [route] }, staying, tally, day) == :approved {
+      tally.kept.push(route.id)
+    }
+  }
+
+  if route.keeping == :through(day) { tally.kept.retain(it => it != route.id) }
 }
 
 fn Diary.count_day(self, jobs: [Job], person: InstallerId, edit tally: Tally) {

@@ -49,18 +49,20 @@ pub fn along(evidence: Evidence, route: Route, day: Day) -> Progress {
   Progress { route, missing_courses, jobs_done, jobs_needed, refreshers }
 }
 
-// Each of the model's routes, nearest first.
+// Each route that's open, or that they keep, nearest first.
 pub fn by_distance(evidence: Evidence, day: Day) -> List<Progress> {
-  claim result.size == evidence.model.routes.size
+  spec usable = evidence.model.routes.filter(route => evidence.can_use(route, day))
+  claim result.size == usable.size
   claim every route in evidence.model.routes {
-    any it in result { it.route == route }
+    evidence.can_use(route, day) == any it in result { it.route == route }
   }
 
   claim every other in result { result[0].steps() <= other.steps() }
   claim every other in result { result[0].is_as_near_as(other) }
-  claim is_permutation(result, evidence.model.routes.map(route => along(evidence, route, day)))
+  claim is_permutation(result, usable.map(route => along(evidence, route, day)))
 
   evidence.model.routes
+    .filter(route => evidence.can_use(route, day))
     .map(route => along(evidence, route, day))
     .sorted_by(it => (it.steps(), it.missing_courses.size))
 }

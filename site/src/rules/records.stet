@@ -38,8 +38,19 @@ pub data Installer {
   certificates: List<Certificate> = [],
 }
 
-// One of the firm's ways to be approved for a model.
-pub data Route { key id: RouteId, name: Name, courses: List<CourseId>, supervised_jobs: JobCount }
+// How long a closed route is kept by those who met it on its last day.
+pub type Keeping = for_good | through(Day) | not_at_all
+
+// One of the firm's ways to be approved for a model. It's open on both its first day and its last.
+pub data Route {
+  key id: RouteId,
+  name: Name,
+  courses: List<CourseId>,
+  supervised_jobs: JobCount,
+  first_day: Day? = none,
+  last_day: Day? = none,
+  keeping: Keeping = :for_good,
+}
 
 pub data Model {
   key id: ModelId,
@@ -86,6 +97,22 @@ pub fn Register.installer(self, id: InstallerId) -> read Installer? {
 }
 
 pub fn Register.job(self, id: JobId) -> read Job? { @jobs.first_where(it => it.id == id) }
+
+pub fn Route.has_opened_by(self, day: Day) -> Bool { (@first_day else day) <= day }
+
+pub fn Route.has_closed_by(self, day: Day) -> Bool { @last_day is some(last) and last < day }
+
+pub fn Route.is_open_on(self, day: Day) -> Bool { @has_opened_by(day) and not @has_closed_by(day) }
+
+// The last day on which it approves even those who keep it, if there is one.
+pub fn Route.kept_until(self) -> Day? {
+  last = try @last_day
+  match @keeping {
+    :for_good => none
+    :through(end) => end
+    :not_at_all => last
+  }
+}
 
 pub fn Certificate.is_valid_on(self, day: Day) -> Bool {
   @issued <= day and not (@expires is some(last) and last < day)

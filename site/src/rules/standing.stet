@@ -25,8 +25,10 @@ pub data Standing {
   status: Status,
   // The next change of status, if nothing more is recorded.
   next: Turn?,
-  // The model's routes, nearest first.
+  // The routes that are open, or that they keep, nearest first.
   routes: List<Progress>,
+  // Whether the model has any route at all, on any day.
+  has_routes: Bool,
 }
 
 pub fn Standing.new(evidence: Evidence, day: Day) -> Standing {
@@ -41,6 +43,7 @@ pub fn Standing.new(evidence: Evidence, day: Day) -> Standing {
     status: status_on(evidence, day),
     next: timeline(evidence).first_where(turn => turn.day > day),
     routes: progress.by_distance(evidence, day),
+    has_routes: not evidence.model.routes.is_empty(),
   }
 }
 
@@ -53,7 +56,7 @@ pub fn Standing.ends_soon(self) -> Bool {
   @approved_until() is some(last) and last.days_since(@day) <= warning_days
 }
 
-// True on the day of someone's last supervised job, which only counts from the next.
+// As on the day of someone's last supervised job, which only counts from the next.
 pub fn Standing.is_approved_next_day(self) -> Bool {
   @next == Turn { day: @day.plus(1), status: :approved }
 }
@@ -80,7 +83,9 @@ fn Standing.can_be_gained(self) -> Bool {
 pub fn status_on(evidence: Evidence, day: Day) -> Status {
   if evidence.is_approved(day) { return :approved }
   if evidence.installer.has_left_by(day) { return :left }
-  finished = evidence.model.routes.filter(route => was_finished(evidence, route, day))
+  finished = evidence.model.routes.filter(
+    route => evidence.can_use(route, day) and was_finished(evidence, route, day)
+  )
   if finished.any(route => route.courses.all(it => evidence.installer.holds(it, day))) {
     return :lapsed
   }
@@ -115,6 +120,12 @@ fn turning_points(evidence: Evidence) -> List<Day> {
   limit = evidence.model.practice_days
   var days = List<Day>()
   if evidence.installer.last_day is some(last) { days.push(last.plus(1)) }
+  for route in evidence.model.routes {
+    if route.first_day is some(first) { days.push(first) }
+    if route.last_day is some(last) { days.push(last.plus(1)) }
+    if route.kept_until() is some(last) { days.push(last.plus(1)) }
+  }
+
   for certificate in evidence.installer.certificates {
     days.push(certificate.issued)
     if certificate.expires is some(last) { days.push(last.plus(1)) }

@@ -5,7 +5,7 @@ import ./fixtures {
 }
 import ./ledger { Ledger }
 import ./random_firms { random_firm }
-import ./records { Certificate, CourseId, Installer, InstallerId, Model, Register }
+import ./records { Certificate, CourseId, Installer, InstallerId, Keeping, Model, Register }
 
 fn standing_of(firm: Register, person: InstallerId, date: Str) -> Standing {
   ledger = Ledger(firm, firm.models[0], firm.jobs, random_firms.today)
@@ -140,4 +140,45 @@ test "a lapse of a single day is on the timeline" {
   add_job(edit firm, "2027-04-21", [ben], supervisor: ann)
   expect standing_of(firm, ben, "2027-04-01").approved_until() == day("2027-04-20")
   expect standing_of(firm, ben, "2027-04-21").is_approved_next_day()
+}
+
+fn bens_turns(firm: Register) -> List<Text> {
+  ledger = Ledger(firm, firm.models[0], firm.jobs, random_firms.today)
+  timeline(ledger.evidence(ben)).map(it => "{it.day} {it.status}")
+}
+
+test "earlier work counts toward a route, but it approves nobody before it opens" {
+  var firm = firm_where_ben_trained()
+  firm.models[0].routes[1].first_day = day("2027-02-01")
+  expect bens_turns(firm)[..3]
+    == ["2027-01-06 training", "2027-02-01 approved", "2027-04-21 lapsed"]
+  expect standing_of(firm, ben, "2027-01-31").routes.map(it => "{it.route.name}") == ["Assessed"]
+}
+
+test "a closed route is kept for good, through a date or not at all" {
+  var firm = firm_where_ben_trained()
+  (keeping, next) = each<(Keeping, Str)>(
+    (:for_good, "2027-04-21 lapsed"),
+    (:through(day("2027-02-10")), "2027-02-11 training"),
+    (:through(day("2027-01-11")), "2027-01-12 training"),
+    (:not_at_all, "2027-01-12 training"),
+  )
+  firm.models[0].routes[1].last_day = day("2027-01-11")
+  firm.models[0].routes[1].keeping = keeping
+  expect bens_turns(firm)[1..3] == ["2027-01-11 approved", "{next}"]
+}
+
+test "a job on a route's last day is too late" {
+  var firm = firm_where_ben_trained()
+  firm.models[0].routes[1].last_day = day("2027-01-10")
+  expect bens_turns(firm) == ["2027-01-06 training", "2028-01-01 left"]
+}
+
+test "a job ends a lapse on a kept route, but not for someone who had lapsed on its last day" {
+  var firm = firm_where_ben_trained()
+  add_job(edit firm, "2027-03-01", [ann])
+  add_job(edit firm, "2027-05-01", [ben], supervisor: ann)
+  (last, status) = each(("2027-04-20", Status.approved), ("2027-04-21", Status.training))
+  firm.models[0].routes[1].last_day = day(last)
+  expect standing_of(firm, ben, "2027-05-02").status == status
 }

@@ -33,13 +33,36 @@ spec fn has_readable_days(register: Register) -> Bool {
 
 spec fn has_valid_routes(register: Register, model: Model) -> Bool {
   has_no_repeats(model.routes.map(it => it.id))
-    and has_no_repeats(model.routes.map(it => unicode.name_key(it.name)))
+    and (every later in 0..model.routes.size {
+      every at in 0..later {
+        not share_name_and_day(model.routes[at], model.routes[later])
+      }
+    })
     and every route in model.routes {
       route.courses.size + route.supervised_jobs > 0
+        and has_valid_dates(route)
         and has_no_repeats(route.courses)
         and every id in route.courses {
           any it in register.courses { it.id == id }
         }
+    }
+}
+
+spec fn share_name_and_day(one: Route, other: Route) -> Bool {
+  unicode.name_key(one.name) == unicode.name_key(other.name) and any day: Day {
+    (one.first_day else day) <= day <= (one.last_day else day)
+      and (other.first_day else day) <= day <= (other.last_day else day)
+  }
+}
+
+spec fn has_valid_dates(route: Route) -> Bool {
+  is_from_1980_to_2099(route.first_day)
+    and is_from_1980_to_2099(route.last_day)
+    and (if route.last_day is some(last) { (route.first_day else last) <= last } else { true })
+    and if route.keeping is :through(end) {
+      is_from_1980_to_2099(end) and (route.last_day else end) <= end
+    } else {
+      true
     }
 }
 
