@@ -1,12 +1,13 @@
 import ./rules/days { Day }
 import ./rules/fixtures { add_job, ann, basics, certify, day, small_firm }
+import ./rules/records { LimitChange }
 
 // The same firm with each of its dates in turn set to this one.
 fn firms_with(date: Day) -> List<Register> {
   var firm = small_firm()
   certify(edit firm, ann, basics, "1980-01-01")
   add_job(edit firm, "2027-01-05", [ann])
-  var firms = List.filled(7, firm)
+  var firms = List.filled(8, firm)
   firms[0].jobs[0].day = date
   firms[1].installers[0].last_day = date
   firms[2].installers[0].certificates[0].issued = date
@@ -14,6 +15,7 @@ fn firms_with(date: Day) -> List<Register> {
   firms[4].models[0].routes[0].first_day = date
   firms[5].models[0].routes[0].last_day = date
   firms[6].models[0].routes[0].keeping = :through(date)
+  firms[7].models[0].limit_changes.push(LimitChange { id: 1, from: date })
   firms
 }
 

@@ -88,6 +88,7 @@ pub fn record(register: Register, record: Record) -> Text {
     :course(it) => "the course {it.name}"
     :model(it) => "the model {it.name}"
     :route(owner, it) => "the route “{it.name}” to {model(register, owner)}"
+    :limit(owner, it) => "the practice limit for {model(register, owner)} from {date(it.from)}"
     :installer(it) => it.name
     :certificate(holder, it) =>
       "{person(register, holder)}'s {course(register, it.course)} certificate"

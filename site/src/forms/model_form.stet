@@ -23,6 +23,7 @@ pub view ModelForm(existing: Model?) {
       description: @description.trim(),
       practice_days: @practice_days,
       routes: existing?.routes else [],
+      limit_changes: existing?.limit_changes else [],
     })
   }
 

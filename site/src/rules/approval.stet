@@ -57,7 +57,7 @@ pub fn Evidence.supervised_jobs(self, day: Day) -> Int {
 }
 
 pub fn Evidence.is_in_practice(self, route: Route, day: Day) -> Bool {
-  limit = @model.practice_days else return true
+  limit = @model.limit_on(day) else return true
   @credits.any(credit => credit.day < day and day.days_since(credit.day) <= limit)
     or @installer.certificates.any(
       it => @is_practice(it, route) and it.issued <= day and day.days_since(it.issued) <= limit
@@ -86,7 +86,7 @@ pub proof fn no_approval_without_the_certificate(evidence: Evidence, course: Cou
 
 // Nobody works alone if all of their jobs and courses were too long ago, or are still to come.
 pub proof fn no_approval_without_recent_practice(evidence: Evidence, limit: Int, day: Day) {
-  require evidence.model.practice_days == limit
+  require evidence.model.limit_on(day) == limit
   require every it in evidence.credits { not (Int(day) - limit <= Int(it.day) < Int(day)) }
   require every it in evidence.installer.certificates {
     not (Int(day) - limit <= Int(it.issued) <= Int(day))

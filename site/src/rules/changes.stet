@@ -2,7 +2,7 @@
 import ./checks { Refusal }
 import ./days { Day }
 import ./records {
-  Certificate, Course, Installer, InstallerId, Job, Model, ModelId, Register, Route,
+  Certificate, Course, Installer, InstallerId, Job, LimitChange, Model, ModelId, Register, Route,
 }
 
 part outcome
@@ -11,6 +11,7 @@ pub type Record =
   | course(Course)
   | model(Model)
   | route(model: ModelId, route: Route)
+  | limit(model: ModelId, change: LimitChange)
   | installer(Installer)
   | certificate(holder: InstallerId, certificate: Certificate)
   | job(Job)
@@ -63,12 +64,14 @@ pub spec fn has_nothing_after(register: Register, today: Day) -> Bool {
     }
 }
 
-// A change to a route or a certificate doesn't put its owner out of date.
+// A change to a route, a limit or a certificate doesn't put its owner out of date.
 fn is_up_to_date(register: Register, record: Record) -> Bool {
   match record {
     :course(it) => register.course(it.id) == it
-    :model(it) => register.model(it.id) is some(now) and now == Model { ..it, routes: now.routes }
+    :model(it) => register.model(it.id) is some(now)
+      and now == Model { ..it, routes: now.routes, limit_changes: now.limit_changes }
     :route(owner, it) => register.model(owner) is some(model) and model.routes.has(it)
+    :limit(owner, it) => register.model(owner) is some(model) and model.limit_changes.has(it)
     :installer(it) => register.installer(it.id) is some(now)
       and now == Installer { ..it, certificates: now.certificates }
     :certificate(holder, it) =>
@@ -77,8 +80,8 @@ fn is_up_to_date(register: Register, record: Record) -> Bool {
   }
 }
 
-// A model's routes and an installer's certificates are saved one by one, so saving their owner
-// leaves them as they are.
+// A model's routes and changes of limit, and an installer's certificates, are saved one by one, so
+// saving their owner leaves them as they are.
 fn save(edit register: Register, record: Record, today: Day) {
   claim succeeds == can_be_saved(old register, record, today)
   claim if succeeds { is_outcome(old register, :save(record), register) }
@@ -87,11 +90,16 @@ fn save(edit register: Register, record: Record, today: Day) {
     :course(course) => put(edit register.courses, course, it => it.id == course.id)
     :model(model) => {
       routes = copy (register.model(model.id)?.routes else [])
-      put(edit register.models, Model { ..model, routes }, it => it.id == model.id)
+      limit_changes = copy (register.model(model.id)?.limit_changes else [])
+      put(edit register.models, Model { ..model, routes, limit_changes }, it => it.id == model.id)
     }
     :route(owner, route) => {
       at = register.models.find_where(it => it.id == owner) else fail Refusal.missing_record
       put(edit register.models[at].routes, route, it => it.id == route.id)
+    }
+    :limit(owner, change) => {
+      at = register.models.find_where(it => it.id == owner) else fail Refusal.missing_record
+      put(edit register.models[at].limit_changes, change, it => it.id == change.id)
     }
     :installer(installer) => {
       certificates = copy (register.installer(installer.id)?.certificates else [])
@@ -132,6 +140,9 @@ fn remove(edit register: Register, record: Record) {
     }
     :route(owner, route) => for edit model in register.models {
       if model.id == owner { model.routes.retain(it => it.id != route.id) }
+    }
+    :limit(owner, change) => for edit model in register.models {
+      if model.id == owner { model.limit_changes.retain(it => it.id != change.id) }
     }
     :installer(installer) => {
       if register.jobs.any(job => job.involves(installer.id)) { fail Refusal.has_jobs }

@@ -120,3 +120,17 @@ test "two routes can share a name just when they're never open on the same day" 
     expect checks.check(register) succeeds
   }
 }
+
+test "a change of limit can be corrected and deleted, outlasts its model's form, and has its day to itself" {
+  today = day("2027-03-01")
+  change = LimitChange { id: 1, from: day("2027-05-01"), practice_days: 90 }
+  register = after(:save(:limit(1, change)))
+  expect apply(register, :save(:model(firm().models[0])), none, today) == register
+  expect apply(register, :remove(:limit(1, change)), none, today) == firm()
+
+  corrected = LimitChange { ..change, practice_days: none }
+  expect apply(register, :save(:limit(1, corrected)), none, today).models[0].limit_changes
+    == [corrected]
+  second = LimitChange { ..corrected, id: 2 }
+  expect apply(register, :save(:limit(1, second)), none, today) fails Refusal.repeated_limit
+}

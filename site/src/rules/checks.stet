@@ -23,6 +23,7 @@ pub table Refusal      | message: Str {
   closes_before_open   | "A route's last day can't be before its first."
   keeping_too_short    | "Keeping can't end before the route's last day."
   overlapping_routes   | "Two routes with the same name can't be open on the same day."
+  repeated_limit       | "A model can't have two practice limits from the same date."
   no_fitter            | "Choose at least one fitter."
   listed_twice         | "Nobody can be on a job twice, so the supervisor can't be a fitter too."
 }
@@ -37,9 +38,12 @@ pub fn check(register: Register) fails Refusal {
   check_list(register.models, it => it.id, it => it.name)
   check_list(register.installers, it => it.id, it => it.name)
   for at, model in register.models {
-    invariant register.models[..at].all(it => has_valid_routes(register, it))
+    invariant register.models[..at].all(
+      it => has_valid_routes(register, it) and has_valid_limits(it)
+    )
 
     check_routes(register, model)
+    check_limits(model)
   }
 
   for at, installer in register.installers {
@@ -118,6 +122,14 @@ fn clash(one: Route, other: Route) -> Bool {
   not (one.first_day is some(first) and other.has_closed_by(first))
     and not (other.first_day is some(start) and one.has_closed_by(start))
     and unicode.name_key(one.name) == unicode.name_key(other.name)
+}
+
+fn check_limits(model: Model) {
+  claim succeeds == has_valid_limits(model)
+
+  if not are_distinct(model.limit_changes.map(it => it.id)) { fail Refusal.repeated_id }
+  if not are_distinct(model.limit_changes.map(it => it.from)) { fail Refusal.repeated_limit }
+  if model.limit_changes.any(it => is_unreadable(it.from)) { fail Refusal.rule_out_of_range }
 }
 
 fn check_certificates(register: Register, installer: Installer) {

@@ -2,8 +2,8 @@
 // basics course and two supervised jobs. Approval lapses after 100 days without practice.
 import ./days { Day }
 import ./records {
-  Certificate, CertificateId, Course, CourseId, Installer, InstallerId, Job, JobId, Model, ModelId,
-  Register, Route,
+  Certificate, CertificateId, Course, CourseId, Installer, InstallerId, Job, JobId, LimitChange,
+  LimitChangeId, Model, ModelId, PracticeDays, Register, Route,
 }
 
 pub const ann = InstallerId(1)
@@ -74,6 +74,11 @@ pub fn add_job(
     supervisor,
     is_done,
   })
+}
+
+pub fn change_limit(edit firm: Register, from: Str, practice_days: PracticeDays?) {
+  id = LimitChangeId(firm.models[0].limit_changes.size + 1)
+  firm.models[0].limit_changes.push(LimitChange { id, from: day(from), practice_days })
 }
 
 // Generated firms have three people and a dozen days, so that their records often interact.

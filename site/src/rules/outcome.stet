@@ -15,12 +15,16 @@ pub spec fn is_outcome(before: Register, change: Change, after: Register) -> Boo
   }
 }
 
-// A model's routes and an installer's certificates are records of their own.
+// A model's routes and changes of limit, and an installer's certificates, are records of their own.
 spec fn has_record(register: Register, record: Record) -> Bool {
   match record {
     :course(course) => register.courses.has(course)
-    :model(model) => register.models.any(it => it == Model { ..model, routes: it.routes })
+    :model(model) => register.models.any(
+      it => it == Model { ..model, routes: it.routes, limit_changes: it.limit_changes }
+    )
     :route(owner, route) => register.models.any(it => it.id == owner and it.routes.has(route))
+    :limit(owner, change) =>
+      register.models.any(it => it.id == owner and it.limit_changes.has(change))
     :installer(installer) =>
       register.installers.any(it => it == Installer { ..installer, certificates: it.certificates })
     :certificate(holder, certificate) =>
@@ -34,6 +38,7 @@ spec fn is_same_record(one: Record, other: Record) -> Bool {
     (:course(a), :course(b)) => a.id == b.id
     (:model(a), :model(b)) => a.id == b.id
     (:route(a_owner, a), :route(b_owner, b)) => a_owner == b_owner and a.id == b.id
+    (:limit(a_owner, a), :limit(b_owner, b)) => a_owner == b_owner and a.id == b.id
     (:installer(a), :installer(b)) => a.id == b.id
     (:certificate(a_holder, a), :certificate(b_holder, b)) => a_holder == b_holder and a.id == b.id
     (:job(a), :job(b)) => a.id == b.id
@@ -44,6 +49,7 @@ spec fn is_same_record(one: Record, other: Record) -> Bool {
 spec fn belongs_to(record: Record, owner: Record) -> Bool {
   match (record, owner) {
     (:route(id, _), :model(model)) => id == model.id
+    (:limit(id, _), :model(model)) => id == model.id
     (:certificate(id, _), :installer(installer)) => id == installer.id
     else => false
   }
@@ -51,7 +57,7 @@ spec fn belongs_to(record: Record, owner: Record) -> Bool {
 
 spec fn can_be_saved(register: Register, record: Record, today: Day) -> Bool {
   match record {
-    :route(owner, _) => register.models.any(it => it.id == owner)
+    :route(owner, _) | :limit(owner, _) => register.models.any(it => it.id == owner)
     :certificate(holder, certificate) =>
       certificate.issued <= today and register.installers.any(it => it.id == holder)
     :job(job) => not job.is_done or job.day <= today
@@ -69,6 +75,6 @@ spec fn is_named(register: Register, record: Record) -> Bool {
       }
     :model(model) => register.jobs.any(job => job.model == model.id)
     :installer(it) => register.jobs.any(job => job.fitters.has(it.id) or job.supervisor == it.id)
-    :route(_, _) | :certificate(_, _) | :job(_) => false
+    :route(_, _) | :limit(_, _) | :certificate(_, _) | :job(_) => false
   }
 }

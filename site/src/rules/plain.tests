@@ -20,20 +20,26 @@ pub fn Diary.new(firm: Register, counts_bookings: Bool = false) -> Diary {
   )
   for model in firm.models {
     var tallies = Map.of(firm.installers, it => (it.id, Tally {}))
+    var limit = model.practice_days
     for day in all_days {
+      for change in model.limit_changes {
+        if change.from == day { limit = change.practice_days }
+      }
+
       for it in firm.installers {
         edit tally = tallies.get(it.id) else panic("everyone has a tally")
         routes = model.routes.filter(
           route => (route.first_day else day) <= day <= (route.last_day else day)
             or tally.kept.has(route.id)
         )
+        rules = Model { ..model, routes, practice_days: limit }
         diary.mornings[(model.id, it.id, day)] = Morning {
-          status: status(firm, Model { ..model, routes }, it, tally, day),
+          status: status(firm, rules, it, tally, day),
           supervised: tally.supervised,
           routes: routes.map(route => route.id),
         }
 
-        for route in routes { settle_keeping(firm, model, route, it, edit tally, day) }
+        for route in routes { settle_keeping(firm, rules, route, it, edit tally, day) }
       }
 
       jobs = worked.filter(job => job.model == model.id and job.day == day)
@@ -79,6 +85,7 @@ fn Diary.count_day(self, jobs: [Job], person: InstallerId, edit tally: Tally) {
   tally.supervised += if named > 0 { named } else { sites.size }
 }
 
+// The model has just that day's limit, and the routes that this installer can use.
 fn status(firm: Register, model: Model, installer: Installer, tally: Tally, day: Day) -> Status {
   if day > (installer.last_day else day) { return :left }
   passed = installer.certificates.filter(it => it.issued <= day and it.issued <= today)

@@ -8,6 +8,7 @@ pub type CertificateId = distinct Int
 pub type CourseId = distinct Int
 pub type ModelId = distinct Int
 pub type RouteId = distinct Int
+pub type LimitChangeId = distinct Int
 pub type JobId = distinct Int
 
 pub type Name = Text where not it.is_blank(), "Fill this in."
@@ -52,13 +53,19 @@ pub data Route {
   keeping: Keeping = :for_good,
 }
 
+// A model's practice limit from a day on, until its next change.
+pub data LimitChange { key id: LimitChangeId, from: Day, practice_days: PracticeDays? = none }
+
 pub data Model {
   key id: ModelId,
   name: Name,
   description: Text = "",
-  // Approval lapses after this many days without practice. With none, it never does.
+  // Approval lapses after this many days without practice. With none, it never does. This is the
+  // first limit, so ask `limit_on` for a day's.
   practice_days: PracticeDays? = none,
   routes: List<Route> = [],
+  // These may be in any order.
+  limit_changes: List<LimitChange> = [],
 }
 
 // An installation of one model, which is booked until it's done.
@@ -97,6 +104,22 @@ pub fn Register.installer(self, id: InstallerId) -> read Installer? {
 }
 
 pub fn Register.job(self, id: JobId) -> read Job? { @jobs.first_where(it => it.id == id) }
+
+pub fn Model.limit_on(self, day: Day) -> PracticeDays? {
+  claim if @limit_changes.all(it => it.from > day) {
+    result == @practice_days
+  } else {
+    any latest in @limit_changes {
+      result == latest.practice_days
+        and latest.from <= day
+        and every it in @limit_changes { not (latest.from < it.from <= day) }
+    }
+  }
+
+  latest =
+    @limit_changes.filter(it => it.from <= day).max_by(it => it.from) else return @practice_days
+  latest.practice_days
+}
 
 pub fn Route.has_opened_by(self, day: Day) -> Bool { (@first_day else day) <= day }
 

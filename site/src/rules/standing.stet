@@ -101,7 +101,7 @@ fn was_finished(evidence: Evidence, route: Route, day: Day) -> Bool {
     evidence.credits.any(it => it.day < day) or passed.any(it => evidence.is_practice(it, route))
   route.courses.all(course => passed.any(it => it.course == course))
     and evidence.supervised_jobs(day) >= route.supervised_jobs
-    and (has_practised or evidence.model.practice_days is none)
+    and (has_practised or evidence.model.limit_on(day) is none)
 }
 
 // Every change of status, in order. Before the first, the status is `:unapproved`.
@@ -117,10 +117,10 @@ pub fn timeline(evidence: Evidence) -> List<Turn> {
 
 // The only days on which a status can change.
 fn turning_points(evidence: Evidence) -> List<Day> {
-  limit = evidence.model.practice_days
-  var days = List<Day>()
+  model = evidence.model
+  var days = model.limit_changes.map(it => it.from)
   if evidence.installer.last_day is some(last) { days.push(last.plus(1)) }
-  for route in evidence.model.routes {
+  for route in model.routes {
     if route.first_day is some(first) { days.push(first) }
     if route.last_day is some(last) { days.push(last.plus(1)) }
     if route.kept_until() is some(last) { days.push(last.plus(1)) }
@@ -129,13 +129,25 @@ fn turning_points(evidence: Evidence) -> List<Day> {
   for certificate in evidence.installer.certificates {
     days.push(certificate.issued)
     if certificate.expires is some(last) { days.push(last.plus(1)) }
-    if limit is some(length) { days.push(certificate.issued.plus(length + 1)) }
   }
 
-  for at, credit in evidence.credits {
+  for credit in evidence.credits {
     // Any other credit is earned by someone who's already approved, so it only puts off a lapse.
     if credit.role == :trainee { days.push(credit.day.plus(1)) }
-    lapse = credit.day.plus((limit else continue) + 1)
+  }
+
+  for limit in [model.practice_days] + model.limit_changes.map(it => it.practice_days) {
+    days.append(lapses(evidence, limit else continue).filter(day => model.limit_on(day) == limit))
+  }
+
+  days
+}
+
+// The days on which someone's practice could run out, if this were always the limit.
+fn lapses(evidence: Evidence, limit: Int) -> List<Day> {
+  var days = evidence.installer.certificates.map(it => it.issued.plus(limit + 1))
+  for at, credit in evidence.credits {
+    lapse = credit.day.plus(limit + 1)
     if not (evidence.credits.get(at + 1) is some(next) and next.day < lapse) { days.push(lapse) }
   }
 

@@ -1,7 +1,7 @@
 import ./approval { Credit }
 import ./fixtures {
-  Event, Person, add_job, ann, assessment, basics, ben, certify, day, firm_after, january,
-  small_firm,
+  Event, Person, add_job, ann, assessment, basics, ben, certify, change_limit, day, firm_after,
+  january, small_firm,
 }
 import ./ledger { Ledger }
 import ./random_firms { random_firm }
@@ -181,4 +181,21 @@ test "a job ends a lapse on a kept route, but not for someone who had lapsed on 
   (last, status) = each(("2027-04-20", Status.approved), ("2027-04-21", Status.training))
   firm.models[0].routes[1].last_day = day(last)
   expect standing_of(firm, ben, "2027-05-02").status == status
+}
+
+test "each day has its own limit, measured from the last practice, in whatever order they came" {
+  var firm = firm_where_ben_trained()
+  change_limit(edit firm, "2027-02-01", 10)
+  change_limit(edit firm, "2027-02-05", 30)
+  change_limit(edit firm, "2027-03-01", none)
+  change_limit(edit firm, "2027-06-01", 100)
+  if each(false, true) { firm.models[0].limit_changes.reverse() }
+  expect bens_turns(firm)[1..7] == [
+    "2027-01-11 approved",
+    "2027-02-01 lapsed",
+    "2027-02-05 approved",
+    "2027-02-10 lapsed",
+    "2027-03-01 approved",
+    "2027-06-01 lapsed",
+  ]
 }

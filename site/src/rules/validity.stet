@@ -10,7 +10,7 @@ pub spec fn is_valid(register: Register) -> Bool {
     and has_no_repeats(register.models.map(it => unicode.name_key(it.name)))
     and has_no_repeats(register.installers.map(it => unicode.name_key(it.name)))
     and has_no_repeats(register.jobs.map(it => unicode.name_key(it.number)))
-    and register.models.all(it => has_valid_routes(register, it))
+    and register.models.all(it => has_valid_routes(register, it) and has_valid_limits(it))
     and register.installers.all(it => has_valid_certificates(register, it))
     and register.jobs.all(it => is_valid_job(register, it))
     and has_no_repeated_visit(register.jobs)
@@ -64,6 +64,12 @@ spec fn has_valid_dates(route: Route) -> Bool {
     } else {
       true
     }
+}
+
+spec fn has_valid_limits(model: Model) -> Bool {
+  has_no_repeats(model.limit_changes.map(it => it.id))
+    and has_no_repeats(model.limit_changes.map(it => it.from))
+    and every it in model.limit_changes { is_from_1980_to_2099(it.from) }
 }
 
 spec fn has_valid_certificates(register: Register, installer: Installer) -> Bool {
