@@ -71,6 +71,12 @@ fn record_changes(shift: Shift) -> List<Text> {
     :lifted => parts.push("Now approved with no end date")
   }
 
+  if shift.coming_day_lost is some(day) { parts.push("Won't be approved on {words.date(day)}") }
+  for spell in shift.coming {
+    end = if spell.last is some(last) { " until {words.date(last)}" } else { "" }
+    parts.push("Approved from {words.date(spell.first)}{end}")
+  }
+
   for (days, verb) in [(shift.days_lost, "lost"), (shift.days_gained, "gained")] {
     if days > 0 {
       parts.push("{days.with_noun("day", "days")} of approval {verb}")
@@ -86,7 +92,10 @@ fn record_changes(shift: Shift) -> List<Text> {
 fn is_loss(shift: Shift) -> Bool {
   (before, after) = (shift.before, shift.after)
   has_run_out = before.status != after.status and after.status is not :approved | :training
+  has_lost_route = before.status is :lapsed | :expired and after.status == :training
   shift.days_lost > 0
+    or shift.coming_day_lost is not none
+    or has_lost_route
     or shift.jobs_gained < 0
     or shift.ending is :sooner(_)
     or has_run_out

@@ -1,5 +1,7 @@
 import messages
-import ./rules/fixtures { add_job, ann, assessment, basics, ben, cal, certify, day, small_firm }
+import ./rules/fixtures {
+  add_job, ann, assessment, basics, ben, cal, certify, change_limit, day, small_firm,
+}
 import ./rules/plain { Diary }
 import ./rules/random_firms { all_days, random_firm, today }
 
@@ -138,4 +140,33 @@ test "a deletion lists just the approvals that it erases, whenever they held" (s
     shown = between(firm, Findings(firm, today), smaller)
     expect shown.map(it => "{it.tone}: {it.subject}") == erased
   }
+}
+
+// Ann lapsed on 12 October, and a limit of 300 days would keep her until 29 April.
+fn with_longer_limit(from: Str?) -> Register {
+  var firm = small_firm()
+  certify(edit firm, ann, assessment, "2026-07-03")
+  if from is some(date) { change_limit(edit firm, date, 300) }
+  firm
+}
+
+test "an approval that a coming change would begin, put off or call off is reported" {
+  (unchanged, sooner, later) =
+    (with_longer_limit(none), with_longer_limit("2027-03-07"), with_longer_limit("2027-03-08"))
+  expect lines(unchanged, sooner)
+    == ["gain: Ann, Volt: Approved from Mar 7, 2027 until Apr 29, 2027"]
+  expect lines(sooner, later) == [
+    "loss: Ann, Volt: Won't be approved on Mar 7, 2027 · Approved from Mar 8, 2027 until Apr 29, 2027",
+  ]
+  expect lines(sooner, unchanged) == ["loss: Ann, Volt: Won't be approved on Mar 7, 2027"]
+}
+
+test "missing a route's last day is a loss to someone who had lapsed on it" {
+  var firm = small_firm()
+  certify(edit firm, ann, assessment, "2026-07-01")
+  certify(edit firm, ben, basics, "2026-07-01")
+  for date in ["2026-07-05", "2026-07-10"] { add_job(edit firm, date, [ben], supervisor: ann) }
+  var closed = copy firm
+  closed.models[0].routes[1].last_day = day("2027-01-30")
+  expect lines(firm, closed) == ["loss: Ben, Volt: Lapsed → In training"]
 }

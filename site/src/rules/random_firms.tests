@@ -1,11 +1,12 @@
-// Firms made from a seed, in which everything varies: courses, models, limits, routes, leavers,
-// sites and bookings. They have few people and days, so that their records often interact.
+// Firms made from a seed, in which everything varies: courses, models, limits and routes with
+// their dates, leavers, sites and bookings. They have few people and days, so that their records
+// often interact.
 import random { Rng }
 import ./days { Day }
 import ./fixtures { day }
 import ./records {
-  Certificate, CertificateId, Course, CourseId, Installer, InstallerId, Job, JobId, Model, ModelId,
-  Register, Route, RouteId,
+  Certificate, CertificateId, Course, CourseId, Installer, InstallerId, Job, JobId, Keeping,
+  LimitChange, LimitChangeId, Model, ModelId, PracticeDays, Register, Route, RouteId,
 }
 
 const course_count = 3
@@ -32,14 +33,18 @@ pub fn random_firm(seed: u32) -> Register {
   for id in 0..=rng.below(3) { firm.models.push(random_model(edit rng, id)) }
   for id in 0..installer_count { firm.installers.push(random_installer(edit rng, id)) }
   for id in 0..rng.below(90) { firm.jobs.push(random_job(edit rng, id, firm)) }
+  for edit model in firm.models {
+    if rng.chance(0.6) { draw_dates(edit rng, edit model) }
+  }
+
   firm
 }
 
-// The same firm with one certificate, model or job redrawn, or with one last day set.
+// The same firm with one certificate, model, job or model's dates redrawn, or one last day set.
 pub fn corrected(take firm: Register, seed: u32) -> Register {
   var rng = random.stream(seed, 1)
   edit installer = firm.installers[rng.below(installer_count)]
-  match rng.below(5) {
+  match rng.below(7) {
     0 | 1 if not installer.certificates.is_empty() => {
       at = rng.below(installer.certificates.size)
       installer.certificates[at] = random_certificate(edit rng, at)
@@ -49,6 +54,10 @@ pub fn corrected(take firm: Register, seed: u32) -> Register {
       firm.jobs[at] = random_job(edit rng, at, firm)
     }
     3 => installer.last_day = random_day(edit rng)
+    4 | 5 => {
+      at = rng.below(firm.models.size)
+      draw_dates(edit rng, edit firm.models[at])
+    }
     else => {
       at = rng.below(firm.models.size)
       firm.models[at] = random_model(edit rng, at)
@@ -58,7 +67,7 @@ pub fn corrected(take firm: Register, seed: u32) -> Register {
   firm
 }
 
-fn random_day(edit rng: Rng) -> Day { first_day.plus(rng.below(busy_days)) }
+pub fn random_day(edit rng: Rng) -> Day { first_day.plus(rng.below(busy_days)) }
 
 fn random_model(edit rng: Rng, id: Int) -> Model {
   var model = Model { id: ModelId(id), name: "Model {id}" }
@@ -68,8 +77,40 @@ fn random_model(edit rng: Rng, id: Int) -> Model {
   model
 }
 
+fn draw_dates(edit rng: Rng, edit model: Model) {
+  for edit route in model.routes {
+    (one, other) = (random_day(edit rng), random_day(edit rng))
+    route.first_day = if rng.chance(0.3) { some(min(one, other)) } else { none }
+    route.last_day = if rng.chance(0.5) { some(max(one, other)) } else { none }
+    route.keeping = if route.last_day is some(last) {
+      random_keeping(edit rng, last)
+    } else {
+      :for_good
+    }
+  }
+
+  model.limit_changes.clear()
+  for id in 0..rng.below(4) {
+    change = random_limit_change(edit rng, id)
+    if model.limit_changes.all(it => it.from != change.from) { model.limit_changes.push(change) }
+  }
+}
+
+pub fn random_keeping(edit rng: Rng, last: Day) -> Keeping {
+  match rng.below(3) {
+    0 => :for_good
+    1 => :through(last.plus(rng.below(8)))
+    else => :not_at_all
+  }
+}
+
+pub fn random_limit_change(edit rng: Rng, id: Int) -> LimitChange {
+  practice_days = if rng.chance(0.75) { PracticeDays.of(1 + rng.below(8)) } else { none }
+  LimitChange { id: LimitChangeId(id), from: random_day(edit rng), practice_days }
+}
+
 // A model's first route usually needs no supervisor, or nobody would ever be approved.
-fn random_route(edit rng: Rng, id: Int) -> Route {
+pub fn random_route(edit rng: Rng, id: Int) -> Route {
   supervised_jobs = if id == 0 and rng.chance(0.9) { 0 } else { rng.below(4) }
   var courses = List<CourseId>()
   for course in 0..course_count {

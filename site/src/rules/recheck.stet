@@ -4,7 +4,7 @@ import ./approval { Evidence }
 import ./days { Day }
 import ./findings { Findings, Verdict }
 import ./records { InstallerId, Job, ModelId, Register }
-import ./standing { Standing, Turn }
+import ./standing { Spell, Standing, Turn }
 
 // The new last day of an approval that holds today or begins tomorrow, both before and after.
 pub type Ending = unmoved | sooner(Day) | later(Day) | lifted
@@ -16,6 +16,10 @@ pub data Shift {
   before: Standing,
   after: Standing,
   ending: Ending,
+  // A coming route or limit can start an approval after tomorrow. This is the first day that such
+  // an approval no longer has, and then those that are new or have new dates.
+  coming_day_lost: Day?,
+  coming: List<Spell>,
   // Days up to today on which they were approved and now weren't, and the reverse.
   days_lost: Int,
   days_gained: Int,
@@ -40,16 +44,29 @@ pub fn shifts(before: Findings, after: Findings) -> List<Shift> {
 fn compare(before: Evidence, after: Evidence, today: Day) -> Shift {
   (old_turns, new_turns) = (standing.timeline(before), standing.timeline(after))
   tomorrow = today.plus(1)
+  (old_coming, new_coming) = (spells_after(old_turns, tomorrow), spells_after(new_turns, tomorrow))
   Shift {
     person: after.installer.id,
     model: after.model.id,
     before: Standing(before, today),
     after: Standing(after, today),
     ending: compare_endings(old_turns, new_turns, today),
+    coming_day_lost: old_coming.filter_map(it => first_day_lost(it, new_turns)).min(),
+    coming: new_coming.filter(it => not old_coming.has(it)),
     days_lost: days_approved_only_in(old_turns, new_turns, tomorrow),
     days_gained: days_approved_only_in(new_turns, old_turns, tomorrow),
     jobs_gained: after.supervised_jobs(tomorrow) - before.supervised_jobs(tomorrow),
   }
+}
+
+fn spells_after(turns: [Turn], day: Day) -> List<Spell> {
+  standing.spells(turns).filter(it => it.first > day)
+}
+
+fn first_day_lost(spell: Spell, turns: [Turn]) -> Day? {
+  if not approves(turns, spell.first) { return spell.first }
+  lost = (try last_approved_day(turns, spell.first)).plus(1)
+  if lost <= (spell.last else lost) { lost } else { none }
 }
 
 fn compare_endings(before: [Turn], after: [Turn], today: Day) -> Ending {
@@ -74,6 +91,8 @@ fn Shift.matters(self) -> Bool {
   was_never_begun = [@before.status, @after.status].all(it => it is :unapproved | :left)
   (@before.status != @after.status and not was_never_begun)
     or @ending is not :unmoved
+    or @coming_day_lost is not none
+    or not @coming.is_empty()
     or @before.is_approved_next_day() != @after.is_approved_next_day()
     or (@days_lost, @days_gained, @jobs_gained) != (0, 0, 0)
 }

@@ -19,6 +19,9 @@ pub const warning_days = 30
 // A status that begins on a day, and lasts until the next turn.
 pub data Turn { day: Day, status: Status }
 
+// An unbroken run of approved days.
+pub data Spell { first: Day, last: Day? }
+
 pub data Standing {
   key model: ModelId,
   day: Day,
@@ -113,6 +116,17 @@ pub fn timeline(evidence: Evidence) -> List<Turn> {
   }
 
   turns
+}
+
+pub fn spells(turns: [Turn]) -> List<Spell> {
+  var found = List<Spell>()
+  for at, turn in turns {
+    if turn.status == :approved {
+      found.push(Spell { first: turn.day, last: turns.get(at + 1)?.day.plus(-1) })
+    }
+  }
+
+  found
 }
 
 // The only days on which a status can change.
