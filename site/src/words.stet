@@ -80,6 +80,8 @@ pub fn change(register: Register, change: Change) -> Text {
   match change {
     :save(it) => "Saved {record(register, it)}"
     :remove(it) => "Deleted {record(register, it)}"
+    :revise(owner, it, revision) =>
+      "Changed the route “{it.name}” to {model(register, owner)} from {date(revision.from)}"
   }
 }
 

@@ -2,7 +2,8 @@
 import ./checks { Refusal }
 import ./days { Day }
 import ./records {
-  Certificate, Course, Installer, InstallerId, Job, LimitChange, Model, ModelId, Register, Route,
+  Certificate, Course, Installer, InstallerId, Job, LimitChange, Model, ModelId, Register, Revision,
+  Route,
 }
 
 part outcome
@@ -16,8 +17,12 @@ pub type Record =
   | certificate(holder: InstallerId, certificate: Certificate)
   | job(Job)
 
-// Saving replaces the record that has the same id, or adds one if there's none.
-pub type Change = save(Record) | remove(Record)
+// Saving replaces the record that has the same id, or adds one if there's none. Revising a route
+// closes it, and opens its successor the next day.
+pub type Change =
+  | save(Record)
+  | remove(Record)
+  | revise(model: ModelId, route: Route, revision: Revision)
 
 // `seen` is the record as it was shown to whoever made the change, or none if they're adding one.
 pub fn apply(take register: Register, change: Change, seen: Record?, today: Day) -> Register
@@ -35,6 +40,7 @@ pub fn apply(take register: Register, change: Change, seen: Record?, today: Day)
   match change {
     :save(record) => save(edit register, record, today)
     :remove(record) => remove(edit register, record)
+    :revise(owner, route, revision) => revise(edit register, owner, route, revision)
   }
 
   checks.check(register)
@@ -119,6 +125,19 @@ fn save(edit register: Register, record: Record, today: Day) {
       put(edit register.jobs, job, it => it.id == job.id)
     }
   }
+}
+
+fn revise(edit register: Register, owner: ModelId, route: Route, revision: Revision) {
+  claim if succeeds { is_revised(old register, owner, route, revision, register) }
+
+  if route.last_day is not none { fail Refusal.already_closed }
+  if not revision.from.is_readable() { fail Refusal.rule_out_of_range }
+  if not route.has_opened_by(revision.from.plus(-1)) { fail Refusal.revised_too_soon }
+  model = register.models.find_where(it => it.id == owner) else fail Refusal.missing_record
+  edit routes = register.models[model].routes
+  at = routes.find(route) else fail Refusal.out_of_date
+  routes[at] = route.closed_for(revision)
+  routes.insert(at + 1, route.successor(revision))
 }
 
 fn put<T>(edit records: List<T>, take record: T, is_same: fn(T) -> Bool) {

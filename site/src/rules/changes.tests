@@ -1,3 +1,8 @@
+import random
+import ./findings { Findings }
+import ./random_firms { all_days, random_firm }
+import ./records { Keeping }
+import ./standing
 import ./fixtures { add_job, ann, assessment, ben, cal, certify, day, january, small_firm }
 
 fn firm() -> Register {
@@ -133,4 +138,75 @@ test "a change of limit can be corrected and deleted, outlasts its model's form,
     == [corrected]
   second = LimitChange { ..corrected, id: 2 }
   expect apply(register, :save(:limit(1, second)), none, today) fails Refusal.repeated_limit
+}
+
+fn revised(register: Register, at: Int, from: Str, keeping: Keeping = :for_good) -> Register {
+  revision = Revision { from: day(from), keeping, id: 7, courses: [assessment], supervised_jobs: 4 }
+  apply(register, :revise(1, register.models[0].routes[at], revision), none, day("2027-03-01"))
+}
+
+test "changing a route from a date closes it the day before, and opens a copy" {
+  [assessed, route] = firm().models[0].routes else panic("the small firm has two routes")
+  expect revised(firm(), 1, "2027-04-01", keeping: :not_at_all).models[0].routes == [
+    assessed,
+    Route { ..route, last_day: day("2027-03-31"), keeping: :not_at_all },
+    Route {
+      id: 7,
+      name: "On the job",
+      courses: [assessment],
+      supervised_jobs: 4,
+      first_day: day("2027-04-01"),
+    },
+  ]
+}
+
+test "a route can't be changed once it has a last day, or in a way that makes no sense" {
+  register = revised(firm(), 1, "2027-04-01")
+  expect revised(register, 1, "2027-03-01") fails Refusal.already_closed
+  expect revised(register, 2, "2027-04-01") fails Refusal.revised_too_soon
+  expect revised(register, 2, "2027-04-02") fails Refusal.repeated_id
+  expect revised(firm(), 1, "1980-01-01") fails Refusal.rule_out_of_range
+  expect revised(
+    firm(),
+    1,
+    "2027-04-01",
+    keeping: :through(day("2027-03-30")),
+  ) fails Refusal.keeping_too_short
+}
+
+// Every status, count of supervised jobs and verdict before a day, with and without bookings.
+fn answers_before(register: Register, end: Day) -> List<Text> {
+  found = Findings(register, random_firms.today)
+  var answers = register.jobs.filter(job => job.day < end).map(job => "{found.verdict(job)}")
+  for ledger in found.recorded + found.forecast {
+    for installer in register.installers {
+      evidence = ledger.evidence(installer.id)
+      for date in all_days.filter(it => it < end) {
+        answers.push("{standing.status_on(evidence, date)} {evidence.supervised_jobs(date)}")
+      }
+    }
+  }
+
+  answers
+}
+
+test "changing a route or a limit from a date changes no answer about an earlier day" (seed: u32) {
+  var rng = random.stream(seed, 2)
+  register = random_firm(seed)
+  model = register.models[0]
+  limit = random_firms.random_limit_change(edit rng, 9)
+  from = limit.from
+  var changes = List<Change>()
+  if model.limit_changes.all(it => it.from != from) { changes.push(:save(:limit(model.id, limit))) }
+  for route in model.routes {
+    if route.last_day is not none or (route.first_day is some(first) and first >= from) { continue }
+    Route { id, courses, supervised_jobs, .. } = random_firms.random_route(edit rng, 9)
+    keeping = random_firms.random_keeping(edit rng, from.plus(-1))
+    changes.push(:revise(model.id, route, Revision { from, keeping, id, courses, supervised_jobs }))
+  }
+
+  expected = answers_before(register, from)
+  for change in changes {
+    expect answers_before(apply(register, change, none, random_firms.today), from) == expected
+  }
 }

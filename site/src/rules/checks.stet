@@ -21,6 +21,8 @@ pub table Refusal      | message: Str {
   empty_route          | "A route needs a course or a supervised job, or it would approve everyone."
   rule_out_of_range    | "A route's or a limit's dates have to be from 1980 to 2099."
   closes_before_open   | "A route's last day can't be before its first."
+  revised_too_soon     | "The route's last day would be before its first. Choose a later date, or edit the route to correct all its days."
+  already_closed       | "This route already has a last day, so it can't be changed from a date."
   keeping_too_short    | "Keeping can't end before the route's last day."
   overlapping_routes   | "Two routes with the same name can't be open on the same day."
   repeated_limit       | "A model can't have two practice limits from the same date."

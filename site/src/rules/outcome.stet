@@ -12,7 +12,39 @@ pub spec fn is_outcome(before: Register, change: Change, after: Register) -> Boo
           and not is_same_record(other, record)
           and not belongs_to(other, record))
     }
+    :revise(owner, route, revision) => is_revised(before, owner, route, revision, after)
   }
+}
+
+// The route ends the day before, a copy with the new requirements follows it, and that's all.
+spec fn is_revised(
+  before: Register,
+  owner: ModelId,
+  route: Route,
+  revision: Revision,
+  after: Register,
+) -> Bool {
+  closed = Route { ..route, last_day: revision.from.plus(-1), keeping: revision.keeping }
+  opened = Route {
+    id: revision.id,
+    name: route.name,
+    courses: revision.courses,
+    supervised_jobs: revision.supervised_jobs,
+    first_day: revision.from,
+  }
+
+  route.last_day is none
+    and after == Register { ..before, models: after.models }
+    and after.models.size == before.models.size
+    and any place, model in before.models {
+      routes = after.models[place].routes
+      model.id == owner
+        and (every at, it in before.models { at == place or after.models[at] == it })
+        and after.models[place] == Model { ..model, routes }
+        and any at, it in model.routes {
+          it == route and routes == model.routes[..at] + [closed, opened] + model.routes[at + 1..]
+        }
+    }
 }
 
 // A model's routes and changes of limit, and an installer's certificates, are records of their own.

@@ -53,6 +53,17 @@ pub data Route {
   keeping: Keeping = :for_good,
 }
 
+// A route's new requirements from a day on.
+pub data Revision {
+  from: Day,
+  // How long the old route is kept.
+  keeping: Keeping,
+  // These are the new route's.
+  id: RouteId,
+  courses: List<CourseId>,
+  supervised_jobs: JobCount,
+}
+
 // A model's practice limit from a day on, until its next change.
 pub data LimitChange { key id: LimitChangeId, from: Day, practice_days: PracticeDays? = none }
 
@@ -134,6 +145,23 @@ pub fn Route.kept_until(self) -> Day? {
     :for_good => none
     :through(end) => end
     :not_at_all => last
+  }
+}
+
+pub fn Route.closed_for(self, revision: Revision) -> Route {
+  Route { ..self, last_day: revision.from.plus(-1), keeping: revision.keeping }
+}
+
+pub fn Route.successor(self, revision: Revision) -> Route {
+  Revision { from, id, courses, supervised_jobs, .. } = revision
+  Route {
+    id,
+    name: @name,
+    courses,
+    supervised_jobs,
+    first_day: from,
+    last_day: none,
+    keeping: :for_good,
   }
 }
 
