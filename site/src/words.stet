@@ -4,7 +4,7 @@ import ./rules/approval { Role }
 import ./rules/changes { Change, Record }
 import ./rules/days { Day }
 import ./rules/progress { Progress }
-import ./rules/records { CourseId, InstallerId, JobId, ModelId, Register }
+import ./rules/records { CourseId, InstallerId, JobId, ModelId, Register, Route }
 import ./rules/standing { Standing }
 
 pub fn date(day: Day) -> Text { locale.date(day.date()) }
@@ -12,6 +12,22 @@ pub fn date(day: Day) -> Text { locale.date(day.date()) }
 pub fn distance(day: Day, today: Day) -> Text {
   days = day.days_since(today).abs().with_noun("day", "days")
   if day < today { "{days} ago" } else if day > today { "In {days}" } else { "Today" }
+}
+
+// This is empty if there's neither a first day nor a last.
+pub fn period(first: Day?, last: Day?) -> Text {
+  match (first, last) {
+    (some(start), some(end)) => "from {date(start)} to {date(end)}"
+    (some(start), none) => "from {date(start)}"
+    (none, some(end)) => "until {date(end)}"
+    (none, none) => ""
+  }
+}
+
+// Goes after a route's name, to tell it from others of that name.
+pub fn route_dates(route: Route) -> Text {
+  dates = period(route.first_day, route.last_day)
+  if dates.is_empty() { "" } else { " ({dates})" }
 }
 
 // A few words to go under a status.
@@ -89,7 +105,7 @@ pub fn record(register: Register, record: Record) -> Text {
   match record {
     :course(it) => "the course {it.name}"
     :model(it) => "the model {it.name}"
-    :route(owner, it) => "the route “{it.name}” to {model(register, owner)}"
+    :route(owner, it) => "the route “{it.name}” to {model(register, owner)}{route_dates(it)}"
     :limit(owner, it) => "the practice limit for {model(register, owner)} from {date(it.from)}"
     :installer(it) => it.name
     :certificate(holder, it) =>

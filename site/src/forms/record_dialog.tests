@@ -91,10 +91,14 @@ test "a form that's saved untouched changes nothing, though no field has a new r
   firm.installers[0].team = "North"
   firm.installers[0].last_day = day("2027-02-01")
   firm.installers[0].certificates[0].reference = "C-1"
+  firm.models[0].routes[0].first_day = day("2026-01-01")
+  firm.models[0].routes[0].last_day = day("2027-01-31")
+  firm.models[0].routes[0].keeping = :through(day("2027-04-30"))
   (address, button) = each(
     ("/courses", "Edit Assessment"),
     ("/models/1", "Edit details"),
     ("/models/1", "Edit On the job"),
+    ("/models/1", "Edit Assessed (from 1 Jan 2026 to 31 Jan 2027)"),
     ("/installers/1", "Edit details"),
     ("/installers/1", "Correct Assessment"),
     ("/jobs", "Edit J1"),

@@ -2,8 +2,10 @@ import text_search
 import widgets/combobox { Option }
 import ../office
 import ../rules/changes { Record }
+import ../rules/days { Day }
 import ../rules/records { CourseId, JobCount, ModelId, Name, Route, RouteId }
 import ../words
+import ./keeping_field { KeepingField, KeepingFields }
 import ./name_field { NameField }
 import ./record_dialog { RecordDialog }
 
@@ -14,6 +16,9 @@ pub view RouteForm(model: ModelId, existing: Route?) {
   var name: Text = existing?.name else ""
   var courses: List<CourseId> = existing?.courses else []
   var supervised_jobs: JobCount? = existing?.supervised_jobs else usual_supervised_jobs
+  var first_day: Day? = existing?.first_day
+  var last_day: Day? = existing?.last_day
+  var kept = KeepingFields(existing?.keeping else :for_good)
 
   fn draft() -> Record? {
     Record.route(model, Route {
@@ -21,6 +26,9 @@ pub view RouteForm(model: ModelId, existing: Route?) {
       name: try Name.of(@name.trim()),
       courses: @courses,
       supervised_jobs: try @supervised_jobs,
+      first_day: @first_day,
+      last_day: @last_day,
+      keeping: if @last_day is none { :for_good } else { try @kept.keeping() },
     })
   }
 
@@ -29,6 +37,16 @@ pub view RouteForm(model: ModelId, existing: Route?) {
     draft={draft()}
     existing={existing.map(it => Record.route(model, it))}
   >
+    <p class="muted scope">
+      if existing is some(route) {
+        "This corrects the route for all its days, past as well as future."
+        if route.last_day is none {
+          " To leave earlier days as they were, cancel and choose “Change from a date”."
+        }
+      } else {
+        "With no first day, a new route applies to the whole record, past as well as future."
+      }
+    </p>
     <div class="pair">
       <NameField label="Name" value={edit @name}/>
       <label>
@@ -36,7 +54,21 @@ pub view RouteForm(model: ModelId, existing: Route?) {
       </label>
     </div>
     <CoursePicker courses={edit @courses}/>
-    <small class="muted">"A route applies to the whole record, past as well as future."</small>
+    <div class="pair">
+      <label>
+        "First day"
+        <input type="date" aria-label="First day" value={edit @first_day}/>
+        <small>"Blank if it has always been open."</small>
+      </label>
+      <label>
+        "Last day"
+        <input type="date" aria-label="Last day" value={edit @last_day}/>
+        <small>"Blank if it stays open."</small>
+      </label>
+    </div>
+    if @last_day is not none {
+      <KeepingField label="Kept once it's closed" fields={edit @kept}/>
+    }
   </RecordDialog>
 }
 

@@ -1,8 +1,10 @@
 // The list of models, and each one's routes and lineage beside it.
 import icons { Icon }
 import router
+import ../calendar
 import ../forms/editor
 import ../office
+import ../rules/days { Day }
 import ../rules/findings { ledger_for }
 import ../rules/records { Model, ModelId, Register, Route }
 import ../words
@@ -10,6 +12,7 @@ import ./date_bar { DateBar }
 import ./edit_button { EditButton }
 import ./frame { Frame }
 import ./lineage_chart { LineageChart }
+import ./phase { Phase, PhaseBadge }
 
 view Models(children: view()) in Frame {
   <main class="split">
@@ -80,37 +83,58 @@ view Pane(model: Model) {
 }
 
 view Routes(model: Model) {
+  live approved = ledger_for(office.findings.recorded, model.id).approved_on(calendar.today)
+
   <div class="row">
     <h2>"Routes to approval"</h2>
     <button class="small end" on.click={editor.open(:route(model.id, none))}>
       <Icon name={icons.plus}/>"Add route"
     </button>
   </div>
-  if not has_first_route(office.register, model) {
+  if @approved.is_empty() and not has_first_route(office.register, model, calendar.today) {
     <p class="alert warning">
       "Nobody can be the first to be approved, so nobody can supervise. Add a route with a hands-on course and no supervised jobs."
     </p>
   }
   <div class="routes">
-    for route in model.routes {
-      <RouteCard route={route} on.open={editor.open(:route(model.id, route))}/>
+    for route in model.routes.sorted_by(it => Int(phase_of(it, calendar.today))) {
+      <RouteCard model={model.id} route={route}/>
     }
   </div>
 }
 
-// Whether there's a route that can be finished without a supervisor.
-fn has_first_route(register: Register, model: Model) -> Bool {
+fn phase_of(route: Route, today: Day) -> Phase { Phase(route.first_day, route.last_day, today) }
+
+// Whether there's a route that can be finished without a supervisor, today or later.
+fn has_first_route(register: Register, model: Model, today: Day) -> Bool {
   model.routes.any(route => {
+    starts = [today, route.first_day else today] + model.limit_changes.map(it => it.from)
+    days = starts.filter(day => day >= today and route.is_open_on(day))
     gives_practice = register.courses.any(it => it.is_hands_on and route.courses.has(it.id))
-    route.supervised_jobs == 0 and (gives_practice or model.practice_days is none)
+    route.supervised_jobs == 0 and days.any(day => gives_practice or model.limit_on(day) is none)
   })
 }
 
-view RouteCard(route: Route, on.open) {
+view RouteCard(model: ModelId, route: Route) {
+  name = "{route.name}{words.route_dates(route)}"
+  dates = words.period(route.first_day, route.last_day)
+
   <div class="card">
     <div class="row">
-      <h3>{route.name}</h3><EditButton aria-label="Edit {route.name}" on.click={on.open()}/>
+      <h3>{route.name}</h3>
+      <EditButton aria-label="Edit {name}" on.click={editor.open(:route(model, route))}/>
     </div>
+    <p class="dates">
+      <PhaseBadge phase={phase_of(route, calendar.today)}/>" "
+      if dates.is_empty() { "Always open" } else { "Open {dates}" }
+      if route.last_day is not none {
+        match route.keeping {
+          :for_good => ", then kept for good"
+          :through(end) => ", then kept through {words.date(end)}"
+          :not_at_all => ", and not kept"
+        }
+      }
+    </p>
     <ul>
       for course in route.courses {
         <li><Icon name={icons.award}/>{words.course(office.register, course)}</li>

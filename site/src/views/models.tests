@@ -105,3 +105,52 @@ test "a booked supervision whose day has passed isn't drawn" {
   tab.visit("/models/2")
   expect tab.count(css(".supervision")) == 8
 }
+
+test "a route's dates and keeping are saved, and shown as past, current or coming" {
+  tab = open_tab("/models/1")
+  expect tab.texts(css(".dates")) == ["Current Always open", "Current Always open"]
+  tab.click("Edit On the job")
+  tab.type("Last day", "2027-02-28")
+  tab.type("Kept once it's closed", "Through a date")
+  tab.type("Kept through", "2027-04-30")
+  tab.click("Save")
+  for (first, last) in [("2027-03-02", ""), ("2027-03-01", "2027-03-01")] {
+    tab.click("Add route")
+    tab.type("Name", "On the job")
+    tab.type("First day", first)
+    tab.type("Last day", last)
+    tab.click("Save")
+  }
+
+  expect tab.texts(css(".dates")) == [
+    "Current Always open",
+    "Current Open from 1 Mar 2027 to 1 Mar 2027, then kept for good",
+    "Coming Open from 2 Mar 2027",
+    "Past Open until 28 Feb 2027, then kept through 30 Apr 2027",
+  ]
+}
+
+test "a closed first route only brings the warning if it leaves nobody to supervise" {
+  tab = open_tab("/models/4")
+  tab.click("Edit On the job")
+  tab.type("Last day", "2027-02-28")
+  tab.click("Save")
+  tab.click("Edit Factory assessed")
+  tab.type("Last day", "2027-02-28")
+  is_kept = each(true, false)
+  tab.type("Kept once it's closed", if is_kept { "For good" } else { "Not at all" })
+  tab.click("Save")
+  expect tab.count(css(".alert.warning")) == Int(not is_kept)
+  tab.visit("/installers/1")
+  expect tab.texts(css("summary .standing"))[3]
+    == if is_kept { "Approved until 21 Apr 2027" } else { "Not approved no open route" }
+}
+
+test "a route's form doesn't take a date outside 1980 to 2099 for a blank one" {
+  tab = open_tab("/models/1")
+  tab.click("Edit On the job")
+  tab.type("Supervised jobs", "4")
+  tab.type(each("First day", "Last day"), each("1979-12-31", "2100-01-01"))
+  tab.click("Save")
+  expect tab.count(css("dialog")) == 1 and tab.stored(:unsent, "register") is none
+}

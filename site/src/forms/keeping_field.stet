@@ -1,0 +1,43 @@
+// How long a closed route is kept.
+import ../rules/days { Day }
+import ../rules/records { Keeping }
+
+pub table Length | label: Str {
+  for_good       | "For good"
+  through        | "Through a date"
+  not_at_all     | "Not at all"
+}
+
+pub data KeepingFields { length: Length, end: Day? = none }
+
+pub fn KeepingFields.new(keeping: Keeping) -> KeepingFields {
+  match keeping {
+    :for_good => KeepingFields { length: :for_good }
+    :through(end) => KeepingFields { length: :through, end }
+    :not_at_all => KeepingFields { length: :not_at_all }
+  }
+}
+
+// This is none until the date has been filled in.
+pub fn KeepingFields.keeping(self) -> Keeping? {
+  match @length {
+    :for_good => Keeping.for_good
+    :through => Keeping.through(try @end)
+    :not_at_all => Keeping.not_at_all
+  }
+}
+
+pub view KeepingField(label: Str, edit fields: KeepingFields) {
+  <div class="pair">
+    <label>
+      {label}
+      <select aria-label={label} value={edit @fields.length}>
+        for it in Length.all { <option value={it.name}>{it.label}</option> }
+      </select>
+      <small>"By whoever meets it on its last day."</small>
+    </label>
+    if @fields.length == :through {
+      <label>"Kept through" <input type="date" required value={edit @fields.end}/></label>
+    }
+  </div>
+}
