@@ -1,13 +1,17 @@
 // The one form that's open, which any screen can ask for.
 import router
 import ../rules/changes { Change }
-import ../rules/records { Certificate, Course, Installer, InstallerId, Model, ModelId, Route }
+import ../rules/records {
+  Certificate, Course, Installer, InstallerId, LimitChange, Model, ModelId, Route,
+}
 import ./certificate_form { CertificateForm }
 import ./course_form { CourseForm }
 import ./installer_form { InstallerForm }
 import ./job_fields { JobFields }
 import ./job_form { JobForm }
+import ./limit_form { LimitForm }
 import ./model_form { ModelForm }
+import ./revision_form { RevisionForm }
 import ./route_form { RouteForm }
 
 // A form that's given no record adds one.
@@ -18,6 +22,8 @@ pub type Form =
   | course(Course?)
   | model(Model?)
   | route(model: ModelId, existing: Route?)
+  | revision(model: ModelId, route: Route)
+  | limit(model: ModelId, existing: LimitChange?)
 
 var current: Form? = none
 
@@ -51,6 +57,8 @@ pub view Editor() {
     :course(existing) => <CourseForm key={@times_opened} existing={existing}/>
     :model(existing) => <ModelForm key={@times_opened} existing={existing}/>
     :route(model, existing) => <RouteForm key={@times_opened} model={model} existing={existing}/>
+    :revision(model, route) => <RevisionForm key={@times_opened} model={model} route={route}/>
+    :limit(model, existing) => <LimitForm key={@times_opened} model={model} existing={existing}/>
     :installer(existing) => <InstallerForm key={@times_opened} existing={existing}/>
     :job(start) => <JobForm key={@times_opened} start={start}/>
     :certificate(holder, existing) => <CertificateForm

@@ -40,5 +40,10 @@ pub view ModelForm(existing: Model?) {
       "Days without practice before approval lapses"
       <input inputmode="numeric" placeholder="Never lapses" value={edit @practice_days}/>
     </label>
+    if existing is not none {
+      <small class="muted scope">
+        "This corrects the model's first limit for all its days. To leave earlier days as they were, cancel and choose “Change from a date”."
+      </small>
+    }
   </RecordDialog>
 }

@@ -16,13 +16,22 @@ type Outcome = incomplete | refused(Refusal) | accepted(List<Effect>)
 // `draft` is what the fields hold, once they make a whole record. `existing` is the record as it
 // was when the form opened, or none for a new one.
 pub view RecordDialog(title: Str, draft: Record?, existing: Record?, children: view()) {
+  <ChangeDialog title={title} draft={draft.map(it => Change.save(it))} existing={existing}>
+    children()
+  </ChangeDialog>
+}
+
+// The same for a form that does more than save its record.
+pub view ChangeDialog(
+  title: Str,
+  draft: Change?,
+  existing: Record?,
+  can_delete: Bool = true,
+  children: view(),
+) {
   var is_deleting = false
   var has_tried = false
-  live change = if @is_deleting {
-    existing.map(it => Change.remove(it))
-  } else {
-    draft.map(it => Change.save(it))
-  }
+  live change = if @is_deleting { existing.map(it => Change.remove(it)) } else { draft }
 
   live outcome = try_out(office.register, office.findings, @change, existing)
 
@@ -52,7 +61,9 @@ pub view RecordDialog(title: Str, draft: Record?, existing: Record?, children: v
         :refused(refusal) => if @has_tried or @is_deleting or refusal == :out_of_date {
           <p class="alert danger" role="alert">{refusal.message}</p>
         }
-        :accepted(found) if @is_deleting or draft != existing => <Preview effects={found}/>
+        :accepted(found) if @is_deleting or draft != existing.map(it => Change.save(it)) => <Preview
+          effects={found}
+        />
         else => {}
       }
       if @is_deleting {
@@ -62,7 +73,7 @@ pub view RecordDialog(title: Str, draft: Record?, existing: Record?, children: v
         </footer>
       } else {
         <footer>
-          if existing is not none {
+          if can_delete and existing is not none {
             <button type="button" class="ghost delete" on.click={@is_deleting = true}>
               "Delete"
             </button>

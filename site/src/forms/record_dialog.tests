@@ -1,6 +1,8 @@
 import json
 import test_tabs { BrowserTab, css, open_tab, role, wait }
-import ../rules/fixtures { add_job, ann, assessment, ben, cal, certify, day, small_firm }
+import ../rules/fixtures {
+  add_job, ann, assessment, ben, cal, certify, change_limit, day, small_firm,
+}
 import ../saved { Saved }
 
 with test_tabs
@@ -94,11 +96,15 @@ test "a form that's saved untouched changes nothing, though no field has a new r
   firm.models[0].routes[0].first_day = day("2026-01-01")
   firm.models[0].routes[0].last_day = day("2027-01-31")
   firm.models[0].routes[0].keeping = :through(day("2027-04-30"))
+  change_limit(edit firm, "2027-02-01", none)
+  change_limit(edit firm, "2027-05-01", 90)
   (address, button) = each(
     ("/courses", "Edit Assessment"),
     ("/models/1", "Edit details"),
     ("/models/1", "Edit On the job"),
     ("/models/1", "Edit Assessed (from 1 Jan 2026 to 31 Jan 2027)"),
+    ("/models/1", "Correct the limit from 1 Feb 2027"),
+    ("/models/1", "Correct the limit from 1 May 2027"),
     ("/installers/1", "Edit details"),
     ("/installers/1", "Correct Assessment"),
     ("/jobs", "Edit J1"),

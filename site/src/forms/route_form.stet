@@ -72,7 +72,7 @@ pub view RouteForm(model: ModelId, existing: Route?) {
   </RecordDialog>
 }
 
-view CoursePicker(edit courses: List<CourseId>) {
+pub view CoursePicker(edit courses: List<CourseId>) {
   var search = ""
   live matches = office.register.courses.filter(it => text_search.contains(it.name, @search))
 

@@ -10,5 +10,6 @@
 .card ul { display: grid; gap: 0.25rem; margin: 0.375rem 0 0; padding: 0; list-style: none; }
 .card li { display: flex; align-items: center; gap: 0.5rem; margin: 0; }
 .card li > :global(svg) { color: var(--primary-text); }
+.revise { margin-top: 0.75rem; }
 
 .lineage { margin-top: 2rem; }

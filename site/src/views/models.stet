@@ -11,6 +11,7 @@ import ../words
 import ./date_bar { DateBar }
 import ./edit_button { EditButton }
 import ./frame { Frame }
+import ./limits { Limits }
 import ./lineage_chart { LineageChart }
 import ./phase { Phase, PhaseBadge }
 
@@ -61,7 +62,7 @@ view Pane(model: Model) {
       <hgroup>
         <h1>{model.name}</h1>
         <p>
-          if model.practice_days is some(days) {
+          if model.limit_on(calendar.today) is some(days) {
             "Approval lapses after {days.with_noun("day", "days")} without practice."
           } else {
             "Approval doesn't lapse for lack of practice."
@@ -71,6 +72,7 @@ view Pane(model: Model) {
       <button class="end" on.click={editor.open(:model(model))}>"Edit details"</button>
     </header>
     <Routes model={model}/>
+    <Limits model={model}/>
     <hgroup class="lineage">
       <h2>"Who trained whom"</h2>
       <p>
@@ -146,5 +148,14 @@ view RouteCard(model: ModelId, route: Route) {
         </li>
       }
     </ul>
+    if route.last_day is none {
+      <button
+        class="small revise"
+        aria-label="Change from a date: {name}"
+        on.click={editor.open(:revision(model, route))}
+      >
+        "Change from a date"
+      </button>
+    }
   </div>
 }

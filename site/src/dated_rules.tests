@@ -1,0 +1,267 @@
+// Routes and limits that change from a date, as the office would use them on the sample firm.
+// Today is 1 March 2027.
+import test_tabs { BrowserTab, css, open_tab, role, wait }
+
+with test_tabs
+
+// The sample's people, in the order of their ids.
+type Person = maya | tom | priya | callum | sofia | dev | hannah | gareth | zara | owen
+
+const on_the_job: List<Person> = [:priya, :callum, :sofia, :hannah, :gareth]
+const limit_field = "Days without practice before approval lapses"
+
+fn change_route(
+  tab: BrowserTab,
+  jobs: Int,
+  from: Str,
+  kept: Str = "For good",
+  through: Str? = none,
+) {
+  tab.visit("/models/1")
+  tab.click("Change from a date: On the job")
+  tab.type("From", from)
+  tab.type("Supervised jobs", "{jobs}")
+  tab.type("The old route is kept", kept)
+  if through is some(date) { tab.type("Kept through", date) }
+  tab.click("Save")
+}
+
+fn change_limit(tab: BrowserTab, days: Str, from: Str, model: Int = 1) {
+  tab.visit("/models/{model}")
+  tab.click("Change from a date: practice limit")
+  tab.type("From", from)
+  tab.type(limit_field, days)
+  tab.click("Save")
+}
+
+// Opens someone's pane on a date, and reads their standing with a model.
+fn standing(
+  tab: BrowserTab,
+  person: Person,
+  date: Str,
+  counts_bookings: Bool = false,
+  model: Int = 1,
+) -> Text {
+  tab.visit("/installers/{Int(person) + 1}")
+  tab.type("Standing on", date)
+  tab.press("enter")
+  if counts_bookings { tab.click("Count bookings") }
+  tab.texts(css("summary .standing"))[model - 1]
+}
+
+fn board(tab: BrowserTab) -> List<Text> {
+  tab.visit("/")
+  tab.texts(css(".standing"))
+}
+
+fn verdict(tab: BrowserTab, number: Str) -> Text {
+  tab.visit("/jobs")
+  tab.type("Search", number)
+  wait(1s)
+  tab.texts(css("tbody .badge")).join(", ")
+}
+
+fn last_effects(tab: BrowserTab) -> List<Text> {
+  tab.visit("/history")
+  tab.texts(css(".entries > li:first-child :is(.effects li, div > small)"))
+}
+
+test "a route that's tightened from next month leaves today alone, and is kept by those who meet it" {
+  tab = open_tab("/")
+  before = board(tab)
+  change_route(tab, 4, "2027-04-01")
+  expect board(tab) == before and tab.texts(css(".count b"))[0] == "8"
+  expect last_effects(tab) == ["No approval changed."]
+  expect tab.texts(css(".entries h2"))
+    == ["Changed the route “On the job” to Wren 7 from 1 Apr 2027"]
+  expect standing(tab, :zara, "2027-03-31") == "In training needs 1 job"
+  expect standing(tab, :zara, "2027-04-01") == "In training needs 2 jobs"
+  expect standing(tab, :priya, "2027-04-01") == "Approved until 19 Aug 2027"
+  expect standing(tab, :zara, "2027-04-01", counts_bookings: true) == "Approved until 5 Sept 2027"
+}
+
+test "one Undo brings back the single undated route" {
+  tab = open_tab("/")
+  change_route(tab, 4, "2027-04-01")
+  expect tab.texts(css(".dates")) == [
+    "Current Open until 31 Mar 2027, then kept for good",
+    "Current Always open",
+    "Coming Open from 1 Apr 2027",
+  ]
+  expect tab.count(css(".revise")) == 2
+  tab.click("Undo")
+  expect tab.texts(css(".dates")) == ["Current Always open", "Current Always open"]
+  expect tab.texts(css(".card:first-child li")).last() == "3 supervised jobs"
+}
+
+test "a booking on the old route's last day is too late, and one the day before is in time" {
+  (from, expected) =
+    each(("2027-03-10", "In training needs 1 job"), ("2027-03-11", "Approved until 5 Sept 2027"))
+  tab = open_tab("/")
+  change_route(tab, 4, from)
+  expect standing(tab, :zara, "2027-03-10", counts_bookings: true) == expected
+}
+
+test "correcting a certificate changes who keeps a route" {
+  tab = open_tab("/")
+  change_route(tab, 4, "2027-03-10")
+  expect standing(tab, :dev, "2027-03-26") == "Certificate expired needs 1 course"
+  tab.click(role(:tab, "Certificates"))
+  tab.click("Correct Wiring Regulations")
+  tab.type("Valid until", "2027-03-08")
+  tab.click("Save")
+  expect standing(tab, :dev, "2027-03-26") == "In training needs 1 course, 1 job"
+}
+
+test "approval ends when the keeping does, except for those who have another route" {
+  tab = open_tab("/")
+  assessed = [Person.maya, :tom].map(it => standing(tab, it, "2027-05-01"))
+  change_route(tab, 4, "2027-04-01", kept: "Through a date", through: "2027-04-30")
+  for person in on_the_job {
+    expect standing(tab, person, "2027-03-01") == "Approved until 30 Apr 2027"
+    expect standing(tab, person, "2027-05-01") == "In training needs 1 job"
+  }
+
+  expect [Person.maya, :tom].map(it => standing(tab, it, "2027-05-01")) == assessed
+}
+
+test "approval ends with a route that isn't kept at all" {
+  tab = open_tab("/")
+  change_route(tab, 4, "2027-04-01", kept: "Not at all")
+  for person in on_the_job {
+    expect standing(tab, person, "2027-03-01") == "Approved ends in 30 days"
+  }
+}
+
+test "a route that's eased from today approves from today, and excuses no earlier job" {
+  tab = open_tab("/")
+  change_route(tab, 1, "2027-03-01")
+  expect standing(tab, :zara, "2027-02-28") == "In training approved the next day"
+  expect standing(tab, :zara, "2027-03-01") == "Approved until 14 Jul 2027"
+  expect standing(tab, :owen, "2027-03-01") == "In training needs 1 course"
+  for number in ["J-1086", "J-1091"] { expect verdict(tab, number) == "Done without cover" }
+}
+
+test "a shorter limit lapses people from its first day, until it's deleted" {
+  tab = open_tab("/")
+  change_limit(tab, "90", "2027-05-01")
+  for person in [Person.tom, :callum, :sofia] {
+    expect standing(tab, person, "2027-03-01") == "Approved until 30 Apr 2027"
+    expect standing(tab, person, "2027-05-01") == "Lapsed needs 1 job"
+  }
+
+  expect standing(tab, :gareth, "2027-03-01") == "Approved until 9 May 2027"
+  expect standing(tab, :maya, "2027-03-01") == "Approved until 15 May 2027"
+  expect last_effects(tab).all(it => it.contains("Wren 7: Now approved until"))
+  tab.visit("/models/1")
+  tab.click("Correct the limit from 1 May 2027")
+  tab.click("Delete")
+  tab.click("Delete it")
+  expect standing(tab, :tom, "2027-03-01") == "Approved until 18 Jul 2027"
+}
+
+test "a longer limit brings someone back on its first day, and covers their booking" {
+  tab = open_tab("/")
+  change_limit(tab, "240", "2027-03-07", model: 2)
+  expect last_effects(tab)
+    .has("Gareth Pugh, Kestrel 22: Approved from 7 Mar 2027 until 14 May 2027")
+  expect standing(tab, :gareth, "2027-03-06", model: 2) == "Lapsed approved the next day"
+  expect standing(tab, :gareth, "2027-03-07", model: 2) == "Approved until 14 May 2027"
+  expect verdict(tab, "J-1100") == "Covered"
+  tab.visit("/models/2")
+  tab.click("Correct the limit from 7 Mar 2027")
+  tab.type("From", "2027-03-08")
+  tab.click("Save")
+  expect verdict(tab, "J-1100") == "Not covered"
+}
+
+test "a model's pane has its past, current and coming limits, and is headed by today's" {
+  tab = open_tab("/")
+  change_limit(tab, "", "2027-03-02")
+  change_limit(tab, "90", "2027-03-01")
+  expect tab.texts(css(".limits li")) == [
+    "180 days In force until 28 Feb 2027 Past",
+    "90 days In force from 1 Mar 2027 to 1 Mar 2027 Current",
+    "Never lapses In force from 2 Mar 2027 Coming",
+  ]
+  expect tab.is_visible("Approval lapses after 90 days without practice.")
+  tab.click("Correct the first limit")
+  tab.type(limit_field, "200")
+  tab.click("Save")
+  expect tab.texts(css(".limits li")).map(it => it.first_bytes(3)) == ["200", "90 ", "Nev"]
+}
+
+fn tab_with_both_changes() -> BrowserTab {
+  tab = open_tab("/")
+  change_route(tab, 4, "2027-04-01")
+  change_limit(tab, "90", "2027-05-01")
+  tab
+}
+
+test "dates that make no sense are refused with the reason, and nothing is saved" {
+  (button, fields, message) = each<(Str, List<(Str, Str)>, Str)>(
+    (
+      "Edit On the job (from 1 Apr 2027)",
+      [("First day", "2027-03-31")],
+      "Two routes with the same name can't be open on the same day.",
+    ),
+    (
+      "Edit On the job (from 1 Apr 2027)",
+      [("Last day", "2027-03-31")],
+      "A route's last day can't be before its first.",
+    ),
+    (
+      "Change from a date: On the job (from 1 Apr 2027)",
+      [("From", "2027-04-01")],
+      "The route's last day would be before its first. Choose a later date, or edit the route to correct all its days.",
+    ),
+    (
+      "Edit On the job (until 31 Mar 2027)",
+      [("Kept once it's closed", "Through a date"), ("Kept through", "2027-03-30")],
+      "Keeping can't end before the route's last day.",
+    ),
+    (
+      "Change from a date: practice limit",
+      [("From", "2027-05-01")],
+      "A model can't have two practice limits from the same date.",
+    ),
+    (
+      "Change from a date: Factory assessed",
+      [("From", "1980-01-01")],
+      "A route's or a limit's dates have to be from 1980 to 2099.",
+    ),
+  )
+  tab = tab_with_both_changes()
+  before = tab.stored(:unsent, "register")
+  tab.click(button)
+  for (field, text) in fields { tab.type(field, text) }
+  tab.click("Save")
+  expect tab.texts(css("dialog .alert")) == ["{message}"]
+  expect tab.stored(:unsent, "register") == before
+}
+
+test "when two tabs change one route from a date, only the first change is made" {
+  (first, second) = (open_tab("/models/1"), open_tab("/models/1"))
+  second.click("Change from a date: On the job")
+  second.type("From", "2027-05-01")
+  change_route(first, 4, "2027-04-01")
+  before = first.stored(:unsent, "register")
+  second.click("Save")
+  expect second.has_text(css("dialog .alert"), "has been changed or deleted")
+  expect second.stored(:unsent, "register") == before
+}
+
+test "a change of limit puts another tab's form for it out of date, but not its model's" {
+  (first, second) = (tab_with_both_changes(), open_tab("/models/1"))
+  is_same_limit = each(true, false)
+  second.click(if is_same_limit { "Correct the limit from 1 May 2027" } else { "Edit details" })
+  first.click("Correct the limit from 1 May 2027")
+  for (tab, days) in [(first, "60"), (second, "200")] {
+    tab.type(limit_field, days)
+    tab.click("Save")
+  }
+
+  first.reload()
+  expect first.texts(css(".limits li")).map(it => it.first_bytes(3))
+    == [if is_same_limit { "180" } else { "200" }, "60 "]
+}

@@ -1,0 +1,1 @@
+.heading { margin-top: 2rem; }
