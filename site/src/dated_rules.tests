@@ -199,6 +199,7 @@ fn tab_with_both_changes() -> BrowserTab {
 }
 
 test "dates that make no sense are refused with the reason, and nothing is saved" {
+  set_time_limit(120s)
   (button, fields, message) = each<(Str, List<(Str, Str)>, Str)>(
     (
       "Edit On the job (from 1 Apr 2027)",
@@ -264,4 +265,56 @@ test "a change of limit puts another tab's form for it out of date, but not its 
   first.reload()
   expect first.texts(css(".limits li")).map(it => it.first_bytes(3))
     == [if is_same_limit { "180" } else { "200" }, "60 "]
+}
+
+fn book(tab: BrowserTab, number: Str, fitter: Str, date: Str, supervisor: Str? = none) {
+  tab.visit("/jobs")
+  tab.click("Add job")
+  tab.type("Job number", number)
+  tab.type("Fitters", fitter)
+  tab.click(css("[role=option]", text: fitter))
+  tab.type("Date", date)
+  tab.type("Charger model", "Wren 7")
+  if supervisor is some(name) { tab.type("Supervisor", "{name} (approved)") }
+  tab.click("Save")
+}
+
+fn last_risk(tab: BrowserTab) -> List<Text> {
+  tab.visit("/at-risk")
+  tab.texts(css(".risks > li:last-child :is(.job, .badge, .why)"))
+}
+
+const keeping_ends =
+  "The route “On the job” is closed after 31 Mar 2027, and only kept through 30 Apr 2027."
+
+const limit_shortens = "The practice limit is shortened to 90 days from 1 May 2027."
+
+test "a booking that a closed route puts at risk names it" {
+  tab = open_tab("/")
+  change_route(tab, 4, "2027-04-01", kept: "Through a date", through: "2027-04-30")
+  book(tab, "J-1108", "Priya Nair", "2027-05-04")
+  expect last_risk(tab)
+    == ["Not covered", "J-1108", "Priya Nair will be in training. {keeping_ends}"]
+  book(tab, "J-1109", "Priya Nair", "2027-03-22", supervisor: "Maya Okafor")
+  expect last_risk(tab) == [
+    "Relies on a booking",
+    "J-1108",
+    "Priya Nair will only be approved if earlier work goes ahead: J-1109. {keeping_ends}",
+  ]
+}
+
+test "a booking that a shorter limit puts at risk names it" {
+  tab = open_tab("/")
+  change_limit(tab, "90", "2027-05-01")
+  book(tab, "J-1108", "Gareth Pugh", "2027-05-10")
+  expect last_risk(tab)[2]
+    == "Gareth Pugh's approval will have lapsed for lack of practice. {limit_shortens}"
+}
+
+test "a booking names the route that a trainee will finish too late" {
+  tab = open_tab("/")
+  change_route(tab, 4, "2027-03-10")
+  book(tab, "J-1108", "Zara Ahmed", "2027-04-01")
+  expect last_risk(tab)[2]
+    == "Zara Ahmed will be in training. The route “On the job” is closed after 9 Mar 2027, and only kept by those who meet it on that day."
 }

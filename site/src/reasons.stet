@@ -1,5 +1,7 @@
 // Says why a job has the verdict that it has.
 import locale
+import ./rules/approval { Evidence }
+import ./rules/cutoffs
 import ./rules/findings { Findings, ledger_for }
 import ./rules/ledger { Ledger }
 import ./rules/records { Installer, Job, Register }
@@ -14,8 +16,8 @@ pub fn for_job(register: Register, found: Findings, job: Job) -> List<Text> {
   match found.verdict(job) {
     :done | :covered => []
     :overdue => ["Its date has passed, and it counts for nobody until it's marked as done."]
-    :irregular => shortfalls(register, recorded, job, :past)
-    :uncovered => shortfalls(register, forecast, job, :future)
+    :irregular => shortfalls(register, recorded, job, :past, found.today)
+    :uncovered => shortfalls(register, forecast, job, :future, found.today)
     :dependent => reliance(register, recorded, forecast, job, found.today)
   }
 }
@@ -25,7 +27,13 @@ table Tense | be: Str   | not_be: Str | have: Str {
   future    | "will be" | "won't be"  | "will have"
 }
 
-fn shortfalls(register: Register, ledger: Ledger, job: Job, tense: Tense) -> List<Text> {
+fn shortfalls(
+  register: Register,
+  ledger: Ledger,
+  job: Job,
+  tense: Tense,
+  today: Day,
+) -> List<Text> {
   is_supervised = job.supervisor is some(supervisor) and ledger.is_approved(supervisor, job.day)
   job.crew().filter_map(person => {
     evidence = ledger.evidence(person)
@@ -33,15 +41,21 @@ fn shortfalls(register: Register, ledger: Ledger, job: Job, tense: Tense) -> Lis
     standing = Standing(evidence, job.day)
     name = if job.supervisor == person { "Supervisor {installer.name}" } else { "{installer.name}" }
     if is_supervised and standing.status != :left { return none }
-    some(match standing.status {
+    shortfall = match standing.status {
       :approved => return none
       :left => "{name} {tense.have} left the firm."
       :training => "{name} {tense.be} in training."
       :lapsed => "{name}'s approval {tense.have} lapsed for lack of practice."
       :expired => "{name}'s {expired_courses(register, installer, standing)} {tense.have} expired."
       :unapproved => "{name} {tense.not_be} approved for this model."
-    })
+    }
+
+    some(with_causes(shortfall, evidence, job.day, today))
   })
+}
+
+fn with_causes(sentence: Text, evidence: Evidence, day: Day, today: Day) -> Text {
+  ([sentence] + cutoffs.obstacles(evidence, day, today).map(words.cause)).join(" ")
 }
 
 // Names the certificates that have run out, on the nearest route that needs no new course.
@@ -77,6 +91,7 @@ fn reliance(
         }
       })
 
-      "{words.person(register, person)} will only be approved if earlier work goes ahead: {words.short_list(bookings)}."
+      sentence = "{words.person(register, person)} will only be approved if earlier work goes ahead: {words.short_list(bookings)}."
+      with_causes(sentence, recorded.evidence(person), job.day, today)
     })
 }

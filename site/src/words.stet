@@ -2,6 +2,7 @@
 import locale
 import ./rules/approval { Role }
 import ./rules/changes { Change, Record }
+import ./rules/cutoffs { Cause }
 import ./rules/days { Day }
 import ./rules/progress { Progress }
 import ./rules/records { CourseId, InstallerId, JobId, ModelId, Register, Route }
@@ -59,6 +60,26 @@ pub fn steps(progress: Progress) -> Text {
   if courses > 0 { parts.push(courses.with_noun("course", "courses")) }
   if progress.jobs_needed > 0 { parts.push(progress.jobs_needed.with_noun("job", "jobs")) }
   parts.join(", ")
+}
+
+// A sentence that reads the same before the change and after it.
+pub fn cause(cause: Cause) -> Text {
+  match cause {
+    :ended(route) | :missed(route) => {
+      last = route.last_day else panic("only a route with a last day closes")
+      keeping = match route.keeping {
+        :not_at_all => "isn't kept"
+        :through(end) if cause is :ended(_) => "only kept through {date(end)}"
+        else => "only kept by those who meet it on that day"
+      }
+
+      "The route “{route.name}” is closed after {date(last)}, and {keeping}."
+    }
+    :shorter_limit(change) => {
+      days = change.practice_days else panic("never lapsing isn't a shorter limit")
+      "The practice limit is shortened to {days.with_noun("day", "days")} from {date(change.from)}."
+    }
+  }
 }
 
 pub fn person(register: Register, id: InstallerId) -> Text {
