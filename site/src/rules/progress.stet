@@ -16,6 +16,14 @@ pub data Progress {
 // Each course and each supervised job is one step.
 pub fn Progress.steps(self) -> Int { @missing_courses.size + @jobs_needed }
 
+// The last day on which a job would still help, if the route will close or its keeping will end. A
+// job counts from the next day.
+pub fn Progress.last_day_for_jobs(self, day: Day) -> Day? {
+  if @jobs_needed == 0 { return none }
+  end = if @route.has_closed_by(day) { @route.kept_until() } else { @route.last_day }
+  end?.plus(-1)
+}
+
 // A course costs more than a job, so the route with fewer courses left wins a tie.
 pub spec fn Progress.is_as_near_as(self, other: Progress) -> Bool {
   (courses, other_courses) = (@missing_courses.size, other.missing_courses.size)

@@ -6,3 +6,4 @@ summary > :global(.standing) { min-width: 10.75rem; }
 details { margin: 0; border-bottom: 1px solid var(--border); }
 details .columns { --gap: 1rem 3rem; padding-block: 0.5rem 1rem; }
 h3 { margin-bottom: 0.5rem; }
+details :global(.deadline) { margin-top: 0.5rem; font-size: 0.875rem; }

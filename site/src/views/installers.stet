@@ -13,10 +13,12 @@ import ../rules/standing { Standing }
 import ../words
 import ./certificates { Certificates }
 import ./chart { Chart }
+import ./cutoff_notices { CutoffNotices }
 import ./date_bar { DateBar }
 import ./frame { Frame }
 import ./installer_jobs { InstallerJobs }
 import ./next_approval { NextApproval }
+import ./route_notes { JobDeadline, KeptBadge }
 import ./route_steps { RouteSteps }
 import ./status_chip { StatusChip }
 
@@ -97,6 +99,7 @@ view Pane(installer: Installer) {
       <button class="end" on.click={editor.open(:installer(installer))}>"Edit details"</button>
     </header>
     <DateBar/>
+    <CutoffNotices person={installer.id}/>
     if standing.next_approval(@standings) is some(next) {
       <NextApproval installer={installer} next={next}/>
     } else if not @standings.is_empty() and @standings.all(it => it.status == :approved) {
@@ -134,18 +137,26 @@ view Timeline(installer: Installer) {
 view Routes(installer: Installer, standings: [Standing]) {
   <div>
     for it in standings {
+      kept = it.routes.count(progress => progress.route.has_closed_by(it.day))
       <details>
         <summary>
           <span class="model">
             {words.model(office.register, it.model)}" "
-            <small class="muted">{it.routes.size.with_noun("route", "routes")}</small>
+            <small class="muted">
+              {it.routes.size.with_noun("route", "routes")}
+              if kept > 0 { ", {kept} kept" }
+            </small>
           </span>
           <StatusChip standing={it}/>
         </summary>
         <div class="columns">
           for progress in it.routes key progress.route.id {
             <div>
-              <h3>{progress.route.name}</h3><RouteSteps installer={installer} progress={progress}/>
+              <h3 class="row">
+                {progress.route.name}" "<KeptBadge progress={progress} day={it.day}/>
+              </h3>
+              <RouteSteps installer={installer} progress={progress}/>
+              <JobDeadline progress={progress} day={it.day}/>
             </div>
           }
         </div>

@@ -1,13 +1,16 @@
 // The nearest route to an installer's next approval, and who can help them along it.
+import ../calendar
 import ../forms/editor
 import ../forms/job_fields { JobFields }
 import ../forms/job_form
 import ../office
 import ../rules/days { Day }
-import ../rules/findings { Findings, ledger_for }
+import ../rules/findings { ledger_for }
+import ../rules/ledger { Ledger }
 import ../rules/records { Installer }
 import ../rules/standing { Standing }
 import ../words
+import ./route_notes { JobDeadline, KeptBadge }
 import ./route_steps { RouteSteps }
 
 pub view NextApproval(installer: Installer, next: Standing) {
@@ -19,6 +22,8 @@ pub view NextApproval(installer: Installer, next: Standing) {
       <p class="eyebrow">"Next approval"</p>
       <h2>{words.model(office.register, next.model)}</h2>
       <p>"The nearest route is “{nearest.route.name}”: {words.steps(nearest)} to go."</p>
+      <KeptBadge progress={nearest} day={next.day}/>
+      <JobDeadline progress={nearest} day={next.day}/>
       if nearest.jobs_needed > 0 {
         if supervisors.is_empty() {
           <p class="danger">"Nobody is approved to supervise it."</p>
@@ -29,8 +34,14 @@ pub view NextApproval(installer: Installer, next: Standing) {
       if next.is_approved_next_day() {
         <p class="success">"Approved from {words.date(next.day.plus(1))}."</p>
       } else {
-        if expected_approval(office.findings, installer, next) is some(day) {
+        // With no more work, only a coming route or limit can approve them.
+        certain = expected_approval(office.findings.recorded, installer, next, calendar.today)
+        booked = expected_approval(office.findings.forecast, installer, next, calendar.today)
+        if booked != certain and booked is some(day) {
           <p class="success">"Approved from {words.date(day)} if the bookings go ahead."</p>
+        }
+        if certain is some(day) {
+          <p class="success">"Approved from {words.date(day)}, when the rules change."</p>
         }
         <div class="row">
           if nearest.jobs_needed > 0 {
@@ -57,8 +68,8 @@ pub view NextApproval(installer: Installer, next: Standing) {
   </section>
 }
 
-fn expected_approval(found: Findings, installer: Installer, next: Standing) -> Day? {
-  if next.day < found.today { return none }
-  turns = standing.timeline(ledger_for(found.forecast, next.model).evidence(installer.id))
+fn expected_approval(ledgers: [Ledger], installer: Installer, next: Standing, today: Day) -> Day? {
+  if next.day < today { return none }
+  turns = standing.timeline(ledger_for(ledgers, next.model).evidence(installer.id))
   turns.first_where(it => it.day > next.day and it.status == :approved)?.day
 }
