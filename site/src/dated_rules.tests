@@ -397,3 +397,100 @@ test "an approval that a coming change brings isn't said to rest on bookings" {
     "Approved from 1 Apr 2027, when the rules change.",
   ]
 }
+
+fn backup_of(tab: BrowserTab) -> Text {
+  tab.visit("/history")
+  tab.click("Download backup")
+  tab.downloads()[0].text()
+}
+
+// Starts an empty register, and offers it this backup.
+fn choose_backup(tab: BrowserTab, text: Str) {
+  tab.visit("/")
+  tab.click("Start your own register")
+  tab.click("Replace")
+  tab.click("History")
+  tab.add_file("backup.json", "application/json", text.bytes)
+  tab.type("Restore", "backup.json")
+  wait(1s)
+}
+
+fn dates_and_answers(tab: BrowserTab) -> List<Text> {
+  tab.visit("/models/1")
+  dates = tab.texts(css(".dates, .limits li"))
+  dates + board(tab) + [standing(tab, :zara, "2027-04-01")]
+}
+
+test "a backup carries the dates" {
+  tab = tab_with_both_changes()
+  before = dates_and_answers(tab)
+  choose_backup(tab, backup_of(tab))
+  tab.click("Replace")
+  expect dates_and_answers(tab) == before
+}
+
+test "Restore refuses dates that make no sense, and says why" {
+  set_time_limit(120s)
+  (sound, spoiled, reason) = each(
+    (
+      `"last_day":"2027-03-31"`,
+      `"first_day":"2027-04-01","last_day":"2027-03-31"`,
+      "A route's last day can't be before its first.",
+    ),
+    (
+      `31","keeping":"for_good"`,
+      `31","keeping":{"through":"2027-03-30"}`,
+      "Keeping can't end before the route's last day.",
+    ),
+    (
+      `"first_day":"2027-04-01"`,
+      `"first_day":"2027-03-31"`,
+      "Two routes with the same name can't be open on the same day.",
+    ),
+    (
+      `"limit_changes":[{`,
+      `"limit_changes":[{"id":1,"from":"2027-05-01"},{`,
+      "A model can't have two practice limits from the same date.",
+    ),
+    (`"from":"2027-05-01"`, `"from":"2100-01-01"`, "Every date has to be from 1980 to 2099."),
+    (
+      `31","keeping":"for_good"`,
+      `31","keeping":{"through":"2100-01-01"}`,
+      "Every date has to be from 1980 to 2099.",
+    ),
+  )
+  tab = tab_with_both_changes()
+  choose_backup(tab, backup_of(tab).replace(sound, spoiled))
+  expect tab.is_visible("That file isn't a valid backup, so nothing was changed. {reason}")
+  expect not tab.is_visible("Replace") and board(tab) == []
+}
+
+// The standings are those that the page gave before routes and limits had dates.
+test "a backup or a saved register from before there were dates gives the answers that it did" {
+  tab = open_tab("/")
+  older = backup_of(tab).replace(`,"keeping":"for_good"`, "").replace(`,"limit_changes":[]`, "")
+  expect not older.contains("keeping") and not older.contains("limit_changes")
+  if each(true, false) {
+    choose_backup(tab, older)
+    tab.click("Replace")
+  } else {
+    tab.store(:unsent, "register", older)
+  }
+
+  tab.visit("/")
+  expect tab.texts(css("tbody td:nth-child(3) .standing")) == [
+    "Approved until 29 Jul 2027",
+    "Approved ends in 18 days",
+    "Approved until 7 Aug 2027",
+    "Approved until 22 Aug 2027",
+    "Certificate expired needs 1 course",
+    "Approved until 13 Aug 2027",
+    "In training needs 1 course, 2 jobs",
+    "Approved until 19 Aug 2027",
+    "Approved until 7 Jul 2027",
+    "Approved until 18 Jul 2027",
+    "In training needs 1 job",
+  ]
+  expect tab.texts(css(".count b, .alert.danger")) == ["8", "2", "3", "1"]
+  expect board(tab) == board(open_tab("/", browser: "another office"))
+}

@@ -34,3 +34,21 @@ pub fn from_text(text: Str) -> Saved? {
   checks.check(found.register) catch _ { return none }
   found
 }
+
+// What's wrong with the dates in text that `from_text` turned away, if that was why.
+pub fn date_problem(text: Str) -> Text? {
+  found = json.decode<Saved>(text) catch error {
+    is_date = "{error.reason}".contains("1980 to 2099")
+    return if is_date { some("Every date has to be from 1980 to 2099.") } else { none }
+  }
+
+  checks.check(found.register) catch refusal {
+    if refusal is :closes_before_open | :keeping_too_short | :overlapping_routes | :repeated_limit {
+      return "{refusal.message}"
+    }
+
+    return none
+  }
+
+  none
+}

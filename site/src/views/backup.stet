@@ -87,8 +87,10 @@ fn download(text: Str) {
 action restore(file: File) {
   skip if running
 
-  found = saved.from_text(await Files.read_text(file) else "") else {
-    toasts.show("That file isn't a valid backup, so nothing was changed.", kind: :error)
+  text = await Files.read_text(file) else ""
+  found = saved.from_text(text) else {
+    reason = saved.date_problem(text).map(it => " {it}") else ""
+    toasts.show("That file isn't a valid backup, so nothing was changed.{reason}", kind: :error)
     return
   }
 
