@@ -72,8 +72,7 @@ test "a route that's tightened from next month leaves today alone, and is kept b
   change_route(tab, 4, "2027-04-01")
   expect board(tab) == before and tab.texts(css(".count b"))[0] == "8"
   expect last_effects(tab) == ["No approval changed."]
-  expect tab.texts(css(".entries h2"))
-    == ["Changed the route “On the job” to Wren 7 from 1 Apr 2027"]
+  expect tab.texts(css(".entries h2")) == ["Changed Wren 7's route “On the job” from 1 Apr 2027"]
   expect standing(tab, :zara, "2027-03-31") == "In training needs 1 job"
   expect standing(tab, :zara, "2027-04-01") == "In training needs 2 jobs"
   expect standing(tab, :priya, "2027-04-01") == "Approved until 19 Aug 2027"
@@ -353,10 +352,10 @@ test "a pane says when a closed route ends an approval, and what it would take t
   tab = open_tab("/")
   change_route(tab, 4, "2027-04-01", kept: "Through a date", through: "2027-04-30")
   expect pane(tab, :priya, "2027-04-30", ".cutoff") == [
-    "Approval for Wren 7 ends on 30 Apr 2027. {keeping_ends} They'd then need 1 job, on the route “On the job”.",
+    "Approval for Wren 7 ends on 30 Apr 2027. {keeping_ends} They'd then need 1 job, on the route “On the job” (from 1 Apr 2027).",
   ]
   expect pane(tab, :priya, "2027-05-01", ".cutoff") == [
-    "Approval for Wren 7 ended on 30 Apr 2027. {keeping_ends} They need 1 job, on the route “On the job”.",
+    "Approval for Wren 7 ended on 30 Apr 2027. {keeping_ends} They need 1 job, on the route “On the job” (from 1 Apr 2027).",
   ]
   for person in [Person.maya, :dev, :zara] {
     expect pane(tab, person, "2027-03-01", ".cutoff") == []

@@ -118,7 +118,7 @@ pub fn change(register: Register, change: Change) -> Text {
     :save(it) => "Saved {record(register, it)}"
     :remove(it) => "Deleted {record(register, it)}"
     :revise(owner, it, revision) =>
-      "Changed the route “{it.name}” to {model(register, owner)} from {date(revision.from)}"
+      "Changed {model(register, owner)}'s route “{it.name}” from {date(revision.from)}"
   }
 }
 

@@ -25,7 +25,7 @@ pub view LimitForm(model: ModelId, existing: LimitChange?) {
     draft={draft()}
     existing={existing.map(it => Record.limit(model, it))}
   >
-    <p class="muted scope">
+    <p class="muted">
       if existing is none {
         "Earlier days stay as they were. The new limit is measured from each person's last practice, even if that came before it."
       } else {

@@ -41,7 +41,7 @@ pub view ModelForm(existing: Model?) {
       <input inputmode="numeric" placeholder="Never lapses" value={edit @practice_days}/>
     </label>
     if existing is not none {
-      <small class="muted scope">
+      <small class="muted">
         "This corrects the model's first limit for all its days. To leave earlier days as they were, cancel and choose “Change from a date”."
       </small>
     }

@@ -26,12 +26,12 @@ pub view RevisionForm(model: ModelId, route: Route) {
   }
 
   <ChangeDialog
-    title="Change “{route.name}” to {words.model(office.register, model)} from a date"
+    title="Change {words.model(office.register, model)}'s route “{route.name}” from a date"
     draft={draft()}
     existing={Record.route(model, route)}
     can_delete={false}
   >
-    <p class="muted scope">
+    <p class="muted">
       "Earlier days stay as they were. The route closes the day before, and a copy opens with these requirements. To correct it for all its days, cancel and edit it."
     </p>
     <div class="pair">

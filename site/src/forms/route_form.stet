@@ -37,7 +37,7 @@ pub view RouteForm(model: ModelId, existing: Route?) {
     draft={draft()}
     existing={existing.map(it => Record.route(model, it))}
   >
-    <p class="muted scope">
+    <p class="muted">
       if existing is some(route) {
         "This corrects the route for all its days, past as well as future."
         if route.last_day is none {

@@ -28,8 +28,9 @@ fn notice(register: Register, evidence: Evidence, cutoff: Cutoff, day: Day) -> T
   routes = progress.by_distance(evidence, max(day, cutoff.last.plus(1)))
   remedy = if routes.first() is some(nearest) {
     courses = nearest.missing_courses.map(it => words.course(register, it))
+    dates = words.route_dates(nearest.route)
     named = if courses.is_empty() { "" } else { " To pass: {courses.join(", ")}." }
-    "{need} {words.steps(nearest)}, on the route “{nearest.route.name}”.{named}"
+    "{need} {words.steps(nearest)}, on the route “{nearest.route.name}”{dates}.{named}"
   } else {
     "No route {is_open} open to them."
   }

@@ -4,6 +4,6 @@ summary { display: flex; align-items: center; gap: 0.75rem; padding-block: 0.375
 summary > :global(.standing) { min-width: 10.75rem; }
 .model { flex: 1; font-weight: 500; }
 details { margin: 0; border-bottom: 1px solid var(--border); }
-details .columns { --gap: 1rem 3rem; padding-block: 0.5rem 1rem; }
+details .columns { --gap: 1rem 3rem; --column-width: 18rem; padding-block: 0.5rem 1rem; }
 h3 { margin-bottom: 0.5rem; }
 details :global(.deadline) { margin-top: 0.5rem; font-size: 0.875rem; }

@@ -8,7 +8,7 @@
 }
 
 .summary { display: grid; justify-items: start; gap: 0.25rem; }
-.summary > * { margin: 0; }
+.summary > *, .summary > :global(.deadline) { margin: 0; }
 .summary > .row { margin-top: 0.5rem; }
 h2 { font-size: 1.375rem; }
 
