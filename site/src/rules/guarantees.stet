@@ -100,7 +100,9 @@ pub proof fn job_entered_again_adds_nothing(
 }
 
 // Take any trainees, none of whom is approved on the `first` day. For as long as they pass no new
-// course and are only supervised by each other, none of them is ever approved.
+// course and are only supervised by each other, none of them is ever approved. The one exception is
+// a day when a route opens or the limit lengthens, if their jobs from before `first` are then
+// enough.
 pub proof fn trainees_never_qualify_each_other(
   ledger: Ledger,
   jobs: [Job],
@@ -122,6 +124,14 @@ pub proof fn trainees_never_qualify_each_other(
           and job.fitters.has(trainee)
           and job.supervisor is some(supervisor) {
         trainees.has(supervisor)
+      }
+    }
+  }
+
+  require every trainee in trainees {
+    every day: Day {
+      if first < day <= last and is_eased_on(ledger.model, day) {
+        not ledger.is_approved_by_jobs_before(first, trainee, day)
       }
     }
   }
@@ -148,16 +158,53 @@ pub proof fn trainees_never_qualify_each_other(
   }
 }
 
+spec fn is_eased_on(model: Model, day: Day) -> Bool {
+  (any route in model.routes { route.first_day == day })
+    or (model.limit_on(day.plus(-1)) is some(before)
+      and (model.limit_on(day) else before + 1) > before)
+}
+
+spec fn Ledger.is_approved_by_jobs_before(self, first: Day, person: InstallerId, day: Day) -> Bool {
+  credits = @credits_of(person).filter(it => it.day < first)
+  @installers.first_where(it => it.id == person) is some(installer)
+    and Evidence { installer, model: @model, courses: @courses, credits }.is_approved(day)
+}
+
 proof fn nothing_new_approves_nobody(ledger: Ledger, person: InstallerId, first: Day, last: Day) {
-  require first <= last and not ledger.is_approved(person, first)
+  require first < last and not ledger.is_approved(person, last.plus(-1))
   require every credit in ledger.credits_of(person) { not (first <= credit.day < last) }
   require every installer in ledger.installers {
     if installer.id == person {
-      every it in installer.certificates { not (first < it.issued <= last) }
+      every it in installer.certificates { it.issued != last }
     }
   }
 
-  claim not ledger.is_approved(person, last)
+  claim if ledger.is_approved(person, last) {
+    is_eased_on(ledger.model, last) and ledger.is_approved_by_jobs_before(first, person, last)
+  }
+}
+
+// Whoever is approved has met a route that has opened. If that has closed, it's still being kept,
+// and they met it and were approved on its last day.
+pub proof fn closed_route_approves_no_latecomer(
+  ledger: Ledger,
+  register: Register,
+  jobs: [Job],
+  person: InstallerId,
+  day: Day,
+) {
+  require ledger.obeys_rules(register, jobs) and ledger.is_approved(person, day)
+  claim register.installer(person) is some(installer) and any route in ledger.model.routes {
+    (route.first_day else day) <= day
+      and ledger.has_met(register, jobs, installer, route, day)
+      and if route.last_day is some(last) and last < day {
+        (route.keeping == :for_good or (route.keeping is :through(end) and day <= end))
+          and ledger.has_met(register, jobs, installer, route, last)
+          and ledger.is_approved(person, last)
+      } else {
+        true
+      }
+  }
 }
 
 pub proof fn no_approval_after_leaving(ledger: Ledger, person: InstallerId, day: Day) {
@@ -188,6 +235,22 @@ pub proof fn no_approval_with_too_few_jobs(
   }
 
   claim not ledger.is_approved(person, day)
+
+  no_more_installations_than_jobs(ledger, jobs, person, day)
+}
+
+proof fn no_more_installations_than_jobs(
+  ledger: Ledger,
+  jobs: [Job],
+  person: InstallerId,
+  day: Day,
+) {
+  claim ledger.times_supervised(jobs, person, day) <= jobs.count(
+    job => job.model == ledger.model.id
+      and job.day < day
+      and job.fitters.has(person)
+      and job.supervisor is not none
+  )
 }
 
 pub proof fn approval_has_its_certificates(

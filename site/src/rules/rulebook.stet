@@ -1,5 +1,6 @@
 // The README's rule for approval, in terms of the records alone. It calls nothing in approval.stet
-// and reads no credit, so that a slip in those can't be shared. It does share `Job.site_key`.
+// and reads no credit, so that a slip in those can't be shared. It does share `Job.site_key`,
+// and `Model.limit_on`, which has a claim of its own.
 part of ledger
 
 // The ledger approves exactly those whom the rule approves, and counts as many supervised jobs, if
@@ -23,15 +24,51 @@ spec fn Ledger.should_approve(
   day: Day,
 ) -> Bool {
   day <= (installer.last_day else day) and any route in @model.routes {
-    @has_certificates(installer, route, day)
-      and @times_supervised(jobs, installer.id, day) >= route.supervised_jobs
-      and if @model.practice_days is some(limit) {
-        @has_recent_job(jobs, installer.id, day, limit)
-          or @has_recent_course(register, installer, route, day, limit)
-      } else {
-        true
-      }
+    @may_take(register, jobs, installer, route, day)
+      and @has_met(register, jobs, installer, route, day)
   }
+}
+
+// The route is open, or they met it on its last day and it's still kept.
+spec fn Ledger.may_take(
+  self,
+  register: Register,
+  jobs: [Job],
+  installer: Installer,
+  route: Route,
+  day: Day,
+) -> Bool {
+  if route.last_day is some(last) and last < day {
+    is_kept = match route.keeping {
+      :for_good => true
+      :through(end) => day <= end
+      :not_at_all => false
+    }
+
+    is_kept
+      and (route.first_day else last) <= last
+      and @has_met(register, jobs, installer, route, last)
+  } else {
+    (route.first_day else day) <= day
+  }
+}
+
+spec fn Ledger.has_met(
+  self,
+  register: Register,
+  jobs: [Job],
+  installer: Installer,
+  route: Route,
+  day: Day,
+) -> Bool {
+  @has_certificates(installer, route, day)
+    and @times_supervised(jobs, installer.id, day) >= route.supervised_jobs
+    and if @model.limit_on(day) is some(limit) {
+      @has_recent_job(jobs, installer.id, day, limit)
+        or @has_recent_course(register, installer, route, day, limit)
+    } else {
+      true
+    }
 }
 
 spec fn Ledger.has_certificates(self, installer: Installer, route: Route, day: Day) -> Bool {
@@ -138,7 +175,7 @@ const earliest_day = -719_528
 
 // The rule refers to other people's approvals, but only on earlier days, so it has just one answer.
 // No ring of approvals can hold itself up, and neither the order in which jobs were entered nor how
-// often can matter.
+// often can matter. Nor can any rule that only differs after the `last` day.
 pub proof fn rules_have_one_answer(
   one: Ledger,
   other: Ledger,
@@ -147,7 +184,7 @@ pub proof fn rules_have_one_answer(
   reentered: [Job],
   last: Day,
 ) {
-  require one.model == other.model and one.today == other.today
+  require have_same_rules(one.model, other.model, last) and one.today == other.today
   require is_permutation(jobs, reentered)
     or (adds_nothing_to(jobs, reentered) and adds_nothing_to(reentered, jobs))
   require one.obeys_rules(register, jobs) and other.obeys_rules(register, reentered)
@@ -160,7 +197,9 @@ pub proof fn rules_have_one_answer(
   }
 
   claim every person: InstallerId {
-    one.times_supervised(jobs, person, last) == other.times_supervised(reentered, person, last)
+    every day: Day {
+      if day <= last { have_same_work(one, other, jobs, reentered, person, day) }
+    }
   }
 
   decreases Int(last) - earliest_day
@@ -172,15 +211,81 @@ pub proof fn rules_have_one_answer(
   }
 
   // They agree on every earlier day, so the same earlier jobs count in both.
-  prove every person: InstallerId {
-    one.times_supervised(jobs, person, last) == other.times_supervised(reentered, person, last)
-  } by {
+  prove every person: InstallerId { have_same_work(one, other, jobs, reentered, person, last) } by {
     same_jobs_count(one, other, jobs, reentered, person, last)
     same_jobs_count(other, one, reentered, jobs, person, last)
     same_installations(
       one.supervised_before(jobs, person, last),
       other.supervised_before(reentered, person, last),
     )
+  }
+
+  prove every person: InstallerId {
+    one.is_approved(person, last) == other.is_approved(person, last)
+  } by {
+    if register.installer(person) is some(it) {
+      same_work_approves(one, other, register, jobs, reentered, it, last)
+      same_work_approves(other, one, register, reentered, jobs, it, last)
+    }
+  }
+}
+
+// The two say the same of every day up to the `last`, whatever they say of later ones.
+pub spec fn have_same_rules(one: Model, other: Model, last: Day) -> Bool {
+  one.id == other.id
+    and (every day: Day { day > last or one.limit_on(day) == other.limit_on(day) })
+    and has_routes_of(one, other, last)
+    and has_routes_of(other, one, last)
+}
+
+spec fn has_routes_of(one: Model, other: Model, last: Day) -> Bool {
+  every route in other.routes {
+    (route.first_day else last) > last or any it in one.routes { is_same_route(it, route, last) }
+  }
+}
+
+spec fn is_same_route(one: Route, other: Route, last: Day) -> Bool {
+  one == other
+    or (one.courses == other.courses
+      and one.supervised_jobs == other.supervised_jobs
+      and one.first_day == other.first_day
+      and (one.last_day else last) >= last
+      and (other.last_day else last) >= last)
+}
+
+spec fn have_same_work(
+  one: Ledger,
+  other: Ledger,
+  jobs: [Job],
+  others: [Job],
+  person: InstallerId,
+  day: Day,
+) -> Bool {
+  one.times_supervised(jobs, person, day) == other.times_supervised(others, person, day)
+    and if one.model.limit_on(day) is some(limit) {
+      one.has_recent_job(jobs, person, day, limit)
+        == other.has_recent_job(others, person, day, limit)
+    } else {
+      true
+    }
+}
+
+proof fn same_work_approves(
+  one: Ledger,
+  other: Ledger,
+  register: Register,
+  jobs: [Job],
+  others: [Job],
+  installer: Installer,
+  last: Day,
+) {
+  require have_same_rules(one.model, other.model, last) and one.today == other.today
+  require every day: Day {
+    if day <= last { have_same_work(one, other, jobs, others, installer.id, day) }
+  }
+
+  claim if one.should_approve(register, jobs, installer, last) {
+    other.should_approve(register, others, installer, last)
   }
 }
 
@@ -192,7 +297,7 @@ proof fn same_jobs_count(
   person: InstallerId,
   last: Day,
 ) {
-  require one.model == other.model and adds_nothing_to(jobs, others)
+  require have_same_rules(one.model, other.model, last) and adds_nothing_to(jobs, others)
   require every it: InstallerId {
     every day: Day {
       if day < last { one.is_approved(it, day) == other.is_approved(it, day) }
@@ -203,7 +308,7 @@ proof fn same_jobs_count(
     one.supervised_before(jobs, person, last),
     other.supervised_before(others, person, last),
   )
-  claim if one.model.practice_days is some(limit)
+  claim if one.model.limit_on(last) is some(limit)
       and one.has_recent_job(jobs, person, last, limit) {
     other.has_recent_job(others, person, last, limit)
   }
@@ -231,11 +336,25 @@ proof fn accounts_obey_rules(ledger: Ledger, register: Register, jobs: [Job], or
           == ledger.times_supervised(jobs, person, day)
     }
   } by {
-    credits_match_jobs(ledger, jobs, ordered, person, day)
+    prove every it: Day { ledger.has_credits_of(jobs, person, it) } by {
+      credits_match_jobs(ledger, jobs, ordered, person, it)
+    }
+
     if register.installer(person) is some(it) {
       evidence_obeys_rules(ledger, register, jobs, it, day)
     }
   }
+}
+
+spec fn Ledger.has_credits_of(self, jobs: [Job], person: InstallerId, day: Day) -> Bool {
+  @credits_of(person).count(it => it.counts_toward_routes() and it.day < day)
+      == @times_supervised(jobs, person, day)
+    and if @model.limit_on(day) is some(limit) {
+      @credits_of(person).any(it => it.day < day and day.days_since(it.day) <= limit)
+        == @has_recent_job(jobs, person, day, limit)
+    } else {
+      true
+    }
 }
 
 proof fn evidence_obeys_rules(
@@ -246,15 +365,31 @@ proof fn evidence_obeys_rules(
   day: Day,
 ) {
   require ledger.courses == register.courses
-  require ledger.credits_of(installer.id).count(it => it.counts_toward_routes() and it.day < day)
-    == ledger.times_supervised(jobs, installer.id, day)
-  require if ledger.model.practice_days is some(limit) {
-    ledger.credits_of(installer.id).any(it => it.day < day and day.days_since(it.day) <= limit)
-      == ledger.has_recent_job(jobs, installer.id, day, limit)
-  }
-
+  require every it: Day { ledger.has_credits_of(jobs, installer.id, it) }
   claim ledger.evidence_of(installer.as_of(ledger.today)).is_approved(day)
     == ledger.should_approve(register, jobs, installer, day)
+
+  evidence = ledger.evidence_of(installer.as_of(ledger.today))
+  prove every route in ledger.model.routes {
+    evidence.meets(route, day) == ledger.has_met(register, jobs, installer, route, day)
+      and evidence.can_use(route, day) == ledger.may_take(register, jobs, installer, route, day)
+  } by {
+    evidence_meets_route(ledger, register, jobs, installer, route, day)
+    evidence_meets_route(ledger, register, jobs, installer, route, route.last_day else day)
+  }
+}
+
+proof fn evidence_meets_route(
+  ledger: Ledger,
+  register: Register,
+  jobs: [Job],
+  installer: Installer,
+  route: Route,
+  day: Day,
+) {
+  require ledger.courses == register.courses and ledger.has_credits_of(jobs, installer.id, day)
+  claim ledger.evidence_of(installer.as_of(ledger.today)).meets(route, day)
+    == ledger.has_met(register, jobs, installer, route, day)
 }
 
 proof fn credits_match_jobs(
@@ -266,12 +401,7 @@ proof fn credits_match_jobs(
 ) {
   require ledger.accounts_for(ordered) and every job in ordered { job.site_key() returns _ }
   require is_permutation(ordered, jobs.filter(job => job.model == ledger.model.id))
-  claim ledger.credits_of(person).count(it => it.counts_toward_routes() and it.day < day)
-    == ledger.times_supervised(jobs, person, day)
-  claim if ledger.model.practice_days is some(limit) {
-    ledger.credits_of(person).any(it => it.day < day and day.days_since(it.day) <= limit)
-      == ledger.has_recent_job(jobs, person, day, limit)
-  }
+  claim ledger.has_credits_of(jobs, person, day)
 
   credits_come_from_jobs(ledger, ordered, person)
   marks_count_installations(
