@@ -1,6 +1,7 @@
 // The ways in which the office can change its register.
 import ./checks { Refusal }
 import ./days { Day }
+import ./findings
 import ./records {
   Certificate, Course, Installer, InstallerId, Job, LimitChange, Model, ModelId, Register, Revision,
   Route,
@@ -32,6 +33,10 @@ pub fn apply(take register: Register, change: Change, seen: Record?, today: Day)
   }
 
   claim if succeeds and has_nothing_after(old register, today) { has_nothing_after(result, today) }
+
+  claim if succeeds and starts_on(old register, change) is some(from) {
+    findings.have_same_past(old register, result, from)
+  }
 
   // Nobody overwrites a correction that they haven't seen, or brings back a deleted record.
   claim if succeeds and seen is some(it) { has_record(old register, it) }
@@ -91,6 +96,9 @@ fn is_up_to_date(register: Register, record: Record) -> Bool {
 fn save(edit register: Register, record: Record, today: Day) {
   claim succeeds == can_be_saved(old register, record, today)
   claim if succeeds { is_outcome(old register, :save(record), register) }
+  claim if succeeds and starts_on(old register, :save(record)) is some(from) {
+    findings.have_same_past(old register, register, from)
+  }
 
   match record {
     :course(course) => put(edit register.courses, course, it => it.id == course.id)
@@ -129,6 +137,9 @@ fn save(edit register: Register, record: Record, today: Day) {
 
 fn revise(edit register: Register, owner: ModelId, route: Route, revision: Revision) {
   claim if succeeds { is_revised(old register, owner, route, revision, register) }
+  claim if succeeds {
+    findings.have_same_past(old register, register, revision.from)
+  }
 
   if route.last_day is not none { fail Refusal.already_closed }
   if not revision.from.is_readable() { fail Refusal.rule_out_of_range }

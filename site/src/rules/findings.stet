@@ -2,10 +2,11 @@
 import ./approval { Credit }
 import ./days { Day }
 import ./ledger { Ledger }
-import ./records { InstallerId, Job, ModelId, Register }
+import ./records { Installer, InstallerId, Job, ModelId, Register }
 import ./standing { Standing }
 
 part counted_work
+part earlier_days
 
 pub type Findings {
   pub readonly today: Day,

@@ -3,10 +3,12 @@
 import ./approval { Credit, Evidence, Role }
 import ./days { Day }
 import ./records { Course, Installer, InstallerId, Job, JobId, Model, Register, Route }
+import ./standing
 
 part guarantees
 part repeat_marks
 part rulebook
+part same_rules
 
 // Everyone's history with one model. It's made afresh whenever a record changes, so nothing in it
 // can outlive a correction.
@@ -150,6 +152,7 @@ pub spec fn Ledger.is_made_from(
 ) -> Bool {
   @model == model
     and @today == today
+    and @courses == register.courses
     and @has_installers_of(register)
     and @accounts_for(in_date_order(model, jobs))
     and @obeys_rules(register, jobs)

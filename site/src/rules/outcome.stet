@@ -47,6 +47,19 @@ spec fn is_revised(
     }
 }
 
+// The date of a change that's made from one: a route's revision, or a limit that isn't a
+// correction.
+spec fn starts_on(register: Register, change: Change) -> Day? {
+  match change {
+    :revise(_, _, revision) => revision.from
+    :save(:limit(owner, limit))
+      if register.models.all(
+        model => model.id != owner or model.limit_changes.all(it => it.id != limit.id)
+      ) => limit.from
+    else => none
+  }
+}
+
 // A model's routes and changes of limit, and an installer's certificates, are records of their own.
 spec fn has_record(register: Register, record: Record) -> Bool {
   match record {

@@ -184,7 +184,7 @@ pub proof fn rules_have_one_answer(
   reentered: [Job],
   last: Day,
 ) {
-  require have_same_rules(one.model, other.model, last) and one.today == other.today
+  require agree_until(one.model, other.model, last) and one.today == other.today
   require is_permutation(jobs, reentered)
     or (adds_nothing_to(jobs, reentered) and adds_nothing_to(reentered, jobs))
   require one.obeys_rules(register, jobs) and other.obeys_rules(register, reentered)
@@ -230,29 +230,6 @@ pub proof fn rules_have_one_answer(
   }
 }
 
-// The two say the same of every day up to the `last`, whatever they say of later ones.
-pub spec fn have_same_rules(one: Model, other: Model, last: Day) -> Bool {
-  one.id == other.id
-    and (every day: Day { day > last or one.limit_on(day) == other.limit_on(day) })
-    and has_routes_of(one, other, last)
-    and has_routes_of(other, one, last)
-}
-
-spec fn has_routes_of(one: Model, other: Model, last: Day) -> Bool {
-  every route in other.routes {
-    (route.first_day else last) > last or any it in one.routes { is_same_route(it, route, last) }
-  }
-}
-
-spec fn is_same_route(one: Route, other: Route, last: Day) -> Bool {
-  one == other
-    or (one.courses == other.courses
-      and one.supervised_jobs == other.supervised_jobs
-      and one.first_day == other.first_day
-      and (one.last_day else last) >= last
-      and (other.last_day else last) >= last)
-}
-
 spec fn have_same_work(
   one: Ledger,
   other: Ledger,
@@ -279,7 +256,7 @@ proof fn same_work_approves(
   installer: Installer,
   last: Day,
 ) {
-  require have_same_rules(one.model, other.model, last) and one.today == other.today
+  require agree_until(one.model, other.model, last) and one.today == other.today
   require every day: Day {
     if day <= last { have_same_work(one, other, jobs, others, installer.id, day) }
   }
@@ -297,7 +274,7 @@ proof fn same_jobs_count(
   person: InstallerId,
   last: Day,
 ) {
-  require have_same_rules(one.model, other.model, last) and adds_nothing_to(jobs, others)
+  require agree_until(one.model, other.model, last) and adds_nothing_to(jobs, others)
   require every it: InstallerId {
     every day: Day {
       if day < last { one.is_approved(it, day) == other.is_approved(it, day) }
