@@ -1,6 +1,10 @@
 // Routes and limits that change from a date, as the office would use them on the sample firm.
 // Today is 1 March 2027.
+import json
 import test_tabs { BrowserTab, css, open_tab, role, wait }
+import ./rules/plain { Diary }
+import ./rules/random_firms { random_firm, today }
+import ./saved { Saved }
 
 with test_tabs
 
@@ -492,4 +496,33 @@ test "a backup or a saved register from before there were dates gives the answer
   ]
   expect tab.texts(css(".count b, .alert.danger")) == ["8", "2", "3", "1"]
   expect board(tab) == board(open_tab("/", browser: "another office"))
+}
+
+test "a random firm's panes mark the routes that the plain model has someone keep" {
+  set_time_limit(120s)
+  firm = random_firm(u32(each(0..8)))
+  (diary, date) = (Diary(firm), today.plus(4))
+  tab = open_tab("/")
+  tab.store(:unsent, "register", json.encode(Saved { register: firm }))
+  for person in firm.installers {
+    tab.visit("/installers/{person.id}")
+    tab.type("Days from today", "4")
+    expected = firm.models.map(model => {
+      usable = model.routes.filter(it => diary.on(model.id, person.id, date).routes.has(it.id))
+      kept = usable.count(it => it.last_day is some(last) and last < date)
+      "{model.name} {usable.size.with_noun("route", "routes")}{if kept > 0 { ", {kept} kept" } else { "" }}"
+    })
+
+    expect tab.texts(css("summary .model")) == expected
+  }
+}
+
+test "dated rules fit a phone" {
+  set_time_limit(120s)
+  tab = tab_with_both_changes()
+  tab.resize(390, 800)
+  for address in ["/models/1", "/installers/3", "/installers/9"] {
+    tab.visit(address)
+    expect not tab.overflows_horizontally(css("html"))
+  }
 }

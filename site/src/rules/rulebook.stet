@@ -213,6 +213,8 @@ pub proof fn rules_have_one_answer(
   // They agree on every earlier day, so the same earlier jobs count in both.
   prove every person: InstallerId { have_same_work(one, other, jobs, reentered, person, last) } by {
     same_jobs_count(one, other, jobs, reentered, person, last)
+
+    // The same holds the other way round.
     same_jobs_count(other, one, reentered, jobs, person, last)
     same_installations(
       one.supervised_before(jobs, person, last),
