@@ -24,7 +24,7 @@ would lose an approval. **Start your own register** clears the sample.
 | Installers | Each person's nearest route to their next approval, timeline, certificates and jobs |
 | Jobs | Booking and recording jobs, and saving a search as a view |
 | At risk | The saved view of bookings at risk, with reasons and free supervisors |
-| Models | Each model's routes and practice limit, and a chart of who trained whom |
+| Models | Each model's past, current and coming routes and limits, and a chart of who trained whom |
 | Courses | What certificates are issued for |
 | History | The last 200 changes with what each moved, and backup and restore |
 
@@ -115,21 +115,45 @@ The brief left these open, and they're settled this way:
 - **The forms and Restore refuse** a last day before the first, keeping that ends before the last
   day, overlapping routes of one name, and two limits from one date.
 
+The ticket left these open:
+
+- **A pane blames a shorter limit** if it brings a lapse forward, until the person has really
+  practised under it. After that it's an ordinary lapse, though a booking still names the limit if
+  the earlier one would have covered it.
+- **A pane blames a closing** also when it leaves someone on another route that ends sooner. A
+  booking also names a closed route that someone finishes too late.
+- **Someone with no practice at all** is Not approved once a limit begins, and not Lapsed.
+- **The last day for jobs** is also given for a kept route whose keeping will end.
+- **Past, current and coming** are as of today, whatever date is chosen.
+- **A changed route's copy** has the same name. Deleting the copy doesn't reopen the old route.
+- **The warning that nobody can be the first** looks at routes that are open today or later, and
+  isn't given while someone is approved.
+- **A page from before there were dates ignores them,** and drops them if it saves. Reload old tabs.
+
 ## What's proved
 
 These hold for any records, on every call that returns. The files are in site/src/rules/.
 
-**Approval** (rulebook.stet, guarantees.stet)
+**Approval** (rulebook.stet, guarantees.stet, records.stet)
 
 - Someone is approved on a day exactly when the rule above says so. The rule is written out a second
   time for this, from the records alone. It has only one answer, whatever order the jobs are in.
+  A day's limit is that of the latest change by then, or else the model's first.
+- Whoever is approved meets a route that has opened. If it has closed, it's still being kept, and
+  they met it on its last day.
 - That rule leaves out certificates issued after today, both as courses and as practice. Whoever is
   approved, on any day and with bookings counted or not, has a valid one that's already been issued
   for every course of some route.
 - Nobody is approved after their last day, with fewer supervised jobs than every route asks for,
-  without a valid certificate that every route asks for, or with no practice inside the limit.
+  without a valid certificate that every route asks for, or with no practice inside that day's limit.
 - Take any people who aren't approved on some day. For as long as they pass no new course and are
-  only supervised by each other, none of them becomes approved.
+  only supervised by each other, none of them becomes approved. The one exception is a day when a
+  route opens or the limit lengthens, if the jobs that one of them began with are then enough.
+
+**Earlier days** (earlier_days.stet, same_rules.stet, changes.stet)
+
+- Changing a route from a date, or adding a limit from one, changes nobody's status or number of
+  supervised jobs on an earlier day, with bookings counted or not, and no earlier job's verdict.
 
 **Which jobs count** (ledger.stet, repeat_marks.stet, findings.stet, counted_work.stet)
 
@@ -162,19 +186,23 @@ These hold for any records, on every call that returns. The files are in site/sr
 - A route lists just the courses that they don't hold and the jobs that they lack, or the one job
   that ends a lapse. It has no steps left exactly when it's met. That taking the steps finishes it,
   and which courses can be retaken instead of that job, are only tested.
-- None of a model's routes is nearer than the one called nearest, and no approval that they lack is
-  nearer than the one called next, including the tie-break on courses.
+- The routes listed are just those that are open or that they keep. None is nearer than the one
+  called nearest, and no approval that they lack is nearer than the one called next, including the
+  tie-break on courses.
 
 **Changes** (validity.stet, outcome.stet, ../app.stet)
 
 - The check accepts exactly the registers that have no repeated id, name, job number or crew member,
   no fitter twice at a named site on one model and day, no missing record, no empty route, no job
-  without a fitter, no expiry before its issue, and no date outside 1980 to 2099. That such a
-  register reads back as it was saved is only tested.
+  without a fitter, no expiry before its issue, and no date outside 1980 to 2099. Routes may share a
+  name, but not on the same day. None closes before it opens, no keeping ends before its route's last
+  day, and no model has two limits from one date. That such a register reads back as it was saved is
+  only tested.
 - A change that's accepted saves or removes its own record, and leaves all others alone, apart from
-  a deleted model's routes or installer's certificates. The result passes the check, and if the
-  register had nothing completed or issued in the future, it still hasn't. That a sensible change is
-  accepted, and which message a refusal gives, are only tested.
+  a deleted model's routes and limits or installer's certificates. Changing a route from a date only
+  closes it the day before, and adds its copy. The result passes the check, and if the register had
+  nothing completed or issued in the future, it still hasn't. That a sensible change is accepted, and
+  which message a refusal gives, are only tested.
 - A change is refused unless the register still has the record that its author saw. That each form
   passes on that record, and starts out with its values, is only tested.
 - No handler stores a register unless it came from such a change, or someone confirmed replacing it
@@ -195,8 +223,10 @@ Dates are held against this computer's clock, which the page has to trust.
 
 - The statuses other than Approved and Left, timelines and end dates, the reasons for a verdict, and
   the list of what a change affects. These are compared with a separate day-by-day model, on random
-  firms with up to three models, varied limits and routes, leavers, bookings, repeated jobs and
-  certificates that are issued after today.
+  firms with up to three models, varied and dated limits and routes, leavers, bookings, repeated
+  jobs and certificates that are issued after today.
+- Which change of the rules is blamed for the end of an approval or for a booking at risk, the last
+  day for jobs, and that older registers and backups give the answers that they did.
 - The warnings that nobody can be the first on a model and that a job may be a repeat, what the
   second says of how it will count, and that the sample passes the checks.
 - All that's drawn, including which ledger and date each screen reads, and the search, the forms,
@@ -205,7 +235,8 @@ Dates are held against this computer's clock, which the page has to trust.
 
 A recheck takes time with the square of one person's jobs on one model, and a form does one at each
 key. In Chromium that was 0.1 s with 1,000 jobs each for five people, and 0.6 s with 3,300 each for
-three. A job's form takes up to twice as long while it warns of a repeat.
+three. A job's form takes up to twice as long while it warns of a repeat. Ten changes of route and
+ten of limit on that model made a recheck about 60% slower.
 
 ## The code
 
