@@ -128,7 +128,8 @@ The ticket left these open:
 - **A changed route's copy** has the same name. Deleting the copy doesn't reopen the old route.
 - **The warning that nobody can be the first** looks at routes that are open today or later, and
   isn't given while someone is approved.
-- **A page from before there were dates ignores them,** and drops them if it saves. Reload old tabs.
+- **Reload any tab from before there were dates.** It ignores them, drops them if it saves, and can't
+  read a register in which two routes share a name.
 
 ## What's proved
 
