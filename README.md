@@ -34,7 +34,10 @@ No approval is ever stored. Someone is **approved** for a model on a day if they
 on a route that's open that day, or that they keep, they have a valid certificate for every course,
 enough supervised jobs that count, and practice within that day's limit.
 
-- A supervised job counts only if that day's rules approved the supervisor, and only once per trainee.
+- A supervised job counts only if that day's rules approved the supervisor, and only once per
+  trainee, however many visits it takes.
+- Whether a visit is covered depends on who's approved on its own day.
+- A register with no return visits gives the answers that it did before there were any.
 - Two trainees can never qualify each other. A new route or a longer limit may approve one of them
   on the strength of earlier work.
 - Changing a route or a limit from a date changes no status, count of supervised jobs or job's
@@ -130,6 +133,29 @@ The ticket left these open:
   isn't given while someone is approved.
 - **Reload any tab from before there were dates.** It ignores them, drops them if it saves, and can't
   read a register in which two routes share a name.
+
+### Return visits
+
+- **A saved job's form offers Add a return visit,** which starts with the job's crew, no date, and
+  not completed. A visit has its own date, fitters, supervisor and completed mark. Its number, model
+  and site are the job's, and follow when those are corrected.
+- **Visits are numbered in date order,** as in "J-1095, visit 2". The job's own day is the first, and
+  keeps its plain number. A visit doesn't move the number that's offered for the next new job.
+- **Each has its own verdict,** and is listed, searched for, previewed, undone and backed up as a job
+  is. It's practice by the usual rule, and its crew isn't free to supervise elsewhere that day.
+- **The forms and Restore refuse** a return visit on or before the job's own day, two visits to one
+  job on one day, whatever they'd refuse of a job apart from sharing its number, and any correction
+  that would lead to one of those. A job can't be deleted while it has return visits.
+
+The ticket left these open:
+
+- **Does a supervised visit count toward a route?** The brief says that a job counts only once per
+  trainee, and a visit is the same job. So it counts for a trainee on the first of its visits that
+  they make under an approved supervisor, even if that's a return visit. Their later ones are
+  follow-ups, which are only practice.
+- **A follow-up that's entered again as a new job adds nothing either.** That's a supervised job of
+  that trainee's on the same model and day, with the same site or none. So adding a follow-up can
+  take the count from such a job, until that's given a site of its own. The preview shows it.
 
 ## What's proved
 
