@@ -11,11 +11,12 @@ pub data JobFields {
   fitters: List<InstallerId> = [],
   supervisor: InstallerId? = none,
   is_done: Bool = false,
+  return_to: JobId? = none,
 }
 
 pub fn JobFields.from_job(take job: Job) -> JobFields {
-  Job { id, number, day, model, site, fitters, supervisor, is_done } = take job
-  JobFields { id, number, day, model, site, fitters, supervisor, is_done }
+  Job { id, number, day, model, site, fitters, supervisor, is_done, return_to } = take job
+  JobFields { id, number, day, model, site, fitters, supervisor, is_done, return_to }
 }
 
 pub fn JobFields.job(self) -> Job? {
@@ -28,6 +29,7 @@ pub fn JobFields.job(self) -> Job? {
     fitters: @fitters,
     supervisor: @supervisor,
     is_done: @is_done,
+    return_to: @return_to,
   }
 }
 

@@ -130,6 +130,10 @@ fn save(edit register: Register, record: Record, today: Day) {
     }
     :job(job) => {
       if job.is_done and job.day > today { fail Refusal.done_in_future }
+      for edit it in register.jobs {
+        if it.return_to == job.id { it = it.following(job) }
+      }
+
       put(edit register.jobs, job, it => it.id == job.id)
     }
   }
@@ -181,7 +185,10 @@ fn remove(edit register: Register, record: Record) {
     :certificate(holder, certificate) => for edit installer in register.installers {
       if installer.id == holder { installer.certificates.retain(it => it.id != certificate.id) }
     }
-    :job(job) => register.jobs.retain(it => it.id != job.id)
+    :job(job) => {
+      if register.jobs.any(it => it.return_to == job.id) { fail Refusal.has_returns }
+      register.jobs.retain(it => it.id != job.id)
+    }
   }
 }
 

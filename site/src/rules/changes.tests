@@ -1,9 +1,11 @@
 import random
 import ./findings { Findings }
 import ./random_firms { all_days, random_firm }
-import ./records { Keeping }
+import ./records { JobId, Keeping }
 import ./standing
-import ./fixtures { add_job, ann, assessment, ben, cal, certify, day, january, small_firm }
+import ./fixtures {
+  add_job, add_visit, ann, assessment, ben, cal, certify, day, january, small_firm,
+}
 
 fn firm() -> Register {
   var register = small_firm()
@@ -56,6 +58,85 @@ test "a job needs a fitter who isn't its supervisor, and can't be done tomorrow"
   expect after(:save(:job(Job { ..job, day: day("2027-03-02") }))) fails Refusal.done_in_future
   expect after(:save(:job(Job { ..job, day: day("2027-03-01") }))).jobs.map(it => "{it.day}")
     == ["2027-03-01"]
+}
+
+// Ben's job of 5 January has return visits on the 20th and the 10th, and Cal has a job on the 10th.
+fn firm_with_visits() -> Register {
+  var register = firm()
+  register.models.push(Model { id: 2, name: "Amp" })
+  add_visit(edit register, 1, "2027-01-20", [ben], is_done: false)
+  add_visit(edit register, 1, "2027-01-10", [cal], supervisor: ann)
+  add_job(edit register, "2027-01-10", [cal], site: "2 Mill Lane")
+  register
+}
+
+fn with_visits_after(change: Change) -> Register {
+  apply(firm_with_visits(), change, none, day("2027-03-01"))
+}
+
+test "visits are numbered in date order, even one that's being moved" {
+  register = firm_with_visits()
+  expect register.jobs.map(it => register.visit_number(it)) == [1, 3, 2, 1]
+  expect register.visit_number(Job { ..register.jobs[2], day: day("2027-01-21") }) == 3
+}
+
+test "a job's visits follow its number, model and site, and keep their own day and crew" {
+  before = firm_with_visits().jobs
+  job = Job {
+    ..before[0],
+    number: "J9",
+    model: 2,
+    site: "",
+    day: day("2027-01-09"),
+    fitters: [cal],
+  }
+
+  expect with_visits_after(:save(:job(job))).jobs == [
+    job,
+    Job { ..before[1], number: "J9", model: 2, site: "" },
+    Job { ..before[2], number: "J9", model: 2, site: "" },
+    before[3],
+  ]
+}
+
+test "a visit or a correction that makes no sense is refused, with its own reason" {
+  [job, visit, _, other] = firm_with_visits().jobs else panic("the firm has four")
+  (saved, expected) = each(
+    (Job { ..visit, day: day(each("2027-01-04", "2027-01-05")) }, Refusal.return_too_soon),
+    (Job { ..job, day: day(each("2027-01-10", "2027-01-11")) }, Refusal.return_too_soon),
+    (Job { ..visit, day: day("2027-01-10") }, Refusal.returns_on_one_day),
+    (Job { ..visit, id: 9 }, Refusal.returns_on_one_day),
+    (Job { ..visit, number: "J9" }, Refusal.return_differs),
+    (Job { ..visit, model: 2 }, Refusal.return_differs),
+    (Job { ..visit, site: "" }, Refusal.return_differs),
+    (Job { ..visit, return_to: each<JobId>(2, 3, 9) }, Refusal.missing_record),
+    (Job { ..visit, fitters: [] }, Refusal.no_fitter),
+    (Job { ..visit, supervisor: ben }, Refusal.listed_twice),
+    (Job { ..visit, day: day("2027-03-02"), is_done: true }, Refusal.done_in_future),
+    (Job { ..job, site: other.site }, Refusal.repeated_on_return),
+    (Job { ..other, site: job.site }, Refusal.repeated_on_return),
+    (Job { ..other, number: job.number }, Refusal.repeated_number),
+  )
+  _ = with_visits_after(:save(:job(saved))) catch refusal {
+    expect refusal == expected
+    return
+  }
+
+  panic("it was accepted")
+}
+
+test "a job can't be removed while it has return visits, nor someone who's only on one" {
+  register = firm_with_visits()
+  expect with_visits_after(:remove(:job(register.jobs[0]))) fails Refusal.has_returns
+  expect with_visits_after(:remove(:job(register.jobs[1]))).jobs.map(it => Int(it.id)) == [1, 3, 4]
+
+  rest = with_visits_after(:remove(:job(register.jobs[3])))
+  expect apply(
+    rest,
+    :remove(:installer(rest.installers[2])),
+    none,
+    day("2027-03-01"),
+  ) fails Refusal.has_jobs
 }
 
 test "a certificate's dates must make sense" {

@@ -26,6 +26,11 @@ pub table Refusal      | message: Str {
   keeping_too_short    | "Keeping can't end before the route's last day."
   overlapping_routes   | "Two routes with the same name can't be open on the same day."
   repeated_limit       | "A model can't have two practice limits from the same date."
+  return_too_soon      | "A return visit has to be after the job's own day."
+  returns_on_one_day   | "A job can't have two visits on one day."
+  return_differs       | "A return visit has to have its job's number, model and site."
+  repeated_on_return   | "On the day of a return visit, a fitter would have this model at this site twice. If it's a second charger, say so in the site."
+  has_returns          | "This job has return visits, so it has to stay until they're deleted."
   no_fitter            | "Choose at least one fitter."
   listed_twice         | "Nobody can be on a job twice, so the supervisor can't be a fitter too."
 }
@@ -61,11 +66,16 @@ pub fn check(register: Register) fails Refusal {
   }
 
   if not are_distinct(register.jobs.map(job => job.id)) { fail Refusal.repeated_id }
-  if not are_distinct(register.jobs.map(job => unicode.name_key(job.number))) {
-    fail Refusal.repeated_number
+  numbers = register.jobs.filter(it => it.return_to is none).map(it => unicode.name_key(it.number))
+  if not are_distinct(numbers) { fail Refusal.repeated_number }
+
+  check_returns(register.jobs)
+  check_visits(register.jobs) catch _ {
+    // The clash may be on a day that the form isn't showing.
+    check_visits(register.jobs.filter(it => it.return_to is none))
+    fail Refusal.repeated_on_return
   }
 
-  check_visits(register.jobs)
   check_days(register)
 }
 
@@ -156,6 +166,25 @@ fn check_job(register: Register, job: Job) {
   if register.model(job.model) is none or crew.any(id => register.installer(id) is none) {
     fail Refusal.missing_record
   }
+}
+
+fn check_returns(jobs: [Job]) {
+  proved require has_no_repeats(jobs.map(it => it.id))
+  claim succeeds == has_valid_returns(jobs)
+
+  visits = jobs.filter(it => it.return_to is not none)
+  if visits.is_empty() { return }
+
+  by_id = Map.of(jobs, it => (it.id, copy it))
+  for visit in visits {
+    job = by_id.get(visit.return_to else panic("it's a return visit"))
+      else fail Refusal.missing_record
+    if job.return_to is not none { fail Refusal.missing_record }
+    if visit != visit.following(job) { fail Refusal.return_differs }
+    if visit.day <= job.day { fail Refusal.return_too_soon }
+  }
+
+  if not are_distinct(visits.map(it => (it.return_to, it.day))) { fail Refusal.returns_on_one_day }
 }
 
 // One installation that's entered under two numbers would otherwise count twice.

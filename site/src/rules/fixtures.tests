@@ -76,6 +76,27 @@ pub fn add_job(
   })
 }
 
+// Adds a return visit to the job with this id.
+pub fn add_visit(
+  edit firm: Register,
+  id: Int,
+  date: Str,
+  fitters: [InstallerId],
+  supervisor: InstallerId? = none,
+  is_done: Bool = true,
+) {
+  job = copy (firm.job(JobId(id)) else panic("a test's job is in its firm"))
+  firm.jobs.push(Job {
+    ..job,
+    id: JobId(firm.jobs.size + 1),
+    day: day(date),
+    fitters,
+    supervisor,
+    is_done,
+    return_to: job.id,
+  })
+}
+
 pub fn change_limit(edit firm: Register, from: Str, practice_days: PracticeDays?) {
   id = LimitChangeId(firm.models[0].limit_changes.size + 1)
   firm.models[0].limit_changes.push(LimitChange { id, from: day(from), practice_days })

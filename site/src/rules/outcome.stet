@@ -3,6 +3,7 @@ part of changes
 
 pub spec fn is_outcome(before: Register, change: Change, after: Register) -> Bool {
   match change {
+    :save(:job(job)) => is_job_saved(before, job, after)
     :save(record) => has_record(after, record) and every other: Record {
       is_same_record(other, record) or has_record(after, other) == has_record(before, other)
     }
@@ -14,6 +15,26 @@ pub spec fn is_outcome(before: Register, change: Change, after: Register) -> Boo
     }
     :revise(owner, route, revision) => is_revised(before, owner, route, revision, after)
   }
+}
+
+// Its return visits take its number, model and site, and keep all that's their own.
+spec fn is_job_saved(before: Register, job: Job, after: Register) -> Bool {
+  after == Register { ..before, jobs: after.jobs }
+    and after.jobs.has(job)
+    and before.jobs.size <= after.jobs.size <= before.jobs.size + 1
+    and every at, now in after.jobs {
+      if before.jobs.get(at) is some(was) {
+        (was.id == job.id and now.id == job.id)
+          or now
+            == if was.return_to == job.id {
+              Job { ..was, number: job.number, model: job.model, site: job.site }
+            } else {
+              was
+            }
+      } else {
+        now == job
+      }
+    }
 }
 
 // The route ends the day before, a copy with the new requirements follows it, and that's all.
@@ -120,6 +141,7 @@ spec fn is_named(register: Register, record: Record) -> Bool {
       }
     :model(model) => register.jobs.any(job => job.model == model.id)
     :installer(it) => register.jobs.any(job => job.fitters.has(it.id) or job.supervisor == it.id)
-    :route(_, _) | :limit(_, _) | :certificate(_, _) | :job(_) => false
+    :job(job) => register.jobs.any(it => it.return_to == job.id)
+    :route(_, _) | :limit(_, _) | :certificate(_, _) => false
   }
 }

@@ -79,7 +79,8 @@ pub data Model {
   limit_changes: List<LimitChange> = [],
 }
 
-// An installation of one model, which is booked until it's done.
+// An installation of one model, which is booked until it's done. A return visit is a Job too, so
+// every rule about a job's day and crew covers it.
 pub data Job {
   key id: JobId,
   number: Name,
@@ -89,6 +90,8 @@ pub data Job {
   fitters: List<InstallerId>,
   supervisor: InstallerId? = none,
   is_done: Bool,
+  // The job that this is a return visit to, whose number, model and site it has.
+  return_to: JobId? = none,
 }
 
 pub data Register {
@@ -115,6 +118,12 @@ pub fn Register.installer(self, id: InstallerId) -> read Installer? {
 }
 
 pub fn Register.job(self, id: JobId) -> read Job? { @jobs.first_where(it => it.id == id) }
+
+// Which visit to its job this is, in date order. It needn't have been saved yet.
+pub fn Register.visit_number(self, job: Job) -> Int {
+  if job.return_to is none { return 1 }
+  2 + @jobs.count(it => it.return_to == job.return_to and it.day < job.day and it.id != job.id)
+}
 
 pub fn Model.limit_on(self, day: Day) -> PracticeDays? {
   claim if @limit_changes.all(it => it.from > day) {
@@ -194,6 +203,11 @@ pub fn Job.site_key(self) -> Text? {
   if @site.is_blank() { return none }
   name = unicode.name_key(@site)
   unicode.split_where(name, it => it.is_space() or unicode.is_default_ignorable(it)).join("")
+}
+
+// The same visit, with what it takes from its job.
+pub fn Job.following(self, job: Job) -> Job {
+  Job { ..self, number: job.number, model: job.model, site: job.site }
 }
 
 pub fn Job.involves(self, person: InstallerId) -> Bool {

@@ -9,10 +9,13 @@ pub spec fn is_valid(register: Register) -> Bool {
     and has_no_repeats(register.courses.map(it => unicode.name_key(it.name)))
     and has_no_repeats(register.models.map(it => unicode.name_key(it.name)))
     and has_no_repeats(register.installers.map(it => unicode.name_key(it.name)))
-    and has_no_repeats(register.jobs.map(it => unicode.name_key(it.number)))
+    and has_no_repeats(
+      register.jobs.filter(it => it.return_to is none).map(it => unicode.name_key(it.number))
+    )
     and register.models.all(it => has_valid_routes(register, it) and has_valid_limits(it))
     and register.installers.all(it => has_valid_certificates(register, it))
     and register.jobs.all(it => is_valid_job(register, it))
+    and has_valid_returns(register.jobs)
     and has_no_repeated_visit(register.jobs)
     and has_readable_days(register)
 }
@@ -88,6 +91,19 @@ spec fn is_valid_job(register: Register, job: Job) -> Bool {
       not job.fitters.has(supervisor) and register.installers.any(it => it.id == supervisor)
     } else {
       true
+    }
+}
+
+// Each return visit comes after its job and has its number, model and site, and a day to itself.
+spec fn has_valid_returns(jobs: [Job]) -> Bool {
+  has_no_repeats(jobs.filter(it => it.return_to is not none).map(it => (it.return_to, it.day)))
+    and every visit in jobs {
+      visit.return_to is none or any job in jobs {
+        visit.return_to == job.id
+          and job.return_to is none
+          and job.day < visit.day
+          and (visit.number, visit.model, visit.site) == (job.number, job.model, job.site)
+      }
     }
 }
 
