@@ -29,8 +29,9 @@ table Addition | wording: Str {
   nothing      | "won't count again"
 }
 
-// A job can take another's place and so add nothing, though it isn't itself marked as a repeat. So
-// this compares each fitter's count with it and without it.
+// A job can take another's place and so add nothing, though it isn't itself marked as a repeat, and
+// a follow-up can stop another from counting. So this compares each fitter's count with it and
+// without it.
 fn outlook(register: Register, job: Job, today: Day) -> List<Text> {
   if job.day < today and not job.is_done {
     return ["This one counts for nobody until it's marked as done."]
@@ -55,7 +56,7 @@ fn outlook(register: Register, job: Job, today: Day) -> List<Text> {
 
 fn addition(before: Ledger, after: Ledger, fitter: InstallerId, day: Day) -> Addition {
   had = counted_on(before, fitter, day)
-  if counted_on(after, fitter, day) == had { :nothing } else if had == 0 { :first } else { :again }
+  if counted_on(after, fitter, day) <= had { :nothing } else if had == 0 { :first } else { :again }
 }
 
 fn counted_on(ledger: Ledger, person: InstallerId, day: Day) -> Int {

@@ -197,3 +197,13 @@ test "a warning says that a job counts again just for those who'd have one fewer
     }
   }
 }
+
+test "a follow-up that stops a job beside it from counting isn't said to count again"
+    with Intl = messages.English {} {
+  today = day("2027-03-01")
+  var firm = sample.firm(today)
+  job = copy firm.jobs[81]
+  visit = Job { ..job, id: 109, day: day("2027-02-20"), return_to: job.id }
+  firm.jobs.push(Job { ..visit, id: 108, number: "J-1108", site: "", return_to: none })
+  expect warning(firm, visit, today)?.contains("This one won't count again for Zara Ahmed.") == true
+}

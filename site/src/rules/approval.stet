@@ -12,8 +12,11 @@ pub data Credit {
   role: Role,
   // The job's `site_key`.
   site: Text? = none,
+  return_to: JobId? = none,
   // The job that counts in its place.
   repeats: JobId? = none,
+  // Whether that's because the trainee had already been supervised on an earlier visit.
+  is_follow_up: Bool = false,
 }
 
 pub fn Credit.counts_toward_routes(self) -> Bool { @role == :trainee and @repeats is none }
@@ -21,6 +24,21 @@ pub fn Credit.counts_toward_routes(self) -> Bool { @role == :trainee and @repeat
 // Whether a trainee's job may be the same installation as one that already counts.
 pub fn Credit.is_repeat_of(self, other: Credit) -> Bool {
   other.day == @day and other.counts_toward_routes() and (@site is none or @site == other.site)
+}
+
+// Whether a trainee's job goes back to one that they've been supervised on, or may be such a visit
+// that's been entered again as a new job.
+pub fn Credit.follows_up(self, other: Credit) -> Bool {
+  if @return_to is some(id) {
+    other.role == :trainee and other.day < @day and (other.return_to else other.job) == id
+  } else {
+    other.is_follow_up and other.day == @day and (@site is none or @site == other.site)
+  }
+}
+
+// Whether it repeats another of the same day, and so isn't even new practice.
+pub fn Credit.is_duplicate(self) -> Bool {
+  @repeats is not none and not (@is_follow_up and @return_to is not none)
 }
 
 // Everything that an approval rests on.

@@ -207,7 +207,7 @@ fn check_visits(jobs: [Job]) {
 pub fn possible_repeats(jobs: [Job], job: Job) -> List<Job> {
   if job.supervisor is none { return [] }
   jobs.filter(
-    other => other.id != job.id
+    other => (other.return_to else other.id) != (job.return_to else job.id)
       and (other.day, other.model) == (job.day, job.model)
       and other.supervisor is not none
       and other.fitters.any(fitter => job.fitters.has(fitter))

@@ -140,6 +140,7 @@ test "entering every completed job again, with its site or none, moves no standi
       number: "{if rng.chance(0.5) { "A" } else { "Z" }}{job.id}",
       site: if rng.chance(0.5) { "" } else { job.site.upper_ascii().replace("L", " L") },
       fitters: job.fitters.reversed(),
+      return_to: none,
     })
   }
 
@@ -184,4 +185,17 @@ test "a repeat, and a second site in a day, each come up in at least a tenth of 
   }
 
   expect with_repeat >= 20 and with_second_site >= 20
+}
+
+test "a visit that counts, a follow-up and a new job that may be one each come up in the random firms" {
+  var with_counted = 0, with_follow_up = 0, with_second_entry = 0
+  for seed in 0..200 {
+    credits = Findings(random_firm(u32(seed)), random_firms.today).forecast
+      .flat_map(ledger => ledger.installers.flat_map(it => ledger.credits_of(it.id).list()))
+    with_counted += Int(credits.any(it => it.counts_toward_routes() and it.return_to is not none))
+    with_follow_up += Int(credits.any(it => it.is_follow_up and it.return_to is not none))
+    with_second_entry += Int(credits.any(it => it.is_follow_up and it.return_to is none))
+  }
+
+  expect with_counted >= 20 and with_follow_up >= 20 and with_second_entry >= 20
 }

@@ -2,7 +2,7 @@
 // that depends on earlier jobs, so one pass in date order settles everything.
 import ./approval { Credit, Evidence, Role }
 import ./days { Day }
-import ./records { Course, Installer, InstallerId, Job, JobId, Model, Register, Route }
+import ./records { Course, Installer, InstallerId, Job, Model, Register, Route }
 import ./standing
 
 part guarantees
@@ -50,7 +50,8 @@ pub fn Ledger.new(register: Register, model: Model, jobs: [Job], today: Day) -> 
 }
 
 // Of the jobs that are one installation, the first in this order counts and the rest repeat it. So
-// a day's jobs that name a site come first, and nothing is left to the order they were entered in.
+// a day's jobs that name a site come first, and of those the return visits. Nothing is left to the
+// order they were entered in.
 pub fn in_date_order(model: Model, jobs: [Job]) -> List<Job> {
   claim is_permutation(result, jobs.filter(job => job.model == model.id))
   claim every later in 0..result.size {
@@ -60,13 +61,21 @@ pub fn in_date_order(model: Model, jobs: [Job]) -> List<Job> {
   jobs
     .filter(job => job.model == model.id)
     .sorted_by(
-      job => (job.day, job.site.is_blank(), not job.is_done, job.number.size, job.number[..])
+      job => (
+        job.day,
+        job.site.is_blank(),
+        job.return_to is none,
+        not job.is_done,
+        job.number.size,
+        job.number[..],
+      )
     )
 }
 
 spec fn may_precede(one: Job, other: Job) -> Bool {
-  one.day < other.day
-    or (one.day == other.day and (not one.site.is_blank() or other.site.is_blank()))
+  if one.day != other.day { return one.day < other.day }
+  if one.site.is_blank() != other.site.is_blank() { return other.site.is_blank() }
+  one.return_to is not none or other.return_to is none
 }
 
 fn Ledger.enter(edit self, job: Job) {
@@ -78,7 +87,7 @@ fn Ledger.enter(edit self, job: Job) {
 
     prove @role_in(job, person) == (old self).role_in(job, person)
     role = @role_in(job, person) else continue
-    @add(person, Credit { job: job.id, day: job.day, role, site })
+    @add(person, Credit { job: job.id, day: job.day, role, site, return_to: job.return_to })
   }
 }
 
@@ -90,13 +99,17 @@ fn Ledger.add(edit self, person: InstallerId, credit: Credit) {
     other == person or @credits_of(other) == (old self).credits_of(other)
   }
 
-  repeats = repeated_job(@credits_of(person), credit)
-  @credits.get_or_insert(person, []).push(Credit { ..credit, repeats })
+  entered = marked(@credits_of(person), credit)
+  @credits.get_or_insert(person, []).push(entered)
 }
 
-fn repeated_job(earlier: [Credit], credit: Credit) -> JobId? {
-  if credit.role != :trainee { return none }
-  earlier.first_where(it => credit.is_repeat_of(it))?.job
+fn marked(earlier: [Credit], credit: Credit) -> Credit {
+  if credit.role != :trainee { return credit }
+  if earlier.first_where(it => credit.follows_up(it)) is some(it) {
+    return Credit { ..credit, repeats: it.repeats else it.job, is_follow_up: true }
+  }
+
+  Credit { ..credit, repeats: earlier.first_where(it => credit.is_repeat_of(it))?.job }
 }
 
 // How a job counts for someone, if it does at all. Only its credit says whether it's a repeat.
@@ -177,7 +190,7 @@ spec fn Ledger.earned(self, job: Job, person: InstallerId) -> List<Credit> {
 }
 
 spec fn credit_from(job: Job, role: Role) -> Credit {
-  Credit { job: job.id, day: job.day, role, site: job.site_key() }
+  Credit { job: job.id, day: job.day, role, site: job.site_key(), return_to: job.return_to }
 }
 
 // The two differ only in their credits, and approve the same people up to and on the `last` day.

@@ -1,5 +1,6 @@
 import ./fixtures {
-  Event, add_job, ann, assessment, basics, ben, cal, certify, day, firm_after, january, small_firm,
+  Event, add_job, add_visit, ann, assessment, basics, ben, cal, certify, day, firm_after, january,
+  small_firm,
 }
 
 fn ledger_of(firm: Register) -> Ledger {
@@ -130,4 +131,44 @@ test "a booking repeats a completed job, and not the reverse" {
   }
 
   expect ledger_of(firm).credits_of(ben).map(it => Int(it.repeats else 0)) == [0, 2]
+}
+
+// What each of someone's jobs repeats, oldest first. 0 is for one that counts.
+fn repeats_for(firm: Register, person: InstallerId) -> List<Int> {
+  ledger_of(firm).credits_of(person).map(it => Int(it.repeats else 0))
+}
+
+test "a job counts once for each trainee, on the first visit when they're supervised" {
+  var firm = firm_with_trainees()
+  add_job(edit firm, "2027-01-05", [ben], supervisor: ann, site: each("", "1 Mill Lane"))
+  add_visit(edit firm, 1, "2027-01-20", [ben, cal], supervisor: ann)
+  add_visit(edit firm, 1, "2027-01-10", [ben, cal], supervisor: ann)
+  add_visit(edit firm, 1, "2027-01-07", [cal], supervisor: ben)
+  expect repeats_for(firm, ben) == [0, 1, 1] and repeats_for(firm, cal) == [0, 3]
+  expect not ledger_of(firm).is_approved(each(ben, cal), day("2027-01-21"))
+}
+
+test "a follow-up is practice" {
+  var firm = firm_with_trainees()
+  for date in ["2027-01-05", "2027-01-06"] { add_job(edit firm, date, [ben, cal], supervisor: ann) }
+  add_visit(edit firm, 1, "2027-01-20", [ben], supervisor: ann)
+  expect ledger_of(firm).approved_on(day("2027-04-30")) == [ben]
+  expect ledger_of(firm).approved_on(day("2027-05-01")) == []
+}
+
+test "a follow-up that's entered again as a new job adds nothing, unless it's at another site" {
+  (site, repeated) = each(("", 1), ("1 MILL  lane", 1), ("2 Mill Lane", 0))
+  var firm = firm_with_trainees()
+  add_job(edit firm, "2027-01-05", [ben], supervisor: ann, site: "1 Mill Lane")
+  add_job(edit firm, "2027-01-10", [ben], supervisor: ann, site: site)
+  add_visit(edit firm, 1, "2027-01-10", [ben], supervisor: ann)
+  firm.jobs[1].number = each("A", "J2")
+  expect repeats_for(firm, ben) == [0, 1, repeated]
+}
+
+test "going back to a job that was entered twice adds nothing, whichever entry counts" {
+  var firm = firm_with_trainees()
+  for _ in 0..2 { add_job(edit firm, "2027-01-05", [ben], supervisor: ann) }
+  add_visit(edit firm, each(1, 2), "2027-01-10", [ben], supervisor: ann)
+  expect repeats_for(firm, ben) == [0, 1, 1]
 }

@@ -6,7 +6,13 @@ import ./random_firms { all_days, today }
 import ./records { Installer, InstallerId, Job, Model, ModelId, Register, Route, RouteId }
 import ./standing { Status }
 
-data Tally { supervised: Int = 0, last_practice: Day? = none, kept: List<RouteId> = [] }
+data Tally {
+  supervised: Int = 0,
+  last_practice: Day? = none,
+  kept: List<RouteId> = [],
+  // The numbers of the jobs that they've been supervised on.
+  numbers: List<Text> = [],
+}
 
 // Where someone stands as a day begins.
 pub data Morning { status: Status, supervised: Int, routes: List<RouteId> }
@@ -70,20 +76,32 @@ fn settle_keeping(
 }
 
 fn Diary.count_day(self, jobs: [Job], person: InstallerId, edit tally: Tally) {
-  var sites = Set<Text>()
+  var watched = List<Job>()
   for job in jobs {
     is_watched = job.supervisor is some(supervisor) and @approves(job, supervisor)
     is_fitter = job.fitters.has(person)
-    if is_fitter and is_watched { sites.add(job.site.lower_ascii().replace(" ", "")) }
+    if is_fitter and is_watched { watched.push(job) }
     if (is_fitter or job.supervisor == person) and (is_watched or @approves(job, person)) {
       tally.last_practice = job.day
     }
+  }
+
+  // Going back to a job adds nothing, and nor does a new job that may be that visit.
+  gone_back = watched.filter(job => tally.numbers.has(job.number))
+  var sites = Set<Text>()
+  for job in watched {
+    may_be_one = job.return_to is none
+      and gone_back.any(it => site_of(job) == "" or site_of(job) == site_of(it))
+    if not gone_back.has(job) and not may_be_one { sites.add(site_of(job)) }
+    tally.numbers.push(job.number)
   }
 
   // Once for each different site that they name, or once if none names a site.
   named = sites.size - Int(sites.has(""))
   tally.supervised += if named > 0 { named } else { sites.size }
 }
+
+fn site_of(job: Job) -> Text { job.site.lower_ascii().replace(" ", "") }
 
 // The model has just that day's limit, and the routes that this installer can use.
 fn status(firm: Register, model: Model, installer: Installer, tally: Tally, day: Day) -> Status {
@@ -142,7 +160,7 @@ pub fn verdicts(firm: Register) -> List<Verdict> {
     }
 
     if job.day < today { return Verdict.overdue }
-    if not forecast.covers(job) { return Verdict.uncovered }
-    if recorded.covers(job) { Verdict.covered } else { Verdict.dependent }
+    if recorded.covers(job) { return Verdict.covered }
+    if forecast.covers(job) { Verdict.dependent } else { Verdict.uncovered }
   })
 }

@@ -1,6 +1,6 @@
 // Firms made from a seed, in which everything varies: courses, models, limits and routes with
-// their dates, leavers, sites and bookings. They have few people and days, so that their records
-// often interact.
+// their dates, leavers, sites, bookings and return visits. They have few people and days, so that
+// their records often interact.
 import random { Rng }
 import ./days { Day }
 import ./fixtures { day }
@@ -37,6 +37,7 @@ pub fn random_firm(seed: u32) -> Register {
     if rng.chance(0.6) { draw_dates(edit rng, edit model) }
   }
 
+  if rng.chance(0.6) { add_visits(edit rng, edit firm) }
   firm
 }
 
@@ -51,7 +52,7 @@ pub fn corrected(take firm: Register, seed: u32) -> Register {
     }
     2 if not firm.jobs.is_empty() => {
       at = rng.below(firm.jobs.size)
-      firm.jobs[at] = random_job(edit rng, at, firm)
+      redraw_job(edit rng, at, edit firm)
     }
     3 => installer.last_day = random_day(edit rng)
     4 | 5 => {
@@ -172,6 +173,50 @@ fn random_job(edit rng: Rng, id: Int, firm: Register) -> Job {
 
   job.is_done = rng.chance(if job.day <= today { 0.85 } else { 0.05 })
   job
+}
+
+// A visit keeps its job and its day. A job that has visits keeps its day, and they follow it.
+fn redraw_job(edit rng: Rng, at: Int, edit firm: Register) {
+  (was, drawn) = (copy firm.jobs[at], random_job(edit rng, at, firm))
+  firm.jobs[at] = drawn
+  if was.return_to is not none {
+    firm.jobs[at] = Job { ..was, fitters: drawn.fitters, supervisor: drawn.supervisor }
+  } else if firm.jobs.any(it => it.return_to == was.id) {
+    firm.jobs[at].day = was.day
+    for edit visit in firm.jobs {
+      if visit.return_to == was.id { (visit.model, visit.site) = (drawn.model, drawn.site) }
+    }
+  }
+}
+
+// Some jobs get a visit or a few, in no order, and often with the same crew. Some visits have a new
+// job beside them, which may be the same one.
+fn add_visits(edit rng: Rng, edit firm: Register) {
+  for job in copy firm.jobs {
+    var days: List<Day> = []
+    while rng.chance(0.5) {
+      drawn = random_job(edit rng, firm.jobs.size, firm)
+      if drawn.day <= job.day or days.has(drawn.day) { continue }
+      days.push(drawn.day)
+      crew = if rng.chance(0.6) { job } else { drawn }
+      visit = Job {
+        ..job,
+        id: drawn.id,
+        day: drawn.day,
+        fitters: crew.fitters,
+        supervisor: crew.supervisor,
+        is_done: drawn.is_done,
+        return_to: job.id,
+      }
+
+      firm.jobs.push(visit)
+      if rng.chance(0.4) {
+        Job { id, number, site, .. } = random_job(edit rng, firm.jobs.size, firm)
+        named = if rng.chance(0.5) { site } else { "" }
+        firm.jobs.push(Job { ..visit, id, number, site: named, return_to: none })
+      }
+    }
+  }
 }
 
 // There are only two sites. Each job spaces its own differently, so that none would be refused.

@@ -206,7 +206,7 @@ pub fn Job.site_key(self) -> Text? {
 }
 
 // The same visit, with what it takes from its job.
-pub fn Job.following(self, job: Job) -> Job {
+pub fn Job.following(take self, job: Job) -> Job {
   Job { ..self, number: job.number, model: job.model, site: job.site }
 }
 

@@ -1,10 +1,8 @@
 // Shows that the credits that aren't marked as repeats are one for each installation.
 part of ledger
 
-spec fn unmarked(credit: Credit) -> Credit { Credit { ..credit, repeats: none } }
-
-spec fn marked(earlier: [Credit], credit: Credit) -> Credit {
-  Credit { ..credit, repeats: repeated_job(earlier, credit) }
+spec fn unmarked(credit: Credit) -> Credit {
+  Credit { ..credit, repeats: none, is_follow_up: false }
 }
 
 // No two that count have the same day and site, and each repeat names one that counts in its place.

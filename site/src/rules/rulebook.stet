@@ -80,7 +80,26 @@ spec fn Ledger.has_certificates(self, installer: Installer, route: Route, day: D
 }
 
 spec fn Ledger.times_supervised(self, jobs: [Job], person: InstallerId, day: Day) -> Int {
-  each_once(installations(@supervised_before(jobs, person, day))).size
+  each_once(installations(without_follow_ups(@supervised_before(jobs, person, day)))).size
+}
+
+// `jobs` are one trainee's supervised ones. Each only counts on their first visit to it, even if a
+// later visit is entered again as a new job, with its site or none.
+spec fn without_follow_ups(jobs: [Job]) -> [Job] { jobs.filter(job => not is_follow_up(jobs, job)) }
+
+spec fn is_follow_up(jobs: [Job], job: Job) -> Bool {
+  if job.return_to is not none { return goes_back(jobs, job) }
+  any visit in jobs {
+    goes_back(jobs, visit)
+      and visit.day == job.day
+      and (job.site_key() is none or job.site_key() == visit.site_key())
+  }
+}
+
+spec fn goes_back(jobs: [Job], visit: Job) -> Bool {
+  any it in jobs {
+    it.day < visit.day and visit.return_to == (it.return_to else it.id)
+  }
 }
 
 spec fn Ledger.supervised_before(self, jobs: [Job], person: InstallerId, day: Day) -> [Job] {
