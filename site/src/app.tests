@@ -56,7 +56,7 @@ test "a random firm's board and bookings at risk are those of the plain model" {
     .filled_by(firm.jobs.size, at => (copy firm.jobs[at], verdicts[at]))
     .filter(it => it.1 is :uncovered | :overdue | :dependent)
     .sorted_by(it => it.0.day)
-  expect tab.texts(css(".job")) == risks.map(it => "{it.0.number}")
+  expect tab.texts(css(".job")) == risks.map(it => plain.name(firm, it.0))
   expect tab.texts(css(".risks .badge")) == risks.map(it => "{it.1.label}")
 
   tab.click("Board")

@@ -16,8 +16,8 @@ pub fn between(old_register: Register, before: Findings, register: Register) -> 
   effects.append(deleted_approvals(before, register))
   rejudged = recheck.rejudged(old_register, before, register, after)
   for verdict in Verdict.all {
-    numbers = rejudged.filter(it => it.1 == verdict).map(it => it.0.number)
-    if not numbers.is_empty() { effects.push(of_jobs(numbers, verdict)) }
+    names = rejudged.filter(it => it.1 == verdict).map(it => words.job_name(register, it.0))
+    if not names.is_empty() { effects.push(of_jobs(names, verdict)) }
   }
 
   effects.sorted_by(it => Int(it.tone))
@@ -102,9 +102,9 @@ fn is_loss(shift: Shift) -> Bool {
     or is_called_off(before, after)
 }
 
-fn of_jobs(numbers: [Text], verdict: Verdict) -> Effect {
+fn of_jobs(names: [Text], verdict: Verdict) -> Effect {
   Effect {
-    subject: words.short_list(numbers),
+    subject: words.short_list(names),
     detail: verdict.label,
     tone: if verdict is :covered | :done { :gain } else { :loss },
   }

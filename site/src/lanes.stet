@@ -42,7 +42,7 @@ pub fn Lane.new(label: Str, evidence: Evidence, scale: Scale) -> Lane {
     }
   }
 
-  // A repeat's mark would only hide that of the job that counts.
-  marks = evidence.credits.filter(credit => scale.has(credit.day) and credit.repeats is none)
+  // A duplicate's mark would only hide that of the job that it repeats.
+  marks = evidence.credits.filter(credit => scale.has(credit.day) and not credit.is_duplicate())
   Lane { label, bars, marks }
 }

@@ -84,8 +84,8 @@ fn reliance(
     .map(person => {
       bookings = forecast.credits_of(person).filter_map(credit => {
         earlier = try register.job(credit.job)
-        if earlier.is_expected(today) and earlier.day < job.day and credit.repeats is none {
-          some("{earlier.number}")
+        if earlier.is_expected(today) and earlier.day < job.day and not credit.is_duplicate() {
+          some(words.job_name(register, earlier))
         } else {
           none
         }

@@ -10,9 +10,9 @@ pub fn warning(register: Register, job: Job, today: Day) -> Text? {
   others = checks.possible_repeats(register.jobs, job)
   if others.is_empty() { return none }
 
-  numbers = words.short_list(others.map(it => "{it.number}"))
+  names = words.short_list(others.map(it => words.job_name(register, it)))
   var sentences: List<Text> = [
-    "A fitter here has another supervised job on this model that day: {numbers}.",
+    "A fitter here has another supervised job on this model that day: {names}.",
   ]
   sentences.append(outlook(register, job, today))
   if (others + [job]).any(it => it.is_expected(today)) {

@@ -5,7 +5,7 @@ import ./rules/changes { Change, Record }
 import ./rules/cutoffs { Cause }
 import ./rules/days { Day }
 import ./rules/progress { Progress }
-import ./rules/records { CourseId, InstallerId, JobId, ModelId, Register, Route }
+import ./rules/records { CourseId, InstallerId, Job, JobId, ModelId, Register, Route }
 import ./rules/standing { Standing }
 
 pub fn date(day: Day) -> Text { locale.date(day.date()) }
@@ -105,7 +105,14 @@ pub fn course(register: Register, id: CourseId) -> Text {
   register.course(id)?.name else "A course"
 }
 
-pub fn job(register: Register, id: JobId) -> Text { register.job(id)?.number else "A job" }
+pub fn job(register: Register, id: JobId) -> Text {
+  job_name(register, register.job(id) else return "A job")
+}
+
+pub fn job_name(register: Register, job: Job) -> Text {
+  if job.return_to is none { return job.number }
+  "{job.number}, visit {register.visit_number(job)}"
+}
 
 pub table role(role: Role) -> Str {
   :trainee    => "fitted under supervision"
@@ -131,7 +138,7 @@ pub fn record(register: Register, record: Record) -> Text {
     :installer(it) => it.name
     :certificate(holder, it) =>
       "{person(register, holder)}'s {course(register, it.course)} certificate"
-    :job(it) => "job {it.number}"
+    :job(it) => "job {job_name(register, it)}"
   }
 }
 

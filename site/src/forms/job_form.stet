@@ -12,7 +12,8 @@ import ./name_field { NameField }
 import ./record_dialog { RecordDialog }
 
 pub fn blank() -> JobFields {
-  number = job_fields.next_number(office.register.jobs.map(job => "{job.number}"))
+  jobs = office.register.jobs.filter(job => job.return_to is none)
+  number = job_fields.next_number(jobs.map(job => "{job.number}"))
   JobFields { id: JobId(office.new_id()), number, day: calendar.today }
 }
 

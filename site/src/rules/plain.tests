@@ -164,3 +164,9 @@ pub fn verdicts(firm: Register) -> List<Verdict> {
     if forecast.covers(job) { Verdict.dependent } else { Verdict.uncovered }
   })
 }
+
+pub fn name(firm: Register, job: Job) -> Text {
+  days = firm.jobs.filter(it => it.number == job.number).map(it => it.day).sorted()
+  at = days.find(job.day) else panic("the job is in the firm")
+  if at == 0 { job.number } else { "{job.number}, visit {at + 1}" }
+}

@@ -43,6 +43,7 @@ view AtRisk() at "/at-risk" in Frame {
 
 view Risk(job: Job) {
   verdict = office.findings.verdict(job)
+  name = words.job_name(office.register, job)
 
   <li>
     <time datetime="{job.day}">
@@ -56,7 +57,7 @@ view Risk(job: Job) {
         </h2>
         <VerdictBadge verdict={verdict}/>
         <small class="muted">
-          <span class="job">{job.number}</span> if not job.site.is_empty() { " · {job.site}" }
+          <span class="job">{name}</span> if not job.site.is_empty() { " · {job.site}" }
         </small>
       </div>
       <p class="why">{reasons.for_job(office.register, office.findings, job).join(" ")}</p>
@@ -64,21 +65,21 @@ view Risk(job: Job) {
         if verdict == :overdue {
           <button
             class="small"
-            aria-label="Mark as done: {job.number}"
+            aria-label="Mark as done: {name}"
             on.click={review(Job { ..job, is_done: true })}
           >
             "Mark as done"
           </button>
         } else {
-          <Suggestions job={job}/>
+          <Suggestions job={job} job_name={name}/>
         }
       </div>
     </div>
-    <EditButton aria-label="Edit {job.number}" on.click={review(job)}/>
+    <EditButton aria-label="Edit {name}" on.click={review(job)}/>
   </li>
 }
 
-view Suggestions(job: Job) {
+view Suggestions(job: Job, job_name: Str) {
   live free =
     free_supervisors(ledger_for(office.findings.recorded, job.model), office.register.jobs, job)
 
@@ -93,7 +94,7 @@ view Suggestions(job: Job) {
     name = words.person(office.register, person)
     <button
       class="small"
-      aria-label="{name} to supervise {job.number}"
+      aria-label="{name} to supervise {job_name}"
       on.click={review(job.supervised_by(person))}
     >
       <Icon name={icons.user_plus}/>{name}

@@ -31,7 +31,7 @@ pub fn JobRow.new(register: Register, findings: Findings, job: Job) -> JobRow {
     id: job.id,
     day: job.day,
     date: words.date(job.day),
-    number: job.number,
+    number: words.job_name(register, job),
     site: job.site,
     model: words.model(register, job.model),
     fitters: job.fitters.map(it => words.person(register, it)).join(", "),
