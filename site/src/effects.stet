@@ -16,7 +16,11 @@ pub fn between(old_register: Register, before: Findings, register: Register) -> 
   effects.append(deleted_approvals(before, register))
   rejudged = recheck.rejudged(old_register, before, register, after)
   for verdict in Verdict.all {
-    names = rejudged.filter(it => it.1 == verdict).map(it => words.job_name(register, it.0))
+    // Return visits come last, in date order.
+    names = rejudged
+      .filter(it => it.1 == verdict)
+      .sorted_by(it => if it.0.return_to is none { Int.min_value() } else { Int(it.0.day) })
+      .map(it => words.job_name(register, it.0))
     if not names.is_empty() { effects.push(of_jobs(names, verdict)) }
   }
 

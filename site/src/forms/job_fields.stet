@@ -1,6 +1,6 @@
 // What the job form holds, which may not be a whole job yet.
 import ../rules/days { Day }
-import ../rules/records { InstallerId, Job, JobId, ModelId, Name }
+import ../rules/records { InstallerId, Job, JobId, ModelId, Name, Register }
 
 pub data JobFields {
   id: JobId,
@@ -20,17 +20,26 @@ pub fn JobFields.from_job(take job: Job) -> JobFields {
 }
 
 pub fn JobFields.job(self) -> Job? {
+  // A visit's aren't typed, and have to stay just as its job has them.
+  (number, site) = if @return_to is none { (@number.trim(), @site.trim()) } else { (@number[..], @site[..]) }
   Job {
     id: @id,
-    number: try Name.of(@number.trim()),
+    number: try Name.of(number),
     day: try @day,
     model: try @model,
-    site: @site.trim(),
+    site,
     fitters: @fitters,
     supervisor: @supervisor,
     is_done: @is_done,
     return_to: @return_to,
   }
+}
+
+// A return visit shows its job as that is now, even if another tab has just corrected it.
+pub fn JobFields.as_in(self, register: Register) -> JobFields {
+  id = @return_to else return self
+  job = register.job(id) else return self
+  JobFields { ..self, number: job.number, model: job.model, site: job.site }
 }
 
 // Carries on the firm's own numbering, in the series of the job that was added last.

@@ -1,12 +1,15 @@
+import icons { Icon }
 import text_search
 import widgets/combobox { Option }
 import ../calendar
 import ../office
 import ../repeats
 import ../rules/changes { Record }
+import ../rules/days { Day }
 import ../rules/records { Installer, InstallerId, Job, JobId }
 import ../rules/standing
 import ../words
+import ./editor
 import ./job_fields { JobFields }
 import ./name_field { NameField }
 import ./record_dialog { RecordDialog }
@@ -17,42 +20,86 @@ pub fn blank() -> JobFields {
   JobFields { id: JobId(office.new_id()), number, day: calendar.today }
 }
 
+fn return_visit(job: Job) -> JobFields {
+  id = JobId(office.new_id())
+  JobFields { ..JobFields.from_job(job), id, day: none, is_done: false, return_to: job.id }
+}
+
 pub view JobForm(start: JobFields) {
   var fields = copy start
   var existing = office.register.job(start.id).map(it => Record.job(it))
+  live shown = @fields.as_in(office.register)
+  live kind = if start.return_to is none { "job" } else { "visit" }
 
   <RecordDialog
-    title={if @existing is none { "New job" } else { "Edit job" }}
-    draft={@fields.job().map(it => Record.job(it))}
+    title="{if @existing is none { "New" } else { "Edit" }} {@kind}"
+    draft={@shown.job().map(it => Record.job(it))}
     existing={@existing}
   >
-    <div class="pair">
-      <NameField label="Job number" value={edit @fields.number}/>
-      <label>"Date" <input type="date" required value={edit @fields.day}/></label>
-      <label>
-        "Charger model"
-        <select required value={edit @fields.model}>
-          <option value="">"Choose a model"</option>
-          for it in office.register.models { <option value="{it.id}">{it.name}</option> }
-        </select>
-      </label>
-      <label>"Site" <input placeholder="Optional" value={edit @fields.site}/></label>
-    </div>
-    <Fitters fields={edit @fields}/>
+    if start.return_to is none {
+      <JobDetails fields={edit @fields}/>
+    } else {
+      <VisitDetails day={edit @fields.day} visit={@shown}/>
+    }
+    <Fitters fitters={edit @fields.fitters} fields={@shown}/>
     <label>
       "Supervisor"
       <select value={edit @fields.supervisor}>
         <option value="">"Nobody"</option>
         for it in office.installers_by_name {
-          <option value="{it.id}">{with_status(it, @fields)}</option>
+          <option value="{it.id}">{with_status(it, @shown)}</option>
         }
       </select>
     </label>
     <label>
-      <input type="checkbox" checked={edit @fields.is_done}/>"This job has been completed"
+      <input type="checkbox" checked={edit @fields.is_done}/>"This {@kind} has been completed"
     </label>
-    if @fields.job() is some(job) { <RepeatWarning job={job}/> }
+    if @existing is some(:job(job)) and job.return_to is none {
+      <AddVisit job={job} is_edited={@fields != JobFields.from_job(job)}/>
+    }
+    if @shown.job() is some(job) { <RepeatWarning job={job}/> }
   </RecordDialog>
+}
+
+view JobDetails(edit fields: JobFields) {
+  <div class="pair">
+    <NameField label="Job number" value={edit @fields.number}/>
+    <label>"Date" <input type="date" required value={edit @fields.day}/></label>
+    <label>
+      "Charger model"
+      <select required value={edit @fields.model}>
+        <option value="">"Choose a model"</option>
+        for it in office.register.models { <option value="{it.id}">{it.name}</option> }
+      </select>
+    </label>
+    <label>"Site" <input placeholder="Optional" value={edit @fields.site}/></label>
+  </div>
+}
+
+view VisitDetails(edit day: Day?, visit: JobFields) {
+  model = words.model(office.register, visit.model else panic("it has its job's model"))
+
+  <p class="muted">
+    "A return visit to " <b>{visit.number}</b> ", on the {model}"
+    if not visit.site.is_blank() { " at {visit.site}" }
+    ". It's the same job, so it won't count twice toward a trainee's route."
+  </p>
+  <label>"Date" <input type="date" required autofocus value={edit @day}/></label>
+}
+
+// The visit's form takes this one's place, which would lose anything that isn't saved.
+view AddVisit(job: Job, is_edited: Bool) {
+  <div class="row">
+    <button
+      type="button"
+      class="small"
+      disabled={is_edited}
+      on.click={editor.open(:job(return_visit(job)))}
+    >
+      <Icon name={icons.plus}/>"Add a return visit"
+    </button>
+    if is_edited { <small class="muted">"Save your changes first."</small> }
+  </div>
 }
 
 view RepeatWarning(job: Job) {
@@ -61,11 +108,11 @@ view RepeatWarning(job: Job) {
   if @warning is some(text) { <p class="alert warning" role="alert">{text}</p> }
 }
 
-view Fitters(edit fields: JobFields) {
+view Fitters(edit fitters: List<InstallerId>, fields: JobFields) {
   var search = ""
   live matches = office.installers_by_name.filter(it => text_search.contains(it.name, @search))
   live chosen =
-    @fields.fitters.map(id => Option { value: "{id}", label: words.person(office.register, id) })
+    @fitters.map(id => Option { value: "{id}", label: words.person(office.register, id) })
 
   <div class="picker">
     <label for="fitters">"Fitters"</label>
@@ -73,9 +120,9 @@ view Fitters(edit fields: JobFields) {
       id="fitters"
       chosen={@chosen}
       no_options="No installer has that name."
-      options={@matches.map(it => Option { value: "{it.id}", label: with_status(it, @fields) })}
+      options={@matches.map(it => Option { value: "{it.id}", label: with_status(it, fields) })}
       on.search={@search = value}
-      on.change={@fields.fitters = value.filter_map(it => some(InstallerId(try it.value.to_int())))}
+      on.change={@fitters = value.filter_map(it => some(InstallerId(try it.value.to_int())))}
     />
   </div>
 }

@@ -1,7 +1,7 @@
 import json
 import test_tabs { BrowserTab, css, open_tab, role, wait }
 import ../rules/fixtures {
-  add_job, ann, assessment, ben, cal, certify, change_limit, day, small_firm,
+  add_job, add_visit, ann, assessment, ben, cal, certify, change_limit, day, small_firm,
 }
 import ../saved { Saved }
 
@@ -89,6 +89,7 @@ test "a form that's saved untouched changes nothing, though no field has a new r
   certify(edit firm, ann, assessment, "2027-01-01", expires: "2027-12-31")
   add_job(edit firm, "2027-01-05", [cal, ben], supervisor: ann)
   firm.jobs[0].site = "1 Mill Lane"
+  add_visit(edit firm, 1, "2027-01-09", [ann, ben], supervisor: cal)
   firm.models[0].description = "7 kW"
   firm.installers[0].team = "North"
   firm.installers[0].last_day = day("2027-02-01")
@@ -108,6 +109,7 @@ test "a form that's saved untouched changes nothing, though no field has a new r
     ("/installers/1", "Edit details"),
     ("/installers/1", "Correct Assessment"),
     ("/jobs", "Edit J1"),
+    ("/jobs", "Edit J1, visit 2"),
   )
   if address == "/models/1" and each(true, false) { firm.models[0].practice_days = none }
   text = json.encode(Saved { register: firm })
