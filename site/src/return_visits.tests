@@ -2,7 +2,7 @@
 import json
 import test_tabs { BrowserTab, css, open_tab, role, wait }
 import ./rules/fixtures { add_visit, day }
-import ./rules/records { InstallerId, Register }
+import ./rules/records { InstallerId, Job, Register }
 import ./sample
 import ./saved { Saved }
 
@@ -303,4 +303,92 @@ test "a new job's form names the visit that it may repeat" {
   expect tab.texts(css("dialog .alert")) == [
     "A fitter here has another supervised job on this model that day: J-1082, visit 2. This one won't count again for Zara Ahmed. If it's the same installation, keep only one.",
   ]
+}
+
+fn backup_of(tab: BrowserTab) -> Text {
+  tab.visit("/history")
+  tab.click("Download backup")
+  tab.downloads()[0].text()
+}
+
+// Starts an empty register, and offers it this backup.
+fn choose_backup(tab: BrowserTab, text: Str) {
+  tab.visit("/")
+  tab.click("Start your own register")
+  tab.click("Replace")
+  tab.click("History")
+  tab.add_file("backup.json", "application/json", text.bytes)
+  tab.type("Restore", "backup.json")
+  wait(1s)
+}
+
+fn answers(tab: BrowserTab) -> List<Text> {
+  ["/", "/jobs?page_size=100", "/at-risk"].flat_map(address => {
+    tab.visit(address)
+    tab.texts(css("tbody tr, .risks li"))
+  })
+}
+
+test "a backup carries the visits" {
+  tab = open_tab("/")
+  record_hannahs_visit(tab)
+  book_sofia_in_toms_place(tab)
+  before = answers(tab)
+  choose_backup(tab, backup_of(tab))
+  expect tab.has_text(css("dialog"), "will have 11 installers, 107 jobs and 2 return visits.")
+  tab.click("Replace")
+  expect answers(tab) == before
+  expect verdicts(tab, "visit") == ["Done", "Covered"]
+}
+
+test "Restore refuses the visits that a form would, and says why" {
+  var firm = sample_firm()
+  for date in ["2027-03-08", "2027-03-10"] {
+    add_visit(edit firm, 97, date, [sofia], is_done: false)
+  }
+
+  visit = copy firm.jobs[108]
+  invalid = "That file isn't a valid backup, so nothing was changed."
+  refused = "{invalid} One of its return visits is refused."
+  (spoiled, message) = each(
+    (
+      Job { ..visit, day: day("2027-03-03") },
+      "{refused} A return visit has to be after the job's own day.",
+    ),
+    (Job { ..visit, day: day("2027-03-08") }, "{refused} A job can't have two visits on one day."),
+    (Job { ..visit, fitters: [] }, "{refused} Choose at least one fitter."),
+    (
+      Job { ..visit, site: "" },
+      "{refused} A return visit has to have its job's number, model and site.",
+    ),
+    (
+      Job { ..visit, return_to: 999 },
+      "{refused} This refers to a record that's no longer in the register.",
+    ),
+    (
+      Job { ..visit, day: day("2099-12-31").plus(1) },
+      "{invalid} Every date has to be from 1980 to 2099.",
+    ),
+    (
+      Job { ..visit, is_done: true },
+      "Nothing was changed, since that backup has records completed or issued after today: job J-1097, visit 3.",
+    ),
+  )
+  firm.jobs[108] = spoiled
+  tab = open_tab("/")
+  choose_backup(tab, json.encode(Saved { register: firm }))
+  expect tab.is_visible(message) and not tab.is_visible("Replace")
+  expect tab.stored(:unsent, "register") == json.encode(Saved { register: Register() })
+}
+
+test "a visit and its form fit a phone" {
+  set_time_limit(120s)
+  tab = open_tab("/")
+  tab.resize(390, 800)
+  book_visit(tab, "J-1098", "2027-03-22")
+  expect not tab.overflows_horizontally(css("html"))
+  tab.visit("/at-risk")
+  tab.click("Edit J-1098, visit 2")
+  expect not tab.overflows_horizontally(css("html"))
+    and not tab.overflows_horizontally(css("dialog"))
 }

@@ -35,8 +35,9 @@ pub fn from_text(text: Str) -> Saved? {
   found
 }
 
-// What's wrong with the dates in text that `from_text` turned away, if that was why.
-pub fn date_problem(text: Str) -> Text? {
+// What's wrong with the dates or the return visits in text that `from_text` turned away, if that
+// was why.
+pub fn problem(text: Str) -> Text? {
   found = json.decode<Saved>(text) catch error {
     is_date = "{error.reason}".contains("1980 to 2099")
     return if is_date { some("Every date has to be from 1980 to 2099.") } else { none }
@@ -47,7 +48,9 @@ pub fn date_problem(text: Str) -> Text? {
       return "{refusal.message}"
     }
 
-    return none
+    jobs = found.register.jobs.filter(it => it.return_to is none)
+    checks.check(Register { ..found.register, jobs }) catch _ { return none }
+    return "One of its return visits is refused. {refusal.message}"
   }
 
   none

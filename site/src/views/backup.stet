@@ -89,7 +89,7 @@ action restore(file: File) {
 
   text = await Files.read_text(file) else ""
   found = saved.from_text(text) else {
-    reason = saved.date_problem(text).map(it => " {it}") else ""
+    reason = saved.problem(text).map(it => " {it}") else ""
     toasts.show("That file isn't a valid backup, so nothing was changed.{reason}", kind: :error)
     return
   }
@@ -148,5 +148,8 @@ fn replace_register(next: Saved, name: Str) {
 
 fn contents(register: Register) -> Text {
   installers = register.installers.size.with_noun("installer", "installers")
-  "{installers} and {register.jobs.size.with_noun("job", "jobs")}"
+  visits = register.jobs.count(it => it.return_to is not none)
+  jobs = (register.jobs.size - visits).with_noun("job", "jobs")
+  if visits == 0 { return "{installers} and {jobs}" }
+  "{installers}, {jobs} and {visits.with_noun("return visit", "return visits")}"
 }
