@@ -1,5 +1,7 @@
 // Return visits, as the office would use them on the sample firm. Today is 1 March 2027.
+import codec
 import json
+import sha256
 import test_tabs { BrowserTab, css, open_tab, role, wait }
 import ./rules/fixtures { add_visit, day }
 import ./rules/records { InstallerId, Job, Register }
@@ -339,6 +341,19 @@ test "a backup carries the visits" {
   tab.click("Replace")
   expect answers(tab) == before
   expect verdicts(tab, "visit") == ["Done", "Covered"]
+}
+
+fn digest(text: Str) -> Text { codec.hex(sha256.sha256(text.bytes)) }
+
+// The digests are of the backup and the screens that the page gave before there were visits.
+test "a backup of the sample from before there were visits gives the answers that it did" {
+  tab = open_tab("/")
+  older = backup_of(tab)
+  expect digest(older) == "49eecbf401e63468f2ae4917bef0805dcc850ea06b0f66ba3c74fe9c83a0219e"
+  choose_backup(tab, older)
+  tab.click("Replace")
+  expect digest(answers(tab).join("\n"))
+    == "a7604800f5d69bc953ef0d2678becdba07ecc93237ee9de6851ec9c63cb93ae7"
 }
 
 test "Restore refuses the visits that a form would, and says why" {
