@@ -21,7 +21,12 @@ pub fn JobFields.from_job(take job: Job) -> JobFields {
 
 pub fn JobFields.job(self) -> Job? {
   // A visit's aren't typed, and have to stay just as its job has them.
-  (number, site) = if @return_to is none { (@number.trim(), @site.trim()) } else { (@number[..], @site[..]) }
+  (number, site) = if @return_to is none {
+    (@number.trim(), @site.trim())
+  } else {
+    (@number[..], @site[..])
+  }
+
   Job {
     id: @id,
     number: try Name.of(number),

@@ -30,7 +30,7 @@ pub proof fn supervisor_was_approved(
 }
 
 // And every such job does count, or else repeats one that does: that day, and at its site if it has
-// one.
+// one. If it's a follow-up, which takes a return visit that day, the one that counts is earlier.
 pub proof fn supervised_job_counts(ledger: Ledger, jobs: [Job], job: Job, trainee: InstallerId) {
   require ledger.accounts_for(jobs) and jobs.has(job) and job.fitters.has(trainee)
   require job.supervisor is some(supervisor)
@@ -49,8 +49,12 @@ pub spec fn is_credited(credits: [Credit], job: Job) -> Bool {
       and any it in credits {
         it.job == (credit.repeats else job.id)
           and it.counts_toward_routes()
-          and it.day == job.day
-          and (job.site_key() is none or it.site == job.site_key())
+          and if credit.is_follow_up {
+            it.day < job.day
+              and credits.any(visit => visit.day == job.day and visit.return_to is not none)
+          } else {
+            it.day == job.day and (job.site_key() is none or it.site == job.site_key())
+          }
       }
   }
 }
@@ -69,8 +73,8 @@ proof fn no_more_credits_than_jobs(ledger: Ledger, jobs: [Job], job: Job, person
     <= jobs.count(it => it.id == job.id)
 }
 
-// A job that's entered again, with the same day, model and crew, and the same site or none, changes
-// nobody's approval and nobody's number of supervised jobs.
+// A job or a visit that's entered again as a new job, with the same day, model and crew, and the
+// same site or none, changes nobody's approval and nobody's number of supervised jobs.
 pub proof fn job_entered_again_adds_nothing(
   once: Ledger,
   twice: Ledger,
@@ -89,7 +93,7 @@ pub proof fn job_entered_again_adds_nothing(
       and (again.site.is_blank() or again.site_key() == job.site_key())
   }
 
-  require once.is_made_from(register, model, jobs, today)
+  require is_lone(jobs, again) and once.is_made_from(register, model, jobs, today)
   require is_permutation(with_again, jobs + [again])
   require twice.is_made_from(register, model, with_again, today)
   claim twice.is_approved(installer.id, day) == once.is_approved(installer.id, day)

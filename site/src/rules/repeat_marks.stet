@@ -6,25 +6,49 @@ spec fn unmarked(credit: Credit) -> Credit {
 }
 
 // No two that count have the same day and site, and each repeat names one that counts in its place.
-// One with no site only counts on a day when none has a site.
+// One with no site only counts on a day when none has a site, follow-ups apart.
 spec fn has_repeats_marked(credits: [Credit]) -> Bool {
   credits.filter(it => it.counts_toward_routes()).all_distinct(it => (it.day, it.site))
     and (every credit in credits {
       if credit.repeats is some(id) {
-        credit.role == :trainee and any it in credits { it.job == id and credit.is_repeat_of(it) }
+        credit.role == :trainee and any it in credits { it.job == id and counts_for(it, credit) }
       }
     })
+    and has_follow_ups_marked(credits)
     and every credit in credits {
       if credit.counts_toward_routes() and credit.site is none {
         every it in credits {
-          it.role != :trainee or it.day != credit.day or it.site is none
+          it.role != :trainee or it.is_follow_up or it.day != credit.day or it.site is none
         }
       }
     }
 }
 
+spec fn counts_for(one: Credit, repeat: Credit) -> Bool {
+  if not repeat.is_follow_up { return repeat.is_repeat_of(one) }
+  one.counts_toward_routes() and one.day < repeat.day
+}
+
+spec fn has_follow_ups_marked(credits: [Credit]) -> Bool {
+  every credit in credits {
+    credit.is_follow_up == should_be_follow_up(credits, credit)
+      and (credit.repeats is not none or not credit.is_follow_up)
+  }
+}
+
+spec fn should_be_follow_up(credits: [Credit], credit: Credit) -> Bool {
+  credit.role == :trainee and any it in credits {
+    credit.follows_up(it) and (credit.return_to is not none or it.return_to is not none)
+  }
+}
+
 proof fn marks_stay_right(credits: [Credit], credit: Credit) {
-  require has_repeats_marked(credits)
+  require has_repeats_marked(credits) and credit == unmarked(credit)
+  require every it in credits {
+    it.day <= credit.day
+      and not it.follows_up(Credit { ..credit, is_follow_up: credit.return_to is not none })
+  }
+
   require if credit.role == :trainee and credit.site is not none {
     every it in credits {
       it.role != :trainee or it.day != credit.day or it.site is not none
@@ -34,17 +58,49 @@ proof fn marks_stay_right(credits: [Credit], credit: Credit) {
   claim has_repeats_marked(credits + [marked(credits, credit)])
 }
 
+proof fn marks_match_follow_ups(credits: [Credit], supervised: [Job], day: Day) {
+  require has_follow_ups_marked(credits) and every job in supervised { job.site_key() returns _ }
+  require every it in credits {
+    if it.role == :trainee and it.day < day {
+      any job in supervised { unmarked(it) == credit_from(job, :trainee) }
+    }
+  }
+
+  require every job in supervised {
+    job.day < day and any it in credits { unmarked(it) == credit_from(job, :trainee) }
+  }
+
+  claim every it in credits {
+    every job in supervised {
+      if unmarked(it) == credit_from(job, :trainee) {
+        it.is_follow_up == is_follow_up(supervised, job)
+      }
+    }
+  }
+
+  prove every it in credits {
+    every job in supervised {
+      if unmarked(it) == credit_from(job, :trainee) and job.return_to is not none {
+        it.is_follow_up == goes_back(supervised, job)
+      }
+    }
+  }
+}
+
 proof fn marks_count_installations(credits: [Credit], supervised: [Job], day: Day) {
   require has_repeats_marked(credits) and every job in supervised { job.site_key() returns _ }
   require every it in credits {
-    if it.role == :trainee and it.day < day {
+    if it.role == :trainee and not it.is_follow_up and it.day < day {
       any job in supervised { job.day == it.day and job.site_key() == it.site }
     }
   }
 
   require every job in supervised {
     job.day < day and any it in credits {
-      it.role == :trainee and job.day == it.day and job.site_key() == it.site
+      it.role == :trainee
+        and not it.is_follow_up
+        and job.day == it.day
+        and job.site_key() == it.site
     }
   }
 

@@ -174,7 +174,18 @@ spec fn Ledger.has_recent_course(
   }
 }
 
-// Each of the `jobs` is among the `others`, or is one of those entered again with its site or none.
+// Each of the `jobs` is among the `others`, or is one of those entered again as a new job, which
+// has no return visits, with its site or none.
+spec fn has_no_new_work(jobs: [Job], others: [Job]) -> Bool {
+  every job in jobs {
+    others.has(job) or (is_lone(jobs, job) and any other in others { is_entry_of(job, other) })
+  }
+}
+
+spec fn is_lone(jobs: [Job], job: Job) -> Bool {
+  job.return_to is none and every it in jobs { it.return_to != job.id }
+}
+
 spec fn adds_nothing_to(jobs: [Job], others: [Job]) -> Bool {
   every job in jobs {
     any other in others { is_entry_of(job, other) }
@@ -205,7 +216,7 @@ pub proof fn rules_have_one_answer(
 ) {
   require agree_until(one.model, other.model, last) and one.today == other.today
   require is_permutation(jobs, reentered)
-    or (adds_nothing_to(jobs, reentered) and adds_nothing_to(reentered, jobs))
+    or (has_no_new_work(jobs, reentered) and has_no_new_work(reentered, jobs))
   require one.obeys_rules(register, jobs) and other.obeys_rules(register, reentered)
   claim every person: InstallerId {
     every day: Day {
@@ -223,7 +234,7 @@ pub proof fn rules_have_one_answer(
 
   decreases Int(last) - earliest_day
 
-  prove adds_nothing_to(jobs, reentered) and adds_nothing_to(reentered, jobs)
+  prove has_no_new_work(jobs, reentered) and has_no_new_work(reentered, jobs)
 
   if Int(last) > earliest_day {
     rules_have_one_answer(one, other, register, jobs, reentered, last.plus(-1))
@@ -235,10 +246,11 @@ pub proof fn rules_have_one_answer(
 
     // The same holds the other way round.
     same_jobs_count(other, one, reentered, jobs, person, last)
-    same_installations(
-      one.supervised_before(jobs, person, last),
-      other.supervised_before(reentered, person, last),
-    )
+    mine = one.supervised_before(jobs, person, last)
+    theirs = other.supervised_before(reentered, person, last)
+    same_follow_ups(mine, theirs)
+    same_follow_ups(theirs, mine)
+    same_installations(without_follow_ups(mine), without_follow_ups(theirs))
   }
 
   prove every person: InstallerId {
@@ -295,14 +307,14 @@ proof fn same_jobs_count(
   person: InstallerId,
   last: Day,
 ) {
-  require agree_until(one.model, other.model, last) and adds_nothing_to(jobs, others)
+  require agree_until(one.model, other.model, last) and has_no_new_work(jobs, others)
   require every it: InstallerId {
     every day: Day {
       if day < last { one.is_approved(it, day) == other.is_approved(it, day) }
     }
   }
 
-  claim adds_nothing_to(
+  claim has_no_new_work(
     one.supervised_before(jobs, person, last),
     other.supervised_before(others, person, last),
   )
@@ -317,6 +329,14 @@ proof fn same_installations(jobs: [Job], others: [Job]) {
   claim each_once(installations(jobs)).size == each_once(installations(others)).size
 
   same_items_same_size(each_once(installations(jobs)), each_once(installations(others)))
+}
+
+proof fn same_follow_ups(jobs: [Job], others: [Job]) {
+  require has_no_new_work(jobs, others) and has_no_new_work(others, jobs)
+  claim adds_nothing_to(without_follow_ups(jobs), without_follow_ups(others))
+
+  prove every it in jobs + others { goes_back(jobs, it) == goes_back(others, it) }
+  prove every it in jobs + others { is_follow_up(jobs, it) == is_follow_up(others, it) }
 }
 
 proof fn accounts_obey_rules(ledger: Ledger, register: Register, jobs: [Job], ordered: [Job]) {
@@ -402,9 +422,7 @@ proof fn credits_match_jobs(
   claim ledger.has_credits_of(jobs, person, day)
 
   credits_come_from_jobs(ledger, ordered, person)
-  marks_count_installations(
-    ledger.credits_of(person),
-    ledger.supervised_before(jobs, person, day),
-    day,
-  )
+  supervised = ledger.supervised_before(jobs, person, day)
+  marks_match_follow_ups(ledger.credits_of(person), supervised, day)
+  marks_count_installations(ledger.credits_of(person), without_follow_ups(supervised), day)
 }
