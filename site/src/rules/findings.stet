@@ -1,5 +1,6 @@
 // All that follows from the register: a ledger for each model, and a verdict on each job.
 import ./approval { Credit }
+import ./checks
 import ./days { Day }
 import ./ledger { Ledger }
 import ./records { Installer, InstallerId, Job, ModelId, Register }
@@ -7,6 +8,7 @@ import ./standing { Standing }
 
 part counted_work
 part earlier_days
+part return_visits
 
 pub type Findings {
   pub readonly today: Day,

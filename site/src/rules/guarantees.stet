@@ -103,6 +103,25 @@ pub proof fn job_entered_again_adds_nothing(
   rules_have_one_answer(once, twice, register, jobs, with_again, day)
 }
 
+// With no return visits, every supervised job is counted by its day and site alone, as it was
+// before there were any.
+pub proof fn without_visits_counts_are_as_before(
+  ledger: Ledger,
+  register: Register,
+  jobs: [Job],
+  installer: Installer,
+  day: Day,
+) {
+  require ledger.obeys_rules(register, jobs) and every job in jobs { job.return_to is none }
+  claim ledger.evidence_of(installer).supervised_jobs(day)
+    == each_once(installations(ledger.supervised_before(jobs, installer.id, day))).size
+
+  supervised = ledger.supervised_before(jobs, installer.id, day)
+  prove every job in supervised { not is_follow_up(supervised, job) }
+  prove without_follow_ups(supervised) == supervised
+  same_installations(without_follow_ups(supervised), supervised)
+}
+
 // Take any trainees, none of whom is approved on the `first` day. For as long as they pass no new
 // course and are only supervised by each other, none of them is ever approved. The one exception is
 // a day when a route opens or the limit lengthens, if their jobs from before `first` are then

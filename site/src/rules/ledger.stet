@@ -254,7 +254,7 @@ proof fn verdicts_stand(
 }
 
 // Each of someone's credits is from one of the jobs, and each job that counts for them has one.
-proof fn credits_come_from_jobs(ledger: Ledger, jobs: [Job], person: InstallerId) {
+pub proof fn credits_come_from_jobs(ledger: Ledger, jobs: [Job], person: InstallerId) {
   require ledger.accounts_for(jobs)
   claim every it in ledger.credits_of(person) {
     any job in jobs {

@@ -128,6 +128,20 @@ spec fn has_no_repeats<K: Key + Copy + Owned>(keys: [K]) -> Bool {
   }
 }
 
+// Records only share a number if they're visits to one job, on different days.
+pub proof fn one_number_is_one_job(register: Register, one: Job, other: Job) {
+  require is_valid(register)
+  require register.jobs.has(one) and register.jobs.has(other) and one.number == other.number
+  claim one == other or is_later_visit(one, other) or is_later_visit(other, one)
+  claim every it in register.jobs {
+    (it.id != one.id or it == one) and (it.id != other.id or it == other)
+  }
+}
+
+pub spec fn is_later_visit(visit: Job, earlier: Job) -> Bool {
+  earlier.day < visit.day and visit.return_to == (earlier.return_to else earlier.id)
+}
+
 // The rest of this file shows that `check_visits`, which compares keys, finds just the repeats.
 spec fn all_visits(jobs: [Job]) -> List<(InstallerId, Day, ModelId, Text)> {
   jobs.filter(job => not job.site.is_blank()).flat_map(job => visits_of(job))
