@@ -117,8 +117,6 @@ pub proof fn without_visits_counts_are_as_before(
     == each_once(installations(ledger.supervised_before(jobs, installer.id, day))).size
 
   supervised = ledger.supervised_before(jobs, installer.id, day)
-  prove every job in supervised { not is_follow_up(supervised, job) }
-  prove without_follow_ups(supervised) == supervised
   same_installations(without_follow_ups(supervised), supervised)
 }
 

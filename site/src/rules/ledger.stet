@@ -2,7 +2,7 @@
 // that depends on earlier jobs, so one pass in date order settles everything.
 import ./approval { Credit, Evidence, Role }
 import ./days { Day }
-import ./records { Course, Installer, InstallerId, Job, Model, Register, Route }
+import ./records { Course, Installer, InstallerId, Job, JobId, Model, Register, Route }
 import ./standing
 
 part guarantees
@@ -99,17 +99,18 @@ fn Ledger.add(edit self, person: InstallerId, credit: Credit) {
     other == person or @credits_of(other) == (old self).credits_of(other)
   }
 
-  entered = marked(@credits_of(person), credit)
-  @credits.get_or_insert(person, []).push(entered)
+  (repeats, is_follow_up) = repeated_job(@credits_of(person), credit)
+  @credits.get_or_insert(person, []).push(Credit { ..credit, repeats, is_follow_up })
 }
 
-fn marked(earlier: [Credit], credit: Credit) -> Credit {
-  if credit.role != :trainee { return credit }
+// The job that counts in this one's place, and whether this one is a follow-up.
+fn repeated_job(earlier: [Credit], credit: Credit) -> (JobId?, Bool) {
+  if credit.role != :trainee { return (none, false) }
   if earlier.first_where(it => credit.follows_up(it)) is some(it) {
-    return Credit { ..credit, repeats: it.repeats else it.job, is_follow_up: true }
+    return (it.repeats else it.job, true)
   }
 
-  Credit { ..credit, repeats: earlier.first_where(it => credit.is_repeat_of(it))?.job }
+  (earlier.first_where(it => credit.is_repeat_of(it))?.job, false)
 }
 
 // How a job counts for someone, if it does at all. Only its credit says whether it's a repeat.

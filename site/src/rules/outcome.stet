@@ -24,13 +24,9 @@ spec fn is_job_saved(before: Register, job: Job, after: Register) -> Bool {
     and before.jobs.size <= after.jobs.size <= before.jobs.size + 1
     and every at, now in after.jobs {
       if before.jobs.get(at) is some(was) {
-        (was.id == job.id and now.id == job.id)
-          or now
-            == if was.return_to == job.id {
-              Job { ..was, number: job.number, model: job.model, site: job.site }
-            } else {
-              was
-            }
+        followed = Job { ..was, number: job.number, model: job.model, site: job.site }
+        expected = if was.return_to == job.id { followed } else { was }
+        now == expected or (was.id == job.id and now.id == job.id)
       } else {
         now == job
       }

@@ -5,6 +5,11 @@ spec fn unmarked(credit: Credit) -> Credit {
   Credit { ..credit, repeats: none, is_follow_up: false }
 }
 
+spec fn marked(earlier: [Credit], credit: Credit) -> Credit {
+  (repeats, is_follow_up) = repeated_job(earlier, credit)
+  Credit { ..credit, repeats, is_follow_up }
+}
+
 // No two that count have the same day and site, and each repeat names one that counts in its place.
 // One with no site only counts on a day when none has a site, follow-ups apart.
 spec fn has_repeats_marked(credits: [Credit]) -> Bool {
@@ -44,6 +49,8 @@ spec fn should_be_follow_up(credits: [Credit], credit: Credit) -> Bool {
 
 proof fn marks_stay_right(credits: [Credit], credit: Credit) {
   require has_repeats_marked(credits) and credit == unmarked(credit)
+
+  // A follow-up is entered before any new job that may be that same visit.
   require every it in credits {
     it.day <= credit.day
       and not it.follows_up(Credit { ..credit, is_follow_up: credit.return_to is not none })

@@ -234,8 +234,6 @@ pub proof fn rules_have_one_answer(
 
   decreases Int(last) - earliest_day
 
-  prove has_no_new_work(jobs, reentered) and has_no_new_work(reentered, jobs)
-
   if Int(last) > earliest_day {
     rules_have_one_answer(one, other, register, jobs, reentered, last.plus(-1))
   }
@@ -249,7 +247,6 @@ pub proof fn rules_have_one_answer(
     mine = one.supervised_before(jobs, person, last)
     theirs = other.supervised_before(reentered, person, last)
     same_follow_ups(mine, theirs)
-    same_follow_ups(theirs, mine)
     same_installations(without_follow_ups(mine), without_follow_ups(theirs))
   }
 
