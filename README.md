@@ -22,7 +22,7 @@ would lose an approval. **Start your own register** clears the sample.
 |-|-|
 | Board | Every installer against every model, on a date that you type or slide to |
 | Installers | Each person's nearest route to their next approval, timeline, certificates and jobs |
-| Jobs | Booking and recording jobs, and saving a search as a view |
+| Jobs | Booking and recording jobs and return visits, and saving a search as a view |
 | At risk | The saved view of bookings at risk, with reasons and free supervisors |
 | Models | Each model's past, current and coming routes and limits, and a chart of who trained whom |
 | Courses | What certificates are issued for |
@@ -71,11 +71,12 @@ The brief left these open, and they're settled this way:
 - **One installation counts once.** Take the supervised jobs that would count for one trainee, on one
   model and one day. Toward a route they count once for each different site that they name, or once
   if none names a site. Sites that differ only in capitals or spaces are the same. This holds for
-  bookings too, when they're counted. **One installation that's entered on two days, or under two
-  spellings of its site, still counts twice.**
+  bookings too, when they're counted. **One installation that's entered as two jobs on two days, or
+  under two spellings of its site, still counts twice.** Enter a later day as a return visit.
 - **A job that adds nothing** is still saved, covered and practice, and may count for another fitter
-  on it. The job that counts is one that names a site, then a completed one, then the lowest number.
-  The installer's list of jobs and the chart of who trained whom mark the others, and name that one.
+  on it. The job that counts is one that names a site, then a return visit, then a completed one,
+  then the lowest number. The installer's list of jobs and the chart of who trained whom mark the
+  others, and name that one.
 - **A second job is refused** if it has the same number, or the same fitter, model, day and named
   site. If two supervised jobs share a fitter, model and day, each one's form warns of the other,
   and says for each fitter whether it will count again.
@@ -155,11 +156,17 @@ The ticket left these open:
   follow-ups, which are only practice.
 - **A follow-up that's entered again as a new job adds nothing either.** That's a supervised job of
   that trainee's on the same model and day, with the same site or none. So adding a follow-up can
-  take the count from such a job, until that's given a site of its own. The preview shows it.
+  take the count from such a job, until that's given a site of its own. The preview shows it once
+  both are completed. A return visit to another job is known to be different, and isn't affected.
+- **A visit can be completed before its job is,** since each day has its own mark.
+- **Add a return visit is off while the job's form has unsaved changes,** which it would lose.
+- **A preview lists visits after jobs,** and Restore's question counts the two apart.
+- **Reload any tab from before there were visits.** It can't read a register that has one.
 
 ## What's proved
 
-These hold for any records, on every call that returns. The files are in site/src/rules/.
+These hold for any records, on every call that returns. The files are in site/src/rules/. Each
+return visit is a job here, with its own day and crew.
 
 **Approval** (rulebook.stet, guarantees.stet, records.stet)
 
@@ -187,15 +194,16 @@ These hold for any records, on every call that returns. The files are in site/sr
 - A model's recorded ledger is made from all of its jobs that are completed by today, and no booking.
   Its forecast adds just the bookings from today on.
 - A completed job is a supervised one for a fitter exactly when its supervisor is someone else, and
-  is approved on that day. It then counts, or names one that counts that day, at the same site if it
-  has one. No record counts twice, as long as no two have the same id, and a register that passes
-  the page's check has no such pair.
+  is approved on that day. It then counts, or names one that counts: an earlier one if it's a
+  follow-up, or else one that day, at the same site if it has one. No record counts twice, as long
+  as no two have the same id, and a register that passes the page's check has no such pair.
 - Someone's number of supervised jobs on a model is, for each day, the number of different sites
-  that those jobs name, or one if none names a site. Which spellings are the same site is only
+  that those jobs name, or one if none names a site. That leaves out their follow-ups, and new jobs
+  that may be one entered again. Which spellings are the same site is only tested.
+- Entering a job or a visit again as a new job, with the same day, model and crew, and the same site
+  or none, changes nobody's approval and nobody's number of supervised jobs. That it leaves the rest
+  of their standing alone, and that the same job is marked as the repeat in any order, are only
   tested.
-- Entering a job again, with the same day, model and crew, and the same site or none, changes
-  nobody's approval and nobody's number of supervised jobs. That it leaves the rest of their
-  standing alone, and that the same job is marked as the repeat in any order, are only tested.
 - Every job is judged by the ledger's own finished approvals, so one pass is a whole recheck. That
   the page makes new ledgers after each change is only tested.
 
@@ -207,6 +215,14 @@ These hold for any records, on every call that returns. The files are in site/sr
   soonest first. Each job gets the right one of the six verdicts.
 - The supervisors found for a job are exactly those who are approved, are on no other job that day,
   and would leave it covered and with a fitter. That they're judged by completed work is only tested.
+
+**Return visits** (return_visits.stet, guarantees.stet)
+
+- In a register that passes the check, at most one of the visits with a job's number counts toward a
+  trainee's routes, with bookings counted or not.
+- A job's visits are numbered in date order, and no two alike. That they run 1, 2, 3 is only tested.
+- With no return visits, supervised jobs are counted by day and site alone, as they were before.
+  That every other answer is as before is only tested.
 
 **What someone still needs** (progress.stet, standing.stet)
 
@@ -223,13 +239,15 @@ These hold for any records, on every call that returns. The files are in site/sr
   no fitter twice at a named site on one model and day, no missing record, no empty route, no job
   without a fitter, no expiry before its issue, and no date outside 1980 to 2099. Routes may share a
   name, but not on the same day. None closes before it opens, no keeping ends before its route's last
-  day, and no model has two limits from one date. That such a register reads back as it was saved is
-  only tested.
+  day, and no model has two limits from one date. A return visit shares its job's number, model and
+  site, comes after the job's own day, and has its day to itself among that job's visits. That such
+  a register reads back as it was saved is only tested.
 - A change that's accepted saves or removes its own record, and leaves all others alone, apart from
-  a deleted model's routes and limits or installer's certificates. Changing a route from a date only
-  closes it the day before, and adds its copy. The result passes the check, and if the register had
-  nothing completed or issued in the future, it still hasn't. That a sensible change is accepted, and
-  which message a refusal gives, are only tested.
+  a deleted model's routes and limits or installer's certificates. A saved job's visits take its
+  number, model and site, and keep the rest, and a job that has visits isn't deleted. Changing a
+  route from a date only closes it the day before, and adds its copy. The result passes the check,
+  and if the register had nothing completed or issued in the future, it still hasn't. That a sensible
+  change is accepted, and which message a refusal gives, are only tested.
 - A change is refused unless the register still has the record that its author saw. That each form
   passes on that record, and starts out with its values, is only tested.
 - No handler stores a register unless it came from such a change, or someone confirmed replacing it
@@ -251,7 +269,7 @@ Dates are held against this computer's clock, which the page has to trust.
 - The statuses other than Approved and Left, timelines and end dates, the reasons for a verdict, and
   the list of what a change affects. These are compared with a separate day-by-day model, on random
   firms with up to three models, varied and dated limits and routes, leavers, bookings, repeated
-  jobs and certificates that are issued after today.
+  jobs, return visits and certificates that are issued after today.
 - Which change of the rules is blamed for the end of an approval or for a booking at risk, the last
   day for jobs, and that older registers and backups give the answers that they did.
 - The warnings that nobody can be the first on a model and that a job may be a repeat, what the
@@ -263,7 +281,8 @@ Dates are held against this computer's clock, which the page has to trust.
 A recheck takes time with the square of one person's jobs on one model, and a form does one at each
 key. In Chromium that was 0.1 s with 1,000 jobs each for five people, and 0.6 s with 3,300 each for
 three. A job's form takes up to twice as long while it warns of a repeat. Ten changes of route and
-ten of limit on that model made a recheck about 60% slower.
+ten of limit on that model made a recheck about 60% slower. Making half of its jobs return visits
+made no difference that could be measured.
 
 ## The code
 
