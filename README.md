@@ -165,24 +165,25 @@ The ticket left these open:
 
 ## What's proved
 
-These hold for any records, on every call that returns. The files are in site/src/rules/. Each
-return visit is a job here, with its own day and crew.
+These hold for any records, whenever the page gives an answer. A return visit is a job here, with its
+own day and crew. The files are in site/src/rules/.
+
+The proofs are about the rules. That a screen asks them about the right date and the latest records,
+and shows their answer, is only tested. So is which spellings are the same site.
 
 **Approval** (rulebook.stet, guarantees.stet, records.stet)
 
-- Someone is approved on a day exactly when the rule above says so. The rule is written out a second
-  time for this, from the records alone. It has only one answer, whatever order the jobs are in.
-  A day's limit is that of the latest change by then, or else the model's first.
+- Someone is approved on a day exactly when the rule above says so, whatever order the jobs were
+  entered in. A day's practice limit is that of the latest change by then, or else the model's first.
 - Whoever is approved meets a route that has opened. If it has closed, it's still being kept, and
   they met it on its last day.
-- That rule leaves out certificates issued after today, both as courses and as practice. Whoever is
-  approved, on any day and with bookings counted or not, has a valid one that's already been issued
-  for every course of some route.
+- A certificate that's issued after today approves nobody, as a course or as practice, on any date
+  and with bookings counted or not.
 - Nobody is approved after their last day, with fewer supervised jobs than every route asks for,
   without a valid certificate that every route asks for, or with no practice inside that day's limit.
-- Take any people who aren't approved on some day. For as long as they pass no new course and are
-  only supervised by each other, none of them becomes approved. The one exception is a day when a
-  route opens or the limit lengthens, if the jobs that one of them began with are then enough.
+- People who aren't approved stay that way while they pass no new course and are only supervised by
+  each other. The one exception is a day when a route opens or the limit lengthens, if the jobs that
+  one of them already had are then enough.
 
 **Earlier days** (earlier_days.stet, same_rules.stet, changes.stet)
 
@@ -191,35 +192,33 @@ return visit is a job here, with its own day and crew.
 
 **Which jobs count** (ledger.stet, repeat_marks.stet, findings.stet, counted_work.stet)
 
-- A model's recorded ledger is made from all of its jobs that are completed by today, and no booking.
-  Its forecast adds just the bookings from today on.
-- A completed job is a supervised one for a fitter exactly when its supervisor is someone else, and
-  is approved on that day. It then counts, or names one that counts: an earlier one if it's a
-  follow-up, or else one that day, at the same site if it has one. No record counts twice, as long
-  as no two have the same id, and a register that passes the page's check has no such pair.
-- Someone's number of supervised jobs on a model is, for each day, the number of different sites
-  that those jobs name, or one if none names a site. That leaves out their follow-ups, and new jobs
-  that may be one entered again. Which spellings are the same site is only tested.
-- Entering a job or a visit again as a new job, with the same day, model and crew, and the same site
-  or none, changes nobody's approval and nobody's number of supervised jobs. That it leaves the rest
-  of their standing alone, and that the same job is marked as the repeat in any order, are only
-  tested.
-- Every job is judged by the ledger's own finished approvals, so one pass is a whole recheck. That
-  the page makes new ledgers after each change is only tested.
+- Approvals rest on all the jobs that are completed by today, and on no booking. Counting bookings
+  adds just those from today on.
+- A job is a supervised one for a fitter exactly when its supervisor is someone else, who's approved
+  on that day. It then counts once, or is marked as a repeat of a job that does count.
+- Each day adds one supervised job on a model for each different site, or one if no job names a site.
+  That leaves out follow-ups, which are a trainee's later visits to a job that they were supervised
+  on. It also leaves out a new job on a follow-up's day, with the same site or none.
+- Entering a completed job or visit again as a new job, with the same day, model and crew, and the
+  same site or none, changes nobody's approval and nobody's number of supervised jobs. That it leaves
+  the rest of their standing alone, and which of the two is marked as the repeat, are only tested.
+- A recheck is complete: every job is judged by the approvals as they finally stand, however long the
+  line of trainees.
 
 **Bookings** (findings.stet)
 
 - A job is covered exactly when nobody on it has left, and its supervisor or else every fitter is
-  approved.
+  approved on its day.
 - The list at risk has exactly the bookings that are overdue, or that completed work doesn't cover,
   soonest first. Each job gets the right one of the six verdicts.
 - The supervisors found for a job are exactly those who are approved, are on no other job that day,
-  and would leave it covered and with a fitter. That they're judged by completed work is only tested.
+  and would leave it covered and with a fitter. At risk shows only the first three. That they're
+  judged by completed work is only tested.
 
 **Return visits** (return_visits.stet, guarantees.stet)
 
-- In a register that passes the check, at most one of the visits with a job's number counts toward a
-  trainee's routes, with bookings counted or not.
+- At most one of a job's visits counts toward a trainee's routes, with bookings counted or not. It
+  can be none, if their first supervised visit is taken for a repeat of another job that day.
 - A job's visits are numbered in date order, and no two alike. That they run 1, 2, 3 is only tested.
 - With no return visits, supervised jobs are counted by day and site alone, as they were before.
   That every other answer is as before is only tested.
@@ -230,34 +229,48 @@ return visit is a job here, with its own day and crew.
   that ends a lapse. It has no steps left exactly when it's met. That taking the steps finishes it,
   and which courses can be retaken instead of that job, are only tested.
 - The routes listed are just those that are open or that they keep. None is nearer than the one
-  called nearest, and no approval that they lack is nearer than the one called next, including the
-  tie-break on courses.
+  called nearest, and no approval that they lack is nearer than the one called next. Nearness only
+  counts steps, so the nearest route may close before they could finish it.
 
-**Changes** (validity.stet, outcome.stet, ../app.stet)
+**The check on a register** (validity.stet)
 
-- The check accepts exactly the registers that have no repeated id, name, job number or crew member,
-  no fitter twice at a named site on one model and day, no missing record, no empty route, no job
-  without a fitter, no expiry before its issue, and no date outside 1980 to 2099. Routes may share a
-  name, but not on the same day. None closes before it opens, no keeping ends before its route's last
-  day, and no model has two limits from one date. A return visit shares its job's number, model and
-  site, comes after the job's own day, and has its day to itself among that job's visits. That such
-  a register reads back as it was saved is only tested.
-- A change that's accepted saves or removes its own record, and leaves all others alone, apart from
-  a deleted model's routes and limits or installer's certificates. A saved job's visits take its
-  number, model and site, and keep the rest, and a job that has visits isn't deleted. Changing a
-  route from a date only closes it the day before, and adds its copy. The result passes the check,
-  and if the register had nothing completed or issued in the future, it still hasn't. That a sensible
-  change is accepted, and which message a refusal gives, are only tested.
-- A change is refused unless the register still has the record that its author saw. That each form
-  passes on that record, and starts out with its values, is only tested.
-- No handler stores a register unless it came from such a change, or someone confirmed replacing it
-  with the sample, an empty one, or a backup that passed the check and the search for future
-  records. This rests on Stet's experimental model of a page. It leaves out Undo, Redo and the saved
-  views, and doesn't say that the date passed to those checks is today's, or that the change was
-  made to the latest register. Those are only tested.
-- With the same exceptions, whatever is stored is valid, and its handler has first looked for
-  another tab's save or unreadable text. That the look finds them, and is repeated after a question,
-  is only tested.
+The check refuses a register exactly when it has one of these:
+
+- a repeated id, name or job number, or a mention of a record that's missing. Routes may share a name
+  if they're never open on the same day;
+- a job with no fitter, or with someone on it twice;
+- a fitter twice at one named site, on one model and day. Here capitals are ignored, but a site with
+  different spacing is accepted, and then counts once;
+- a route that asks for nothing, closes before it opens, or whose keeping ends before its last day;
+- two practice limits for a model from one date;
+- a certificate that expires before it's issued, or any date outside 1980 to 2099;
+- a return visit that isn't after its job's own day, is on the day of another visit to that job, or
+  doesn't have the job's number, model and site.
+
+That a register which passes reads back as it was saved is only tested.
+
+**Changes** (outcome.stet, changes.stet)
+
+- An accepted change saves or deletes its own record, and leaves the others alone, with three
+  exceptions. Deleting a model or an installer deletes its routes and limits, or their certificates.
+  Saving a job gives its visits its number, model and site. Changing a route from a date closes it the
+  day before, and adds its copy.
+- The result passes the check, so a job that has visits isn't deleted. If nothing was completed or
+  issued in the future, nothing is afterwards. That a sensible change is accepted, and which message
+  a refusal gives, are only tested.
+- A change is refused if its record is no longer as its author saw it. That each form shows the record
+  and passes it on is only tested.
+
+**Saving** (../app.stet)
+
+These rest on Stet's experimental model of a page, and leave out Undo, Redo and the saved views.
+
+- The page only saves a register that passes the check. It's the result of an accepted change, or
+  someone agreed to replace the old one with the sample, an empty one, or a backup that has nothing
+  completed or issued in the future. That the change is made to the latest register, and that the
+  future is measured from today, are only tested.
+- Before it saves, the page looks for another tab's save, and for a saved register that can't be read.
+  That it finds them, and looks again after asking a question, is only tested.
 
 ## What's checked as it runs
 
@@ -274,9 +287,9 @@ Dates are held against this computer's clock, which the page has to trust.
   day for jobs, and that older registers and backups give the answers that they did.
 - The warnings that nobody can be the first on a model and that a job may be a repeat, what the
   second says of how it will count, and that the sample passes the checks.
-- All that's drawn, including which ledger and date each screen reads, and the search, the forms,
-  saving, Undo, two tabs and backups. Page tests read back the figures, lists and charts, and try
-  random firms, a register of 5,000 jobs, a phone's width and random use.
+- All that's drawn, and the search, the forms, saving, Undo, two tabs and backups. Page tests read
+  back the figures, lists and charts, and try random firms, a register of 5,000 jobs, a phone's width
+  and random use.
 
 A recheck takes time with the square of one person's jobs on one model, and a form does one at each
 key. In Chromium that was 0.1 s with 1,000 jobs each for five people, and 0.6 s with 3,300 each for
