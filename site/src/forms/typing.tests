@@ -97,3 +97,91 @@ test "a course that isn't picked also stops a new route, and a change from a dat
   expect_unpicked(tab, "Courses needed", "Inspection and Testing")
   expect tab.value(field) == text
 }
+
+const limit = "Days without practice before approval lapses"
+
+// Every form in the sample: where it is, and how it opens.
+table Form    | address: Str    | button: Str {
+  course      | "/courses"      | "Edit Battery Safety"
+  model       | "/models/2"     | "Edit details"
+  limit       | "/models/1"     | "Change from a date: practice limit"
+  route       | "/models/1"     | "Edit On the job"
+  revision    | "/models/1"     | "Change from a date: On the job"
+  installer   | "/installers/6" | "Edit details"
+  certificate | "/installers/6" | "Correct Wiring Regulations"
+  job         | "/jobs"         | "Edit J-1107"
+  visit       | "/jobs"         | "Edit J-1107"
+}
+
+type Kind = words | picker | number | date
+
+// Every field that can be typed in, with a good entry for it if the form needs one to show a
+// preview or its other fields.
+table fields(form: Form) -> List<(Text, Kind, Text)> {
+  :course      => [("Name", :words, "Batteries")]
+  :model       => [("Name", :words, "Kite"), ("Description", :words, ""), (limit, :number, "")]
+  :limit       => [("From", :date, "2027-05-01"), (limit, :number, "")]
+  :route       => [("Name", :words, ""), ("Supervised jobs", :number, ""), ("Courses needed", :picker, ""), ("First day", :date, ""), ("Last day", :date, "2027-04-01"), ("Kept through", :date, "2027-06-01")]
+  :revision    => [("From", :date, "2027-04-01"), ("Supervised jobs", :number, ""), ("Courses needed", :picker, ""), ("Kept through", :date, "2027-06-01")]
+  :installer   => [("Name", :words, ""), ("Team or depot", :words, "East"), ("Last day", :date, "")]
+  :certificate => [("Certificate number", :words, "C-1"), ("Issued", :date, ""), ("Valid until", :date, "")]
+  :job         => [("Job number", :words, ""), ("Date", :date, ""), ("Site", :words, "1 Quay"), ("Fitters", :picker, "")]
+  :visit       => [("Date", :date, "2027-03-30"), ("Fitters", :picker, "")]
+}
+
+// Each form's fields of these kinds.
+fn every_field(kinds: [Kind]) -> List<(Form, Text)> {
+  Form.all.flat_map(form => fields(form).filter(it => kinds.has(it.1)).map(it => (form, copy it.0)))
+}
+
+// Opens a form, with a change in it that could be saved.
+fn open_filled(form: Form) -> BrowserTab {
+  tab = open_tab(form.address)
+  if form == :certificate { tab.click(role(:tab, "Certificates")) }
+  tab.click(form.button)
+  if form == :visit { tab.click("Add a return visit") }
+  for (label, _, entry) in fields(form) {
+    if label == "Kept through" { tab.type(css("dialog select"), "Through a date") }
+    if not entry.is_empty() { tab.type(role(:field, label), entry) }
+  }
+
+  expect has_preview(tab)
+
+  // A field that's added to a form has to be added above.
+  expect tab.count(css("dialog input:not([type=checkbox], [type=hidden])")) == fields(form).size
+  tab
+}
+
+// Changes the page under the fields, and comes back to them.
+fn think_of_deleting(tab: BrowserTab) {
+  if tab.count(css("dialog .delete")) == 0 { return }
+  tab.click("Delete")
+  expect not tab.is_visible(css("dialog input"))
+  tab.click("Keep it")
+}
+
+test "whatever is typed in any form is either saved, or still there with nothing saved" {
+  set_time_limit(120s)
+  (form, label) = each(every_field([:words, :picker, :number]))
+  text = each("Owen Fletcher?", "Solar")
+  field = role(:field, label)
+  tab = open_filled(form)
+  tab.type(field, text)
+  tab.focus("Save")
+  if text == "Solar" { think_of_deleting(tab) }
+  tab.click("Save")
+  if tab.stored(:unsent, "register") is some(saved) {
+    expect saved.contains("\"{text}\"")
+  } else {
+    expect is_refused(tab) and tab.value(field) == text
+  }
+}
+
+test "a return visit can't take the place of a job's form in which anything has been typed" {
+  (label, kind, _) = each(fields(:job))
+  tab = open_tab("/jobs")
+  tab.click("Edit J-1107")
+  expect tab.is_enabled("Add a return visit")
+  tab.type(role(:field, label), if kind == :date { "0027-03-26" } else { "Owen" })
+  expect tab.is_disabled("Add a return visit")
+}
