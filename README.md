@@ -98,6 +98,14 @@ The brief left these open, and they're settled this way:
 - **If the browser has no room,** changes stay in the tab and in its backups, and the browser asks
   before the tab is left. Once another tab has saved, this one can't until it's reloaded.
 
+### Forms
+
+A form previews and saves just what it shows, or else nothing.
+
+- **While Fitters or Courses needed holds text that hasn't been picked,** there's no preview and no
+  warning of a repeat. Save is refused, quotes that text, and keeps all that was typed. Spaces alone
+  count as nothing.
+
 ### Rules that change from a date
 
 - **A route is open from its first day to its last,** inclusive, and needn't have either. Earlier

@@ -12,7 +12,7 @@ import ../words
 import ./editor
 import ./job_fields { JobFields }
 import ./name_field { NameField }
-import ./record_dialog { RecordDialog }
+import ./record_dialog { RecordDialog, is_unpicked }
 
 pub fn blank() -> JobFields {
   jobs = office.register.jobs.filter(job => job.return_to is none)
@@ -27,6 +27,7 @@ fn return_visit(job: Job) -> JobFields {
 
 pub view JobForm(start: JobFields) {
   var fields = copy start
+  var search = ""
   var existing = office.register.job(start.id).map(it => Record.job(it))
   live shown = @fields.as_in(office.register)
   live kind = if start.return_to is none { "job" } else { "visit" }
@@ -35,13 +36,14 @@ pub view JobForm(start: JobFields) {
     title="{if @existing is none { "New" } else { "Edit" }} {@kind}"
     draft={@shown.job().map(it => Record.job(it))}
     existing={@existing}
+    search={@search}
   >
     if start.return_to is none {
       <JobDetails fields={edit @fields}/>
     } else {
       <VisitDetails day={edit @fields.day} visit={@shown}/>
     }
-    <Fitters fitters={edit @fields.fitters} fields={@shown}/>
+    <Fitters fitters={edit @fields.fitters} search={edit @search} fields={@shown}/>
     <label>
       "Supervisor"
       <select value={edit @fields.supervisor}>
@@ -55,9 +57,9 @@ pub view JobForm(start: JobFields) {
       <input type="checkbox" checked={edit @fields.is_done}/>"This {@kind} has been completed"
     </label>
     if @existing is some(:job(job)) and job.return_to is none {
-      <AddVisit job={job} is_edited={@fields != JobFields.from_job(job)}/>
+      <AddVisit job={job} is_edited={@fields != JobFields.from_job(job) or is_unpicked(@search)}/>
     }
-    if @shown.job() is some(job) { <RepeatWarning job={job}/> }
+    if @shown.job() is some(job) and not is_unpicked(@search) { <RepeatWarning job={job}/> }
   </RecordDialog>
 }
 
@@ -108,13 +110,12 @@ view RepeatWarning(job: Job) {
   if @warning is some(text) { <p class="alert warning" role="alert">{text}</p> }
 }
 
-view Fitters(edit fitters: List<InstallerId>, fields: JobFields) {
-  var search = ""
+view Fitters(edit fitters: List<InstallerId>, edit search: Text, fields: JobFields) {
   live matches = office.installers_by_name.filter(it => text_search.contains(it.name, @search))
   live chosen =
     @fitters.map(id => Option { value: "{id}", label: words.person(office.register, id) })
 
-  <div class="picker">
+  <div class="picker" class.unpicked={is_unpicked(@search)}>
     <label for="fitters">"Fitters"</label>
     <combobox.MultiSelect
       id="fitters"

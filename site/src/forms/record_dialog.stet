@@ -1,4 +1,5 @@
 // What every form shares: a preview of who the change affects, its refusal, and its buttons.
+import unicode
 import widgets/dialog
 import ../calendar
 import ../effects { Effect }
@@ -14,9 +15,9 @@ import ./editor
 type Outcome = incomplete | refused(Refusal) | accepted(List<Effect>)
 
 // `draft` is what the fields hold, once they make a whole record. `existing` is the record as it
-// was when the form opened, or none for a new one.
-pub view RecordDialog(title: Str, draft: Record?, existing: Record?, children: view()) {
-  <ChangeDialog title={title} draft={draft.map(it => Change.save(it))} existing={existing}>
+// was when the form opened, or none for a new one. `search` is what's typed in the form's picker.
+pub view RecordDialog(title: Str, draft: Record?, existing: Record?, search: Str = "", children: view()) {
+  <ChangeDialog title={title} draft={draft.map(it => Change.save(it))} existing={existing} search={search}>
     children()
   </ChangeDialog>
 }
@@ -26,17 +27,22 @@ pub view ChangeDialog(
   title: Str,
   draft: Change?,
   existing: Record?,
+  search: Str = "",
   can_delete: Bool = true,
   children: view(),
 ) {
   var is_deleting = false
   var has_tried = false
-  live change = if @is_deleting { existing.map(it => Change.remove(it)) } else { draft }
+  live change: Change? = if @is_deleting { existing.map(it => Change.remove(it)) } else if is_unpicked(search) { none } else { draft }
 
   live outcome = try_out(office.register, office.findings, @change, existing)
 
   fn submit() {
-    wanted = copy (@change else return)
+    wanted = copy (@change else {
+      @has_tried = true
+      return
+    })
+
     office.commit(wanted, existing) catch _ {
       // The outcome or the office already has the reason, and the form now shows it.
       @has_tried = true
@@ -51,13 +57,16 @@ pub view ChangeDialog(
       <h2>{title}</h2>
       if @is_deleting and existing is some(record) {
         <p>"Delete {words.record(office.register, record)}?"</p>
-      } else {
-        children()
       }
+      // They're only hidden, since a field that's drawn afresh loses text that isn't in its record.
+      <fieldset hidden={@is_deleting} disabled={@is_deleting}>children()</fieldset>
       if office.obstacle is some(obstacle) {
         <p class="alert danger" role="alert">{obstacle.message}</p>
       }
       match @outcome {
+        :incomplete if @has_tried and is_unpicked(search) => <p class="alert danger" role="alert">
+          "“{unicode.trim(search)}” hasn't been picked. Pick it from the list, or clear it."
+        </p>
         :refused(refusal) => if @has_tried or @is_deleting or refusal == :out_of_date {
           <p class="alert danger" role="alert">{refusal.message}</p>
         }
@@ -85,6 +94,9 @@ pub view ChangeDialog(
     </form>
   </dialog.AlertDialog>
 }
+
+// Text in a picker looks chosen, but isn't in the record.
+pub fn is_unpicked(search: Str) -> Bool { not unicode.trim(search).is_empty() }
 
 fn try_out(register: Register, findings: Findings, change: Change?, seen: Record?) -> Outcome {
   wanted = change else return :incomplete

@@ -12,6 +12,7 @@ pub view RevisionForm(model: ModelId, route: Route) {
   var id = RouteId(office.new_id())
   var from: Day? = none
   var courses: List<CourseId> = route.courses
+  var search = ""
   var supervised_jobs: JobCount? = route.supervised_jobs
   var kept = KeepingFields(:for_good)
 
@@ -29,6 +30,7 @@ pub view RevisionForm(model: ModelId, route: Route) {
     title="Change {words.model(office.register, model)}'s route “{route.name}” from a date"
     draft={draft()}
     existing={Record.route(model, route)}
+    search={@search}
     can_delete={false}
   >
     <p class="muted">
@@ -40,7 +42,7 @@ pub view RevisionForm(model: ModelId, route: Route) {
         "Supervised jobs" <input inputmode="numeric" required value={edit @supervised_jobs}/>
       </label>
     </div>
-    <CoursePicker courses={edit @courses}/>
+    <CoursePicker courses={edit @courses} search={edit @search}/>
     <KeepingField label="The old route is kept" fields={edit @kept}/>
   </ChangeDialog>
 }

@@ -7,7 +7,7 @@ import ../rules/records { CourseId, JobCount, ModelId, Name, Route, RouteId }
 import ../words
 import ./keeping_field { KeepingField, KeepingFields }
 import ./name_field { NameField }
-import ./record_dialog { RecordDialog }
+import ./record_dialog { RecordDialog, is_unpicked }
 
 const usual_supervised_jobs = 3
 
@@ -15,6 +15,7 @@ pub view RouteForm(model: ModelId, existing: Route?) {
   var id = existing?.id else RouteId(office.new_id())
   var name: Text = existing?.name else ""
   var courses: List<CourseId> = existing?.courses else []
+  var search = ""
   var supervised_jobs: JobCount? = existing?.supervised_jobs else usual_supervised_jobs
   var first_day: Day? = existing?.first_day
   var last_day: Day? = existing?.last_day
@@ -36,6 +37,7 @@ pub view RouteForm(model: ModelId, existing: Route?) {
     title="Route to {words.model(office.register, model)}"
     draft={draft()}
     existing={existing.map(it => Record.route(model, it))}
+    search={@search}
   >
     <p class="muted">
       if existing is some(route) {
@@ -53,7 +55,7 @@ pub view RouteForm(model: ModelId, existing: Route?) {
         "Supervised jobs" <input inputmode="numeric" required value={edit @supervised_jobs}/>
       </label>
     </div>
-    <CoursePicker courses={edit @courses}/>
+    <CoursePicker courses={edit @courses} search={edit @search}/>
     <div class="pair">
       <label>
         "First day"
@@ -72,11 +74,10 @@ pub view RouteForm(model: ModelId, existing: Route?) {
   </RecordDialog>
 }
 
-pub view CoursePicker(edit courses: List<CourseId>) {
-  var search = ""
+pub view CoursePicker(edit courses: List<CourseId>, edit search: Text) {
   live matches = office.register.courses.filter(it => text_search.contains(it.name, @search))
 
-  <div class="picker">
+  <div class="picker" class.unpicked={is_unpicked(@search)}>
     <label for="courses">"Courses needed"</label>
     <combobox.MultiSelect
       id="courses"
