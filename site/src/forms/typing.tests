@@ -185,3 +185,70 @@ test "a return visit can't take the place of a job's form in which anything has 
   tab.type(role(:field, label), if kind == :date { "0027-03-26" } else { "Owen" })
   expect tab.is_disabled("Add a return visit")
 }
+
+fn expect_marked(tab: BrowserTab, label: Str) {
+  expect not has_preview(tab)
+  expect tab.attribute(role(:field, label), "aria-invalid") == "true"
+  expect tab.count(css("dialog [aria-invalid=true]")) == 1
+  tab.click("Save")
+  expect is_refused(tab) and not has_preview(tab)
+}
+
+fn previews(tab: BrowserTab, effects: [Str]) -> Bool {
+  shown = tab.texts(css(".effects li"))
+  tab.count(css("dialog [aria-invalid=true]")) == 0
+    and effects.all(effect => shown.any(it => it.starts_with(effect)))
+}
+
+// `type` only sets a date that exists. The test's browser puts the month first.
+fn press_keys(tab: BrowserTab, label: Str, digits: Str) {
+  tab.focus(role(:field, label))
+  for digit in digits.chars { tab.press("{digit}") }
+}
+
+test "a practice limit that can't be read isn't previewed as never lapsing" {
+  tab = open_tab("/models/2")
+  tab.click("Edit details")
+  for text in ["60 days", "0", "3651"] {
+    tab.type(role(:field, limit), text)
+    expect_marked(tab, limit)
+  }
+
+  tab.type(role(:field, limit), "60")
+  expect previews(tab, [
+    "Maya Okafor, Kestrel 22: Approved → Lapsed",
+    "Priya Nair, Kestrel 22: Approved → Lapsed",
+    "J-1099: Not covered",
+    "J-1103: Not covered",
+  ])
+  tab.type(role(:field, limit), "")
+  expect previews(tab, ["Gareth Pugh, Kestrel 22: Lapsed → Approved", "J-1100: Covered"])
+}
+
+test "nor is a limit from a date" {
+  tab = open_filled(:limit)
+  tab.type(role(:field, limit), "6 months")
+  expect_marked(tab, limit)
+}
+
+test "an expiry that can't be read isn't previewed as never expiring" {
+  tab = open_tab("/installers/6")
+  tab.click(role(:tab, "Certificates"))
+  tab.click("Correct Wiring Regulations")
+  press_keys(tab, "Valid until", each("030227", "02312027"))
+  expect_marked(tab, "Valid until")
+  tab.type("Valid until", "2027-03-02")
+  expect previews(tab, ["J-1098: Not covered"])
+  tab.type("Valid until", "")
+  expect previews(tab, ["J-1107: Covered"])
+}
+
+test "a last day in the year 27 gives no preview, though another field has changed" {
+  (form, label) = each((Form.installer, "Team or depot"), (Form.route, "Supervised jobs"))
+  tab = open_tab(form.address)
+  tab.click(form.button)
+  tab.type(label, "4")
+  expect has_preview(tab)
+  tab.type("Last day", "0027-03-02")
+  expect_marked(tab, "Last day")
+}
