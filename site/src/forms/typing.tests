@@ -203,6 +203,7 @@ fn previews(tab: BrowserTab, effects: [Str]) -> Bool {
 // `type` only sets a date that exists. The test's browser puts the month first.
 fn press_keys(tab: BrowserTab, label: Str, digits: Str) {
   tab.focus(role(:field, label))
+  for _ in 0..2 { tab.press("left") }
   for digit in digits.chars { tab.press("{digit}") }
 }
 
@@ -251,4 +252,53 @@ test "a last day in the year 27 gives no preview, though another field has chang
   expect has_preview(tab)
   tab.type("Last day", "0027-03-02")
   expect_marked(tab, "Last day")
+}
+
+// The same, also after a click elsewhere has changed the page.
+fn expect_to_stay_marked(tab: BrowserTab, label: Str) {
+  expect_marked(tab, label)
+  think_of_deleting(tab)
+  expect_marked(tab, label)
+}
+
+test "any number that can't be read is marked and stops its form, until it's put right" {
+  set_time_limit(120s)
+  (form, label) = each(every_field([:number]))
+  field = role(:field, label)
+  tab = open_filled(form)
+  (good, before) = (tab.value(field), tab.texts(css(".preview")))
+  (too_few, too_many) = if label == limit { ("0", "3651") } else { ("-1", "100") }
+  for text in ["3 jobs", "1.5", too_few, too_many, "99999999999999999999"] {
+    tab.type(field, text)
+    expect_to_stay_marked(tab, label)
+    expect tab.value(field) == text
+  }
+
+  tab.type(field, " +0{good} ")
+  expect previews(tab, []) and tab.texts(css(".preview")) == before
+}
+
+test "any date that can't be read is marked and stops its form, until it's put right" {
+  set_time_limit(120s)
+  (form, label) = each(every_field([:date]))
+  field = role(:field, label)
+  tab = open_filled(form)
+  (good, before) = (tab.value(field), tab.texts(css(".preview")))
+  for text in ["1979-12-31", "2100-01-01"] {
+    tab.type(field, text)
+    expect_marked(tab, label)
+  }
+
+  // The browser gives each of these as blank, and sends no input event if it was blank before.
+  for digits in ["03", "02312027"] {
+    tab.type(field, "")
+    press_keys(tab, label, digits)
+    expect_to_stay_marked(tab, label)
+    press_keys(tab, label, "")
+    for key in ["backspace", "right", "backspace", "right", "backspace"] { tab.press(key) }
+    expect tab.attribute(field, "aria-invalid") != "true"
+  }
+
+  tab.type(field, good)
+  expect previews(tab, []) and tab.texts(css(".preview")) == before
 }
