@@ -105,6 +105,9 @@ A form previews and saves just what it shows, or else nothing.
 - **While Fitters or Courses needed holds text that hasn't been picked,** there's no preview and no
   warning of a repeat. Save is refused, quotes that text, and keeps all that was typed. Spaces alone
   count as nothing.
+- **While a date or a number can't be read, or is out of range,** its field is marked and says what it
+  takes, there's no preview, and Save is refused. That includes a date that's only half typed. A
+  field that's really blank isn't marked.
 
 ### Rules that change from a date
 

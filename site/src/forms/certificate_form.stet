@@ -1,24 +1,24 @@
 import ../calendar
 import ../office
 import ../rules/changes { Record }
-import ../rules/days { Day }
 import ../rules/records { Certificate, CertificateId, CourseId, InstallerId }
 import ../words
+import ./entries { DateField, entry }
 import ./record_dialog { RecordDialog }
 
 pub view CertificateForm(holder: InstallerId, existing: Certificate?) {
   var id = existing?.id else CertificateId(office.new_id())
   var course: CourseId? = existing?.course
-  var issued: Day? = existing?.issued else calendar.today
-  var expires: Day? = existing?.expires
+  var issued = entry(some(existing?.issued else calendar.today))
+  var expires = entry(existing?.expires)
   var reference: Text = existing?.reference else ""
 
   fn draft() -> Record? {
     Record.certificate(holder, Certificate {
       id: @id,
       course: try @course,
-      issued: try @issued,
-      expires: @expires,
+      issued: try @issued.required(),
+      expires: try @expires.optional(),
       reference: @reference.trim(),
     })
   }
@@ -37,13 +37,8 @@ pub view CertificateForm(holder: InstallerId, existing: Certificate?) {
         </select>
       </label>
       <label>"Certificate number" <input value={edit @reference} placeholder="Optional"/></label>
-      <label>"Issued" <input type="date" required value={edit @issued}/></label>
-      <label>
-        "Valid until"
-        <input type="date" aria-label="Valid until" value={edit @expires}/> <small>
-          "Blank if it never expires."
-        </small>
-      </label>
+      <DateField label="Issued" required day={edit @issued}/>
+      <DateField label="Valid until" hint="Blank if it never expires." day={edit @expires}/>
     </div>
   </RecordDialog>
 }

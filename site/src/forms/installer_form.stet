@@ -1,7 +1,7 @@
 import ../office
 import ../rules/changes { Record }
-import ../rules/days { Day }
 import ../rules/records { Installer, InstallerId, Name }
+import ./entries { DateField, entry }
 import ./name_field { NameField }
 import ./record_dialog { RecordDialog }
 
@@ -9,14 +9,14 @@ pub view InstallerForm(existing: Installer?) {
   var id = existing?.id else InstallerId(office.new_id())
   var name: Text = existing?.name else ""
   var team: Text = existing?.team else ""
-  var last_day: Day? = existing?.last_day
+  var last_day = entry(existing?.last_day)
 
   fn draft() -> Record? {
     Record.installer(Installer {
       id: @id,
       name: try Name.of(@name.trim()),
       team: @team.trim(),
-      last_day: @last_day,
+      last_day: try @last_day.optional(),
       certificates: existing?.certificates else [],
     })
   }
@@ -29,11 +29,11 @@ pub view InstallerForm(existing: Installer?) {
     <NameField label="Name" value={edit @name}/>
     <div class="pair">
       <label>"Team or depot" <input placeholder="Optional" value={edit @team}/></label>
-      <label>
-        "Last day"
-        <input type="date" aria-label="Last day" value={edit @last_day}/>
-        <small>"For a leaver. The jobs that they supervised until then still count."</small>
-      </label>
+      <DateField
+        label="Last day"
+        hint="For a leaver. The jobs that they supervised until then still count."
+        day={edit @last_day}
+      />
     </div>
   </RecordDialog>
 }

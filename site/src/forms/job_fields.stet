@@ -1,11 +1,12 @@
 // What the job form holds, which may not be a whole job yet.
 import ../rules/days { Day }
 import ../rules/records { InstallerId, Job, JobId, ModelId, Name, Register }
+import ./entries { Entry }
 
 pub data JobFields {
   id: JobId,
   number: Text,
-  day: Day?,
+  day: Entry<Day>,
   model: ModelId? = none,
   site: Text = "",
   fitters: List<InstallerId> = [],
@@ -16,7 +17,7 @@ pub data JobFields {
 
 pub fn JobFields.from_job(take job: Job) -> JobFields {
   Job { id, number, day, model, site, fitters, supervisor, is_done, return_to } = take job
-  JobFields { id, number, day, model, site, fitters, supervisor, is_done, return_to }
+  JobFields { id, number, day: :value(day), model, site, fitters, supervisor, is_done, return_to }
 }
 
 pub fn JobFields.job(self) -> Job? {
@@ -30,7 +31,7 @@ pub fn JobFields.job(self) -> Job? {
   Job {
     id: @id,
     number: try Name.of(number),
-    day: try @day,
+    day: try @day.required(),
     model: try @model,
     site,
     fitters: @fitters,

@@ -10,6 +10,7 @@ import ../rules/records { Installer, InstallerId, Job, JobId }
 import ../rules/standing
 import ../words
 import ./editor
+import ./entries { DateField, Entry }
 import ./job_fields { JobFields }
 import ./name_field { NameField }
 import ./record_dialog { RecordDialog, is_unpicked }
@@ -17,12 +18,12 @@ import ./record_dialog { RecordDialog, is_unpicked }
 pub fn blank() -> JobFields {
   jobs = office.register.jobs.filter(job => job.return_to is none)
   number = job_fields.next_number(jobs.map(job => "{job.number}"))
-  JobFields { id: JobId(office.new_id()), number, day: calendar.today }
+  JobFields { id: JobId(office.new_id()), number, day: :value(calendar.today) }
 }
 
 fn return_visit(job: Job) -> JobFields {
   id = JobId(office.new_id())
-  JobFields { ..JobFields.from_job(job), id, day: none, is_done: false, return_to: job.id }
+  JobFields { ..JobFields.from_job(job), id, day: :blank, is_done: false, return_to: job.id }
 }
 
 pub view JobForm(start: JobFields) {
@@ -66,7 +67,7 @@ pub view JobForm(start: JobFields) {
 view JobDetails(edit fields: JobFields) {
   <div class="pair">
     <NameField label="Job number" value={edit @fields.number}/>
-    <label>"Date" <input type="date" required value={edit @fields.day}/></label>
+    <DateField label="Date" required day={edit @fields.day}/>
     <label>
       "Charger model"
       <select required value={edit @fields.model}>
@@ -78,7 +79,7 @@ view JobDetails(edit fields: JobFields) {
   </div>
 }
 
-view VisitDetails(edit day: Day?, visit: JobFields) {
+view VisitDetails(edit day: Entry<Day>, visit: JobFields) {
   model = words.model(office.register, visit.model else panic("it has its job's model"))
 
   <p class="muted">
@@ -86,7 +87,7 @@ view VisitDetails(edit day: Day?, visit: JobFields) {
     if not visit.site.is_blank() { " at {visit.site}" }
     ". It's the same job, so it won't count twice toward a trainee's route."
   </p>
-  <label>"Date" <input type="date" required autofocus value={edit @day}/></label>
+  <DateField label="Date" required autofocus day={edit @day}/>
 }
 
 // The visit's form takes this one's place, which would lose anything that isn't saved.
@@ -132,6 +133,6 @@ view Fitters(edit fitters: List<InstallerId>, edit search: Text, fields: JobFiel
 fn with_status(installer: Installer, fields: JobFields) -> Text {
   ledger = office.findings.recorded.first_where(it => it.model.id == fields.model)
     else return installer.name
-  day = fields.day else return installer.name
+  day = fields.day.required() else return installer.name
   "{installer.name} ({standing.status_on(ledger.evidence(installer.id), day).label.lower_ascii()})"
 }

@@ -1,6 +1,7 @@
 // How long a closed route is kept.
 import ../rules/days { Day }
 import ../rules/records { Keeping }
+import ./entries { DateField, Entry }
 
 pub table Length | label: Str {
   for_good       | "For good"
@@ -8,12 +9,12 @@ pub table Length | label: Str {
   not_at_all     | "Not at all"
 }
 
-pub data KeepingFields { length: Length, end: Day? = none }
+pub data KeepingFields { length: Length, end: Entry<Day> = :blank }
 
 pub fn KeepingFields.new(keeping: Keeping) -> KeepingFields {
   match keeping {
     :for_good => KeepingFields { length: :for_good }
-    :through(end) => KeepingFields { length: :through, end }
+    :through(end) => KeepingFields { length: :through, end: :value(end) }
     :not_at_all => KeepingFields { length: :not_at_all }
   }
 }
@@ -22,7 +23,7 @@ pub fn KeepingFields.new(keeping: Keeping) -> KeepingFields {
 pub fn KeepingFields.keeping(self) -> Keeping? {
   match @length {
     :for_good => Keeping.for_good
-    :through => Keeping.through(try @end)
+    :through => Keeping.through(try @end.required())
     :not_at_all => Keeping.not_at_all
   }
 }
@@ -37,7 +38,7 @@ pub view KeepingField(label: Str, edit fields: KeepingFields) {
       <small>"By whoever meets it on its last day."</small>
     </label>
     if @fields.length == :through {
-      <label>"Kept through" <input type="date" required value={edit @fields.end}/></label>
+      <DateField label="Kept through" required day={edit @fields.end}/>
     }
   </div>
 }

@@ -2,22 +2,28 @@
 import ../calendar
 import ../office
 import ../rules/changes { Record }
-import ../rules/days { Day }
-import ../rules/records { LimitChange, LimitChangeId, ModelId, PracticeDays }
+import ../rules/records { LimitChange, LimitChangeId, ModelId }
 import ../words
+import ./entries { DateField, LimitField, entry }
 import ./record_dialog { RecordDialog }
 
 pub view LimitForm(model: ModelId, existing: LimitChange?) {
   var id = existing?.id else LimitChangeId(office.new_id())
-  var from: Day? = existing?.from
-  var practice_days: PracticeDays? = if existing is some(it) {
-    it.practice_days
-  } else {
-    office.register.model(model)?.limit_on(calendar.today)
-  }
+  var from = entry(existing?.from)
+  var practice_days = entry(
+    if existing is some(it) {
+      it.practice_days
+    } else {
+      office.register.model(model)?.limit_on(calendar.today)
+    }
+  )
 
   fn draft() -> Record? {
-    Record.limit(model, LimitChange { id: @id, from: try @from, practice_days: @practice_days })
+    Record.limit(model, LimitChange {
+      id: @id,
+      from: try @from.required(),
+      practice_days: try @practice_days.optional(),
+    })
   }
 
   <RecordDialog
@@ -32,10 +38,7 @@ pub view LimitForm(model: ModelId, existing: LimitChange?) {
         "This corrects the limit for all its days. To leave earlier days as they were, cancel and choose “Change from a date”."
       }
     </p>
-    <label>"From" <input type="date" required value={edit @from}/></label>
-    <label>
-      "Days without practice before approval lapses"
-      <input inputmode="numeric" placeholder="Never lapses" value={edit @practice_days}/>
-    </label>
+    <DateField label="From" required day={edit @from}/>
+    <LimitField days={edit @practice_days}/>
   </RecordDialog>
 }

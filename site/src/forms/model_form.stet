@@ -1,6 +1,7 @@
 import ../office
 import ../rules/changes { Record }
 import ../rules/records { Model, ModelId, Name, PracticeDays }
+import ./entries { Entry, LimitField, entry }
 import ./name_field { NameField }
 import ./record_dialog { RecordDialog }
 
@@ -10,10 +11,10 @@ pub view ModelForm(existing: Model?) {
   var id = existing?.id else ModelId(office.new_id())
   var name: Text = existing?.name else ""
   var description: Text = existing?.description else ""
-  var practice_days: PracticeDays? = if existing is some(it) {
-    it.practice_days
+  var practice_days: Entry<PracticeDays> = if existing is some(it) {
+    entry(it.practice_days)
   } else {
-    usual_practice_days
+    :value(usual_practice_days)
   }
 
   fn draft() -> Record? {
@@ -21,7 +22,7 @@ pub view ModelForm(existing: Model?) {
       id: @id,
       name: try Name.of(@name.trim()),
       description: @description.trim(),
-      practice_days: @practice_days,
+      practice_days: try @practice_days.optional(),
       routes: existing?.routes else [],
       limit_changes: existing?.limit_changes else [],
     })
@@ -36,10 +37,7 @@ pub view ModelForm(existing: Model?) {
       <NameField label="Name" value={edit @name}/>
       <label>"Description" <input placeholder="Optional" value={edit @description}/></label>
     </div>
-    <label>
-      "Days without practice before approval lapses"
-      <input inputmode="numeric" placeholder="Never lapses" value={edit @practice_days}/>
-    </label>
+    <LimitField days={edit @practice_days}/>
     if existing is not none {
       <small class="muted">
         "This corrects the model's first limit for all its days. To leave earlier days as they were, cancel and choose “Change from a date”."

@@ -16,8 +16,19 @@ type Outcome = incomplete | refused(Refusal) | accepted(List<Effect>)
 
 // `draft` is what the fields hold, once they make a whole record. `existing` is the record as it
 // was when the form opened, or none for a new one. `search` is what's typed in the form's picker.
-pub view RecordDialog(title: Str, draft: Record?, existing: Record?, search: Str = "", children: view()) {
-  <ChangeDialog title={title} draft={draft.map(it => Change.save(it))} existing={existing} search={search}>
+pub view RecordDialog(
+  title: Str,
+  draft: Record?,
+  existing: Record?,
+  search: Str = "",
+  children: view(),
+) {
+  <ChangeDialog
+    title={title}
+    draft={draft.map(it => Change.save(it))}
+    existing={existing}
+    search={search}
+  >
     children()
   </ChangeDialog>
 }
@@ -33,13 +44,20 @@ pub view ChangeDialog(
 ) {
   var is_deleting = false
   var has_tried = false
-  live change: Change? = if @is_deleting { existing.map(it => Change.remove(it)) } else if is_unpicked(search) { none } else { draft }
+  live change: Change? = if @is_deleting {
+    existing.map(it => Change.remove(it))
+  } else if is_unpicked(search) {
+    none
+  } else {
+    draft
+  }
 
   live outcome = try_out(office.register, office.findings, @change, existing)
 
   fn submit() {
     wanted = copy (@change else {
       @has_tried = true
+      Window.focus_match("dialog [aria-invalid=true]", 0)
       return
     })
 

@@ -4,25 +4,26 @@ import ../rules/changes { Change, Record }
 import ../rules/days { Day }
 import ../rules/records { CourseId, JobCount, ModelId, Revision, Route, RouteId }
 import ../words
+import ./entries { DateField, Entry, JobCountField }
 import ./keeping_field { KeepingField, KeepingFields }
 import ./record_dialog { ChangeDialog }
 import ./route_form { CoursePicker }
 
 pub view RevisionForm(model: ModelId, route: Route) {
   var id = RouteId(office.new_id())
-  var from: Day? = none
+  var from: Entry<Day> = :blank
   var courses: List<CourseId> = route.courses
   var search = ""
-  var supervised_jobs: JobCount? = route.supervised_jobs
+  var supervised_jobs: Entry<JobCount> = :value(route.supervised_jobs)
   var kept = KeepingFields(:for_good)
 
   fn draft() -> Change? {
     Change.revise(model, route, Revision {
-      from: try @from,
+      from: try @from.required(),
       keeping: try @kept.keeping(),
       id: @id,
       courses: @courses,
-      supervised_jobs: try @supervised_jobs,
+      supervised_jobs: try @supervised_jobs.required(),
     })
   }
 
@@ -37,10 +38,8 @@ pub view RevisionForm(model: ModelId, route: Route) {
       "Earlier days stay as they were. The route closes the day before, and a copy opens with these requirements. To correct it for all its days, cancel and edit it."
     </p>
     <div class="pair">
-      <label>"From" <input type="date" required value={edit @from}/></label>
-      <label>
-        "Supervised jobs" <input inputmode="numeric" required value={edit @supervised_jobs}/>
-      </label>
+      <DateField label="From" required day={edit @from}/>
+      <JobCountField jobs={edit @supervised_jobs}/>
     </div>
     <CoursePicker courses={edit @courses} search={edit @search}/>
     <KeepingField label="The old route is kept" fields={edit @kept}/>

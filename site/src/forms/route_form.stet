@@ -2,9 +2,9 @@ import text_search
 import widgets/combobox { Option }
 import ../office
 import ../rules/changes { Record }
-import ../rules/days { Day }
 import ../rules/records { CourseId, JobCount, ModelId, Name, Route, RouteId }
 import ../words
+import ./entries { DateField, Entry, JobCountField, entry }
 import ./keeping_field { KeepingField, KeepingFields }
 import ./name_field { NameField }
 import ./record_dialog { RecordDialog, is_unpicked }
@@ -16,9 +16,10 @@ pub view RouteForm(model: ModelId, existing: Route?) {
   var name: Text = existing?.name else ""
   var courses: List<CourseId> = existing?.courses else []
   var search = ""
-  var supervised_jobs: JobCount? = existing?.supervised_jobs else usual_supervised_jobs
-  var first_day: Day? = existing?.first_day
-  var last_day: Day? = existing?.last_day
+  var supervised_jobs: Entry<JobCount> =
+    :value(existing?.supervised_jobs else usual_supervised_jobs)
+  var first_day = entry(existing?.first_day)
+  var last_day = entry(existing?.last_day)
   var kept = KeepingFields(existing?.keeping else :for_good)
 
   fn draft() -> Record? {
@@ -26,10 +27,10 @@ pub view RouteForm(model: ModelId, existing: Route?) {
       id: @id,
       name: try Name.of(@name.trim()),
       courses: @courses,
-      supervised_jobs: try @supervised_jobs,
-      first_day: @first_day,
-      last_day: @last_day,
-      keeping: if @last_day is none { :for_good } else { try @kept.keeping() },
+      supervised_jobs: try @supervised_jobs.required(),
+      first_day: try @first_day.optional(),
+      last_day: try @last_day.optional(),
+      keeping: if @last_day is :blank { :for_good } else { try @kept.keeping() },
     })
   }
 
@@ -51,24 +52,14 @@ pub view RouteForm(model: ModelId, existing: Route?) {
     </p>
     <div class="pair">
       <NameField label="Name" value={edit @name}/>
-      <label>
-        "Supervised jobs" <input inputmode="numeric" required value={edit @supervised_jobs}/>
-      </label>
+      <JobCountField jobs={edit @supervised_jobs}/>
     </div>
     <CoursePicker courses={edit @courses} search={edit @search}/>
     <div class="pair">
-      <label>
-        "First day"
-        <input type="date" aria-label="First day" value={edit @first_day}/>
-        <small>"Blank if it has always been open."</small>
-      </label>
-      <label>
-        "Last day"
-        <input type="date" aria-label="Last day" value={edit @last_day}/>
-        <small>"Blank if it stays open."</small>
-      </label>
+      <DateField label="First day" hint="Blank if it has always been open." day={edit @first_day}/>
+      <DateField label="Last day" hint="Blank if it stays open." day={edit @last_day}/>
     </div>
-    if @last_day is not none {
+    if @last_day is not :blank {
       <KeepingField label="Kept once it's closed" fields={edit @kept}/>
     }
   </RecordDialog>

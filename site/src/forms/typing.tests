@@ -219,8 +219,7 @@ test "a practice limit that can't be read isn't previewed as never lapsing" {
   expect previews(tab, [
     "Maya Okafor, Kestrel 22: Approved → Lapsed",
     "Priya Nair, Kestrel 22: Approved → Lapsed",
-    "J-1099: Not covered",
-    "J-1103: Not covered",
+    "J-1099 and J-1103: Not covered",
   ])
   tab.type(role(:field, limit), "")
   expect previews(tab, ["Gareth Pugh, Kestrel 22: Lapsed → Approved", "J-1100: Covered"])
@@ -301,4 +300,33 @@ test "any date that can't be read is marked and stops its form, until it's put r
 
   tab.type(field, good)
   expect previews(tab, []) and tab.texts(css(".preview")) == before
+}
+
+test "a field that has to be filled in isn't marked while it's blank, and still stops its form" {
+  tab = open_filled(:revision)
+  if each(true, false) {
+    tab.type("Supervised jobs", each("", "  "))
+  } else {
+    tab.type("Kept through", "0027-06-01")
+    for length in ["For good", "Through a date"] { tab.type("The old route is kept", length) }
+    expect tab.value("Kept through") == ""
+  }
+
+  expect not has_preview(tab) and tab.count(css("dialog [aria-invalid=true]")) == 0
+
+  // The browser says why.
+  expect tab.count(css("dialog input:invalid")) == 1
+  tab.click("Save")
+  expect is_refused(tab)
+}
+
+test "a record can be deleted whatever its fields hold" {
+  tab = open_filled(:job)
+  tab.type("Job number", "")
+  tab.type("Date", "0027-03-26")
+  tab.type("Fitters", "Nobody")
+  tab.focus("Save")
+  tab.click("Delete")
+  tab.click("Delete it")
+  expect tab.texts(css(".job"))[0] == "J-1106"
 }
