@@ -1,4 +1,10 @@
+import json
+import random
 import test_tabs { BrowserTab, css, open_tab, role }
+import ../rules/random_firms { today }
+import ../rules/records { Name, Register }
+import ../sample
+import ../saved { Saved }
 
 with test_tabs
 
@@ -82,4 +88,77 @@ test "a view that names its model lists whichever has that name, or says that no
   expect listed(tab, "Old") == [] and tab.is_visible(missing)
   rename(tab, "Kestrel 22", "Wren 7")
   expect listed(tab, "Old") == ["J-1100"] and not tab.is_visible(missing)
+}
+
+// Some of these look like ids, or like the marks that a filter is written with.
+const names: List<Name> = [
+  "Wren 7", "wren 7 kW", "1", "2", "none", "a,b", "50%2C", "model:1", "É & #",
+]
+
+fn store(tab: BrowserTab, register: Register) {
+  tab.store(:unsent, "register", json.encode(Saved { register }))
+}
+
+test "a view lists the jobs of the models that were ticked, whatever any model is called later" {
+  set_time_limit(120s)
+  var rng = random.new(each(0..8))
+  var firm = sample.firm(today)
+  firm.jobs.retain(it => not it.is_done)
+  var (pool, chosen) = (copy names, List.filled_by(4, at => at))
+  rng.shuffle(edit pool)
+  rng.shuffle(edit chosen)
+  chosen.truncate(1 + rng.below(3))
+  for at, edit model in firm.models { model.name = pool[at] }
+  wanted = firm.jobs
+    .filter(job => chosen.any(at => firm.models[at].id == job.model))
+    .map(job => "{job.number}")
+    .reversed()
+
+  tab = open_tab("/jobs")
+  store(tab, firm)
+  tick(tab, "Model", chosen.map(at => "{pool[at]}"))
+  save_view(tab, "Mine")
+  for _ in 0..4 {
+    rng.shuffle(edit pool)
+    for at, edit model in firm.models { model.name = pool[at] }
+    store(tab, firm)
+    expect tab.texts(css(".job")) == wanted and listed(tab, "Mine") == wanted
+    expect tab.texts(css(".views [aria-current]")) == ["Mine"] and not tab.is_visible(missing)
+  }
+
+  // Another model with the same name isn't the one that was ticked.
+  gone = firm.models[chosen[0]].id
+  left = wanted.filter(it => firm.jobs.any(job => job.number == it and job.model != gone))
+  firm.models[chosen[0]].id = 99
+  for edit job in firm.jobs {
+    if job.model == gone { job.model = 99 }
+  }
+
+  store(tab, firm)
+  expect listed(tab, "Mine") == left and tab.is_visible(missing)
+  tab.click("Reset")
+  expect tab.count(css(".job")) == firm.jobs.size and not tab.is_visible(missing)
+}
+
+test "a view that's saved from an older one doesn't change with a rename either" {
+  tab = open_with_old_view()
+  is_found = each(true, false)
+  if not is_found { rename(tab, "Wren 7", "Wren 7 kW") }
+  before = listed(tab, "Old")
+  expect before.size == Int(is_found)
+  save_view(tab, "New")
+  if is_found { rename(tab, "Wren 7", "Wren 7 kW") }
+  rename(tab, "Kestrel 22", "Wren 7")
+  expect listed(tab, "New") == before and tab.is_visible(missing) == not is_found
+}
+
+test "a view of a model can be paged, and stays the current one" {
+  tab = open_tab("/jobs")
+  tick(tab, "Model", ["Wren 7"])
+  tick(tab, "Status", ["Done"])
+  save_view(tab, "Mine")
+  first = listed(tab, "Mine")
+  tab.click("Next page")
+  expect tab.texts(css(".job")).size == 25 and not tab.texts(css(".job")).has(first[0])
+  expect tab.texts(css(".views [aria-current]")) == ["Mine"]
 }
