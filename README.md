@@ -93,6 +93,10 @@ The brief left these open, and they're settled this way:
 - **A form is refused if its record has changed or gone** since it opened, as in another tab. Undo
   lasts until a reload or another tab's save. What's typed in a form is lost if it's closed unsaved.
 - **Saved views stay out of backups,** in the browser where they were made.
+- **A view's filter stays with its model** through any rename. If the model can't be found in the
+  register, the view says so, and lists only the jobs of its other models. A new model with the same
+  name is another model. A view that was saved before this rule goes by the model's name, until it's
+  saved again. **A view's search words are only words,** so they don't follow a rename.
 - **If the saved register can't be read,** nothing can be changed until someone agrees to replace it.
   The Board offers its text to download.
 - **If the browser has no room,** changes stay in the tab and in its backups, and the browser asks

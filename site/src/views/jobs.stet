@@ -6,6 +6,7 @@ import ../forms/job_form
 import ../office
 import ./frame { Frame }
 import ./job_table { JobCell, JobRow }
+import ./model_filter
 import ./saved_views { SavedViews }
 
 view Jobs(
@@ -23,14 +24,18 @@ view Jobs(
     page_size: @page_size,
   }
 
+  live named = model_filter.by_name(@query, office.register)
   live rows = office.register.jobs.map(job => JobRow(office.register, office.findings, job))
+  live shown: List<JobRow> = if model_filter.has_only_missing(@named) { [] } else { @rows }
   live table = data_table.table(
-    @rows,
+    @shown,
     row => "{row.id}",
     job_table.columns(),
-    @query,
+    @named,
     default_sort: "-day",
-    on.query: (@search, @filter, @sort, @page, @page_size) = value.parts(),
+    own_filters: [model_filter.id_field],
+    on.query: (@search, @filter, @sort, @page, @page_size) =
+      model_filter.by_id(value, office.register).parts(),
   )
 
   <title>"Jobs · Installer Register"</title>
@@ -44,7 +49,12 @@ view Jobs(
         <Icon name={icons.plus}/>"Add job"
       </button>
     </header>
-    <SavedViews query={@query}/>
+    <SavedViews query={model_filter.by_id(@query, office.register)}/>
+    if model_filter.has_missing(@named) {
+      <p class="alert warning" role="alert">
+        "A model that this view filters on can't be found in the register."
+      </p>
+    }
     <data_table.DataTable table={@table} label="All jobs" empty="No jobs yet." cell={JobCell}/>
   </main>
 }

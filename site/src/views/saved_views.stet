@@ -4,6 +4,8 @@ import json { Json }
 import storage
 import extra/data_table { Query }
 import widgets/menus
+import ../office
+import ./model_filter
 
 data View { key name: Text, search: Text = "", filter: Text = "", sort: Text = "" }
 data Views { all: List<View> }
@@ -22,7 +24,8 @@ const standard: List<View> = [
 
 live saved = storage.slot("views", Views { all: [] })
 
-// `query` is what the table of jobs is showing, or none on the screen of jobs at risk.
+// `query` is what the table of jobs is showing, with its models by id. It's none on the screen of
+// jobs at risk.
 pub view SavedViews(query: Query?) {
   <div class="views row" role="group" aria-label="Saved views">
     <span class="view">
@@ -46,8 +49,9 @@ pub view SavedViews(query: Query?) {
 }
 
 view ViewLink(shown: View, query: Query?) {
-  is_current = query is some(it)
-    and (it.search, it.filter, it.sort) == (shown.search, shown.filter, shown.sort)
+  filter = model_filter.by_id(Query { filter: shown.filter }, office.register).filter
+  is_current =
+    query is some(it) and (it.search, it.filter, it.sort) == (shown.search, filter, shown.sort)
 
   <a
     href="/jobs?search={shown.search}&filter={shown.filter}&sort={shown.sort}"

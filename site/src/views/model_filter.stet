@@ -1,0 +1,37 @@
+// The table of jobs filters on a model's name, which can change. So the address and the saved views
+// have its id. An older view or bookmark still has the name.
+import extra/data_table { Query }
+import ../rules/records { Register }
+
+const name_field = "model"
+pub const id_field = "model_id"
+
+// The query to keep. A name that no model has becomes an id that none can have.
+pub fn by_id(query: Query, register: Register) -> Query {
+  var next = copy query
+  for name in query.filter_values(name_field) {
+    id = register.models.first_where(it => it.name == name).map(it => "{it.id}") else "none"
+    next = next.with_filter(name_field, name, false).with_filter(id_field, id, true)
+  }
+
+  Query { ..query, filter: next.filter }
+}
+
+// The query to give the table. Only the ids of models that can't be found are left in it.
+pub fn by_name(query: Query, register: Register) -> Query {
+  var next = by_id(query, register)
+  for id in next.filter_values(id_field) {
+    model = register.models.first_where(it => "{it.id}" == id) else continue
+    next = next.with_filter(id_field, id, false).with_filter(name_field, model.name, true)
+  }
+
+  Query { ..query, filter: next.filter }
+}
+
+// These two take a query from `by_name`.
+pub fn has_missing(query: Query) -> Bool { not query.filter_values(id_field).is_empty() }
+
+// With no name to filter on, the table would list every model's jobs.
+pub fn has_only_missing(query: Query) -> Bool {
+  has_missing(query) and query.filter_values(name_field).is_empty()
+}
