@@ -1,5 +1,5 @@
 import json
-import test_tabs { css, open_tab }
+import test_tabs { BrowserTab, css, open_tab }
 import ../rules/fixtures { ann, assessment, basics, certify, day, small_firm }
 import ../rules/ledger { Ledger }
 import ../rules/records { Course, CourseId }
@@ -163,4 +163,34 @@ test "a lapse names just the courses that would end it if they were passed again
       Ledger(retaken, retaken.models[0], [], day("2027-03-01")).is_approved(ann, day("2027-03-01"))
     expect step.contains(course.name) == would_end_it
   }
+}
+
+fn approvals_listed(tab: BrowserTab, names: [Str]) -> List<Text> {
+  names.flat_map(
+    name => tab.texts(css(".list a", showing: name))
+      .map(it => Text(it.cut_text("{name} ").1 else it))
+  )
+}
+
+test "the list names the date that it counts for, unless that's today, and says if bookings count" {
+  (names, note) = (["Zara Ahmed", "Sofia Marchetti", "Callum Reid"], css("section .as-of"))
+  tab = open_tab("/")
+  tab.type("Standing on", "2027-03-15")
+  tab.click("Installers")
+  expect tab.texts(note) == ["Standing on 15 Mar 2027"]
+  expect approvals_listed(tab, names) == ["0 approvals", "1 approval", "1 approval"]
+
+  tab.click("Board")
+  tab.click("Count bookings")
+  tab.click("Installers")
+  expect tab.texts(note) == ["Standing on 15 Mar 2027, with bookings counted"]
+  expect approvals_listed(tab, names) == ["1 approval", "1 approval", "2 approvals"]
+
+  // The switch is still on, but no booking counts in the past.
+  tab.click(css(".list a", showing: "Zara Ahmed"))
+  tab.type("Days from today", "-1")
+  expect tab.texts(note) == ["Standing on 28 Feb 2027"]
+  tab.click("Back to today")
+  expect tab.texts(note) == []
+  expect approvals_listed(tab, names) == ["0 approvals", "2 approvals", "1 approval"]
 }
