@@ -1,6 +1,6 @@
 // Tests of the page as a whole. Each screen's own are beside it, in views/.
 import json
-import test_tabs { css, open_tab }
+import test_tabs { BrowserTab, css, open_tab }
 import ./rules/fixtures { add_job, ann, assessment, basics, certify, day, small_firm }
 import ./rules/plain { Diary }
 import ./rules/random_firms { random_firm, today }
@@ -101,6 +101,37 @@ test "no screen shows anyone better off for certificates that are issued after t
 
   counts_bookings = each(false, true)
   expect findings_shown(early, counts_bookings) == findings_shown(firm, counts_bookings)
+}
+
+// What each part of each screen says, and whether it has the controls for the date.
+fn parts_shown(tab: BrowserTab) -> List<(Text, Bool)> {
+  var shown = List<(Text, Bool)>()
+  for link in [
+    "Installers", "Zara Ahmed", "Jobs", "At risk", "Models", "Wren 7", "Courses", "History",
+    "Board",
+  ] {
+    tab.click(css("a", showing: link))
+    for part in ["main.flow", "main.split > section", "main.split > article"] {
+      shown.push((tab.texts(css(part)).join(" "), tab.is_visible(css("{part} .date-bar"))))
+    }
+  }
+
+  shown
+}
+
+test "any part of a screen that follows the chosen date says which it is, and if bookings count" {
+  set_time_limit(120s)
+  tab = open_tab("/")
+  tab.resize(each(1280, 390), 800)
+  before = parts_shown(tab)
+  for (offset, date, counts_bookings) in [(-200, "13 Aug 2026", false), (14, "15 Mar 2027", true)] {
+    tab.type("Days from today", "{offset}")
+    if counts_bookings { tab.click("Count bookings") }
+    for at, (text, has_controls) in parts_shown(tab) {
+      if text == before[at].0 or has_controls { continue }
+      expect text.contains(date) and text.contains("bookings counted") == counts_bookings
+    }
+  }
 }
 
 test "when two tabs have the same record open, the later save is refused and the others are kept" {
