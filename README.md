@@ -89,6 +89,8 @@ The brief left these open, and they're settled this way:
   that it isn't counted. So a slow clock hides real approvals.
 - **Jobs can be searched by date,** as "26 Mar 2027" or "2027-03-26". A search finds each of its
   words anywhere in a job, so only the second form is sure to list just that day.
+- **The list of installers counts approvals on the chosen date.** It names that date unless it's
+  today, and says so if bookings are counted.
 - **Dates are from 1980 to 2099,** even those that come from the clock.
 - **A form is refused if its record has changed or gone** since it opened, as in another tab. Undo
   lasts until a reload or another tab's save. What's typed in a form is lost if it's closed unsaved.

@@ -1,3 +1,17 @@
+/* It stays in sight while the list scrolls. */
+.as-of {
+  position: sticky;
+  top: -0.75rem;
+  z-index: 1;
+  margin: 0 -0.625rem 0.5rem;
+  padding: 0.5rem 0.75rem;
+  border: 1px solid var(--ring);
+  border-radius: var(--radius);
+  background: var(--selected);
+}
+
+.as-of b { white-space: nowrap; }
+
 .portrait { width: 3.25rem; height: 3.25rem; font-size: 1.125rem; }
 
 summary { display: flex; align-items: center; gap: 0.75rem; padding-block: 0.375rem; }

@@ -31,6 +31,12 @@ view Installers(children: view()) in Frame {
           <Icon name={icons.plus}/>"Add"
         </button>
       </header>
+      if calendar.day != calendar.today {
+        <p class="as-of">
+          "Standing on " <b>{words.date(calendar.day)}</b>
+          if calendar.is_forecast { ", with bookings counted" }
+        </p>
+      }
       <ul class="list">
         for installer in office.installers_by_name {
           approvals = office.ledgers.count(it => it.is_approved(installer.id, calendar.day))
