@@ -1,4 +1,4 @@
-import test_tabs { css, open_tab, role, wait }
+import test_tabs { BrowserTab, css, open_tab, role, wait }
 
 with test_tabs
 
@@ -67,4 +67,29 @@ test "a job is found by each field that its row shows, and the list is still in 
     wait(1s)
     expect tab.texts(css("tbody tr")).first() == first
   }
+}
+
+fn search(tab: BrowserTab, text: Str) -> List<Text> {
+  tab.type("Search", text)
+  wait(1s)
+  tab.texts(css(".job"))
+}
+
+test "a search for a whole date lists just that day's jobs and visits" {
+  tab = open_tab("/jobs")
+  expect search(tab, "2 Mar 2027") == ["J-1096"]
+  expect search(tab, "2 feb 2027") == ["J-1088"]
+  expect search(tab, "2 Sept 2026") == ["J-1055"]
+  expect search(tab, "6 Mar 2027") == [] and not tab.is_visible("No jobs yet.")
+
+  _ = search(tab, "J-1095")
+  tab.click("Edit J-1095")
+  tab.click("Add a return visit")
+  tab.type("Date", "2027-03-02")
+  tab.click("Save")
+  for text in ["2 Mar 2027", "2027-03-02"] {
+    expect search(tab, text).sorted() == ["J-1095, visit 2", "J-1096"]
+  }
+
+  expect search(tab, "Mill Lane 2027") == ["J-1101", "J-1090", "J-1079"]
 }
