@@ -1,4 +1,7 @@
+import json
 import test_tabs { BrowserTab, css, open_tab, role, wait }
+import ../rules/fixtures { add_job, ann, small_firm }
+import ../saved { Saved }
 
 with test_tabs
 
@@ -92,4 +95,45 @@ test "a search for a whole date lists just that day's jobs and visits" {
   }
 
   expect search(tab, "Mill Lane 2027") == ["J-1101", "J-1090", "J-1079"]
+}
+
+const months = ["Jan", "Feb", "Mar", "Apr", "May", "Jun", "Jul", "Aug", "Sept", "Oct", "Nov", "Dec"]
+
+test "any date finds its own day's jobs alone, even if others have all its words" {
+  (month, year) = (each(1..=12), each(1980, 2099))
+  name = months[month - 1]
+  var firm = small_firm()
+  for day in ["01", "01", "11", "19"] {
+    add_job(edit firm, "{year}-{month.zero_pad(2)}-{day}", [ann])
+  }
+
+  add_job(edit firm, "2027-01-05", [ann])
+  firm.jobs[4].site = "Put off from 1 {name} {year}, and 9 {name} {year}"
+  tab = open_tab("/jobs?sort=number")
+  tab.store(:unsent, "register", json.encode(Saved { register: firm }))
+  date = "1 {name} {year}"
+  for text in [date, date.upper_ascii(), "  {date.lower_ascii()} ", "\u{a0}{date}\u{a0}"] {
+    expect search(tab, text) == ["J1", "J2"]
+  }
+
+  expect search(tab, "9 {name} {year}") == []
+}
+
+test "a date's search keeps to the filters" {
+  for (filter, jobs) in [
+    ("model_id:1", 1), ("model:Wren 7", 1), ("model_id:2", 0), ("verdict:covered", 1),
+    ("verdict:done", 0),
+  ] {
+    expect search(open_tab("/jobs?filter={filter}"), "2 Mar 2027").size == jobs
+  }
+}
+
+test "a search that isn't just a date as it's shown still finds each word anywhere" {
+  tab = open_tab("/jobs")
+  for (text, jobs) in [
+    ("2 Mar 27", 13), ("Mar 2 2027", 13), ("02 Mar 2027", 13), ("2 Sep 2026", 6),
+    ("2 Mar 2027 Lane", 1),
+  ] {
+    expect search(tab, text).size == jobs
+  }
 }
