@@ -87,8 +87,9 @@ The brief left these open, and they're settled this way:
 - **A certificate counts for nothing until today reaches its date of issue,** on any chosen date, with
   bookings counted or not. It stays in the register, where it can be corrected, and the warning says
   that it isn't counted. So a slow clock hides real approvals.
-- **Jobs can be searched by date,** as "26 Mar 2027" or "2027-03-26". A search finds each of its
-  words anywhere in a job, so only the second form is sure to list just that day.
+- **Jobs can be searched by date,** as "26 Mar 2027" or "2027-03-26". A search that's just a whole
+  date as the list shows it, ignoring capitals and outer spaces, lists only that day's jobs and
+  visits, within any filters. Any other search finds each of its words anywhere in a job.
 - **The list of installers counts approvals on the chosen date.** It names that date unless it's
   today, and says so if bookings are counted.
 - **Dates are from 1980 to 2099,** even those that come from the clock.

@@ -1,5 +1,7 @@
 // How the page words dates, names and standings.
 import locale
+import text_search
+import unicode
 import ./rules/approval { Role }
 import ./rules/changes { Change, Record }
 import ./rules/cutoffs { Cause }
@@ -9,6 +11,18 @@ import ./rules/records { CourseId, InstallerId, Job, JobId, ModelId, Register, R
 import ./rules/standing { Standing }
 
 pub fn date(day: Day) -> Text { locale.date(day.date()) }
+
+// The day that `date` words in this way, apart from capitals and outer spaces.
+pub fn read_date(text: Str) -> Day? {
+  typed = unicode.trim(text)
+  [day, _, year] = typed.split(' ').list() else return none
+  for month in 1..=12 {
+    found = Day.read("{year}-{month.zero_pad(2)}-{day.pad_start(2, '0')}") else continue
+    if text_search.equals_no_case(date(found), typed) { return found }
+  }
+
+  none
+}
 
 pub fn distance(day: Day, today: Day) -> Text {
   days = day.days_since(today).abs().with_noun("day", "days")

@@ -40,12 +40,13 @@ pub fn JobRow.new(register: Register, findings: Findings, job: Job) -> JobRow {
   }
 }
 
-pub fn columns() -> List<Column> {
+// `models` are the names to offer as filters, if not just those in the rows.
+pub fn columns(models: [FilterOption]? = none) -> List<Column> {
   verdicts = Verdict.all.map(it => FilterOption { value: it.name, label: it.label })
   [
     data_table.column("number", "Job", also_shows: ["site"]),
     data_table.column("day", "Day", also_shows: ["date"]),
-    data_table.column("model", "Model", filter: true),
+    data_table.column("model", "Model", filter: true, options: models),
     data_table.column("fitters", "Crew", cell_class: "wrap", also_shows: ["supervisor"]),
     data_table.column("verdict", "Status", options: verdicts, cell_class: "wrap"),
     data_table.actions_column("Actions"),

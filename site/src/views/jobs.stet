@@ -4,6 +4,7 @@ import extra/data_table { Query }
 import ../forms/editor
 import ../forms/job_form
 import ../office
+import ../words
 import ./frame { Frame }
 import ./job_table { JobCell, JobRow }
 import ./model_filter
@@ -26,11 +27,19 @@ view Jobs(
 
   live named = model_filter.by_name(@query, office.register)
   live rows = office.register.jobs.map(job => JobRow(office.register, office.findings, job))
-  live shown: List<JobRow> = if model_filter.has_only_missing(@named) { [] } else { @rows }
+
+  // The table finds each word of a search by itself, so "2 Mar 2027" would find 12 March too.
+  live day = words.read_date(@search)
+  live shown: List<JobRow> = if model_filter.has_only_missing(@named) {
+    []
+  } else {
+    @rows.filter(row => @day is none or @day == row.day)
+  }
+
   live table = data_table.table(
     @shown,
     row => "{row.id}",
-    job_table.columns(),
+    job_table.columns(models: model_filter.options(@named, office.register)),
     @named,
     default_sort: "-day",
     own_filters: [model_filter.id_field],

@@ -137,3 +137,13 @@ test "a search that isn't just a date as it's shown still finds each word anywhe
     expect search(tab, text).size == jobs
   }
 }
+
+test "the filter still offers every model that has jobs, during a date's search" {
+  tab = open_tab("/jobs")
+  _ = search(tab, "2 Mar 2027")
+  tab.click("Filter by Model")
+  expect tab.texts(css("[popover] label"))
+    == ["Heron Solar 0", "Kestrel 22 0", "Osprey V2H 0", "Wren 7 1"]
+  tab.click(role(:checkbox, "Kestrel 22"))
+  expect tab.texts(css(".job")) == []
+}
