@@ -165,13 +165,9 @@ The ticket left these open:
 - **The forms and Restore refuse** a return visit on or before the job's own day, two visits to one
   job on one day, whatever they'd refuse of a job apart from sharing its number, and any correction
   that would lead to one of those. A job can't be deleted while it has return visits.
-
-The ticket left these open:
-
-- **Does a supervised visit count toward a route?** The brief says that a job counts only once per
-  trainee, and a visit is the same job. So it counts for a trainee on the first of its visits that
-  they make under an approved supervisor, even if that's a return visit. Their later ones are
-  follow-ups, which are only practice.
+- **A job counts for a trainee on the first of its visits that they make under an approved
+  supervisor,** even if that's a return visit. Their later ones are follow-ups, which are only
+  practice.
 - **A follow-up that's entered again as a new job adds nothing either.** That's a supervised job of
   that trainee's on the same model and day, with the same site or none. So adding a follow-up can
   take the count from such a job, until that's given a site of its own. The preview shows it once
@@ -180,6 +176,15 @@ The ticket left these open:
 - **Add a return visit is off while the job's form has unsaved changes,** which it would lose.
 - **A preview lists visits after jobs,** and Restore's question counts the two apart.
 - **Reload any tab from before there were visits.** It can't read a register that has one.
+
+### Limits
+
+- **Undo goes back 50 changes.**
+- **In Fitters and Courses needed, Enter picks the first match,** even if another is the whole name.
+  So "Ian Smith" picks Brian Smith, if there's one.
+- **A pane gives no last day for a course on a closing route,** as it does for jobs.
+- **A gap in someone's employment can't be recorded.** Clearing their last day treats them as if
+  they had never left.
 
 ## What's proved
 
@@ -308,6 +313,10 @@ Dates are held against this computer's clock, which the page has to trust.
 - All that's drawn, and the search, the forms, saving, Undo, two tabs and backups. Page tests read
   back the figures, lists and charts, and try random firms, a register of 5,000 jobs, a phone's width
   and random use.
+- That a form previews and saves just what it shows, which is tried with text that can't be used in
+  each field of each form. That a rename changes no newly saved view, which is tried on drawn models
+  and names. That a whole date finds just its day, and that each part of a screen names the date
+  that it follows.
 
 A recheck takes time with the square of one person's jobs on one model, and a form does one at each
 key. In Chromium that was 0.1 s with 1,000 jobs each for five people, and 0.6 s with 3,300 each for
@@ -319,8 +328,8 @@ made no difference that could be measured.
 
 In site/src/, rules/ has the rules as plain functions: begin with approval.stet, ledger.stet and
 guarantees.stet. office.stet and calendar.stet have the state, views/ the screens, and forms/ the
-dialogs. rules/rulebook.stet and rules/plain.tests repeat the rules on purpose, so don't merge either
-with the code that it checks.
+dialogs, which take their dates and numbers through forms/entries.stet. rules/rulebook.stet and
+rules/plain.tests repeat the rules on purpose, so don't merge either with the code that it checks.
 
 Of Stet's parts it uses the look, data_table, undo, uploads, icons, avatar, dialog, toasts, tabs,
 menus, tooltips and MultiSelect. It leaves three that might have fitted:

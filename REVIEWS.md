@@ -1,5 +1,8 @@
 # Reviews
 
+The four bugs below have been mended, and the list of installers now names its date. The owner wants
+no change to the page for the other questions, and README.md gives the limits.
+
 ## 8 January 2027, at 7c7f8ac
 
 I drove the released page in Chromium. Each case below starts from the sample, with today as
