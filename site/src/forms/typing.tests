@@ -330,3 +330,22 @@ test "a record can be deleted whatever its fields hold" {
   tab.click("Delete it")
   expect tab.texts(css(".job"))[0] == "J-1106"
 }
+
+test "Enter after only spaces picks nothing, and saves as it does in an empty picker" {
+  (form, label) = each(every_field([:picker]))
+  tab = open_filled(form)
+  tab.type(label, each("", " ", "  "))
+  tab.press("enter")
+  expect tab.count(css("dialog")) == 0
+  expect tab.stored(:unsent, "register") is not none
+}
+
+test "text that isn't picked outlasts Escape, and the removal of another choice" {
+  (form, label) = each(every_field([:picker]))
+  tab = open_filled(form)
+  tab.type(label, "e")
+  tab.press("escape")
+  tab.click(css(".chip:first-child .chip-remove"))
+  tab.click("Save")
+  expect_unpicked(tab, label, "e")
+}
