@@ -1,5 +1,4 @@
 import icons { Icon }
-import text_search
 import widgets/combobox { Option }
 import ../calendar
 import ../office
@@ -13,7 +12,8 @@ import ./editor
 import ./entries { DateField, Entry }
 import ./job_fields { JobFields }
 import ./name_field { NameField }
-import ./record_dialog { RecordDialog, is_unpicked }
+import ./picking { is_offered, is_unpicked }
+import ./record_dialog { RecordDialog }
 
 pub fn blank() -> JobFields {
   jobs = office.register.jobs.filter(job => job.return_to is none)
@@ -112,7 +112,7 @@ view RepeatWarning(job: Job) {
 }
 
 view Fitters(edit fitters: List<InstallerId>, edit search: Text, fields: JobFields) {
-  live matches = office.installers_by_name.filter(it => text_search.contains(it.name, @search))
+  live matches = office.installers_by_name.filter(it => is_offered(it.name, @search))
   live chosen =
     @fitters.map(id => Option { value: "{id}", label: words.person(office.register, id) })
 

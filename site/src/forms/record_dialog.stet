@@ -11,6 +11,7 @@ import ../rules/records { Register }
 import ../views/effect_list { EffectList }
 import ../words
 import ./editor
+import ./picking { is_unpicked }
 
 type Outcome = incomplete | refused(Refusal) | accepted(List<Effect>)
 
@@ -112,9 +113,6 @@ pub view ChangeDialog(
     </form>
   </dialog.AlertDialog>
 }
-
-// Text in a picker looks chosen, but isn't in the record.
-pub fn is_unpicked(search: Str) -> Bool { not unicode.trim(search).is_empty() }
 
 fn try_out(register: Register, findings: Findings, change: Change?, seen: Record?) -> Outcome {
   wanted = change else return :incomplete

@@ -1,4 +1,3 @@
-import text_search
 import widgets/combobox { Option }
 import ../office
 import ../rules/changes { Record }
@@ -7,7 +6,8 @@ import ../words
 import ./entries { DateField, Entry, JobCountField, entry }
 import ./keeping_field { KeepingField, KeepingFields }
 import ./name_field { NameField }
-import ./record_dialog { RecordDialog, is_unpicked }
+import ./picking { is_offered, is_unpicked }
+import ./record_dialog { RecordDialog }
 
 const usual_supervised_jobs = 3
 
@@ -66,7 +66,7 @@ pub view RouteForm(model: ModelId, existing: Route?) {
 }
 
 pub view CoursePicker(edit courses: List<CourseId>, edit search: Text) {
-  live matches = office.register.courses.filter(it => text_search.contains(it.name, @search))
+  live matches = office.register.courses.filter(it => is_offered(it.name, @search))
 
   <div class="picker" class.unpicked={is_unpicked(@search)}>
     <label for="courses">"Courses needed"</label>
