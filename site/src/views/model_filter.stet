@@ -11,7 +11,12 @@ pub const id_field = "model_id"
 pub fn by_id(query: Query, register: Register) -> Query {
   var next = copy query
   for name in query.filter_values(name_field) {
-    id = if register.models.first_where(it => it.name == name) is some(it) { "{it.id}" } else { "none" }
+    id = if register.models.first_where(it => it.name == name) is some(it) {
+      "{it.id}"
+    } else {
+      "none"
+    }
+
     next = next.with_filter(name_field, name, false).with_filter(id_field, id, true)
   }
 
@@ -29,8 +34,8 @@ pub fn by_name(query: Query, register: Register) -> Query {
   Query { ..query, filter: next.filter }
 }
 
-// The rest take a query from `by_name`. This gives the models that have a job or are ticked, even if
-// the table hasn't been given any of their rows.
+// The rest take a query from `by_name`. This gives the models that have a job or are ticked, even
+// if the table hasn't been given any of their rows.
 pub fn options(query: Query, register: Register) -> List<FilterOption> {
   ticked = query.filter_values(name_field)
   var offered = register.models
