@@ -185,6 +185,10 @@ The ticket left these open:
 - **A pane gives no last day for a course on a closing route,** as it does for jobs.
 - **A gap in someone's employment can't be recorded.** Clearing their last day treats them as if
   they had never left.
+- **Replacing the register offers no backup,** and can't be undone after a reload.
+- **On a route's last day, a pane can still offer a job** that would be too late.
+- **A trainee's visit to someone else's job counts as a whole supervised job,** and their visits on
+  one day to two jobs with no site count once.
 
 ## What's proved
 
