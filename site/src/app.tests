@@ -1,13 +1,12 @@
 // Tests of the page as a whole. Each screen's own are beside it, in views/.
-import json
 import test_tabs { BrowserTab, css, open_tab }
+import ./page_steps { open_with, sample_firm, store_firm }
 import ./rules/fixtures { add_job, ann, assessment, basics, certify, day, small_firm }
 import ./rules/plain { Diary }
 import ./rules/random_firms { random_firm, today }
 import ./rules/records {
   Certificate, CertificateId, Installer, InstallerId, Model, ModelId, Register,
 }
-import ./saved { Saved }
 
 with test_tabs
 
@@ -33,8 +32,7 @@ fn large_firm() -> Register {
 
 test "a register of 5,000 jobs opens, and one correction rechecks all of it" {
   set_time_limit(120s)
-  tab = open_tab("/")
-  tab.store(:unsent, "register", json.encode(Saved { register: large_firm() }))
+  tab = open_with(large_firm(), "/")
   tab.reload()
   expect tab.texts(css(".count b")) == ["40", "40", "40", "40", "40"]
   tab.visit("/installers/1")
@@ -48,8 +46,7 @@ test "a register of 5,000 jobs opens, and one correction rechecks all of it" {
 
 test "a random firm's board and bookings at risk are those of the plain model" {
   firm = random_firm(u32(each(0..8)))
-  tab = open_tab("/at-risk")
-  tab.store(:unsent, "register", json.encode(Saved { register: firm }))
+  tab = open_with(firm, "/at-risk")
   tab.reload()
   verdicts = plain.verdicts(firm)
   risks = List
@@ -74,8 +71,7 @@ test "a random firm's board and bookings at risk are those of the plain model" {
 
 // What the screens say of approvals and bookings, on a day two months on.
 fn findings_shown(firm: Register, counts_bookings: Bool) -> List<Text> {
-  tab = open_tab("/")
-  tab.store(:unsent, "register", json.encode(Saved { register: firm }))
+  tab = open_with(firm, "/")
   tab.type("Days from today", "60")
   if counts_bookings { tab.click("Count bookings") }
   var shown = List<Text>()
@@ -90,7 +86,7 @@ fn findings_shown(firm: Register, counts_bookings: Bool) -> List<Text> {
 
 test "no screen shows anyone better off for certificates that are issued after today" {
   set_time_limit(120s)
-  firm = sample.firm(today)
+  firm = sample_firm()
   var early = copy firm
   for edit installer in early.installers {
     for course in firm.courses {
@@ -187,7 +183,7 @@ test "a screen follows when another tab removes the people that it shows" {
   )
   tab = open_tab(address)
   expect tab.has_text(css("main"), "Dev Patel")
-  register = Register { ..sample.firm(today), installers: [], jobs: [] }
-  tab.store(:unsent, "register", json.encode(Saved { register }))
+  register = Register { ..sample_firm(), installers: [], jobs: [] }
+  store_firm(tab, register)
   expect tab.is_visible(sentence)
 }

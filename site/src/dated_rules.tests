@@ -2,6 +2,9 @@
 // Today is 1 March 2027.
 import json
 import test_tabs { BrowserTab, css, open_tab, role, wait }
+import ./page_steps {
+  backup_of, book, choose_backup, open_with, start_own_register, store_text, stored, verdicts,
+}
 import ./rules/plain { Diary }
 import ./rules/random_firms { random_firm, today }
 import ./saved { Saved }
@@ -56,13 +59,6 @@ fn standing(
 fn board(tab: BrowserTab) -> List<Text> {
   tab.visit("/")
   tab.texts(css(".standing"))
-}
-
-fn verdict(tab: BrowserTab, number: Str) -> Text {
-  tab.visit("/jobs")
-  tab.type("Search", number)
-  wait(1s)
-  tab.texts(css("tbody .badge")).join(", ")
 }
 
 fn last_effects(tab: BrowserTab) -> List<Text> {
@@ -142,7 +138,7 @@ test "a route that's eased from today approves from today, and excuses no earlie
   expect standing(tab, :zara, "2027-02-28") == "In training approved the next day"
   expect standing(tab, :zara, "2027-03-01") == "Approved until 14 Jul 2027"
   expect standing(tab, :owen, "2027-03-01") == "In training needs 1 course"
-  for number in ["J-1086", "J-1091"] { expect verdict(tab, number) == "Done without cover" }
+  for number in ["J-1086", "J-1091"] { expect verdicts(tab, [number]) == ["Done without cover"] }
 }
 
 test "a shorter limit lapses people from its first day, until it's deleted" {
@@ -170,12 +166,12 @@ test "a longer limit brings someone back on its first day, and covers their book
     .has("Gareth Pugh, Kestrel 22: Approved from 7 Mar 2027 until 14 May 2027")
   expect standing(tab, :gareth, "2027-03-06", model: 2) == "Lapsed approved the next day"
   expect standing(tab, :gareth, "2027-03-07", model: 2) == "Approved until 14 May 2027"
-  expect verdict(tab, "J-1100") == "Covered"
+  expect verdicts(tab, ["J-1100"]) == ["Covered"]
   tab.visit("/models/2")
   tab.click("Correct the limit from 7 Mar 2027")
   tab.type("From", "2027-03-08")
   tab.click("Save")
-  expect verdict(tab, "J-1100") == "Not covered"
+  expect verdicts(tab, ["J-1100"]) == ["Not covered"]
 }
 
 test "a model's pane has its past, current and coming limits, and is headed by today's" {
@@ -236,12 +232,12 @@ test "dates that make no sense are refused with the reason, and nothing is saved
     ),
   )
   tab = tab_with_both_changes()
-  before = tab.stored(:unsent, "register")
+  before = stored(tab)
   tab.click(button)
   for (field, text) in fields { tab.type(field, text) }
   tab.click("Save")
   expect tab.texts(css("dialog .alert")) == ["{message}"]
-  expect tab.stored(:unsent, "register") == before
+  expect stored(tab) == before
 }
 
 test "when two tabs change one route from a date, only the first change is made" {
@@ -249,10 +245,10 @@ test "when two tabs change one route from a date, only the first change is made"
   second.click("Change from a date: On the job")
   second.type("From", "2027-05-01")
   change_route(first, 4, "2027-04-01")
-  before = first.stored(:unsent, "register")
+  before = stored(first)
   second.click("Save")
   expect second.has_text(css("dialog .alert"), "has been changed or deleted")
-  expect second.stored(:unsent, "register") == before
+  expect stored(second) == before
 }
 
 test "a change of limit puts another tab's form for it out of date, but not its model's" {
@@ -270,18 +266,6 @@ test "a change of limit puts another tab's form for it out of date, but not its 
     == [if is_same_limit { "180" } else { "200" }, "60 "]
 }
 
-fn book(tab: BrowserTab, number: Str, fitter: Str, date: Str, supervisor: Str? = none) {
-  tab.visit("/jobs")
-  tab.click("Add job")
-  tab.type("Job number", number)
-  tab.type("Fitters", fitter)
-  tab.click(css("[role=option]", text: fitter))
-  tab.type("Date", date)
-  tab.type("Charger model", "Wren 7")
-  if supervisor is some(name) { tab.type("Supervisor", "{name} (approved)") }
-  tab.click("Save")
-}
-
 fn last_risk(tab: BrowserTab) -> List<Text> {
   tab.visit("/at-risk")
   tab.texts(css(".risks > li:last-child :is(.job, .badge, .why)"))
@@ -295,10 +279,10 @@ const limit_shortens = "The practice limit is shortened to 90 days from 1 May 20
 test "a booking that a closed route puts at risk names it" {
   tab = open_tab("/")
   change_route(tab, 4, "2027-04-01", kept: "Through a date", through: "2027-04-30")
-  book(tab, "J-1108", "Priya Nair", "2027-05-04")
+  book(tab, "Wren 7", "Priya Nair", "2027-05-04")
   expect last_risk(tab)
     == ["Not covered", "J-1108", "Priya Nair will be in training. {keeping_ends}"]
-  book(tab, "J-1109", "Priya Nair", "2027-03-22", supervisor: "Maya Okafor")
+  book(tab, "Wren 7", "Priya Nair", "2027-03-22", under: "Maya Okafor (approved)")
   expect last_risk(tab) == [
     "Relies on a booking",
     "J-1108",
@@ -309,7 +293,7 @@ test "a booking that a closed route puts at risk names it" {
 test "a booking that a shorter limit puts at risk names it" {
   tab = open_tab("/")
   change_limit(tab, "90", "2027-05-01")
-  book(tab, "J-1108", "Gareth Pugh", "2027-05-10")
+  book(tab, "Wren 7", "Gareth Pugh", "2027-05-10")
   expect last_risk(tab)[2]
     == "Gareth Pugh's approval will have lapsed for lack of practice. {limit_shortens}"
 }
@@ -317,7 +301,7 @@ test "a booking that a shorter limit puts at risk names it" {
 test "a booking names the route that a trainee will finish too late" {
   tab = open_tab("/")
   change_route(tab, 4, "2027-03-10")
-  book(tab, "J-1108", "Zara Ahmed", "2027-04-01")
+  book(tab, "Wren 7", "Zara Ahmed", "2027-04-01")
   expect last_risk(tab)[2]
     == "Zara Ahmed will be in training. The route “On the job” is closed after 9 Mar 2027, and only kept by those who meet it on that day."
 }
@@ -401,23 +385,6 @@ test "an approval that a coming change brings isn't said to rest on bookings" {
   ]
 }
 
-fn backup_of(tab: BrowserTab) -> Text {
-  tab.visit("/history")
-  tab.click("Download backup")
-  tab.downloads()[0].text()
-}
-
-// Starts an empty register, and offers it this backup.
-fn choose_backup(tab: BrowserTab, text: Str) {
-  tab.visit("/")
-  tab.click("Start your own register")
-  tab.click("Replace")
-  tab.click("History")
-  tab.add_file("backup.json", "application/json", text.bytes)
-  tab.type("Restore", "backup.json")
-  wait(1s)
-}
-
 fn dates_and_answers(tab: BrowserTab) -> List<Text> {
   tab.visit("/models/1")
   dates = tab.texts(css(".dates, .limits li"))
@@ -427,7 +394,9 @@ fn dates_and_answers(tab: BrowserTab) -> List<Text> {
 test "a backup carries the dates" {
   tab = tab_with_both_changes()
   before = dates_and_answers(tab)
-  choose_backup(tab, backup_of(tab))
+  backup = backup_of(tab)
+  start_own_register(tab)
+  choose_backup(tab, backup)
   tab.click("Replace")
   expect dates_and_answers(tab) == before
 }
@@ -463,7 +432,9 @@ test "Restore refuses dates that make no sense, and says why" {
     ),
   )
   tab = tab_with_both_changes()
-  choose_backup(tab, backup_of(tab).replace(sound, spoiled))
+  backup = backup_of(tab).replace(sound, spoiled)
+  start_own_register(tab)
+  choose_backup(tab, backup)
   expect tab.is_visible("That file isn't a valid backup, so nothing was changed. {reason}")
   expect not tab.is_visible("Replace") and board(tab) == []
 }
@@ -474,10 +445,11 @@ test "a backup or a saved register from before there were dates gives the answer
   older = backup_of(tab).replace(`,"keeping":"for_good"`, "").replace(`,"limit_changes":[]`, "")
   expect not older.contains("keeping") and not older.contains("limit_changes")
   if each(true, false) {
+    start_own_register(tab)
     choose_backup(tab, older)
     tab.click("Replace")
   } else {
-    tab.store(:unsent, "register", older)
+    store_text(tab, older)
   }
 
   tab.visit("/")
@@ -502,8 +474,7 @@ test "a random firm's panes mark the routes that the plain model has someone kee
   set_time_limit(120s)
   firm = random_firm(u32(each(0..8)))
   (diary, date) = (Diary(firm), today.plus(4))
-  tab = open_tab("/")
-  tab.store(:unsent, "register", json.encode(Saved { register: firm }))
+  tab = open_with(firm, "/")
   for person in firm.installers {
     tab.visit("/installers/{person.id}")
     tab.type("Days from today", "4")

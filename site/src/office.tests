@@ -1,17 +1,11 @@
 // Every way of writing to the browser, against everything there that a tab might not be showing.
-import json
 import test_tabs { BrowserTab, css, open_tab, wait }
+import ./page_steps { add_course, as_saved, open_with, store_firm, store_text, stored }
 import ./rules/fixtures { small_firm }
 
 with test_tabs
 
 type Write = form | undo | redo | replace
-
-fn add_course(tab: BrowserTab, name: Str) {
-  tab.click("Add course")
-  tab.type("Name", name)
-  tab.click("Save")
-}
 
 // This tab has one step to undo and one to redo.
 fn busy_tab(is_full: Bool = false) -> BrowserTab {
@@ -41,47 +35,44 @@ fn try_to_write(tab: BrowserTab, how: Write) {
   }
 }
 
-fn other_firm() -> Text { json.encode(Saved { register: small_firm() }) }
-
 test "a tab with unsaved changes can save again, but never over another tab's work" {
   (how, has_other_saved) = (each(Write.all), each(true, false))
   tab = busy_tab(is_full: true)
   expect tab.is_visible("Not saved")
-  if has_other_saved { tab.store(:unsent, "register", other_firm()) }
-  before = tab.stored(:unsent, "register")
+  if has_other_saved { store_firm(tab, small_firm()) }
+  before = stored(tab)
   try_to_write(tab, how)
-  expect (tab.stored(:unsent, "register") == before) == has_other_saved
+  expect (stored(tab) == before) == has_other_saved
   expect tab.has_text(css("body"), "Another tab has saved") == has_other_saved
 }
 
 test "a register that can't be read is only ever replaced after a question that says so" {
   how = each(Write.all)
   tab = busy_tab()
-  tab.store(:unsent, "register", "damaged", is_heard: false)
+  store_text(tab, "damaged", is_heard: false)
   if how == :replace {
     ask_to_replace(tab)
     expect tab.has_text(css("dialog"), "What's saved now can't be read, and will be lost")
     tab.click("Replace")
-    expect tab.stored(:unsent, "register") == json.encode(Saved { register: Register() })
+    expect stored(tab) == as_saved(Register())
     expect not tab.is_visible("Can't be read")
   } else {
     try_to_write(tab, how)
-    expect tab.stored(:unsent, "register") == "damaged"
+    expect stored(tab) == "damaged"
     expect tab.has_text(css("body"), "Nothing can be saved")
   }
 }
 
 test "a tab keeps its last good register, but never passes the sample off as one" {
-  tab = open_tab("/history")
-  tab.store(:unsent, "register", other_firm())
-  tab.store(:unsent, "register", "damaged")
+  tab = open_with(small_firm(), "/history")
+  store_text(tab, "damaged")
   is_reloaded = each(true, false)
   if is_reloaded { tab.reload() }
   tab.click("Download backup")
   tab.click("Can't be read")
   tab.click("Download what was saved")
   expect tab.downloads().map(it => it.text())
-    == [if is_reloaded { "damaged" } else { other_firm() }, "damaged"]
+    == [if is_reloaded { "damaged" } else { as_saved(small_firm()) }, "damaged"]
   expect tab.has_text(css(".alert"), "this is the sample firm") == is_reloaded
   ask_to_replace(tab)
   tab.click("Replace")
@@ -91,19 +82,15 @@ test "a tab keeps its last good register, but never passes the sample off as one
 test "Undo brings back just what a replacement overwrote, whenever another tab saved it" {
   (is_before_question, is_heard) = (each(true, false), each(true, false))
   tab = open_tab("/")
-  if is_before_question {
-    tab.store(:unsent, "register", other_firm(), is_heard: is_heard)
-  }
+  if is_before_question { store_firm(tab, small_firm(), is_heard: is_heard) }
 
   ask_to_replace(tab)
   expect tab.has_text(css("dialog"), "It has 3 installers and 0 jobs now") == is_before_question
-  if not is_before_question {
-    tab.store(:unsent, "register", other_firm(), is_heard: is_heard)
-  }
+  if not is_before_question { store_firm(tab, small_firm(), is_heard: is_heard) }
 
   tab.click("Replace")
   tab.click("Undo")
-  expect tab.stored(:unsent, "register") == other_firm()
+  expect stored(tab) == as_saved(small_firm())
 }
 
 // The slot keeps a copy of text that it can't read, and a site has about 5 MB in all.
@@ -112,12 +99,12 @@ test "a register that can't be read can be replaced, however little room it leav
 
   // Asking for layout moves the test to Chromium, which has the real limit.
   _ = tab.bounding_box(css("main"))
-  tab.store(:unsent, "register", "x".repeat(each(1_000, 3_000_000, 5_200_000)))
+  store_text(tab, "x".repeat(each(1_000, 3_000_000, 5_200_000)))
   tab.reload()
   ask_to_replace(tab)
   tab.click("Replace")
   expect not tab.is_visible("Not saved")
-  expect tab.stored(:unsent, "register") == json.encode(Saved { register: Register() })
+  expect stored(tab) == as_saved(Register())
 }
 
 test "the browser asks before a tab is left, just while it has changes that aren't saved" {
@@ -139,14 +126,14 @@ test "the browser asks before a tab is left, just while it has changes that aren
 
 test "a replacement for unreadable text is like any other unsaved change, if it can't be saved" {
   tab = open_tab("/")
-  tab.store(:unsent, "register", "damaged")
+  store_text(tab, "damaged")
   tab.reload()
   tab.set_storage_full(true)
   ask_to_replace(tab)
   tab.click("Replace")
   expect tab.is_visible("Not saved") and not tab.is_visible("Can't be read")
   tab.click("Download backup")
-  expect tab.downloads()[0].text() == json.encode(Saved { register: Register() })
+  expect tab.downloads()[0].text() == as_saved(Register())
   tab.set_storage_full(false)
   tab.click("Courses")
   add_course(tab, "First Aid")

@@ -1,37 +1,22 @@
 // One installation that's entered twice. In the sample, Zara has two Wren jobs that count and needs
 // a third. One is J-1082, under Priya on 15 January, at 10 Canal Side.
-import json
 import messages
 import test_tabs { BrowserTab, css, open_tab, role, wait }
+import ./page_steps {
+  as_saved, book, choose_backup, listed_repeats, pick, sample_firm, start_zaras_job, store_firm,
+  verdicts, wren_standing,
+}
 import ./rules/fixtures { day }
 import ./rules/plain { Diary }
 import ./rules/random_firms { random_firm }
-import ./sample
-import ./saved { Saved }
-
-// Fills in J-1108 as a completed Wren job of Zara's.
-fn record_for_zara(date: Str, supervisor: Str, site: Str) -> BrowserTab {
-  tab = open_tab("/installers/9")
-  tab.click("Add a supervised job")
-  tab.type("Date", date)
-  tab.type("Site", site)
-  tab.type("Supervisor", "{supervisor} (approved)")
-  tab.click("This job has been completed")
-  tab
-}
-
-fn wren_standing(tab: BrowserTab) -> Text { tab.texts(css("summary .standing"))[0] }
-
-fn verdicts(tab: BrowserTab, numbers: [Str]) -> List<Text> {
-  numbers.flat_map(number => {
-    tab.visit("/jobs?search={number}")
-    tab.texts(css("tbody .badge"))
-  })
-}
 
 test "a job that's entered again, with its site or none, is saved and approves nobody"
     with test_tabs {
-  tab = record_for_zara("2027-01-15", "Priya Nair", each("", "10  canal side", "10CANALSIDE"))
+  tab = start_zaras_job(
+    "2027-01-15",
+    "Priya Nair (approved)",
+    site: each("", "10  canal side", "10CANALSIDE"),
+  )
   tab.click("Save")
   expect wren_standing(tab) == "In training needs 1 job"
   expect verdicts(tab, ["J-1108", "J-1086", "J-1091"])
@@ -39,20 +24,15 @@ test "a job that's entered again, with its site or none, is saved and approves n
 }
 
 test "the same job at another site counts" with test_tabs {
-  tab = record_for_zara("2027-01-15", "Priya Nair", "12 Canal Side")
+  tab = start_zaras_job("2027-01-15", "Priya Nair (approved)", site: "12 Canal Side")
   tab.click("Save")
   expect tab.is_visible(role(:img, "Approved from 16 Jan 2027 to 9 Aug 2027"))
   expect verdicts(tab, ["J-1086", "J-1091"]) == ["Done", "Done"]
 }
 
-fn add_fitter(tab: BrowserTab, name: Str) {
-  tab.type("Fitters", name)
-  tab.click(css("[role=listbox] [role=option]"))
-}
-
 test "a job that adds nothing for one fitter still counts for another" with test_tabs {
-  tab = record_for_zara("2027-01-15", "Priya Nair", "")
-  add_fitter(tab, "Owen")
+  tab = start_zaras_job("2027-01-15", "Priya Nair (approved)")
+  pick(tab, "Fitters", "Owen")
   expect tab.texts(css(".effects li")) == ["Owen Fletcher, Wren 7: 1 supervised job gained"]
   tab.click("Save")
   expect wren_standing(tab) == "In training needs 1 job"
@@ -61,26 +41,17 @@ test "a job that adds nothing for one fitter still counts for another" with test
 }
 
 test "a job isn't a repeat of one that doesn't count" with test_tabs {
-  tab = record_for_zara("2027-01-27", "Tom Brennan", "")
+  tab = start_zaras_job("2027-01-27", "Tom Brennan (approved)")
   tab.click("Save")
   expect tab.is_visible(role(:img, "Approved from 28 Jan 2027 to 9 Aug 2027"))
   expect verdicts(tab, ["J-1086", "J-1091"]) == ["Done without cover", "Done"]
 }
 
-fn book_osprey_for_priya(tab: BrowserTab, date: Str, supervisor: Str) {
-  tab.click("Add job")
-  tab.type("Date", date)
-  tab.type("Charger model", "Osprey V2H")
-  add_fitter(tab, "Priya")
-  tab.type("Supervisor", supervisor)
-  tab.click("Save")
-}
-
 // Priya has one Osprey job of three, and J-1104 is booked for 14 March at 77 Canal Side.
 test "a booking that repeats another can't be relied on, until it has its own site" with test_tabs {
   tab = open_tab("/jobs")
-  book_osprey_for_priya(tab, "2027-03-14", "Maya Okafor (approved)")
-  book_osprey_for_priya(tab, "2027-03-20", "Nobody")
+  book(tab, "Osprey V2H", "Priya", "2027-03-14", under: "Maya Okafor (approved)")
+  book(tab, "Osprey V2H", "Priya", "2027-03-20")
   expect verdicts(tab, ["J-1109", "J-1108"]) == ["Not covered", "Covered"]
   tab.click("Edit J-1108")
   tab.type("Site", "5 Mill Lane")
@@ -88,15 +59,8 @@ test "a booking that repeats another can't be relied on, until it has its own si
   expect verdicts(tab, ["J-1109"]) == ["Relies on a booking"]
 }
 
-// Each of the installer's jobs that adds nothing, and what their list says of it.
-fn listed_repeats(tab: BrowserTab, address: Str) -> List<Text> {
-  tab.visit(address)
-  tab.click(role(:tab, "Jobs"))
-  tab.texts(css("tr:has(.counts.warning) :is(.job, .counts)"))
-}
-
 test "the list and the charts show one of the two as a repeat of the other" with test_tabs {
-  tab = record_for_zara("2027-01-15", "Priya Nair", each("", "10  canal side"))
+  tab = start_zaras_job("2027-01-15", "Priya Nair (approved)", site: each("", "10  canal side"))
   tab.click("Save")
   expect tab.count(css(".lane .dot")) == 2 and tab.count(css(".lane .dot.supervised")) == 2
   expect listed_repeats(tab, "/installers/9")
@@ -112,9 +76,9 @@ test "the list and the charts show one of the two as a repeat of the other" with
 test "a booking that will add nothing is marked, and isn't named as work that a job relies on"
     with test_tabs {
   tab = open_tab("/jobs")
-  book_osprey_for_priya(tab, "2027-03-14", "Maya Okafor (approved)")
-  book_osprey_for_priya(tab, "2027-03-15", "Maya Okafor (approved)")
-  book_osprey_for_priya(tab, "2027-03-20", "Nobody")
+  book(tab, "Osprey V2H", "Priya", "2027-03-14", under: "Maya Okafor (approved)")
+  book(tab, "Osprey V2H", "Priya", "2027-03-15", under: "Maya Okafor (approved)")
+  book(tab, "Osprey V2H", "Priya", "2027-03-20")
   expect listed_repeats(tab, "/installers/3")
     == ["J-1108", "Will add nothing toward a route: repeats J-1104"]
   tab.visit("/jobs?search=J-1110")
@@ -123,7 +87,7 @@ test "a booking that will add nothing is marked, and isn't named as work that a 
 }
 
 test "a saved register or a backup that has a repeat opens, and counts it once" with test_tabs {
-  var register = sample.firm(day("2027-03-01"))
+  var register = sample_firm()
   original = copy register.jobs[81]
   register.jobs.insert(0, Job {
     ..original,
@@ -132,15 +96,11 @@ test "a saved register or a backup that has a repeat opens, and counts it once" 
     site: each("", "10  canal side"),
   })
 
-  text = json.encode(Saved { register })
   tab = open_tab("/")
   if each(true, false) {
-    tab.store(:unsent, "register", text)
+    store_firm(tab, register)
   } else {
-    tab.click("History")
-    tab.add_file("backup.json", "application/json", text.bytes)
-    tab.type("Restore", "backup.json")
-    wait(1s)
+    choose_backup(tab, as_saved(register))
     tab.click("Replace")
   }
 
@@ -156,7 +116,7 @@ fn expect_warning(tab: BrowserTab, other: Str, said: Str) {
 }
 
 test "the form says whether the job will count again, as its fields change" with test_tabs {
-  tab = record_for_zara("2027-01-15", "Priya Nair", "10  canal side")
+  tab = start_zaras_job("2027-01-15", "Priya Nair (approved)", site: "10  canal side")
   expect_warning(tab, "J-1082", "This one won't count again for Zara Ahmed.")
   tab.type("Site", "12 Canal Side")
   expect_warning(tab, "J-1082", "This one will count again for Zara Ahmed.")
@@ -201,7 +161,7 @@ test "a warning says that a job counts again just for those who'd have one fewer
 test "a follow-up that stops a job beside it from counting isn't said to count again"
     with Intl = messages.English {} {
   today = day("2027-03-01")
-  var firm = sample.firm(today)
+  var firm = sample_firm()
   job = copy firm.jobs[81]
   visit = Job { ..job, id: 109, day: day("2027-02-20"), return_to: job.id }
   firm.jobs.push(Job { ..visit, id: 108, number: "J-1108", site: "", return_to: none })

@@ -3,6 +3,10 @@ import codec
 import json
 import sha256
 import test_tabs { BrowserTab, css, open_tab, role, wait }
+import ./page_steps {
+  as_saved, backup_of, choose_backup, listed_repeats, open_with, pick, sample_firm,
+  start_own_register, stored, verdicts, wren_standing,
+}
 import ./rules/fixtures { add_visit, day }
 import ./rules/records { InstallerId, Job, Register }
 import ./sample
@@ -15,14 +19,6 @@ const tom = InstallerId(2)
 const priya = InstallerId(3)
 const sofia = InstallerId(5)
 const zara = InstallerId(9)
-
-fn sample_firm() -> Register { sample.firm(day("2027-03-01")) }
-
-fn open_with(register: Register, address: Str) -> BrowserTab {
-  tab = open_tab(address)
-  tab.store(:unsent, "register", json.encode(Saved { register }))
-  tab
-}
 
 fn open_job(tab: BrowserTab, name: Str) {
   tab.visit("/jobs?search={name.cut(',').0}")
@@ -51,11 +47,6 @@ fn rows(tab: BrowserTab, search: Str) -> List<Text> {
   tab.texts(css("tbody tr"))
 }
 
-fn verdicts(tab: BrowserTab, search: Str) -> List<Text> {
-  tab.visit("/jobs?search={search}&sort=day")
-  tab.texts(css("tbody .badge"))
-}
-
 fn record_hannahs_visit(tab: BrowserTab) {
   start_visit(tab, "J-1095", "2027-02-26")
   tab.click("This visit has been completed")
@@ -65,8 +56,7 @@ fn record_hannahs_visit(tab: BrowserTab) {
 fn book_sofia_in_toms_place(tab: BrowserTab) {
   start_visit(tab, "J-1073", "2027-03-13")
   tab.click("Remove: Tom Brennan")
-  tab.type("Fitters", "Sofia")
-  tab.click(css("[role=listbox] [role=option]"))
+  pick(tab, "Fitters", "Sofia")
   tab.click("Save")
 }
 
@@ -86,13 +76,13 @@ test "a completed visit is listed and is practice, until one Undo removes it" {
 
   tab.click("Board")
   tab.click(css("a", showing: "Hannah Lowe"))
-  expect tab.texts(css("summary .standing"))[0] == "Approved until 25 Aug 2027"
+  expect wren_standing(tab) == "Approved until 25 Aug 2027"
   tab.click(role(:tab, "Jobs"))
   expect tab.texts(css(".job")).has("J-1095, visit 2")
   tab.click("Undo")
   expect not tab.texts(css(".job")).has("J-1095, visit 2")
   tab.click(role(:tab, "Standing"))
-  expect tab.texts(css("summary .standing"))[0] == "Approved until 22 Aug 2027"
+  expect wren_standing(tab) == "Approved until 22 Aug 2027"
 }
 
 test "a visit starts with its job's whole crew, no date, and not completed" {
@@ -114,7 +104,7 @@ test "a visit has its own verdict and its own supervisor" {
   start_visit(tab, "J-1098", "2027-03-22")
   expect tab.texts(css(".effects li")) == ["J-1098, visit 2: Not covered"]
   tab.click("Save")
-  expect verdicts(tab, "J-1098") == ["Covered", "Not covered"]
+  expect verdicts(tab, ["J-1098"]) == ["Covered", "Not covered"]
   tab.visit("/at-risk")
   expect tab.texts(css(".job")) == ["J-1100", "J-1103", "J-1106", "J-1098, visit 2", "J-1107"]
   expect tab.texts(css(".why"))[3]
@@ -122,7 +112,7 @@ test "a visit has its own verdict and its own supervisor" {
   tab.click("Maya Okafor to supervise J-1098, visit 2")
   expect tab.texts(css(".effects li")) == ["J-1098, visit 2: Covered"]
   tab.click("Save")
-  expect verdicts(tab, "J-1098") == ["Covered", "Covered"]
+  expect verdicts(tab, ["J-1098"]) == ["Covered", "Covered"]
   expect tab.texts(css("tbody td:nth-child(2), tbody td:nth-child(4)"))
     == ["4 Mar 2027", "Dev Patel", "22 Mar 2027", "Dev Patel supervised by Maya Okafor"]
 }
@@ -130,16 +120,16 @@ test "a visit has its own verdict and its own supervisor" {
 test "a booking can rely on a visit, while that's in time" {
   tab = open_tab("/")
   book_sofia_in_toms_place(tab)
-  expect verdicts(tab, "J-1073") == ["Done", "Covered"]
-  expect verdicts(tab, "J-1106") == ["Relies on a booking"]
+  expect verdicts(tab, ["J-1073"]) == ["Done", "Covered"]
+  expect verdicts(tab, ["J-1106"]) == ["Relies on a booking"]
   expect tab.texts(css(".why"))
     == ["Sofia Marchetti will only be approved if earlier work goes ahead: J-1073, visit 2."]
   open_job(tab, "J-1073, visit 2")
   tab.type("Date", "2027-03-14")
   expect tab.texts(css(".effects li")) == ["J-1106 and J-1073, visit 2: Not covered"]
   tab.click("Save")
-  expect verdicts(tab, "J-1073") == ["Done", "Not covered"]
-  expect verdicts(tab, "J-1106") == ["Not covered"]
+  expect verdicts(tab, ["J-1073"]) == ["Done", "Not covered"]
+  expect verdicts(tab, ["J-1106"]) == ["Not covered"]
 }
 
 fn offered_for_first_risk(tab: BrowserTab) -> List<Text> {
@@ -183,7 +173,7 @@ test "visits are numbered by date, and follow their job's number, model and site
 test "a visit, a correction or a deletion that makes no sense is refused, and nothing is saved" {
   tab = open_tab("/")
   book_visit(tab, "J-1097", "2027-03-08")
-  before = tab.stored(:unsent, "register")
+  before = stored(tab)
   too_soon = "A return visit has to be after the job's own day."
   attempts: List<(Str, Str?, Str)> = [
     ("2027-03-03", none, too_soon),
@@ -210,10 +200,10 @@ test "a visit, a correction or a deletion that makes no sense is refused, and no
   expect tab.is_disabled("Delete it")
   expect tab.texts(css("dialog .alert"))
     == ["This job has return visits, so it has to stay until they're deleted."]
-  expect tab.stored(:unsent, "register") == before
+  expect stored(tab) == before
 
   for name in ["J-1097, visit 2", "J-1097"] { delete_job(tab, name) }
-  expect verdicts(tab, "J-1097") == []
+  expect verdicts(tab, ["J-1097"]) == []
 }
 
 test "a job from a backup can have a visit, even with stray spaces in its number and site" {
@@ -221,7 +211,7 @@ test "a job from a backup can have a visit, even with stray spaces in its number
   (firm.jobs[96].number, firm.jobs[96].site) = (" J-1097", "67 Weavers Row ")
   tab = open_with(firm, "/")
   book_visit(tab, "J-1097", "2027-03-08")
-  expect verdicts(tab, "J-1097") == ["Covered", "Covered"]
+  expect verdicts(tab, ["J-1097"]) == ["Covered", "Covered"]
 }
 
 test "a job's unsaved changes can't be lost by starting a visit" {
@@ -242,7 +232,7 @@ test "a job that's corrected while another tab adds a visit takes it along, whic
     wait(1s)
   }
 
-  expect verdicts(visiting, "J-2000 Kestrel Weavers") == ["Not covered", "Not covered"]
+  expect verdicts(visiting, ["J-2000 Kestrel Weavers"]) == ["Not covered", "Not covered"]
 }
 
 test "a visit can't be added to a job that another tab has deleted" {
@@ -259,10 +249,9 @@ test "a trainee's supervised return to a job is marked as practice, and approves
   var firm = sample_firm()
   add_visit(edit firm, 82, "2027-02-20", [zara], supervisor: each(priya, tom))
   tab = open_with(firm, "/installers/9")
-  expect tab.texts(css("summary .standing"))[0] == "In training needs 1 job"
+  expect wren_standing(tab) == "In training needs 1 job"
   expect tab.count(css(".lane .dot")) == 3
-  tab.click(role(:tab, "Jobs"))
-  expect tab.texts(css("tr:has(.counts.warning) :is(.job, .counts)"))
+  expect listed_repeats(tab, "/installers/9")
     == ["J-1082, visit 2", "Practice only. Adds nothing toward a route: repeats J-1082"]
   tab.visit("/models/1")
   expect tab.count(css(`[aria-label$="20 Feb 2027. It adds nothing, since J-1082 counts."]`)) == 1
@@ -273,7 +262,7 @@ test "a visit counts for a trainee who hasn't yet been supervised on that job" {
   var firm = sample_firm()
   add_visit(edit firm, each(95, 86), "2027-02-26", [zara], supervisor: maya)
   tab = open_with(firm, "/installers/9")
-  expect tab.texts(css("summary .standing"))[0] == "Approved until 25 Aug 2027"
+  expect wren_standing(tab) == "Approved until 25 Aug 2027"
 }
 
 test "a booking names the follow-up that it relies on for practice" {
@@ -307,23 +296,6 @@ test "a new job's form names the visit that it may repeat" {
   ]
 }
 
-fn backup_of(tab: BrowserTab) -> Text {
-  tab.visit("/history")
-  tab.click("Download backup")
-  tab.downloads()[0].text()
-}
-
-// Starts an empty register, and offers it this backup.
-fn choose_backup(tab: BrowserTab, text: Str) {
-  tab.visit("/")
-  tab.click("Start your own register")
-  tab.click("Replace")
-  tab.click("History")
-  tab.add_file("backup.json", "application/json", text.bytes)
-  tab.type("Restore", "backup.json")
-  wait(1s)
-}
-
 fn answers(tab: BrowserTab) -> List<Text> {
   ["/", "/jobs?page_size=100", "/at-risk"].flat_map(address => {
     tab.visit(address)
@@ -336,11 +308,13 @@ test "a backup carries the visits" {
   record_hannahs_visit(tab)
   book_sofia_in_toms_place(tab)
   before = answers(tab)
-  choose_backup(tab, backup_of(tab))
+  backup = backup_of(tab)
+  start_own_register(tab)
+  choose_backup(tab, backup)
   expect tab.has_text(css("dialog"), "will have 11 installers, 107 jobs and 2 return visits.")
   tab.click("Replace")
   expect answers(tab) == before
-  expect verdicts(tab, "visit") == ["Done", "Covered"]
+  expect verdicts(tab, ["visit"]) == ["Done", "Covered"]
 }
 
 fn digest(text: Str) -> Text { codec.hex(sha256.sha256(text.bytes)) }
@@ -350,6 +324,7 @@ test "a backup of the sample from before there were visits gives the answers tha
   tab = open_tab("/")
   older = backup_of(tab)
   expect digest(older) == "49eecbf401e63468f2ae4917bef0805dcc850ea06b0f66ba3c74fe9c83a0219e"
+  start_own_register(tab)
   choose_backup(tab, older)
   tab.click("Replace")
   expect digest(answers(tab).join("\n"))
@@ -391,9 +366,10 @@ test "Restore refuses the visits that a form would, and says why" {
   )
   firm.jobs[108] = spoiled
   tab = open_tab("/")
-  choose_backup(tab, json.encode(Saved { register: firm }))
+  start_own_register(tab)
+  choose_backup(tab, as_saved(firm))
   expect tab.is_visible(message) and not tab.is_visible("Replace")
-  expect tab.stored(:unsent, "register") == json.encode(Saved { register: Register() })
+  expect stored(tab) == as_saved(Register())
 }
 
 test "a visit and its form fit a phone" {

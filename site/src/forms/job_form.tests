@@ -1,50 +1,39 @@
-import json
 import test_tabs { BrowserTab, css, open_tab, role }
+import ../page_steps { open_with, pick, start_zaras_job, wren_standing }
 import ../rules/fixtures { add_job, ann, ben, cal, day, small_firm }
 import ../rules/records { Job, Model }
-import ../saved { Saved }
 
 with test_tabs
 
-// Starts to record Zara's third supervised job on the Wren.
-fn record_zaras_job(date: Str, supervisor: Str) -> BrowserTab {
-  tab = open_tab("/installers/9")
-  tab.click("Add a supervised job")
-  tab.type("Date", date)
-  tab.type("Supervisor", supervisor)
-  tab.click("This job has been completed")
-  tab
-}
-
 test "a trainee's last supervised job approves them, and a double click saves it once" {
-  tab = record_zaras_job("2027-02-27", "Tom Brennan (approved)")
+  tab = start_zaras_job("2027-02-27", "Tom Brennan (approved)")
   expect tab.texts(css(".effects li")) == [
     "Tom Brennan, Wren 7: Now approved until 26 Aug 2027",
     "Zara Ahmed, Wren 7: In training → Approved · 2 days of approval gained · 1 supervised job gained",
   ]
   tab.double_click("Save")
-  expect tab.texts(css("summary .standing"))[0] == "Approved until 26 Aug 2027"
+  expect wren_standing(tab) == "Approved until 26 Aug 2027"
   expect tab.count(css(".lane .dot.supervised")) == 3
 }
 
 test "a job that's done today approves them from tomorrow" {
-  tab = record_zaras_job("2027-03-01", "Tom Brennan (approved)")
+  tab = start_zaras_job("2027-03-01", "Tom Brennan (approved)")
   expect tab.texts(css(".effects li"))[1]
     == "Zara Ahmed, Wren 7: Approved from 2 Mar 2027 · 1 supervised job gained"
   tab.click("Save")
   expect tab.texts(css(".next .success")) == ["Approved from 2 Mar 2027."]
-  expect tab.texts(css("summary .standing"))[0] == "In training approved the next day"
+  expect wren_standing(tab) == "In training approved the next day"
 }
 
 test "the form warns that a supervisor's certificate had expired on the day" {
-  tab = record_zaras_job("2027-02-05", "Len Whitaker (certificate expired)")
+  tab = start_zaras_job("2027-02-05", "Len Whitaker (certificate expired)")
   expect tab.texts(css(".effects li")) == ["J-1108: Done without cover"]
   tab.type("Date", "2027-02-04")
   expect tab.has_text(css(".effects"), "Zara Ahmed, Wren 7: In training → Approved")
 }
 
 test "a repeated number, a future completion and supervising oneself are each refused" {
-  tab = record_zaras_job("2027-03-02", "Zara Ahmed (in training)")
+  tab = start_zaras_job("2027-03-02", "Zara Ahmed (in training)")
   tab.type("Job number", "j-1001")
   tab.click("Save")
   expect tab.is_visible("A job can't be completed in the future. Book it instead.")
@@ -64,8 +53,7 @@ test "a job is booked from the list, and a form that was abandoned starts afresh
   tab.type("Charger model", "Kestrel 22")
   tab.click("Save")
   expect tab.is_visible("Choose at least one fitter.")
-  tab.type("Fitters", "pri")
-  tab.click(css(`[role=listbox] [role=option]`))
+  pick(tab, "Fitters", "pri")
   tab.click("Save")
   expect tab.texts(css("tbody tr"))[0] == "J-1108 30 Apr 2027 Kestrel 22 Priya Nair Covered"
 
@@ -106,8 +94,7 @@ test "a job is warned of just when it and another could count as one trainee's s
     (Job { ..again, day: day("2027-02-02") }, false),
   )
   firm.jobs.push(second)
-  tab = open_tab("/jobs")
-  tab.store(:unsent, "register", json.encode(Saved { register: firm }))
+  tab = open_with(firm, "/jobs")
   for (number, other) in [("J1", "J2"), ("J2", "J1")] {
     tab.click("Edit {number}")
     warnings = tab.texts(css("dialog .alert"))

@@ -1,9 +1,8 @@
-import json
 import test_tabs { BrowserTab, css, open_tab, role, wait }
+import ../page_steps { as_saved, open_with, stored }
 import ../rules/fixtures {
   add_job, add_visit, ann, assessment, ben, cal, certify, change_limit, day, small_firm,
 }
-import ../saved { Saved }
 
 with test_tabs
 
@@ -53,9 +52,9 @@ test "no form saves over a version of its record that it didn't show" {
     save_as(first, kind, "First")
   }
 
-  kept = first.stored(:unsent, "register")
+  kept = stored(first)
   save_as(second, kind, "Second")
-  expect second.stored(:unsent, "register") == kept
+  expect stored(second) == kept
   expect second.texts(css("dialog .alert")) == [out_of_date]
   expect second.value(role(:field, kind.field)) == "Second"
 }
@@ -79,7 +78,7 @@ test "a certificate or a route doesn't put its owner's form out of date, or the 
   (first, second) = (open_form(one), open_form(other))
   save_as(first, one, "First")
   save_as(second, other, "Second")
-  kept = first.stored(:unsent, "register") else ""
+  kept = stored(first) else ""
   expect kept.contains(`"First"`) and kept.contains(`"Second"`)
 }
 
@@ -112,11 +111,9 @@ test "a form that's saved untouched changes nothing, though no field has a new r
     ("/jobs", "Edit J1, visit 2"),
   )
   if address == "/models/1" and each(true, false) { firm.models[0].practice_days = none }
-  text = json.encode(Saved { register: firm })
-  tab = open_tab(address)
-  tab.store(:unsent, "register", text)
+  tab = open_with(firm, address)
   if button == "Correct Assessment" { tab.click(role(:tab, "Certificates")) }
   tab.click(button)
   tab.click("Save")
-  expect tab.count(css("dialog")) == 0 and tab.stored(:unsent, "register") == text
+  expect tab.count(css("dialog")) == 0 and stored(tab) == as_saved(firm)
 }

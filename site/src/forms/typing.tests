@@ -1,18 +1,12 @@
 // A form previews and saves just what it shows, or else nothing. Today is 1 March 2027.
 import test_tabs { BrowserTab, css, open_tab, role }
+import ../page_steps { pick, start_booking, stored }
 
 with test_tabs
 
 fn has_preview(tab: BrowserTab) -> Bool { tab.count(css(".preview")) > 0 }
 
-fn is_refused(tab: BrowserTab) -> Bool {
-  tab.count(css("dialog")) == 1 and tab.stored(:unsent, "register") is none
-}
-
-fn pick(tab: BrowserTab, field: Str, name: Str) {
-  tab.type(field, name)
-  tab.click(css("[role=listbox] [role=option]"))
-}
+fn is_refused(tab: BrowserTab) -> Bool { tab.count(css("dialog")) == 1 and stored(tab) is none }
 
 fn expect_unpicked(tab: BrowserTab, field: Str, text: Str) {
   expect is_refused(tab) and not has_preview(tab) and tab.value(field) == text
@@ -22,10 +16,7 @@ fn expect_unpicked(tab: BrowserTab, field: Str, text: Str) {
 
 fn book_hannah() -> BrowserTab {
   tab = open_tab("/jobs")
-  tab.click("Add job")
-  tab.type("Date", "2027-03-18")
-  tab.type("Charger model", "Wren 7")
-  pick(tab, "Fitters", "Hannah")
+  start_booking(tab, "Wren 7", "Hannah", "2027-03-18")
   expect has_preview(tab)
   tab
 }
@@ -170,7 +161,7 @@ test "whatever is typed in any form is either saved, or still there with nothing
   tab.focus("Save")
   if text == "Solar" { think_of_deleting(tab) }
   tab.click("Save")
-  if tab.stored(:unsent, "register") is some(saved) {
+  if stored(tab) is some(saved) {
     expect saved.contains("\"{text}\"")
   } else {
     expect is_refused(tab) and tab.value(field) == text
@@ -337,7 +328,7 @@ test "Enter after only spaces picks nothing, and saves as it does in an empty pi
   tab.type(label, each("", " ", "  "))
   tab.press("enter")
   expect tab.count(css("dialog")) == 0
-  expect tab.stored(:unsent, "register") is not none
+  expect stored(tab) is not none
 }
 
 test "text that isn't picked outlasts Escape, and the removal of another choice" {

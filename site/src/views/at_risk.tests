@@ -1,4 +1,5 @@
 import test_tabs { css, open_tab, wait }
+import ../page_steps { pick }
 
 with test_tabs
 
@@ -40,8 +41,7 @@ test "a job that's moved takes its new place, and only blames who'll really be u
   tab = open_tab("/at-risk")
   tab.click("Edit J-1100")
   tab.type("Date", "2027-03-30")
-  tab.type("Fitters", "Callum")
-  tab.click(css("[role=listbox] [role=option]"))
+  pick(tab, "Fitters", "Callum")
   tab.click("Save")
   expect tab.texts(css(".job")) == ["J-1103", "J-1106", "J-1107", "J-1100"]
   expect tab.texts(css(".risks h2"))[3] == "Kestrel 22: Gareth Pugh and Callum Reid"

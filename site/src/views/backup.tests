@@ -1,27 +1,18 @@
 import clock { FakeClock }
-import json
 import test_tabs { BrowserTab, css, open_tab, role, wait }
+import ../page_steps {
+  add_course, as_saved, backup_of, choose_backup, open_with, start_own_register, store_firm,
+  store_text, stored,
+}
 import ../rules/fixtures { add_job, ann, assessment, basics, ben, certify, small_firm }
 
 with test_tabs
 
-fn sample_backup() -> Text {
-  tab = open_tab("/history", browser: "another office")
-  tab.click("Download backup")
-  tab.downloads()[0].text()
-}
-
-fn choose_backup(tab: BrowserTab, text: Str) {
-  tab.click("History")
-  tab.add_file("backup.json", "application/json", text.bytes)
-  tab.type("Restore", "backup.json")
-  wait(1s)
-}
+fn sample_backup() -> Text { backup_of(open_tab("/", browser: "another office")) }
 
 fn open_empty_register() -> BrowserTab {
   tab = open_tab("/")
-  tab.click("Start your own register")
-  tab.click("Replace")
+  start_own_register(tab)
   tab
 }
 
@@ -47,7 +38,7 @@ test "a file that isn't a backup, or that has a job twice, is turned away" {
 }
 
 // Today is 1 March. Ben's booking rests on his course and his two supervised jobs.
-fn bens_training(course: Str, jobs: [Str]) -> Text {
+fn bens_training(course: Str, jobs: [Str]) -> Register {
   var firm = small_firm()
   certify(edit firm, ann, assessment, "2027-01-01")
   certify(edit firm, ben, basics, course)
@@ -56,35 +47,34 @@ fn bens_training(course: Str, jobs: [Str]) -> Text {
   }
 
   add_job(edit firm, "2027-03-10", [ben], is_done: false)
-  json.encode(Saved { register: firm })
+  firm
 }
 
 test "a backup with work completed or a certificate issued in the future is turned away" {
-  (backup, named) = each(
+  (firm, named) = each(
     (bens_training("2027-01-01", ["2027-03-05", "2027-03-06"]), "job J1 and job J2"),
     (bens_training("2027-01-01", ["2027-03-01", "2027-03-02"]), "job J2"),
     (bens_training("2027-03-02", ["2027-02-01", "2027-02-02"]), "Ben's Basics certificate"),
   )
   tab = open_empty_register()
-  before = tab.stored(:unsent, "register")
-  choose_backup(tab, backup)
+  before = stored(tab)
+  choose_backup(tab, as_saved(firm))
   expect tab.is_visible(
     "Nothing was changed, since that backup has records completed or issued after today: {named}."
   )
-  expect not tab.is_visible("Replace") and tab.stored(:unsent, "register") == before
+  expect not tab.is_visible("Replace") and stored(tab) == before
 }
 
 test "a backup with today's work, today's certificate and a later booking is restored" {
   tab = open_empty_register()
-  choose_backup(tab, bens_training("2027-03-01", ["2027-03-01", "2027-03-01"]))
+  choose_backup(tab, as_saved(bens_training("2027-03-01", ["2027-03-01", "2027-03-01"])))
   tab.click("Replace")
   tab.click("Jobs")
   expect tab.texts(css("tbody .badge")) == ["Covered", "Done", "Done"]
 }
 
 test "a saved register with work done in the future opens, and that work is only a booking" {
-  tab = open_tab("/")
-  tab.store(:unsent, "register", bens_training("2027-01-01", ["2027-03-05", "2027-03-06"]))
+  tab = open_with(bens_training("2027-01-01", ["2027-03-05", "2027-03-06"]), "/")
   tab.reload()
   expect tab.texts(css(".alert")) == [
     "Some records are completed or issued after today: job J1 and job J2. Correct them, or this computer's date.",
@@ -111,7 +101,7 @@ test "a saved register with work done in the future opens, and that work is only
 
 test "a saved register that can't be read is reported, and can be rescued" {
   tab = open_tab("/")
-  tab.store(:unsent, "register", "damaged")
+  store_text(tab, "damaged")
   tab.reload()
   tab.click("Download what was saved")
   expect tab.downloads()[0].text() == "damaged"
@@ -167,12 +157,6 @@ test "a new firm gets from an empty register to its first approval" {
   expect tab.texts(css(".standing")) == ["Approved until 28 Aug 2027"]
 }
 
-fn add_course(tab: BrowserTab, name: Str) {
-  tab.click("Add course")
-  tab.type("Name", name)
-  tab.click("Save")
-}
-
 test "changes that the browser had no room for are all in the next backup" {
   tab = open_tab("/courses")
   add_course(tab, "Asbestos")
@@ -186,12 +170,7 @@ test "changes that the browser had no room for are all in the next backup" {
 test "neither Save nor Undo erases a change from a tab that this one hasn't yet heard from" {
   tab = open_tab("/courses")
   add_course(tab, "First Aid")
-  tab.store(
-    :unsent,
-    "register",
-    sample_backup().replace("Battery Safety", "Batteries"),
-    is_heard: false,
-  )
+  store_text(tab, sample_backup().replace("Battery Safety", "Batteries"), is_heard: false)
   if each(true, false) { tab.click("Undo") } else { add_course(tab, "Ladders") }
   tab.reload()
   expect tab.is_visible("Batteries")
@@ -201,12 +180,7 @@ test "Redo doesn't erase a change from a tab that this one hasn't yet heard from
   tab = open_tab("/courses")
   add_course(tab, "First Aid")
   tab.click("Undo")
-  tab.store(
-    :unsent,
-    "register",
-    sample_backup().replace("Battery Safety", "Batteries"),
-    is_heard: false,
-  )
+  store_text(tab, sample_backup().replace("Battery Safety", "Batteries"), is_heard: false)
   tab.click("Redo")
   tab.reload()
   expect tab.is_visible("Batteries")
@@ -214,7 +188,7 @@ test "Redo doesn't erase a change from a tab that this one hasn't yet heard from
 
 test "a change to the sample doesn't overwrite a saved register that can't be read" {
   tab = open_tab("/courses")
-  tab.store(:unsent, "register", "damaged")
+  store_text(tab, "damaged")
   tab.reload()
   add_course(tab, "First Aid")
   tab.visit("/")
@@ -235,7 +209,7 @@ test "a tab that once had no room doesn't erase what another has saved since" {
 
 test "undoing a replacement brings back a register that this tab hadn't yet heard of" {
   tab = open_tab("/")
-  tab.store(:unsent, "register", json.encode(Saved { register: small_firm() }), is_heard: false)
+  store_firm(tab, small_firm(), is_heard: false)
   tab.click("Start your own register")
   tab.click("Replace")
   tab.click("Undo")
@@ -245,8 +219,7 @@ test "undoing a replacement brings back a register that this tab hadn't yet hear
 // A computer whose battery has gone starts in 1970.
 test "a date from a wrong clock doesn't make the whole register unreadable"
     with Clock = FakeClock { ms: 0 } {
-  tab = open_tab("/installers/2")
-  tab.store(:unsent, "register", json.encode(Saved { register: small_firm() }))
+  tab = open_with(small_firm(), "/installers/2")
   tab.click("Record a course")
   tab.type("Course", "Basics")
   tab.click("Save")
@@ -261,8 +234,7 @@ test "a date from a wrong clock doesn't make the whole register unreadable"
 }
 
 test "the office is told before it downloads a backup that Restore would refuse" {
-  tab = open_tab("/history")
-  tab.store(:unsent, "register", bens_training("2037-01-01", []))
+  tab = open_with(bens_training("2037-01-01", []), "/history")
   expect tab.texts(css(".alert")) == [
     "A backup made now can't be restored until these are corrected or their days arrive, since they're completed or issued after today: Ben's Basics certificate.",
   ]
@@ -270,12 +242,11 @@ test "the office is told before it downloads a backup that Restore would refuse"
 
 test "a backup is either restored as it was, or was warned of when it was downloaded" {
   dates = ["2027-03-01", "2027-03-02"]
-  tab = open_tab("/history")
-  tab.store(:unsent, "register", bens_training(each(dates), [each(dates)]))
+  tab = open_with(bens_training(each(dates), [each(dates)]), "/history")
   tab.click("Download backup")
   elsewhere = open_tab("/", browser: "another office")
   choose_backup(elsewhere, tab.downloads()[0].text())
   if elsewhere.is_visible(role(:button, "Replace")) { elsewhere.click("Replace") }
-  is_restored = elsewhere.stored(:unsent, "register") == tab.stored(:unsent, "register")
+  is_restored = stored(elsewhere) == stored(tab)
   expect tab.count(css(".alert")) == Int(not is_restored)
 }

@@ -1,8 +1,6 @@
-import json
 import test_tabs { BrowserTab, css, open_tab, role, wait }
+import ../page_steps { open_with, sample_firm, wren_standing }
 import ../rules/fixtures { certify, day }
-import ../sample
-import ../saved { Saved }
 
 with test_tabs
 
@@ -20,7 +18,7 @@ fn move_mayas_assessment() -> BrowserTab {
   tab
 }
 
-fn approved_for_wren(tab: BrowserTab) -> Text {
+fn count_for_wren(tab: BrowserTab) -> Text {
   tab.click("Board")
   tab.texts(css(".count b"))[0]
 }
@@ -34,18 +32,18 @@ test "a correction names everyone who depended on it, before it's saved" {
   expect tab.texts(css(".effects li"))[3]
     == "Hannah Lowe, Wren 7: Approved → Not approved · 221 days of approval lost · 3 supervised jobs lost"
   tab.click("Cancel")
-  expect approved_for_wren(tab) == "8"
+  expect count_for_wren(tab) == "8"
 }
 
 test "a saved correction can be undone and redone, and outlasts a reload" {
   tab = move_mayas_assessment()
   tab.click("Save")
-  expect approved_for_wren(tab) == "5"
+  expect count_for_wren(tab) == "5"
   tab.click("Undo this")
-  expect approved_for_wren(tab) == "8" and tab.is_disabled("Undo")
+  expect count_for_wren(tab) == "8" and tab.is_disabled("Undo")
   tab.click("Redo")
   tab.reload()
-  expect approved_for_wren(tab) == "5"
+  expect count_for_wren(tab) == "5"
 }
 
 test "Undo can't erase what another tab has saved since" {
@@ -58,7 +56,7 @@ test "Undo can't erase what another tab has saved since" {
   other.click("Save")
   wait(1s)
   expect tab.is_disabled("Undo") and not tab.is_visible("Undo this")
-  expect approved_for_wren(tab) == "6"
+  expect count_for_wren(tab) == "6"
 }
 
 test "a certificate that expires before it's issued is refused, and the form keeps what was typed" {
@@ -88,7 +86,7 @@ test "deleting a certificate shows what goes with it, and asks first" {
   expect tab.texts(css(".effects li"))[0]
     == "Gareth Pugh, Wren 7: Approved → In training · 440 days of approval lost"
   tab.click("Delete it")
-  expect approved_for_wren(tab) == "7"
+  expect count_for_wren(tab) == "7"
 }
 
 test "the history keeps what the preview showed, newest first, until a change is undone" {
@@ -110,11 +108,9 @@ test "the history keeps what the preview showed, newest first, until a change is
 
 // Today is 1 March. Dev's Wiring Regulations expire on 19 March, and J-1107 is his on the 26th.
 fn open_with_early_renewal(address: Str) -> BrowserTab {
-  var register = sample.firm(day("2027-03-01"))
+  var register = sample_firm()
   certify(edit register, person: 6, course: 0, issued: "2027-03-04")
-  tab = open_tab(address)
-  tab.store(:unsent, "register", json.encode(Saved { register }))
-  tab
+  open_with(register, address)
 }
 
 test "a certificate covers no booking until today reaches its date of issue" {
@@ -140,10 +136,10 @@ test "a certificate that's still to be issued counts on no date, is warned of an
   }
 
   tab.visit("/installers/6")
-  expect tab.texts(css("summary .standing"))[0] == "Approved ends in 18 days"
+  expect wren_standing(tab) == "Approved ends in 18 days"
   tab.type("Days from today", "25")
   if each(false, true) { tab.click("Count bookings") }
-  expect tab.texts(css("summary .standing"))[0] == "Certificate expired needs 1 course"
+  expect wren_standing(tab) == "Certificate expired needs 1 course"
 
   tab.click(role(:tab, "Certificates"))
   tab.click(css("tbody tr:first-child button"))

@@ -1,9 +1,8 @@
-import json
 import test_tabs { BrowserTab, css, open_tab }
+import ../page_steps { open_with, wren_standing }
 import ../rules/fixtures { ann, assessment, basics, certify, day, small_firm }
 import ../rules/ledger { Ledger }
 import ../rules/records { Course, CourseId }
-import ../saved { Saved }
 
 with test_tabs
 
@@ -100,7 +99,7 @@ test "a renewal brings back an approval, and the checklist gives the later expir
   tab.type("Course", "Wiring Regulations")
   tab.type("Valid until", "2030-03-01")
   tab.click("Save")
-  expect tab.texts(css("summary .standing"))[0] == "Approved until 11 Jul 2027"
+  expect wren_standing(tab) == "Approved until 11 Jul 2027"
   expect tab.texts(css(".next li"))[0] == "Wiring Regulations held until 1 Mar 2030"
 }
 
@@ -153,8 +152,7 @@ test "a lapse names just the courses that would end it if they were passed again
   firm.models[0].routes.truncate(1)
   firm.models[0].routes[0].courses = [basics, assessment, workshop][..asked]
   for course in firm.courses.map(it => it.id) { certify(edit firm, ann, course, "2026-01-01") }
-  tab = open_tab("/installers/1")
-  tab.store(:unsent, "register", json.encode(Saved { register: firm }))
+  tab = open_with(firm, "/installers/1")
   [step] = tab.texts(css(".next li:not(.is-done)")) else panic("practice is all that's lacking")
   for course in firm.courses {
     var retaken = copy firm

@@ -1,7 +1,6 @@
-import json
 import test_tabs { BrowserTab, css, open_tab, role, wait }
+import ../page_steps { open_with }
 import ../rules/fixtures { add_job, ann, small_firm }
-import ../saved { Saved }
 
 with test_tabs
 
@@ -109,8 +108,7 @@ test "any date finds its own day's jobs alone, even if others have all its words
 
   add_job(edit firm, "2027-01-05", [ann])
   firm.jobs[4].site = "Put off from 1 {name} {year}, and 9 {name} {year}"
-  tab = open_tab("/jobs?sort=number")
-  tab.store(:unsent, "register", json.encode(Saved { register: firm }))
+  tab = open_with(firm, "/jobs?sort=number")
   date = "1 {name} {year}"
   for text in [date, date.upper_ascii(), "  {date.lower_ascii()} ", "\u{a0}{date}\u{a0}"] {
     expect search(tab, text) == ["J1", "J2"]

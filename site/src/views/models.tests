@@ -1,4 +1,5 @@
 import test_tabs { css, open_tab, role }
+import ../page_steps { stored }
 
 with test_tabs
 
@@ -152,5 +153,5 @@ test "a route's form doesn't take a date outside 1980 to 2099 for a blank one" {
   tab.type("Supervised jobs", "4")
   tab.type(each("First day", "Last day"), each("1979-12-31", "2100-01-01"))
   tab.click("Save")
-  expect tab.count(css("dialog")) == 1 and tab.stored(:unsent, "register") is none
+  expect tab.count(css("dialog")) == 1 and stored(tab) is none
 }

@@ -1,10 +1,7 @@
-import json
 import random
 import test_tabs { BrowserTab, css, open_tab, role }
-import ../rules/random_firms { today }
+import ../page_steps { open_with, sample_firm, store_firm }
 import ../rules/records { Name, Register }
-import ../sample
-import ../saved { Saved }
 
 with test_tabs
 
@@ -95,14 +92,10 @@ const names: List<Name> = [
   "Wren 7", "wren 7 kW", "1", "2", "none", "a,b", "50%2C", "model:1", "É & #",
 ]
 
-fn store(tab: BrowserTab, register: Register) {
-  tab.store(:unsent, "register", json.encode(Saved { register }))
-}
-
 test "a view lists the jobs of the models that were ticked, whatever any model is called later" {
   set_time_limit(120s)
   var rng = random.new(each(0..8))
-  var firm = sample.firm(today)
+  var firm = sample_firm()
   firm.jobs.retain(it => not it.is_done)
   var (pool, chosen) = (copy names, List.filled_by(4, at => at))
   rng.shuffle(edit pool)
@@ -114,14 +107,13 @@ test "a view lists the jobs of the models that were ticked, whatever any model i
     .map(job => "{job.number}")
     .reversed()
 
-  tab = open_tab("/jobs")
-  store(tab, firm)
+  tab = open_with(firm, "/jobs")
   tick(tab, "Model", chosen.map(at => "{pool[at]}"))
   save_view(tab, "Mine")
   for _ in 0..4 {
     rng.shuffle(edit pool)
     for at, edit model in firm.models { model.name = pool[at] }
-    store(tab, firm)
+    store_firm(tab, firm)
     expect tab.texts(css(".job")) == wanted and listed(tab, "Mine") == wanted
     expect tab.texts(css(".views [aria-current]")) == ["Mine"] and not tab.is_visible(missing)
   }
@@ -134,7 +126,7 @@ test "a view lists the jobs of the models that were ticked, whatever any model i
     if job.model == gone { job.model = 99 }
   }
 
-  store(tab, firm)
+  store_firm(tab, firm)
   expect listed(tab, "Mine") == left and tab.is_visible(missing)
   tab.click("Reset")
   expect tab.count(css(".job")) == firm.jobs.size and not tab.is_visible(missing)
