@@ -3,7 +3,8 @@
 import json
 import test_tabs { BrowserTab, css, open_tab, role, wait }
 import ./page_steps {
-  backup_of, book, choose_backup, open_with, start_own_register, store_text, stored, verdicts,
+  backup_of, book, choose_backup, limit_field, open_with, start_own_register, store_text, stored,
+  verdicts,
 }
 import ./rules/plain { Diary }
 import ./rules/random_firms { random_firm, today }
@@ -15,7 +16,6 @@ with test_tabs
 type Person = maya | tom | priya | callum | sofia | dev | hannah | gareth | zara | owen
 
 const on_the_job: List<Person> = [:priya, :callum, :sofia, :hannah, :gareth]
-const limit_field = "Days without practice before approval lapses"
 
 fn change_route(
   tab: BrowserTab,

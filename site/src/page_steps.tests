@@ -6,6 +6,8 @@ import ./rules/records { Register }
 import ./sample
 import ./saved { Saved }
 
+pub const limit_field = "Days without practice before approval lapses"
+
 pub fn sample_firm() -> Register { sample.firm(day("2027-03-01")) }
 
 // A register as the browser or a backup has it.

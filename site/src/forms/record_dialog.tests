@@ -3,6 +3,7 @@ import ../page_steps { as_saved, open_with, stored }
 import ../rules/fixtures {
   add_job, add_visit, ann, assessment, ben, cal, certify, change_limit, day, small_firm,
 }
+import ./sample_forms { Form, fields, open_form }
 
 with test_tabs
 
@@ -17,25 +18,12 @@ test "a form that was left open doesn't bring back a leaver whom another tab has
   expect first.texts(css("summary .standing b"))[0] == "Left the firm"
 }
 
-// One record of each kind in the sample: where it is, how its form opens, and a field to change.
-table Kind    | address: Str     | button: Str                   | field: Str {
-  course      | "/courses"       | "Edit Battery Safety"         | "Name"
-  model       | "/models/2"      | "Edit details"                | "Description"
-  route       | "/models/2"      | "Edit On the job"             | "Name"
-  installer   | "/installers/11" | "Edit details"                | "Team or depot"
-  certificate | "/installers/11" | "Correct EV Charging Level 3" | "Certificate number"
-  job         | "/jobs"          | "Edit J-1107"                 | "Site"
+fn text_field(form: Form) -> Text {
+  fields(form).last_where(it => it.1 == :words)?.0 else panic("the form has a field for words")
 }
 
-fn open_form(kind: Kind) -> BrowserTab {
-  tab = open_tab(kind.address)
-  if kind == :certificate { tab.click(role(:tab, "Certificates")) }
-  tab.click(kind.button)
-  tab
-}
-
-fn save_as(tab: BrowserTab, kind: Kind, text: Str) {
-  tab.type(role(:field, kind.field), text)
+fn save_as(tab: BrowserTab, form: Form, text: Str) {
+  tab.type(role(:field, text_field(form)), text)
   tab.click("Save")
 }
 
@@ -43,37 +31,37 @@ const out_of_date =
   "This record has been changed or deleted since the form was opened. Cancel, and open it again."
 
 test "no form saves over a version of its record that it didn't show" {
-  kind = each(Kind.all)
-  (first, second) = (open_form(kind), open_form(kind))
-  if kind is :route | :certificate | :job and each(true, false) {
+  form = each(Form.course, Form.model, Form.route, Form.installer, Form.certificate, Form.job)
+  (first, second) = (open_form(form), open_form(form))
+  if form is :route | :certificate | :job and each(true, false) {
     first.click("Delete")
     first.click("Delete it")
   } else {
-    save_as(first, kind, "First")
+    save_as(first, form, "First")
   }
 
   kept = stored(first)
-  save_as(second, kind, "Second")
+  save_as(second, form, "Second")
   expect stored(second) == kept
   expect second.texts(css("dialog .alert")) == [out_of_date]
-  expect second.value(role(:field, kind.field)) == "Second"
+  expect second.value(role(:field, text_field(form))) == "Second"
 }
 
 test "no form deletes a version of its record that it didn't show" {
-  kind = each(Kind.route, Kind.certificate, Kind.job)
-  (first, second) = (open_form(kind), open_form(kind))
+  form = each(Form.route, Form.certificate, Form.job)
+  (first, second) = (open_form(form), open_form(form))
   second.click("Delete")
-  save_as(first, kind, "First")
+  save_as(first, form, "First")
   wait(1s)
   expect second.is_disabled("Delete it") and second.texts(css("dialog .alert")) == [out_of_date]
 }
 
 test "a certificate or a route doesn't put its owner's form out of date, or the reverse" {
   (one, other) = each(
-    (Kind.certificate, Kind.installer),
-    (Kind.installer, Kind.certificate),
-    (Kind.route, Kind.model),
-    (Kind.model, Kind.route),
+    (Form.certificate, Form.installer),
+    (Form.installer, Form.certificate),
+    (Form.route, Form.model),
+    (Form.model, Form.route),
   )
   (first, second) = (open_form(one), open_form(other))
   save_as(first, one, "First")

@@ -1,6 +1,7 @@
 // A form previews and saves just what it shows, or else nothing. Today is 1 March 2027.
 import test_tabs { BrowserTab, css, open_tab, role }
-import ../page_steps { pick, start_booking, stored }
+import ../page_steps { limit_field, pick, start_booking, stored }
+import ./sample_forms { Form, Kind, fields, open_form }
 
 with test_tabs
 
@@ -15,7 +16,7 @@ fn expect_unpicked(tab: BrowserTab, field: Str, text: Str) {
 }
 
 fn book_hannah() -> BrowserTab {
-  tab = open_tab("/jobs")
+  tab = open_tab("/")
   start_booking(tab, "Wren 7", "Hannah", "2027-03-18")
   expect has_preview(tab)
   tab
@@ -62,8 +63,7 @@ fn approved_for_wren(tab: BrowserTab) -> List<Text> {
 }
 
 test "a course that's typed and not picked stops Save, until it's picked" {
-  tab = open_tab("/models/1")
-  tab.click("Edit On the job")
+  tab = open_form(:route)
   tab.type("Courses needed", "Inspection and Testing")
   tab.press("tab")
   tab.click("Save")
@@ -89,37 +89,6 @@ test "a course that isn't picked also stops a new route, and a change from a dat
   expect tab.value(field) == text
 }
 
-const limit = "Days without practice before approval lapses"
-
-// Every form in the sample: where it is, and how it opens.
-table Form    | address: Str    | button: Str {
-  course      | "/courses"      | "Edit Battery Safety"
-  model       | "/models/2"     | "Edit details"
-  limit       | "/models/1"     | "Change from a date: practice limit"
-  route       | "/models/1"     | "Edit On the job"
-  revision    | "/models/1"     | "Change from a date: On the job"
-  installer   | "/installers/6" | "Edit details"
-  certificate | "/installers/6" | "Correct Wiring Regulations"
-  job         | "/jobs"         | "Edit J-1107"
-  visit       | "/jobs"         | "Edit J-1107"
-}
-
-type Kind = words | picker | number | date
-
-// Every field that can be typed in, with a good entry for it if the form needs one to show a
-// preview or its other fields.
-table fields(form: Form) -> List<(Text, Kind, Text)> {
-  :course      => [("Name", :words, "Batteries")]
-  :model       => [("Name", :words, "Kite"), ("Description", :words, ""), (limit, :number, "")]
-  :limit       => [("From", :date, "2027-05-01"), (limit, :number, "")]
-  :route       => [("Name", :words, ""), ("Supervised jobs", :number, ""), ("Courses needed", :picker, ""), ("First day", :date, ""), ("Last day", :date, "2027-04-01"), ("Kept through", :date, "2027-06-01")]
-  :revision    => [("From", :date, "2027-04-01"), ("Supervised jobs", :number, ""), ("Courses needed", :picker, ""), ("Kept through", :date, "2027-06-01")]
-  :installer   => [("Name", :words, ""), ("Team or depot", :words, "East"), ("Last day", :date, "")]
-  :certificate => [("Certificate number", :words, "C-1"), ("Issued", :date, ""), ("Valid until", :date, "")]
-  :job         => [("Job number", :words, ""), ("Date", :date, ""), ("Site", :words, "1 Quay"), ("Fitters", :picker, "")]
-  :visit       => [("Date", :date, "2027-03-30"), ("Fitters", :picker, "")]
-}
-
 // Each form's fields of these kinds.
 fn every_field(kinds: [Kind]) -> List<(Form, Text)> {
   Form.all.flat_map(form => fields(form).filter(it => kinds.has(it.1)).map(it => (form, copy it.0)))
@@ -127,10 +96,7 @@ fn every_field(kinds: [Kind]) -> List<(Form, Text)> {
 
 // Opens a form, with a change in it that could be saved.
 fn open_filled(form: Form) -> BrowserTab {
-  tab = open_tab(form.address)
-  if form == :certificate { tab.click(role(:tab, "Certificates")) }
-  tab.click(form.button)
-  if form == :visit { tab.click("Add a return visit") }
+  tab = open_form(form)
   for (label, _, entry) in fields(form) {
     if label == "Kept through" { tab.type(css("dialog select"), "Through a date") }
     if not entry.is_empty() { tab.type(role(:field, label), entry) }
@@ -138,7 +104,7 @@ fn open_filled(form: Form) -> BrowserTab {
 
   expect has_preview(tab)
 
-  // A field that's added to a form has to be added above.
+  // A field that's added to a form has to be added to `fields`.
   expect tab.count(css("dialog input:not([type=checkbox], [type=hidden])")) == fields(form).size
   tab
 }
@@ -170,8 +136,7 @@ test "whatever is typed in any form is either saved, or still there with nothing
 
 test "a return visit can't take the place of a job's form in which anything has been typed" {
   (label, kind, _) = each(fields(:job))
-  tab = open_tab("/jobs")
-  tab.click("Edit J-1107")
+  tab = open_form(:job)
   expect tab.is_enabled("Add a return visit")
   tab.type(role(:field, label), if kind == :date { "0027-03-26" } else { "Owen" })
   expect tab.is_disabled("Add a return visit")
@@ -202,30 +167,28 @@ test "a practice limit that can't be read isn't previewed as never lapsing" {
   tab = open_tab("/models/2")
   tab.click("Edit details")
   for text in ["60 days", "0", "3651"] {
-    tab.type(role(:field, limit), text)
-    expect_marked(tab, limit)
+    tab.type(role(:field, limit_field), text)
+    expect_marked(tab, limit_field)
   }
 
-  tab.type(role(:field, limit), "60")
+  tab.type(role(:field, limit_field), "60")
   expect previews(tab, [
     "Maya Okafor, Kestrel 22: Approved → Lapsed",
     "Priya Nair, Kestrel 22: Approved → Lapsed",
     "J-1099 and J-1103: Not covered",
   ])
-  tab.type(role(:field, limit), "")
+  tab.type(role(:field, limit_field), "")
   expect previews(tab, ["Gareth Pugh, Kestrel 22: Lapsed → Approved", "J-1100: Covered"])
 }
 
 test "nor is a limit from a date" {
   tab = open_filled(:limit)
-  tab.type(role(:field, limit), "6 months")
-  expect_marked(tab, limit)
+  tab.type(role(:field, limit_field), "6 months")
+  expect_marked(tab, limit_field)
 }
 
 test "an expiry that can't be read isn't previewed as never expiring" {
-  tab = open_tab("/installers/6")
-  tab.click(role(:tab, "Certificates"))
-  tab.click("Correct Wiring Regulations")
+  tab = open_form(:certificate)
   press_keys(tab, "Valid until", each("030227", "02312027"))
   expect_marked(tab, "Valid until")
   tab.type("Valid until", "2027-03-02")
@@ -236,8 +199,7 @@ test "an expiry that can't be read isn't previewed as never expiring" {
 
 test "a last day in the year 27 gives no preview, though another field has changed" {
   (form, label) = each((Form.installer, "Team or depot"), (Form.route, "Supervised jobs"))
-  tab = open_tab(form.address)
-  tab.click(form.button)
+  tab = open_form(form)
   tab.type(label, "4")
   expect has_preview(tab)
   tab.type("Last day", "0027-03-02")
@@ -257,7 +219,7 @@ test "any number that can't be read is marked and stops its form, until it's put
   field = role(:field, label)
   tab = open_filled(form)
   (good, before) = (tab.value(field), tab.texts(css(".preview")))
-  (too_few, too_many) = if label == limit { ("0", "3651") } else { ("-1", "100") }
+  (too_few, too_many) = if label == limit_field { ("0", "3651") } else { ("-1", "100") }
   for text in ["3 jobs", "1.5", too_few, too_many, "99999999999999999999"] {
     tab.type(field, text)
     expect_to_stay_marked(tab, label)

@@ -1,5 +1,5 @@
 import test_tabs { css, open_tab, role }
-import ../page_steps { stored }
+import ../page_steps { limit_field, stored }
 
 with test_tabs
 
@@ -38,7 +38,7 @@ test "asking for fewer supervised jobs approves the trainee who now has enough" 
 test "lifting the practice limit brings back someone who had lapsed" {
   tab = open_tab("/models/2")
   tab.click("Edit details")
-  tab.type("Days without practice before approval lapses", "")
+  tab.type(limit_field, "")
   expect tab.texts(css(".effects li"))[2..] == [
     "Gareth Pugh, Kestrel 22: Lapsed → Approved · 46 days of approval gained",
     "J-1100: Covered",
@@ -91,7 +91,7 @@ test "with no practice limit, the first person needs no hands-on course" {
   tab.click("Save")
   tab.visit("/models/2")
   tab.click("Edit details")
-  tab.type("Days without practice before approval lapses", "")
+  tab.type(limit_field, "")
   tab.click("Save")
   expect tab.count(css(".alert.warning")) == 0
 }
