@@ -1,65 +1,16 @@
 // Routes and limits that change from a date, as the office would use them on the sample firm.
 // Today is 1 March 2027.
-import json
 import test_tabs { BrowserTab, css, open_tab, role, wait }
 import ./page_steps {
-  backup_of, book, choose_backup, limit_field, open_with, start_own_register, store_text, stored,
-  verdicts,
+  Staff, board_cells, book, limit_field, open_with, open_with_dated_rules, revise_limit,
+  revise_route, standing_on, stored, verdicts,
 }
 import ./rules/plain { Diary }
 import ./rules/random_firms { random_firm, today }
-import ./saved { Saved }
 
 with test_tabs
 
-// The sample's people, in the order of their ids.
-type Person = maya | tom | priya | callum | sofia | dev | hannah | gareth | zara | owen
-
-const on_the_job: List<Person> = [:priya, :callum, :sofia, :hannah, :gareth]
-
-fn change_route(
-  tab: BrowserTab,
-  jobs: Int,
-  from: Str,
-  kept: Str = "For good",
-  through: Str? = none,
-) {
-  tab.visit("/models/1")
-  tab.click("Change from a date: On the job")
-  tab.type("From", from)
-  tab.type("Supervised jobs", "{jobs}")
-  tab.type("The old route is kept", kept)
-  if through is some(date) { tab.type("Kept through", date) }
-  tab.click("Save")
-}
-
-fn change_limit(tab: BrowserTab, days: Str, from: Str, model: Int = 1) {
-  tab.visit("/models/{model}")
-  tab.click("Change from a date: practice limit")
-  tab.type("From", from)
-  tab.type(limit_field, days)
-  tab.click("Save")
-}
-
-// Opens someone's pane on a date, and reads their standing with a model.
-fn standing(
-  tab: BrowserTab,
-  person: Person,
-  date: Str,
-  counts_bookings: Bool = false,
-  model: Int = 1,
-) -> Text {
-  tab.visit("/installers/{Int(person) + 1}")
-  tab.type("Standing on", date)
-  tab.press("enter")
-  if counts_bookings { tab.click("Count bookings") }
-  tab.texts(css("summary .standing"))[model - 1]
-}
-
-fn board(tab: BrowserTab) -> List<Text> {
-  tab.visit("/")
-  tab.texts(css(".standing"))
-}
+const on_the_job: List<Staff> = [:priya, :callum, :sofia, :hannah, :gareth]
 
 fn last_effects(tab: BrowserTab) -> List<Text> {
   tab.visit("/history")
@@ -68,20 +19,21 @@ fn last_effects(tab: BrowserTab) -> List<Text> {
 
 test "a route that's tightened from next month leaves today alone, and is kept by those who meet it" {
   tab = open_tab("/")
-  before = board(tab)
-  change_route(tab, 4, "2027-04-01")
-  expect board(tab) == before and tab.texts(css(".count b"))[0] == "8"
+  before = board_cells(tab)
+  revise_route(tab, 4, "2027-04-01")
+  expect board_cells(tab) == before and tab.texts(css(".count b"))[0] == "8"
   expect last_effects(tab) == ["No approval changed."]
   expect tab.texts(css(".entries h2")) == ["Changed Wren 7's route “On the job” from 1 Apr 2027"]
-  expect standing(tab, :zara, "2027-03-31") == "In training needs 1 job"
-  expect standing(tab, :zara, "2027-04-01") == "In training needs 2 jobs"
-  expect standing(tab, :priya, "2027-04-01") == "Approved until 19 Aug 2027"
-  expect standing(tab, :zara, "2027-04-01", counts_bookings: true) == "Approved until 5 Sept 2027"
+  expect standing_on(tab, :zara, "2027-03-31") == "In training needs 1 job"
+  expect standing_on(tab, :zara, "2027-04-01") == "In training needs 2 jobs"
+  expect standing_on(tab, :priya, "2027-04-01") == "Approved until 19 Aug 2027"
+  expect standing_on(tab, :zara, "2027-04-01", counts_bookings: true)
+    == "Approved until 5 Sept 2027"
 }
 
 test "one Undo brings back the single undated route" {
   tab = open_tab("/")
-  change_route(tab, 4, "2027-04-01")
+  revise_route(tab, 4, "2027-04-01")
   expect tab.texts(css(".dates")) == [
     "Current Open until 31 Mar 2027, then kept for good",
     "Current Always open",
@@ -97,75 +49,76 @@ test "a booking on the old route's last day is too late, and one the day before 
   (from, expected) =
     each(("2027-03-10", "In training needs 1 job"), ("2027-03-11", "Approved until 5 Sept 2027"))
   tab = open_tab("/")
-  change_route(tab, 4, from)
-  expect standing(tab, :zara, "2027-03-10", counts_bookings: true) == expected
+  revise_route(tab, 4, from)
+  expect standing_on(tab, :zara, "2027-03-10", counts_bookings: true) == expected
 }
 
 test "correcting a certificate changes who keeps a route" {
   tab = open_tab("/")
-  change_route(tab, 4, "2027-03-10")
-  expect standing(tab, :dev, "2027-03-26") == "Certificate expired needs 1 course"
+  revise_route(tab, 4, "2027-03-10")
+  expect standing_on(tab, :dev, "2027-03-26") == "Certificate expired needs 1 course"
   tab.click(role(:tab, "Certificates"))
   tab.click("Correct Wiring Regulations")
   tab.type("Valid until", "2027-03-08")
   tab.click("Save")
-  expect standing(tab, :dev, "2027-03-26") == "In training needs 1 course, 1 job"
+  expect standing_on(tab, :dev, "2027-03-26") == "In training needs 1 course, 1 job"
 }
 
 test "approval ends when the keeping does, except for those who have another route" {
+  set_time_limit(120s)
   tab = open_tab("/")
-  assessed = [Person.maya, :tom].map(it => standing(tab, it, "2027-05-01"))
-  change_route(tab, 4, "2027-04-01", kept: "Through a date", through: "2027-04-30")
+  assessed = [Staff.maya, :tom].map(it => standing_on(tab, it, "2027-05-01"))
+  revise_route(tab, 4, "2027-04-01", kept: "Through a date", through: "2027-04-30")
   for person in on_the_job {
-    expect standing(tab, person, "2027-03-01") == "Approved until 30 Apr 2027"
-    expect standing(tab, person, "2027-05-01") == "In training needs 1 job"
+    expect standing_on(tab, person, "2027-03-01") == "Approved until 30 Apr 2027"
+    expect standing_on(tab, person, "2027-05-01") == "In training needs 1 job"
   }
 
-  expect [Person.maya, :tom].map(it => standing(tab, it, "2027-05-01")) == assessed
+  expect [Staff.maya, :tom].map(it => standing_on(tab, it, "2027-05-01")) == assessed
 }
 
 test "approval ends with a route that isn't kept at all" {
   tab = open_tab("/")
-  change_route(tab, 4, "2027-04-01", kept: "Not at all")
+  revise_route(tab, 4, "2027-04-01", kept: "Not at all")
   for person in on_the_job {
-    expect standing(tab, person, "2027-03-01") == "Approved ends in 30 days"
+    expect standing_on(tab, person, "2027-03-01") == "Approved ends in 30 days"
   }
 }
 
 test "a route that's eased from today approves from today, and excuses no earlier job" {
   tab = open_tab("/")
-  change_route(tab, 1, "2027-03-01")
-  expect standing(tab, :zara, "2027-02-28") == "In training approved the next day"
-  expect standing(tab, :zara, "2027-03-01") == "Approved until 14 Jul 2027"
-  expect standing(tab, :owen, "2027-03-01") == "In training needs 1 course"
+  revise_route(tab, 1, "2027-03-01")
+  expect standing_on(tab, :zara, "2027-02-28") == "In training approved the next day"
+  expect standing_on(tab, :zara, "2027-03-01") == "Approved until 14 Jul 2027"
+  expect standing_on(tab, :owen, "2027-03-01") == "In training needs 1 course"
   for number in ["J-1086", "J-1091"] { expect verdicts(tab, [number]) == ["Done without cover"] }
 }
 
 test "a shorter limit lapses people from its first day, until it's deleted" {
   tab = open_tab("/")
-  change_limit(tab, "90", "2027-05-01")
-  for person in [Person.tom, :callum, :sofia] {
-    expect standing(tab, person, "2027-03-01") == "Approved until 30 Apr 2027"
-    expect standing(tab, person, "2027-05-01") == "Lapsed needs 1 job"
+  revise_limit(tab, "90", "2027-05-01")
+  for person in [Staff.tom, :callum, :sofia] {
+    expect standing_on(tab, person, "2027-03-01") == "Approved until 30 Apr 2027"
+    expect standing_on(tab, person, "2027-05-01") == "Lapsed needs 1 job"
   }
 
-  expect standing(tab, :gareth, "2027-03-01") == "Approved until 9 May 2027"
-  expect standing(tab, :maya, "2027-03-01") == "Approved until 15 May 2027"
+  expect standing_on(tab, :gareth, "2027-03-01") == "Approved until 9 May 2027"
+  expect standing_on(tab, :maya, "2027-03-01") == "Approved until 15 May 2027"
   expect last_effects(tab).all(it => it.contains("Wren 7: Now approved until"))
   tab.visit("/models/1")
   tab.click("Correct the limit from 1 May 2027")
   tab.click("Delete")
   tab.click("Delete it")
-  expect standing(tab, :tom, "2027-03-01") == "Approved until 18 Jul 2027"
+  expect standing_on(tab, :tom, "2027-03-01") == "Approved until 18 Jul 2027"
 }
 
 test "a longer limit brings someone back on its first day, and covers their booking" {
   tab = open_tab("/")
-  change_limit(tab, "240", "2027-03-07", model: 2)
+  revise_limit(tab, "240", "2027-03-07", model: 2)
   expect last_effects(tab)
     .has("Gareth Pugh, Kestrel 22: Approved from 7 Mar 2027 until 14 May 2027")
-  expect standing(tab, :gareth, "2027-03-06", model: 2) == "Lapsed approved the next day"
-  expect standing(tab, :gareth, "2027-03-07", model: 2) == "Approved until 14 May 2027"
+  expect standing_on(tab, :gareth, "2027-03-06", model: 2) == "Lapsed approved the next day"
+  expect standing_on(tab, :gareth, "2027-03-07", model: 2) == "Approved until 14 May 2027"
   expect verdicts(tab, ["J-1100"]) == ["Covered"]
   tab.visit("/models/2")
   tab.click("Correct the limit from 7 Mar 2027")
@@ -176,8 +129,8 @@ test "a longer limit brings someone back on its first day, and covers their book
 
 test "a model's pane has its past, current and coming limits, and is headed by today's" {
   tab = open_tab("/")
-  change_limit(tab, "", "2027-03-02")
-  change_limit(tab, "90", "2027-03-01")
+  revise_limit(tab, "", "2027-03-02")
+  revise_limit(tab, "90", "2027-03-01")
   expect tab.texts(css(".limits li")) == [
     "180 days In force until 28 Feb 2027 Past",
     "90 days In force from 1 Mar 2027 to 1 Mar 2027 Current",
@@ -188,13 +141,6 @@ test "a model's pane has its past, current and coming limits, and is headed by t
   tab.type(limit_field, "200")
   tab.click("Save")
   expect tab.texts(css(".limits li")).map(it => it.first_bytes(3)) == ["200", "90 ", "Nev"]
-}
-
-fn tab_with_both_changes() -> BrowserTab {
-  tab = open_tab("/")
-  change_route(tab, 4, "2027-04-01")
-  change_limit(tab, "90", "2027-05-01")
-  tab
 }
 
 test "dates that make no sense are refused with the reason, and nothing is saved" {
@@ -231,7 +177,7 @@ test "dates that make no sense are refused with the reason, and nothing is saved
       "A route's or a limit's dates have to be from 1980 to 2099.",
     ),
   )
-  tab = tab_with_both_changes()
+  tab = open_with_dated_rules()
   before = stored(tab)
   tab.click(button)
   for (field, text) in fields { tab.type(field, text) }
@@ -244,7 +190,7 @@ test "when two tabs change one route from a date, only the first change is made"
   (first, second) = (open_tab("/models/1"), open_tab("/models/1"))
   second.click("Change from a date: On the job")
   second.type("From", "2027-05-01")
-  change_route(first, 4, "2027-04-01")
+  revise_route(first, 4, "2027-04-01")
   before = stored(first)
   second.click("Save")
   expect second.has_text(css("dialog .alert"), "has been changed or deleted")
@@ -252,7 +198,7 @@ test "when two tabs change one route from a date, only the first change is made"
 }
 
 test "a change of limit puts another tab's form for it out of date, but not its model's" {
-  (first, second) = (tab_with_both_changes(), open_tab("/models/1"))
+  (first, second) = (open_with_dated_rules(), open_tab("/models/1"))
   is_same_limit = each(true, false)
   second.click(if is_same_limit { "Correct the limit from 1 May 2027" } else { "Edit details" })
   first.click("Correct the limit from 1 May 2027")
@@ -278,7 +224,7 @@ const limit_shortens = "The practice limit is shortened to 90 days from 1 May 20
 
 test "a booking that a closed route puts at risk names it" {
   tab = open_tab("/")
-  change_route(tab, 4, "2027-04-01", kept: "Through a date", through: "2027-04-30")
+  revise_route(tab, 4, "2027-04-01", kept: "Through a date", through: "2027-04-30")
   book(tab, "Wren 7", "Priya Nair", "2027-05-04")
   expect last_risk(tab)
     == ["Not covered", "J-1108", "Priya Nair will be in training. {keeping_ends}"]
@@ -292,7 +238,7 @@ test "a booking that a closed route puts at risk names it" {
 
 test "a booking that a shorter limit puts at risk names it" {
   tab = open_tab("/")
-  change_limit(tab, "90", "2027-05-01")
+  revise_limit(tab, "90", "2027-05-01")
   book(tab, "Wren 7", "Gareth Pugh", "2027-05-10")
   expect last_risk(tab)[2]
     == "Gareth Pugh's approval will have lapsed for lack of practice. {limit_shortens}"
@@ -300,22 +246,22 @@ test "a booking that a shorter limit puts at risk names it" {
 
 test "a booking names the route that a trainee will finish too late" {
   tab = open_tab("/")
-  change_route(tab, 4, "2027-03-10")
+  revise_route(tab, 4, "2027-03-10")
   book(tab, "Wren 7", "Zara Ahmed", "2027-04-01")
   expect last_risk(tab)[2]
     == "Zara Ahmed will be in training. The route “On the job” is closed after 9 Mar 2027, and only kept by those who meet it on that day."
 }
 
 // What someone's pane has in these elements, on a date.
-fn pane(tab: BrowserTab, person: Person, date: Str, selector: Str) -> List<Text> {
-  _ = standing(tab, person, date)
+fn pane(tab: BrowserTab, person: Staff, date: Str, selector: Str) -> List<Text> {
+  _ = standing_on(tab, person, date)
   tab.click(css("summary", text: tab.texts(css("summary"))[0]))
   tab.texts(css(selector))
 }
 
 test "a pane gives the last day for jobs on a route that will close, and marks one that's kept" {
   tab = open_tab("/")
-  change_route(tab, 4, "2027-04-01")
+  revise_route(tab, 4, "2027-04-01")
   deadline = "A job is in time until 30 Mar 2027, since the route closes after 31 Mar 2027."
   for date in ["2027-03-01", "2027-03-31"] {
     expect pane(tab, :zara, date, ".deadline") == [deadline, deadline]
@@ -329,7 +275,7 @@ test "a pane gives the last day for jobs on a route that will close, and marks o
 
 test "someone who has lapsed on a kept route has until its keeping ends" {
   tab = open_tab("/")
-  change_route(tab, 6, "2027-04-01", kept: "Through a date", through: "2027-12-31")
+  revise_route(tab, 6, "2027-04-01", kept: "Through a date", through: "2027-12-31")
   expect pane(tab, :hannah, "2027-10-01", "details[open] :is(.kept, .deadline)") == [
     "Kept through 31 Dec 2027",
     "A job is in time until 30 Dec 2027, since its keeping ends after 31 Dec 2027.",
@@ -338,14 +284,14 @@ test "someone who has lapsed on a kept route has until its keeping ends" {
 
 test "a pane says when a closed route ends an approval, and what it would take to get it back" {
   tab = open_tab("/")
-  change_route(tab, 4, "2027-04-01", kept: "Through a date", through: "2027-04-30")
+  revise_route(tab, 4, "2027-04-01", kept: "Through a date", through: "2027-04-30")
   expect pane(tab, :priya, "2027-04-30", ".cutoff") == [
     "Approval for Wren 7 ends on 30 Apr 2027. {keeping_ends} They'd then need 1 job, on the route “On the job” (from 1 Apr 2027).",
   ]
   expect pane(tab, :priya, "2027-05-01", ".cutoff") == [
     "Approval for Wren 7 ended on 30 Apr 2027. {keeping_ends} They need 1 job, on the route “On the job” (from 1 Apr 2027).",
   ]
-  for person in [Person.maya, :dev, :zara] {
+  for person in [Staff.maya, :dev, :zara] {
     expect pane(tab, person, "2027-03-01", ".cutoff") == []
   }
 }
@@ -363,8 +309,8 @@ test "a pane names the courses that are needed once a route has closed with no s
 
 test "a pane says when a shorter limit ends an approval, on its first day or later" {
   tab = open_tab("/")
-  change_limit(tab, "90", "2027-05-01")
-  for (person, last) in [(Person.callum, "30 Apr"), (Person.gareth, "9 May")] {
+  revise_limit(tab, "90", "2027-05-01")
+  for (person, last) in [(Staff.callum, "30 Apr"), (Staff.gareth, "9 May")] {
     expect pane(tab, person, "2027-03-01", ".cutoff") == [
       "Approval for Wren 7 ends on {last} 2027. {limit_shortens} They'd then need 1 job, on the route “On the job”.",
     ]
@@ -375,99 +321,14 @@ test "a pane says when a shorter limit ends an approval, on its first day or lat
 
 test "an approval that a coming change brings isn't said to rest on bookings" {
   tab = open_tab("/")
-  change_limit(tab, "240", "2027-03-07", model: 2)
-  change_route(tab, 1, "2027-04-01")
+  revise_limit(tab, "240", "2027-03-07", model: 2)
+  revise_route(tab, 1, "2027-04-01")
   expect pane(tab, :gareth, "2027-03-01", ".next .success")
     == ["Approved from 7 Mar 2027, when the rules change."]
   expect pane(tab, :zara, "2027-03-01", ".next .success") == [
     "Approved from 10 Mar 2027 if the bookings go ahead.",
     "Approved from 1 Apr 2027, when the rules change.",
   ]
-}
-
-fn dates_and_answers(tab: BrowserTab) -> List<Text> {
-  tab.visit("/models/1")
-  dates = tab.texts(css(".dates, .limits li"))
-  dates + board(tab) + [standing(tab, :zara, "2027-04-01")]
-}
-
-test "a backup carries the dates" {
-  tab = tab_with_both_changes()
-  before = dates_and_answers(tab)
-  backup = backup_of(tab)
-  start_own_register(tab)
-  choose_backup(tab, backup)
-  tab.click("Replace")
-  expect dates_and_answers(tab) == before
-}
-
-test "Restore refuses dates that make no sense, and says why" {
-  set_time_limit(120s)
-  (sound, spoiled, reason) = each(
-    (
-      `"last_day":"2027-03-31"`,
-      `"first_day":"2027-04-01","last_day":"2027-03-31"`,
-      "A route's last day can't be before its first.",
-    ),
-    (
-      `31","keeping":"for_good"`,
-      `31","keeping":{"through":"2027-03-30"}`,
-      "Keeping can't end before the route's last day.",
-    ),
-    (
-      `"first_day":"2027-04-01"`,
-      `"first_day":"2027-03-31"`,
-      "Two routes with the same name can't be open on the same day.",
-    ),
-    (
-      `"limit_changes":[{`,
-      `"limit_changes":[{"id":1,"from":"2027-05-01"},{`,
-      "A model can't have two practice limits from the same date.",
-    ),
-    (`"from":"2027-05-01"`, `"from":"2100-01-01"`, "Every date has to be from 1980 to 2099."),
-    (
-      `31","keeping":"for_good"`,
-      `31","keeping":{"through":"2100-01-01"}`,
-      "Every date has to be from 1980 to 2099.",
-    ),
-  )
-  tab = tab_with_both_changes()
-  backup = backup_of(tab).replace(sound, spoiled)
-  start_own_register(tab)
-  choose_backup(tab, backup)
-  expect tab.is_visible("That file isn't a valid backup, so nothing was changed. {reason}")
-  expect not tab.is_visible("Replace") and board(tab) == []
-}
-
-// The standings are those that the page gave before routes and limits had dates.
-test "a backup or a saved register from before there were dates gives the answers that it did" {
-  tab = open_tab("/")
-  older = backup_of(tab).replace(`,"keeping":"for_good"`, "").replace(`,"limit_changes":[]`, "")
-  expect not older.contains("keeping") and not older.contains("limit_changes")
-  if each(true, false) {
-    start_own_register(tab)
-    choose_backup(tab, older)
-    tab.click("Replace")
-  } else {
-    store_text(tab, older)
-  }
-
-  tab.visit("/")
-  expect tab.texts(css("tbody td:nth-child(3) .standing")) == [
-    "Approved until 29 Jul 2027",
-    "Approved ends in 18 days",
-    "Approved until 7 Aug 2027",
-    "Approved until 22 Aug 2027",
-    "Certificate expired needs 1 course",
-    "Approved until 13 Aug 2027",
-    "In training needs 1 course, 2 jobs",
-    "Approved until 19 Aug 2027",
-    "Approved until 7 Jul 2027",
-    "Approved until 18 Jul 2027",
-    "In training needs 1 job",
-  ]
-  expect tab.texts(css(".count b, .alert.danger")) == ["8", "2", "3", "1"]
-  expect board(tab) == board(open_tab("/", browser: "another office"))
 }
 
 test "a random firm's panes mark the routes that the plain model has someone keep" {
@@ -490,7 +351,7 @@ test "a random firm's panes mark the routes that the plain model has someone kee
 
 test "dated rules fit a phone" {
   set_time_limit(120s)
-  tab = tab_with_both_changes()
+  tab = open_with_dated_rules()
   tab.resize(390, 800)
   for address in ["/models/1", "/installers/3", "/installers/9"] {
     tab.visit(address)

@@ -1,10 +1,14 @@
-// Every way of writing to the browser, against everything there that a tab might not be showing.
+// Saving in the browser: Undo, two tabs, a lack of room, and a register that can't be read.
+import clock { FakeClock }
 import test_tabs { BrowserTab, css, open_tab, wait }
-import ./page_steps { add_course, as_saved, open_with, store_firm, store_text, stored }
+import ./page_steps {
+  add_course, as_saved, open_with, sample_backup, store_firm, store_text, stored,
+}
 import ./rules/fixtures { small_firm }
 
 with test_tabs
 
+// Every way of writing to the browser.
 type Write = form | undo | redo | replace
 
 // This tab has one step to undo and one to redo.
@@ -139,4 +143,97 @@ test "a replacement for unreadable text is like any other unsaved change, if it 
   add_course(tab, "First Aid")
   tab.reload()
   expect tab.texts(css("td:first-child")) == ["First Aid"]
+}
+
+test "a saved register that can't be read is reported, and can be rescued" {
+  tab = open_tab("/")
+  store_text(tab, "damaged")
+  tab.reload()
+  tab.click("Download what was saved")
+  expect tab.downloads()[0].text() == "damaged"
+}
+
+test "a change isn't called saved when the browser has no room for it" {
+  tab = open_tab("/courses")
+  is_full = each(false, true)
+  tab.set_storage_full(is_full)
+  add_course(tab, "First Aid")
+  expect tab.is_visible("Saved the course First Aid") == not is_full
+  expect tab.is_visible("Not saved") == is_full
+}
+
+test "changes that the browser had no room for are all in the next backup" {
+  tab = open_tab("/courses")
+  add_course(tab, "Asbestos")
+  tab.set_storage_full(true)
+  for name in ["First Aid", "Ladders"] { add_course(tab, name) }
+  tab.click("Not saved")
+  tab.click("Download backup")
+  expect ["Asbestos", "First Aid", "Ladders"].all(name => tab.downloads()[0].text().contains(name))
+}
+
+test "neither Save nor Undo erases a change from a tab that this one hasn't yet heard from" {
+  tab = open_tab("/courses")
+  add_course(tab, "First Aid")
+  store_text(tab, sample_backup().replace("Battery Safety", "Batteries"), is_heard: false)
+  if each(true, false) { tab.click("Undo") } else { add_course(tab, "Ladders") }
+  tab.reload()
+  expect tab.is_visible("Batteries")
+}
+
+test "Redo doesn't erase a change from a tab that this one hasn't yet heard from" {
+  tab = open_tab("/courses")
+  add_course(tab, "First Aid")
+  tab.click("Undo")
+  store_text(tab, sample_backup().replace("Battery Safety", "Batteries"), is_heard: false)
+  tab.click("Redo")
+  tab.reload()
+  expect tab.is_visible("Batteries")
+}
+
+test "a change to the sample doesn't overwrite a saved register that can't be read" {
+  tab = open_tab("/courses")
+  store_text(tab, "damaged")
+  tab.reload()
+  add_course(tab, "First Aid")
+  tab.visit("/")
+  tab.click("Download what was saved")
+  expect tab.downloads()[0].text() == "damaged"
+}
+
+test "a tab that once had no room doesn't erase what another has saved since" {
+  (tab, other) = (open_tab("/courses"), open_tab("/courses"))
+  tab.set_storage_full(true)
+  add_course(tab, "Asbestos")
+  tab.set_storage_full(false)
+  add_course(other, "First Aid")
+  add_course(tab, "Ladders")
+  other.reload()
+  expect other.texts(css("td:first-child")).has("First Aid")
+}
+
+test "undoing a replacement brings back a register that this tab hadn't yet heard of" {
+  tab = open_tab("/")
+  store_firm(tab, small_firm(), is_heard: false)
+  tab.click("Start your own register")
+  tab.click("Replace")
+  tab.click("Undo")
+  expect tab.texts(css(".who")) == ["Ann", "Ben", "Cal"]
+}
+
+// A computer whose battery has gone starts in 1970.
+test "a date from a wrong clock doesn't make the whole register unreadable"
+    with Clock = FakeClock { ms: 0 } {
+  tab = open_with(small_firm(), "/installers/2")
+  tab.click("Record a course")
+  tab.type("Course", "Basics")
+  tab.click("Save")
+  refusal = "Every date has to be from 1980 to 2099. Check this computer's date."
+  expect tab.is_visible(refusal)
+  tab.visit("/history")
+  tab.click("More")
+  tab.click("Load the sample firm")
+  expect tab.is_visible(refusal)
+  tab.visit("/")
+  expect tab.texts(css(".who")) == ["Ann", "Ben", "Cal"]
 }

@@ -3,8 +3,7 @@
 import messages
 import test_tabs { BrowserTab, css, open_tab, role, wait }
 import ./page_steps {
-  as_saved, book, choose_backup, listed_repeats, pick, sample_firm, start_zaras_job, store_firm,
-  verdicts, wren_standing,
+  book, listed_repeats, pick, sample_firm, start_zaras_job, verdicts, wren_standing,
 }
 import ./rules/fixtures { day }
 import ./rules/plain { Diary }
@@ -84,29 +83,6 @@ test "a booking that will add nothing is marked, and isn't named as work that a 
   tab.visit("/jobs?search=J-1110")
   expect tab.texts(css(".why"))
     == ["Priya Nair will only be approved if earlier work goes ahead: J-1104 and J-1109."]
-}
-
-test "a saved register or a backup that has a repeat opens, and counts it once" with test_tabs {
-  var register = sample_firm()
-  original = copy register.jobs[81]
-  register.jobs.insert(0, Job {
-    ..original,
-    id: 108,
-    number: "J-1108",
-    site: each("", "10  canal side"),
-  })
-
-  tab = open_tab("/")
-  if each(true, false) {
-    store_firm(tab, register)
-  } else {
-    choose_backup(tab, as_saved(register))
-    tab.click("Replace")
-  }
-
-  expect listed_repeats(tab, "/installers/9")
-    == ["J-1108", "Adds nothing toward a route: repeats J-1082"]
-  expect tab.is_visible("The nearest route is “On the job”: 1 job to go.")
 }
 
 fn expect_warning(tab: BrowserTab, other: Str, said: Str) {

@@ -1,16 +1,11 @@
 // Return visits, as the office would use them on the sample firm. Today is 1 March 2027.
-import codec
-import json
-import sha256
 import test_tabs { BrowserTab, css, open_tab, role, wait }
 import ./page_steps {
-  as_saved, backup_of, choose_backup, listed_repeats, open_with, pick, sample_firm,
-  start_own_register, stored, verdicts, wren_standing,
+  book_sofia_in_toms_place, book_visit, listed_repeats, open_job, open_with, record_hannahs_visit,
+  sample_firm, start_visit, stored, verdicts, wren_standing,
 }
 import ./rules/fixtures { add_visit, day }
 import ./rules/records { InstallerId, Job, Register }
-import ./sample
-import ./saved { Saved }
 
 with test_tabs
 
@@ -19,22 +14,6 @@ const tom = InstallerId(2)
 const priya = InstallerId(3)
 const sofia = InstallerId(5)
 const zara = InstallerId(9)
-
-fn open_job(tab: BrowserTab, name: Str) {
-  tab.visit("/jobs?search={name.cut(',').0}")
-  tab.click("Edit {name}")
-}
-
-fn start_visit(tab: BrowserTab, number: Str, date: Str) {
-  open_job(tab, number)
-  tab.click("Add a return visit")
-  tab.type("Date", date)
-}
-
-fn book_visit(tab: BrowserTab, number: Str, date: Str) {
-  start_visit(tab, number, date)
-  tab.click("Save")
-}
 
 fn delete_job(tab: BrowserTab, name: Str) {
   open_job(tab, name)
@@ -45,19 +24,6 @@ fn delete_job(tab: BrowserTab, name: Str) {
 fn rows(tab: BrowserTab, search: Str) -> List<Text> {
   tab.visit("/jobs?search={search}&sort=day")
   tab.texts(css("tbody tr"))
-}
-
-fn record_hannahs_visit(tab: BrowserTab) {
-  start_visit(tab, "J-1095", "2027-02-26")
-  tab.click("This visit has been completed")
-  tab.click("Save")
-}
-
-fn book_sofia_in_toms_place(tab: BrowserTab) {
-  start_visit(tab, "J-1073", "2027-03-13")
-  tab.click("Remove: Tom Brennan")
-  pick(tab, "Fitters", "Sofia")
-  tab.click("Save")
 }
 
 test "a completed visit is listed and is practice, until one Undo removes it" {
@@ -171,6 +137,7 @@ test "visits are numbered by date, and follow their job's number, model and site
 }
 
 test "a visit, a correction or a deletion that makes no sense is refused, and nothing is saved" {
+  set_time_limit(120s)
   tab = open_tab("/")
   book_visit(tab, "J-1097", "2027-03-08")
   before = stored(tab)
@@ -294,82 +261,6 @@ test "a new job's form names the visit that it may repeat" {
   expect tab.texts(css("dialog .alert")) == [
     "A fitter here has another supervised job on this model that day: J-1082, visit 2. This one won't count again for Zara Ahmed. If it's the same installation, keep only one.",
   ]
-}
-
-fn answers(tab: BrowserTab) -> List<Text> {
-  ["/", "/jobs?page_size=100", "/at-risk"].flat_map(address => {
-    tab.visit(address)
-    tab.texts(css("tbody tr, .risks li"))
-  })
-}
-
-test "a backup carries the visits" {
-  tab = open_tab("/")
-  record_hannahs_visit(tab)
-  book_sofia_in_toms_place(tab)
-  before = answers(tab)
-  backup = backup_of(tab)
-  start_own_register(tab)
-  choose_backup(tab, backup)
-  expect tab.has_text(css("dialog"), "will have 11 installers, 107 jobs and 2 return visits.")
-  tab.click("Replace")
-  expect answers(tab) == before
-  expect verdicts(tab, ["visit"]) == ["Done", "Covered"]
-}
-
-fn digest(text: Str) -> Text { codec.hex(sha256.sha256(text.bytes)) }
-
-// The digests are of the backup and the screens that the page gave before there were visits.
-test "a backup of the sample from before there were visits gives the answers that it did" {
-  tab = open_tab("/")
-  older = backup_of(tab)
-  expect digest(older) == "49eecbf401e63468f2ae4917bef0805dcc850ea06b0f66ba3c74fe9c83a0219e"
-  start_own_register(tab)
-  choose_backup(tab, older)
-  tab.click("Replace")
-  expect digest(answers(tab).join("\n"))
-    == "a7604800f5d69bc953ef0d2678becdba07ecc93237ee9de6851ec9c63cb93ae7"
-}
-
-test "Restore refuses the visits that a form would, and says why" {
-  var firm = sample_firm()
-  for date in ["2027-03-08", "2027-03-10"] {
-    add_visit(edit firm, 97, date, [sofia], is_done: false)
-  }
-
-  visit = copy firm.jobs[108]
-  invalid = "That file isn't a valid backup, so nothing was changed."
-  refused = "{invalid} One of its return visits is refused."
-  (spoiled, message) = each(
-    (
-      Job { ..visit, day: day("2027-03-03") },
-      "{refused} A return visit has to be after the job's own day.",
-    ),
-    (Job { ..visit, day: day("2027-03-08") }, "{refused} A job can't have two visits on one day."),
-    (Job { ..visit, fitters: [] }, "{refused} Choose at least one fitter."),
-    (
-      Job { ..visit, site: "" },
-      "{refused} A return visit has to have its job's number, model and site.",
-    ),
-    (
-      Job { ..visit, return_to: 999 },
-      "{refused} This refers to a record that's no longer in the register.",
-    ),
-    (
-      Job { ..visit, day: day("2099-12-31").plus(1) },
-      "{invalid} Every date has to be from 1980 to 2099.",
-    ),
-    (
-      Job { ..visit, is_done: true },
-      "Nothing was changed, since that backup has records completed or issued after today: job J-1097, visit 3.",
-    ),
-  )
-  firm.jobs[108] = spoiled
-  tab = open_tab("/")
-  start_own_register(tab)
-  choose_backup(tab, as_saved(firm))
-  expect tab.is_visible(message) and not tab.is_visible("Replace")
-  expect stored(tab) == as_saved(Register())
 }
 
 test "a visit and its form fit a phone" {

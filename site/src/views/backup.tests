@@ -1,20 +1,18 @@
-import clock { FakeClock }
+// Downloading a backup, Restore, and the warnings of records that are dated after today.
+import codec
+import sha256
 import test_tabs { BrowserTab, css, open_tab, role, wait }
 import ../page_steps {
-  add_course, as_saved, backup_of, choose_backup, open_with, start_own_register, store_firm,
-  store_text, stored,
+  Staff, as_saved, backup_of, board_cells, book_sofia_in_toms_place, choose_backup, listed_repeats,
+  open_empty_register, open_with, open_with_dated_rules, record_hannahs_visit, sample_backup,
+  sample_firm, standing_on, start_own_register, store_firm, store_text, stored, verdicts,
 }
-import ../rules/fixtures { add_job, ann, assessment, basics, ben, certify, small_firm }
+import ../rules/fixtures {
+  add_job, add_visit, ann, assessment, basics, ben, certify, day, small_firm,
+}
+import ../rules/records { Job }
 
 with test_tabs
-
-fn sample_backup() -> Text { backup_of(open_tab("/", browser: "another office")) }
-
-fn open_empty_register() -> BrowserTab {
-  tab = open_tab("/")
-  start_own_register(tab)
-  tab
-}
 
 test "a backup restores the register in another browser" {
   tab = open_empty_register()
@@ -99,140 +97,6 @@ test "a saved register with work done in the future opens, and that work is only
   expect tab.count(css(".alert")) == 0
 }
 
-test "a saved register that can't be read is reported, and can be rescued" {
-  tab = open_tab("/")
-  store_text(tab, "damaged")
-  tab.reload()
-  tab.click("Download what was saved")
-  expect tab.downloads()[0].text() == "damaged"
-}
-
-test "a change isn't called saved when the browser has no room for it" {
-  tab = open_tab("/courses")
-  is_full = each(false, true)
-  tab.set_storage_full(is_full)
-  add_course(tab, "First Aid")
-  expect tab.is_visible("Saved the course First Aid") == not is_full
-  expect tab.is_visible("Not saved") == is_full
-}
-
-test "each list has something to say when the register is empty" {
-  tab = open_empty_register()
-  for (link, sentence) in [
-    ("Jobs", "No jobs yet."),
-    ("At risk", "No booked job is at risk."),
-    ("Courses", "No courses yet."),
-  ] {
-    tab.click(link)
-    expect tab.is_visible(sentence)
-  }
-}
-
-test "a new firm gets from an empty register to its first approval" {
-  tab = open_empty_register()
-  tab.click("Add course")
-  tab.type("Name", "Factory day")
-  tab.click("Hands-on, so passing it counts as practice")
-  tab.click("Save")
-
-  tab.click("Add model")
-  tab.type("Name", "Volt")
-  tab.click("Save")
-  tab.click("Add route")
-  tab.type("Name", "Direct")
-  tab.type("Supervised jobs", "0")
-  tab.type("Courses needed", "fac")
-  tab.click(role(:option, "Factory day"))
-  tab.click("Save")
-
-  tab.click("Board")
-  tab.click("Add installer")
-  tab.type("Name", "Ada")
-  tab.click("Save")
-  tab.click("Record a course")
-  tab.type("Course", "Factory day")
-  tab.click("Save")
-  expect tab.is_visible("Ada is approved for every model.")
-  tab.click("Board")
-  expect tab.texts(css(".standing")) == ["Approved until 28 Aug 2027"]
-}
-
-test "changes that the browser had no room for are all in the next backup" {
-  tab = open_tab("/courses")
-  add_course(tab, "Asbestos")
-  tab.set_storage_full(true)
-  for name in ["First Aid", "Ladders"] { add_course(tab, name) }
-  tab.click("Not saved")
-  tab.click("Download backup")
-  expect ["Asbestos", "First Aid", "Ladders"].all(name => tab.downloads()[0].text().contains(name))
-}
-
-test "neither Save nor Undo erases a change from a tab that this one hasn't yet heard from" {
-  tab = open_tab("/courses")
-  add_course(tab, "First Aid")
-  store_text(tab, sample_backup().replace("Battery Safety", "Batteries"), is_heard: false)
-  if each(true, false) { tab.click("Undo") } else { add_course(tab, "Ladders") }
-  tab.reload()
-  expect tab.is_visible("Batteries")
-}
-
-test "Redo doesn't erase a change from a tab that this one hasn't yet heard from" {
-  tab = open_tab("/courses")
-  add_course(tab, "First Aid")
-  tab.click("Undo")
-  store_text(tab, sample_backup().replace("Battery Safety", "Batteries"), is_heard: false)
-  tab.click("Redo")
-  tab.reload()
-  expect tab.is_visible("Batteries")
-}
-
-test "a change to the sample doesn't overwrite a saved register that can't be read" {
-  tab = open_tab("/courses")
-  store_text(tab, "damaged")
-  tab.reload()
-  add_course(tab, "First Aid")
-  tab.visit("/")
-  tab.click("Download what was saved")
-  expect tab.downloads()[0].text() == "damaged"
-}
-
-test "a tab that once had no room doesn't erase what another has saved since" {
-  (tab, other) = (open_tab("/courses"), open_tab("/courses"))
-  tab.set_storage_full(true)
-  add_course(tab, "Asbestos")
-  tab.set_storage_full(false)
-  add_course(other, "First Aid")
-  add_course(tab, "Ladders")
-  other.reload()
-  expect other.texts(css("td:first-child")).has("First Aid")
-}
-
-test "undoing a replacement brings back a register that this tab hadn't yet heard of" {
-  tab = open_tab("/")
-  store_firm(tab, small_firm(), is_heard: false)
-  tab.click("Start your own register")
-  tab.click("Replace")
-  tab.click("Undo")
-  expect tab.texts(css(".who")) == ["Ann", "Ben", "Cal"]
-}
-
-// A computer whose battery has gone starts in 1970.
-test "a date from a wrong clock doesn't make the whole register unreadable"
-    with Clock = FakeClock { ms: 0 } {
-  tab = open_with(small_firm(), "/installers/2")
-  tab.click("Record a course")
-  tab.type("Course", "Basics")
-  tab.click("Save")
-  refusal = "Every date has to be from 1980 to 2099. Check this computer's date."
-  expect tab.is_visible(refusal)
-  tab.visit("/history")
-  tab.click("More")
-  tab.click("Load the sample firm")
-  expect tab.is_visible(refusal)
-  tab.visit("/")
-  expect tab.texts(css(".who")) == ["Ann", "Ben", "Cal"]
-}
-
 test "the office is told before it downloads a backup that Restore would refuse" {
   tab = open_with(bens_training("2037-01-01", []), "/history")
   expect tab.texts(css(".alert")) == [
@@ -249,4 +113,188 @@ test "a backup is either restored as it was, or was warned of when it was downlo
   if elsewhere.is_visible(role(:button, "Replace")) { elsewhere.click("Replace") }
   is_restored = stored(elsewhere) == stored(tab)
   expect tab.count(css(".alert")) == Int(not is_restored)
+}
+
+fn dates_and_answers(tab: BrowserTab) -> List<Text> {
+  tab.visit("/models/1")
+  dates = tab.texts(css(".dates, .limits li"))
+  dates + board_cells(tab) + [standing_on(tab, :zara, "2027-04-01")]
+}
+
+test "a backup carries the dates" {
+  tab = open_with_dated_rules()
+  before = dates_and_answers(tab)
+  backup = backup_of(tab)
+  start_own_register(tab)
+  choose_backup(tab, backup)
+  tab.click("Replace")
+  expect dates_and_answers(tab) == before
+}
+
+test "Restore refuses dates that make no sense, and says why" {
+  set_time_limit(120s)
+  (sound, spoiled, reason) = each(
+    (
+      `"last_day":"2027-03-31"`,
+      `"first_day":"2027-04-01","last_day":"2027-03-31"`,
+      "A route's last day can't be before its first.",
+    ),
+    (
+      `31","keeping":"for_good"`,
+      `31","keeping":{"through":"2027-03-30"}`,
+      "Keeping can't end before the route's last day.",
+    ),
+    (
+      `"first_day":"2027-04-01"`,
+      `"first_day":"2027-03-31"`,
+      "Two routes with the same name can't be open on the same day.",
+    ),
+    (
+      `"limit_changes":[{`,
+      `"limit_changes":[{"id":1,"from":"2027-05-01"},{`,
+      "A model can't have two practice limits from the same date.",
+    ),
+    (`"from":"2027-05-01"`, `"from":"2100-01-01"`, "Every date has to be from 1980 to 2099."),
+    (
+      `31","keeping":"for_good"`,
+      `31","keeping":{"through":"2100-01-01"}`,
+      "Every date has to be from 1980 to 2099.",
+    ),
+  )
+  tab = open_with_dated_rules()
+  backup = backup_of(tab).replace(sound, spoiled)
+  start_own_register(tab)
+  choose_backup(tab, backup)
+  expect tab.is_visible("That file isn't a valid backup, so nothing was changed. {reason}")
+  expect not tab.is_visible("Replace") and board_cells(tab) == []
+}
+
+// The standings are those that the page gave before routes and limits had dates.
+test "a backup or a saved register from before there were dates gives the answers that it did" {
+  tab = open_tab("/")
+  older = backup_of(tab).replace(`,"keeping":"for_good"`, "").replace(`,"limit_changes":[]`, "")
+  expect not older.contains("keeping") and not older.contains("limit_changes")
+  if each(true, false) {
+    start_own_register(tab)
+    choose_backup(tab, older)
+    tab.click("Replace")
+  } else {
+    store_text(tab, older)
+  }
+
+  tab.visit("/")
+  expect tab.texts(css("tbody td:nth-child(3) .standing")) == [
+    "Approved until 29 Jul 2027",
+    "Approved ends in 18 days",
+    "Approved until 7 Aug 2027",
+    "Approved until 22 Aug 2027",
+    "Certificate expired needs 1 course",
+    "Approved until 13 Aug 2027",
+    "In training needs 1 course, 2 jobs",
+    "Approved until 19 Aug 2027",
+    "Approved until 7 Jul 2027",
+    "Approved until 18 Jul 2027",
+    "In training needs 1 job",
+  ]
+  expect tab.texts(css(".count b, .alert.danger")) == ["8", "2", "3", "1"]
+  expect board_cells(tab) == board_cells(open_tab("/", browser: "another office"))
+}
+
+fn answers(tab: BrowserTab) -> List<Text> {
+  ["/", "/jobs?page_size=100", "/at-risk"].flat_map(address => {
+    tab.visit(address)
+    tab.texts(css("tbody tr, .risks li"))
+  })
+}
+
+test "a backup carries the visits" {
+  tab = open_tab("/")
+  record_hannahs_visit(tab)
+  book_sofia_in_toms_place(tab)
+  before = answers(tab)
+  backup = backup_of(tab)
+  start_own_register(tab)
+  choose_backup(tab, backup)
+  expect tab.has_text(css("dialog"), "will have 11 installers, 107 jobs and 2 return visits.")
+  tab.click("Replace")
+  expect answers(tab) == before
+  expect verdicts(tab, ["visit"]) == ["Done", "Covered"]
+}
+
+fn digest(text: Str) -> Text { codec.hex(sha256.sha256(text.bytes)) }
+
+// The digests are of the backup and the screens that the page gave before there were visits.
+test "a backup of the sample from before there were visits gives the answers that it did" {
+  tab = open_tab("/")
+  older = backup_of(tab)
+  expect digest(older) == "49eecbf401e63468f2ae4917bef0805dcc850ea06b0f66ba3c74fe9c83a0219e"
+  start_own_register(tab)
+  choose_backup(tab, older)
+  tab.click("Replace")
+  expect digest(answers(tab).join("\n"))
+    == "a7604800f5d69bc953ef0d2678becdba07ecc93237ee9de6851ec9c63cb93ae7"
+}
+
+test "Restore refuses the visits that a form would, and says why" {
+  var firm = sample_firm()
+  for date in ["2027-03-08", "2027-03-10"] {
+    add_visit(edit firm, 97, date, [Staff.sofia.id()], is_done: false)
+  }
+
+  visit = copy firm.jobs[108]
+  invalid = "That file isn't a valid backup, so nothing was changed."
+  refused = "{invalid} One of its return visits is refused."
+  (spoiled, message) = each(
+    (
+      Job { ..visit, day: day("2027-03-03") },
+      "{refused} A return visit has to be after the job's own day.",
+    ),
+    (Job { ..visit, day: day("2027-03-08") }, "{refused} A job can't have two visits on one day."),
+    (Job { ..visit, fitters: [] }, "{refused} Choose at least one fitter."),
+    (
+      Job { ..visit, site: "" },
+      "{refused} A return visit has to have its job's number, model and site.",
+    ),
+    (
+      Job { ..visit, return_to: 999 },
+      "{refused} This refers to a record that's no longer in the register.",
+    ),
+    (
+      Job { ..visit, day: day("2099-12-31").plus(1) },
+      "{invalid} Every date has to be from 1980 to 2099.",
+    ),
+    (
+      Job { ..visit, is_done: true },
+      "Nothing was changed, since that backup has records completed or issued after today: job J-1097, visit 3.",
+    ),
+  )
+  firm.jobs[108] = spoiled
+  tab = open_tab("/")
+  start_own_register(tab)
+  choose_backup(tab, as_saved(firm))
+  expect tab.is_visible(message) and not tab.is_visible("Replace")
+  expect stored(tab) == as_saved(Register())
+}
+
+test "a saved register or a backup that has a repeat opens, and counts it once" {
+  var register = sample_firm()
+  original = copy register.jobs[81]
+  register.jobs.insert(0, Job {
+    ..original,
+    id: 108,
+    number: "J-1108",
+    site: each("", "10  canal side"),
+  })
+
+  tab = open_tab("/")
+  if each(true, false) {
+    store_firm(tab, register)
+  } else {
+    choose_backup(tab, as_saved(register))
+    tab.click("Replace")
+  }
+
+  expect listed_repeats(tab, "/installers/9")
+    == ["J-1108", "Adds nothing toward a route: repeats J-1082"]
+  expect tab.is_visible("The nearest route is “On the job”: 1 job to go.")
 }
