@@ -1,6 +1,6 @@
 // Tests of the page as a whole. Each screen's own are beside it, in views/.
 import test_tabs { BrowserTab, css, open_tab }
-import ./page_steps { open_with, sample_firm, store_firm }
+import ./page_steps { open_with, open_with_dated_rules, sample_firm, store_firm }
 import ./rules/fixtures { add_job, ann, assessment, basics, certify, day, small_firm }
 import ./rules/plain { Diary }
 import ./rules/random_firms { random_firm, today }
@@ -130,22 +130,6 @@ test "any part of a screen that follows the chosen date says which it is, and if
   }
 }
 
-test "when two tabs have the same record open, the later save is refused and the others are kept" {
-  (first, second) = (open_tab("/installers/1"), open_tab("/installers/1"))
-  for tab in [first, second] { tab.click("Edit details") }
-  second.type("Name", "Maya Second")
-  first.type("Name", "Maya First")
-  first.click("Save")
-  first.visit("/installers/2")
-  first.click("Edit details")
-  first.type("Name", "Tom First")
-  first.click("Save")
-  second.click("Save")
-  first.visit("/")
-  expect first.texts(css(".who")).filter(it => it.starts_with("Maya") or it.starts_with("Tom"))
-    == ["Maya First", "Tom First"]
-}
-
 test "no screen is too wide for a phone" {
   set_time_limit(120s)
   tab = open_tab("/")
@@ -153,6 +137,16 @@ test "no screen is too wide for a phone" {
   for address in [
     "/", "/installers", "/installers/4", "/jobs", "/at-risk", "/models/1", "/courses", "/history",
   ] {
+    tab.visit(address)
+    expect not tab.overflows_horizontally(css("html"))
+  }
+}
+
+test "dated rules fit a phone" {
+  set_time_limit(120s)
+  tab = open_with_dated_rules()
+  tab.resize(390, 800)
+  for address in ["/models/1", "/installers/3", "/installers/9"] {
     tab.visit(address)
     expect not tab.overflows_horizontally(css("html"))
   }

@@ -212,3 +212,15 @@ pub fn listed_repeats(tab: BrowserTab, address: Str) -> List<Text> {
   tab.click(role(:tab, "Jobs"))
   tab.texts(css("tr:has(.counts.warning) :is(.job, .counts)"))
 }
+
+// What History says that the latest change moved.
+pub fn last_effects(tab: BrowserTab) -> List<Text> {
+  tab.visit("/history")
+  tab.texts(css(".entries > li:first-child :is(.effects li, div > small)"))
+}
+
+// What the page says of the changes that several tests make.
+pub const keeping_ends =
+  "The route “On the job” is closed after 31 Mar 2027, and only kept through 30 Apr 2027."
+
+pub const limit_shortens = "The practice limit is shortened to 90 days from 1 May 2027."

@@ -1,5 +1,7 @@
 import test_tabs { BrowserTab, css, open_tab, role, wait }
-import ../page_steps { as_saved, open_with, stored }
+import ../page_steps {
+  as_saved, limit_field, open_with, open_with_dated_rules, revise_route, stored,
+}
 import ../rules/fixtures {
   add_job, add_visit, ann, assessment, ben, cal, certify, change_limit, day, small_firm,
 }
@@ -104,4 +106,89 @@ test "a form that's saved untouched changes nothing, though no field has a new r
   tab.click(button)
   tab.click("Save")
   expect tab.count(css("dialog")) == 0 and stored(tab) == as_saved(firm)
+}
+
+test "dates that make no sense are refused with the reason, and nothing is saved" {
+  set_time_limit(120s)
+  (button, fields, message) = each<(Str, List<(Str, Str)>, Str)>(
+    (
+      "Edit On the job (from 1 Apr 2027)",
+      [("First day", "2027-03-31")],
+      "Two routes with the same name can't be open on the same day.",
+    ),
+    (
+      "Edit On the job (from 1 Apr 2027)",
+      [("Last day", "2027-03-31")],
+      "A route's last day can't be before its first.",
+    ),
+    (
+      "Change from a date: On the job (from 1 Apr 2027)",
+      [("From", "2027-04-01")],
+      "The route's last day would be before its first. Choose a later date, or edit the route to correct all its days.",
+    ),
+    (
+      "Edit On the job (until 31 Mar 2027)",
+      [("Kept once it's closed", "Through a date"), ("Kept through", "2027-03-30")],
+      "Keeping can't end before the route's last day.",
+    ),
+    (
+      "Change from a date: practice limit",
+      [("From", "2027-05-01")],
+      "A model can't have two practice limits from the same date.",
+    ),
+    (
+      "Change from a date: Factory assessed",
+      [("From", "1980-01-01")],
+      "A route's or a limit's dates have to be from 1980 to 2099.",
+    ),
+  )
+  tab = open_with_dated_rules()
+  before = stored(tab)
+  tab.click(button)
+  for (field, text) in fields { tab.type(field, text) }
+  tab.click("Save")
+  expect tab.texts(css("dialog .alert")) == ["{message}"]
+  expect stored(tab) == before
+}
+
+test "when two tabs change one route from a date, only the first change is made" {
+  (first, second) = (open_tab("/models/1"), open_tab("/models/1"))
+  second.click("Change from a date: On the job")
+  second.type("From", "2027-05-01")
+  revise_route(first, 4, "2027-04-01")
+  before = stored(first)
+  second.click("Save")
+  expect second.has_text(css("dialog .alert"), "has been changed or deleted")
+  expect stored(second) == before
+}
+
+test "a change of limit puts another tab's form for it out of date, but not its model's" {
+  (first, second) = (open_with_dated_rules(), open_tab("/models/1"))
+  is_same_limit = each(true, false)
+  second.click(if is_same_limit { "Correct the limit from 1 May 2027" } else { "Edit details" })
+  first.click("Correct the limit from 1 May 2027")
+  for (tab, days) in [(first, "60"), (second, "200")] {
+    tab.type(limit_field, days)
+    tab.click("Save")
+  }
+
+  first.reload()
+  expect first.texts(css(".limits li")).map(it => it.first_bytes(3))
+    == [if is_same_limit { "180" } else { "200" }, "60 "]
+}
+
+test "when two tabs have the same record open, the later save is refused and the others are kept" {
+  (first, second) = (open_tab("/installers/1"), open_tab("/installers/1"))
+  for tab in [first, second] { tab.click("Edit details") }
+  second.type("Name", "Maya Second")
+  first.type("Name", "Maya First")
+  first.click("Save")
+  first.visit("/installers/2")
+  first.click("Edit details")
+  first.type("Name", "Tom First")
+  first.click("Save")
+  second.click("Save")
+  first.visit("/")
+  expect first.texts(css(".who")).filter(it => it.starts_with("Maya") or it.starts_with("Tom"))
+    == ["Maya First", "Tom First"]
 }

@@ -1,5 +1,5 @@
-import test_tabs { css, open_tab, wait }
-import ../page_steps { pick }
+import test_tabs { BrowserTab, css, open_tab, wait }
+import ../page_steps { book, keeping_ends, limit_shortens, pick, revise_limit, revise_route }
 
 with test_tabs
 
@@ -56,4 +56,39 @@ test "nobody is suggested or called approved on the strength of a booking" {
   tab.click("Edit J-1100")
   tab.type("Supervisor", "Callum Reid (in training)")
   expect tab.texts(css(".effects li")) == ["J-1100: Relies on a booking"]
+}
+
+fn last_risk(tab: BrowserTab) -> List<Text> {
+  tab.visit("/at-risk")
+  tab.texts(css(".risks > li:last-child :is(.job, .badge, .why)"))
+}
+
+test "a booking that a closed route puts at risk names it" {
+  tab = open_tab("/")
+  revise_route(tab, 4, "2027-04-01", kept: "Through a date", through: "2027-04-30")
+  book(tab, "Wren 7", "Priya Nair", "2027-05-04")
+  expect last_risk(tab)
+    == ["Not covered", "J-1108", "Priya Nair will be in training. {keeping_ends}"]
+  book(tab, "Wren 7", "Priya Nair", "2027-03-22", under: "Maya Okafor (approved)")
+  expect last_risk(tab) == [
+    "Relies on a booking",
+    "J-1108",
+    "Priya Nair will only be approved if earlier work goes ahead: J-1109. {keeping_ends}",
+  ]
+}
+
+test "a booking that a shorter limit puts at risk names it" {
+  tab = open_tab("/")
+  revise_limit(tab, "90", "2027-05-01")
+  book(tab, "Wren 7", "Gareth Pugh", "2027-05-10")
+  expect last_risk(tab)[2]
+    == "Gareth Pugh's approval will have lapsed for lack of practice. {limit_shortens}"
+}
+
+test "a booking names the route that a trainee will finish too late" {
+  tab = open_tab("/")
+  revise_route(tab, 4, "2027-03-10")
+  book(tab, "Wren 7", "Zara Ahmed", "2027-04-01")
+  expect last_risk(tab)[2]
+    == "Zara Ahmed will be in training. The route “On the job” is closed after 9 Mar 2027, and only kept by those who meet it on that day."
 }

@@ -1,5 +1,5 @@
 import test_tabs { css, open_tab, role }
-import ../page_steps { limit_field, stored }
+import ../page_steps { limit_field, revise_limit, stored }
 
 with test_tabs
 
@@ -154,4 +154,20 @@ test "a route's form doesn't take a date outside 1980 to 2099 for a blank one" {
   tab.type(each("First day", "Last day"), each("1979-12-31", "2100-01-01"))
   tab.click("Save")
   expect tab.count(css("dialog")) == 1 and stored(tab) is none
+}
+
+test "a model's pane has its past, current and coming limits, and is headed by today's" {
+  tab = open_tab("/")
+  revise_limit(tab, "", "2027-03-02")
+  revise_limit(tab, "90", "2027-03-01")
+  expect tab.texts(css(".limits li")) == [
+    "180 days In force until 28 Feb 2027 Past",
+    "90 days In force from 1 Mar 2027 to 1 Mar 2027 Current",
+    "Never lapses In force from 2 Mar 2027 Coming",
+  ]
+  expect tab.is_visible("Approval lapses after 90 days without practice.")
+  tab.click("Correct the first limit")
+  tab.type(limit_field, "200")
+  tab.click("Save")
+  expect tab.texts(css(".limits li")).map(it => it.first_bytes(3)) == ["200", "90 ", "Nev"]
 }
