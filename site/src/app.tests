@@ -1,6 +1,6 @@
 // Tests of the page as a whole. Each screen's own are beside it, in views/.
 import test_tabs { BrowserTab, css, open_tab }
-import ./page_steps { open_with, open_with_dated_rules, sample_firm, store_firm }
+import ./page_steps { book_visit, open_with, open_with_dated_rules, sample_firm, store_firm }
 import ./rules/fixtures { add_job, ann, assessment, basics, certify, day, small_firm }
 import ./rules/plain { Diary }
 import ./rules/random_firms { random_firm, today }
@@ -150,6 +150,18 @@ test "dated rules fit a phone" {
     tab.visit(address)
     expect not tab.overflows_horizontally(css("html"))
   }
+}
+
+test "a visit and its form fit a phone" {
+  set_time_limit(120s)
+  tab = open_tab("/")
+  tab.resize(390, 800)
+  book_visit(tab, "J-1098", "2027-03-22")
+  expect not tab.overflows_horizontally(css("html"))
+  tab.visit("/at-risk")
+  tab.click("Edit J-1098, visit 2")
+  expect not tab.overflows_horizontally(css("html"))
+    and not tab.overflows_horizontally(css("dialog"))
 }
 
 // A chart's job marks and links are left out, since an installer's Jobs tab says all that they do.

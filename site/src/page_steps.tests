@@ -147,6 +147,12 @@ pub fn open_job(tab: BrowserTab, name: Str) {
   tab.click("Edit {name}")
 }
 
+pub fn delete_job(tab: BrowserTab, name: Str) {
+  open_job(tab, name)
+  tab.click("Delete")
+  tab.click("Delete it")
+}
+
 pub fn start_visit(tab: BrowserTab, number: Str, date: Str) {
   open_job(tab, number)
   tab.click("Add a return visit")

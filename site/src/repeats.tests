@@ -1,11 +1,12 @@
-// One installation that's entered twice. In the sample, Zara has two Wren jobs that count and needs
-// a third. One is J-1082, under Priya on 15 January, at 10 Canal Side.
+// Jobs and visits that add nothing toward a route. In the sample, Zara has two Wren jobs that count
+// and needs a third. One is J-1082, under Priya on 15 January, at 10 Canal Side.
 import messages
 import test_tabs { BrowserTab, css, open_tab, role, wait }
 import ./page_steps {
-  book, listed_repeats, pick, sample_firm, start_zaras_job, verdicts, wren_standing,
+  Staff, book, listed_repeats, open_with, pick, sample_firm, start_zaras_job, verdicts,
+  wren_standing,
 }
-import ./rules/fixtures { day }
+import ./rules/fixtures { add_visit, day }
 import ./rules/plain { Diary }
 import ./rules/random_firms { random_firm }
 
@@ -142,4 +143,43 @@ test "a follow-up that stops a job beside it from counting isn't said to count a
   visit = Job { ..job, id: 109, day: day("2027-02-20"), return_to: job.id }
   firm.jobs.push(Job { ..visit, id: 108, number: "J-1108", site: "", return_to: none })
   expect warning(firm, visit, today)?.contains("This one won't count again for Zara Ahmed.") == true
+}
+
+test "a trainee's supervised return to a job is marked as practice, and approves nobody"
+    with test_tabs {
+  var firm = sample_firm()
+  add_visit(
+    edit firm,
+    82,
+    "2027-02-20",
+    [Staff.zara.id()],
+    supervisor: each(Staff.priya.id(), Staff.tom.id()),
+  )
+  tab = open_with(firm, "/installers/9")
+  expect wren_standing(tab) == "In training needs 1 job"
+  expect tab.count(css(".lane .dot")) == 3
+  expect listed_repeats(tab, "/installers/9")
+    == ["J-1082, visit 2", "Practice only. Adds nothing toward a route: repeats J-1082"]
+  tab.visit("/models/1")
+  expect tab.count(css(`[aria-label$="20 Feb 2027. It adds nothing, since J-1082 counts."]`)) == 1
+}
+
+// J-1095 was Hannah's alone, and J-1086 was Zara's under Owen, who wasn't approved.
+test "a visit counts for a trainee who hasn't yet been supervised on that job" with test_tabs {
+  var firm = sample_firm()
+  add_visit(edit firm, each(95, 86), "2027-02-26", [Staff.zara.id()], supervisor: Staff.maya.id())
+  tab = open_with(firm, "/installers/9")
+  expect wren_standing(tab) == "Approved until 25 Aug 2027"
+}
+
+test "a new job's form names the visit that it may repeat" with test_tabs {
+  var firm = sample_firm()
+  add_visit(edit firm, 82, "2027-03-01", [Staff.zara.id()], supervisor: Staff.priya.id())
+  tab = open_with(firm, "/installers/9")
+  tab.click("Add a supervised job")
+  tab.type("Supervisor", "Priya Nair (approved)")
+  tab.click("This job has been completed")
+  expect tab.texts(css("dialog .alert")) == [
+    "A fitter here has another supervised job on this model that day: J-1082, visit 2. This one won't count again for Zara Ahmed. If it's the same installation, keep only one.",
+  ]
 }

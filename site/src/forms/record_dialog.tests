@@ -1,6 +1,7 @@
 import test_tabs { BrowserTab, css, open_tab, role, wait }
 import ../page_steps {
-  as_saved, limit_field, open_with, open_with_dated_rules, revise_route, stored,
+  as_saved, delete_job, limit_field, open_with, open_with_dated_rules, revise_route, start_visit,
+  stored,
 }
 import ../rules/fixtures {
   add_job, add_visit, ann, assessment, ben, cal, certify, change_limit, day, small_firm,
@@ -191,4 +192,13 @@ test "when two tabs have the same record open, the later save is refused and the
   first.visit("/")
   expect first.texts(css(".who")).filter(it => it.starts_with("Maya") or it.starts_with("Tom"))
     == ["Maya First", "Tom First"]
+}
+
+test "a visit can't be added to a job that another tab has deleted" {
+  (visiting, deleting) = (open_tab("/"), open_tab("/"))
+  start_visit(visiting, "J-1097", "2027-03-08")
+  delete_job(deleting, "J-1097")
+  visiting.click("Save")
+  expect visiting.texts(css("dialog .alert"))
+    == ["This refers to a record that's no longer in the register."]
 }

@@ -1,5 +1,9 @@
 import test_tabs { BrowserTab, css, open_tab, wait }
-import ../page_steps { book, keeping_ends, limit_shortens, pick, revise_limit, revise_route }
+import ../page_steps {
+  Staff, book, book_visit, delete_job, keeping_ends, limit_shortens, open_with, pick, revise_limit,
+  revise_route, sample_firm,
+}
+import ../rules/fixtures { add_visit }
 
 with test_tabs
 
@@ -91,4 +95,35 @@ test "a booking names the route that a trainee will finish too late" {
   book(tab, "Wren 7", "Zara Ahmed", "2027-04-01")
   expect last_risk(tab)[2]
     == "Zara Ahmed will be in training. The route “On the job” is closed after 9 Mar 2027, and only kept by those who meet it on that day."
+}
+
+fn offered_for_first_risk(tab: BrowserTab) -> List<Text> {
+  tab.visit("/at-risk")
+  tab.texts(css(".risks li:first-child :is(.job, .fixes button)"))
+}
+
+test "a visit's crew isn't free to supervise that day" {
+  tab = open_tab("/")
+  book_visit(tab, "J-1085", "2027-03-07")
+  expect offered_for_first_risk(tab) == ["J-1100", "Priya Nair"]
+  delete_job(tab, "J-1085, visit 2")
+  expect tab.is_visible("Deleted job J-1085, visit 2")
+  expect offered_for_first_risk(tab) == ["J-1100", "Maya Okafor", "Priya Nair"]
+}
+
+test "a booking names the follow-up that it relies on for practice" {
+  var firm = sample_firm()
+  trained = firm.jobs.first_where(it => Int(it.model) == 3 and it.fitters == [Staff.sofia.id()])
+    else panic("Sofia trained on the Heron")
+  (id, number) = (Int(trained.id), "{trained.number}")
+  add_visit(
+    edit firm,
+    id,
+    "2027-03-13",
+    [Staff.sofia.id()],
+    supervisor: Staff.tom.id(),
+    is_done: false,
+  )
+  expect open_with(firm, "/jobs?search=J-1106").texts(css(".why"))
+    == ["Sofia Marchetti will only be approved if earlier work goes ahead: {number}, visit 2."]
 }
