@@ -237,3 +237,12 @@ test "a date from a wrong clock doesn't make the whole register unreadable"
   tab.visit("/")
   expect tab.texts(css(".who")) == ["Ann", "Ben", "Cal"]
 }
+
+test "Undo goes back 50 changes" {
+  set_time_limit(120s)
+  tab = open_tab("/courses")
+  for number in 1..=51 { add_course(tab, "A{number}") }
+  for _ in 0..50 { tab.click("Undo") }
+  expect tab.texts(css("td:first-child")).filter(it => it.starts_with("A")) == ["A1"]
+  expect tab.is_disabled("Undo")
+}

@@ -1,7 +1,7 @@
 // The steps that page tests share. A test's page opens on the sample firm, on 1 March 2027.
 import json
 import test_tabs { BrowserTab, css, open_tab, role, wait }
-import ./rules/fixtures { day }
+import ./rules/fixtures { add_visit, day }
 import ./rules/records { InstallerId, Register }
 import ./sample
 import ./saved { Saved }
@@ -14,6 +14,13 @@ pub type Staff = maya | tom | priya | callum | sofia | dev | hannah | gareth | z
 pub fn Staff.id(self) -> InstallerId { InstallerId(Int(self) + 1) }
 
 pub fn sample_firm() -> Register { sample.firm(day("2027-03-01")) }
+
+// Zara goes back to J-1082, which she fitted under Priya on 15 January at 10 Canal Side.
+pub fn firm_with_zaras_visit(date: Str, is_done: Bool = true) -> Register {
+  var firm = sample_firm()
+  add_visit(edit firm, 82, date, [Staff.zara.id()], supervisor: Staff.priya.id(), is_done: is_done)
+  firm
+}
 
 // A register as the browser or a backup has it.
 pub fn as_saved(register: Register) -> Text { json.encode(Saved { register }) }

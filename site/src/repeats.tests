@@ -3,8 +3,8 @@
 import messages
 import test_tabs { BrowserTab, css, open_tab, role, wait }
 import ./page_steps {
-  Staff, book, listed_repeats, open_with, pick, sample_firm, start_zaras_job, verdicts,
-  wren_standing,
+  Staff, book, book_visit, firm_with_zaras_visit, listed_repeats, open_with, pick, sample_firm,
+  start_zaras_job, store_firm, verdicts, wren_standing,
 }
 import ./rules/fixtures { add_visit, day }
 import ./rules/plain { Diary }
@@ -173,13 +173,45 @@ test "a visit counts for a trainee who hasn't yet been supervised on that job" w
 }
 
 test "a new job's form names the visit that it may repeat" with test_tabs {
-  var firm = sample_firm()
-  add_visit(edit firm, 82, "2027-03-01", [Staff.zara.id()], supervisor: Staff.priya.id())
-  tab = open_with(firm, "/installers/9")
+  tab = open_with(firm_with_zaras_visit("2027-03-01"), "/installers/9")
   tab.click("Add a supervised job")
   tab.type("Supervisor", "Priya Nair (approved)")
   tab.click("This job has been completed")
   expect tab.texts(css("dialog .alert")) == [
     "A fitter here has another supervised job on this model that day: J-1082, visit 2. This one won't count again for Zara Ahmed. If it's the same installation, keep only one.",
   ]
+}
+
+test "a new job on a follow-up's day adds nothing and isn't practice, unless it has its own site"
+    with test_tabs {
+  follow_up: List<Text> = [
+    "J-1082, visit 2",
+    "Practice only. Adds nothing toward a route: repeats J-1082",
+  ]
+  (site, standing, marks, others) = each<(Str, Str, Int, List<Text>)>(
+    ("", "In training needs 1 job", 3, ["J-1108", "Adds nothing toward a route: repeats J-1082"]),
+    ("5 Mill Lane", "Approved until 19 Aug 2027", 4, []),
+  )
+  store_firm(open_tab("/"), firm_with_zaras_visit("2027-02-20"))
+  tab = start_zaras_job("2027-02-20", "Priya Nair (approved)", site: site)
+  tab.click("Save")
+  expect wren_standing(tab) == standing and tab.count(css(".lane .dot")) == marks
+  expect listed_repeats(tab, "/installers/9") == follow_up + others
+}
+
+test "a booked follow-up is marked, and is drawn with the other bookings that aren't overdue"
+    with test_tabs {
+  tab = open_tab("/")
+  book_visit(tab, "J-1082", "2027-03-03")
+  expect listed_repeats(tab, "/installers/9")
+    == ["J-1082, visit 2", "Practice only. Will add nothing toward a route: repeats J-1082"]
+  book(tab, "Wren 7", "Zara", "2027-02-28", under: "Priya Nair (approved)")
+  tab.visit("/models/1")
+  tab.type("Days from today", "30")
+  expect tab.count(css(".supervision")) == 26 and tab.count(css(".is-void")) == 2
+  tab.click("Count bookings")
+  expect tab.count(css(".supervision")) == 29 and tab.count(css(".is-void")) == 3
+  link = "Priya Nair supervised Zara Ahmed on 3 Mar 2027. It adds nothing, since J-1082 counts."
+  expect tab.count(role(:img, link)) == 1
+  expect tab.count(css(`.supervision[aria-label*="28 Feb 2027"]`)) == 0
 }

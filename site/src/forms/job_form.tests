@@ -1,7 +1,8 @@
 import test_tabs { BrowserTab, css, open_tab, role, wait }
 import ../page_steps {
-  Staff, book_sofia_in_toms_place, book_visit, delete_job, open_job, open_with, pick,
-  record_hannahs_visit, sample_firm, start_visit, start_zaras_job, stored, verdicts, wren_standing,
+  Staff, book_sofia_in_toms_place, book_visit, delete_job, firm_with_zaras_visit, open_job,
+  open_with, pick, record_hannahs_visit, sample_firm, start_visit, start_zaras_job, store_firm,
+  stored, verdicts, wren_standing,
 }
 import ../rules/fixtures { add_job, add_visit, ann, ben, cal, day, small_firm }
 import ../rules/records { Job, Model }
@@ -103,6 +104,30 @@ test "a job is warned of just when it and another could count as one trainee's s
     warnings = tab.texts(css("dialog .alert"))
     expect warnings.size == Int(is_warned) and warnings.all(it => it.contains("that day: {other}."))
     tab.click("Cancel")
+  }
+}
+
+fn offered(tab: BrowserTab) -> List<Text> { tab.texts(css("[role=listbox] [role=option]")) }
+
+test "Fitters finds people by name, and offers each with their status for the model and the day" {
+  tab = open_tab("/jobs")
+  tab.click("Add job")
+  tab.type("Fitters", "Dev")
+  expect offered(tab) == ["Dev Patel"]
+  for (field, text, status) in [
+    ("Charger model", "Wren 7", "approved"),
+    ("Date", "2027-03-20", "certificate expired"),
+  ] {
+    tab.type(field, text)
+    tab.type("Fitters", "Dev")
+    expect offered(tab) == ["Dev Patel ({status})"]
+  }
+
+  pick(tab, "Fitters", "Dev")
+  expect tab.texts(css(".chip")) == ["Dev Patel ×"]
+  for text in ["Zed", "approved"] {
+    tab.type("Fitters", text)
+    expect tab.is_visible("No installer has that name.")
   }
 }
 
@@ -282,4 +307,19 @@ test "a visit doesn't move the next job's number, even to a job of another serie
   tab = open_with(firm, "/jobs")
   tab.click("Add job")
   expect tab.value("Job number") == "J-1108"
+}
+
+test "a fitter who'd be at one site twice is refused, with a word if that's on a visit's day" {
+  (date, message) = each(
+    ("2027-01-15", "That fitter already has this model at this site on this day."),
+    (
+      "2027-02-20",
+      "On the day of a return visit, a fitter would have this model at this site twice.",
+    ),
+  )
+  store_firm(open_tab("/"), firm_with_zaras_visit("2027-02-20"))
+  tab = start_zaras_job(date, "Nobody", site: "10 canal side")
+  tab.click("Save")
+  expect tab.texts(css("dialog .alert"))
+    == ["{message} If it's a second charger, say so in the site."]
 }

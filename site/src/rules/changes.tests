@@ -125,6 +125,14 @@ test "a visit or a correction that makes no sense is refused, with its own reaso
   panic("it was accepted")
 }
 
+test "a job that's moved onto its visit's day and another job's site is refused for the visit" {
+  var register = firm_with_visits()
+  register.jobs[3].fitters = [ben]
+  other = register.jobs[3]
+  moved = Job { ..register.jobs[0], day: other.day, site: other.site }
+  expect apply(register, :save(:job(moved)), none, day("2027-03-01")) fails Refusal.return_too_soon
+}
+
 test "a job can't be removed while it has return visits, nor someone who's only on one" {
   register = firm_with_visits()
   expect with_visits_after(:remove(:job(register.jobs[0]))) fails Refusal.has_returns

@@ -3,16 +3,20 @@ import codec
 import sha256
 import test_tabs { BrowserTab, css, open_tab, role, wait }
 import ../page_steps {
-  Staff, as_saved, backup_of, board_cells, book_sofia_in_toms_place, choose_backup, listed_repeats,
-  open_empty_register, open_with, open_with_dated_rules, record_hannahs_visit, sample_backup,
-  sample_firm, standing_on, start_own_register, store_firm, store_text, stored, verdicts,
+  Staff, as_saved, backup_of, board_cells, book_sofia_in_toms_place, choose_backup,
+  firm_with_zaras_visit, listed_repeats, open_empty_register, open_with, open_with_dated_rules,
+  record_hannahs_visit, sample_backup, sample_firm, standing_on, start_own_register, store_firm,
+  store_text, stored, verdicts,
 }
 import ../rules/fixtures {
   add_job, add_visit, ann, assessment, basics, ben, certify, day, small_firm,
 }
-import ../rules/records { Job }
+import ../rules/records { Job, Register }
 
 with test_tabs
+
+const invalid = "That file isn't a valid backup, so nothing was changed."
+const visit_refused = "{invalid} One of its return visits is refused."
 
 test "a backup restores the register in another browser" {
   tab = open_empty_register()
@@ -31,7 +35,7 @@ test "a file that isn't a backup, or that has a job twice, is turned away" {
     tab,
     if each(true, false) { "hello" } else { sample_backup().replace("J-1002", "J-1001") },
   )
-  expect tab.is_visible("That file isn't a valid backup, so nothing was changed.")
+  expect tab.is_visible(invalid)
   expect not tab.is_visible("Replace")
 }
 
@@ -165,7 +169,7 @@ test "Restore refuses dates that make no sense, and says why" {
   backup = backup_of(tab).replace(sound, spoiled)
   start_own_register(tab)
   choose_backup(tab, backup)
-  expect tab.is_visible("That file isn't a valid backup, so nothing was changed. {reason}")
+  expect tab.is_visible("{invalid} {reason}")
   expect not tab.is_visible("Replace") and board_cells(tab) == []
 }
 
@@ -242,22 +246,23 @@ test "Restore refuses the visits that a form would, and says why" {
   }
 
   visit = copy firm.jobs[108]
-  invalid = "That file isn't a valid backup, so nothing was changed."
-  refused = "{invalid} One of its return visits is refused."
   (spoiled, message) = each(
     (
       Job { ..visit, day: day("2027-03-03") },
-      "{refused} A return visit has to be after the job's own day.",
+      "{visit_refused} A return visit has to be after the job's own day.",
     ),
-    (Job { ..visit, day: day("2027-03-08") }, "{refused} A job can't have two visits on one day."),
-    (Job { ..visit, fitters: [] }, "{refused} Choose at least one fitter."),
+    (
+      Job { ..visit, day: day("2027-03-08") },
+      "{visit_refused} A job can't have two visits on one day.",
+    ),
+    (Job { ..visit, fitters: [] }, "{visit_refused} Choose at least one fitter."),
     (
       Job { ..visit, site: "" },
-      "{refused} A return visit has to have its job's number, model and site.",
+      "{visit_refused} A return visit has to have its job's number, model and site.",
     ),
     (
       Job { ..visit, return_to: 999 },
-      "{refused} This refers to a record that's no longer in the register.",
+      "{visit_refused} This refers to a record that's no longer in the register.",
     ),
     (
       Job { ..visit, day: day("2099-12-31").plus(1) },
@@ -297,4 +302,47 @@ test "a saved register or a backup that has a repeat opens, and counts it once" 
   expect listed_repeats(tab, "/installers/9")
     == ["J-1108", "Adds nothing toward a route: repeats J-1082"]
   expect tab.is_visible("The nearest route is “On the job”: 1 job to go.")
+}
+
+fn expect_refused(firm: Register, message: Str) {
+  tab = open_tab("/")
+  choose_backup(tab, as_saved(firm))
+  expect tab.is_visible(message) and not tab.is_visible("Replace")
+}
+
+// Adds a new job of Zara's at J-1082's site.
+fn add_job_at_canal_side(edit firm: Register, date: Str) {
+  firm.jobs.push(Job {
+    ..firm.jobs[81],
+    id: 200,
+    number: "J-1108",
+    day: day(date),
+    site: "10 canal side",
+  })
+}
+
+test "Restore only says that a fitter is at one site twice if that's on a visit's day" {
+  (date, message) = each<(Str, Text)>(
+    ("2027-01-15", invalid),
+    (
+      "2027-02-20",
+      "{visit_refused} On the day of a return visit, a fitter would have this model at this site twice. If it's a second charger, say so in the site.",
+    ),
+  )
+  var firm = firm_with_zaras_visit("2027-02-20")
+  add_job_at_canal_side(edit firm, date)
+  expect_refused(firm, message)
+}
+
+test "Restore doesn't blame a return visit if something else is wrong too" {
+  var firm = firm_with_zaras_visit("2027-01-15")
+  if each(true, false) { firm.jobs[107].fitters = [] }
+  match each(0..4) {
+    0 => firm.jobs[1].number = "J-1001"
+    1 => add_job_at_canal_side(edit firm, "2027-01-15")
+    2 => firm.jobs.push(Job { ..firm.jobs[0], id: 200, number: "J-1108", fitters: [] })
+    else => firm.jobs.push(Job { ..firm.jobs[0], number: "J-1108", site: "" })
+  }
+
+  expect_refused(firm, invalid)
 }

@@ -171,3 +171,10 @@ test "a model's pane has its past, current and coming limits, and is headed by t
   tab.click("Save")
   expect tab.texts(css(".limits li")).map(it => it.first_bytes(3)) == ["200", "90 ", "Nev"]
 }
+
+test "Courses needed says where to add a course that it can't find" {
+  tab = open_tab("/models/1")
+  tab.click(each("Edit On the job", "Change from a date: On the job"))
+  tab.type("Courses needed", "Zed")
+  expect tab.is_visible("No course has that name. Add it under Courses.")
+}

@@ -8,7 +8,7 @@ with test_tabs
 const missing = "A model that this view filters on can't be found in the register."
 
 fn tick(tab: BrowserTab, column: Str, labels: [Text]) {
-  tab.click("Filter by {column}")
+  tab.click(css(`button[aria-label^="Filter by"]`, showing: column))
   for label in labels { tab.click(role(:checkbox, label)) }
   tab.press("escape")
 }
@@ -153,4 +153,21 @@ test "a view of a model can be paged, and stays the current one" {
   tab.click("Next page")
   expect tab.texts(css(".job")).size == 25 and not tab.texts(css(".job")).has(first[0])
   expect tab.texts(css(".views [aria-current]")) == ["Mine"]
+}
+
+test "a view that's saved under a name that's taken replaces the old one" {
+  tab = save_wren_view()
+  tick(tab, "Model", ["Wren 7", "Kestrel 22"])
+  tab.click("Save this view")
+  tab.type("View name", " Mine ")
+  tab.click("Replace view")
+  expect tab.count(role(:link, "Mine")) == 1 and listed(tab, "Mine") == ["J-1100"]
+}
+
+// The page saves the second for an older view whose model's name it couldn't find.
+test "a model that can't be found is still warned of once another is ticked" {
+  tab = open_tab("/jobs?filter=model_id:{each("99", "none")},verdict:uncovered")
+  expect tab.texts(css(".job")) == [] and tab.is_visible(missing)
+  tick(tab, "Model", ["Kestrel 22"])
+  expect tab.texts(css(".job")) == ["J-1100"] and tab.is_visible(missing)
 }
