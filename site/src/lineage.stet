@@ -39,7 +39,7 @@ pub fn Lineage.new(ledger: Ledger, jobs: [Job], scale: Scale) -> Lineage {
         supervisor,
         trainee,
         counts: credit is some(it) and it.counts_toward_routes(),
-        repeats: credit?.repeats,
+        repeats: credit?.repeat?.original,
       })
     }
   }

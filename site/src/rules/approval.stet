@@ -4,6 +4,18 @@ import ./records { Certificate, Course, CourseId, Installer, JobId, Model, Route
 
 pub type Role = trainee | alone | supervisor
 
+// Why a trainee's supervised job adds nothing toward a route.
+pub type RepeatKind =
+  // It may be the same installation as another job that day, which counts.
+  | same_day
+  // It's a return visit to a job that they've already been supervised on.
+  | follow_up
+  // It's a new job that may be that day's follow-up, entered again.
+  | follow_up_again
+
+// `original` is the job that counts in its place.
+pub data Repeat { kind: RepeatKind, original: JobId }
+
 // A job that counts for someone. Every credit is practice, and a trainee's is a supervised job too,
 // unless it repeats one.
 pub data Credit {
@@ -13,32 +25,27 @@ pub data Credit {
   // The job's `site_key`.
   site: Text? = none,
   return_to: JobId? = none,
-  // The job that counts in its place.
-  repeats: JobId? = none,
-  // Whether that's because the trainee had already been supervised on an earlier visit.
-  is_follow_up: Bool = false,
+  repeat: Repeat? = none,
 }
 
-pub fn Credit.counts_toward_routes(self) -> Bool { @role == :trainee and @repeats is none }
+pub fn Credit.counts_toward_routes(self) -> Bool { @role == :trainee and @repeat is none }
 
-// Whether a trainee's job may be the same installation as one that already counts.
-pub fn Credit.is_repeat_of(self, other: Credit) -> Bool {
-  other.day == @day and other.counts_toward_routes() and (@site is none or @site == other.site)
+pub fn Credit.is_follow_up(self) -> Bool { @repeat?.kind is some(:follow_up) }
+
+// Whether it may be another of that day's jobs entered again, and so isn't even new practice.
+pub fn Credit.is_duplicate(self) -> Bool { @repeat?.kind is some(:same_day | :follow_up_again) }
+
+// The job that counts for this one, which is itself unless it's a repeat.
+pub fn Credit.original(self) -> JobId { @repeat?.original else @job }
+
+// Whether this is a later visit to a job that the trainee was supervised on in `other`.
+pub fn Credit.goes_back_to(self, other: Credit) -> Bool {
+  other.role == :trainee and other.day < @day and @return_to == (other.return_to else other.job)
 }
 
-// Whether a trainee's job goes back to one that they've been supervised on, or may be such a visit
-// that's been entered again as a new job.
-pub fn Credit.follows_up(self, other: Credit) -> Bool {
-  if @return_to is some(id) {
-    other.role == :trainee and other.day < @day and (other.return_to else other.job) == id
-  } else {
-    other.is_follow_up and other.day == @day and (@site is none or @site == other.site)
-  }
-}
-
-// Whether it repeats another of the same day, and so isn't even new practice.
-pub fn Credit.is_duplicate(self) -> Bool {
-  @repeats is not none and not (@is_follow_up and @return_to is not none)
+// Whether nothing in this job's day or site tells it from `other`.
+pub fn Credit.may_be_same_as(self, other: Credit) -> Bool {
+  other.day == @day and (@site is none or @site == other.site)
 }
 
 // Everything that an approval rests on.

@@ -180,7 +180,7 @@ test "a repeat, and a second site in a day, each come up in at least a tenth of 
       ledgers.flat_map(ledger => ledger.installers.map(it => ledger.credits_of(it.id).list()))
     days =
       histories.map(credits => credits.filter(it => it.counts_toward_routes()).map(it => it.day))
-    with_repeat += Int(histories.flatten().any(it => it.repeats is not none))
+    with_repeat += Int(histories.flatten().any(it => it.repeat is not none))
     with_second_site += Int(days.any(it => Set.of(it).size < it.size))
   }
 
@@ -193,8 +193,8 @@ test "a visit that counts, a follow-up and a new job that may be one each come u
     credits = Findings(random_firm(u32(seed)), random_firms.today).forecast
       .flat_map(ledger => ledger.installers.flat_map(it => ledger.credits_of(it.id).list()))
     with_counted += Int(credits.any(it => it.counts_toward_routes() and it.return_to is not none))
-    with_follow_up += Int(credits.any(it => it.is_follow_up and it.return_to is not none))
-    with_second_entry += Int(credits.any(it => it.is_follow_up and it.return_to is none))
+    with_follow_up += Int(credits.any(it => it.is_follow_up()))
+    with_second_entry += Int(credits.any(it => it.repeat?.kind is some(:follow_up_again)))
   }
 
   expect with_counted >= 20 and with_follow_up >= 20 and with_second_entry >= 20

@@ -39,6 +39,13 @@ pub proof fn supervised_job_counts(ledger: Ledger, jobs: [Job], job: Job, traine
   claim is_credited(ledger.credits_of(trainee), job)
 
   credits_come_from_jobs(ledger, jobs, trainee)
+  marks_credit_job(ledger.credits_of(trainee), job)
+}
+
+proof fn marks_credit_job(credits: [Credit], job: Job) {
+  require has_repeats_marked(credits)
+  require any it in credits { unmarked(it) == credit_from(job, :trainee) }
+  claim is_credited(credits, job)
 }
 
 pub spec fn is_credited(credits: [Credit], job: Job) -> Bool {
@@ -47,9 +54,9 @@ pub spec fn is_credited(credits: [Credit], job: Job) -> Bool {
       and credit.day == job.day
       and credit.role == :trainee
       and any it in credits {
-        it.job == (credit.repeats else job.id)
+        it.job == (credit.repeat?.original else job.id)
           and it.counts_toward_routes()
-          and if credit.is_follow_up {
+          and if repeats_earlier_day(credit) {
             it.day < job.day
               and credits.any(visit => visit.day == job.day and visit.return_to is not none)
           } else {

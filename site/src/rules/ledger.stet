@@ -1,6 +1,6 @@
 // Works out which jobs count for whom. Each job's verdict depends on who was approved that day, and
 // that depends on earlier jobs, so one pass in date order settles everything.
-import ./approval { Credit, Evidence, Role }
+import ./approval { Credit, Evidence, Repeat, Role }
 import ./days { Day }
 import ./records { Course, Installer, InstallerId, Job, JobId, Model, Register, Route }
 import ./standing
@@ -99,18 +99,24 @@ fn Ledger.add(edit self, person: InstallerId, credit: Credit) {
     other == person or @credits_of(other) == (old self).credits_of(other)
   }
 
-  (repeats, is_follow_up) = repeated_job(@credits_of(person), credit)
-  @credits.get_or_insert(person, []).push(Credit { ..credit, repeats, is_follow_up })
+  repeat = repeat_of(@credits_of(person), credit)
+  @credits.get_or_insert(person, []).push(Credit { ..credit, repeat })
 }
 
-// The job that counts in this one's place, and whether this one is a follow-up.
-fn repeated_job(earlier: [Credit], credit: Credit) -> (JobId?, Bool) {
-  if credit.role != :trainee { return (none, false) }
-  if earlier.first_where(it => credit.follows_up(it)) is some(it) {
-    return (it.repeats else it.job, true)
+// What a job repeats among someone's `earlier` ones, if anything.
+fn repeat_of(earlier: [Credit], credit: Credit) -> Repeat? {
+  if credit.role != :trainee { return none }
+  if credit.return_to is not none {
+    if earlier.first_where(it => credit.goes_back_to(it)) is some(visited) {
+      return Repeat { kind: :follow_up, original: visited.original() }
+    }
+  } else if earlier.first_where(it => credit.may_be_same_as(it) and it.is_follow_up())
+      is some(visit) {
+    return Repeat { kind: :follow_up_again, original: visit.original() }
   }
 
-  (earlier.first_where(it => credit.is_repeat_of(it))?.job, false)
+  counted = try earlier.first_where(it => credit.may_be_same_as(it) and it.counts_toward_routes())
+  Repeat { kind: :same_day, original: counted.job }
 }
 
 // How a job counts for someone, if it does at all. Only its credit says whether it's a repeat.

@@ -110,7 +110,10 @@ fn repeated_by(sites: [Str]) -> List<Int> {
   }
 
   if each(false, true) { firm.jobs.reverse() }
-  ledger_of(firm).credits_of(ben).sorted_by(it => Int(it.job)).map(it => Int(it.repeats else 0))
+  ledger_of(firm)
+    .credits_of(ben)
+    .sorted_by(it => Int(it.job))
+    .map(it => Int(it.repeat?.original else 0))
 }
 
 test "a day's jobs count once for each site that they name, or once if none names a site" {
@@ -130,12 +133,12 @@ test "a booking repeats a completed job, and not the reverse" {
     add_job(edit firm, "2027-01-05", [ben], supervisor: ann, is_done: is_done)
   }
 
-  expect ledger_of(firm).credits_of(ben).map(it => Int(it.repeats else 0)) == [0, 2]
+  expect ledger_of(firm).credits_of(ben).map(it => Int(it.repeat?.original else 0)) == [0, 2]
 }
 
 // What each of someone's jobs repeats, oldest first. 0 is for one that counts.
 fn repeats_for(firm: Register, person: InstallerId) -> List<Int> {
-  ledger_of(firm).credits_of(person).map(it => Int(it.repeats else 0))
+  ledger_of(firm).credits_of(person).map(it => Int(it.repeat?.original else 0))
 }
 
 test "a job counts once for each trainee, on the first visit when they're supervised" {

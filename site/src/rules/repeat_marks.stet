@@ -1,13 +1,14 @@
 // Shows that the credits that aren't marked as repeats are one for each installation.
 part of ledger
 
-spec fn unmarked(credit: Credit) -> Credit {
-  Credit { ..credit, repeats: none, is_follow_up: false }
-}
+spec fn unmarked(credit: Credit) -> Credit { Credit { ..credit, repeat: none } }
 
 spec fn marked(earlier: [Credit], credit: Credit) -> Credit {
-  (repeats, is_follow_up) = repeated_job(earlier, credit)
-  Credit { ..credit, repeats, is_follow_up }
+  Credit { ..credit, repeat: repeat_of(earlier, credit) }
+}
+
+spec fn repeats_earlier_day(credit: Credit) -> Bool {
+  credit.repeat?.kind is some(:follow_up | :follow_up_again)
 }
 
 // No two that count have the same day and site, and each repeat names one that counts in its place.
@@ -15,36 +16,42 @@ spec fn marked(earlier: [Credit], credit: Credit) -> Credit {
 spec fn has_repeats_marked(credits: [Credit]) -> Bool {
   credits.filter(it => it.counts_toward_routes()).all_distinct(it => (it.day, it.site))
     and (every credit in credits {
-      if credit.repeats is some(id) {
-        credit.role == :trainee and any it in credits { it.job == id and counts_for(it, credit) }
+      if credit.repeat is some(repeat) {
+        credit.role == :trainee
+          and any it in credits { it.job == repeat.original and counts_for(it, credit) }
       }
     })
     and has_follow_ups_marked(credits)
     and every credit in credits {
       if credit.counts_toward_routes() and credit.site is none {
         every it in credits {
-          it.role != :trainee or it.is_follow_up or it.day != credit.day or it.site is none
+          it.role != :trainee or repeats_earlier_day(it) or it.day != credit.day or it.site is none
         }
       }
     }
 }
 
 spec fn counts_for(one: Credit, repeat: Credit) -> Bool {
-  if not repeat.is_follow_up { return repeat.is_repeat_of(one) }
-  one.counts_toward_routes() and one.day < repeat.day
+  one.counts_toward_routes()
+    and if repeats_earlier_day(repeat) { one.day < repeat.day } else { repeat.may_be_same_as(one) }
 }
 
 spec fn has_follow_ups_marked(credits: [Credit]) -> Bool {
   every credit in credits {
-    credit.is_follow_up == should_be_follow_up(credits, credit)
-      and (credit.repeats is not none or not credit.is_follow_up)
+    credit.is_follow_up() == should_be_follow_up(credits, credit)
+      and (credit.repeat?.kind is some(:follow_up_again))
+        == should_be_follow_up_again(credits, credit)
   }
 }
 
 spec fn should_be_follow_up(credits: [Credit], credit: Credit) -> Bool {
-  credit.role == :trainee and any it in credits {
-    credit.follows_up(it) and (credit.return_to is not none or it.return_to is not none)
-  }
+  credit.role == :trainee and any it in credits { credit.goes_back_to(it) }
+}
+
+spec fn should_be_follow_up_again(credits: [Credit], credit: Credit) -> Bool {
+  credit.role == :trainee
+    and credit.return_to is none
+    and any it in credits { it.is_follow_up() and credit.may_be_same_as(it) }
 }
 
 proof fn marks_stay_right(credits: [Credit], credit: Credit) {
@@ -53,7 +60,7 @@ proof fn marks_stay_right(credits: [Credit], credit: Credit) {
   // A follow-up is entered before any new job that may be that same visit.
   require every it in credits {
     it.day <= credit.day
-      and not it.follows_up(Credit { ..credit, is_follow_up: credit.return_to is not none })
+      and not (credit.return_to is not none and it.return_to is none and it.may_be_same_as(credit))
   }
 
   require if credit.role == :trainee and credit.site is not none {
@@ -80,15 +87,15 @@ proof fn marks_match_follow_ups(credits: [Credit], supervised: [Job], day: Day) 
   claim every it in credits {
     every job in supervised {
       if unmarked(it) == credit_from(job, :trainee) {
-        it.is_follow_up == is_follow_up(supervised, job)
+        repeats_earlier_day(it) == is_follow_up(supervised, job)
       }
     }
   }
 
   prove every it in credits {
     every job in supervised {
-      if unmarked(it) == credit_from(job, :trainee) and job.return_to is not none {
-        it.is_follow_up == goes_back(supervised, job)
+      if unmarked(it) == credit_from(job, :trainee) {
+        it.is_follow_up() == goes_back(supervised, job)
       }
     }
   }
@@ -97,7 +104,7 @@ proof fn marks_match_follow_ups(credits: [Credit], supervised: [Job], day: Day) 
 proof fn marks_count_installations(credits: [Credit], supervised: [Job], day: Day) {
   require has_repeats_marked(credits) and every job in supervised { job.site_key() returns _ }
   require every it in credits {
-    if it.role == :trainee and not it.is_follow_up and it.day < day {
+    if it.role == :trainee and not repeats_earlier_day(it) and it.day < day {
       any job in supervised { job.day == it.day and job.site_key() == it.site }
     }
   }
@@ -105,7 +112,7 @@ proof fn marks_count_installations(credits: [Credit], supervised: [Job], day: Da
   require every job in supervised {
     job.day < day and any it in credits {
       it.role == :trainee
-        and not it.is_follow_up
+        and not repeats_earlier_day(it)
         and job.day == it.day
         and job.site_key() == it.site
     }

@@ -27,10 +27,10 @@ view HowItCounts(id: JobId, person: InstallerId) {
   ledgers = if is_completed { office.findings.recorded } else { office.findings.forecast }
   credit = ledger_for(ledgers, job.model).credit_for(job, person)
 
-  if credit is some(it) and it.repeats is some(original) {
+  if credit is some(it) and it.repeat is some(repeat) {
     <small class="counts warning">
-      if not it.is_duplicate() { "Practice only. " }
-      "{if is_completed { "Adds" } else { "Will add" }} nothing toward a route: repeats {words.job(office.register, original)}"
+      if repeat.kind == :follow_up { "Practice only. " }
+      "{if is_completed { "Adds" } else { "Will add" }} nothing toward a route: repeats {words.job(office.register, repeat.original)}"
     </small>
   } else if not is_completed {
     return
