@@ -24,7 +24,7 @@ test "a job can't be entered twice, under its own number or another" {
     ..again,
     number: "J2",
     site: "1 mill lane ",
-  }))) fails Refusal.repeated_visit
+  }))) fails Refusal.twice_at_site
 
   expect after(:save(:job(Job { ..again, number: "J2", site: "1 Mill Lane, garage" }))).jobs.size
     == 2
@@ -113,8 +113,8 @@ test "a visit or a correction that makes no sense is refused, with its own reaso
     (Job { ..visit, fitters: [] }, Refusal.no_fitter),
     (Job { ..visit, supervisor: ben }, Refusal.listed_twice),
     (Job { ..visit, day: day("2027-03-02"), is_done: true }, Refusal.done_in_future),
-    (Job { ..job, site: other.site }, Refusal.repeated_on_return),
-    (Job { ..other, site: job.site }, Refusal.repeated_on_return),
+    (Job { ..job, site: other.site }, Refusal.twice_on_visit_day),
+    (Job { ..other, site: job.site }, Refusal.twice_on_visit_day),
     (Job { ..other, number: job.number }, Refusal.repeated_number),
   )
   _ = with_visits_after(:save(:job(saved))) catch refusal {

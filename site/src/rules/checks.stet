@@ -9,7 +9,7 @@ pub table Refusal      | message: Str {
   repeated_id          | "Two records have the same id."
   repeated_name        | "That name is already in the register."
   repeated_number      | "That job number is already in the register, and a job only counts once."
-  repeated_visit       | "That fitter already has this model at this site on this day. If it's a second charger, say so in the site."
+  twice_at_site        | "That fitter already has this model at this site on this day. If it's a second charger, say so in the site."
   missing_record       | "This refers to a record that's no longer in the register."
   out_of_date          | "This record has been changed or deleted since the form was opened. Cancel, and open it again."
   has_jobs             | "There are jobs that name this record, so it has to stay."
@@ -29,7 +29,7 @@ pub table Refusal      | message: Str {
   return_too_soon      | "A return visit has to be after the job's own day."
   returns_on_one_day   | "A job can't have two visits on one day."
   return_differs       | "A return visit has to have its job's number, model and site."
-  repeated_on_return   | "On the day of a return visit, a fitter would have this model at this site twice. If it's a second charger, say so in the site."
+  twice_on_visit_day   | "On the day of a return visit, a fitter would have this model at this site twice. If it's a second charger, say so in the site."
   has_returns          | "This job has return visits, so it has to stay until they're deleted."
   no_fitter            | "Choose at least one fitter."
   listed_twice         | "Nobody can be on a job twice, so the supervisor can't be a fitter too."
@@ -69,11 +69,11 @@ pub fn check(register: Register) fails Refusal {
   numbers = register.jobs.filter(it => it.return_to is none).map(it => unicode.name_key(it.number))
   if not are_distinct(numbers) { fail Refusal.repeated_number }
 
-  check_returns(register.jobs)
-  check_visits(register.jobs) catch _ {
+  check_return_visits(register.jobs)
+  check_sites(register.jobs) catch _ {
     // The clash may be on a day that the form isn't showing.
-    check_visits(register.jobs.filter(it => it.return_to is none))
-    fail Refusal.repeated_on_return
+    check_sites(register.jobs.filter(it => it.return_to is none))
+    fail Refusal.twice_on_visit_day
   }
 
   check_days(register)
@@ -168,9 +168,9 @@ fn check_job(register: Register, job: Job) {
   }
 }
 
-fn check_returns(jobs: [Job]) {
+fn check_return_visits(jobs: [Job]) {
   proved require has_no_repeats(jobs.map(it => it.id))
-  claim succeeds == has_valid_returns(jobs)
+  claim succeeds == has_valid_return_visits(jobs)
 
   visits = jobs.filter(it => it.return_to is not none)
   if visits.is_empty() { return }
@@ -188,18 +188,18 @@ fn check_returns(jobs: [Job]) {
 }
 
 // One installation that's entered under two numbers would otherwise count twice.
-fn check_visits(jobs: [Job]) {
+fn check_sites(jobs: [Job]) {
   proved require every job in jobs { has_no_repeats(job.fitters) }
-  claim succeeds == has_no_repeated_visit(jobs)
+  claim succeeds == has_nobody_twice_at_site(jobs)
 
-  visits = jobs
+  attendances = jobs
     .filter(job => not job.site.is_blank())
     .flat_map(
       job => job.fitters.map(fitter => (fitter, job.day, job.model, unicode.name_key(job.site)))
     )
-  prove visits == all_visits(jobs)
-  proof visits_repeat_when_jobs_do(jobs)
-  if not are_distinct(visits) { fail Refusal.repeated_visit }
+  prove attendances == all_attendances(jobs)
+  proof attendances_repeat_when_jobs_do(jobs)
+  if not are_distinct(attendances) { fail Refusal.twice_at_site }
 }
 
 // The other supervised jobs that may be this same installation. A site can be left blank or spelled

@@ -15,8 +15,8 @@ pub spec fn is_valid(register: Register) -> Bool {
     and register.models.all(it => has_valid_routes(register, it) and has_valid_limits(it))
     and register.installers.all(it => has_valid_certificates(register, it))
     and register.jobs.all(it => is_valid_job(register, it))
-    and has_valid_returns(register.jobs)
-    and has_no_repeated_visit(register.jobs)
+    and has_valid_return_visits(register.jobs)
+    and has_nobody_twice_at_site(register.jobs)
     and has_readable_days(register)
 }
 
@@ -95,7 +95,7 @@ spec fn is_valid_job(register: Register, job: Job) -> Bool {
 }
 
 // Each return visit comes after its job and has its number, model and site, and a day to itself.
-spec fn has_valid_returns(jobs: [Job]) -> Bool {
+spec fn has_valid_return_visits(jobs: [Job]) -> Bool {
   has_no_repeats(jobs.filter(it => it.return_to is not none).map(it => (it.return_to, it.day)))
     and every visit in jobs {
       visit.return_to is none or any job in jobs {
@@ -107,13 +107,14 @@ spec fn has_valid_returns(jobs: [Job]) -> Bool {
     }
 }
 
-spec fn has_no_repeated_visit(jobs: [Job]) -> Bool {
+spec fn has_nobody_twice_at_site(jobs: [Job]) -> Bool {
   every later in 0..jobs.size {
-    every at in 0..later { not is_same_visit(jobs[at], jobs[later]) }
+    every at in 0..later { not share_an_attendance(jobs[at], jobs[later]) }
   }
 }
 
-spec fn is_same_visit(one: Job, other: Job) -> Bool {
+// An attendance is one fitter at one named site, for one model on one day.
+spec fn share_an_attendance(one: Job, other: Job) -> Bool {
   one.day == other.day
     and one.model == other.model
     and not one.site.is_blank()
@@ -142,38 +143,39 @@ pub spec fn is_later_visit(visit: Job, earlier: Job) -> Bool {
   earlier.day < visit.day and visit.return_to == (earlier.return_to else earlier.id)
 }
 
-// The rest of this file shows that `check_visits`, which compares keys, finds just the repeats.
-spec fn all_visits(jobs: [Job]) -> List<(InstallerId, Day, ModelId, Text)> {
-  jobs.filter(job => not job.site.is_blank()).flat_map(job => visits_of(job))
+// The rest of this file shows that `check_sites`, which compares keys, finds just the repeats.
+spec fn all_attendances(jobs: [Job]) -> List<(InstallerId, Day, ModelId, Text)> {
+  jobs.filter(job => not job.site.is_blank()).flat_map(job => attendances_of(job))
 }
 
-spec fn visits_of(job: Job) -> List<(InstallerId, Day, ModelId, Text)> {
+spec fn attendances_of(job: Job) -> List<(InstallerId, Day, ModelId, Text)> {
   job.fitters.map(fitter => (fitter, job.day, job.model, unicode.name_key(job.site)))
 }
 
-proof fn visits_repeat_when_jobs_do(jobs: [Job]) {
+proof fn attendances_repeat_when_jobs_do(jobs: [Job]) {
   require every job in jobs { has_no_repeats(job.fitters) }
-  claim has_no_repeats(all_visits(jobs)) == has_no_repeated_visit(jobs)
+  claim has_no_repeats(all_attendances(jobs)) == has_nobody_twice_at_site(jobs)
 
   if jobs.last() is some(last) {
     earlier = jobs[..jobs.size - 1]
-    visits_repeat_when_jobs_do(earlier)
-    prove has_no_repeated_visit(jobs)
-      == (has_no_repeated_visit(earlier) and not earlier.any(it => is_same_visit(it, last)))
+    attendances_repeat_when_jobs_do(earlier)
+    prove has_nobody_twice_at_site(jobs)
+      == (has_nobody_twice_at_site(earlier)
+        and not earlier.any(it => share_an_attendance(it, last)))
     if not last.site.is_blank() {
-      prove all_visits(jobs) == all_visits(earlier) + visits_of(last)
-      shared_visit(earlier, last)
+      prove all_attendances(jobs) == all_attendances(earlier) + attendances_of(last)
+      shared_attendance(earlier, last)
     }
   }
 }
 
-proof fn shared_visit(earlier: [Job], last: Job) {
+proof fn shared_attendance(earlier: [Job], last: Job) {
   require not last.site.is_blank()
-  claim visits_of(last).any(it => all_visits(earlier).has(it))
-    == earlier.any(it => is_same_visit(it, last))
+  claim attendances_of(last).any(it => all_attendances(earlier).has(it))
+    == earlier.any(it => share_an_attendance(it, last))
 
   prove every job in earlier {
-    is_same_visit(job, last)
-      == (not job.site.is_blank() and visits_of(last).any(it => visits_of(job).has(it)))
+    share_an_attendance(job, last)
+      == (not job.site.is_blank() and attendances_of(last).any(it => attendances_of(job).has(it)))
   }
 }
