@@ -26,8 +26,7 @@ claim before office.store(next, _) {
     or (dialog.confirm returned true
       and (sample.firm returned (next.register)
         or next.register == Register()
-        or (saved.from_text returned some(next)
-          and changes.future_records(next.register, _) returned [])))
+        or (saved.read returned (next) and changes.future_records(next.register, _) returned [])))
 }
 
 // Nor is one stored without a look at what's in the browser. Text that can't be read is only

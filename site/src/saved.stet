@@ -1,7 +1,8 @@
 // All that the page keeps about a firm.
 import json { Json }
 import ./effects { Effect }
-import ./rules/checks
+import ./rules/checks { Fault }
+import ./rules/days { Day }
 import ./rules/records { Register }
 
 // A browser only has a few megabytes for a site, and the register needs most of them.
@@ -25,33 +26,40 @@ pub fn Saved.after(self, register: Register, entry: Entry) -> Saved {
   Saved { register, is_sample: @is_sample, history }
 }
 
+// Why text isn't a saved register.
+pub type Problem = not_a_register | unreadable_date | refused(Fault)
+
 // Text may have been edited by hand, so it's checked as after any change. Its dates aren't held
 // against today's here, or a wrong clock would hide the saved register. Restore does that itself.
-pub fn from_text(text: Str) -> Saved? {
-  claim if result is some(it) { checks.is_valid(it.register) }
+pub fn read(text: Str) -> Saved fails Problem {
+  claim if succeeds { checks.is_valid(result.register) }
 
-  found = try json.try_decode<Saved>(text)
-  checks.check(found.register) catch _ { return none }
+  // `decode` would skip a byte-order mark. The page saves none, and a file's has already gone.
+  if text.starts_with("\u{feff}") { fail Problem.not_a_register }
+  found = json.decode<Saved>(text) catch error {
+    // When a type turns a value down, the reason is that type's `misfit`.
+    if "{error.reason}" == Day.misfit { fail Problem.unreadable_date }
+    fail Problem.not_a_register
+  }
+
+  if checks.main_fault(found.register) is some(fault) { fail Problem.refused(fault) }
   found
 }
 
-// What's wrong with the dates or the return visits in text that `from_text` turned away, if that
-// was why.
-pub fn problem(text: Str) -> Text? {
-  found = json.decode<Saved>(text) catch error {
-    is_date = "{error.reason}".contains("1980 to 2099")
-    return if is_date { some("Every date has to be from 1980 to 2099.") } else { none }
+// What Restore tells the office, beyond that the file isn't a valid backup.
+pub fn Problem.reason(self) -> Text? {
+  match self {
+    :unreadable_date => "Every date has to be from 1980 to 2099."
+    :refused(fault) if fault.is_in_visit =>
+      "One of its return visits is refused. {fault.refusal.message}"
+    :refused(fault) if fault.refusal.restore_gives => "{fault.refusal.message}"
+    :refused(_) | :not_a_register => none
   }
+}
 
-  checks.check(found.register) catch refusal {
-    if refusal is :closes_before_open | :keeping_too_short | :overlapping_routes | :repeated_limit {
-      return "{refusal.message}"
-    }
+// The same as `read`, for the browser's own copy, where no reason is given.
+pub fn from_text(text: Str) -> Saved? {
+  claim if result is some(it) { checks.is_valid(it.register) }
 
-    jobs = found.register.jobs.filter(it => it.return_to is none)
-    checks.check(Register { ..found.register, jobs }) catch _ { return none }
-    return "One of its return visits is refused. {refusal.message}"
-  }
-
-  none
+  read(text) catch _ { return none }
 }

@@ -1,4 +1,3 @@
-import ./rules/days { Day }
 import ./rules/fixtures { add_job, ann, basics, certify, day, small_firm }
 import ./rules/records { LimitChange }
 
@@ -35,4 +34,8 @@ test "a register with any date is either refused or read back as it was" (date: 
 
 test "the check and the reader agree at each end of the range of dates" {
   expect_check_to_match_reading(day(each("1980-01-01", "2099-12-31")).plus(each(-1, 0, 1)))
+}
+
+test "saved text that begins with a byte-order mark isn't read" {
+  expect from_text("\u{feff}" + json.encode(Saved { register: small_firm() })) is none
 }

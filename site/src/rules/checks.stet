@@ -3,37 +3,46 @@ import unicode
 import ./days { Day }
 import ./records { Installer, InstallerId, Job, Model, ModelId, Register, Route }
 
+part check_stages
 part validity
 
-pub table Refusal      | message: Str {
-  repeated_id          | "Two records have the same id."
-  repeated_name        | "That name is already in the register."
-  repeated_number      | "That job number is already in the register, and a job only counts once."
-  twice_at_site        | "That fitter already has this model at this site on this day. If it's a second charger, say so in the site."
-  missing_record       | "This refers to a record that's no longer in the register."
-  out_of_date          | "This record has been changed or deleted since the form was opened. Cancel, and open it again."
-  has_jobs             | "There are jobs that name this record, so it has to stay."
-  course_in_use        | "A route or a certificate names this course, so it has to stay."
-  expires_before_issue | "A certificate can't expire before it's issued."
-  issued_in_future     | "A certificate can't be issued in the future."
-  done_in_future       | "A job can't be completed in the future. Book it instead."
-  date_out_of_range    | "Every date has to be from 1980 to 2099. Check this computer's date."
-  empty_route          | "A route needs a course or a supervised job, or it would approve everyone."
-  rule_out_of_range    | "A route's or a limit's dates have to be from 1980 to 2099."
-  closes_before_open   | "A route's last day can't be before its first."
-  revised_too_soon     | "The route's last day would be before its first. Choose a later date, or edit the route to correct all its days."
-  already_closed       | "This route already has a last day, so it can't be changed from a date."
-  keeping_too_short    | "Keeping can't end before the route's last day."
-  overlapping_routes   | "Two routes with the same name can't be open on the same day."
-  repeated_limit       | "A model can't have two practice limits from the same date."
-  return_too_soon      | "A return visit has to be after the job's own day."
-  returns_on_one_day   | "A job can't have two visits on one day."
-  return_differs       | "A return visit has to have its job's number, model and site."
-  twice_on_visit_day   | "On the day of a return visit, a fitter would have this model at this site twice. If it's a second charger, say so in the site."
-  has_returns          | "This job has return visits, so it has to stay until they're deleted."
-  no_fitter            | "Choose at least one fitter."
-  listed_twice         | "Nobody can be on a job twice, so the supervisor can't be a fitter too."
+// A form gives any of these messages, and most are worded for the record that it shows. So Restore
+// only gives those that are marked, unless a return visit is to blame (`Problem.reason`).
+pub table Refusal      | restore_gives: Bool | message: Str {
+  repeated_id          | false               | "Two records have the same id."
+  repeated_name        | false               | "That name is already in the register."
+  repeated_number      | false               | "That job number is already in the register, and a job only counts once."
+  twice_at_site        | false               | "That fitter already has this model at this site on this day. If it's a second charger, say so in the site."
+  missing_record       | false               | "This refers to a record that's no longer in the register."
+  out_of_date          | false               | "This record has been changed or deleted since the form was opened. Cancel, and open it again."
+  has_jobs             | false               | "There are jobs that name this record, so it has to stay."
+  course_in_use        | false               | "A route or a certificate names this course, so it has to stay."
+  expires_before_issue | false               | "A certificate can't expire before it's issued."
+  issued_in_future     | false               | "A certificate can't be issued in the future."
+  done_in_future       | false               | "A job can't be completed in the future. Book it instead."
+  date_out_of_range    | false               | "Every date has to be from 1980 to 2099. Check this computer's date."
+  empty_route          | false               | "A route needs a course or a supervised job, or it would approve everyone."
+  rule_out_of_range    | false               | "A route's or a limit's dates have to be from 1980 to 2099."
+  closes_before_open   | true                | "A route's last day can't be before its first."
+  revised_too_soon     | false               | "The route's last day would be before its first. Choose a later date, or edit the route to correct all its days."
+  already_closed       | false               | "This route already has a last day, so it can't be changed from a date."
+  keeping_too_short    | true                | "Keeping can't end before the route's last day."
+  overlapping_routes   | true                | "Two routes with the same name can't be open on the same day."
+  repeated_limit       | true                | "A model can't have two practice limits from the same date."
+  return_too_soon      | false               | "A return visit has to be after the job's own day."
+  returns_on_one_day   | false               | "A job can't have two visits on one day."
+  return_differs       | false               | "A return visit has to have its job's number, model and site."
+  twice_on_visit_day   | false               | "On the day of a return visit, a fitter would have this model at this site twice. If it's a second charger, say so in the site."
+  has_returns          | false               | "This job has return visits, so it has to stay until they're deleted."
+  no_fitter            | false               | "Choose at least one fitter."
+  listed_twice         | false               | "Nobody can be on a job twice, so the supervisor can't be a fitter too."
 }
+
+// Something that's wrong with a register, and whether it's down to a return visit.
+pub data Fault { refusal: Refusal, is_in_visit: Bool = false }
+
+// The parts of the check. A change is refused for the first that finds a fault.
+type Stage = records | return_visits | sites | days
 
 pub fn check(register: Register) fails Refusal {
   claim succeeds == is_valid(register)
@@ -41,6 +50,40 @@ pub fn check(register: Register) fails Refusal {
     every job in register.jobs { register.jobs.count(it => it.id == job.id) <= 1 }
   }
 
+  proof stages_make_whole_check(register)
+  for at, stage in Stage.all {
+    invariant Stage.all[..at].all(it => passes(register, it))
+
+    if fault_at(register, stage) is some(fault) { fail fault.refusal }
+  }
+}
+
+// The same check for a register that may have any number of faults, as a backup may. A return visit
+// is only blamed if nothing else is wrong.
+pub fn main_fault(register: Register) -> Fault? {
+  claim (result is none) == is_valid(register)
+
+  proof stages_make_whole_check(register)
+  Stage.all.filter_map(stage => fault_at(register, stage)).min_by(it => it.is_in_visit)
+}
+
+fn fault_at(register: Register, stage: Stage) -> Fault? {
+  claim (result is none) == passes(register, stage)
+
+  match stage {
+    :records => check_records(register) catch refusal { return Fault { refusal } }
+    :return_visits => check_return_visits(register) catch refusal {
+      return Fault { refusal, is_in_visit: true }
+    }
+    :sites => return site_fault(register.jobs)
+    :days => check_days(register) catch refusal { return Fault { refusal } }
+  }
+
+  none
+}
+
+// Every record but the return visits.
+fn check_records(register: Register) {
   check_list(register.courses, it => it.id, it => it.name)
   check_list(register.models, it => it.id, it => it.name)
   check_list(register.installers, it => it.id, it => it.name)
@@ -59,24 +102,10 @@ pub fn check(register: Register) fails Refusal {
     check_certificates(register, installer)
   }
 
-  for at, job in register.jobs {
-    invariant register.jobs[..at].all(it => is_valid_job(register, it))
-
-    check_job(register, job)
-  }
-
-  if not are_distinct(register.jobs.map(job => job.id)) { fail Refusal.repeated_id }
-  numbers = register.jobs.filter(it => it.return_to is none).map(it => unicode.name_key(it.number))
-  if not are_distinct(numbers) { fail Refusal.repeated_number }
-
-  check_return_visits(register.jobs)
-  check_sites(register.jobs) catch _ {
-    // The clash may be on a day that the form isn't showing.
-    check_sites(register.jobs.filter(it => it.return_to is none))
-    fail Refusal.twice_on_visit_day
-  }
-
-  check_days(register)
+  jobs = register.jobs.filter(it => it.return_to is none)
+  check_jobs(register, jobs)
+  if not are_distinct(jobs.map(it => it.id)) { fail Refusal.repeated_id }
+  if not are_distinct(jobs.map(it => unicode.name_key(it.number))) { fail Refusal.repeated_number }
 }
 
 fn check_days(register: Register) {
@@ -154,6 +183,16 @@ fn check_certificates(register: Register, installer: Installer) {
   }
 }
 
+fn check_jobs(register: Register, jobs: [Job]) {
+  claim succeeds == jobs.all(it => is_valid_job(register, it))
+
+  for at, job in jobs {
+    invariant jobs[..at].all(it => is_valid_job(register, it))
+
+    check_job(register, job)
+  }
+}
+
 fn check_job(register: Register, job: Job) {
   claim succeeds == is_valid_job(register, job)
 
@@ -168,14 +207,13 @@ fn check_job(register: Register, job: Job) {
   }
 }
 
-fn check_return_visits(jobs: [Job]) {
-  proved require has_no_repeats(jobs.map(it => it.id))
-  claim succeeds == has_valid_return_visits(jobs)
-
-  visits = jobs.filter(it => it.return_to is not none)
+fn check_return_visits(register: Register) {
+  visits = register.jobs.filter(it => it.return_to is not none)
   if visits.is_empty() { return }
 
-  by_id = Map.of(jobs, it => (it.id, copy it))
+  check_jobs(register, visits)
+  if not are_distinct(register.jobs.map(it => it.id)) { fail Refusal.repeated_id }
+  by_id = Map.of(register.jobs, it => (it.id, copy it))
   for visit in visits {
     job = by_id.get(visit.return_to else panic("it's a return visit"))
       else fail Refusal.missing_record
@@ -187,19 +225,27 @@ fn check_return_visits(jobs: [Job]) {
   if not are_distinct(visits.map(it => (it.return_to, it.day))) { fail Refusal.returns_on_one_day }
 }
 
-// One installation that's entered under two numbers would otherwise count twice.
-fn check_sites(jobs: [Job]) {
-  proved require every job in jobs { has_no_repeats(job.fitters) }
-  claim succeeds == has_nobody_twice_at_site(jobs)
+// One installation that's entered under two numbers would otherwise count twice. A clash with a
+// return visit has its own refusal, since it may be on a day that the form isn't showing.
+fn site_fault(jobs: [Job]) -> Fault? {
+  claim (result is none) == has_no_repeats(all_attendances(jobs))
 
-  attendances = jobs
+  on_jobs = attendances(jobs.filter(it => it.return_to is none))
+  on_visits = attendances(jobs.filter(it => it.return_to is not none))
+  proof visits_may_come_last(jobs)
+  at = try first_repeat(on_jobs + on_visits)
+  if at < on_jobs.size { return Fault { refusal: :twice_at_site } }
+  Fault { refusal: :twice_on_visit_day, is_in_visit: true }
+}
+
+fn attendances(jobs: [Job]) -> List<(InstallerId, Day, ModelId, Text)> {
+  claim result == all_attendances(jobs)
+
+  jobs
     .filter(job => not job.site.is_blank())
     .flat_map(
       job => job.fitters.map(fitter => (fitter, job.day, job.model, unicode.name_key(job.site)))
     )
-  prove attendances == all_attendances(jobs)
-  proof attendances_repeat_when_jobs_do(jobs)
-  if not are_distinct(attendances) { fail Refusal.twice_at_site }
 }
 
 // The other supervised jobs that may be this same installation. A site can be left blank or spelled
@@ -220,13 +266,23 @@ fn are_distinct<K: Key + Copy + Owned>(keys: [K]) -> Bool {
     every it in keys { keys.count(other => other == it) <= 1 }
   }
 
+  first_repeat(keys) is none
+}
+
+// The position of the first key that's the same as an earlier one.
+fn first_repeat<K: Key + Copy + Owned>(keys: [K]) -> Int? {
+  claim (result is none) == has_no_repeats(keys)
+  claim if result is none {
+    every it in keys { keys.count(other => other == it) <= 1 }
+  }
+
   var seen = Set<K>()
   for at, it in keys {
     invariant every other: K { seen.has(other) == keys[..at].has(other) }
 
-    if seen.has(it) { return false }
+    if seen.has(it) { return at }
     seen.add(it)
   }
 
-  true
+  none
 }

@@ -123,7 +123,7 @@ spec fn share_an_attendance(one: Job, other: Job) -> Bool {
     and any fitter in one.fitters { other.fitters.has(fitter) }
 }
 
-spec fn has_no_repeats<K: Key + Copy + Owned>(keys: [K]) -> Bool {
+spec fn has_no_repeats<K: Exact>(keys: [K]) -> Bool {
   every later in 0..keys.size {
     every at in 0..later { keys[at] != keys[later] }
   }
@@ -143,7 +143,8 @@ pub spec fn is_later_visit(visit: Job, earlier: Job) -> Bool {
   earlier.day < visit.day and visit.return_to == (earlier.return_to else earlier.id)
 }
 
-// The rest of this file shows that `check_sites`, which compares keys, finds just the repeats.
+// The rest of this file shows that comparing attendances, as `site_fault` does, finds just the
+// repeats.
 spec fn all_attendances(jobs: [Job]) -> List<(InstallerId, Day, ModelId, Text)> {
   jobs.filter(job => not job.site.is_blank()).flat_map(job => attendances_of(job))
 }

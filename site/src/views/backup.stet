@@ -88,8 +88,8 @@ action restore(file: File) {
   skip if running
 
   text = await Files.read_text(file) else ""
-  found = saved.from_text(text) else {
-    reason = saved.problem(text).map(it => " {it}") else ""
+  found = saved.read(text) catch problem {
+    reason = problem.reason().map(it => " {it}") else ""
     toasts.show("That file isn't a valid backup, so nothing was changed.{reason}", kind: :error)
     return
   }

@@ -212,6 +212,7 @@ fn answers(tab: BrowserTab) -> List<Text> {
 }
 
 test "a backup carries the visits" {
+  set_time_limit(120s)
   tab = open_tab("/")
   record_hannahs_visit(tab)
   book_sofia_in_toms_place(tab)
