@@ -1,18 +1,17 @@
 import icons { Icon }
-import widgets/combobox { Option }
 import ../calendar
 import ../office
 import ../repeats
 import ../rules/changes { Record }
 import ../rules/days { Day }
-import ../rules/records { Installer, InstallerId, Job, JobId }
+import ../rules/records { InstallerId, Job, JobId }
 import ../rules/standing
 import ../words
 import ./editor
 import ./entries { DateField, Entry }
 import ./job_fields { JobFields }
 import ./name_field { NameField }
-import ./picking { is_offered, is_unpicked }
+import ./picker { Choice, Picker, is_unpicked }
 import ./record_dialog { RecordDialog }
 
 pub fn blank() -> JobFields {
@@ -50,7 +49,7 @@ pub view JobForm(start: JobFields) {
       <select value={edit @fields.supervisor}>
         <option value="">"Nobody"</option>
         for it in office.installers_by_name {
-          <option value="{it.id}">{with_status(it, @shown)}</option>
+          <option value="{it.id}">{with_status(it.id, it.name, @shown)}</option>
         }
       </select>
     </label>
@@ -112,27 +111,21 @@ view RepeatWarning(job: Job) {
 }
 
 view Fitters(edit fitters: List<InstallerId>, edit search: Text, fields: JobFields) {
-  live matches = office.installers_by_name.filter(it => is_offered(it.name, @search))
-  live chosen =
-    @fitters.map(id => Option { value: "{id}", label: words.person(office.register, id) })
-
-  <div class="picker" class.unpicked={is_unpicked(@search)}>
-    <label for="fitters">"Fitters"</label>
-    <combobox.MultiSelect
-      id="fitters"
-      chosen={@chosen}
-      no_options="No installer has that name."
-      options={@matches.map(it => Option { value: "{it.id}", label: with_status(it, fields) })}
-      on.search={@search = value}
-      on.change={@fitters = value.filter_map(it => some(InstallerId(try it.value.to_int())))}
-    />
-  </div>
+  <Picker
+    id="fitters"
+    label="Fitters"
+    no_match="No installer has that name."
+    choices={office.installers_by_name.map(it => Choice { id: it.id, name: it.name })}
+    describe={it => with_status(it.id, it.name, fields)}
+    name_of={id => words.person(office.register, id)}
+    chosen={edit @fitters}
+    search={edit @search}
+  />
 }
 
 // A name, with that person's status for the job's model on the job's day once those are known.
-fn with_status(installer: Installer, fields: JobFields) -> Text {
-  ledger = office.findings.recorded.first_where(it => it.model.id == fields.model)
-    else return installer.name
-  day = fields.day.required() else return installer.name
-  "{installer.name} ({standing.status_on(ledger.evidence(installer.id), day).label.lower_ascii()})"
+fn with_status(person: InstallerId, name: Text, fields: JobFields) -> Text {
+  ledger = office.findings.recorded.first_where(it => it.model.id == fields.model) else return name
+  day = fields.day.required() else return name
+  "{name} ({standing.status_on(ledger.evidence(person), day).label.lower_ascii()})"
 }

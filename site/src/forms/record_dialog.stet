@@ -11,7 +11,7 @@ import ../rules/records { Register }
 import ../views/effect_list { EffectList }
 import ../words
 import ./editor
-import ./picking { is_unpicked }
+import ./picker { is_unpicked }
 
 type Outcome = incomplete | refused(Refusal) | accepted(List<Effect>)
 

@@ -4,10 +4,10 @@ import ../rules/changes { Change, Record }
 import ../rules/days { Day }
 import ../rules/records { CourseId, JobCount, ModelId, Revision, Route, RouteId }
 import ../words
+import ./course_picker { CoursePicker }
 import ./entries { DateField, Entry, JobCountField }
 import ./keeping_field { KeepingField, KeepingFields }
 import ./record_dialog { ChangeDialog }
-import ./route_form { CoursePicker }
 
 pub view RevisionForm(model: ModelId, route: Route) {
   var id = RouteId(office.new_id())

@@ -1,12 +1,11 @@
-import widgets/combobox { Option }
 import ../office
 import ../rules/changes { Record }
 import ../rules/records { CourseId, JobCount, ModelId, Name, Route, RouteId }
 import ../words
+import ./course_picker { CoursePicker }
 import ./entries { DateField, Entry, JobCountField, entry }
 import ./keeping_field { KeepingField, KeepingFields }
 import ./name_field { NameField }
-import ./picking { is_offered, is_unpicked }
 import ./record_dialog { RecordDialog }
 
 const usual_supervised_jobs = 3
@@ -63,23 +62,4 @@ pub view RouteForm(model: ModelId, existing: Route?) {
       <KeepingField label="Kept once it's closed" fields={edit @kept}/>
     }
   </RecordDialog>
-}
-
-pub view CoursePicker(edit courses: List<CourseId>, edit search: Text) {
-  live matches = office.register.courses.filter(it => is_offered(it.name, @search))
-
-  <div class="picker" class.unpicked={is_unpicked(@search)}>
-    <label for="courses">"Courses needed"</label>
-    <combobox.MultiSelect
-      id="courses"
-      no_options="No course has that name. Add it under Courses."
-      chosen={@courses.map(id => Option {
-        value: "{id}",
-        label: words.course(office.register, id),
-      })}
-      options={@matches.map(it => Option { value: "{it.id}", label: it.name })}
-      on.search={@search = value}
-      on.change={@courses = value.filter_map(it => some(CourseId(try it.value.to_int())))}
-    />
-  </div>
 }
