@@ -3,14 +3,14 @@ import ../office
 import ../rules/changes { Record }
 import ../rules/records { Certificate, CertificateId, CourseId, InstallerId }
 import ../words
-import ./entries { DateField, entry }
 import ./record_dialog { RecordDialog }
+import ./typed_fields { DateField, typed }
 
 pub view CertificateForm(holder: InstallerId, existing: Certificate?) {
   var id = existing?.id else CertificateId(office.new_id())
   var course: CourseId? = existing?.course
-  var issued = entry(some(existing?.issued else calendar.today))
-  var expires = entry(existing?.expires)
+  var issued = typed(some(existing?.issued else calendar.today))
+  var expires = typed(existing?.expires)
   var reference: Text = existing?.reference else ""
 
   fn draft() -> Record? {

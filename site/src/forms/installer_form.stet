@@ -1,15 +1,15 @@
 import ../office
 import ../rules/changes { Record }
 import ../rules/records { Installer, InstallerId, Name }
-import ./entries { DateField, entry }
 import ./name_field { NameField }
 import ./record_dialog { RecordDialog }
+import ./typed_fields { DateField, typed }
 
 pub view InstallerForm(existing: Installer?) {
   var id = existing?.id else InstallerId(office.new_id())
   var name: Text = existing?.name else ""
   var team: Text = existing?.team else ""
-  var last_day = entry(existing?.last_day)
+  var last_day = typed(existing?.last_day)
 
   fn draft() -> Record? {
     Record.installer(Installer {

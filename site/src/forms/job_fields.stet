@@ -1,12 +1,12 @@
 // What the job form holds, which may not be a whole job yet.
 import ../rules/days { Day }
 import ../rules/records { InstallerId, Job, JobId, ModelId, Name, Register }
-import ./entries { Entry }
+import ./typed_fields { Typed }
 
 pub data JobFields {
   id: JobId,
   number: Text,
-  day: Entry<Day>,
+  day: Typed<Day>,
   model: ModelId? = none,
   site: Text = "",
   fitters: List<InstallerId> = [],

@@ -8,11 +8,11 @@ import ../rules/records { InstallerId, Job, JobId }
 import ../rules/standing
 import ../words
 import ./editor
-import ./entries { DateField, Entry }
 import ./job_fields { JobFields }
 import ./name_field { NameField }
 import ./picker { Choice, Picker, is_unpicked }
 import ./record_dialog { RecordDialog }
+import ./typed_fields { DateField, Typed }
 
 pub fn blank() -> JobFields {
   jobs = office.register.jobs.filter(job => job.return_to is none)
@@ -78,7 +78,7 @@ view JobDetails(edit fields: JobFields) {
   </div>
 }
 
-view VisitDetails(edit day: Entry<Day>, visit: JobFields) {
+view VisitDetails(edit day: Typed<Day>, visit: JobFields) {
   model = words.model(office.register, visit.model else panic("it has its job's model"))
 
   <p class="muted">

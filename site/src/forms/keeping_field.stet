@@ -1,7 +1,7 @@
 // How long a closed route is kept.
 import ../rules/days { Day }
 import ../rules/records { Keeping }
-import ./entries { DateField, Entry }
+import ./typed_fields { DateField, Typed }
 
 pub table Length | label: Str {
   for_good       | "For good"
@@ -9,7 +9,7 @@ pub table Length | label: Str {
   not_at_all     | "Not at all"
 }
 
-pub data KeepingFields { length: Length, end: Entry<Day> = :blank }
+pub data KeepingFields { length: Length, end: Typed<Day> = :blank }
 
 pub fn KeepingFields.new(keeping: Keeping) -> KeepingFields {
   match keeping {

@@ -4,13 +4,13 @@ import ../office
 import ../rules/changes { Record }
 import ../rules/records { LimitChange, LimitChangeId, ModelId }
 import ../words
-import ./entries { DateField, LimitField, entry }
 import ./record_dialog { RecordDialog }
+import ./typed_fields { DateField, LimitField, typed }
 
 pub view LimitForm(model: ModelId, existing: LimitChange?) {
   var id = existing?.id else LimitChangeId(office.new_id())
-  var from = entry(existing?.from)
-  var practice_days = entry(
+  var from = typed(existing?.from)
+  var practice_days = typed(
     if existing is some(it) {
       it.practice_days
     } else {

@@ -1,9 +1,9 @@
 import ../office
 import ../rules/changes { Record }
 import ../rules/records { Model, ModelId, Name, PracticeDays }
-import ./entries { Entry, LimitField, entry }
 import ./name_field { NameField }
 import ./record_dialog { RecordDialog }
+import ./typed_fields { LimitField, Typed, typed }
 
 const usual_practice_days = 180
 
@@ -11,8 +11,8 @@ pub view ModelForm(existing: Model?) {
   var id = existing?.id else ModelId(office.new_id())
   var name: Text = existing?.name else ""
   var description: Text = existing?.description else ""
-  var practice_days: Entry<PracticeDays> = if existing is some(it) {
-    entry(it.practice_days)
+  var practice_days: Typed<PracticeDays> = if existing is some(it) {
+    typed(it.practice_days)
   } else {
     :value(usual_practice_days)
   }

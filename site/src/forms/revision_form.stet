@@ -5,16 +5,16 @@ import ../rules/days { Day }
 import ../rules/records { CourseId, JobCount, ModelId, Revision, Route, RouteId }
 import ../words
 import ./course_picker { CoursePicker }
-import ./entries { DateField, Entry, JobCountField }
 import ./keeping_field { KeepingField, KeepingFields }
 import ./record_dialog { ChangeDialog }
+import ./typed_fields { DateField, JobCountField, Typed }
 
 pub view RevisionForm(model: ModelId, route: Route) {
   var id = RouteId(office.new_id())
-  var from: Entry<Day> = :blank
+  var from: Typed<Day> = :blank
   var courses: List<CourseId> = route.courses
   var search = ""
-  var supervised_jobs: Entry<JobCount> = :value(route.supervised_jobs)
+  var supervised_jobs: Typed<JobCount> = :value(route.supervised_jobs)
   var kept = KeepingFields(:for_good)
 
   fn draft() -> Change? {

@@ -3,10 +3,10 @@ import ../rules/changes { Record }
 import ../rules/records { CourseId, JobCount, ModelId, Name, Route, RouteId }
 import ../words
 import ./course_picker { CoursePicker }
-import ./entries { DateField, Entry, JobCountField, entry }
 import ./keeping_field { KeepingField, KeepingFields }
 import ./name_field { NameField }
 import ./record_dialog { RecordDialog }
+import ./typed_fields { DateField, JobCountField, Typed, typed }
 
 const usual_supervised_jobs = 3
 
@@ -15,10 +15,10 @@ pub view RouteForm(model: ModelId, existing: Route?) {
   var name: Text = existing?.name else ""
   var courses: List<CourseId> = existing?.courses else []
   var search = ""
-  var supervised_jobs: Entry<JobCount> =
+  var supervised_jobs: Typed<JobCount> =
     :value(existing?.supervised_jobs else usual_supervised_jobs)
-  var first_day = entry(existing?.first_day)
-  var last_day = entry(existing?.last_day)
+  var first_day = typed(existing?.first_day)
+  var last_day = typed(existing?.last_day)
   var kept = KeepingFields(existing?.keeping else :for_good)
 
   fn draft() -> Record? {

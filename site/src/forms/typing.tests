@@ -219,11 +219,16 @@ test "any number that can't be read is marked and stops its form, until it's put
   field = role(:field, label)
   tab = open_filled(form)
   (good, before) = (tab.value(field), tab.texts(css(".preview")))
-  (too_few, too_many) = if label == limit_field { ("0", "3651") } else { ("-1", "100") }
+  (too_few, too_many, advice) = if label == limit_field {
+    ("0", "3651", "Enter a number of days from 1 to 3650.")
+  } else {
+    ("-1", "100", "Enter a number from 0 to 99.")
+  }
+
   for text in ["3 jobs", "1.5", too_few, too_many, "99999999999999999999"] {
     tab.type(field, text)
     expect_to_stay_marked(tab, label)
-    expect tab.value(field) == text
+    expect tab.value(field) == text and tab.texts(css("dialog .field-error")) == [advice]
   }
 
   tab.type(field, " +0{good} ")

@@ -11,9 +11,12 @@ pub type RouteId = distinct Int
 pub type LimitChangeId = distinct Int
 pub type JobId = distinct Int
 
+pub const max_job_count = 99
+pub const max_practice_days = 3650
+
 pub type Name = Text where not it.is_blank(), "Fill this in."
-pub type JobCount = Int where 0 <= it <= 99, "Enter a number from 0 to 99."
-pub type PracticeDays = Int where 1 <= it <= 3650, "Enter a number of days from 1 to 3650."
+pub type JobCount = Int where 0 <= it <= max_job_count
+pub type PracticeDays = Int where 1 <= it <= max_practice_days
 
 pub data Course {
   key id: CourseId,

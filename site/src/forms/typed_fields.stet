@@ -3,20 +3,21 @@
 import browser
 import editing { Draft }
 import ../rules/days { Day }
-import ../rules/records { JobCount, PracticeDays }
+import ../rules/records { JobCount, PracticeDays, max_job_count, max_practice_days }
 
-pub type Entry<T> = blank | unreadable | value(T)
+// What has been typed in one.
+pub type Typed<T> = blank | unreadable | value(T)
 
-pub fn entry<T>(take value: T?) -> Entry<T> {
+pub fn typed<T>(take value: T?) -> Typed<T> {
   if take value is some(it) { :value(it) } else { :blank }
 }
 
 // `found` is what was read from a field that isn't blank.
-fn filled<T>(take found: T?) -> Entry<T> {
+fn filled<T>(take found: T?) -> Typed<T> {
   if take found is some(it) { :value(it) } else { :unreadable }
 }
 
-fn Entry.within<T, U>(self, range: fn(T) -> U?) -> Entry<U> {
+fn Typed.within<T, U>(self, range: fn(T) -> U?) -> Typed<U> {
   match self {
     :blank => :blank
     :unreadable => :unreadable
@@ -25,16 +26,16 @@ fn Entry.within<T, U>(self, range: fn(T) -> U?) -> Entry<U> {
 }
 
 // For a field that has to be filled in.
-pub fn Entry.required<T: Copy>(self) -> T? {
+pub fn Typed.required<T: Copy>(self) -> T? {
   if self is :value(it) { copy it } else { none }
 }
 
 // For one that may be blank. `try` leaves just if it can't be read.
-pub fn Entry.optional<T: Copy>(self) -> T?? {
+pub fn Typed.optional<T: Copy>(self) -> T?? {
   if self is :unreadable { none } else { some(@required()) }
 }
 
-pub view DateField(label: Str, edit day: Entry<Day>, hint: Str = "", ...input) {
+pub view DateField(label: Str, edit day: Typed<Day>, hint: Str = "", ...input) {
   // A mistake is only in the field, so one that's drawn afresh is blank.
   var text = @day.required()?.text() else ""
 
@@ -43,7 +44,7 @@ pub view DateField(label: Str, edit day: Entry<Day>, hint: Str = "", ...input) {
     field =
       browser.event_of(event)?.target?.as<HTMLInputElement>() else panic("it's the field's event")
     is_blank = @text.is_empty() and not field.validity.bad_input
-    found: Entry<Day> = if is_blank { :blank } else { filled(Day.read(@text)) }
+    found: Typed<Day> = if is_blank { :blank } else { filled(Day.read(@text)) }
     if found != @day { @day = found }
   }
 
@@ -65,25 +66,25 @@ pub view DateField(label: Str, edit day: Entry<Day>, hint: Str = "", ...input) {
   </label>
 }
 
-pub view LimitField(edit days: Entry<PracticeDays>) {
+pub view LimitField(edit days: Typed<PracticeDays>) {
   <NumberField
     label="Days without practice before approval lapses"
     placeholder="Never lapses"
     start={@days.required()}
     is_unreadable={@days is :unreadable}
-    problem="Enter a number of days from 1 to 3650."
+    problem="Enter a number of days from 1 to {max_practice_days}."
     on.enter={@days = value.within(it => PracticeDays.of(it))}
   />
 }
 
-pub view JobCountField(edit jobs: Entry<JobCount>) {
+pub view JobCountField(edit jobs: Typed<JobCount>) {
   <NumberField
     label="Supervised jobs"
     required
     pattern=`.*\S.*`
     start={@jobs.required()}
     is_unreadable={@jobs is :unreadable}
-    problem="Enter a number from 0 to 99."
+    problem="Enter a number from 0 to {max_job_count}."
     on.enter={@jobs = value.within(it => JobCount.of(it))}
   />
 }
@@ -93,7 +94,7 @@ view NumberField(
   start: Int?,
   is_unreadable: Bool,
   problem: Str,
-  on.enter: Entry<Int>,
+  on.enter: Typed<Int>,
   ...input,
 ) {
   var draft: Draft<Int?> = Draft.of(start)
