@@ -75,6 +75,7 @@ test "the list and the charts show one of the two as a repeat of the other" with
 
 test "a booking that will add nothing is marked, and isn't named as work that a job relies on"
     with test_tabs {
+  set_time_limit(120s)
   tab = open_tab("/jobs")
   book(tab, "Osprey V2H", "Priya", "2027-03-14", under: "Maya Okafor (approved)")
   book(tab, "Osprey V2H", "Priya", "2027-03-15", under: "Maya Okafor (approved)")

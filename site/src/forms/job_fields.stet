@@ -12,40 +12,40 @@ pub data JobFields {
   fitters: List<InstallerId> = [],
   supervisor: InstallerId? = none,
   is_done: Bool = false,
-  return_to: JobId? = none,
+  // The return visit that the form opened on, if it's for one. Only its day, crew and completed
+  // mark can be changed.
+  visit: Job? = none,
 }
 
-pub fn JobFields.from_job(take job: Job) -> JobFields {
-  Job { id, number, day, model, site, fitters, supervisor, is_done, return_to } = take job
-  JobFields { id, number, day: :value(day), model, site, fitters, supervisor, is_done, return_to }
+pub fn JobFields.from_job(job: Job) -> JobFields {
+  Job { id, number, day, model, site, fitters, supervisor, is_done, return_to } = job
+  visit = if return_to is none { none } else { some(job) }
+  JobFields { id, number, day: :value(day), model, site, fitters, supervisor, is_done, visit }
 }
 
-pub fn JobFields.job(self) -> Job? {
-  // A visit's aren't typed, and have to stay just as its job has them.
-  (number, site) = if @return_to is none {
-    (@number.trim(), @site.trim())
-  } else {
-    (@number[..], @site[..])
+// A return visit follows its job as that is now, even if another tab has just corrected it.
+pub fn JobFields.visit_in(self, register: Register) -> Job? {
+  visit = try @visit
+  job = register.job(visit.return_to else panic("it's a return visit")) else return visit
+  visit.following(job)
+}
+
+pub fn JobFields.job(self, register: Register) -> Job? {
+  day = try @day.required()
+  if @visit_in(register) is some(visit) {
+    return Job { ..visit, day, fitters: @fitters, supervisor: @supervisor, is_done: @is_done }
   }
 
   Job {
     id: @id,
-    number: try Name.of(number),
-    day: try @day.required(),
+    number: try Name.of(@number.trim()),
+    day,
     model: try @model,
-    site,
+    site: @site.trim(),
     fitters: @fitters,
     supervisor: @supervisor,
     is_done: @is_done,
-    return_to: @return_to,
   }
-}
-
-// A return visit shows its job as that is now, even if another tab has just corrected it.
-pub fn JobFields.as_in(self, register: Register) -> JobFields {
-  id = @return_to else return self
-  job = register.job(id) else return self
-  JobFields { ..self, number: job.number, model: job.model, site: job.site }
 }
 
 // Carries on the firm's own numbering, in the series of the job that was added last.

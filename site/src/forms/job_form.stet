@@ -4,7 +4,7 @@ import ../office
 import ../repeats
 import ../rules/changes { Record }
 import ../rules/days { Day }
-import ../rules/records { InstallerId, Job, JobId }
+import ../rules/records { InstallerId, Job, JobId, ModelId }
 import ../rules/standing
 import ../words
 import ./editor
@@ -21,35 +21,38 @@ pub fn blank() -> JobFields {
 }
 
 fn return_visit(job: Job) -> JobFields {
-  id = JobId(office.new_id())
-  JobFields { ..JobFields.from_job(job), id, day: :blank, is_done: false, return_to: job.id }
+  visit = Job { ..job, id: JobId(office.new_id()), is_done: false, return_to: job.id }
+  JobFields { ..JobFields.from_job(visit), day: :blank }
 }
 
 pub view JobForm(start: JobFields) {
   var fields = copy start
   var search = ""
   var existing = office.register.job(start.id).map(it => Record.job(it))
-  live shown = @fields.as_in(office.register)
-  live kind = if start.return_to is none { "job" } else { "visit" }
+  live visit = start.visit_in(office.register)
+  live draft = @fields.job(office.register)
+  live model = @visit?.model else @fields.model
+  live day = @fields.day.required()
+  live kind = if start.visit is none { "job" } else { "visit" }
 
   <RecordDialog
     title="{if @existing is none { "New" } else { "Edit" }} {@kind}"
-    draft={@shown.job().map(it => Record.job(it))}
+    draft={@draft.map(it => Record.job(it))}
     existing={@existing}
     search={@search}
   >
-    if start.return_to is none {
-      <JobDetails fields={edit @fields}/>
+    if @visit is some(visit) {
+      <VisitDetails day={edit @fields.day} visit={visit}/>
     } else {
-      <VisitDetails day={edit @fields.day} visit={@shown}/>
+      <JobDetails fields={edit @fields}/>
     }
-    <Fitters fitters={edit @fields.fitters} search={edit @search} fields={@shown}/>
+    <Fitters fitters={edit @fields.fitters} search={edit @search} model={@model} day={@day}/>
     <label>
       "Supervisor"
       <select value={edit @fields.supervisor}>
         <option value="">"Nobody"</option>
         for it in office.installers_by_name {
-          <option value="{it.id}">{with_status(it.id, it.name, @shown)}</option>
+          <option value="{it.id}">{with_status(it.id, it.name, @model, @day)}</option>
         }
       </select>
     </label>
@@ -59,7 +62,7 @@ pub view JobForm(start: JobFields) {
     if @existing is some(:job(job)) and job.return_to is none {
       <AddVisit job={job} is_edited={@fields != JobFields.from_job(job) or is_unpicked(@search)}/>
     }
-    if @shown.job() is some(job) and not is_unpicked(@search) { <RepeatWarning job={job}/> }
+    if @draft is some(job) and not is_unpicked(@search) { <RepeatWarning job={job}/> }
   </RecordDialog>
 }
 
@@ -78,8 +81,8 @@ view JobDetails(edit fields: JobFields) {
   </div>
 }
 
-view VisitDetails(edit day: Typed<Day>, visit: JobFields) {
-  model = words.model(office.register, visit.model else panic("it has its job's model"))
+view VisitDetails(edit day: Typed<Day>, visit: Job) {
+  model = words.model(office.register, visit.model)
 
   <p class="muted">
     "A return visit to " <b>{visit.number}</b> ", on the {model}"
@@ -110,13 +113,13 @@ view RepeatWarning(job: Job) {
   if @warning is some(text) { <p class="alert warning" role="alert">{text}</p> }
 }
 
-view Fitters(edit fitters: List<InstallerId>, edit search: Text, fields: JobFields) {
+view Fitters(edit fitters: List<InstallerId>, edit search: Text, model: ModelId?, day: Day?) {
   <Picker
     id="fitters"
     label="Fitters"
     no_match="No installer has that name."
     choices={office.installers_by_name.map(it => Choice { id: it.id, name: it.name })}
-    describe={it => with_status(it.id, it.name, fields)}
+    describe={it => with_status(it.id, it.name, model, day)}
     name_of={id => words.person(office.register, id)}
     chosen={edit @fitters}
     search={edit @search}
@@ -124,8 +127,8 @@ view Fitters(edit fitters: List<InstallerId>, edit search: Text, fields: JobFiel
 }
 
 // A name, with that person's status for the job's model on the job's day once those are known.
-fn with_status(person: InstallerId, name: Text, fields: JobFields) -> Text {
-  ledger = office.findings.recorded.first_where(it => it.model.id == fields.model) else return name
-  day = fields.day.required() else return name
-  "{name} ({standing.status_on(ledger.evidence(person), day).label.lower_ascii()})"
+fn with_status(person: InstallerId, name: Text, model: ModelId?, day: Day?) -> Text {
+  ledger = office.findings.recorded.first_where(it => it.model.id == model) else return name
+  date = day else return name
+  "{name} ({standing.status_on(ledger.evidence(person), date).label.lower_ascii()})"
 }

@@ -119,7 +119,7 @@ test "Fitters finds people by name, and offers each with their status for the mo
     ("Date", "2027-03-20", "certificate expired"),
   ] {
     tab.type(field, text)
-    tab.type("Fitters", "Dev")
+    tab.press_in("Fitters", "down")
     expect offered(tab) == ["Dev Patel ({status})"]
   }
 

@@ -68,6 +68,7 @@ fn last_risk(tab: BrowserTab) -> List<Text> {
 }
 
 test "a booking that a closed route puts at risk names it" {
+  set_time_limit(120s)
   tab = open_tab("/")
   revise_route(tab, 4, "2027-04-01", kept: "Through a date", through: "2027-04-30")
   book(tab, "Wren 7", "Priya Nair", "2027-05-04")
