@@ -38,9 +38,7 @@ fn outlook(register: Register, job: Job, today: Day) -> List<Text> {
   }
 
   model = register.model(job.model) else panic("a job's model is in the register")
-  rest = register.jobs.filter(
-    it => it.id != job.id and (it.is_completed(today) or it.is_expected(today))
-  )
+  rest = register.jobs.filter(it => it.id != job.id and it.is_in_forecast(today))
   without = Ledger(register, model, rest, today)
   if not (job.supervisor is some(it) and without.is_approved(it, job.day)) {
     return ["This one won't count as supervised, since its supervisor isn't approved that day."]

@@ -80,7 +80,7 @@ pub proof fn no_approval_from_a_future_certificate(
   ledger.approval_has_its_certificates(
     found.forecast[at],
     register,
-    register.jobs.filter(job => job.is_done or job.day >= found.today),
+    forecast_jobs(register, found.today),
     person,
     day,
   )

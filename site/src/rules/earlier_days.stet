@@ -39,7 +39,7 @@ pub proof fn earlier_standings_stand(
     now.forecast[at],
     before,
     after,
-    before.jobs.filter(job => job.is_done or job.day >= was.today),
+    forecast_jobs(before, was.today),
     from,
     installer,
     day,
@@ -60,9 +60,9 @@ pub proof fn earlier_verdicts_stand(
   claim now.verdict(job) == was.verdict(job)
 
   done = completed_jobs(before, was.today)
-  not_overdue = before.jobs.filter(it => it.is_done or it.day >= was.today)
+  expected = forecast_jobs(before, was.today)
   cover_stands(was.recorded, before, now.recorded, after, done, was.today, from, job)
-  cover_stands(was.forecast, before, now.forecast, after, not_overdue, was.today, from, job)
+  cover_stands(was.forecast, before, now.forecast, after, expected, was.today, from, job)
   same_verdict(was, now, job)
 }
 

@@ -31,7 +31,7 @@ pub fn Findings.new(register: Register, today: Day) -> Findings {
   claim result.today == today and result.follow_from(register)
 
   done = register.jobs.filter(job => job.is_completed(today))
-  expected = register.jobs.filter(job => job.is_completed(today) or job.is_expected(today))
+  expected = register.jobs.filter(job => job.is_in_forecast(today))
   Findings {
     today,
     recorded: register.models.map(model => Ledger(register, model, done, today)),
@@ -41,17 +41,22 @@ pub fn Findings.new(register: Register, today: Day) -> Findings {
 
 // Each model has its two ledgers, and each of those has been given just the jobs that it should.
 pub spec fn Findings.follow_from(self, register: Register) -> Bool {
-  not_overdue = register.jobs.filter(job => job.is_done or job.day >= @today)
   @recorded.size == register.models.size
     and @forecast.size == register.models.size
     and every at, model in register.models {
       @recorded[at].is_made_from(register, model, completed_jobs(register, @today), @today)
-        and @forecast[at].is_made_from(register, model, not_overdue, @today)
+        and @forecast[at].is_made_from(register, model, forecast_jobs(register, @today), @today)
     }
 }
 
+// These two say again what `Job.is_completed` and `Job.is_in_forecast` do, so that a slip in those
+// can't be shared.
 spec fn completed_jobs(register: Register, today: Day) -> [Job] {
   register.jobs.filter(job => job.is_done and job.day <= today)
+}
+
+spec fn forecast_jobs(register: Register, today: Day) -> [Job] {
+  register.jobs.filter(job => job.is_done or job.day >= today)
 }
 
 pub fn ledger_for(ledgers: [Ledger], model: ModelId) -> read Ledger {

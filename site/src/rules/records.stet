@@ -199,6 +199,9 @@ pub fn Job.is_completed(self, today: Day) -> Bool { @is_done and @day <= today }
 // A booking whose day has passed can't be relied on, since nobody has said that it went ahead.
 pub fn Job.is_expected(self, today: Day) -> Bool { not @is_completed(today) and @day >= today }
 
+// A forecast supposes that each booking from today on goes ahead.
+pub fn Job.is_in_forecast(self, today: Day) -> Bool { @is_completed(today) or @is_expected(today) }
+
 // Sites that differ only in capitals or spaces, even invisible ones, have the same key.
 pub fn Job.site_key(self) -> Text? {
   claim (result is none) == @site.is_blank()

@@ -19,7 +19,7 @@ pub proof fn no_job_number_counts_twice(
 
   checks.one_number_is_one_job(register, one, other)
   done = completed_jobs(register, found.today)
-  not_overdue = register.jobs.filter(job => job.is_done or job.day >= found.today)
+  expected = forecast_jobs(register, found.today)
   for_model = register.models[at]
   only_one_counts(
     found.recorded[at],
@@ -32,7 +32,7 @@ pub proof fn no_job_number_counts_twice(
   only_one_counts(
     found.forecast[at],
     register,
-    ledger.in_date_order(for_model, not_overdue),
+    ledger.in_date_order(for_model, expected),
     trainee,
     one,
     other,

@@ -8,10 +8,12 @@ import ./chart { Chart }
 
 pub view LineageChart(ledger: Ledger) {
   live scale = Scale(calendar.today, calendar.day)
-  live jobs = office.register.jobs.filter(
-    job => job.is_completed(calendar.today)
-      or (calendar.is_forecast and job.is_expected(calendar.today))
-  )
+  live jobs = office.register.jobs.filter(job => if calendar.is_forecast {
+    job.is_in_forecast(calendar.today)
+  } else {
+    job.is_completed(calendar.today)
+  })
+
   live lineage = Lineage(ledger, @jobs, @scale)
 
   if @lineage.lanes.is_empty() {
