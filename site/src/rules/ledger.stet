@@ -6,6 +6,8 @@ import ./records { Course, Installer, InstallerId, Job, JobId, Model, Register, 
 import ./standing
 
 part guarantees
+part obeying_rules
+part one_answer
 part repeat_marks
 part rulebook
 part same_rules
@@ -162,7 +164,7 @@ pub fn Ledger.credit_for(self, job: Job, person: InstallerId) -> read Credit? {
   @credits_of(person).first_where(it => it.job == job.id)
 }
 
-// All that the proofs in guarantees.stet and rulebook.stet ask of a ledger.
+// All that the proofs in the other files ask of a ledger.
 pub spec fn Ledger.is_made_from(
   self,
   register: Register,
