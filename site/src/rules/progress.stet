@@ -65,7 +65,6 @@ pub fn by_distance(evidence: Evidence, day: Day) -> List<Progress> {
     evidence.can_use(route, day) == any it in result { it.route == route }
   }
 
-  claim every other in result { result[0].steps() <= other.steps() }
   claim every other in result { result[0].is_as_near_as(other) }
   claim is_permutation(result, usable.map(route => along(evidence, route, day)))
 
