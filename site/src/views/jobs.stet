@@ -6,8 +6,8 @@ import ../forms/job_form
 import ../office
 import ../words
 import ./frame { Frame }
+import ./job_query { JobQuery }
 import ./job_table { JobCell, JobRow }
-import ./model_filter
 import ./saved_views { SavedViews }
 
 view Jobs(
@@ -17,7 +17,7 @@ view Jobs(
   edit page: Int = 1,
   edit page_size: Int = 25,
 ) at "/jobs" in Frame {
-  live query = Query {
+  live address = Query {
     search: @search,
     filter: @filter,
     sort: @sort,
@@ -25,12 +25,12 @@ view Jobs(
     page_size: @page_size,
   }
 
-  live named = model_filter.by_name(@query, office.register)
+  live query = JobQuery(@address, office.register)
   live rows = office.register.jobs.map(job => JobRow(office.register, office.findings, job))
 
   // The table finds each word of a search by itself, so "2 Mar 2027" would find 12 March too.
   live day = words.read_date(@search)
-  live shown: List<JobRow> = if model_filter.has_only_missing(@named) {
+  live shown: List<JobRow> = if @query.has_only_missing_models() {
     []
   } else {
     @rows.filter(row => @day is none or @day == row.day)
@@ -39,12 +39,12 @@ view Jobs(
   live table = data_table.table(
     @shown,
     row => "{row.id}",
-    job_table.columns(models: model_filter.options(@named, office.register)),
-    @named,
+    job_table.columns(models: @query.model_options(office.register)),
+    @query.for_table(),
     default_sort: "-day",
-    own_filters: [model_filter.id_field],
+    own_filters: [job_query.id_field],
     on.query: (@search, @filter, @sort, @page, @page_size) =
-      model_filter.by_id(value, office.register).parts(),
+      JobQuery(value, office.register).by_id.parts(),
   )
 
   <title>"Jobs · Installer Register"</title>
@@ -58,8 +58,8 @@ view Jobs(
         <Icon name={icons.plus}/>"Add job"
       </button>
     </header>
-    <SavedViews query={model_filter.by_id(@query, office.register)}/>
-    if model_filter.has_missing(@named) {
+    <SavedViews query={@query}/>
+    if @query.has_missing_model() {
       <p class="alert warning" role="alert">
         "A model that this view filters on can't be found in the register."
       </p>

@@ -5,7 +5,7 @@ import storage
 import extra/data_table { Query }
 import widgets/menus
 import ../office
-import ./model_filter
+import ./job_query { JobQuery }
 
 data View { key name: Text, search: Text = "", filter: Text = "", sort: Text = "" }
 data Views { all: List<View> }
@@ -24,9 +24,8 @@ const standard: List<View> = [
 
 live saved = storage.slot("views", Views { all: [] })
 
-// `query` is what the table of jobs is showing, with its models by id. It's none on the screen of
-// jobs at risk.
-pub view SavedViews(query: Query?) {
+// `query` is what the table of jobs is showing. It's none on the screen of jobs at risk.
+pub view SavedViews(query: JobQuery?) {
   <div class="views row" role="group" aria-label="Saved views">
     <span class="view">
       <a href="/at-risk" aria-current={if query is none { "page" }}>
@@ -48,10 +47,9 @@ pub view SavedViews(query: Query?) {
   </div>
 }
 
-view ViewLink(shown: View, query: Query?) {
-  filter = model_filter.by_id(Query { filter: shown.filter }, office.register).filter
-  is_current =
-    query is some(it) and (it.search, it.filter, it.sort) == (shown.search, filter, shown.sort)
+view ViewLink(shown: View, query: JobQuery?) {
+  linked = Query { search: shown.search, filter: shown.filter, sort: shown.sort }
+  is_current = query is some(it) and it.is_same_view(JobQuery(linked, office.register))
 
   <a
     href="/jobs?search={shown.search}&filter={shown.filter}&sort={shown.sort}"
@@ -61,17 +59,12 @@ view ViewLink(shown: View, query: Query?) {
   </a>
 }
 
-view SaveView(query: Query) {
+view SaveView(query: JobQuery) {
   var name = ""
 
   fn submit() {
-    added = View {
-      name: @name.trim(),
-      search: query.search,
-      filter: query.filter,
-      sort: query.sort,
-    }
-
+    Query { search, filter, sort, .. } = query.by_id
+    added = View { name: @name.trim(), search, filter, sort }
     forget(added.name)
     @saved.change(it => it.all.push(added))
     @name = ""
