@@ -56,3 +56,13 @@ proof fn visits_may_come_last(jobs: [Job]) {
   prove (all_attendances(own) + all_attendances(visits)).all_distinct(it => it)
     == all_attendances(jobs).all_distinct(it => it)
 }
+
+// `attendances` filters once, since each filter copies the jobs.
+proof fn one_filter_does_for_two(jobs: [Job], of_visits: Bool) {
+  spec named =
+    jobs.filter(job => (job.return_to is not none) == of_visits and not job.site.is_blank())
+  claim named.flat_map(job => attendances_of(job))
+    == all_attendances(jobs.filter(job => (job.return_to is not none) == of_visits))
+
+  if not jobs.is_empty() { one_filter_does_for_two(jobs[..jobs.size - 1], of_visits) }
+}

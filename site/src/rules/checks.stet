@@ -212,8 +212,8 @@ fn check_return_visits(register: Register) {
   if visits.is_empty() { return }
 
   check_jobs(register, visits)
-  if not are_distinct(register.jobs.map(it => it.id)) { fail Refusal.repeated_id }
   by_id = Map.of(register.jobs, it => (it.id, copy it))
+  if by_id.size < register.jobs.size { fail Refusal.repeated_id }
   for visit in visits {
     job = by_id.get(visit.return_to else panic("it's a return visit"))
       else fail Refusal.missing_record
@@ -230,22 +230,25 @@ fn check_return_visits(register: Register) {
 fn site_fault(jobs: [Job]) -> Fault? {
   claim (result is none) == has_no_repeats(all_attendances(jobs))
 
-  on_jobs = attendances(jobs.filter(it => it.return_to is none))
-  on_visits = attendances(jobs.filter(it => it.return_to is not none))
+  on_jobs = attendances(jobs)
+  on_visits = attendances(jobs, of_visits: true)
   proof visits_may_come_last(jobs)
   at = try first_repeat(on_jobs + on_visits)
   if at < on_jobs.size { return Fault { refusal: :twice_at_site } }
   Fault { refusal: :twice_on_visit_day, is_in_visit: true }
 }
 
-fn attendances(jobs: [Job]) -> List<(InstallerId, Day, ModelId, Text)> {
-  claim result == all_attendances(jobs)
+// Each fitter at each named site, on the jobs' own days or else on their return visits.
+fn attendances(jobs: [Job], of_visits: Bool = false) -> List<(InstallerId, Day, ModelId, Text)> {
+  claim result == all_attendances(jobs.filter(job => (job.return_to is not none) == of_visits))
 
-  jobs
-    .filter(job => not job.site.is_blank())
-    .flat_map(
-      job => job.fitters.map(fitter => (fitter, job.day, job.model, unicode.name_key(job.site)))
-    )
+  named = jobs.filter(job => (job.return_to is not none) == of_visits and not job.site.is_blank())
+  found = named.flat_map(
+    job => job.fitters.map(fitter => (fitter, job.day, job.model, unicode.name_key(job.site)))
+  )
+  prove found == named.flat_map(job => attendances_of(job))
+  proof one_filter_does_for_two(jobs, of_visits)
+  found
 }
 
 // The other supervised jobs that may be this same installation. A site can be left blank or spelled

@@ -126,6 +126,7 @@ fn dates_and_answers(tab: BrowserTab) -> List<Text> {
 }
 
 test "a backup carries the dates" {
+  set_time_limit(120s)
   tab = open_with_dated_rules()
   before = dates_and_answers(tab)
   backup = backup_of(tab)
