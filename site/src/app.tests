@@ -1,6 +1,8 @@
 // Tests of the page as a whole. Each screen's own are beside it, in views/.
-import test_tabs { BrowserTab, css, open_tab }
-import ./page_steps { book_visit, open_with, open_with_dated_rules, sample_firm, store_firm }
+import test_tabs { BrowserTab, css, open_tab, wait }
+import ./page_steps {
+  book_visit, open_with, open_with_dated_rules, sample_firm, store_firm, wren_standing,
+}
 import ./rules/fixtures { add_job, ann, assessment, basics, certify, day, small_firm }
 import ./rules/plain { Diary }
 import ./rules/random_firms { random_firm, today }
@@ -9,6 +11,42 @@ import ./rules/records {
 }
 
 with test_tabs
+
+test "README.md's example runs as it's written, on any day" {
+  set_time_limit(120s)
+  days_on = each(0, 305, 364, 4000)
+
+  // A wait before the first tab opens moves the page's clock twice as far.
+  open_tab("/").close()
+  wait(24h * days_on)
+  (tab, tomorrow) = (open_tab("/"), today.plus(days_on + 1))
+  expect tab.value("Standing on") == "{today.plus(days_on)}"
+  expect tab.texts(css(".count b"))[0] == "8"
+  expect tab.texts(css("tbody tr:last-child :is(.who, .standing)"))[..2]
+    == ["Zara Ahmed", "In training needs 1 job"]
+  tab.click("Zara Ahmed")
+  expect tab.is_visible("The nearest route is “On the job”: 1 job to go.")
+  tab.click("Add a supervised job")
+  tab.type("Supervisor", "Tom Brennan (approved)")
+  tab.click("This job has been completed")
+  gained = tab.texts(css(".effects li"))[1]
+  expect gained.starts_with("Zara Ahmed, Wren 7: Approved from {tomorrow.date().day} ")
+  expect gained.ends_with("1 supervised job gained")
+  tab.click("Save")
+  expect wren_standing(tab) == "In training approved the next day"
+  tab.click("Board")
+  tab.type("Standing on", "{tomorrow}")
+  expect tab.texts(css(".count b"))[0] == "9"
+
+  tab.click("Maya Okafor")
+  tab.click("Certificates")
+  tab.click("Correct Wren Factory Assessment")
+  tab.click("Delete")
+  lost = tab.texts(css(".effects li")).filter(it => it.contains("Wren 7: Approved → "))
+  expect lost.map(it => Text(it.cut(' ').0)) == ["Maya", "Priya", "Callum", "Hannah"]
+  tab.click("Keep it")
+  tab.click("Cancel")
+}
 
 // Forty installers fit five models for a thousand days. Ann supervises for the first eighty.
 fn large_firm() -> Register {
