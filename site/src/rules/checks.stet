@@ -186,11 +186,7 @@ fn check_certificates(register: Register, installer: Installer) {
 fn check_jobs(register: Register, jobs: [Job]) {
   claim succeeds == jobs.all(it => is_valid_job(register, it))
 
-  for at, job in jobs {
-    invariant jobs[..at].all(it => is_valid_job(register, it))
-
-    check_job(register, job)
-  }
+  for job in jobs { check_job(register, job) }
 }
 
 fn check_job(register: Register, job: Job) {

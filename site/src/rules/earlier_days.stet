@@ -91,17 +91,6 @@ proof fn cover_stands(
     prove identical(one, was[at]) and identical(other, now[at])
     ledger.same_rules_same_approvals(one, other, before, after, jobs, from, job.day)
   }
-
-  same_cover(one, other, job)
-}
-
-proof fn same_cover(one: Ledger, other: Ledger, job: Job) {
-  require one.installers == other.installers
-  require every it: InstallerId {
-    one.is_approved(it, job.day) == other.is_approved(it, job.day)
-  }
-
-  claim has_cover(one, job) == has_cover(other, job)
 }
 
 proof fn same_verdict(was: Findings, now: Findings, job: Job) {

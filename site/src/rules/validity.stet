@@ -160,9 +160,6 @@ proof fn attendances_repeat_when_jobs_do(jobs: [Job]) {
   if jobs.last() is some(last) {
     earlier = jobs[..jobs.size - 1]
     attendances_repeat_when_jobs_do(earlier)
-    prove has_nobody_twice_at_site(jobs)
-      == (has_nobody_twice_at_site(earlier)
-        and not earlier.any(it => share_an_attendance(it, last)))
     if not last.site.is_blank() {
       prove all_attendances(jobs) == all_attendances(earlier) + attendances_of(last)
       shared_attendance(earlier, last)
