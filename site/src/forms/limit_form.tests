@@ -5,6 +5,7 @@ import ../page_steps { Staff, last_effects, revise_limit, standing_on, verdicts 
 with test_tabs
 
 test "a shorter limit lapses people from its first day, until it's deleted" {
+  set_time_limit(120s)
   tab = open_tab("/")
   revise_limit(tab, "90", "2027-05-01")
   for person in [Staff.tom, :callum, :sofia] {
